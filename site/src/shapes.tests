@@ -1,0 +1,25 @@
+// Exact shapes for tests to draw.
+import ./curve { Curve }
+import ./geometry { Point, point }
+
+pub fn line(x1: F64, y1: F64, x2: F64, y2: F64) -> List<Point> { [point(x1, y1), point(x2, y2)] }
+
+pub fn path(corners: [(F64, F64)]) -> List<Point> { corners.map(((x, y)) => point(x, y)) }
+
+// Part of a circle about (400, 300), between two angles in degrees.
+pub fn arc(radius: F64, from: F64, to: F64) -> List<Point> {
+  List.filled_by(241, i => polar(radius, from + (to - from) * F64(i) / 240.0))
+}
+
+pub fn polar(radius: F64, degrees: F64) -> Point {
+  point(400.0, 300.0) + point(degrees.to_radians().cos(), degrees.to_radians().sin()) * radius
+}
+
+pub fn eight(size: F64) -> List<Point> {
+  List.filled_by(101, i => {
+    angle = (40.0 + F64(i) * 3.3).to_radians()
+    point(400.0 + size * angle.sin(), 300.0 + size * 0.5 * (2.0 * angle).sin())
+  })
+}
+
+pub fn curve(points: [Point]) -> Curve { Curve.through(points, 1.0) }
