@@ -23,3 +23,13 @@ pub fn eight(size: F64) -> List<Point> {
 }
 
 pub fn curve(points: [Point]) -> Curve { Curve.through(points, 1.0) }
+
+// A line with its middle at (400, 300).
+pub fn diameter(length: F64, degrees: F64) -> List<Point> {
+  [polar(length / 2.0, degrees + 180.0), polar(length / 2.0, degrees)]
+}
+
+// A stem that ends at (400, 300), and a branch that turns off from there.
+pub fn branch(length: F64, stem_degrees: F64, turn: F64) -> List<Point> {
+  [polar(length, stem_degrees + 180.0), point(400.0, 300.0), polar(length, stem_degrees + turn)]
+}

@@ -1,0 +1,99 @@
+// How two curves meet: they run together, they cross, they fork, or they have nothing to do with
+// each other. None of this depends on the eagerness, which only decides how loose a run may be.
+import ./curve { Curve, Foot }
+
+// A run's looseness is how far apart the curves are, where 1 is what a hand usually misses by.
+pub type Meeting = apart | run(looseness: F64) | crossing | fork
+
+// The cosine of 25 degrees. Curves that meet more steeply aren't going the same way.
+const same_way = 0.906
+
+// These are in wobbles: the widest gap in a run, the widest at which curves touch, and the growth
+// in the gap that makes a fork, at a shallow angle and at a steep one.
+const widest_run = 2.0
+const touching = 0.6
+const shallow_parting = 1.6
+const steep_parting = 1.0
+
+pub fn meeting(a: Curve, b: Curve) -> Meeting {
+  if a.is_dot() or b.is_dot() { return :apart }
+  wobble = min(a.wobble(), b.wobble())
+  if not a.bounds.is_within(widest_run * wobble, b.bounds) { return :apart }
+
+  // The shorter curve is measured against the longer.
+  (short, long) = if a.length() <= b.length() { (a, b) } else { (b, a) }
+  samples = sample(short, long, wobble)
+  runs = runs_among(samples)
+  if runs.any(run => parts_ways(run)) { return :fork }
+
+  shared = F64(samples.count(each => each.is_shared())) * short.step
+  if shared >= min(wobble, short.length() / 2.0) { return :run(looseness(runs)) }
+  if crosses(short, long, wobble) { :crossing } else { :apart }
+}
+
+// No single line can stand for two curves that cross or fork.
+pub fn Meeting.is_clash(self) -> Bool { self is :crossing | :fork }
+
+// What one point of a curve sees of the other curve. The gap and the room are in wobbles.
+type Sample { gap: F64, room: F64, is_aligned: Bool }
+
+fn sample(curve: Curve, other: Curve, wobble: F64) -> List<Sample> {
+  var samples = List<Sample>()
+  for i, foot in other.feet_of(curve) {
+    samples.push(Sample {
+      gap: foot.distance / wobble,
+      room: foot.room / wobble,
+      is_aligned: is_aligned(foot, curve, i),
+    })
+  }
+
+  samples
+}
+
+fn is_aligned(foot: Foot, curve: Curve, i: Int) -> Bool {
+  foot.heading.dot(curve.headings[i]).abs() > same_way
+}
+
+fn Sample.is_shared(self) -> Bool { @is_aligned and @room > 0.0 and @gap <= widest_run }
+
+// Once the other curve has run out, going on alone only makes the line longer, and isn't a fork.
+fn Sample.is_beside(self) -> Bool { @is_shared() or @gap < @room }
+
+// Each stretch where the curves keep company, followed both ways for as long as both go on.
+fn runs_among(samples: [Sample]) -> List<List<Sample>> {
+  var runs = List<List<Sample>>(), start = 0
+  for end in 0..=samples.size {
+    if end < samples.size and samples[end].is_beside() { continue }
+    if samples[start..end].any(each => each.is_shared()) { runs.push(samples[start..end]) }
+    start = end + 1
+  }
+
+  runs
+}
+
+fn parts_ways(run: [Sample]) -> Bool {
+  narrowest = run.filter(each => each.is_shared()).map(each => each.gap).min() else return false
+  narrowest <= touching
+    and run.any(
+      each => each.gap - narrowest > if each.is_aligned { shallow_parting } else { steep_parting }
+    )
+}
+
+// Halfway between the usual gap and the widest.
+fn looseness(runs: [List<Sample>]) -> F64 {
+  gaps = runs.flat_map(run => run.map(each => each.gap))
+  (gaps.sum() / F64(gaps.size) + (gaps.max() else panic("A run has a shared point."))) / 2.0
+}
+
+// Both curves have to carry on past the crossing, so the hook at the end of a stroke isn't one.
+fn crosses(short: Curve, long: Curve, wobble: F64) -> Bool {
+  for i, point in short.points {
+    if short.room_at(F64(i)) < wobble { continue }
+    foot = long.foot(point)
+    if foot.distance <= short.step and foot.room >= wobble and not is_aligned(foot, short, i) {
+      return true
+    }
+  }
+
+  false
+}
