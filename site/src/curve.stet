@@ -74,6 +74,11 @@ fn heading_at(points: [Point], i: Int, is_closed: Bool) -> Point {
 
 pub fn Curve.steps(self) -> Int { @points.size - 1 }
 
+// Counting past an end stops there, or goes round again if the curve is closed.
+pub fn Curve.point_at(self, i: Int) -> Point {
+  @points[if @is_closed { i.floor_mod(@steps()) } else { i.clamp(0, @steps()) }]
+}
+
 pub fn Curve.length(self) -> F64 { @step * F64(@steps()) }
 
 // A tap of the pencil is too short to have a direction.

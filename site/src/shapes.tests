@@ -33,3 +33,12 @@ pub fn diameter(length: F64, degrees: F64) -> List<Point> {
 pub fn branch(length: F64, stem_degrees: F64, turn: F64) -> List<Point> {
   [polar(length, stem_degrees + 180.0), point(400.0, 300.0), polar(length, stem_degrees + turn)]
 }
+
+// How far the furthest point of a curve is from a shape.
+pub fn furthest(from: Curve, shape: [Point]) -> F64 {
+  exact = Curve.through(shape, 0.1)
+  from.points.map(each => exact.foot(each).distance).max() else 0.0
+}
+
+// How close a curve comes to a point.
+pub fn miss(line: Curve, x: F64, y: F64) -> F64 { line.foot(point(x, y)).distance }
