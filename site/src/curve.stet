@@ -79,6 +79,14 @@ pub fn Curve.point_at(self, i: Int) -> Point {
   @points[if @is_closed { i.floor_mod(@steps()) } else { i.clamp(0, @steps()) }]
 }
 
+pub fn Curve.ends(self) -> List<Point> {
+  if @is_closed { [] } else { [@points[0], @points[@steps()]] }
+}
+
+pub fn Curve.reversed(self) -> Curve {
+  Curve { ..self, points: @points.reversed(), headings: @headings.reversed().map(each => -each) }
+}
+
 pub fn Curve.length(self) -> F64 { @step * F64(@steps()) }
 
 // A tap of the pencil is too short to have a direction.

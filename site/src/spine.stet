@@ -1,0 +1,143 @@
+// The shared path of several tries. It starts as the longest of them, and grows from each end along
+// whichever try goes furthest. It only has to put their points in order, so it may be rough.
+import ./curve { Curve }
+import ./geometry { Point, distance, ease, path_length }
+
+// In wobbles, how near to the spine's end a try has to pass to carry it on.
+const continuing_reach = 2.5
+
+// In wobbles, how far to the side of a line a try can be and still have a say in it.
+pub const widest_bundle = 4.0
+
+pub fn spine_of(tries: [Curve]) -> Curve {
+  require not tries.is_empty()
+
+  var unused = tries.sorted_by(each => each.length())
+  var spine = closed_if_loop(unused.remove(unused.size - 1))
+  loop {
+    for _ in 0..2 { spine = grow(spine, edit unused).reversed() }
+    if spine.is_closed { return spine }
+    spine = closed_if_loop(bridge(spine, edit unused) else return spine)
+  }
+}
+
+fn grow(take start: Curve, edit unused: List<Curve>) -> Curve {
+  var spine = start
+  while not spine.is_closed {
+    var best = 0, longest = List<Point>()
+    for i, each in unused {
+      more = overhang(spine, each)
+      if path_length(more) > path_length(longest) { (best, longest) = (i, more) }
+    }
+
+    if path_length(longest) < spine.grain { break }
+    wobble = unused.remove(best).wobble()
+    spine = closed_if_loop(Curve.through(spliced(spine.points, longest, wobble), spine.grain))
+  }
+
+  spine
+}
+
+// The part of a try that goes on from the spine's last point, in the spine's direction.
+fn overhang(spine: Curve, other: Curve) -> List<Point> {
+  (end, heading) = (spine.points[spine.steps()], spine.headings[spine.steps()])
+  foot = other.foot(end, heading: heading)
+  agreement = foot.heading.dot(heading)
+  if foot.room == 0.0
+      or foot.distance > continuing_reach * other.wobble()
+      or agreement.abs() < 0.7 {
+    return []
+  }
+
+  passed = foot.place.floor().to_int_clamped(0, other.steps())
+  ahead = if agreement > 0.0 {
+    other.points[passed + 1..].list()
+  } else {
+    other.points[..=passed].reversed()
+  }
+
+  [foot.point] + ahead
+}
+
+// Adds `more` to a path, easing across the sideways gap between them.
+fn spliced(path: [Point], more: [Point], wobble: F64) -> List<Point> {
+  gap = path[path.size - 1] - more[0]
+  var points: List<Point> = path, walked = 0.0
+  for i in 1..more.size {
+    walked += distance(more[i - 1], more[i])
+    points.push(more[i] + gap * (1.0 - ease(walked / (3.0 * wobble))))
+  }
+
+  points
+}
+
+// A bundle that was split or merged by hand may have gaps. This jumps the shortest one, from an end
+// of the spine to an end of a try that the spine doesn't pass yet.
+fn bridge(spine: Curve, edit unused: List<Curve>) -> Curve? {
+  unused.retain(each => not lies_along(each, spine))
+  _ = unused.first() else return none
+  unused.sort_by(each => gap_between_ends(spine, each))
+  next = unused.remove(0)
+  joins = [
+    (spine, next),
+    (spine, next.reversed()),
+    (spine.reversed(), next),
+    (spine.reversed(), next.reversed()),
+  ]
+  (head, tail) = try joins.min_by(((a, b)) => distance(a.points[a.steps()], b.points[0]))
+  Curve.through(head.points + tail.points, spine.grain)
+}
+
+pub fn gap_between_ends(a: Curve, b: Curve) -> F64 {
+  var gap = F64.infinity()
+  for from in a.ends() {
+    for to in b.ends() { gap = min(gap, distance(from, to)) }
+  }
+
+  gap
+}
+
+// Whether most of a curve is beside the spine, and not far off or past an end of it.
+pub fn lies_along(curve: Curve, spine: Curve) -> Bool {
+  if curve.is_dot() {
+    return spine.foot(curve.points[0]).distance <= curve.wobble()
+  }
+
+  reach = widest_bundle * curve.wobble()
+  spine.feet_of(curve).count(foot => foot.room > 0.0 and foot.distance <= reach) * 2
+    > curve.points.size
+}
+
+// A curve that comes round to its own start is a loop, as long as one lap stands for all of it. So
+// a circle that's drawn round and round is closed, and a spiral or a 9 isn't.
+fn closed_if_loop(take curve: Curve) -> Curve {
+  if curve.is_closed or curve.is_dot() { return curve }
+  (start, end) = first_lap(curve) else return curve
+  ring = Curve.through(drawn_shut(curve.points[start..=end]), curve.grain, is_closed: true)
+  if ring.feet_of(curve).all(foot => foot.distance <= 1.3 * ring.wobble()) { ring } else { curve }
+}
+
+// Where a curve first draws level with an earlier point, going the same way. That point is near
+// the start, but not always at it, since a hand takes a moment to settle into a loop.
+fn first_lap(curve: Curve) -> (Int, Int)? {
+  reach = curve.wobble()
+  for start in 0..=curve.steps() / 8 by 3 {
+    heading = curve.headings[start]
+    for end in start + 8..=curve.steps() {
+      if distance(curve.points[start], curve.points[end]) > reach { continue }
+      ahead = (curve.points[end] - curve.points[start]).dot(heading)
+      if ahead.abs() <= 0.6 * curve.step and curve.headings[end].dot(heading) > 0.8 {
+        return (start, end)
+      }
+    }
+  }
+
+  none
+}
+
+// Bends the second half of a lap until it meets the start.
+fn drawn_shut(lap: [Point]) -> List<Point> {
+  last = lap.size - 1
+  gap = lap[0] - lap[last]
+  List.filled_by(lap.size, i => lap[i] + gap * ease(2.0 * F64(i) / F64(last) - 1.0))
+}

@@ -1,0 +1,37 @@
+import ./shapes { arc, curve, eight, furthest, line, miss, polar }
+
+test "short strokes in any order and direction make one path from end to end" {
+  spine = spine_of([
+    curve(line(290.0, 0.0, 200.0, 0.0)),
+    curve(line(0.0, 0.0, 90.0, 0.0)),
+    curve(line(270.0, 0.0, 350.0, 0.0)),
+    curve(line(120.0, 0.0, 220.0, 0.0)),
+    curve(line(140.0, 0.0, 60.0, 0.0)),
+  ])
+  expect spine.length().is_near(350.0, 0.01)
+  expect miss(spine, 0.0, 0.0) < 0.01 and miss(spine, 350.0, 0.0) < 0.01
+}
+
+test "arcs that go all the way round close into one lap" {
+  spine = spine_of([0.0, 180.0, 90.0, 270.0].map(from => curve(arc(100.0, from, from + 120.0))))
+  expect spine.is_closed and spine.length().is_near(628.0, 3.0)
+}
+
+test "a circle that's drawn three times round is one lap" {
+  spine = spine_of([curve(arc(100.0, 0.0, 1080.0))])
+  expect spine.is_closed and spine.length().is_near(628.0, 3.0)
+}
+
+test "a C, a spiral, a 9 and an unfinished 8 stay open" {
+  spiral = List.filled_by(200, i => polar(20.0 + F64(i) * 0.6, F64(i) * 6.0))
+  nine = arc(60.0, 0.0, 360.0) + line(460.0, 300.0, 460.0, 500.0)
+  for shape in [arc(100.0, 15.0, 345.0), spiral, nine, eight(200.0)] {
+    spine = spine_of([curve(shape)])
+    expect not spine.is_closed and furthest(curve(shape), spine.points) < 0.5
+  }
+}
+
+test "a gap is bridged between the nearest ends" {
+  spine = spine_of([curve(line(0.0, 0.0, 200.0, 0.0)), curve(line(-120.0, 0.0, -20.0, 0.0))])
+  expect spine.length().is_near(320.0, 0.01)
+}
