@@ -1,0 +1,72 @@
+// A rough stroke, exactly as it was drawn, and the curve that it was aiming for.
+import ./curve { Curve }
+import ./geometry { Point }
+import ./ink { ink_through }
+import ./meeting { meeting }
+import ./smoothing { corners, straightness }
+
+pub type Stroke {
+  // A sketch numbers its strokes from 0, in the order that they were drawn.
+  pub readonly key id: Int,
+  pub readonly trace: List<Point>,
+  pub readonly gist: Curve,
+}
+
+pub fn Stroke.new(id: Int, trace: [Point], grain: F64) -> Stroke {
+  require not trace.is_empty()
+  claim result.id == id and identical(result.trace, trace)
+
+  Stroke { id, trace, gist: gist_of(Curve.through(trace, grain)) }
+}
+
+// Whether two strokes cross or fork. Putting the earlier first makes the answer the same both ways.
+pub fn clash(a: Stroke, b: Stroke) -> Bool {
+  if a.id == b.id { return false }
+  if a.id < b.id { meeting(a.gist, b.gist).is_clash() } else { meeting(b.gist, a.gist).is_clash() }
+}
+
+// Someone who scrubs back and forth without lifting the pencil has made several tries in one
+// stroke. A zigzag or a handwritten m turns back too, but its legs go to different places.
+fn gist_of(whole: Curve) -> Curve {
+  if whole.is_dot() { return whole }
+  curve = without_hooks(whole)
+  legs = legs_of(curve)
+  if legs.size > 1 {
+    line = ink_through(legs)
+    if legs.all(leg => retraces(leg, line)) { return line }
+  }
+
+  ink_through([curve])
+}
+
+fn retraces(leg: Curve, line: Curve) -> Bool {
+  line.feet_of(leg).all(foot => foot.distance <= 0.8 * line.wobble())
+    and line.length() > 6.0 * line.wobble()
+}
+
+// A pencil often skids sideways as it lands or lifts.
+fn without_hooks(curve: Curve) -> Curve {
+  longest_hook = min(3, curve.steps() / 8)
+  turns = corners(curve)
+  start = turns.first_where(i => i <= longest_hook) else 0
+  end = turns.last_where(i => i >= curve.steps() - longest_hook) else curve.steps()
+  Curve.through(curve.points[start..=end], curve.grain)
+}
+
+// Cuts a curve wherever it turns right back on itself.
+fn legs_of(curve: Curve) -> List<Curve> {
+  var legs = List<Curve>(), start = 0
+  for i in 1..=curve.steps() {
+    if i == curve.steps() or (i - start > 3 and turns_back(curve, i)) {
+      legs.push(Curve.through(curve.points[start..=i], curve.grain))
+      start = i
+    }
+  }
+
+  legs
+}
+
+fn turns_back(curve: Curve, i: Int) -> Bool {
+  here = straightness(curve, i, 4)
+  here < -0.5 and here <= straightness(curve, i - 1, 4) and here <= straightness(curve, i + 1, 4)
+}
