@@ -16,12 +16,13 @@ const shallow_parting = 1.6
 const steep_parting = 1.0
 
 pub fn meeting(a: Curve, b: Curve) -> Meeting {
-  if a.is_dot() or b.is_dot() { return :apart }
-  wobble = min(a.wobble(), b.wobble())
-  if not a.bounds.is_within(widest_run * wobble, b.bounds) { return :apart }
+  if a.length() <= b.length() { measure(a, b) } else { measure(b, a) }
+}
 
-  // The shorter curve is measured against the longer.
-  (short, long) = if a.length() <= b.length() { (a, b) } else { (b, a) }
+fn measure(short: Curve, long: Curve) -> Meeting {
+  if short.is_dot() or long.is_dot() { return :apart }
+  wobble = min(short.wobble(), long.wobble())
+  if not short.bounds.is_within(widest_run * wobble, long.bounds) { return :apart }
   samples = sample(short, long, wobble)
   runs = runs_among(samples)
   if runs.any(run => parts_ways(run)) { return :fork }

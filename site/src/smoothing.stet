@@ -83,21 +83,27 @@ fn smooth_stretch(points: [Point], leeway: F64, is_closed: Bool = false) -> List
   for radius in blur_radii {
     if radius * 4 > points.size { continue }
     smoothed = relax(points, radius, is_closed)
-    if keeps_shape(smoothed, points, leeway) { return smoothed }
+    if keeps_shape(smoothed, points, radius, leeway) { return smoothed }
   }
 
   if points.size < 3 { points } else { relax(points, 1, is_closed) }
 }
 
-// A tremble goes both ways, so points that have mostly moved to one side have lost some of a bend.
-fn keeps_shape(moved: [Point], points: [Point], leeway: F64) -> Bool {
-  var drift = 0.0
+// A tremble goes both ways, so where the points have mostly moved to one side, a bend has been
+// lost.
+fn keeps_shape(moved: [Point], points: [Point], radius: Int, leeway: F64) -> Bool {
+  var shifts = List<F64>()
   for i in 1..points.size {
     if distance(points[i], moved[i]) > leeway { return false }
-    drift += direction(moved[i - 1], moved[i]).cross(moved[i] - points[i])
+    shifts.push(direction(moved[i - 1], moved[i]).cross(moved[i] - points[i]))
   }
 
-  drift.abs() / F64(points.size) <= leeway / 8.0
+  window = min(4 * radius, shifts.size)
+  for start in 0..=shifts.size - window by radius {
+    if shifts[start..start + window].sum().abs() / F64(window) > leeway / 5.0 { return false }
+  }
+
+  true
 }
 
 // A blur alone shrinks every bend, so what it took away is blurred too, and put back.

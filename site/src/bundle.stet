@@ -1,0 +1,54 @@
+// A bundle is the strokes that were all meant as one line, and that line.
+import ./curve { Curve }
+import ./ink { ink_through }
+import ./stroke { Stroke, clash }
+
+// The pad gathered it, the artist split or merged it by hand, or the artist has lifted its ink.
+pub type Status = gathered | pinned | lifted
+
+pub type Strokes = List<Frozen<Stroke>>
+
+// Bundles are only made here, so there's no way to get one that breaks these claims.
+pub type Bundle {
+  pub readonly strokes: Strokes,
+  pub readonly line: Frozen<Curve>,
+  pub readonly status: Status,
+}
+  claim not @strokes.is_empty()
+  // Strokes that cross or fork are never in one bundle.
+  claim every a in @strokes {
+    every b in @strokes { not clash(a, b) }
+  }
+  // The ink is that of these strokes, and nothing else has any effect on it.
+  claim identical(@line, line_through(@strokes))
+
+pub fn Bundle.new(stroke: Frozen<Stroke>) -> Bundle {
+  claim identical(result.strokes, [stroke]) and result.status == :gathered
+
+  strokes: Strokes = [stroke]
+  Bundle { line: line_through(strokes), strokes, status: :gathered }
+}
+
+fn line_through(strokes: [Frozen<Stroke>]) -> Frozen<Curve> {
+  Frozen.of(ink_through(strokes.sorted_by(stroke => stroke.id).map(stroke => stroke.gist)))
+}
+
+// A bundle goes by the id of its earliest stroke.
+pub fn Bundle.id(self) -> Int {
+  @strokes.map(stroke => stroke.id).min() else panic("A bundle is never empty.")
+}
+
+pub fn Bundle.clashes_with(self, other: Bundle) -> Bool {
+  @strokes.any(a => other.strokes.any(b => clash(a, b)))
+}
+
+pub fn Bundle.united(self, other: Bundle, status: Status) -> Bundle? {
+  claim (result is none) == @clashes_with(other)
+  claim if result is some(both) {
+    identical(both.strokes, @strokes + other.strokes) and both.status == status
+  }
+
+  if @clashes_with(other) { return none }
+  strokes = @strokes + other.strokes
+  Bundle { line: line_through(strokes), strokes, status }
+}

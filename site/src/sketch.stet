@@ -1,0 +1,96 @@
+// A sketch is every stroke that has been drawn, and the bundles that they're gathered into.
+import ./bundle { Bundle, Strokes }
+import ./gathering { Eagerness, attraction, closeness_rank, gathered, usual_eagerness }
+import ./geometry { Point }
+import ./stroke { Stroke }
+
+pub type Sketch {
+  pub readonly strokes: Strokes = [],
+  pub readonly bundles: List<Bundle> = [],
+  pub readonly eagerness: Eagerness = usual_eagerness,
+}
+  // No two strokes are the same one, and every stroke is in exactly one bundle.
+  claim every i, stroke in @strokes { stroke.id == i }
+  claim every stroke: Frozen<Stroke> { times_held(@bundles, stroke) == @strokes.count_of(stroke) }
+
+spec fn times_held(bundles: [Bundle], stroke: Frozen<Stroke>) -> Int {
+  bundles.sum(bundle => bundle.strokes.count_of(stroke))
+}
+
+pub fn Sketch.new() -> Sketch { Sketch {} }
+
+// Adds a stroke. The bundle that it ends up in becomes the last.
+pub fn Sketch.draw(edit self, trace: [Point], grain: F64) {
+  require not trace.is_empty()
+  spec id = old @strokes.size
+
+  // The stroke is kept as it was drawn, and so is every earlier one.
+  claim @strokes.size == id + 1 and identical(@strokes[id].trace, trace)
+  claim identical(@strokes[..id], old @strokes) and @eagerness == old @eagerness
+  claim changes_only_what_it_joins(@strokes[id], old @bundles, @bundles, @eagerness)
+
+  stroke = Frozen.of(Stroke(@strokes.size, trace, grain))
+  @strokes.push(stroke)
+  settle(edit @bundles, stroke, @eagerness)
+}
+
+// Each bundle is just as it was, ink and all, unless the stroke runs with it and has joined it.
+spec fn changes_only_what_it_joins(
+  stroke: Frozen<Stroke>,
+  before: [Bundle],
+  after: [Bundle],
+  eagerness: Eagerness,
+) -> Bool {
+  home = after.last() else return false
+  holds(home, stroke) and every bundle in before {
+    is_among(bundle, after)
+      or (attraction(Bundle(stroke), bundle, eagerness) is not none and is_inside(bundle, home))
+  }
+}
+
+spec fn holds(bundle: Bundle, stroke: Frozen<Stroke>) -> Bool {
+  bundle.strokes.count_of(stroke) > 0
+}
+
+spec fn is_inside(part: Bundle, whole: Bundle) -> Bool {
+  every stroke: Frozen<Stroke> { not holds(part, stroke) or holds(whole, stroke) }
+}
+
+spec fn is_among(bundle: Bundle, bundles: [Bundle]) -> Bool { bundles.count_of(bundle) > 0 }
+
+// The stroke starts a bundle of its own, which takes in those that it runs with, closest first.
+fn settle(edit bundles: List<Bundle>, stroke: Frozen<Stroke>, eagerness: Eagerness) {
+  claim every other: Frozen<Stroke> {
+    times_held(bundles, other) == times_held(old bundles, other) + [stroke].count_of(other)
+  }
+
+  claim changes_only_what_it_joins(stroke, old bundles, bundles, eagerness)
+
+  newcomer = Bundle(stroke)
+  var suitors = bundles.filter(bundle => attraction(newcomer, bundle, eagerness) is not none)
+  bundles.retain(bundle => attraction(newcomer, bundle, eagerness) is none)
+  suitors.sort_by(bundle => closeness_rank(newcomer, bundle, eagerness))
+
+  var grown = copy newcomer
+  for i, suitor in suitors {
+    invariant every other: Frozen<Stroke> {
+      times_held(bundles, other) + grown.strokes.count_of(other) + times_held(suitors[i..], other)
+        == times_held(old bundles, other) + [stroke].count_of(other)
+    }
+
+    invariant holds(grown, stroke)
+    invariant every bundle in old bundles {
+      attraction(newcomer, bundle, eagerness) is not none or is_among(bundle, bundles)
+    }
+
+    invariant every done in suitors[..i] { is_among(done, bundles) or is_inside(done, grown) }
+
+    if gathered(grown, suitor, eagerness) is some(both) {
+      grown = both
+    } else {
+      bundles.push(suitor)
+    }
+  }
+
+  bundles.push(grown)
+}

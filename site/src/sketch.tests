@@ -1,0 +1,64 @@
+import ./geometry { point }
+import ./shapes { arc, branch, diameter, furthest, line }
+
+pub fn sketch_of(traces: [List<Point>]) -> Sketch {
+  var sketch = Sketch()
+  for trace in traces { sketch.draw(trace, 1.0) }
+  sketch
+}
+
+// The ids of the strokes in each bundle, in order.
+pub fn groups(sketch: Sketch) -> List<List<Int>> {
+  sketch.bundles.map(bundle => bundle.strokes.map(stroke => stroke.id).sorted()).sorted()
+}
+
+pub fn level(y: F64) -> List<Point> { line(0.0, y, 400.0, y) }
+
+test "tries at one line are one bundle, and a line further off is another" {
+  expect groups(sketch_of([level(0.0), level(100.0), level(8.0), level(-5.0)])) == [[0, 2, 3], [1]]
+}
+
+test "the tries at two lines that cross go to their own lines" {
+  sketch = sketch_of([0.0, 40.0, 2.0, 38.0, -2.0, 43.0].map(angle => diameter(300.0, angle)))
+  expect groups(sketch) == [[0, 2, 4], [1, 3, 5]]
+}
+
+test "a stroke along the stem of a fork joins one branch, and the fork stays" {
+  stem = line(210.0, 300.0, 390.0, 300.0)
+  sketch = sketch_of([branch(200.0, 0.0, -25.0), branch(200.0, 0.0, 25.0), stem])
+  expect groups(sketch) is [[0, 2], [1]] | [[0], [1, 2]]
+}
+
+test "a fork that's built up from short strokes stays a fork" {
+  var traces = List<List<Point>>()
+  for i in 0..12 {
+    traces.push(line(100.0 + F64(i) * 45.0, 200.0, 180.0 + F64(i) * 45.0, 200.0))
+  }
+
+  for i in 0..6 {
+    traces.push(arc(100.0, 260.0 + F64(i) * 20.0, 300.0 + F64(i) * 20.0))
+  }
+
+  sketch = sketch_of(traces)
+  expect sketch.bundles.size == 2
+  for bundle in sketch.bundles {
+    for stroke in bundle.strokes { expect furthest(stroke.gist, bundle.line.points) < 16.0 }
+  }
+}
+
+test "a stroke that spans the gap between two bundles makes them one" {
+  halves = [line(0.0, 0.0, 150.0, 0.0), line(250.0, 0.0, 400.0, 0.0)]
+  expect groups(sketch_of(halves)) == [[0], [1]]
+  sketch = sketch_of(halves + [line(100.0, 0.0, 300.0, 0.0)])
+  expect groups(sketch) == [[0, 1, 2]]
+  expect sketch.bundles[0].line.length().is_near(400.0, 0.1)
+}
+
+test "a stroke between two lines joins the nearer" {
+  expect groups(sketch_of([level(0.0), level(30.0), level(17.0)])) == [[0], [1, 2]]
+  expect groups(sketch_of([level(0.0), level(30.0), level(13.0)])) == [[0, 2], [1]]
+}
+
+test "a tap is kept, as a dot of its own" {
+  expect groups(sketch_of([level(0.0), [point(200.0, 0.0)]])) == [[0], [1]]
+}
