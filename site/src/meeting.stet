@@ -3,7 +3,8 @@
 import ./curve { Curve, Foot }
 
 // A run's looseness is how far apart the curves are, where 1 is what a hand usually misses by.
-pub type Meeting = apart | run(looseness: F64) | crossing | fork
+// A slight fork is one that two shaky tries could make by straying to either side of one line.
+pub type Meeting = apart | run(looseness: F64) | crossing | slight_fork | fork
 
 // The cosine of 25 degrees. Curves that meet more steeply aren't going the same way.
 const same_way = 0.906
@@ -15,6 +16,9 @@ const touching = 0.6
 const shallow_parting = 1.6
 const steep_parting = 1.0
 
+// A fork that opens this many times as far as it has to is past doubt.
+const plain_fork = 1.7
+
 pub fn meeting(a: Curve, b: Curve) -> Meeting {
   if a.length() <= b.length() { measure(a, b) } else { measure(b, a) }
 }
@@ -25,7 +29,8 @@ fn measure(short: Curve, long: Curve) -> Meeting {
   if not short.bounds.is_within(widest_run * wobble, long.bounds) { return :apart }
   samples = sample(short, long, wobble)
   runs = runs_among(samples)
-  if runs.any(run => parts_ways(run)) { return :fork }
+  if runs.any(run => parting(run) > plain_fork) { return :fork }
+  if runs.any(run => parting(run) > 1.0) { return :slight_fork }
 
   shared = F64(samples.count(each => each.is_shared())) * short.step
   if shared >= min(wobble, short.length() / 2.0) { return :run(looseness(runs)) }
@@ -72,12 +77,17 @@ fn runs_among(samples: [Sample]) -> List<List<Sample>> {
   runs
 }
 
-fn parts_ways(run: [Sample]) -> Bool {
-  narrowest = run.filter(each => each.is_shared()).map(each => each.gap).min() else return false
-  narrowest <= touching
-    and run.any(
-      each => each.gap - narrowest > if each.is_aligned { shallow_parting } else { steep_parting }
-    )
+// How far curves that touch go on to part, where 1 is just enough to be a fork.
+fn parting(run: [Sample]) -> F64 {
+  narrowest = run.filter(each => each.is_shared()).map(each => each.gap).min() else return 0.0
+  if narrowest > touching { return 0.0 }
+  var widest = 0.0
+  for each in run {
+    enough = if each.is_aligned { shallow_parting } else { steep_parting }
+    widest = max(widest, (each.gap - narrowest) / enough)
+  }
+
+  widest
 }
 
 // Halfway between the usual gap and the widest.

@@ -44,15 +44,17 @@ test "straight strokes that cross clash" (a: Length, b: Length, from: Degrees, b
   expect meet(diameter(F64(a), F64(from)), diameter(F64(b), F64(from + by))).is_clash()
 }
 
-test "long strokes clash even at a shallow crossing" {
-  expect meet(diameter(400.0, 0.0), diameter(400.0, 12.0)).is_clash()
+test "long strokes don't run together even at a shallow crossing" {
+  expect meet(diameter(400.0, 0.0), diameter(400.0, 12.0)) == :slight_fork
+  expect meet(diameter(400.0, 0.0), diameter(400.0, 22.0)) == :fork
 }
 
 test "a branch off a stem is a fork" (length: BranchLength, stem: Degrees, turn: ForkAngle) {
   straight = branch(F64(length), F64(stem), 0.0)
   turning = branch(F64(length), F64(stem), F64(turn))
-  expect meet(straight, turning) == :fork
-  expect meet(turning.reversed(), straight) == :fork
+  for found in [meet(straight, turning), meet(turning.reversed(), straight)] {
+    expect found == :fork or (turn < 30 and found == :slight_fork)
+  }
 }
 
 test "a tangent to a circle forks from it" {
