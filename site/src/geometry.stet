@@ -5,6 +5,9 @@ pub type Point = Vec2<F64>
 
 pub fn point(x: F64, y: F64) -> Point { Vec2 { x, y } }
 
+// Strokes are kept to a tenth of a unit, so that saving one loses nothing.
+pub fn snapped(near: Point) -> Point { (near * 10.0).map(each => each.round()) / 10.0 }
+
 pub fn distance(a: Point, b: Point) -> F64 {
   (dx, dy) = (b.x - a.x, b.y - a.y)
   (dx * dx + dy * dy).sqrt()

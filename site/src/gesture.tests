@@ -1,0 +1,55 @@
+const still = Placement {}
+
+fn mouse(x: F64, button: Int = 0) -> PointerEvent { PointerEvent { id: 1, x, button } }
+
+fn finger(id: Int, x: F64) -> PointerEvent { PointerEvent { id, x, touch: true } }
+
+fn stylus(x: F64) -> PointerEvent { PointerEvent { id: 9, x, pen: true } }
+
+fn across(trail: Trail?) -> List<F64> { (trail else return []).points.map(each => each.x) }
+
+test "a trail is in the paper's units" {
+  zoomed = Placement { x: 100.0, y: 0.0, scale: 2.0 }
+  var gesture = Gesture()
+  gesture.press(mouse(120.0), zoomed)
+  expect gesture.move(mouse(181.0), zoomed) is none
+  trail = gesture.release(mouse(181.0))
+  expect across(trail) == [10.0, 40.5] and trail?.grain == 0.5
+  expect gesture.release(mouse(181.0)) is none
+}
+
+test "the other mouse buttons move the paper" {
+  var gesture = Gesture()
+  gesture.press(mouse(0.0, button: 2), still)
+  expect gesture.move(mouse(50.0), still)?.dx == 50.0
+  expect gesture.release(mouse(50.0)) is none
+}
+
+test "a second finger makes a pinch, and leaves no mark" {
+  var gesture = Gesture()
+  gesture.press(finger(1, 100.0), still)
+  gesture.press(finger(2, 200.0), still)
+  expect gesture.move(finger(2, 300.0), still)?.scale == 2.0
+  expect gesture.release(finger(1, 100.0)) is none and gesture.release(finger(2, 300.0)) is none
+}
+
+test "a stray finger doesn't spoil a stroke that's under way" {
+  var gesture = Gesture()
+  gesture.press(finger(1, 0.0), still)
+  _ = gesture.move(finger(1, 80.0), still)
+  gesture.press(finger(2, 500.0), still)
+  expect gesture.move(finger(2, 600.0), still) is none
+  expect gesture.release(finger(2, 600.0)) is none
+  expect across(gesture.release(finger(1, 80.0))) == [0.0, 80.0]
+}
+
+test "a hand can rest on the glass while a pen draws" {
+  var gesture = Gesture()
+  gesture.press(finger(1, 500.0), still)
+  gesture.press(stylus(0.0), still)
+  _ = gesture.move(stylus(40.0), still)
+  expect gesture.release(finger(1, 500.0)) is none
+  expect across(gesture.release(stylus(40.0))) == [0.0, 40.0]
+  gesture.press(finger(2, 500.0), still)
+  expect gesture.trail is none
+}
