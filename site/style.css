@@ -22,6 +22,9 @@
   width: 100%;
   height: 100%;
   max-width: none;
+  cursor: crosshair;
+  touch-action: none;
+  user-select: none;
   stroke-linecap: round;
   stroke-linejoin: round;
 }
@@ -38,3 +41,58 @@
 .inks { color: var(--ink) }
 .inks.brush .ink { fill: currentColor }
 .inks.liner .ink { fill: none; stroke: currentColor }
+
+.sheet { pointer-events: none }
+
+.trail {
+  fill: none;
+  stroke: #2478b8;
+  stroke-width: 2px;
+  vector-effect: non-scaling-stroke;
+}
+
+/* The bars float over the paper, and only their controls take the pointer. */
+.top-bar, .bottom-bar {
+  position: absolute;
+  inset-inline: 0;
+  display: flex;
+  gap: 8px;
+  padding: 16px 20px;
+  pointer-events: none;
+  user-select: none;
+}
+
+.top-bar { top: 0; align-items: start }
+.top-bar button, .dock { pointer-events: auto }
+.top-bar hgroup { margin-inline-end: auto }
+
+.top-bar h1 {
+  margin: 0;
+  font-size: 1.6rem;
+  font-style: italic;
+  font-weight: 500;
+  line-height: 1.15;
+}
+
+.tally {
+  margin: 0;
+  color: var(--muted-foreground);
+  font-variant-numeric: tabular-nums;
+}
+
+.bottom-bar { bottom: 0; flex-direction: column; align-items: center }
+
+.dock {
+  display: flex;
+  align-items: center;
+  padding: 6px 0;
+  border: 1px solid #e3dccb;
+  border-radius: 16px;
+  background: #fffefb;
+  box-shadow: 0 6px 24px rgb(70 55 20 / 0.1);
+}
+
+.cluster { display: flex; align-items: center; gap: 2px; padding: 0 8px }
+.cluster + .cluster { border-inline-start: 1px solid #e9e3d4 }
+
+.zoom { position: absolute; right: 12px; bottom: 12px }

@@ -1,11 +1,43 @@
+import icons { Icon }
+import extra/zoomable/buttons
+import widgets/tooltips
+import ./camera
 import ./desk
-import ./drawing { Drawing }
-import ./pen { Pen }
+import ./dock { Dock }
+import ./paper { Paper }
 
 view Page() {
   <main class="pad light">
-    <svg class="paper" role="img" aria-label="Drawing paper">
-      <Drawing bundles={desk.sketch.bundles} pen={Pen {}}/>
-    </svg>
+    <Paper/>
+    <TopBar/>
+    <div class="zoom">
+      <buttons.Buttons
+        can_zoom_in={camera.place.scale < camera.max_scale}
+        can_zoom_out={true}
+        on.zoom={if value == 0.0 { camera.show(desk.sketch.bounds()) } else { camera.zoom(value) }}
+      />
+    </div>
+    <Dock/>
+    <tooltips.Tooltips/>
   </main>
+}
+
+view TopBar() {
+  live strokes = desk.sketch.strokes.size.with_noun("stroke", "strokes")
+  live lines = desk.sketch.bundles.size.with_noun("line", "lines")
+
+  <header class="top-bar">
+    <hgroup>
+      <h1>"The Line You Meant"</h1>
+      <p class="tally">"{@strokes}, {@lines}"</p>
+    </hgroup>
+    <button
+      on.click={
+        desk.start_over()
+        camera.show(none)
+      }
+    >
+      <Icon name={icons.plus}/>"New sheet"
+    </button>
+  </header>
 }

@@ -1,7 +1,7 @@
 // A sketch is every stroke that has been drawn, and the bundles that they're gathered into.
 import ./bundle { Bundle, Strokes }
 import ./gathering { Eagerness, attraction, closeness_rank, gathered, usual_eagerness }
-import ./geometry { Point }
+import ./geometry { Bounds, Point }
 import ./stroke { Stroke }
 
 pub type Sketch {
@@ -18,6 +18,11 @@ spec fn times_held(bundles: [Bundle], stroke: Frozen<Stroke>) -> Int {
 }
 
 pub fn Sketch.new() -> Sketch { Sketch {} }
+
+pub fn Sketch.bounds(self) -> Bounds? {
+  points = @strokes.flat_map(stroke => stroke.trace)
+  if points.is_empty() { none } else { Bounds.around(points) }
+}
 
 // Adds a stroke. The bundle that it ends up in becomes the last.
 pub fn Sketch.draw(edit self, trace: [Point], grain: F64) {

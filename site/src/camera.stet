@@ -1,0 +1,39 @@
+// Which part of the paper is in the window.
+import extra/gestures { Motion, Placement }
+import ./example
+import ./geometry { Bounds }
+
+pub const min_scale = 0.2
+pub const max_scale = 4.0
+
+// In pixels, how much of the window the bars cover.
+const top_bar = 64.0
+const bottom_bar = 140.0
+
+pub var place = framing(example.frame)
+
+pub fn follow(motion: Motion) {
+  @place.follow(motion, min_scale: min_scale, max_scale: max_scale)
+}
+
+pub fn zoom(factor: F64) {
+  (width, height) = Window.size()
+  follow(Motion { x: F64(width) / 2.0, y: F64(height) / 2.0, scale: factor })
+}
+
+// Brings a drawing into the window. If there's none, the paper goes back to its natural size.
+pub fn show(drawing: Bounds?) {
+  @place = if drawing is some(bounds) { framing(bounds) } else { Placement {} }
+}
+
+fn framing(bounds: Bounds) -> Placement {
+  (width, height) = Window.size()
+  free_height = F64(height) - top_bar - bottom_bar
+  extent = bounds.padded(20.0).extent()
+  scale = min(F64(width) / extent.x, free_height / extent.y).clamp(min_scale, 1.25)
+  Placement {
+    x: F64(width) / 2.0 - bounds.middle().x * scale,
+    y: top_bar + free_height / 2.0 - bounds.middle().y * scale,
+    scale,
+  }
+}

@@ -1,0 +1,32 @@
+// The controls along the bottom of the window.
+import icons { Icon }
+import ./desk
+
+pub view Dock() {
+  <footer class="bottom-bar">
+    <div class="dock"><Steps/></div>
+  </footer>
+}
+
+view Steps() {
+  <div class="cluster">
+    <button
+      class="ghost icon"
+      aria-label="Undo"
+      data-tip="Undo"
+      disabled={not desk.history.can_undo()}
+      on.click={desk.step_back()}
+    >
+      <Icon name={icons.undo_2}/>
+    </button>
+    <button
+      class="ghost icon"
+      aria-label="Redo"
+      data-tip="Redo"
+      disabled={not desk.history.can_redo()}
+      on.click={desk.step_forward()}
+    >
+      <Icon name={icons.redo_2}/>
+    </button>
+  </div>
+}
