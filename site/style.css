@@ -96,3 +96,14 @@
 .cluster + .cluster { border-inline-start: 1px solid #e9e3d4 }
 
 .zoom { position: absolute; right: 12px; bottom: 12px }
+
+.eagerness { display: grid; gap: 0; width: 172px; padding: 0 16px; line-height: 1.1 }
+.eagerness label { font-size: 0.78rem; font-weight: 500; text-align: center }
+.eagerness input { width: 100%; height: 20px; min-height: 0; margin: 0 }
+
+.eagerness .ends {
+  display: flex;
+  justify-content: space-between;
+  color: var(--muted-foreground);
+  font-size: 0.68rem;
+}

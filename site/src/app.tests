@@ -70,3 +70,15 @@ test "the wheel moves the paper, but not from under a stroke" {
   tab.pointer_up()
   expect ink_heights(tab) == [300]
 }
+
+test "the slider gathers what's already drawn, and its moves are one step to undo" {
+  tab = open_blank_sheet()
+  for y in [200.0, 210.0, 400.0, 426.0] { draw_level(tab, y) }
+  expect ink_heights(tab) == [206, 400, 426]
+  tab.type("Eagerness", "0")
+  expect ink_heights(tab) == [200, 210, 400, 426]
+  tab.type("Eagerness", "10")
+  expect ink_heights(tab) == [206, 417] and tally(tab) == "4 strokes, 2 lines"
+  tab.click("Undo")
+  expect ink_heights(tab) == [206, 400, 426] and tab.value("Eagerness") == "5"
+}

@@ -4,8 +4,23 @@ import ./desk
 
 pub view Dock() {
   <footer class="bottom-bar">
-    <div class="dock"><Steps/></div>
+    <div class="dock"><EagernessSlider/><Steps/></div>
   </footer>
+}
+
+view EagernessSlider() {
+  <div class="cluster eagerness">
+    <label for="eagerness">"Eagerness"</label>
+    <input
+      id="eagerness"
+      type="range"
+      min="0"
+      max="10"
+      value={desk.sketch.eagerness}
+      on.input={desk.set_eagerness(value)}
+    />
+    <div class="ends" aria-hidden="true"><span>"keep apart"</span><span>"combine"</span></div>
+  </div>
 }
 
 view Steps() {

@@ -19,3 +19,12 @@ test "every line that the hand meant gets one ink line" {
   // The others are the eye, its pupil and the sun.
   expect sketch.bundles.size == shapes().size + 3
 }
+
+test "moving the eagerness and moving it back gives the same drawing" {
+  drawn = sketch_of(traces())
+  var adjusted = copy drawn
+  adjusted.regather(1)
+  expect adjusted.bundles.size > drawn.bundles.size
+  adjusted.regather(drawn.eagerness)
+  expect adjusted == drawn
+}

@@ -63,6 +63,30 @@ spec fn is_inside(part: Bundle, whole: Bundle) -> Bool {
 
 spec fn is_among(bundle: Bundle, bundles: [Bundle]) -> Bool { bundles.count_of(bundle) > 0 }
 
+// Gathers the strokes again, as if the pad had always been this eager. What the artist has split,
+// merged or lifted is left alone.
+pub fn Sketch.regather(edit self, eagerness: Eagerness) {
+  claim identical(@strokes, old @strokes) and @eagerness == eagerness
+  claim every bundle in old @bundles { bundle.status == :gathered or is_among(bundle, @bundles) }
+
+  var loose = Strokes()
+  for bundle in @bundles {
+    if bundle.status == :gathered { loose.extend(bundle.strokes) }
+  }
+
+  loose.sort_by(stroke => stroke.id)
+  @bundles = @bundles.filter(bundle => bundle.status != :gathered) + settle_all(loose, eagerness)
+  @eagerness = eagerness
+}
+
+fn settle_all(strokes: [Frozen<Stroke>], eagerness: Eagerness) -> List<Bundle> {
+  claim every stroke: Frozen<Stroke> { times_held(result, stroke) == strokes.count_of(stroke) }
+
+  var bundles = List<Bundle>()
+  for stroke in strokes { settle(edit bundles, stroke, eagerness) }
+  bundles
+}
+
 // The stroke starts a bundle of its own, which takes in those that it runs with, closest first.
 fn settle(edit bundles: List<Bundle>, stroke: Frozen<Stroke>, eagerness: Eagerness) {
   claim every other: Frozen<Stroke> {

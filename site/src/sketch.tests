@@ -62,3 +62,36 @@ test "a stroke between two lines joins the nearer" {
 test "a tap is kept, as a dot of its own" {
   expect groups(sketch_of([level(0.0), [point(200.0, 0.0)]])) == [[0], [1]]
 }
+
+test "eagerness sets how far apart two tries can be" {
+  var sketch = sketch_of([level(0.0), level(10.0), level(200.0), level(226.0)])
+  expect groups(sketch) == [[0, 1], [2], [3]]
+  sketch.regather(0)
+  expect groups(sketch) == [[0], [1], [2], [3]]
+  sketch.regather(10)
+  expect groups(sketch) == [[0, 1], [2, 3]]
+}
+
+type Turn = Int where 20 <= it <= 110
+type Jitter = Int where -6 <= it <= 6
+data Try { is_turning: Bool, shift: Jitter }
+
+// Tries at two shapes, in any order, must never share a bundle.
+fn stay_apart(straight: [Point], turning: [Point], tries: [Try], eagerness: Eagerness) -> Bool {
+  var sketch = Sketch()
+  sketch.regather(eagerness)
+  for each in tries {
+    shape = if each.is_turning { turning } else { straight }
+    sketch.draw(shape.map(at => at + point(0.0, F64(each.shift))), 1.0)
+  }
+
+  groups(sketch).all(ids => ids.all(id => tries[id].is_turning == tries[ids[0]].is_turning))
+}
+
+test "no eagerness closes a fork" (tries: List<Try>, turn: Turn, eagerness: Eagerness) {
+  expect stay_apart(branch(200.0, 0.0, 0.0), branch(200.0, 0.0, F64(turn)), tries, eagerness)
+}
+
+test "no eagerness joins strokes that cross" (tries: List<Try>, turn: Turn, eagerness: Eagerness) {
+  expect stay_apart(diameter(300.0, 0.0), diameter(300.0, F64(turn)), tries, eagerness)
+}
