@@ -1,6 +1,8 @@
-// When the pad takes two bundles to be one line, without being told.
+// When two bundles become one: by themselves, or because the artist says so.
 import ./bundle { Bundle, Status }
+import ./curve { Curve }
 import ./meeting { meeting }
+import ./spine { gap_between_ends, lies_along, widest_bundle }
 
 pub type Eagerness = Int where 0 <= it <= 10
 
@@ -11,6 +13,8 @@ fn reach(eagerness: Eagerness) -> F64 { 0.2 + 0.14 * F64(eagerness) }
 
 // How loosely two bundles run together, or none if they should stay apart.
 pub fn attraction(a: Bundle, b: Bundle, eagerness: Eagerness) -> F64? {
+  // Two lines that the artist has shaped by hand are only ever joined by hand.
+  if a.status == :pinned and b.status == :pinned { return none }
   :run(looseness) = meeting(a.line, b.line) else return none
   if looseness <= reach(eagerness) { looseness } else { none }
 }
@@ -26,4 +30,35 @@ pub fn gathered(a: Bundle, b: Bundle, eagerness: Eagerness) -> Bundle? {
 
   _ = try attraction(a, b, eagerness)
   a.united(b, if b.status == :pinned { Status.pinned } else { a.status })
+}
+
+pub type Refusal = would_clash | too_far
+
+// The artist can overrule the eagerness, but one line still can't be a crossing or a fork.
+pub fn merged(a: Bundle, b: Bundle) -> Bundle {
+  claim if succeeds {
+    identical(result.strokes, a.strokes + b.strokes) and result.status == :pinned
+  }
+
+  met = meeting(a.line, b.line)
+  if met.is_clash() { fail Refusal.would_clash }
+  if met == :apart and not are_side_by_side(a.line, b.line) {
+    if meet_in_a_tee(a.line, b.line) { fail Refusal.would_clash }
+    if gap_between_ends(a.line, b.line) > widest_gap(a.line, b.line) { fail Refusal.too_far }
+  }
+
+  a.united(b, :pinned) else fail Refusal.would_clash
+}
+
+fn widest_gap(a: Curve, b: Curve) -> F64 { widest_bundle * max(a.wobble(), b.wobble()) }
+
+fn are_side_by_side(a: Curve, b: Curve) -> Bool { lies_along(a, b) or lies_along(b, a) }
+
+fn meet_in_a_tee(a: Curve, b: Curve) -> Bool { ends_on_side(a, b) or ends_on_side(b, a) }
+
+fn ends_on_side(stem: Curve, bar: Curve) -> Bool {
+  stem.ends().any(end => {
+    foot = bar.foot(end)
+    foot.distance < bar.wobble() and foot.room > 1.5 * bar.wobble()
+  })
 }

@@ -1,6 +1,6 @@
 // A sketch is every stroke that has been drawn, and the bundles that they're gathered into.
 import ./bundle { Bundle, Strokes }
-import ./gathering { Eagerness, attraction, closeness_rank, gathered, usual_eagerness }
+import ./gathering { Eagerness, attraction, closeness_rank, gathered, merged, usual_eagerness }
 import ./geometry { Bounds, Point }
 import ./stroke { Stroke }
 
@@ -62,6 +62,31 @@ spec fn is_inside(part: Bundle, whole: Bundle) -> Bool {
 }
 
 spec fn is_among(bundle: Bundle, bundles: [Bundle]) -> Bool { bundles.count_of(bundle) > 0 }
+
+// The position of the bundle that holds a stroke.
+pub fn Sketch.home_of(self, id: Int) -> Int? {
+  @bundles.find_where(bundle => bundle.strokes.any(stroke => stroke.id == id))
+}
+
+// Makes one bundle of those at two positions, or fails with the reason why it can't.
+pub fn Sketch.merge(edit self, first: Int, second: Int) {
+  require 0 <= first < second < @bundles.size
+  claim identical(@strokes, old @strokes)
+  claim if fails { identical(self, old self) }
+  claim if succeeds {
+    @bundles.size == old @bundles.size - 1
+      and identical(
+        @bundles[first].strokes,
+        old @bundles[first].strokes + old @bundles[second].strokes,
+      )
+  }
+
+  claim every i, bundle in old @bundles { i == first or i == second or is_among(bundle, @bundles) }
+
+  both = merged(@bundles[first], @bundles[second])
+  @bundles[first] = both
+  _ = @bundles.remove(second)
+}
 
 // Gathers the strokes again, as if the pad had always been this eager. What the artist has split,
 // merged or lifted is left alone.

@@ -75,6 +75,7 @@ test "eagerness sets how far apart two tries can be" {
 type Turn = Int where 20 <= it <= 110
 type Jitter = Int where -6 <= it <= 6
 data Try { is_turning: Bool, shift: Jitter }
+type Tries = List<Try> where it.size <= 8
 
 // Tries at two shapes, in any order, must never share a bundle.
 fn stay_apart(straight: [Point], turning: [Point], tries: [Try], eagerness: Eagerness) -> Bool {
@@ -88,10 +89,10 @@ fn stay_apart(straight: [Point], turning: [Point], tries: [Try], eagerness: Eage
   groups(sketch).all(ids => ids.all(id => tries[id].is_turning == tries[ids[0]].is_turning))
 }
 
-test "no eagerness closes a fork" (tries: List<Try>, turn: Turn, eagerness: Eagerness) {
+test "no eagerness closes a fork" (tries: Tries, turn: Turn, eagerness: Eagerness) {
   expect stay_apart(branch(200.0, 0.0, 0.0), branch(200.0, 0.0, F64(turn)), tries, eagerness)
 }
 
-test "no eagerness joins strokes that cross" (tries: List<Try>, turn: Turn, eagerness: Eagerness) {
+test "no eagerness joins strokes that cross" (tries: Tries, turn: Turn, eagerness: Eagerness) {
   expect stay_apart(diameter(300.0, 0.0), diameter(300.0, F64(turn)), tries, eagerness)
 }

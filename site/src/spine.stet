@@ -97,15 +97,20 @@ pub fn gap_between_ends(a: Curve, b: Curve) -> F64 {
   gap
 }
 
-// Whether most of a curve is beside the spine, and not far off or past an end of it.
+// Whether most of a curve runs beside the spine, and isn't far off or past an end of it.
 pub fn lies_along(curve: Curve, spine: Curve) -> Bool {
   if curve.is_dot() {
     return spine.foot(curve.points[0]).distance <= curve.wobble()
   }
 
   reach = widest_bundle * curve.wobble()
-  spine.feet_of(curve).count(foot => foot.room > 0.0 and foot.distance <= reach) * 2
-    > curve.points.size
+  var beside = 0
+  for i, foot in spine.feet_of(curve) {
+    is_parallel = foot.heading.dot(curve.headings[i]).abs() > 0.8
+    if is_parallel and foot.room > 0.0 and foot.distance <= reach { beside += 1 }
+  }
+
+  beside * 2 > curve.points.size
 }
 
 // A curve that comes round to its own start is a loop, as long as one lap stands for all of it. So

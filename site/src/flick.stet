@@ -1,0 +1,48 @@
+// What a flick means. It's a quick stroke that leaves no mark, and acts on the lines it touches.
+import ./bundle { Bundle }
+import ./curve { Curve }
+import ./gathering { Refusal }
+import ./sketch { Sketch }
+
+// In pixels, how near to a line counts as touching it.
+const reach = 9.0
+
+// The ids of the bundles whose lines a flick touches, in the order that it reaches them.
+pub fn touched(bundles: [Bundle], flick: Curve) -> List<Int> {
+  near = reach * flick.grain
+  var found = List<(Int, Int)>()
+  for bundle in bundles {
+    if not bundle.line.bounds.is_within(near, flick.bounds) { continue }
+    at = flick.points.find_where(point => bundle.line.foot(point).distance <= near) else continue
+    found.push((at, bundle.id()))
+  }
+
+  found.sorted().map(each => each.1)
+}
+
+pub type Outcome = done | missed | refused(Refusal)
+
+// Merges all that can be merged of the lines that a flick touches. In a busy drawing it's hard to
+// touch only the lines that you mean, so one that can't be merged doesn't stop the others.
+pub fn merge_along(edit sketch: Sketch, flick: Curve) -> Outcome {
+  ids = touched(sketch.bundles, flick)
+  var outcome = Outcome.missed
+  for later in 1..ids.size {
+    for earlier in reverse 0..later {
+      (a, b) = (home(sketch, ids[earlier]), home(sketch, ids[later]))
+      if a == b { continue }
+      sketch.merge(min(a, b), max(a, b)) catch refusal {
+        if outcome == :missed { outcome = :refused(refusal) }
+        continue
+      }
+
+      outcome = :done
+    }
+  }
+
+  outcome
+}
+
+fn home(sketch: Sketch, id: Int) -> Int {
+  sketch.home_of(id) else panic("Every stroke is in a bundle.")
+}

@@ -1,0 +1,58 @@
+import ./geometry { Point }
+import ./shapes { arc, branch, curve, diameter, furthest, line, miss, path }
+import ./sketch { groups, level, sketch_of }
+
+fn downward(x: F64) -> Curve { curve(line(x, -50.0, x, 350.0)) }
+
+test "a flick across two lines merges them, and leaves a third alone" {
+  var sketch = sketch_of([level(0.0), level(500.0), level(31.0)])
+  expect merge_along(edit sketch, downward(200.0)) == :done
+  expect groups(sketch) == [[0, 2], [1]]
+  expect furthest(sketch.bundles[0].line, level(20.0)) < 0.1
+}
+
+test "a flick over a gap joins two lines end to end" {
+  var sketch = sketch_of([line(0.0, 0.0, 200.0, 0.0), line(430.0, 0.0, 230.0, 0.0)])
+  expect merge_along(edit sketch, curve(line(180.0, 0.0, 250.0, 0.0))) == :done
+  expect sketch.bundles[0].line.length().is_near(430.0, 0.1)
+}
+
+test "lines that meet at a corner merge into one with a corner" {
+  var sketch = sketch_of([line(0.0, 0.0, 200.0, 0.0), line(200.0, 0.0, 200.0, 150.0)])
+  expect merge_along(edit sketch, curve(line(150.0, -10.0, 210.0, 50.0))) == :done
+  expect furthest(sketch.bundles[0].line, path([(0.0, 0.0), (200.0, 0.0), (200.0, 150.0)])) < 1.5
+  expect miss(sketch.bundles[0].line, 200.0, 150.0) < 0.1
+}
+
+fn refusal_of(a: List<Point>, b: List<Point>) -> Outcome {
+  var sketch = sketch_of([a, b])
+  outcome = merge_along(edit sketch, curve(a + b))
+  if sketch != sketch_of([a, b]) { panic("The sketch was changed.") }
+  outcome
+}
+
+test "a crossing, a fork and a T can't be merged, and nor can lines that are far apart" {
+  expect refusal_of(diameter(200.0, 0.0), diameter(200.0, 70.0)) == :refused(:would_clash)
+  expect refusal_of(branch(200.0, 0.0, -20.0), branch(200.0, 0.0, 20.0)) == :refused(:would_clash)
+  expect refusal_of(level(0.0), line(200.0, 0.0, 200.0, 200.0)) == :refused(:would_clash)
+  expect refusal_of(level(0.0), level(200.0)) == :refused(:too_far)
+}
+
+test "a line that's in the way doesn't stop a merge" {
+  var sketch = sketch_of([level(0.0), level(30.0), line(100.0, -100.0, 300.0, 100.0)])
+  expect merge_along(edit sketch, downward(170.0)) == :done
+  expect groups(sketch) == [[0, 1], [2]]
+}
+
+test "a flick that touches one line or none merges nothing" {
+  var sketch = sketch_of([level(0.0)])
+  expect merge_along(edit sketch, downward(200.0)) == :missed
+  expect merge_along(edit sketch, downward(900.0)) == :missed
+}
+
+test "a merge outlasts the slider" {
+  var sketch = sketch_of([level(0.0), level(31.0)])
+  _ = merge_along(edit sketch, downward(200.0))
+  sketch.regather(0)
+  expect groups(sketch) == [[0, 1]]
+}
