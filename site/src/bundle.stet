@@ -52,3 +52,25 @@ pub fn Bundle.united(self, other: Bundle, status: Status) -> Bundle? {
   strokes = @strokes + other.strokes
   Bundle { line: line_through(strokes), strokes, status }
 }
+
+// The strokes that stay, and those whose ids are `leaving`. It's none unless there are some of
+// each.
+pub fn Bundle.divided(self, leaving: [Int]) -> (Bundle, Bundle)? {
+  claim (result is not none)
+    == (@strokes.any(s => leaving.has(s.id)) and @strokes.any(s => not leaving.has(s.id)))
+  claim if result is some((kept, left)) {
+    is_permutation(kept.strokes + left.strokes, @strokes)
+      and kept.strokes.all(s => not leaving.has(s.id))
+      and left.strokes.all(s => leaving.has(s.id))
+      and kept.status == :pinned
+      and left.status == :pinned
+  }
+
+  kept = @strokes.filter(stroke => not leaving.has(stroke.id))
+  left = @strokes.filter(stroke => leaving.has(stroke.id))
+  if kept.is_empty() or left.is_empty() { return none }
+  (
+    Bundle { line: line_through(kept), strokes: kept, status: :pinned },
+    Bundle { line: line_through(left), strokes: left, status: :pinned },
+  )
+}

@@ -2,6 +2,7 @@
 import ./bundle { Bundle }
 import ./curve { Curve }
 import ./gathering { Refusal }
+import ./parting { leaving }
 import ./sketch { Sketch }
 
 // In pixels, how near to a line counts as touching it.
@@ -41,6 +42,23 @@ pub fn merge_along(edit sketch: Sketch, flick: Curve) -> Outcome {
   }
 
   outcome
+}
+
+// A bundle's id, and the ids of the strokes that would leave it.
+pub data Cut { bundle: Int, leaving: List<Int> }
+
+// A flick splits just one bundle, the one that it keeps closest to.
+pub fn planned_cut(bundles: [Bundle], flick: Curve) -> Cut? {
+  ids = touched(bundles, flick)
+  candidates = bundles.filter(bundle => bundle.strokes.size > 1 and ids.has(bundle.id()))
+  nearest =
+    try candidates.min_by(bundle => bundle.line.feet_of(flick).map(foot => foot.distance).sum())
+  Cut { bundle: nearest.id(), leaving: leaving(nearest, flick) }
+}
+
+pub fn split_along(edit sketch: Sketch, flick: Curve) -> Bool {
+  cut = planned_cut(sketch.bundles, flick) else return false
+  sketch.split(home(sketch, cut.bundle), cut.leaving)
 }
 
 fn home(sketch: Sketch, id: Int) -> Int {

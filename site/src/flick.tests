@@ -56,3 +56,45 @@ test "a merge outlasts the slider" {
   sketch.regather(0)
   expect groups(sketch) == [[0, 1]]
 }
+
+fn split_groups(traces: [List<Point>], flick: Curve) -> List<List<Int>> {
+  var sketch = sketch_of(traces)
+  if sketch.bundles.size != 1 or not split_along(edit sketch, flick) { return [] }
+  groups(sketch)
+}
+
+test "a flick across long tries parts them at the widest gap" {
+  tries = [0.0, 13.0, 2.0, 15.0, -1.0].map(level)
+  expect split_groups(tries, downward(200.0)) == [[0, 2, 4], [1, 3]]
+}
+
+test "a flick between tries parts them there, even at a narrow gap" {
+  tries = [0.0, 13.0, 4.0].map(level)
+  expect split_groups(tries, curve(line(150.0, 2.0, 250.0, 2.0))) == [[0], [1, 2]]
+}
+
+test "a flick across a chain of short strokes cuts the line there" {
+  chain = List.filled_by(6, i => line(F64(i) * 60.0, 0.0, F64(i) * 60.0 + 90.0, 0.0))
+  expect split_groups(chain, downward(135.0)) == [[0, 1], [2, 3, 4, 5]]
+}
+
+test "a flick across a ring of arcs parts it into halves" {
+  ring = [0.0, 90.0, 180.0, 270.0].map(from => arc(100.0, from - 15.0, from + 105.0))
+  expect split_groups(ring, curve(line(480.0, 300.0, 520.0, 300.0))) == [[0, 1], [2, 3]]
+}
+
+test "two tries that are exactly alike can be parted" {
+  expect split_groups([level(0.0), level(0.0)], downward(200.0)) == [[0], [1]]
+}
+
+test "a single stroke can't be split" { expect split_groups([level(0.0)], downward(200.0)) == [] }
+
+test "neither the slider nor a stroke between them undoes a split" {
+  var sketch = sketch_of([level(0.0), level(10.0)])
+  expect split_along(edit sketch, downward(200.0))
+  sketch.regather(10)
+  sketch.draw(level(7.0), 1.0)
+  expect groups(sketch) == [[0], [1, 2]]
+  expect merge_along(edit sketch, downward(200.0)) == :done
+  expect groups(sketch) == [[0, 1, 2]]
+}

@@ -88,6 +88,19 @@ pub fn Sketch.merge(edit self, first: Int, second: Int) {
   _ = @bundles.remove(second)
 }
 
+// Moves some of a bundle's strokes to a new bundle. Returns false if either would be empty.
+pub fn Sketch.split(edit self, at: Int, leaving: [Int]) -> Bool {
+  require 0 <= at < @bundles.size
+  claim identical(@strokes, old @strokes)
+  claim if result { @bundles.size == old @bundles.size + 1 } else { identical(self, old self) }
+  claim every i, bundle in old @bundles { i == at or identical(@bundles[i], bundle) }
+
+  (kept, left) = @bundles[at].divided(leaving) else return false
+  @bundles[at] = kept
+  @bundles.push(left)
+  true
+}
+
 // Gathers the strokes again, as if the pad had always been this eager. What the artist has split,
 // merged or lifted is left alone.
 pub fn Sketch.regather(edit self, eagerness: Eagerness) {

@@ -1,0 +1,75 @@
+// Where a flick parts a bundle. Strokes are never cut, so each goes whole to one side.
+import ./bundle { Bundle }
+import ./curve { Curve, Foot }
+import ./geometry { Point, direction, distance }
+
+// The ids of some of a bundle's strokes, but never of all or none of them.
+// - A flick along the line parts the tries on its left from those on its right.
+// - A flick across a chain of short strokes parts those before it from those after.
+// - Failing that, the tries part at the widest gap between them.
+pub fn leaving(bundle: Bundle, flick: Curve) -> List<Int> {
+  require bundle.strokes.size > 1
+
+  line = bundle.line
+  contact = line.feet_of(flick).min_by(foot => foot.distance) else panic("A curve has points.")
+  offsets = bundle.strokes.map(stroke => offset_near(contact.point, stroke.gist, line, flick))
+  is_lengthwise = direction(flick.points[0], flick.points[flick.steps()]).dot(contact.heading).abs() > 0.7
+  sides = if is_lengthwise {
+    middle = mean_offset(flick.points, line)
+    offsets.map(offset => offset > middle)
+  } else {
+    sides_of_cut(bundle, contact)
+  }
+
+  chosen = if sides.has(true) and sides.has(false) { sides } else { past_widest_gap(offsets) }
+  var ids = List<Int>()
+  for i, stroke in bundle.strokes {
+    if chosen[i] { ids.push(stroke.id) }
+  }
+
+  ids
+}
+
+// How far to the side of the line a try is, where the flick is if it passes there.
+fn offset_near(spot: Point, attempt: Curve, line: Curve, flick: Curve) -> F64 {
+  nearby = attempt.points.filter(point => distance(point, spot) <= max(flick.length(), 2.0 * line.wobble()))
+  if nearby.is_empty() { mean_offset(attempt.points, line) } else { mean_offset(nearby, line) }
+}
+
+fn mean_offset(points: [Point], line: Curve) -> F64 {
+  offsets = points.map(point => {
+    foot = line.foot(point)
+    foot.heading.cross(point - foot.point)
+  })
+
+  offsets.sum() / F64(points.size)
+}
+
+// Whether each stroke lies mostly after the cut. It's empty if most of them go right through it.
+fn sides_of_cut(bundle: Bundle, cut: Foot) -> List<Bool> {
+  shares = bundle.strokes.map(stroke => {
+    feet = bundle.line.feet_of(stroke.gist)
+    F64(feet.count(foot => is_after(foot, cut, bundle.line))) / F64(feet.size)
+  })
+
+  if shares.count(share => 0.15 < share < 0.85) * 2 > shares.size { return [] }
+  shares.map(share => share > 0.5)
+}
+
+// A loop is parted into halves.
+fn is_after(foot: Foot, cut: Foot, line: Curve) -> Bool {
+  lap = F64(line.steps())
+  if line.is_closed { (foot.place - cut.place).floor_mod(lap) < lap / 2.0 } else { foot.place > cut.place }
+}
+
+// Going by rank parts even tries that lie exactly on top of each other.
+fn past_widest_gap(offsets: [F64]) -> List<Bool> {
+  ranked = List.filled_by(offsets.size, i => i).sorted_by(i => offsets[i])
+  var widest = 1
+  for rank in 2..ranked.size {
+    gap = offsets[ranked[rank]] - offsets[ranked[rank - 1]]
+    if gap > offsets[ranked[widest]] - offsets[ranked[widest - 1]] { widest = rank }
+  }
+
+  List.filled_by(offsets.size, i => ranked[widest..].has(i))
+}
