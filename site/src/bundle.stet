@@ -38,6 +38,12 @@ pub fn Bundle.id(self) -> Int {
   @strokes.map(stroke => stroke.id).min() else panic("A bundle is never empty.")
 }
 
+pub fn Bundle.with_status(self, status: Status) -> Bundle {
+  claim identical(result, Bundle { ..self, status })
+
+  Bundle { ..self, status }
+}
+
 pub fn Bundle.clashes_with(self, other: Bundle) -> Bool {
   @strokes.any(a => other.strokes.any(b => clash(a, b)))
 }

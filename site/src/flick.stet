@@ -26,7 +26,7 @@ pub type Outcome = done | missed | refused(Refusal)
 // Merges all that can be merged of the lines that a flick touches. In a busy drawing it's hard to
 // touch only the lines that you mean, so one that can't be merged doesn't stop the others.
 pub fn merge_along(edit sketch: Sketch, flick: Curve) -> Outcome {
-  ids = touched(sketch.bundles, flick)
+  ids = touched(sketch.inked(), flick)
   var outcome = Outcome.missed
   for later in 1..ids.size {
     for earlier in reverse 0..later {
@@ -57,8 +57,24 @@ pub fn planned_cut(bundles: [Bundle], flick: Curve) -> Cut? {
 }
 
 pub fn split_along(edit sketch: Sketch, flick: Curve) -> Bool {
-  cut = planned_cut(sketch.bundles, flick) else return false
+  cut = planned_cut(sketch.inked(), flick) else return false
   sketch.split(home(sketch, cut.bundle), cut.leaving)
+}
+
+// The lines that a flick would lift, or if it touches no ink, the ones that it would ink again.
+pub fn planned_lift(sketch: Sketch, flick: Curve) -> List<Int> {
+  inked = touched(sketch.inked(), flick)
+  if inked.is_empty() { touched(sketch.bundles, flick) } else { inked }
+}
+
+pub fn lift_along(edit sketch: Sketch, flick: Curve) -> Bool {
+  ids = planned_lift(sketch, flick)
+  for id in ids {
+    at = home(sketch, id)
+    sketch.set_lifted(at, sketch.bundles[at].status != :lifted)
+  }
+
+  not ids.is_empty()
 }
 
 fn home(sketch: Sketch, id: Int) -> Int {

@@ -98,3 +98,23 @@ test "neither the slider nor a stroke between them undoes a split" {
   expect merge_along(edit sketch, downward(200.0)) == :done
   expect groups(sketch) == [[0, 1, 2]]
 }
+
+test "a lifted line keeps its strokes, takes no new ones, and can be inked again" {
+  var sketch = sketch_of([level(0.0), level(4.0)])
+  expect lift_along(edit sketch, downward(200.0))
+  expect sketch.inked().is_empty()
+  sketch.draw(line(0.0, 2.0, 100.0, 2.0), 1.0)
+  sketch.regather(10)
+  expect merge_along(edit sketch, downward(50.0)) == :missed
+  expect not split_along(edit sketch, downward(200.0))
+  expect groups(sketch) == [[0, 1], [2]]
+  expect lift_along(edit sketch, downward(200.0))
+  expect sketch.inked().size == 2
+}
+
+test "a flick that lifts one line doesn't bring back another" {
+  var sketch = sketch_of([level(0.0), level(100.0)])
+  expect lift_along(edit sketch, curve(path([(200.0, 0.0)])))
+  expect lift_along(edit sketch, downward(200.0))
+  expect sketch.inked().is_empty()
+}

@@ -13,6 +13,8 @@ fn reach(eagerness: Eagerness) -> F64 { 0.2 + 0.14 * F64(eagerness) }
 
 // How loosely two bundles run together, or none if they should stay apart.
 pub fn attraction(a: Bundle, b: Bundle, eagerness: Eagerness) -> F64? {
+  if a.status == :lifted or b.status == :lifted { return none }
+
   // Two lines that the artist has shaped by hand are only ever joined by hand.
   if a.status == :pinned and b.status == :pinned { return none }
   :run(looseness) = meeting(a.line, b.line) else return none

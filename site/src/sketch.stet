@@ -101,6 +101,19 @@ pub fn Sketch.split(edit self, at: Int, leaving: [Int]) -> Bool {
   true
 }
 
+// Takes the ink off a bundle, or puts it back. Its strokes stay, as ghosts.
+pub fn Sketch.set_lifted(edit self, at: Int, is_lifted: Bool) {
+  require 0 <= at < @bundles.size
+  claim identical(@strokes, old @strokes) and identical(@bundles[at].strokes, old @bundles[at].strokes)
+  claim (@bundles[at].status == :lifted) == is_lifted
+  claim every i, bundle in old @bundles { i == at or identical(@bundles[i], bundle) }
+
+  @bundles[at] = @bundles[at].with_status(if is_lifted { :lifted } else { :pinned })
+}
+
+// The bundles that have ink.
+pub fn Sketch.inked(self) -> List<Bundle> { @bundles.filter(bundle => bundle.status != :lifted) }
+
 // Gathers the strokes again, as if the pad had always been this eager. What the artist has split,
 // merged or lifted is left alone.
 pub fn Sketch.regather(edit self, eagerness: Eagerness) {
