@@ -6,6 +6,7 @@
   --paper: #faf6ec;
   --ink: #1c1a22;
   --pencil: #4f9fd6;
+  --wet-ink: #d9482b;
   --radius: 10px;
   --font-heading: "Iowan Old Style", "Palatino Linotype", Palatino, Georgia, serif;
 }
@@ -38,7 +39,15 @@
   vector-effect: non-scaling-stroke;
 }
 
-.inks { color: var(--ink) }
+.lifted .ghost-line { stroke: #8d8778 }
+
+.inks { color: var(--ink); transition: opacity 0.2s }
+.paper .ink { animation: dry 0.9s ease-out }
+
+@keyframes dry {
+  from { color: var(--wet-ink) }
+}
+
 .inks.brush .ink { fill: currentColor }
 .inks.liner .ink { fill: none; stroke: currentColor }
 
@@ -50,6 +59,19 @@
   stroke-width: 2px;
   vector-effect: non-scaling-stroke;
 }
+
+.paper:not(.using-draw) .trail { stroke: var(--wet-ink); stroke-dasharray: 1 6; stroke-width: 3px }
+
+/* To sort out bundles, the artist needs to see which strokes are in which. */
+:is(.using-split, .using-merge) .inks { opacity: 0.3 }
+:is(.using-split, .using-merge) .bundle:not(.lifted) .ghost-line {
+  stroke: oklch(0.58 0.17 var(--hue));
+  stroke-opacity: 0.8;
+}
+
+.preview { fill: none; stroke: var(--wet-ink); stroke-width: 5px }
+.preview path { vector-effect: non-scaling-stroke }
+.preview.split path:first-child { stroke: var(--ink) }
 
 /* The bars float over the paper, and only their controls take the pointer. */
 .top-bar, .bottom-bar {
@@ -107,3 +129,19 @@
   color: var(--muted-foreground);
   font-size: 0.68rem;
 }
+
+.tools button[aria-pressed="true"] { background: var(--ink); color: var(--paper) }
+
+.hint {
+  margin: 0;
+  padding: 2px 10px;
+  border-radius: 8px;
+  background: rgb(250 246 236 / 0.85);
+  color: var(--muted-foreground);
+  font-family: var(--font-heading);
+  font-size: 1rem;
+  font-style: italic;
+  text-align: center;
+}
+
+.toasts { --toasts-inset: 68px 20px auto auto }

@@ -1,5 +1,6 @@
 import icons { Icon }
 import extra/zoomable/buttons
+import widgets/toasts
 import widgets/tooltips
 import ./camera
 import ./desk
@@ -18,13 +19,14 @@ view Page() {
       />
     </div>
     <Dock/>
+    <toasts.ToastList/>
     <tooltips.Tooltips/>
   </main>
 }
 
 view TopBar() {
   live strokes = desk.sketch.strokes.size.with_noun("stroke", "strokes")
-  live lines = desk.sketch.bundles.size.with_noun("line", "lines")
+  live lines = desk.sketch.inked().size.with_noun("line", "lines")
 
   <header class="top-bar">
     <hgroup>

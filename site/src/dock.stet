@@ -1,11 +1,31 @@
 // The controls along the bottom of the window.
 import icons { Icon }
 import ./desk
+import ./tool { Tool }
 
 pub view Dock() {
   <footer class="bottom-bar">
-    <div class="dock"><EagernessSlider/><Steps/></div>
+    <p class="hint">{desk.tool.hint}</p>
+    <div class="dock"><Tools/><EagernessSlider/><Steps/></div>
   </footer>
+}
+
+view Tools() {
+  <div class="cluster tools" role="group" aria-label="Tools">
+    for tool in Tool.all {
+      <button class="ghost" aria-pressed={desk.tool == tool} on.click={desk.pick_up(tool)}>
+        <Icon
+          name={match tool {
+            :draw => icons.pencil
+            :split => icons.split
+            :merge => icons.merge
+            :lift => icons.eraser
+          }}
+        />
+        {tool.label}
+      </button>
+    }
+  </div>
 }
 
 view EagernessSlider() {

@@ -10,14 +10,22 @@ pub view Drawing(bundles: [Bundle], pen: Pen) {
   live in_order = bundles.sorted_by(bundle => bundle.id())
 
   <g class="ghosts">
-    for bundle in @in_order key bundle.id() {
-      <g class="bundle">
+    for i, bundle in @in_order key bundle.id() {
+      // Turning by the golden angle gives each bundle a hue that's unlike those just before it.
+      <g
+        class="bundle"
+        class.lifted={bundle.status == :lifted}
+        style.--hue={i * 137 % 360}
+      >
         for stroke in bundle.strokes key stroke.id { <Ghost stroke={stroke}/> }
       </g>
     }
   </g>
   <g class="inks {pen.nib.name}" stroke-width={pen.width()}>
-    for bundle in @in_order key bundle.id() { <Ink line={bundle.line} pen={pen}/> }
+    // A line that gains or loses strokes is a new element, so its ink starts out wet.
+    for bundle in @in_order key "{bundle.id()}+{bundle.strokes.size}" {
+      if bundle.status != :lifted { <Ink line={bundle.line} pen={pen}/> }
+    }
   </g>
 }
 

@@ -6,32 +6,48 @@ import ./desk
 import ./drawing { Drawing }
 import ./gesture { Gesture, Trail }
 import ./pen { Pen }
+import ./curve { Curve }
+import ./preview { Preview }
+import ./tool { Tool }
 
 var gesture = Gesture()
 
-// A stroke that's cut short, as by a phone call, is still a stroke.
+// A trail keeps the tool that it began with.
+var trail_tool = Tool.draw
+live tool_in_use = if @gesture.trail is none { desk.tool } else { @trail_tool }
+
+fn press(event: PointerEvent) {
+  if @gesture.trail is none { @trail_tool = desk.tool.for_press(event) }
+  @gesture.press(event, camera.place)
+}
+
 fn finish(ended: Trail?) {
   trail = ended else return
-  desk.draw(trail.points, trail.grain)
+  desk.use_tool(@trail_tool, trail.points, trail.grain)
+}
+
+// A stroke that's cut short, as by a phone call, is still a stroke, but half a flick isn't a flick.
+fn cut_short(ended: Trail?) {
+  if @trail_tool == :draw { finish(ended) }
 }
 
 // A button that's let go in another window may never be reported.
 task finish_on_leaving {
   loop {
     await Window.wait_for(["blur"])
-    finish(@gesture.interrupt())
+    cut_short(@gesture.interrupt())
   }
 }
 
 pub view Paper() {
   <svg
-    class="paper"
+    class="paper using-{@tool_in_use.name}"
     role="img"
     aria-label="Drawing paper"
-    on.pointerdown={@gesture.press(event, camera.place)}
+    on.pointerdown={press(event)}
     on.pointermove={if @gesture.move(event, camera.place) is some(motion) { camera.follow(motion) }}
     on.pointerup={finish(@gesture.release(event))}
-    on.pointercancel={finish(@gesture.release(event))}
+    on.pointercancel={cut_short(@gesture.release(event))}
     on.contextmenu={event.prevent_default()}
     on.wheel={
       event.prevent_default()
@@ -43,7 +59,16 @@ pub view Paper() {
       transform="translate({camera.place.x} {camera.place.y}) scale({camera.place.scale})"
     >
       <Drawing bundles={desk.sketch.bundles} pen={Pen {}}/>
-      if @gesture.trail is some(trail) { <path class="trail" d={polyline(trail.points)}/> }
+      if @gesture.trail is some(trail) {
+        if @trail_tool != :draw {
+          <Preview
+            sketch={desk.sketch}
+            tool={@trail_tool}
+            flick={Curve.through(trail.points, trail.grain)}
+          />
+        }
+        <path class="trail" d={polyline(trail.points)}/>
+      }
     </g>
   </svg>
 }

@@ -13,7 +13,8 @@ pub fn leaving(bundle: Bundle, flick: Curve) -> List<Int> {
   line = bundle.line
   contact = line.feet_of(flick).min_by(foot => foot.distance) else panic("A curve has points.")
   offsets = bundle.strokes.map(stroke => offset_near(contact.point, stroke.gist, line, flick))
-  is_lengthwise = direction(flick.points[0], flick.points[flick.steps()]).dot(contact.heading).abs() > 0.7
+  is_lengthwise =
+    direction(flick.points[0], flick.points[flick.steps()]).dot(contact.heading).abs() > 0.7
   sides = if is_lengthwise {
     middle = mean_offset(flick.points, line)
     offsets.map(offset => offset > middle)
@@ -32,7 +33,9 @@ pub fn leaving(bundle: Bundle, flick: Curve) -> List<Int> {
 
 // How far to the side of the line a try is, where the flick is if it passes there.
 fn offset_near(spot: Point, attempt: Curve, line: Curve, flick: Curve) -> F64 {
-  nearby = attempt.points.filter(point => distance(point, spot) <= max(flick.length(), 2.0 * line.wobble()))
+  nearby = attempt.points.filter(
+    point => distance(point, spot) <= max(flick.length(), 2.0 * line.wobble())
+  )
   if nearby.is_empty() { mean_offset(attempt.points, line) } else { mean_offset(nearby, line) }
 }
 
@@ -59,7 +62,11 @@ fn sides_of_cut(bundle: Bundle, cut: Foot) -> List<Bool> {
 // A loop is parted into halves.
 fn is_after(foot: Foot, cut: Foot, line: Curve) -> Bool {
   lap = F64(line.steps())
-  if line.is_closed { (foot.place - cut.place).floor_mod(lap) < lap / 2.0 } else { foot.place > cut.place }
+  if line.is_closed {
+    (foot.place - cut.place).floor_mod(lap) < lap / 2.0
+  } else {
+    foot.place > cut.place
+  }
 }
 
 // Going by rank parts even tries that lie exactly on top of each other.

@@ -104,7 +104,8 @@ pub fn Sketch.split(edit self, at: Int, leaving: [Int]) -> Bool {
 // Takes the ink off a bundle, or puts it back. Its strokes stay, as ghosts.
 pub fn Sketch.set_lifted(edit self, at: Int, is_lifted: Bool) {
   require 0 <= at < @bundles.size
-  claim identical(@strokes, old @strokes) and identical(@bundles[at].strokes, old @bundles[at].strokes)
+  claim identical(@strokes, old @strokes)
+    and identical(@bundles[at].strokes, old @bundles[at].strokes)
   claim (@bundles[at].status == :lifted) == is_lifted
   claim every i, bundle in old @bundles { i == at or identical(@bundles[i], bundle) }
 
