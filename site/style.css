@@ -62,6 +62,11 @@
 
 .paper:not(.using-draw) .trail { stroke: var(--wet-ink); stroke-dasharray: 1 6; stroke-width: 3px }
 
+.ghost-line { transition: stroke 0.3s, stroke-opacity 0.3s }
+.showing-rough .inks { opacity: 0 }
+.showing-rough .ghost-line { stroke: #3d3a45; stroke-opacity: 0.7 }
+.showing-clean.using-draw .ghost-line { stroke-opacity: 0 }
+
 /* To sort out bundles, the artist needs to see which strokes are in which. */
 :is(.using-split, .using-merge) .inks { opacity: 0.3 }
 :is(.using-split, .using-merge) .bundle:not(.lifted) .ghost-line {
@@ -145,3 +150,7 @@
 }
 
 .toasts { --toasts-inset: 68px 20px auto auto }
+
+.layers { gap: 6px }
+.pen-chooser { --popover-width: 13rem }
+.pen-chooser .segmented > * { flex: 1 }

@@ -6,6 +6,7 @@ import ./camera
 import ./desk
 import ./dock { Dock }
 import ./paper { Paper }
+import ./saving { SaveMenu }
 
 view Page() {
   <main class="pad light">
@@ -41,5 +42,6 @@ view TopBar() {
     >
       <Icon name={icons.plus}/>"New sheet"
     </button>
+    <SaveMenu/>
   </header>
 }

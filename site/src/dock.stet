@@ -1,12 +1,15 @@
 // The controls along the bottom of the window.
 import icons { Icon }
+import widgets/menus
 import ./desk
+import ./look { Layers }
+import ./pen { Nib }
 import ./tool { Tool }
 
 pub view Dock() {
   <footer class="bottom-bar">
     <p class="hint">{desk.tool.hint}</p>
-    <div class="dock"><Tools/><EagernessSlider/><Steps/></div>
+    <div class="dock"><Tools/><EagernessSlider/><LayerSwitch/><Steps/></div>
   </footer>
 }
 
@@ -43,8 +46,52 @@ view EagernessSlider() {
   </div>
 }
 
+view LayerSwitch() {
+  <div class="cluster layers">
+    <div class="segmented" role="group" aria-label="What to show">
+      for layers in Layers.all {
+        <button aria-pressed={look.layers == layers} on.click={look.show(layers)}>
+          {layers.label}
+        </button>
+      }
+    </div>
+    <PenChooser/>
+  </div>
+}
+
+view PenChooser() {
+  <menus.Popover
+    class="ghost icon"
+    aria-label="Pen"
+    data-tip="Pen"
+    popup_label="Choose a pen"
+    popup_class="pen-chooser"
+  >
+    view label() { <Icon name={icons.pen_tool}/> }
+    <div class="stack">
+      <div class="segmented" role="group" aria-label="Nib">
+        for nib in Nib.all {
+          <button aria-pressed={look.pen.nib == nib} on.click={look.set_nib(nib)}>
+            {nib.label}
+          </button>
+        }
+      </div>
+      <label>
+        "Weight"
+        <input
+          type="range"
+          min="1"
+          max="12"
+          value={look.pen.weight}
+          on.input={look.set_weight(value)}
+        />
+      </label>
+    </div>
+  </menus.Popover>
+}
+
 view Steps() {
-  <div class="cluster">
+  <div class="cluster steps">
     <button
       class="ghost icon"
       aria-label="Undo"

@@ -12,11 +12,7 @@ pub view Drawing(bundles: [Bundle], pen: Pen) {
   <g class="ghosts">
     for i, bundle in @in_order key bundle.id() {
       // Turning by the golden angle gives each bundle a hue that's unlike those just before it.
-      <g
-        class="bundle"
-        class.lifted={bundle.status == :lifted}
-        style.--hue={i * 137 % 360}
-      >
+      <g class="bundle" class.lifted={bundle.status == :lifted} style.--hue={i * 137 % 360}>
         for stroke in bundle.strokes key stroke.id { <Ghost stroke={stroke}/> }
       </g>
     }

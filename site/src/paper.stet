@@ -5,7 +5,7 @@ import ./camera
 import ./desk
 import ./drawing { Drawing }
 import ./gesture { Gesture, Trail }
-import ./pen { Pen }
+import ./look
 import ./curve { Curve }
 import ./preview { Preview }
 import ./tool { Tool }
@@ -41,7 +41,7 @@ task finish_on_leaving {
 
 pub view Paper() {
   <svg
-    class="paper using-{@tool_in_use.name}"
+    class="paper using-{@tool_in_use.name} showing-{look.layers.name}"
     role="img"
     aria-label="Drawing paper"
     on.pointerdown={press(event)}
@@ -58,7 +58,7 @@ pub view Paper() {
       class="sheet"
       transform="translate({camera.place.x} {camera.place.y}) scale({camera.place.scale})"
     >
-      <Drawing bundles={desk.sketch.bundles} pen={Pen {}}/>
+      <Drawing bundles={desk.sketch.bundles} pen={look.pen}/>
       if @gesture.trail is some(trail) {
         if @trail_tool != :draw {
           <Preview

@@ -1,4 +1,5 @@
 // The shape that a pen leaves when it follows a line.
+import json { Json }
 import ./bezier { coordinates, curves_through, tangent }
 import ./curve { Curve }
 import ./geometry { Point, ease, point }
@@ -14,8 +15,11 @@ pub type Weight = Int where 1 <= it <= 12
 
 pub data Pen { nib: Nib = :brush, weight: Weight = 5 }
 
+pub Nib is Json
+pub Pen is Json
+
 pub fn Pen.width(self) -> F64 {
-  F64(@weight) * (if @nib == :brush { 1.0 } else { 0.7 })
+  F64(@weight * (if @nib == :brush { 10 } else { 7 })) / 10.0
 }
 
 pub fn Pen.path(self, line: Curve) -> Text {

@@ -1,0 +1,49 @@
+import test_tabs { css, wait }
+import ./steps { draw_level, open_blank_sheet }
+
+with test_tabs
+
+test "there's nothing to save until there's ink" {
+  tab = open_blank_sheet()
+  expect tab.is_disabled("Save")
+  draw_level(tab, 300.0)
+  expect tab.is_enabled("Save")
+}
+
+test "the SVG has the very line that's on the page, and no ghosts" {
+  tab = open_blank_sheet()
+  draw_level(tab, 300.0)
+  draw_level(tab, 314.0)
+  tab.click("Save")
+  tab.click("Line art as SVG")
+  [file] = tab.downloads() else panic("One file is saved.")
+  expect file.name == "the-line-you-meant.svg"
+  expect file.text().split_text("<path").list().size == 2
+  expect file.text().contains("d=\"{tab.attribute(css(".ink"), "d") else "none"}\"")
+}
+
+test "the pen that's chosen draws the page and the file, and is remembered" {
+  tab = open_blank_sheet()
+  draw_level(tab, 300.0)
+  tab.click("Pen")
+  tab.click("Liner")
+  tab.type("Weight", "10")
+  tab.press("escape")
+  expect tab.attribute(css(".ink"), "d") == "M300 300C433.33 300 566.67 300 700 300"
+  tab.click("Save")
+  tab.click("Line art as SVG")
+  expect tab.downloads()[0].text().contains(`stroke-width="7"`)
+  tab.reload()
+  expect tab.attribute(css(".inks.liner"), "stroke-width") == "7"
+}
+
+test "the PNG is cropped to the ink and its margin, at three times the size" {
+  tab = open_blank_sheet()
+  draw_level(tab, 300.0)
+  tab.click("Save")
+  tab.click("Picture as PNG")
+  wait(1s)
+  picture = tab.downloads()[0].body
+  expect picture[1..4] == "PNG".bytes
+  expect picture.be32(16) == 464 * 3 and picture.be32(20) == 64 * 3
+}
