@@ -1,10 +1,12 @@
 // A bundle is the strokes that were all meant as one line, and that line.
+import json { Json }
 import ./curve { Curve }
 import ./ink { ink_through }
 import ./stroke { Stroke, clash }
 
 // The pad gathered it, the artist split or merged it by hand, or the artist has lifted its ink.
 pub type Status = gathered | pinned | lifted
+pub Status is Json
 
 pub type Strokes = List<Frozen<Stroke>>
 
@@ -27,6 +29,15 @@ pub fn Bundle.new(stroke: Frozen<Stroke>) -> Bundle {
 
   strokes: Strokes = [stroke]
   Bundle { line: line_through(strokes), strokes, status: :gathered }
+}
+
+// It's none if any of the strokes clash.
+pub fn Bundle.of(strokes: Strokes, status: Status) -> Bundle? {
+  require not strokes.is_empty()
+  claim if result is some(bundle) { identical(bundle.strokes, strokes) }
+
+  if strokes.any(a => strokes.any(b => a.id < b.id and clash(a, b))) { return none }
+  Bundle { line: line_through(strokes), strokes, status }
 }
 
 fn line_through(strokes: [Frozen<Stroke>]) -> Frozen<Curve> {

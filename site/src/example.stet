@@ -1,6 +1,6 @@
 // The drawing that a first visit opens with: a wren on a forked branch, under a scribbled sun.
 import ./bezier { Bezier }
-import ./geometry { Bounds, Point, point }
+import ./geometry { Bounds, Point, point, snapped }
 import ./hand { Hand }
 
 pub const frame = Bounds { low: point(100.0, 70.0), high: point(930.0, 660.0) }
@@ -9,11 +9,12 @@ pub const frame = Bounds { low: point(100.0, 70.0), high: point(930.0, 660.0) }
 pub fn traces(seed: u64 = 7) -> List<List<Point>> {
   var hand = Hand(seed), drawn = List<List<Point>>()
   for shape in shapes() { drawn.append(hand.tries_at(shape)) }
-  drawn + [
-    rounds(point(600.0, 207.0), 7.0, 3),
-    [point(601.0, 206.0)],
-    rounds(point(350.0, 135.0), 48.0, 4),
-  ]
+
+  // The eye, its pupil, and the sun.
+  drawn.push(rounds(point(600.0, 207.0), 7.0, 3))
+  drawn.push([point(601.0, 206.0)])
+  drawn.push(rounds(point(350.0, 135.0), 48.0, 4))
+  drawn.map(trace => trace.map(snapped))
 }
 
 // The lines that the hand is aiming for.

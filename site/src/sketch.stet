@@ -1,5 +1,5 @@
 // A sketch is every stroke that has been drawn, and the bundles that they're gathered into.
-import ./bundle { Bundle, Strokes }
+import ./bundle { Bundle, Status, Strokes }
 import ./gathering { Eagerness, attraction, closeness_rank, gathered, merged, usual_eagerness }
 import ./geometry { Bounds, Point }
 import ./stroke { Stroke }
@@ -18,6 +18,32 @@ spec fn times_held(bundles: [Bundle], stroke: Frozen<Stroke>) -> Int {
 }
 
 pub fn Sketch.new() -> Sketch { Sketch {} }
+
+// A stroke from an earlier visit. Those with the same number for their bundle were together.
+pub data Filed { trace: List<Point>, grain: F64, bundle: Int, status: Status } where trace.size > 0
+
+// If strokes that were together can't be, as when a sheet has been damaged, they're gathered anew.
+pub fn Sketch.restored(filed: [Filed], eagerness: Eagerness) -> Sketch {
+  claim result.strokes.size == filed.size
+  claim every i, each in filed { identical(result.strokes[i].trace, each.trace) }
+
+  var strokes = Strokes()
+  for id, each in filed { strokes.push(Frozen.of(Stroke(id, each.trace, each.grain))) }
+
+  var bundles = List<Bundle>(), rest = copy strokes
+  while not rest.is_empty() {
+    first = filed[rest[0].id]
+    together = rest.filter(stroke => filed[stroke.id].bundle == first.bundle)
+    rest.retain(stroke => filed[stroke.id].bundle != first.bundle)
+    if Bundle.of(together, first.status) is some(bundle) {
+      bundles.push(bundle)
+    } else {
+      bundles.append(settle_all(together, eagerness))
+    }
+  }
+
+  Sketch { strokes, bundles, eagerness }
+}
 
 pub fn Sketch.bounds(self) -> Bounds? {
   points = @strokes.flat_map(stroke => stroke.trace)

@@ -1,0 +1,67 @@
+// A sketch as it's kept between visits: the rough strokes, and which bundle each is in. The ink is
+// worked out again from those.
+import json { Json }
+import ./bundle { Status }
+import ./gathering { Eagerness }
+import ./geometry { Point, point }
+import ./sketch { Filed, Sketch }
+
+// These are in tenths of a unit: the first point's x and y, and then each move from there.
+type Moves = List<Int> where it.size >= 2
+
+type Grain = F64 where 0.01 <= it <= 100.0
+
+pub data KeptStroke { moves: Moves, grain: Grain, bundle: Int, status: Status }
+pub data Sheet { strokes: List<KeptStroke>, eagerness: Eagerness, changed: Moment }
+
+pub KeptStroke is Json
+pub Sheet is Json
+
+pub fn Sheet.of(sketch: Sketch, changed: Moment) -> Sheet {
+  var homes = List.filled(sketch.strokes.size, 0)
+  for at, bundle in sketch.bundles {
+    for stroke in bundle.strokes { homes[stroke.id] = at }
+  }
+
+  strokes = sketch.strokes.map(stroke => KeptStroke {
+    moves: moves_along(stroke.trace),
+    grain: stroke.gist.grain,
+    bundle: homes[stroke.id],
+    status: sketch.bundles[homes[stroke.id]].status,
+  })
+
+  Sheet { strokes, eagerness: sketch.eagerness, changed }
+}
+
+pub fn Sheet.sketch(self) -> Sketch {
+  filed = @strokes.map(kept => Filed {
+    trace: kept.trace(),
+    grain: kept.grain,
+    bundle: kept.bundle,
+    status: kept.status,
+  })
+
+  Sketch.restored(filed, @eagerness)
+}
+
+fn moves_along(trace: [Point]) -> List<Int> {
+  var moves = List<Int>(), last = point(0.0, 0.0)
+  for each in trace {
+    here = (each * 10.0).map(tenths => tenths.round())
+    moves.push((here.x - last.x).to_int_clamped())
+    moves.push((here.y - last.y).to_int_clamped())
+    last = here
+  }
+
+  moves
+}
+
+pub fn KeptStroke.trace(self) -> List<Point> {
+  var trace = List<Point>(), here = point(0.0, 0.0)
+  for i in 0..@moves.size / 2 {
+    here += point(F64(@moves[2 * i]), F64(@moves[2 * i + 1]))
+    trace.push(here / 10.0)
+  }
+
+  trace
+}
