@@ -154,3 +154,31 @@
 .layers { gap: 6px }
 .pen-chooser { --popover-width: 13rem }
 .pen-chooser .segmented > * { flex: 1 }
+
+.gallery { width: min(46rem, 100vw - 24px); max-width: none }
+
+.gallery ul {
+  display: grid;
+  grid-template-columns: repeat(auto-fill, minmax(9.5rem, 1fr));
+  gap: 16px;
+  margin: 16px 0;
+  padding: 0;
+  outline: none;
+  list-style: none;
+}
+
+.gallery li { display: grid; grid-template-columns: 1fr auto; align-items: center; gap: 4px; margin: 0 }
+.gallery .caption { display: grid; line-height: 1.25 }
+
+.thumbnail {
+  grid-column: 1 / -1;
+  aspect-ratio: 4 / 3;
+  overflow: hidden;
+  border: 1px solid #e3dccb;
+  border-radius: var(--radius);
+  background: var(--paper);
+}
+
+.thumbnail:hover, .open .thumbnail { border-color: var(--primary) }
+.thumbnail svg { width: 100%; height: 100%; fill: none; stroke: #3d3a45; stroke-linecap: round }
+.thumbnail path { stroke-width: 0.7px; vector-effect: non-scaling-stroke }

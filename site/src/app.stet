@@ -1,12 +1,17 @@
 import icons { Icon }
 import extra/zoomable/buttons
+import widgets/dialog
 import widgets/toasts
 import widgets/tooltips
 import ./camera
 import ./desk
 import ./dock { Dock }
+import ./gallery { Gallery }
 import ./paper { Paper }
 import ./saving { SaveMenu }
+import ./sketchbook
+
+var is_browsing = false
 
 view Page() {
   <main class="pad light">
@@ -20,6 +25,8 @@ view Page() {
       />
     </div>
     <Dock/>
+    if @is_browsing { <Gallery on.close={@is_browsing = false}/> }
+    <dialog.ConfirmDialog/>
     <toasts.ToastList/>
     <tooltips.Tooltips/>
   </main>
@@ -34,13 +41,11 @@ view TopBar() {
       <h1>"The Line You Meant"</h1>
       <p class="tally">"{@strokes}, {@lines}"</p>
     </hgroup>
-    <button
-      on.click={
-        desk.start_over()
-        camera.show(none)
-      }
-    >
-      <Icon name={icons.plus}/>"New sheet"
+    <button class="ghost" on.click={@is_browsing = true}>
+      <Icon name={icons.book_open}/><span class="word">"Sketchbook"</span>
+    </button>
+    <button on.click={sketchbook.open_new()}>
+      <Icon name={icons.plus}/><span class="word">"New sheet"</span>
     </button>
     <SaveMenu/>
   </header>

@@ -1,6 +1,5 @@
 // Which part of the paper is in the window.
 import extra/gestures { Motion, Placement }
-import ./example
 import ./geometry { Bounds }
 
 pub const min_scale = 0.2
@@ -10,7 +9,7 @@ pub const max_scale = 4.0
 const top_bar = 64.0
 const bottom_bar = 140.0
 
-pub var place = framing(example.frame)
+pub var place = Placement {}
 
 pub fn follow(motion: Motion) {
   @place.follow(motion, min_scale: min_scale, max_scale: max_scale)

@@ -2,25 +2,19 @@
 import extra/undo
 import widgets/toasts
 import ./curve { Curve }
-import ./example
 import ./flick { lift_along, merge_along, split_along }
 import ./gathering { Eagerness }
 import ./geometry { Point }
 import ./sketch { Sketch }
+import ./sketchbook
 import ./tool { Tool }
 
-pub var sketch = example_sketch()
+pub var sketch = Sketch()
 pub var history = undo.History<Sketch>.new(max_steps: 300)
 pub var tool = Tool.draw
 
 // A run of changes to the eagerness is one step to undo.
 var is_adjusting = false
-
-fn example_sketch() -> Sketch {
-  var drawn = Sketch()
-  for trace in example.traces() { drawn.draw(trace, 1.0) }
-  drawn
-}
 
 fn begin_step() {
   @history.record(copy @sketch)
@@ -38,6 +32,7 @@ pub fn use_tool(tool: Tool, trace: [Point], grain: F64) {
 
   begin_step()
   @sketch = changed
+  sketchbook.keep(@sketch)
 }
 
 fn apply(edit sketch: Sketch, tool: Tool, trace: [Point], grain: F64) -> Text? {
@@ -64,20 +59,22 @@ pub fn set_eagerness(eagerness: Eagerness) {
   if not @is_adjusting { begin_step() }
   @is_adjusting = true
   @sketch.regather(eagerness)
+  sketchbook.keep(@sketch)
 }
 
 pub fn step_back() {
-  @history.undo(edit @sketch)
+  if @history.undo(edit @sketch) { sketchbook.keep(@sketch) }
   @is_adjusting = false
 }
 
 pub fn step_forward() {
-  @history.redo(edit @sketch)
+  if @history.redo(edit @sketch) { sketchbook.keep(@sketch) }
   @is_adjusting = false
 }
 
-pub fn start_over() {
-  @sketch = Sketch()
+// Puts another sketch on the desk, which has no past.
+pub fn lay_out(take sketch: Sketch) {
+  @sketch = sketch
   @tool = :draw
   @history.clear()
   @is_adjusting = false

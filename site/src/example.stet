@@ -1,9 +1,14 @@
 // The drawing that a first visit opens with: a wren on a forked branch, under a scribbled sun.
 import ./bezier { Bezier }
-import ./geometry { Bounds, Point, point, snapped }
+import ./geometry { Point, point, snapped }
 import ./hand { Hand }
+import ./sketch { Sketch }
 
-pub const frame = Bounds { low: point(100.0, 70.0), high: point(930.0, 660.0) }
+pub fn sketch() -> Sketch {
+  var drawn = Sketch()
+  for trace in traces() { drawn.draw(trace, 1.0) }
+  drawn
+}
 
 // The rough strokes, in the order that they're drawn.
 pub fn traces(seed: u64 = 7) -> List<List<Point>> {

@@ -1,0 +1,71 @@
+// The sheets that this browser keeps. Every change on the desk is written to the open one.
+import page
+import storage
+import ./camera
+import ./desk
+import ./example
+import ./sheet { Sheet }
+import ./sketch { Sketch }
+
+live sheets = storage.records<Sheet>("sheets", on.outside_change: catch_up())
+
+// The key of the sheet to open at the next visit. It's empty until the first change.
+live bookmark = storage.slot("bookmark", "")
+
+// A sheet has no record until something has been drawn on it.
+pub var open_key = page.uuid()
+
+// The record of what's on the desk, if there is one.
+var kept: Sheet? = none
+
+pub live is_loading = @sheets.is_loading
+
+pub live newest_first =
+  @sheets.all.map((key, sheet) => (key, sheet.changed)).sorted_by(each => each.1).reversed()
+
+pub fn sheet_at(key: Str) -> Sheet? { @sheets.all.get(key) }
+
+task resume {
+  await until not @sheets.is_loading
+
+  // Someone who's quick may have begun already.
+  if @kept is not none { return }
+  if @bookmark.value.is_empty() { open_example() } else { open(@bookmark.value) }
+}
+
+pub fn keep(sketch: Sketch) {
+  sheet = Sheet.of(sketch, Clock.now())
+  if sketch.strokes.is_empty() { @sheets.remove(@open_key) } else { @sheets.set(@open_key, sheet) }
+
+  @kept = sheet
+  @bookmark.set(@open_key)
+}
+
+pub fn open(key: Str) {
+  lay_out(key, @sheets.all.get(key)?.sketch() else Sketch())
+  @bookmark.set(key)
+}
+
+pub fn open_new() { open(page.uuid()) }
+
+pub fn open_example() { lay_out(page.uuid(), example.sketch()) }
+
+fn lay_out(key: Str, take sketch: Sketch) {
+  @open_key = key
+  @kept = @sheets.all.get(key)
+  camera.show(sketch.bounds())
+  desk.lay_out(sketch)
+}
+
+pub fn tear_out(key: Str) {
+  @sheets.remove(key)
+  if key == @open_key { open_new() }
+}
+
+// If another tab has drawn on this sheet, the next stroke here mustn't save over what it drew.
+fn catch_up() {
+  newest = @sheets.all.get(@open_key) else return
+  if newest == @kept { return }
+  @kept = newest
+  desk.lay_out(newest.sketch())
+}

@@ -1,0 +1,79 @@
+import test_tabs { BrowserTab, becomes_true, css, open_tab }
+import ./steps { drag, draw_level, open_blank_sheet, tally }
+
+with test_tabs
+
+fn comes_to(tab: BrowserTab, expected: Str) -> Bool {
+  becomes_true(5s, () => tally(tab) == expected)
+}
+
+test "a sheet is there after a reload, with its split" {
+  tab = open_blank_sheet()
+  draw_level(tab, 300.0)
+  draw_level(tab, 314.0)
+  tab.click("Split")
+  drag(tab, [(500.0, 270.0), (500.0, 360.0)])
+  second_line = tab.attribute(css(".ink:last-child"), "d")
+  tab.reload()
+  expect comes_to(tab, "2 strokes, 2 lines")
+  tab.type("Eagerness", "10")
+  expect tab.attribute(css(".ink:last-child"), "d") == second_line
+}
+
+test "a stroke that was undone stays undone after a reload" {
+  tab = open_blank_sheet()
+  draw_level(tab, 300.0)
+  draw_level(tab, 500.0)
+  tab.click("Undo")
+  tab.reload()
+  expect comes_to(tab, "1 stroke, 1 line")
+}
+
+test "a new sheet leaves the last one in the sketchbook" {
+  tab = open_blank_sheet()
+  draw_level(tab, 300.0)
+  draw_level(tab, 500.0)
+  tab.click("New sheet")
+  tab.click("New sheet")
+  expect tally(tab) == "0 strokes, 0 lines" and tab.is_disabled("Undo")
+  draw_level(tab, 400.0)
+  tab.click("Sketchbook")
+  expect tab.texts(css(".gallery .size")) == ["1 stroke", "2 strokes"]
+  tab.click("Open sheet 2")
+  expect tally(tab) == "2 strokes, 2 lines" and tab.is_disabled("Undo")
+}
+
+test "a sheet is only deleted if the artist is sure" {
+  tab = open_blank_sheet()
+  draw_level(tab, 300.0)
+  tab.click("Sketchbook")
+  tab.click("Delete sheet 1")
+  tab.click("Cancel")
+  expect tab.texts(css(".gallery .size")) == ["1 stroke"]
+  tab.click("Delete sheet 1")
+  tab.click("Delete")
+  expect tab.is_visible("Every sheet that you draw on is kept here, in this browser.")
+  tab.click("Close")
+  expect tally(tab) == "0 strokes, 0 lines"
+}
+
+test "the example is only kept once it's been changed" {
+  tab = open_blank_sheet()
+  tab.click("Sketchbook")
+  expect tab.count(css(".gallery .size")) == 0
+  tab.click("Open the example")
+  draw_level(tab, 90.0)
+  tab.click("Sketchbook")
+  expect tab.texts(css(".gallery .size")) == ["136 strokes"]
+}
+
+test "two tabs take turns on one sheet, and neither loses the other's strokes" {
+  first = open_blank_sheet()
+  draw_level(first, 200.0)
+  second = open_tab("/")
+  expect comes_to(second, "1 stroke, 1 line")
+  draw_level(second, 500.0)
+  expect comes_to(first, "2 strokes, 2 lines") and first.is_disabled("Undo")
+  draw_level(first, 600.0)
+  expect comes_to(second, "3 strokes, 3 lines")
+}
