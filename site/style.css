@@ -53,7 +53,7 @@
 
 .sheet { pointer-events: none }
 
-.trail {
+.trail, .pull {
   fill: none;
   stroke: #2478b8;
   stroke-width: 2px;

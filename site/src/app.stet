@@ -8,6 +8,7 @@ import ./desk
 import ./dock { Dock }
 import ./gallery { Gallery }
 import ./paper { Paper }
+import ./replay
 import ./saving { SaveMenu }
 import ./sketchbook
 
@@ -41,6 +42,14 @@ view TopBar() {
       <h1>"The Line You Meant"</h1>
       <p class="tally">"{@strokes}, {@lines}"</p>
     </hgroup>
+    <button
+      class="ghost"
+      aria-pressed={replay.is_playing}
+      disabled={desk.sketch.strokes.is_empty()}
+      on.click={if replay.is_playing { replay.stop() } else { replay.play() }}
+    >
+      <Icon name={icons.play}/><span class="word">"Replay"</span>
+    </button>
     <button class="ghost" on.click={@is_browsing = true}>
       <Icon name={icons.book_open}/><span class="word">"Sketchbook"</span>
     </button>

@@ -1,4 +1,4 @@
-import test_tabs { css, open_tab }
+import test_tabs { becomes_true, css, open_tab }
 import ./example
 import ./steps { drag, draw_level, hold, ink_heights, open_blank_sheet, tally }
 
@@ -6,7 +6,7 @@ with test_tabs
 
 test "the example shows a ghost for each stroke, and an ink line for each bundle" {
   tab = open_tab("/")
-  expect tab.count(css(".ghost-line")) == example.traces().size
+  expect becomes_true(8s, () => tab.count(css(".ghost-line")) == example.traces().size)
   expect tab.count(css(".ink")) == 18
   expect tally(tab) == "135 strokes, 18 lines"
 }

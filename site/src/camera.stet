@@ -36,3 +36,5 @@ fn framing(bounds: Bounds) -> Placement {
     scale,
   }
 }
+
+pub fn prefers_stillness() -> Bool { Window.matches_media("(prefers-reduced-motion: reduce)") }

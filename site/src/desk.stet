@@ -5,6 +5,7 @@ import ./curve { Curve }
 import ./flick { lift_along, merge_along, split_along }
 import ./gathering { Eagerness }
 import ./geometry { Point }
+import ./replay
 import ./sketch { Sketch }
 import ./sketchbook
 import ./tool { Tool }
@@ -21,6 +22,12 @@ fn begin_step() {
   @is_adjusting = false
 }
 
+// Whatever has changed is kept at once, and shown in place of any replay.
+fn end_step() {
+  replay.stop()
+  sketchbook.keep(@sketch)
+}
+
 pub fn pick_up(tool: Tool) { @tool = tool }
 
 // Draws a stroke or makes a flick. One that does nothing says why, and leaves no step to undo.
@@ -32,7 +39,7 @@ pub fn use_tool(tool: Tool, trace: [Point], grain: F64) {
 
   begin_step()
   @sketch = changed
-  sketchbook.keep(@sketch)
+  end_step()
 }
 
 fn apply(edit sketch: Sketch, tool: Tool, trace: [Point], grain: F64) -> Text? {
@@ -59,22 +66,23 @@ pub fn set_eagerness(eagerness: Eagerness) {
   if not @is_adjusting { begin_step() }
   @is_adjusting = true
   @sketch.regather(eagerness)
-  sketchbook.keep(@sketch)
+  end_step()
 }
 
 pub fn step_back() {
-  if @history.undo(edit @sketch) { sketchbook.keep(@sketch) }
+  if @history.undo(edit @sketch) { end_step() }
   @is_adjusting = false
 }
 
 pub fn step_forward() {
-  if @history.redo(edit @sketch) { sketchbook.keep(@sketch) }
+  if @history.redo(edit @sketch) { end_step() }
   @is_adjusting = false
 }
 
 // Puts another sketch on the desk, which has no past.
 pub fn lay_out(take sketch: Sketch) {
   @sketch = sketch
+  replay.stop()
   @tool = :draw
   @history.clear()
   @is_adjusting = false

@@ -8,6 +8,8 @@ import ./gesture { Gesture, Trail }
 import ./look
 import ./curve { Curve }
 import ./preview { Preview }
+import ./pull { Pull }
+import ./replay
 import ./tool { Tool }
 
 var gesture = Gesture()
@@ -17,6 +19,7 @@ var trail_tool = Tool.draw
 live tool_in_use = if @gesture.trail is none { desk.tool } else { @trail_tool }
 
 fn press(event: PointerEvent) {
+  replay.stop()
   if @gesture.trail is none { @trail_tool = desk.tool.for_press(event) }
   @gesture.press(event, camera.place)
 }
@@ -24,6 +27,10 @@ fn press(event: PointerEvent) {
 fn finish(ended: Trail?) {
   trail = ended else return
   desk.use_tool(@trail_tool, trail.points, trail.grain)
+  if @trail_tool == :draw and not camera.prefers_stillness() {
+    home = desk.sketch.bundles.last() else panic("A stroke has just been drawn.")
+    pull.show(Curve.through(trail.points, trail.grain), home.line)
+  }
 }
 
 // A stroke that's cut short, as by a phone call, is still a stroke, but half a flick isn't a flick.
@@ -58,7 +65,8 @@ pub view Paper() {
       class="sheet"
       transform="translate({camera.place.x} {camera.place.y}) scale({camera.place.scale})"
     >
-      <Drawing bundles={desk.sketch.bundles} pen={look.pen}/>
+      <Drawing bundles={replay.bundles} pen={look.pen}/>
+      <Pull/>
       if @gesture.trail is some(trail) {
         if @trail_tool != :draw {
           <Preview

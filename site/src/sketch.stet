@@ -7,7 +7,7 @@ import ./stroke { Stroke }
 pub type Sketch {
   pub readonly strokes: Strokes = [],
   pub readonly bundles: List<Bundle> = [],
-  pub readonly eagerness: Eagerness = usual_eagerness,
+  pub readonly eagerness: Eagerness,
 }
   // No two strokes are the same one, and every stroke is in exactly one bundle.
   claim every i, stroke in @strokes { stroke.id == i }
@@ -17,7 +17,7 @@ spec fn times_held(bundles: [Bundle], stroke: Frozen<Stroke>) -> Int {
   bundles.sum(bundle => bundle.strokes.count_of(stroke))
 }
 
-pub fn Sketch.new() -> Sketch { Sketch {} }
+pub fn Sketch.new(eagerness: Eagerness = usual_eagerness) -> Sketch { Sketch { eagerness } }
 
 // A stroke from an earlier visit. Those with the same number for their bundle were together.
 pub data Filed { trace: List<Point>, grain: F64, bundle: Int, status: Status } where trace.size > 0

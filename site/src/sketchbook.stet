@@ -4,6 +4,7 @@ import storage
 import ./camera
 import ./desk
 import ./example
+import ./replay
 import ./sheet { Sheet }
 import ./sketch { Sketch }
 
@@ -48,7 +49,10 @@ pub fn open(key: Str) {
 
 pub fn open_new() { open(page.uuid()) }
 
-pub fn open_example() { lay_out(page.uuid(), example.sketch()) }
+pub fn open_example() {
+  lay_out(page.uuid(), example.sketch())
+  if not camera.prefers_stillness() { replay.play() }
+}
 
 fn lay_out(key: Str, take sketch: Sketch) {
   @open_key = key
