@@ -182,3 +182,54 @@
 .thumbnail:hover, .open .thumbnail { border-color: var(--primary) }
 .thumbnail svg { width: 100%; height: 100%; fill: none; stroke: #3d3a45; stroke-linecap: round }
 .thumbnail path { stroke-width: 0.7px; vector-effect: non-scaling-stroke }
+
+.invitation {
+  position: absolute;
+  inset: 40% 24px auto;
+  color: #8d8778;
+  font: italic clamp(1.4rem, 4vw, 2.4rem) var(--font-heading);
+  text-align: center;
+  pointer-events: none;
+  user-select: none;
+}
+
+.help { width: min(42rem, 100vw - 24px); max-width: none }
+.help h2 { outline: none }
+.help ul { padding-inline-start: 1.2em }
+.help .shortcuts { display: block; columns: 2; column-gap: 40px; font-size: 0.9rem }
+
+/* The dock reaches the zoom buttons, so they move up. */
+@media (width < 1120px) {
+  .zoom { bottom: 84px }
+}
+
+@media (width < 860px) {
+  .top-bar, .bottom-bar { gap: 4px; padding: 10px }
+  .top-bar h1 { font-size: clamp(1rem, 4.6vw, 1.4rem); white-space: nowrap }
+  .tally { font-size: 0.8rem }
+  .top-bar > button { width: 38px; padding: 0 }
+  .word { position: absolute; width: 1px; height: 1px; overflow: hidden; clip-path: inset(50%) }
+  .zoom { bottom: 180px; right: 2px }
+  .hint { font-size: 0.9rem; line-height: 1.25 }
+  .toasts { --toasts-inset: 60px 10px auto auto }
+
+  .dock {
+    display: grid;
+    grid-template: "tools tools steps" "eagerness layers layers" / 1fr auto auto;
+    gap: 4px 0;
+    width: min(100%, 26rem);
+  }
+
+  .cluster { padding: 0 6px }
+  .cluster + .cluster { border: 0 }
+  .tools { grid-area: tools }
+  .tools button { flex: 1; flex-direction: column; gap: 2px; height: auto; padding: 5px 0; font-size: 0.75rem }
+  .steps { grid-area: steps }
+  .eagerness { grid-area: eagerness; width: auto; padding-inline: 12px 6px }
+  .layers { grid-area: layers; gap: 2px }
+  .layers .segmented button { padding-inline: 8px; font-size: 0.8rem }
+}
+
+@media (prefers-reduced-motion: reduce) {
+  .paper .ink { animation: none }
+}

@@ -1,61 +1,39 @@
-import icons { Icon }
+// The page is one sheet of paper that fills the window, with its controls floating over it.
 import extra/zoomable/buttons
 import widgets/dialog
+import widgets/shortcuts
 import widgets/toasts
 import widgets/tooltips
 import ./camera
+import ./commands { commands, obey }
 import ./desk
 import ./dock { Dock }
-import ./gallery { Gallery }
 import ./paper { Paper }
-import ./replay
-import ./saving { SaveMenu }
 import ./sketchbook
+import ./top_bar { TopBar }
 
-var is_browsing = false
+var listener = shortcuts.Listener()
 
 view Page() {
-  <main class="pad light">
+  <main
+    class="pad light"
+    on.keydown={if @listener.press(event, commands) is some(order) { obey(order) }}
+  >
     <Paper/>
+    if desk.sketch.strokes.is_empty() and not sketchbook.is_loading and not paper.is_in_use {
+      <p class="invitation">"Draw a line. Now draw it again."</p>
+    }
     <TopBar/>
+    <Dock/>
     <div class="zoom">
       <buttons.Buttons
         can_zoom_in={camera.place.scale < camera.max_scale}
         can_zoom_out={true}
-        on.zoom={if value == 0.0 { camera.show(desk.sketch.bounds()) } else { camera.zoom(value) }}
+        on.zoom={obey(if value == 0.0 { :show_all } else { :zoom(value) })}
       />
     </div>
-    <Dock/>
-    if @is_browsing { <Gallery on.close={@is_browsing = false}/> }
     <dialog.ConfirmDialog/>
     <toasts.ToastList/>
     <tooltips.Tooltips/>
   </main>
-}
-
-view TopBar() {
-  live strokes = desk.sketch.strokes.size.with_noun("stroke", "strokes")
-  live lines = desk.sketch.inked().size.with_noun("line", "lines")
-
-  <header class="top-bar">
-    <hgroup>
-      <h1>"The Line You Meant"</h1>
-      <p class="tally">"{@strokes}, {@lines}"</p>
-    </hgroup>
-    <button
-      class="ghost"
-      aria-pressed={replay.is_playing}
-      disabled={desk.sketch.strokes.is_empty()}
-      on.click={if replay.is_playing { replay.stop() } else { replay.play() }}
-    >
-      <Icon name={icons.play}/><span class="word">"Replay"</span>
-    </button>
-    <button class="ghost" on.click={@is_browsing = true}>
-      <Icon name={icons.book_open}/><span class="word">"Sketchbook"</span>
-    </button>
-    <button on.click={sketchbook.open_new()}>
-      <Icon name={icons.plus}/><span class="word">"New sheet"</span>
-    </button>
-    <SaveMenu/>
-  </header>
 }

@@ -4,11 +4,18 @@ import widgets/menus
 import ./desk
 import ./look { Layers }
 import ./pen { Nib }
+import ./sketchbook
 import ./tool { Tool }
 
 pub view Dock() {
   <footer class="bottom-bar">
-    <p class="hint">{desk.tool.hint}</p>
+    <p class="hint">
+      if sketchbook.is_example and desk.tool == :draw {
+        "Many shaky tries, one sure line. Draw over the bird, or start a new sheet."
+      } else {
+        {desk.tool.hint}
+      }
+    </p>
     <div class="dock"><Tools/><EagernessSlider/><LayerSwitch/><Steps/></div>
   </footer>
 }

@@ -16,6 +16,7 @@ var gesture = Gesture()
 
 // A trail keeps the tool that it began with.
 var trail_tool = Tool.draw
+pub live is_in_use = @gesture.trail is not none
 live tool_in_use = if @gesture.trail is none { desk.tool } else { @trail_tool }
 
 fn press(event: PointerEvent) {
@@ -36,6 +37,10 @@ fn finish(ended: Trail?) {
 // A stroke that's cut short, as by a phone call, is still a stroke, but half a flick isn't a flick.
 fn cut_short(ended: Trail?) {
   if @trail_tool == :draw { finish(ended) }
+}
+
+pub fn drop_flick() {
+  if @trail_tool != :draw { _ = @gesture.interrupt() }
 }
 
 // A button that's let go in another window may never be reported.

@@ -14,7 +14,9 @@ const most_pixels = 4000.0
 
 pub view SaveMenu() {
   <menus.Menu class="primary" disabled={desk.sketch.inked().is_empty()}>
-    view label() { <Icon name={icons.download}/>"Save" }
+    view label() {
+      <Icon name={icons.download}/><span class="word">"Save"</span>
+    }
     <menus.MenuItem on.click={save_svg()}>"Line art as SVG"</menus.MenuItem>
     <menus.MenuItem on.click={save_png()}>"Picture as PNG"</menus.MenuItem>
   </menus.Menu>

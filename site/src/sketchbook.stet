@@ -19,6 +19,8 @@ pub var open_key = page.uuid()
 // The record of what's on the desk, if there is one.
 var kept: Sheet? = none
 
+// The example is the only drawing that's ever on the desk without a record.
+pub live is_example = @kept is none and not desk.sketch.strokes.is_empty()
 pub live is_loading = @sheets.is_loading
 
 pub live newest_first =

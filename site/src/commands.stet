@@ -1,0 +1,53 @@
+// The keyboard's shortcuts.
+import widgets/shortcuts { Command }
+import ./camera
+import ./desk
+import ./look { Layers }
+import ./paper
+import ./saving
+import ./tool { Tool }
+
+pub type Order =
+  | pick_up(Tool)
+  | show(Layers)
+  | adjust(by: Int)
+  | zoom(factor: F64)
+  | show_all
+  | undo
+  | redo
+  | drop_flick
+  | save
+
+pub const commands: List<Command<Order>> = [
+  Command { id: :pick_up(:draw), label: "Draw", keys: "d" },
+  Command { id: :pick_up(:split), label: "Split", keys: "s" },
+  Command { id: :pick_up(:merge), label: "Merge", keys: "m" },
+  Command { id: :pick_up(:lift), label: "Lift", keys: "l" },
+  Command { id: :drop_flick, label: "Call off a flick", keys: "escape" },
+  Command { id: :adjust(-1), label: "Less eager", keys: "[" },
+  Command { id: :adjust(1), label: "More eager", keys: "]" },
+  Command { id: :save, label: "Save as SVG", keys: "mod+s" },
+  Command { id: :show(:rough), label: "Show the rough", keys: "1" },
+  Command { id: :show(:both), label: "Show both", keys: "2" },
+  Command { id: :show(:clean), label: "Show the ink", keys: "3" },
+  Command { id: :zoom(1.5), label: "Zoom in", keys: "plus" },
+  Command { id: :zoom(1.0 / 1.5), label: "Zoom out", keys: "-" },
+  Command { id: :show_all, label: "Show all", keys: "0" },
+  Command { id: :undo, label: "Undo", keys: "mod+z" },
+  Command { id: :redo, label: "Redo", keys: "mod+shift+z" },
+]
+
+pub fn obey(order: Order) {
+  match order {
+    :pick_up(tool) => desk.pick_up(tool)
+    :show(layers) => look.show(layers)
+    :adjust(by) => desk.set_eagerness((desk.sketch.eagerness + by).clamp(0, 10))
+    // Moving the paper under a stroke would put a jump in it.
+    :zoom(factor) => if not paper.is_in_use { camera.zoom(factor) }
+    :show_all => if not paper.is_in_use { camera.show(desk.sketch.bounds()) }
+    :undo => desk.step_back()
+    :redo => desk.step_forward()
+    :drop_flick => paper.drop_flick()
+    :save => saving.save_svg()
+  }
+}
