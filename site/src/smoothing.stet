@@ -1,11 +1,11 @@
 // Takes the tremble out of a curve, and leaves its corners sharp.
 import ./curve { Curve }
-import ./geometry { Point, direction, distance }
+import ./geometry { Point, direction, distance, ease }
 
 // The cosine of 50 degrees, the least turn that counts as a corner.
 const corner_turn = 0.64
 
-// Each stretch gets the widest of these blurs that doesn't change its shape.
+// The widths of the blurs to try, in steps.
 const blur_radii = [10, 7, 5, 3, 2]
 
 pub fn smooth(curve: Curve) -> Curve {
@@ -20,7 +20,7 @@ pub fn smooth(curve: Curve) -> Curve {
     from_corner = sharp[first..] + sharp[1..=first]
     smooth_between(from_corner, pins[1..].map(pin => pin - first), leeway)
   } else {
-    smooth_stretch(sharp, leeway, is_closed: true)
+    smooth_stretch(sharp, blur_radii, leeway, is_closed: true)
   }
 
   Curve.through(points, curve.grain, is_closed: curve.is_closed)
@@ -58,9 +58,12 @@ fn is_corner(curve: Curve, i: Int) -> Bool {
   if near > corner_turn { return false }
   if straightness(curve, i - 1, 2) < near or straightness(curve, i + 1, 2) < near { return false }
 
-  // A tight bend goes on turning on both sides, and a corner doesn't.
+  // A tight bend, such as the end of a thin oval, goes on turning, and a corner doesn't.
+  if turn(near) < 0.7 * turn(straightness(curve, i, 7)) { return false }
   straightness(curve, i - 3, 1) > 0.94 or straightness(curve, i + 3, 1) > 0.94
 }
+
+fn turn(cosine: F64) -> F64 { cosine.clamp(-1.0, 1.0).acos() }
 
 // The cosine of the turn at a point, as seen from `span` points before and after it.
 pub fn straightness(curve: Curve, i: Int, span: Int) -> F64 {
@@ -72,38 +75,64 @@ pub fn straightness(curve: Curve, i: Int, span: Int) -> F64 {
 fn smooth_between(points: [Point], pins: [Int], leeway: F64) -> List<Point> {
   var smoothed = List<Point>(), start = 0
   for end in pins + [points.size - 1] {
-    smoothed.append(smooth_stretch(points[start..=end], leeway))
+    smoothed.append(smooth_stretch(points[start..=end], blur_radii, leeway))
     start = end
   }
 
   smoothed
 }
 
-fn smooth_stretch(points: [Point], leeway: F64, is_closed: Bool = false) -> List<Point> {
-  for radius in blur_radii {
-    if radius * 4 > points.size { continue }
-    smoothed = relax(points, radius, is_closed)
-    if keeps_shape(smoothed, points, radius, leeway) { return smoothed }
+// The widest blur is used wherever it keeps the shape, and fades to a narrower one elsewhere.
+fn smooth_stretch(
+  points: [Point],
+  radii: [Int],
+  leeway: F64,
+  is_closed: Bool = false,
+) -> List<Point> {
+  if points.size < 3 { return copy points }
+  radius = radii.first() else return relax(points, 1, is_closed)
+  if radius * 4 > points.size {
+    return smooth_stretch(points, radii[1..], leeway, is_closed: is_closed)
   }
 
-  if points.size < 3 { points } else { relax(points, 1, is_closed) }
+  wide = relax(points, radius, is_closed)
+  spoiled = spoiled_places(wide, points, radius, leeway)
+  if spoiled.is_empty() { return wide }
+  narrow = smooth_stretch(points, radii[1..], leeway, is_closed: is_closed)
+  trust = clear_of(spoiled, 4 * radius, points.size, is_closed)
+  List.filled_by(points.size, i => narrow[i].mix(wide[i], ease(trust[i])))
 }
 
-// A tremble goes both ways, so where the points have mostly moved to one side, a bend has been
-// lost.
-fn keeps_shape(moved: [Point], points: [Point], radius: Int, leeway: F64) -> Bool {
-  var shifts = List<F64>()
+// Where a blur has moved the points too far, or mostly to one side. A tremble goes both ways, so
+// that means a bend has been lost.
+fn spoiled_places(moved: [Point], points: [Point], radius: Int, leeway: F64) -> List<Int> {
+  var spoiled = List<Int>(), shifts = List<F64>()
   for i in 1..points.size {
-    if distance(points[i], moved[i]) > leeway { return false }
+    if distance(points[i], moved[i]) > leeway { spoiled.push(i) }
     shifts.push(direction(moved[i - 1], moved[i]).cross(moved[i] - points[i]))
   }
 
   window = min(4 * radius, shifts.size)
   for start in 0..=shifts.size - window by radius {
-    if shifts[start..start + window].sum().abs() / F64(window) > leeway / 5.0 { return false }
+    drift = shifts[start..start + window].sum().abs() / F64(window)
+    if drift > leeway / 5.0 { spoiled.extend([start, start + window / 2, start + window]) }
   }
 
-  true
+  spoiled
+}
+
+// For each of `count` points, a share that's 0 at any of `places`, and 1 from `reach` points away.
+fn clear_of(places: [Int], reach: Int, count: Int, is_closed: Bool) -> List<F64> {
+  var shares = List.filled(count, 1.0)
+  for place in places {
+    for away in -reach..=reach {
+      i = if is_closed { (place + away).floor_mod(count - 1) } else { place + away }
+      if 0 <= i < count { shares[i] = min(shares[i], F64(away.abs()) / F64(reach)) }
+    }
+  }
+
+  if is_closed { shares[count - 1] = shares[0] }
+  shares
 }
 
 // A blur alone shrinks every bend, so what it took away is blurred too, and put back.

@@ -25,3 +25,8 @@ test "a box keeps its four corners" {
   expect furthest(smooth(ring), box) < 1.5
   for corner in box { expect miss(smooth(ring), corner.x, corner.y) < 3.0 }
 }
+
+test "a thin oval keeps its round ends" {
+  oval = arc(1.0, 0.0, 360.0).map(each => (each - point(400.0, 300.0)).times(point(110.0, 18.0)))
+  expect corners(Curve.through(oval, 1.0, is_closed: true)).is_empty()
+}
