@@ -92,8 +92,9 @@ pub fn Curve.length(self) -> F64 { @step * F64(@steps()) }
 // A tap of the pencil is too short to have a direction.
 pub fn Curve.is_dot(self) -> Bool { @length() < 3.0 * @grain }
 
-// How far a hand usually misses by when it goes over this curve again. Long sweeps miss by more.
-pub fn Curve.wobble(self) -> F64 { 2.0 * @grain + 0.9 * (@length() * @grain).sqrt() }
+// How far a hand usually misses by when it goes over this curve again. Long sweeps miss by more,
+// up to a point.
+pub fn Curve.wobble(self) -> F64 { @grain * min(2.0 + 0.9 * (@length() / @grain).sqrt(), 28.0) }
 
 // Finds the nearest place to `target`. Where the curve passes by twice, as a figure of eight does,
 // a `heading` picks the part that runs the same way, or exactly the other way.

@@ -26,12 +26,20 @@ pub fn closeness_rank(a: Bundle, b: Bundle, eagerness: Eagerness) -> u64 {
   (attraction(a, b, eagerness) else F64.infinity()).ordered_bits()
 }
 
-// The two as one bundle, if they run together and none of their strokes clash.
+// The two as one bundle, if they run together and one line can stand for them.
 pub fn gathered(a: Bundle, b: Bundle, eagerness: Eagerness) -> Bundle? {
   claim if result is some(both) { identical(both.strokes, a.strokes + b.strokes) }
 
   _ = try attraction(a, b, eagerness)
-  a.united(b, if b.status == :pinned { Status.pinned } else { a.status })
+  both = try a.united(b, if b.status == :pinned { Status.pinned } else { a.status })
+  if stands_for(both, a, b, 2.0) { both } else { none }
+}
+
+// Whether the new line passes near all of both old ones. If it didn't, some ink would vanish.
+fn stands_for(both: Bundle, a: Bundle, b: Bundle, wobbles: F64) -> Bool {
+  leeway = wobbles * both.line.wobble()
+  a.line.points.all(point => both.line.foot(point).distance <= leeway)
+    and b.line.points.all(point => both.line.foot(point).distance <= leeway)
 }
 
 pub type Refusal = would_clash | too_far
@@ -49,7 +57,9 @@ pub fn merged(a: Bundle, b: Bundle) -> Bundle {
     if gap_between_ends(a.line, b.line) > widest_gap(a.line, b.line) { fail Refusal.too_far }
   }
 
-  a.united(b, :pinned) else fail Refusal.would_clash
+  both = a.united(b, :pinned) else fail Refusal.would_clash
+  if not stands_for(both, a, b, widest_bundle) { fail Refusal.would_clash }
+  both
 }
 
 fn widest_gap(a: Curve, b: Curve) -> F64 { widest_bundle * max(a.wobble(), b.wobble()) }

@@ -1,6 +1,6 @@
 // How two curves meet: they run together, they cross, they fork, or they have nothing to do with
 // each other. None of this depends on the eagerness, which only decides how loose a run may be.
-import ./curve { Curve, Foot }
+import ./curve { Curve }
 
 // A run's looseness is how far apart the curves are, where 1 is what a hand usually misses by.
 // A slight fork is one that two shaky tries could make by straying to either side of one line.
@@ -40,41 +40,60 @@ fn measure(short: Curve, long: Curve) -> Meeting {
 // No single line can stand for two curves that cross or fork.
 pub fn Meeting.is_clash(self) -> Bool { self is :crossing | :fork }
 
-// What one point of a curve sees of the other curve. The gap and the room are in wobbles.
-type Sample { gap: F64, room: F64, is_aligned: Bool }
+// What one point of a curve sees of the other curve: how far away it is, and how much of it lies
+// before and after that place. All three are in wobbles.
+type Sample { gap: F64, before: F64, after: F64, agreement: F64 }
 
 fn sample(curve: Curve, other: Curve, wobble: F64) -> List<Sample> {
   var samples = List<Sample>()
   for i, foot in other.feet_of(curve) {
+    rest = F64(other.steps()) - foot.place
     samples.push(Sample {
       gap: foot.distance / wobble,
-      room: foot.room / wobble,
-      is_aligned: is_aligned(foot, curve, i),
+      before: (if other.is_closed { other.length() } else { foot.place * other.step }) / wobble,
+      after: (if other.is_closed { other.length() } else { rest * other.step }) / wobble,
+      agreement: foot.heading.dot(curve.headings[i]),
     })
   }
 
   samples
 }
 
-fn is_aligned(foot: Foot, curve: Curve, i: Int) -> Bool {
-  foot.heading.dot(curve.headings[i]).abs() > same_way
+fn Sample.is_aligned(self) -> Bool { @agreement.abs() > same_way }
+
+fn Sample.is_shared(self) -> Bool {
+  @is_aligned() and @before > 0.0 and @after > 0.0 and @gap <= widest_run
 }
-
-fn Sample.is_shared(self) -> Bool { @is_aligned and @room > 0.0 and @gap <= widest_run }
-
-// Once the other curve has run out, going on alone only makes the line longer, and isn't a fork.
-fn Sample.is_beside(self) -> Bool { @is_shared() or @gap < @room }
 
 // Each stretch where the curves keep company, followed both ways for as long as both go on.
 fn runs_among(samples: [Sample]) -> List<List<Sample>> {
+  onward = followed(samples)
+  back = followed(samples.reversed(), is_backward: true).reversed()
   var runs = List<List<Sample>>(), start = 0
   for end in 0..=samples.size {
-    if end < samples.size and samples[end].is_beside() { continue }
-    if samples[start..end].any(each => each.is_shared()) { runs.push(samples[start..end]) }
+    if end < samples.size and (onward[end] or back[end]) { continue }
+    if start < end { runs.push(samples[start..end]) }
     start = end + 1
   }
 
   runs
+}
+
+// Whether each sample is shared, or follows on from a shared one with the other curve still ahead.
+// Once that has run out, going on alone only makes the line longer, and isn't a fork.
+fn followed(samples: [Sample], is_backward: Bool = false) -> List<Bool> {
+  var marks = List<Bool>(), is_following = false, is_toward_end = false
+  for each in samples {
+    if each.is_shared() {
+      (is_following, is_toward_end) = (true, (each.agreement > 0.0) != is_backward)
+    } else if each.gap >= (if is_toward_end { each.after } else { each.before }) {
+      is_following = false
+    }
+
+    marks.push(is_following)
+  }
+
+  marks
 }
 
 // How far curves that touch go on to part, where 1 is just enough to be a fork.
@@ -83,7 +102,7 @@ fn parting(run: [Sample]) -> F64 {
   if narrowest > touching { return 0.0 }
   var widest = 0.0
   for each in run {
-    enough = if each.is_aligned { shallow_parting } else { steep_parting }
+    enough = if each.is_aligned() { shallow_parting } else { steep_parting }
     widest = max(widest, (each.gap - narrowest) / enough)
   }
 
@@ -101,9 +120,8 @@ fn crosses(short: Curve, long: Curve, wobble: F64) -> Bool {
   for i, point in short.points {
     if short.room_at(F64(i)) < wobble { continue }
     foot = long.foot(point)
-    if foot.distance <= short.step and foot.room >= wobble and not is_aligned(foot, short, i) {
-      return true
-    }
+    is_steep = foot.heading.dot(short.headings[i]).abs() <= same_way
+    if is_steep and foot.distance <= short.step and foot.room >= wobble { return true }
   }
 
   false

@@ -73,3 +73,10 @@ test "a drawing that's made zoomed in is judged as it looked on the screen" {
     meeting(small, Curve.through(line(0.0, 2.5, 100.0, 2.5), 0.25)) else panic("No run.")
   expect found.is_near(0.5, 0.001)
 }
+
+test "a wide fork is a fork, however short its stem" {
+  straight = line(0.0, 0.0, 300.0, 0.0)
+  for (x, y) in [(130.0, 150.0), (30.0, 180.0), (-60.0, 150.0)] {
+    expect meet(straight, path([(0.0, 1.0), (30.0, 1.0), (x, y)])) == :fork
+  }
+}

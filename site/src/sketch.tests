@@ -96,3 +96,48 @@ test "no eagerness closes a fork" (tries: Tries, turn: Turn, eagerness: Eagernes
 test "no eagerness joins strokes that cross" (tries: Tries, turn: Turn, eagerness: Eagerness) {
   expect stay_apart(diameter(300.0, 0.0), diameter(300.0, F64(turn)), tries, eagerness)
 }
+
+test "two long contours that are a finger's width apart stay two" {
+  expect groups(sketch_of([arc(260.0, 0.0, 350.0), arc(295.0, 0.0, 350.0)])) == [[0], [1]]
+}
+
+type Sweep = Int where -200 <= it <= 200
+data Scrawl { x: u8, y: u8, heading: u8, length: u8, sweep: Sweep }
+type Scrawls = List<Scrawl> where it.size <= 12
+
+// An arc of any length and bend, on so small a patch of paper that it's likely to meet others.
+fn Scrawl.trace(self) -> List<Point> {
+  var trace: List<Point> = [point(F64(@x) / 4.0, F64(@y) / 4.0)]
+  for i in 0..30 {
+    angle = (F64(@heading) + F64(@sweep * i) / 30.0).to_radians()
+    trace.push(trace[i] + point(angle.cos(), angle.sin()) * (F64(@length) / 20.0))
+  }
+
+  trace
+}
+
+test "strokes that share a few pixels and then curl apart keep their own lines" {
+  curling = [
+    Scrawl { x: 238, y: 232, heading: 54, length: 125, sweep: 51 },
+    Scrawl { x: 152, y: 154, heading: 48, length: 125, sweep: 177 },
+  ]
+  arriving = [
+    Scrawl { x: 0, y: 132, heading: 19, length: 56, sweep: 16 },
+    Scrawl { x: 9, y: 0, heading: 116, length: 56, sweep: -127 },
+  ]
+  for pair in [curling, arriving] {
+    expect sketch_of(pair.map(each => each.trace())).bundles.size == 2
+  }
+}
+
+// If a stroke were swallowed by a line that goes somewhere else, it would be as good as lost.
+test "the ink passes near every part of every stroke" (scrawls: Scrawls, eagerness: Eagerness) {
+  var sketch = Sketch(eagerness: eagerness)
+  for scrawl in scrawls { sketch.draw(scrawl.trace(), 1.0) }
+  for bundle in sketch.bundles {
+    for stroke in bundle.strokes {
+      expect bundle.line.feet_of(stroke.gist)
+        .all(foot => foot.distance <= 3.0 * bundle.line.wobble())
+    }
+  }
+}
