@@ -1,4 +1,6 @@
+import json
 import test_tabs { BrowserTab, becomes_true, css, open_tab }
+import ./geometry { point }
 import ./steps { drag, draw_level, open_blank_sheet, tally }
 
 with test_tabs
@@ -76,4 +78,27 @@ test "two tabs take turns on one sheet, and neither loses the other's strokes" {
   expect comes_to(first, "2 strokes, 2 lines") and first.is_disabled("Undo")
   draw_level(first, 600.0)
   expect comes_to(second, "3 strokes, 3 lines")
+}
+
+fn flock(birds: Int) -> Sheet {
+  var sketch = Sketch()
+  for bird in 0..birds {
+    shift = point(F64(bird % 4) * 900.0, F64(bird / 4) * 650.0)
+    for trace in example.traces() { sketch.draw(trace.map(each => each + shift), 1.0) }
+  }
+
+  Sheet.of(sketch, Moment.from_ms(0))
+}
+
+test "a sheet of a thousand strokes can be opened, drawn on and gathered again" {
+  set_time_limit(120s)
+  tab = open_blank_sheet()
+  tab.store_file("sheets/flock", json.encode(flock(8)).bytes)
+  tab.click("Sketchbook")
+  tab.click("Open sheet 1")
+  expect tally(tab) == "1,080 strokes, 144 lines"
+  drag(tab, [(20.0, 100.0), (20.0, 300.0), (21.0, 400.0), (20.0, 500.0)])
+  expect tally(tab) == "1,081 strokes, 145 lines"
+  tab.type("Eagerness", "6")
+  expect tally(tab) == "1,081 strokes, 145 lines"
 }
