@@ -13,6 +13,9 @@ fn reach(eagerness: Eagerness) -> F64 { 0.2 + 0.14 * F64(eagerness) }
 
 // How loosely two bundles run together, or none if they should stay apart.
 pub fn attraction(a: Bundle, b: Bundle, eagerness: Eagerness) -> F64? {
+  claim if result is not none { a.status != :lifted and b.status != :lifted }
+  claim if result is not none { meeting(a.line, b.line) is :run(_) }
+
   if a.status == :lifted or b.status == :lifted { return none }
 
   // Two lines that the artist has shaped by hand are only ever joined by hand.
@@ -29,6 +32,11 @@ pub fn closeness_rank(a: Bundle, b: Bundle, eagerness: Eagerness) -> u64 {
 // The two as one bundle, if they run together and one line can stand for them.
 pub fn gathered(a: Bundle, b: Bundle, eagerness: Eagerness) -> Bundle? {
   claim if result is some(both) { identical(both.strokes, a.strokes + b.strokes) }
+  claim if result is some(both) {
+    (both.status == :pinned) == (a.status == :pinned or b.status == :pinned)
+  }
+
+  claim if a.status == :pinned and b.status == :pinned { result is none }
 
   _ = try attraction(a, b, eagerness)
   both = try a.united(b, if b.status == :pinned { Status.pinned } else { a.status })

@@ -1,7 +1,10 @@
 // A sketch is every stroke that has been drawn, and the bundles that they're gathered into.
 import ./bundle { Bundle, Status, Strokes }
-import ./gathering { Eagerness, attraction, closeness_rank, gathered, merged, usual_eagerness }
+import ./gathering { Eagerness, merged, usual_eagerness }
 import ./geometry { Bounds, Point }
+import ./settling {
+  changes_only_what_it_joins, is_among, pinned_count, settle, settle_all, times_held,
+}
 import ./stroke { Stroke }
 
 pub type Sketch {
@@ -12,10 +15,6 @@ pub type Sketch {
   // No two strokes are the same one, and every stroke is in exactly one bundle.
   claim every i, stroke in @strokes { stroke.id == i }
   claim every stroke: Frozen<Stroke> { times_held(@bundles, stroke) == @strokes.count_of(stroke) }
-
-spec fn times_held(bundles: [Bundle], stroke: Frozen<Stroke>) -> Int {
-  bundles.sum(bundle => bundle.strokes.count_of(stroke))
-}
 
 pub fn Sketch.new(eagerness: Eagerness = usual_eagerness) -> Sketch { Sketch { eagerness } }
 
@@ -28,10 +27,20 @@ pub fn Sketch.restored(filed: [Filed], eagerness: Eagerness) -> Sketch {
   claim every i, each in filed { identical(result.strokes[i].trace, each.trace) }
 
   var strokes = Strokes()
-  for id, each in filed { strokes.push(Frozen.of(Stroke(id, each.trace, each.grain))) }
+  for id, each in filed {
+    invariant every i, stroke in strokes {
+      stroke.id == i and identical(stroke.trace, filed[i].trace)
+    }
+
+    strokes.push(Frozen.of(Stroke(id, each.trace, each.grain)))
+  }
 
   var bundles = List<Bundle>(), rest = copy strokes
   while not rest.is_empty() {
+    invariant every stroke: Frozen<Stroke> {
+      times_held(bundles, stroke) + rest.count_of(stroke) == strokes.count_of(stroke)
+    }
+
     first = filed[rest[0].id]
     together = rest.filter(stroke => filed[stroke.id].bundle == first.bundle)
     rest.retain(stroke => filed[stroke.id].bundle != first.bundle)
@@ -60,34 +69,13 @@ pub fn Sketch.draw(edit self, trace: [Point], grain: F64) {
   claim identical(@strokes[..id], old @strokes) and @eagerness == old @eagerness
   claim changes_only_what_it_joins(@strokes[id], old @bundles, @bundles, @eagerness)
 
+  // It never joins two bundles that the artist has shaped, so it can't undo a split.
+  claim pinned_count(@bundles) == pinned_count(old @bundles)
+
   stroke = Frozen.of(Stroke(@strokes.size, trace, grain))
   @strokes.push(stroke)
   settle(edit @bundles, stroke, @eagerness)
 }
-
-// Each bundle is just as it was, ink and all, unless the stroke runs with it and has joined it.
-spec fn changes_only_what_it_joins(
-  stroke: Frozen<Stroke>,
-  before: [Bundle],
-  after: [Bundle],
-  eagerness: Eagerness,
-) -> Bool {
-  home = after.last() else return false
-  holds(home, stroke) and every bundle in before {
-    is_among(bundle, after)
-      or (attraction(Bundle(stroke), bundle, eagerness) is not none and is_inside(bundle, home))
-  }
-}
-
-spec fn holds(bundle: Bundle, stroke: Frozen<Stroke>) -> Bool {
-  bundle.strokes.count_of(stroke) > 0
-}
-
-spec fn is_inside(part: Bundle, whole: Bundle) -> Bool {
-  every stroke: Frozen<Stroke> { not holds(part, stroke) or holds(whole, stroke) }
-}
-
-spec fn is_among(bundle: Bundle, bundles: [Bundle]) -> Bool { bundles.count_of(bundle) > 0 }
 
 // The position of the bundle that holds a stroke.
 pub fn Sketch.home_of(self, id: Int) -> Int? {
@@ -101,6 +89,7 @@ pub fn Sketch.merge(edit self, first: Int, second: Int) {
   claim if fails { identical(self, old self) }
   claim if succeeds {
     @bundles.size == old @bundles.size - 1
+      and @bundles[first].status == :pinned
       and identical(
         @bundles[first].strokes,
         old @bundles[first].strokes + old @bundles[second].strokes,
@@ -119,6 +108,10 @@ pub fn Sketch.split(edit self, at: Int, leaving: [Int]) -> Bool {
   require 0 <= at < @bundles.size
   claim identical(@strokes, old @strokes)
   claim if result { @bundles.size == old @bundles.size + 1 } else { identical(self, old self) }
+  claim if result {
+    @bundles[at].status == :pinned and @bundles[@bundles.size - 1].status == :pinned
+  }
+
   claim every i, bundle in old @bundles { i == at or identical(@bundles[i], bundle) }
 
   (kept, left) = @bundles[at].divided(leaving) else return false
@@ -148,56 +141,16 @@ pub fn Sketch.regather(edit self, eagerness: Eagerness) {
   claim every bundle in old @bundles { bundle.status == :gathered or is_among(bundle, @bundles) }
 
   var loose = Strokes()
-  for bundle in @bundles {
+  for i, bundle in @bundles {
+    invariant every stroke: Frozen<Stroke> {
+      loose.count_of(stroke)
+        == times_held(@bundles[..i].filter(each => each.status == :gathered), stroke)
+    }
+
     if bundle.status == :gathered { loose.extend(bundle.strokes) }
   }
 
   loose.sort_by(stroke => stroke.id)
   @bundles = @bundles.filter(bundle => bundle.status != :gathered) + settle_all(loose, eagerness)
   @eagerness = eagerness
-}
-
-fn settle_all(strokes: [Frozen<Stroke>], eagerness: Eagerness) -> List<Bundle> {
-  claim every stroke: Frozen<Stroke> { times_held(result, stroke) == strokes.count_of(stroke) }
-
-  var bundles = List<Bundle>()
-  for stroke in strokes { settle(edit bundles, stroke, eagerness) }
-  bundles
-}
-
-// The stroke starts a bundle of its own, which takes in those that it runs with, closest first.
-fn settle(edit bundles: List<Bundle>, stroke: Frozen<Stroke>, eagerness: Eagerness) {
-  claim every other: Frozen<Stroke> {
-    times_held(bundles, other) == times_held(old bundles, other) + [stroke].count_of(other)
-  }
-
-  claim changes_only_what_it_joins(stroke, old bundles, bundles, eagerness)
-
-  newcomer = Bundle(stroke)
-  var suitors = bundles.filter(bundle => attraction(newcomer, bundle, eagerness) is not none)
-  bundles.retain(bundle => attraction(newcomer, bundle, eagerness) is none)
-  suitors.sort_by(bundle => closeness_rank(newcomer, bundle, eagerness))
-
-  var grown = copy newcomer
-  for i, suitor in suitors {
-    invariant every other: Frozen<Stroke> {
-      times_held(bundles, other) + grown.strokes.count_of(other) + times_held(suitors[i..], other)
-        == times_held(old bundles, other) + [stroke].count_of(other)
-    }
-
-    invariant holds(grown, stroke)
-    invariant every bundle in old bundles {
-      attraction(newcomer, bundle, eagerness) is not none or is_among(bundle, bundles)
-    }
-
-    invariant every done in suitors[..i] { is_among(done, bundles) or is_inside(done, grown) }
-
-    if gathered(grown, suitor, eagerness) is some(both) {
-      grown = both
-    } else {
-      bundles.push(suitor)
-    }
-  }
-
-  bundles.push(grown)
 }
