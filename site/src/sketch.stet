@@ -27,13 +27,7 @@ pub fn Sketch.restored(filed: [Filed], eagerness: Eagerness) -> Sketch {
   claim every i, each in filed { identical(result.strokes[i].trace, each.trace) }
 
   var strokes = Strokes()
-  for id, each in filed {
-    invariant every i, stroke in strokes {
-      stroke.id == i and identical(stroke.trace, filed[i].trace)
-    }
-
-    strokes.push(Frozen.of(Stroke(id, each.trace, each.grain)))
-  }
+  for id, each in filed { strokes.push(Frozen.of(Stroke(id, each.trace, each.grain))) }
 
   var bundles = List<Bundle>(), rest = copy strokes
   while not rest.is_empty() {
