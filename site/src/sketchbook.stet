@@ -44,12 +44,17 @@ pub fn keep(sketch: Sketch) {
   @bookmark.set(@open_key)
 }
 
+// A sheet that can't be read gives way to a new one, so that it's never saved over.
 pub fn open(key: Str) {
-  lay_out(key, @sheets.all.get(key)?.sketch() else Sketch())
+  sheet = @sheets.all.get(key) else return open_new()
+  lay_out(key, sheet.sketch())
   @bookmark.set(key)
 }
 
-pub fn open_new() { open(page.uuid()) }
+pub fn open_new() {
+  lay_out(page.uuid(), Sketch())
+  @bookmark.set(@open_key)
+}
 
 pub fn open_example() {
   lay_out(page.uuid(), example.sketch())

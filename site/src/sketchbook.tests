@@ -80,6 +80,18 @@ test "two tabs take turns on one sheet, and neither loses the other's strokes" {
   expect comes_to(second, "3 strokes, 3 lines")
 }
 
+test "a sheet that can't be read isn't saved over" {
+  tab = open_blank_sheet()
+  tab.store_file("sheets/torn", "not a sheet".bytes)
+  tab.store(:local, "bookmark", `"torn"`)
+  tab.reload()
+  expect becomes_true(5s, () => tab.is_visible("Draw a line. Now draw it again."))
+  draw_level(tab, 300.0)
+  tab.reload()
+  expect comes_to(tab, "1 stroke, 1 line")
+  expect tab.stored_file("sheets/torn")?.text() == "not a sheet"
+}
+
 fn flock(birds: Int) -> Sheet {
   var sketch = Sketch()
   for bird in 0..birds {
