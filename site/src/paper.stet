@@ -2,11 +2,12 @@
 import extra/gestures
 import ./bezier { polyline }
 import ./camera
+import ./curve { Curve }
 import ./desk
 import ./drawing { Drawing }
 import ./gesture { Gesture, Trail }
 import ./look
-import ./curve { Curve }
+import ./pointer_path { moves_in }
 import ./preview { Preview }
 import ./pull { Pull }
 import ./replay
@@ -23,6 +24,14 @@ fn press(event: PointerEvent) {
   replay.stop()
   if @gesture.trail is none { @trail_tool = desk.tool.for_press(event) }
   @gesture.press(event, camera.place)
+}
+
+fn move(event: PointerEvent) {
+  if @gesture.trail is not none {
+    for each in moves_in(event) { _ = @gesture.move(each, camera.place) }
+  } else if @gesture.move(event, camera.place) is some(motion) {
+    camera.follow(motion)
+  }
 }
 
 fn finish(ended: Trail?) {
@@ -57,7 +66,7 @@ pub view Paper() {
     role="img"
     aria-label="Drawing paper"
     on.pointerdown={press(event)}
-    on.pointermove={if @gesture.move(event, camera.place) is some(motion) { camera.follow(motion) }}
+    on.pointermove={move(event)}
     on.pointerup={finish(@gesture.release(event))}
     on.pointercancel={cut_short(@gesture.release(event))}
     on.contextmenu={event.prevent_default()}
