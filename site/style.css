@@ -62,10 +62,10 @@
 
 .paper:not(.using-draw) .trail { stroke: var(--wet-ink); stroke-dasharray: 1 6; stroke-width: 3px }
 
-.ghost-line { transition: stroke 0.3s, stroke-opacity 0.3s }
-.showing-rough .inks { opacity: 0 }
-.showing-rough .ghost-line { stroke: #3d3a45; stroke-opacity: 0.7 }
-.showing-clean.using-draw .ghost-line { stroke-opacity: 0 }
+/* A flick needs both layers, so the choice of what to show only applies while drawing. */
+.showing-rough.using-draw .inks { visibility: hidden }
+.showing-rough.using-draw .ghost-line { stroke: #3d3a45; stroke-opacity: 0.7 }
+.showing-clean.using-draw .ghosts { visibility: hidden }
 
 /* To sort out bundles, the artist needs to see which strokes are in which. */
 :is(.using-split, .using-merge) .inks { opacity: 0.3 }
@@ -95,6 +95,7 @@
 
 .top-bar h1 {
   margin: 0;
+  text-shadow: 0 0 6px var(--paper);
   font-size: 1.6rem;
   font-style: italic;
   font-weight: 500;

@@ -82,3 +82,10 @@ test "the slider gathers what's already drawn, and its moves are one step to und
   tab.click("Undo")
   expect ink_heights(tab) == [206, 400, 426] and tab.value("Eagerness") == "5"
 }
+
+test "clicking and typing at random breaks nothing" {
+  set_time_limit(120s)
+  tab = open_blank_sheet()
+  for y in [300.0, 314.0] { draw_level(tab, y) }
+  tab.run_random_steps(40)
+}

@@ -40,7 +40,11 @@ pub const commands: List<Command<Order>> = [
 pub fn obey(order: Order) {
   match order {
     :pick_up(tool) => desk.pick_up(tool)
-    :show(layers) => look.show(layers)
+    // The other tools always show both layers, so this would seem to do nothing with one in hand.
+    :show(layers) => {
+      look.show(layers)
+      desk.pick_up(:draw)
+    }
     :adjust(by) => desk.set_eagerness((desk.sketch.eagerness + by).clamp(0, 10))
     // Moving the paper under a stroke would put a jump in it.
     :zoom(factor) => if not paper.is_in_use { camera.zoom(factor) }

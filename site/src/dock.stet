@@ -1,6 +1,7 @@
 // The controls along the bottom of the window.
 import icons { Icon }
 import widgets/menus
+import ./commands { obey }
 import ./desk
 import ./look { Layers }
 import ./pen { Nib }
@@ -57,7 +58,7 @@ view LayerSwitch() {
   <div class="cluster layers">
     <div class="segmented" role="group" aria-label="What to show">
       for layers in Layers.all {
-        <button aria-pressed={look.layers == layers} on.click={look.show(layers)}>
+        <button aria-pressed={look.layers == layers} on.click={obey(:show(layers))}>
           {layers.label}
         </button>
       }

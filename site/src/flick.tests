@@ -1,4 +1,5 @@
 import ./geometry { Point }
+import ./pen { Pen }
 import ./shapes { arc, branch, curve, diameter, furthest, line, miss, path }
 import ./sketch { groups, level, sketch_of }
 
@@ -117,4 +118,29 @@ test "a flick that lifts one line doesn't bring back another" {
   expect lift_along(edit sketch, curve(path([(200.0, 0.0)])))
   expect lift_along(edit sketch, downward(200.0))
   expect sketch.inked().is_empty()
+}
+
+type Spot { x: u8, y: u8 }
+type Move = draw | merge | split | lift
+data Deed { move: Move, start: Spot, rest: Spots, zoom: Zoom }
+type Spots = List<Spot> where it.size <= 3
+type Zoom = Int where 1 <= it <= 4
+type Deeds = List<Deed> where it.size <= 14
+
+test "any strokes and flicks leave every stroke in a bundle that has a real line" (deeds: Deeds) {
+  var sketch = sketch_of([level(0.0), level(6.0), level(30.0)])
+  for deed in deeds {
+    trace = path(([deed.start] + deed.rest).map(spot => (F64(spot.x), F64(spot.y))))
+    flick = Curve.through(trace, 1.0 / F64(deed.zoom))
+    match deed.move {
+      :draw => sketch.draw(trace, flick.grain)
+      :merge => _ = merge_along(edit sketch, flick)
+      :split => _ = split_along(edit sketch, flick)
+      :lift => _ = lift_along(edit sketch, flick)
+    }
+  }
+
+  drawn = 3 + deeds.count(deed => deed.move == :draw)
+  expect groups(sketch).flat_map(ids => ids).sorted() == List.filled_by(drawn, id => id)
+  for bundle in sketch.bundles { expect not Pen {}.path(bundle.line).contains("NaN") }
 }

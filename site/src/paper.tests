@@ -75,3 +75,45 @@ test "a flick that's interrupted does nothing" {
   tab.cancel_touch()
   expect ink_heights(tab) == [309] and tab.count(css(".trail")) == 0
 }
+
+test "a merge or a lift marks each line as it's touched" {
+  tab = open_levels([300.0, 331.0, 500.0])
+  for tool in ["Merge", "Lift"] {
+    tab.click(tool)
+    hold(tab, [(500.0, 270.0), (500.0, 310.0)])
+    expect tab.count(css(".preview path")) == 1
+    tab.point_at(css(".paper"), 500.0, 360.0)
+    expect tab.count(css(".preview path")) == 2
+    tab.press("escape")
+    tab.pointer_up()
+  }
+
+  expect ink_heights(tab) == [300, 331, 500]
+}
+
+test "a flick that misses says so, and leaves nothing to undo" {
+  tab = open_blank_sheet()
+  for (tool, excuse) in [
+    ("Split", "Flick a line that has two or more strokes."),
+    ("Lift", "That flick didn't touch a line."),
+  ] {
+    tab.click(tool)
+    drag(tab, downward)
+    expect tab.is_visible(excuse) and tab.is_disabled("Undo")
+  }
+}
+
+fn layers_showing(tab: BrowserTab) -> (Bool, Bool) {
+  (tab.is_visible(css(".ghost-line")), tab.is_visible(css(".ink")))
+}
+
+test "Rough hides the ink and Clean hides the ghosts, except during a flick" {
+  tab = open_blank_sheet()
+  drag(tab, [(300.0, 200.0), (700.0, 400.0)])
+  tab.click("Rough")
+  expect layers_showing(tab) == (true, false)
+  tab.click("Lift")
+  expect layers_showing(tab) == (true, true)
+  tab.click("Clean")
+  expect layers_showing(tab) == (false, true)
+}
