@@ -38,7 +38,7 @@ pub fn shapes() -> List<List<Point>> {
     spline("528,468 530,496 538,524 552,550"),
     // The branch, and the twig that forks from it.
     spline("110,612 300,560 520,554 680,544 770,538 850,556 922,590"),
-    spline("640,546 724,538 782,486 812,398"),
+    spline("636,553 724,541 782,486 812,398"),
     // Two leaves.
     spline("812,398 776,344 810,280 872,246"),
     spline("812,398 878,386 900,314 872,246"),
