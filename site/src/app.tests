@@ -50,6 +50,16 @@ test "a stroke that's interrupted is kept" {
   expect tally(tab) == "1 stroke, 1 line" and tab.count(css(".trail")) == 0
 }
 
+test "a stroke is kept if the window is left before it ends" {
+  tab = open_blank_sheet()
+  hold(tab, [(300.0, 300.0), (700.0, 300.0)])
+  tab.hide()
+  tab.show()
+  expect tally(tab) == "1 stroke, 1 line"
+  tab.pointer_up()
+  expect tally(tab) == "1 stroke, 1 line"
+}
+
 test "two fingers move the paper, and a stroke then lands under the pointer" {
   tab = open_blank_sheet()
   draw_level(tab, 300.0)

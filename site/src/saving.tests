@@ -1,4 +1,4 @@
-import test_tabs { css, wait }
+import test_tabs { BrowserTab, css, wait }
 import ./steps { draw_level, open_blank_sheet }
 
 with test_tabs
@@ -46,4 +46,20 @@ test "the PNG is cropped to the ink and its margin, at three times the size" {
   picture = tab.downloads()[0].body
   expect picture[1..4] == "PNG".bytes
   expect picture.be32(16) == 464 * 3 and picture.be32(20) == 64 * 3
+}
+
+fn picture_of(heights: [F64], tab: BrowserTab) -> List<u8> {
+  tab.click("New sheet")
+  for y in heights { draw_level(tab, y) }
+  tab.click("Save")
+  tab.click("Picture as PNG")
+  wait(1s)
+  (tab.downloads().last() else panic("A file is saved.")).body
+}
+
+test "the PNG shows each line, wherever on the paper the drawing is" {
+  tab = open_blank_sheet()
+  two_lines = picture_of([200.0, 400.0], tab)
+  expect picture_of([300.0, 500.0], tab) == two_lines
+  expect picture_of([200.0, 300.0, 400.0], tab) != two_lines
 }

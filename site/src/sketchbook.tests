@@ -31,6 +31,15 @@ test "a stroke that was undone stays undone after a reload" {
   expect comes_to(tab, "1 stroke, 1 line")
 }
 
+test "a stroke that was redone is there after a reload" {
+  tab = open_blank_sheet()
+  draw_level(tab, 300.0)
+  tab.click("Undo")
+  tab.click("Redo")
+  tab.reload()
+  expect comes_to(tab, "1 stroke, 1 line")
+}
+
 test "a new sheet leaves the last one in the sketchbook" {
   tab = open_blank_sheet()
   draw_level(tab, 300.0)
