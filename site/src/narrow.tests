@@ -1,5 +1,8 @@
 // Shapes that come back near themselves. The ink has to follow the strokes round them.
+import random
 import ./curve { Curve }
+import ./flick { split_along }
+import ./gathering { Eagerness }
 import ./geometry { Point, distance, point }
 import ./shapes { line, miss, path, polar }
 import ./sketch { Sketch, sketch_of }
@@ -51,9 +54,13 @@ fn inks(sketch: Sketch) -> List<Curve> {
   sketch.inked().map(bundle => Curve.through(bundle.line.points, 1.0))
 }
 
+fn strokes_of(sketch: Sketch) -> List<Curve> {
+  sketch.strokes.map(stroke => Curve.through(stroke.trace, 1.0))
+}
+
 // How far the ink gets from every stroke, or a stroke from all the ink.
 fn error(sketch: Sketch) -> F64 {
-  strokes = sketch.strokes.map(stroke => Curve.through(stroke.trace, 1.0))
+  strokes = strokes_of(sketch)
   max(furthest_from(inks(sketch), strokes), furthest_from(strokes, inks(sketch)))
 }
 
@@ -123,4 +130,101 @@ test "so do tries in one stroke" {
   expect only_line(scrub).length().is_near(200.0, 6.0)
   ring = only_line(sketch_of([sweep(0, 1080, t => polar(100.0 + t / 120.0, t))]))
   expect ring.is_closed and 628.0 < ring.length() < 685.0
+}
+
+type Kind = oval | finger | spiral | snake
+type Width = Int where 36 <= it <= 60
+data Shape { kind: Kind, width: Width, seed: u16 }
+
+fn Shape.outline(self) -> List<Point> {
+  width = F64(@width)
+  match @kind {
+    :oval => oval(240.0, width, 0, 420)
+    :finger => fingertip(width, 450.0)
+    :spiral => coil(width, 900)
+    :snake =>
+      fingertip(width, 400.0) + fingertip(width, 200.0).map(at => point(at.x + width, 600.0 - at.y))
+  }
+}
+
+// Goes once or twice along the outline, in overlapping arcs of 100 to 300 that weave by up to 3.
+// They're drawn in any order, and in either direction.
+fn Shape.arcs(self) -> List<List<Point>> {
+  aim = Curve.through(@outline(), 1.0)
+  var dice = random.new(@seed), arcs = List<List<Point>>()
+  for _ in 0..=dice.below(2) {
+    var end = 0
+    while end < aim.steps() {
+      start = (end - 10 - dice.below(10)).clamp(0, aim.steps() - 25)
+      end = min(start + 25 + dice.below(50), aim.steps())
+      (phase, pace) = (6.3 * dice.float(), 0.1 * dice.float())
+      arc = List.filled_by(
+        end - start + 1,
+        i => aim.points[start + i]
+          + aim.headings[start + i].perpendicular() * (3.0 * (phase + pace * F64(i)).sin()),
+      )
+      arcs.push(if dice.chance(0.5) { arc } else { arc.reversed() })
+    }
+  }
+
+  dice.shuffle(edit arcs)
+  arcs
+}
+
+fn drawn(traces: [List<Point>], eagerness: Eagerness) -> Sketch {
+  var sketch = Sketch(eagerness: eagerness)
+  for trace in traces { sketch.draw(trace, 1.0) }
+  sketch
+}
+
+// Ink that hopped between sides that are 36 apart would be at least 12 from both.
+test "the ink keeps to a narrow shape after every stroke" (shape: Shape, eagerness: Eagerness) {
+  set_time_limit(120s)
+  var sketch = Sketch(eagerness: eagerness)
+  for arc in shape.arcs() {
+    sketch.draw(arc, 1.0)
+    expect error(sketch) < 12.0
+  }
+}
+
+type Side = Int where 60 <= it <= 900
+
+// README.md gives this width as the narrowest that stays open.
+test "sides that are over 1.6 wobbles apart stay apart" (
+  side: Side,
+  eagerness: Eagerness,
+  turn: u8,
+) {
+  length = F64(side) + 80.0
+  width = 1.6 * min(2.0 + 0.9 * length.sqrt(), 28.0) + 1.0
+  traces = [
+    line(300.0, 210.0, 300.0, 210.0 + length),
+    line(300.0 + width, 210.0, 300.0 + width, 210.0 + F64(side)),
+    fingertip(width, 240.0),
+  ]
+  first = Int(turn) % 3
+  expect error(drawn(traces[first..] + traces[..first], eagerness)) < 4.0
+}
+
+type Spacing = Int where 2 <= it <= 30
+
+// Each stroke is near the last, so a line that only looked at the newest would leave the first.
+test "hatching doesn't drag the ink off the first strokes" (
+  spacing: Spacing,
+  eagerness: Eagerness,
+) {
+  set_time_limit(120s)
+  strokes = List.filled_by(12, i => line(0.0, F64(i * spacing), 100.0, F64(i * spacing)))
+  expect error(drawn(strokes, eagerness)) <= 1.6 * 11.0 + 0.1
+}
+
+// A split may leave a gap to bridge, so there may be ink where there's no stroke.
+test "a split leaves no part of a narrow shape without ink" (shape: Shape, spot: u16, angle: u8) {
+  set_time_limit(120s)
+  var sketch = sketch_of(shape.arcs())
+  outline = Curve.through(shape.outline(), 1.0)
+  middle = outline.points[Int(spot) % outline.points.size]
+  reach = polar(20.0, F64(angle)) - polar(0.0, 0.0)
+  _ = split_along(edit sketch, Curve.through([middle - reach, middle + reach], 1.0))
+  expect furthest_from(strokes_of(sketch), inks(sketch)) < 12.0
 }
