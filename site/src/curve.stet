@@ -75,9 +75,11 @@ fn heading_at(points: [Point], i: Int, is_closed: Bool) -> Point {
 pub fn Curve.steps(self) -> Int { @points.size - 1 }
 
 // Counting past an end stops there, or goes round again if the curve is closed.
-pub fn Curve.point_at(self, i: Int) -> Point {
-  @points[if @is_closed { i.floor_mod(@steps()) } else { i.clamp(0, @steps()) }]
+pub fn Curve.index_of(self, i: Int) -> Int {
+  if @is_closed { i.floor_mod(@steps()) } else { i.clamp(0, @steps()) }
 }
+
+pub fn Curve.point_at(self, i: Int) -> Point { @points[@index_of(i)] }
 
 pub fn Curve.ends(self) -> List<Point> {
   if @is_closed { [] } else { [@points[0], @points[@steps()]] }
@@ -99,9 +101,38 @@ pub fn Curve.wobble(self) -> F64 { @grain * min(2.0 + 0.9 * (@length() / @grain)
 // Finds the nearest place to `target`. Where the curve passes by twice, as a figure of eight does,
 // a `heading` picks the part that runs the same way, or exactly the other way.
 pub fn Curve.foot(self, target: Point, heading: Point? = none) -> Foot {
-  nearest = @nearest_index(target, heading)
-  before = @foot_on_step(max(nearest - 1, 0), target)
-  after = @foot_on_step(min(nearest, @steps() - 1), target)
+  @foot_beside(@nearest_index(target, heading), target)
+}
+
+// Finds the nearest place to `target` in a short walk from an earlier foot, which is toward the
+// start if its length is negative. A part that runs against `heading` is the last choice.
+pub fn Curve.next_foot(self, from: Foot, walk: F64, target: Point, heading: Point) -> Foot {
+  start = from.place.round().to_int_clamped(0, @steps())
+  way = if walk < 0.0 { -1 } else { 1 }
+  ahead = if @is_closed { @steps() / 2 } else if walk < 0.0 { start } else { @steps() - start }
+  steps = (walk.abs() / @step).to_int_clamped(0, ahead)
+  penalty = @wobble()
+  var best = start, least = F64.infinity(), walked = 0
+  while walked <= steps {
+    i = @index_of(start + way * walked)
+    away = distance(@points[i], target)
+    cost = away + penalty * (1.0 - heading.dot(@headings[i]))
+    if cost < least {
+      (best, least) = (i, cost)
+    } else if away > least and heading.dot(@headings[best]) > 0.9 {
+      // There's only a need to look further at a bend.
+      break
+    }
+
+    walked += ((away - least) / @step).to_int_clamped(1, most_steps)
+  }
+
+  @foot_beside(best, target)
+}
+
+fn Curve.foot_beside(self, i: Int, target: Point) -> Foot {
+  before = @foot_on_step(max(i - 1, 0), target)
+  after = @foot_on_step(min(i, @steps() - 1), target)
   if before.distance < after.distance { before } else { after }
 }
 

@@ -1,5 +1,6 @@
 // One line through several tries. Every point of every try is put in order along their spine, and
 // then pulls that part of the spine toward itself. A later try pulls harder than an earlier one.
+import ./course { Course, course_along }
 import ./curve { Curve, Foot }
 import ./geometry { Point, ease }
 import ./smoothing { smooth }
@@ -17,9 +18,14 @@ pub fn ink_through(tries: [Curve]) -> Curve {
 
   spine = spine_of(tries)
   if spine.is_dot() { return spine }
+
+  // A lone try is its own spine, unless it went round more than once.
+  if tries.size == 1 and tries[0].is_closed == spine.is_closed { return smooth(spine) }
   var stations = spine.points.map(point => Station { point })
   for each in tries {
-    if not each.is_dot() { pull(edit stations, spine, ordered_along(spine, each)) }
+    if not each.is_dot() {
+      pull(edit stations, spine, ordered_along(spine, course_along(spine, each)))
+    }
   }
 
   if spine.is_closed { _ = stations.pop() }
@@ -39,8 +45,8 @@ fn Station.hear(edit self, point: Point, say: F64) {
 // A point of a try, with its place along the spine.
 type Vote { place: F64, point: Point, gap: F64, say: F64 }
 
-fn ordered_along(spine: Curve, attempt: Curve) -> List<Vote> {
-  feet = spine.feet_of(attempt)
+fn ordered_along(spine: Curve, course: Course) -> List<Vote> {
+  (attempt, feet) = (course.attempt, course.feet)
   last = attempt.steps()
 
   // A try that stops just short of the line's end is carried on to it. Otherwise the tip would
@@ -91,12 +97,7 @@ fn pull(edit stations: List<Station>, spine: Curve, votes: [Vote]) {
     stride = (to.point - from.point).length()
     if span == 0.0 or span.abs() * spine.step > 3.0 * (stride + from.gap + to.gap) { continue }
     for place in whole_numbers(from.place, from.place + span) {
-      at = if spine.is_closed {
-        place.floor_mod(spine.steps())
-      } else {
-        place.clamp(0, spine.steps())
-      }
-
+      at = spine.index_of(place)
       if at == last_heard { continue }
       share = (F64(place) - from.place) / span
       stations[at].hear(from.point.mix(to.point, share), from.say + (to.say - from.say) * share)

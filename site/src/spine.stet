@@ -1,5 +1,6 @@
 // The shared path of several tries. It starts as the longest of them, and grows from each end along
 // whichever try goes furthest. It only has to put their points in order, so it may be rough.
+import ./course { course_along }
 import ./curve { Curve }
 import ./geometry { Point, distance, ease, path_length }
 
@@ -119,7 +120,8 @@ fn closed_if_loop(take curve: Curve) -> Curve {
   if curve.is_closed or curve.is_dot() { return curve }
   (start, end) = first_lap(curve) else return curve
   ring = Curve.through(drawn_shut(curve.points[start..=end]), curve.grain, is_closed: true)
-  if ring.feet_of(curve).all(foot => foot.distance <= 1.3 * ring.wobble()) { ring } else { curve }
+  feet = course_along(ring, curve).feet
+  if feet.all(foot => foot.distance <= 1.3 * ring.wobble()) { ring } else { curve }
 }
 
 // Where a curve first draws level with an earlier point, going the same way. That point is near
