@@ -1,8 +1,8 @@
-// The shared path of several tries. It starts as the longest of them, and grows from each end along
-// whichever try goes furthest. It only has to put their points in order, so it may be rough.
+// The shared path of several tries. It starts as the longest of them, and grows at its ends along
+// the tries that go further. It only has to put their points in order, so it may be rough.
 import ./course { course_along }
-import ./curve { Curve }
-import ./geometry { Point, distance, ease, path_length }
+import ./curve { Curve, Foot }
+import ./geometry { Bounds, Point, distance, ease, path_length }
 
 // In wobbles, how near to the spine's end a try has to pass to carry it on.
 const continuing_reach = 2.5
@@ -15,50 +15,57 @@ pub fn spine_of(tries: [Curve]) -> Curve {
 
   var unused = tries.sorted_by(each => each.length())
   var spine = closed_if_loop(unused.remove(unused.size - 1))
-  loop {
-    for _ in 0..2 { spine = grow(spine, edit unused).reversed() }
-    if spine.is_closed { return spine }
-    spine = closed_if_loop(bridge(spine, edit unused) else return spine)
-  }
-}
-
-fn grow(take start: Curve, edit unused: List<Curve>) -> Curve {
-  var spine = start
   while not spine.is_closed {
-    var best = 0, longest = List<Point>()
-    for i, each in unused {
-      more = overhang(spine, each)
-      if path_length(more) > path_length(longest) { (best, longest) = (i, more) }
-    }
-
-    if path_length(longest) < spine.grain { break }
-    wobble = unused.remove(best).wobble()
-    spine = closed_if_loop(Curve.through(spliced(spine.points, longest, wobble), spine.grain))
+    longer = grown(spine, edit unused) else (bridge(spine, edit unused) else break)
+    spine = closed_if_loop(longer)
   }
 
   spine
 }
 
-// The part of a try that goes on from the spine's last point, in the spine's direction.
-fn overhang(spine: Curve, other: Curve) -> List<Point> {
-  (end, heading) = (spine.points[spine.steps()], spine.headings[spine.steps()])
-  foot = other.foot(end, heading: heading)
-  agreement = foot.heading.dot(heading)
-  if foot.room == 0.0
-      or foot.distance > continuing_reach * other.wobble()
-      or agreement.abs() < 0.7 {
-    return []
+// The try that fits either end most closely goes first. A looser one may be from the other side of
+// a narrow shape, and will find its own stretch once the spine has got there.
+fn grown(spine: Curve, edit unused: List<Curve>) -> Curve? {
+  ways = [spine, spine.reversed()]
+  var sequels = List<(Int, Int, Sequel)>()
+  for way in 0..ways.size {
+    for i, each in unused {
+      if sequel(ways[way], each) is some(found) { sequels.push((way, i, found)) }
+    }
   }
 
-  passed = foot.place.floor().to_int_clamped(0, other.steps())
-  ahead = if agreement > 0.0 {
-    other.points[passed + 1..].list()
-  } else {
-    other.points[..=passed].reversed()
-  }
-
-  [foot.point] + ahead
+  (way, i, best) = try sequels.min_by(each => each.2.gap)
+  wobble = unused.remove(i).wobble()
+  Curve.through(spliced(ways[way].points[..=best.from], best.more, wobble), spine.grain)
 }
+
+// The part of a try that goes on from a point at the spine's end, and how far apart the two were.
+type Sequel { from: Int, more: List<Point>, gap: F64 }
+
+fn sequel(spine: Curve, other: Curve) -> Sequel? {
+  reach = continuing_reach * other.wobble()
+  end = spine.points[spine.steps()]
+  if other.is_dot() or not other.bounds.is_within(reach, Bounds { low: end, high: end }) {
+    return none
+  }
+
+  passing = other.foot(end)
+  if passing.room == 0.0 or passing.distance > reach { return none }
+
+  course = course_along(spine, other)
+  parting = course.feet[course.last]
+  more = course.attempt.points[course.last..]
+  rest = (F64(spine.steps()) - parting.place) * spine.step
+  if parting.distance > reach or path_length(more) < rest + spine.grain { return none }
+
+  // A try that leaves at an angle has turned a corner, but only if it kept close until then.
+  gap = mean_gap(course.overlap())
+  is_turning = parting.heading.dot(course.attempt.headings[course.last]) < 0.7
+  if is_turning and gap > other.wobble() / 2.0 { return none }
+  Sequel { from: parting.place.round().to_int_clamped(0, spine.steps()), more, gap }
+}
+
+fn mean_gap(feet: [Foot]) -> F64 { feet.map(foot => foot.distance).sum() / F64(feet.size) }
 
 // Adds `more` to a path, easing across the sideways gap between them.
 fn spliced(path: [Point], more: [Point], wobble: F64) -> List<Point> {

@@ -1,4 +1,4 @@
-import ./shapes { arc, curve, eight, furthest, line, miss, polar }
+import ./shapes { arc, curve, eight, furthest, line, miss, path, polar }
 
 test "short strokes in any order and direction make one path from end to end" {
   spine = spine_of([
@@ -34,4 +34,26 @@ test "a C, a spiral, a 9 and an unfinished 8 stay open" {
 test "a gap is bridged between the nearest ends" {
   spine = spine_of([curve(line(0.0, 0.0, 200.0, 0.0)), curve(line(-120.0, 0.0, -20.0, 0.0))])
   expect spine.length().is_near(320.0, 0.01)
+}
+
+test "a try from the far side of a hairpin doesn't carry on the near side" {
+  hairpin = path([(0.0, 0.0), (200.0, 0.0), (200.0, 30.0), (0.0, 30.0)])
+  spine = spine_of([curve(hairpin), curve(line(80.0, 30.0, -150.0, 30.0))])
+  expect spine.length().is_near(580.0, 5.0)
+  expect miss(spine, -150.0, 30.0) < 0.01 and miss(spine, -75.0, 30.0) < 0.01
+}
+
+test "a side waits until the spine has come round to it" {
+  spine = spine_of([
+    curve(line(0.0, 0.0, 400.0, 0.0)),
+    curve(line(380.0, 30.0, -10.0, 30.0)),
+    curve(path([(350.0, 0.0), (420.0, 0.0), (420.0, 30.0), (350.0, 30.0)])),
+  ])
+  expect spine.length().is_near(880.0, 5.0)
+}
+
+test "a try that turns a corner just short of the spine's end carries it on" {
+  turning = path([(120.0, 4.0), (194.0, 4.0), (194.0, 100.0)])
+  spine = spine_of([curve(line(0.0, 0.0, 200.0, 0.0)), curve(turning)])
+  expect spine.length().is_near(296.0, 5.0) and miss(spine, 194.0, 100.0) < 0.01
 }
