@@ -1,5 +1,6 @@
 // How two curves meet: they run together, they cross, they fork, or they have nothing to do with
 // each other. None of this depends on the eagerness, which only decides how loose a run may be.
+import ./course { longest_skip }
 import ./curve { Curve }
 
 // A run's looseness is how far apart the curves are, where 1 is what a hand usually misses by.
@@ -32,10 +33,17 @@ fn measure(short: Curve, long: Curve) -> Meeting {
   if runs.any(run => parting(run) > plain_fork) { return :fork }
   if runs.any(run => parting(run) > 1.0) { return :slight_fork }
 
-  shared = F64(samples.count(each => each.is_shared())) * short.step
-  if shared >= min(wobble, short.length() / 2.0) { return :run(looseness(runs)) }
-  if crosses(short, long, wobble) { :crossing } else { :apart }
+  enough = min(wobble, short.length() / 2.0) / short.step
+  if shared(samples) < enough {
+    return if crosses(short, long, wobble) { :crossing } else { :apart }
+  }
+
+  // The closest run is the one that was meant. Another may be with the far side of a narrow shape.
+  closest = runs.filter(run => shared(run) >= enough).map(run => looseness(run)).min()
+  :run(closest else looseness(runs.flat_map(run => run)))
 }
+
+fn shared(samples: [Sample]) -> F64 { F64(samples.count(each => each.is_shared())) }
 
 // No single line can stand for two curves that cross or fork.
 pub fn Meeting.is_clash(self) -> Bool { self is :crossing | :fork }
@@ -80,13 +88,15 @@ fn runs_among(samples: [Sample]) -> List<List<Sample>> {
 }
 
 // Whether each sample is shared, or follows on from a shared one with the other curve still ahead.
-// Once that has run out, going on alone only makes the line longer, and isn't a fork.
+// Once that has run out, going on alone only makes the line longer, and isn't a fork. Nor is
+// coming nearer to a different stretch of the other curve.
 fn followed(samples: [Sample], is_backward: Bool = false) -> List<Bool> {
   var marks = List<Bool>(), is_following = false, is_toward_end = false
-  for each in samples {
+  for i, each in samples {
+    has_jumped = (each.before - samples[max(i - 1, 0)].before).abs() > longest_skip
     if each.is_shared() {
       (is_following, is_toward_end) = (true, (each.agreement > 0.0) != is_backward)
-    } else if each.gap >= (if is_toward_end { each.after } else { each.before }) {
+    } else if has_jumped or each.gap >= (if is_toward_end { each.after } else { each.before }) {
       is_following = false
     }
 
@@ -110,8 +120,8 @@ fn parting(run: [Sample]) -> F64 {
 }
 
 // Halfway between the usual gap and the widest.
-fn looseness(runs: [List<Sample>]) -> F64 {
-  gaps = runs.flat_map(run => run.map(each => each.gap))
+fn looseness(run: [Sample]) -> F64 {
+  gaps = run.map(each => each.gap)
   (gaps.sum() / F64(gaps.size) + (gaps.max() else panic("A run has a shared point."))) / 2.0
 }
 

@@ -1,5 +1,5 @@
 import ./geometry { Point }
-import ./shapes { arc, branch, curve, diameter, eight, line, path }
+import ./shapes { arc, branch, curve, diameter, eight, line, path, polar }
 
 type Degrees = Int where 0 <= it < 360
 type Length = Int where 60 <= it <= 900
@@ -79,4 +79,14 @@ test "a wide fork is a fork, however short its stem" {
   for (x, y) in [(130.0, 150.0), (30.0, 180.0), (-60.0, 150.0)] {
     expect meet(straight, path([(0.0, 1.0), (30.0, 1.0), (x, y)])) == :fork
   }
+}
+
+test "the far side of a narrow shape doesn't loosen a run along the near side" {
+  hairpin = path([(0.0, 0.0), (400.0, 0.0), (400.0, 25.0), (300.0, 25.0)])
+  expect looseness_of(hairpin, line(380.0, 25.0, 100.0, 25.0)) < 0.1
+}
+
+test "going on beside the last turn of a spiral isn't a fork" {
+  turns = List.filled_by(160, i => polar(20.0 + F64(i) * 0.5, F64(i) * 5.0))
+  expect looseness_of(turns[..120], turns[110..]) < 0.1
 }

@@ -187,6 +187,17 @@ test "the ink keeps to a narrow shape after every stroke" (shape: Shape, eagerne
   }
 }
 
+test "exact strokes make one finger, however long it is and whichever comes first" {
+  (first, base) = (each(0..3), each(400.0, 700.0))
+  traces = [
+    line(300.0, base, 300.0, 220.0),
+    line(322.0, base, 322.0, 220.0),
+    fingertip(22.0, 300.0),
+  ]
+  inked = only_line(sketch_of(traces[first..] + traces[..first]))
+  expect runs_between(inked, point(300.0, base), point(322.0, base))
+}
+
 type Side = Int where 60 <= it <= 900
 
 // README.md gives this width as the narrowest that stays open.
