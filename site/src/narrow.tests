@@ -100,16 +100,26 @@ test "a spiral is one line of two and a half turns, which never touches itself" 
 type Nudge = Int where -2 <= it <= 2
 data Manner { turn: u8, is_backward: Bool, x: Nudge, y: Nudge }
 
-test "the order and direction of the strokes don't matter" (manners: [Manner; 4]) {
-  for traces in [rim(), finger(), spiral()] {
-    order = List.filled_by(traces.size, i => i).sorted_by(i => manners[i].turn)
-    sketch = sketch_of(order.map(i => {
-      moved = traces[i].map(at => at + point(F64(manners[i].x), F64(manners[i].y)))
-      if manners[i].is_backward { moved.reversed() } else { moved }
-    }))
+fn redrawn(traces: [List<Point>], manners: [Manner]) -> Sketch {
+  order = List.filled_by(traces.size, i => i).sorted_by(i => manners[i].turn)
+  sketch_of(order.map(i => {
+    moved = traces[i].map(at => at + point(F64(manners[i].x), F64(manners[i].y)))
+    if manners[i].is_backward { moved.reversed() } else { moved }
+  }))
+}
 
-    expect error(sketch) <= 10.0
-  }
+test "the order and direction of the strokes don't matter" (manners: [Manner; 4]) {
+  for traces in [rim(), finger(), spiral()] { expect error(redrawn(traces, manners)) <= 10.0 }
+}
+
+test "the tips of a rim aren't smoothed away" {
+  manners = [
+    Manner { turn: 2, is_backward: false, x: -2, y: 0 },
+    Manner { turn: 3, is_backward: true, x: 2, y: -2 },
+    Manner { turn: 0, is_backward: false, x: 2, y: 2 },
+    Manner { turn: 1, is_backward: true, x: -2, y: -2 },
+  ]
+  expect error(redrawn(rim(), manners)) <= 10.0
 }
 
 test "the slider doesn't make the ink jump" {

@@ -96,7 +96,7 @@ fn smooth_stretch(
   }
 
   wide = relax(points, radius, is_closed)
-  spoiled = spoiled_places(wide, points, radius, leeway)
+  spoiled = spoiled_places(wide, points, radius, leeway, is_closed)
   if spoiled.is_empty() { return wide }
   narrow = smooth_stretch(points, radii[1..], leeway, is_closed: is_closed)
   trust = clear_of(spoiled, 4 * radius, points.size, is_closed)
@@ -105,10 +105,22 @@ fn smooth_stretch(
 
 // Where a blur has moved the points too far, or mostly to one side. A tremble goes both ways, so
 // that means a bend has been lost.
-fn spoiled_places(moved: [Point], points: [Point], radius: Int, leeway: F64) -> List<Int> {
+fn spoiled_places(
+  moved: [Point],
+  points: [Point],
+  radius: Int,
+  leeway: F64,
+  is_closed: Bool,
+) -> List<Int> {
   var spoiled = List<Int>(), shifts = List<F64>()
   for i in 1..points.size {
-    if distance(points[i], moved[i]) > leeway { spoiled.push(i) }
+    // At the tip of a narrow shape, all that a blur takes off is taken off the shape's length.
+    (before, after) = (continued(points, i - 4, is_closed), continued(points, i + 4, is_closed))
+    is_tip = (points[i] - before).dot(after - points[i]) < 0.0
+    if distance(points[i], moved[i]) > (if is_tip { leeway / 3.0 } else { leeway }) {
+      spoiled.push(i)
+    }
+
     shifts.push(direction(moved[i - 1], moved[i]).cross(moved[i] - points[i]))
   }
 
