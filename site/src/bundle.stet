@@ -1,6 +1,7 @@
 // A bundle is the strokes that were all meant as one line, and that line.
 import json { Json }
 import ./curve { Curve }
+import ./fidelity { Fit, fit_of }
 import ./ink { ink_through }
 import ./stroke { Stroke, clash }
 
@@ -23,6 +24,8 @@ pub type Bundle {
   }
   // The ink is that of these strokes, and nothing else has any effect on it.
   claim identical(@line, line_through(@strokes))
+  // The pad never gathers strokes into a line that leaves them, or that leaves one without ink.
+  claim @status != :gathered or @strokes.size == 1 or fit_to(@line, @strokes) == :faithful
 
 pub fn Bundle.new(stroke: Frozen<Stroke>) -> Bundle {
   claim identical(result.strokes, [stroke]) and result.status == :gathered
@@ -31,18 +34,30 @@ pub fn Bundle.new(stroke: Frozen<Stroke>) -> Bundle {
   Bundle { line: line_through(strokes), strokes, status: :gathered }
 }
 
-// It's none if any of the strokes clash.
+// It's none if any of the strokes clash, or if they're gathered and their line isn't faithful.
 pub fn Bundle.of(strokes: Strokes, status: Status) -> Bundle? {
   require not strokes.is_empty()
   claim if result is some(bundle) { identical(bundle.strokes, strokes) }
 
   if strokes.any(a => strokes.any(b => a.id < b.id and clash(a, b))) { return none }
-  Bundle { line: line_through(strokes), strokes, status }
+  line = line_through(strokes)
+  if status == :gathered and strokes.size > 1 and fit_to(line, strokes) != :faithful { return none }
+  Bundle { line, strokes, status }
 }
 
 fn line_through(strokes: [Frozen<Stroke>]) -> Frozen<Curve> {
   Frozen.of(ink_through(strokes.sorted_by(stroke => stroke.id).map(stroke => stroke.gist)))
 }
+
+fn fit_to(line: Curve, strokes: [Frozen<Stroke>]) -> Fit {
+  fit_of(line, strokes.map(stroke => stroke.gist), widest_wobble(strokes))
+}
+
+pub fn widest_wobble(strokes: [Frozen<Stroke>]) -> F64 {
+  strokes.map(stroke => stroke.gist.wobble()).max() else panic("A bundle is never empty.")
+}
+
+pub fn Bundle.fit(self) -> Fit { fit_to(@line, @strokes) }
 
 // A bundle goes by the id of its earliest stroke.
 pub fn Bundle.id(self) -> Int {
@@ -50,6 +65,7 @@ pub fn Bundle.id(self) -> Int {
 }
 
 pub fn Bundle.with_status(self, status: Status) -> Bundle {
+  require status != :gathered
   claim identical(result, Bundle { ..self, status })
 
   Bundle { ..self, status }
@@ -60,14 +76,18 @@ pub fn Bundle.clashes_with(self, other: Bundle) -> Bool {
 }
 
 pub fn Bundle.united(self, other: Bundle, status: Status) -> Bundle? {
-  claim (result is none) == @clashes_with(other)
+  spec all = @strokes + other.strokes
+  claim (result is none)
+    == (@clashes_with(other) or (status == :gathered and fit_to(line_through(all), all) != :faithful))
   claim if result is some(both) {
     identical(both.strokes, @strokes + other.strokes) and both.status == status
   }
 
   if @clashes_with(other) { return none }
   strokes = @strokes + other.strokes
-  Bundle { line: line_through(strokes), strokes, status }
+  line = line_through(strokes)
+  if status == :gathered and fit_to(line, strokes) != :faithful { return none }
+  Bundle { line, strokes, status }
 }
 
 // The strokes that stay, and those whose ids are `leaving`. It's none unless there are some of

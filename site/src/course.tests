@@ -31,3 +31,8 @@ test "a try goes on across the place where a ring starts" {
   expect course.overlap().size == course.feet.size
   expect course.feet.all(foot => foot.distance.is_near(5.0, 0.2))
 }
+
+test "a try that turns back where the line doesn't has left it" {
+  feet = course_along(curve(line(0.0, 10.0, 200.0, 10.0)), curve(hairpin())).feet
+  for i in 1..feet.size { expect feet[i].place >= feet[i - 1].place }
+}

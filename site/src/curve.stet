@@ -105,11 +105,12 @@ pub fn Curve.foot(self, target: Point, heading: Point? = none) -> Foot {
 }
 
 // Finds the nearest place to `target` in a short walk from an earlier foot, which is toward the
-// start if its length is negative. A part that runs against `heading` is the last choice.
+// start if its length is negative. It never steps back, and a part that runs against `heading` is
+// its last choice.
 pub fn Curve.next_foot(self, from: Foot, walk: F64, target: Point, heading: Point) -> Foot {
   start = from.place.round().to_int_clamped(0, @steps())
   way = if walk < 0.0 { -1 } else { 1 }
-  ahead = if @is_closed { @steps() / 2 } else if walk < 0.0 { start } else { @steps() - start }
+  ahead = if @is_closed { @steps() / 3 } else if walk < 0.0 { start } else { @steps() - start }
   steps = (walk.abs() / @step).to_int_clamped(0, ahead)
   penalty = @wobble()
   var best = start, least = F64.infinity(), walked = 0
@@ -127,7 +128,15 @@ pub fn Curve.next_foot(self, from: Foot, walk: F64, target: Point, heading: Poin
     walked += ((away - least) / @step).to_int_clamped(1, most_steps)
   }
 
-  @foot_beside(best, target)
+  found = @foot_beside(best, target)
+  if @steps_between(from.place, found.place) * walk >= 0.0 { return found }
+  Foot { ..from, distance: distance(from.point, target) }
+}
+
+// How far on one place is from another, by the shorter way if the curve is closed.
+pub fn Curve.steps_between(self, from: F64, to: F64) -> F64 {
+  lap = F64(@steps())
+  if @is_closed { to - from - lap * ((to - from) / lap).round() } else { to - from }
 }
 
 fn Curve.foot_beside(self, i: Int, target: Point) -> Foot {

@@ -1,6 +1,7 @@
 // When two bundles become one: by themselves, or because the artist says so.
-import ./bundle { Bundle, Status }
+import ./bundle { Bundle, Status, widest_wobble }
 import ./curve { Curve }
+import ./fidelity { fit_of }
 import ./meeting { meeting }
 import ./spine { gap_between_ends, lies_along, widest_bundle }
 
@@ -40,14 +41,22 @@ pub fn gathered(a: Bundle, b: Bundle, eagerness: Eagerness) -> Bundle? {
 
   _ = try attraction(a, b, eagerness)
   both = try a.united(b, if b.status == :pinned { Status.pinned } else { a.status })
-  if stands_for(both, a, b, 2.0) { both } else { none }
+  if both.status == :gathered or is_no_worse(both, a, b) { both } else { none }
 }
 
-// Whether the new line passes near all of both old ones. If it didn't, some ink would vanish.
-fn stands_for(both: Bundle, a: Bundle, b: Bundle, wobbles: F64) -> Bool {
-  leeway = wobbles * both.line.wobble()
-  a.line.points.all(point => both.line.foot(point).distance <= leeway)
-    and b.line.points.all(point => both.line.foot(point).distance <= leeway)
+// A line that the artist has shaped may bridge a gap, or run between tries that are far apart. A new
+// stroke can leave it like that, but can't take it anywhere new, or away from an earlier stroke.
+fn is_no_worse(both: Bundle, a: Bundle, b: Bundle) -> Bool {
+  fit = both.fit()
+  if fit == :faithful { return true }
+  Int(fit) <= max(Int(a.fit()), Int(b.fit()))
+    and fit_of(both.line, [a.line, b.line], widest_wobble(both.strokes)) == :faithful
+    and both.strokes.all(stroke => stands_for(both.line, stroke.gist))
+}
+
+// Whether a line passes near all of a curve. If it didn't, some ink would vanish.
+fn stands_for(line: Curve, curve: Curve) -> Bool {
+  curve.points.all(point => line.foot(point).distance <= widest_bundle * line.wobble())
 }
 
 pub type Refusal = would_clash | too_far
@@ -66,7 +75,7 @@ pub fn merged(a: Bundle, b: Bundle) -> Bundle {
   }
 
   both = a.united(b, :pinned) else fail Refusal.would_clash
-  if not stands_for(both, a, b, widest_bundle) { fail Refusal.would_clash }
+  if not (stands_for(both.line, a.line) and stands_for(both.line, b.line)) { fail Refusal.would_clash }
   both
 }
 

@@ -12,6 +12,9 @@ const memory = 0.55
 // In wobbles, how far a try's say takes to fade out at its ends, so that the line doesn't step.
 const fading_length = 1.5
 
+// In wobbles, how far short of the line's end a try can stop and still be carried on to it.
+pub const longest_carry = 2.5
+
 // The tries go from the earliest to the latest.
 pub fn ink_through(tries: [Curve]) -> Curve {
   require not tries.is_empty()
@@ -75,7 +78,7 @@ fn carried_on(spine: Curve, attempt: Curve, end: Foot, other_end: Foot, tip: Poi
     List.filled_by(passed + 1, i => passed - i)
   }
 
-  if F64(rest.size) * spine.step > 2.5 * attempt.wobble() { return [] }
+  if F64(rest.size) * spine.step > longest_carry * attempt.wobble() { return [] }
   rest.map(i => Vote {
     place: F64(i),
     point: spine.points[i] + (tip - end.point),
@@ -86,12 +89,10 @@ fn carried_on(spine: Curve, attempt: Curve, end: Foot, other_end: Foot, tip: Poi
 
 // Each station between two neighboring votes hears the point that's level with it.
 fn pull(edit stations: List<Station>, spine: Curve, votes: [Vote]) {
-  lap = F64(spine.steps())
   var last_heard = -1
   for v in 1..votes.size {
     (from, to) = (votes[v - 1], votes[v])
-    var span = to.place - from.place
-    if spine.is_closed { span -= lap * (span / lap).round() }
+    span = spine.steps_between(from.place, to.place)
 
     // Inside a corner the place jumps a little. A longer jump is to another part of the line.
     stride = (to.point - from.point).length()

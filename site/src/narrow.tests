@@ -5,7 +5,7 @@ import ./flick { split_along }
 import ./gathering { Eagerness }
 import ./geometry { Point, distance, point }
 import ./shapes { line, miss, path, polar }
-import ./sketch { Sketch, sketch_of }
+import ./sketch { Filed, Sketch, sketch_of }
 
 fn sweep(from: Int, to: Int, at: fn(F64) -> Point) -> List<Point> {
   List.filled_by((to - from) / 5 + 1, i => at(F64(from + 5 * i)))
@@ -237,6 +237,40 @@ test "hatching doesn't drag the ink off the first strokes" (
   set_time_limit(120s)
   strokes = List.filled_by(12, i => line(0.0, F64(i * spacing), 100.0, F64(i * spacing)))
   expect error(drawn(strokes, eagerness)) <= 1.6 * 11.0 + 0.1
+}
+
+test "nor does it drag a line that was merged by hand" {
+  var sketch = sketch_of([
+    line(0.0, 0.0, 400.0, 0.0),
+    each(line(0.0, 24.0, 400.0, 24.0), line(430.0, 0.0, 800.0, 0.0)),
+  ])
+  sketch.merge(0, 1)
+  for i in 1..=14 {
+    sketch.draw(line(0.0, F64(i) * -4.0 + 8.0, 400.0, F64(i) * -4.0 + 8.0), 1.0)
+  }
+
+  expect sketch.bundles[sketch.home_of(0) else 0].strokes.size > 3
+  expect furthest_from(strokes_of(sketch), inks(sketch)) <= 32.1
+}
+
+test "a line that was merged from far apart takes new tries, and keeps near the old ones" {
+  var sketch = sketch_of([line(0.0, 0.0, 400.0, 0.0), line(0.0, 60.0, 400.0, 60.0)])
+  sketch.merge(0, 1)
+  for i in 0..25 {
+    sketch.draw(line(0.0, F64(40 + 5 * i), 400.0, F64(40 + 5 * i)), 1.0)
+  }
+
+  expect sketch.home_of(5) == sketch.home_of(0)
+  expect furthest_from(strokes_of(sketch), inks(sketch)) <= 80.1
+}
+
+test "a sheet from before these rules opens with all its strokes, and with ink that keeps to them" {
+  hatching = List.filled_by(12, i => line(0.0, F64(i * 6), 100.0, F64(i * 6)))
+  (traces, within) = each((rim(), 8.0), (finger(), 8.0), (spiral(), 8.0), (hatching, 17.7))
+  filed = traces.map(trace => Filed { trace, grain: 1.0, bundle: 0, status: :gathered })
+  sketch = Sketch.restored(filed, 5)
+  expect sketch.strokes.map(stroke => stroke.trace) == traces
+  expect error(sketch) <= within
 }
 
 // A split may leave a gap to bridge, so there may be ink where there's no stroke.

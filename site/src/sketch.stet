@@ -21,7 +21,8 @@ pub fn Sketch.new(eagerness: Eagerness = usual_eagerness) -> Sketch { Sketch { e
 // A stroke from an earlier visit. Those with the same number for their bundle were together.
 pub data Filed { trace: List<Point>, grain: F64, bundle: Int, status: Status } where trace.size > 0
 
-// If strokes that were together can't be, as when a sheet has been damaged, they're gathered anew.
+// If strokes that were together can't be, as when a sheet has been damaged or was kept under looser
+// rules, they're gathered anew.
 pub fn Sketch.restored(filed: [Filed], eagerness: Eagerness) -> Sketch {
   claim result.strokes.size == filed.size
   claim every i, each in filed { identical(result.strokes[i].trace, each.trace) }

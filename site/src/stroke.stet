@@ -1,5 +1,6 @@
 // A rough stroke, exactly as it was drawn, and the curve that it was aiming for.
 import ./curve { Curve }
+import ./fidelity { fit_of }
 import ./geometry { Point }
 import ./ink { ink_through }
 import ./meeting { meeting }
@@ -33,7 +34,9 @@ fn gist_of(whole: Curve) -> Curve {
   legs = legs_of(curve)
   if legs.size > 1 {
     line = ink_through(legs)
-    if legs.all(leg => retraces(leg, line)) { return line }
+    if legs.all(leg => retraces(leg, line)) and fit_of(line, legs, curve.wobble()) == :faithful {
+      return line
+    }
   }
 
   ink_through([curve])

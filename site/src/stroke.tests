@@ -36,3 +36,8 @@ test "strokes that cross clash, and tries at one line don't" {
   expect clash(level, Stroke(1, diameter(200.0, 60.0), 1.0))
   expect not clash(Stroke(1, diameter(220.0, 3.0), 1.0), level)
 }
+
+test "the legs of a scribble aren't joined up across blank paper" {
+  trace = path([(70.0, 210.0), (20.0, 30.0), (250.0, 30.0), (70.0, 50.0), (230.0, 180.0)])
+  expect furthest(gist(trace), trace) < 1.0
+}

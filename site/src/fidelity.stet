@@ -1,0 +1,57 @@
+// Judges a finished line against the tries that it stands for, however it was worked out.
+import ./course { course_along }
+import ./curve { Curve }
+import ./ink { longest_carry }
+
+// From best to worst. A bridged line is faithful, except that it crosses a gap where no try goes.
+pub type Fit = faithful | bridged | astray
+
+// In wobbles. Passes that are further apart than this aren't tries at the same stretch.
+const widest_miss = 1.6
+
+// In pixels, how far smoothing can move a line to the outside of all its tries.
+const leeway = 8.0
+
+// A line is faithful if each try keeps near one stretch of it from end to end, and all of it is on
+// a try or between two that are near each other.
+pub fn fit_of(line: Curve, tries: [Curve], wobble: F64) -> Fit {
+  widest = widest_miss * wobble
+  var flanks = List.filled(line.points.size, Flanks {})
+  for each in tries {
+    course = course_along(line, each)
+    for i, foot in course.feet {
+      if foot.distance > widest { return :astray }
+      offset = foot.heading.cross(course.attempt.points[i] - foot.point)
+
+      // Each point answers for the line back to the last one's foot, with a step to spare each way.
+      from = course.feet[max(i - 1, 0)].place
+      to = from + line.steps_between(from, foot.place)
+      for place in from.floor().to_int_clamped() - 1..=to.ceil().to_int_clamped() + 1 {
+        flanks[line.index_of(place)].add(foot.distance, is_left: offset < 0.0)
+      }
+    }
+  }
+
+  var fit = Fit.faithful
+  for i in 0..line.steps() {
+    match (flanks[i].left, flanks[i].right) {
+      (some(left), some(right)) => if left + right > widest { return :astray }
+      (some(gap), none) | (none, some(gap)) => {
+        // At a tip, the tries that stop short still have their say.
+        is_tip = line.room_at(F64(i)) <= longest_carry * wobble
+        if gap > leeway * line.grain and not is_tip { return :astray }
+      }
+      (none, none) => fit = :bridged
+    }
+  }
+
+  fit
+}
+
+// How far it is from a point of the line to the nearest try on each side.
+type Flanks { left: F64? = none, right: F64? = none }
+
+fn Flanks.add(edit self, gap: F64, is_left: Bool = false) {
+  edit side = if is_left { @left } else { @right }
+  side = min(side else gap, gap)
+}

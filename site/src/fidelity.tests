@@ -1,0 +1,43 @@
+import ./geometry { Point }
+import ./shapes { arc, curve, line, path }
+
+fn level(y: F64) -> List<Point> { line(0.0, y, 400.0, y) }
+
+// With a wobble of 20, tries can be 32 apart.
+fn fit(inked: [Point], tries: [List<Point>]) -> Fit {
+  fit_of(curve(inked), tries.map(each => curve(each)), 20.0)
+}
+
+test "a line can run between tries, unless they're too far apart" {
+  expect fit(level(20.0), [level(0.0), level(31.0)]) == :faithful
+  expect fit(level(20.0), [level(0.0), level(33.0)]) == :astray
+  expect fit(level(20.0), [level(0.0), level(15.0), level(33.0)]) == :faithful
+}
+
+test "a line can't run outside all its tries" {
+  expect fit(level(4.0), [level(0.0), level(-9.0)]) == :faithful
+  expect fit(level(12.0), [level(0.0), level(-9.0)]) == :astray
+}
+
+test "a line can't leave a try behind, or any part of one" {
+  expect fit(level(0.0), [level(0.0), level(16.0), level(33.0)]) == :astray
+  expect fit(level(0.0), [line(0.0, 0.0, 440.0, 0.0)]) == :astray
+}
+
+test "one stretch of a line can't stand for both sides of a hairpin" {
+  hairpin = path([(0.0, 0.0), (400.0, 0.0), (400.0, 20.0), (0.0, 20.0)])
+  expect fit(hairpin, [hairpin]) == :faithful
+  expect fit(level(10.0), [hairpin]) == :astray
+}
+
+test "a line that goes where no try does is bridged, even beside another stretch" {
+  hairpin = path([(0.0, 0.0), (400.0, 0.0), (400.0, 20.0), (0.0, 20.0)])
+  expect fit(hairpin, [path([(0.0, 0.0), (400.0, 0.0), (400.0, 20.0), (200.0, 20.0)])]) == :bridged
+  expect fit(level(0.0), [line(0.0, 0.0, 180.0, 0.0), line(220.0, 0.0, 400.0, 0.0)]) == :bridged
+}
+
+test "a ring has to be drawn all the way round" {
+  ring = Curve.through(arc(100.0, 0.0, 360.0), 1.0, is_closed: true)
+  expect fit_of(ring, [curve(arc(100.0, 90.0, 450.0))], 20.0) == :faithful
+  expect fit_of(ring, [curve(arc(100.0, 90.0, 430.0))], 20.0) == :bridged
+}
