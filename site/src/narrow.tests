@@ -4,7 +4,7 @@ import ./curve { Curve }
 import ./flick { split_along }
 import ./gathering { Eagerness }
 import ./geometry { Point, distance, point }
-import ./shapes { line, miss, path, polar }
+import ./shapes { furthest, line, miss, path, polar }
 import ./sketch { Filed, Sketch, sketch_of }
 
 fn sweep(from: Int, to: Int, at: fn(F64) -> Point) -> List<Point> {
@@ -271,6 +271,15 @@ test "a sheet from before these rules opens with all its strokes, and with ink t
   sketch = Sketch.restored(filed, 5)
   expect sketch.strokes.map(stroke => stroke.trace) == traces
   expect error(sketch) <= within
+}
+
+test "a merge bridges a gap in one side of a finger, and doesn't cross to the other" {
+  (gap, base) = (each(15.0, 45.0), each(400.0, 440.0))
+  most = [point(300.0, 400.0)] + fingertip(30.0, 240.0)
+  var sketch = drawn([most, line(330.0, 240.0 + gap, 330.0, base)], 0)
+  sketch.merge(0, 1)
+  expect furthest(only_line(sketch), most + [point(330.0, base)]) < 2.0
+  expect runs_between(only_line(sketch), point(300.0, 400.0), point(330.0, base))
 }
 
 // A split may leave a gap to bridge, so there may be ink where there's no stroke.

@@ -2,7 +2,7 @@
 // the tries that go further. It only has to put their points in order, so it may be rough.
 import ./course { course_along }
 import ./curve { Curve, Foot }
-import ./geometry { Bounds, Point, distance, ease, path_length }
+import ./geometry { Bounds, Point, direction, distance, ease, path_length }
 
 // In wobbles, how near to the spine's end a try has to pass to carry it on.
 const continuing_reach = 2.5
@@ -61,7 +61,7 @@ fn sequel(spine: Curve, other: Curve) -> Sequel? {
   // A try that leaves at an angle has turned a corner, but only if it kept close until then.
   gap = mean_gap(course.overlap())
   is_turning = parting.heading.dot(course.attempt.headings[course.last]) < 0.7
-  if is_turning and gap > other.wobble() / 2.0 { return none }
+  if (is_turning and gap > other.wobble() / 2.0) or follows_gap(other, spine) { return none }
   Sequel { from: parting.place.round().to_int_clamped(0, spine.steps()), more, gap }
 }
 
@@ -82,9 +82,9 @@ fn spliced(path: [Point], more: [Point], wobble: F64) -> List<Point> {
 // A bundle that was split or merged by hand may have gaps. This jumps the shortest one, from an end
 // of the spine to an end of a try that the spine doesn't pass yet.
 fn bridge(spine: Curve, edit unused: List<Curve>) -> Curve? {
-  unused.retain(each => not lies_along(each, spine))
+  unused.retain(each => follows_gap(each, spine) or not lies_along(each, spine))
   _ = unused.first() else return none
-  unused.sort_by(each => gap_between_ends(spine, each))
+  unused.sort_by(each => shortest_jump(spine, each))
   next = unused.remove(0)
   joins = [
     (spine, next),
@@ -92,8 +92,47 @@ fn bridge(spine: Curve, edit unused: List<Curve>) -> Curve? {
     (spine.reversed(), next),
     (spine.reversed(), next.reversed()),
   ]
-  (head, tail) = try joins.min_by(((a, b)) => distance(a.points[a.steps()], b.points[0]))
+  (head, tail) = try joins.min_by(((a, b)) => jump(a, a.steps(), b, 0))
   Curve.through(head.points + tail.points, spine.grain)
+}
+
+// Whether a try starts straight ahead of an end of the spine, and is nearer to it that way than it
+// is side by side. If so, it's the next stretch, even if an earlier stretch runs beside it.
+fn follows_gap(curve: Curve, spine: Curve) -> Bool {
+  for from in [0, spine.steps()] {
+    for to in [0, curve.steps()] {
+      if is_straight_on(spine, from, curve, to)
+          and jump(spine, from, curve, to) < mean_gap(course_along(spine, curve).overlap()) {
+        return true
+      }
+    }
+  }
+
+  false
+}
+
+fn shortest_jump(a: Curve, b: Curve) -> F64 {
+  var shortest = F64.infinity()
+  for from in [0, a.steps()] {
+    for to in [0, b.steps()] { shortest = min(shortest, jump(a, from, b, to)) }
+  }
+
+  shortest
+}
+
+// How far it is from an end of one curve to an end of another. Going straight on counts for half.
+fn jump(a: Curve, from: Int, b: Curve, to: Int) -> F64 {
+  distance(a.points[from], b.points[to]) * (if is_straight_on(a, from, b, to) { 0.5 } else { 1.0 })
+}
+
+// Whether two ends point at each other, to within 30 degrees.
+fn is_straight_on(a: Curve, from: Int, b: Curve, to: Int) -> Bool {
+  across = direction(a.points[from], b.points[to])
+  not b.is_closed and outward(a, from).dot(across) > 0.866 and outward(b, to).dot(-across) > 0.866
+}
+
+fn outward(curve: Curve, end: Int) -> Point {
+  if end == 0 { -curve.headings[end] } else { curve.headings[end] }
 }
 
 pub fn gap_between_ends(a: Curve, b: Curve) -> F64 {
