@@ -88,6 +88,15 @@ test "two tries that are exactly alike can be parted" {
   expect split_groups([level(0.0), level(0.0)], downward(200.0)) == [[0], [1]]
 }
 
+test "a line that was merged from far apart is split where the flick goes" {
+  var sketch = sketch_of([0.0, 10.0, 55.0].map(level))
+  expect merge_along(edit sketch, downward(200.0)) == :done
+  expect split_along(edit sketch, curve(path([
+    (100.0, -30.0), (100.0, 34.0), (150.0, 2.0), (400.0, 2.0),
+  ])))
+  expect groups(sketch) == [[0], [1, 2]]
+}
+
 test "a single stroke can't be split" { expect split_groups([level(0.0)], downward(200.0)) == [] }
 
 test "neither the slider nor a stroke between them undoes a split" {

@@ -282,13 +282,28 @@ test "a merge bridges a gap in one side of a finger, and doesn't cross to the ot
   expect runs_between(only_line(sketch), point(300.0, 400.0), point(330.0, base))
 }
 
+test "no flick along a finger leaves its two sides to be inked as one" {
+  var sketch = sketch_of(finger())
+  (x, y) = (each(296.0, 304.0, 326.0, 334.0), each(210.0, 260.0, 360.0))
+  expect split_along(edit sketch, Curve.through(line(x, y, x, y + 30.0), 1.0))
+  expect sketch.bundles.size == 2 and error(sketch) < 3.0
+}
+
 // A split may leave a gap to bridge, so there may be ink where there's no stroke.
-test "a split leaves no part of a narrow shape without ink" (shape: Shape, spot: u16, angle: u8) {
-  set_time_limit(120s)
+fn uninked_after_split(shape: Shape, spot: u16, angle: u8) -> F64 {
   var sketch = sketch_of(shape.arcs())
   outline = Curve.through(shape.outline(), 1.0)
   middle = outline.points[Int(spot) % outline.points.size]
   reach = polar(20.0, F64(angle)) - polar(0.0, 0.0)
   _ = split_along(edit sketch, Curve.through([middle - reach, middle + reach], 1.0))
-  expect furthest_from(strokes_of(sketch), inks(sketch)) < 12.0
+  furthest_from(strokes_of(sketch), inks(sketch))
+}
+
+test "a split leaves no part of a narrow shape without ink" (shape: Shape, spot: u16, angle: u8) {
+  set_time_limit(120s)
+  expect uninked_after_split(shape, spot, angle) < 12.0
+}
+
+test "the end of a spiral is still inked when a split leaves a gap before it" {
+  expect uninked_after_split(Shape { kind: :spiral, width: 40, seed: 5 }, 0, 0) < 12.0
 }

@@ -1,5 +1,6 @@
 // Where a flick parts a bundle. Strokes are never cut, so each goes whole to one side.
 import ./bundle { Bundle }
+import ./course { course_along }
 import ./curve { Curve, Foot }
 import ./geometry { Point, direction, distance }
 
@@ -7,6 +8,7 @@ import ./geometry { Point, direction, distance }
 // - A flick along the line parts the tries on its left from those on its right.
 // - A flick across a chain of short strokes parts those before it from those after.
 // - Failing that, the tries part at the widest gap between them.
+// - But if that would leave two sides of a narrow shape to be inked as one, it's cut at the flick.
 pub fn leaving(bundle: Bundle, flick: Curve) -> List<Int> {
   require bundle.strokes.size > 1
 
@@ -23,12 +25,40 @@ pub fn leaving(bundle: Bundle, flick: Curve) -> List<Int> {
   }
 
   chosen = if sides.has(true) and sides.has(false) { sides } else { past_widest_gap(offsets) }
+  ids = ids_of(bundle, chosen)
+
+  // A line that was merged from far apart has no better parts to offer.
+  if parts_cleanly(bundle, ids) or bundle.fit() == :astray { return ids }
+  after_cut = ids_of(bundle, mostly_after(bundle, contact))
+  if parts_cleanly(bundle, after_cut) { after_cut } else { ids }
+}
+
+fn ids_of(bundle: Bundle, chosen: [Bool]) -> List<Int> {
   var ids = List<Int>()
   for i, stroke in bundle.strokes {
     if chosen[i] { ids.push(stroke.id) }
   }
 
   ids
+}
+
+fn parts_cleanly(bundle: Bundle, ids: [Int]) -> Bool {
+  (kept, left) = bundle.divided(ids) else panic("There are strokes on both sides.")
+  kept.fit() != :astray and left.fit() != :astray
+}
+
+// Whether the middle of each stroke is after the cut. If they're all on one side, the cut moves past
+// the nearest.
+fn mostly_after(bundle: Bundle, cut: Foot) -> List<Bool> {
+  line = bundle.line
+  places = bundle.strokes.map(stroke => {
+    middle = course_along(line, stroke.gist).feet[stroke.gist.steps() / 2]
+    line.steps_between(cut.place, middle.place)
+  })
+
+  ranked = List.filled_by(places.size, i => i).sorted_by(i => places[i])
+  before = places.count(place => place <= 0.0).clamp(1, places.size - 1)
+  List.filled_by(places.size, i => ranked[before..].has(i))
 }
 
 // How far to the side of the line a try is, where the flick is if it passes there.

@@ -80,12 +80,13 @@ fn spliced(path: [Point], more: [Point], wobble: F64) -> List<Point> {
 }
 
 // A bundle that was split or merged by hand may have gaps. This jumps the shortest one, from an end
-// of the spine to an end of a try that the spine doesn't pass yet.
+// of the spine to an end of a try that the spine doesn't pass yet. The others are kept, since
+// one may be beside the wrong stretch for now.
 fn bridge(spine: Curve, edit unused: List<Curve>) -> Curve? {
-  unused.retain(each => follows_gap(each, spine) or not lies_along(each, spine))
-  _ = unused.first() else return none
   unused.sort_by(each => shortest_jump(spine, each))
-  next = unused.remove(0)
+  next = unused.remove(
+    try unused.find_where(each => follows_gap(each, spine) or not lies_along(each, spine))
+  )
   joins = [
     (spine, next),
     (spine, next.reversed()),
