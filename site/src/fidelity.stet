@@ -20,14 +20,17 @@ pub fn fit_of(line: Curve, tries: [Curve], wobble: F64) -> Fit {
   for each in tries {
     course = course_along(line, each)
     for i, foot in course.feet {
-      if foot.distance > widest { return :astray }
-      offset = foot.heading.cross(course.attempt.points[i] - foot.point)
+      offset = course.attempt.points[i] - foot.point
+
+      // A try may be beside the line, but what's beyond an end of it would have no ink.
+      sticks_out = foot.room == 0.0 and foot.heading.dot(offset).abs() > wobble / 2.0
+      if foot.distance > widest or sticks_out { return :astray }
 
       // Each point answers for the line back to the last one's foot, with a step to spare each way.
       from = course.feet[max(i - 1, 0)].place
       to = from + line.steps_between(from, foot.place)
       for place in from.floor().to_int_clamped() - 1..=to.ceil().to_int_clamped() + 1 {
-        flanks[line.index_of(place)].add(foot.distance, is_left: offset < 0.0)
+        flanks[line.index_of(place)].add(foot.distance, is_left: foot.heading.cross(offset) < 0.0)
       }
     }
   }

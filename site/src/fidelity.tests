@@ -21,7 +21,8 @@ test "a line can't run outside all its tries" {
 
 test "a line can't leave a try behind, or any part of one" {
   expect fit(level(0.0), [level(0.0), level(16.0), level(33.0)]) == :astray
-  expect fit(level(0.0), [line(0.0, 0.0, 440.0, 0.0)]) == :astray
+  expect fit(level(0.0), [line(0.0, 0.0, 415.0, 0.0)]) == :astray
+  expect fit(level(0.0), [line(0.0, 0.0, 405.0, 0.0)]) == :faithful
 }
 
 test "one stretch of a line can't stand for both sides of a hairpin" {
