@@ -17,9 +17,12 @@ pub data Course {
 // In wobbles, how much of a line a try can pass in one step, as it does when it cuts a corner.
 pub const longest_skip = 4.0
 
+// A scribble comes near itself all over, and the surest few places are enough to start from.
+const most_starts = 3
+
 pub fn course_along(line: Curve, attempt: Curve) -> Course {
   var contacts = contacts_with(line, attempt), courses = List<Course>()
-  while contacts.first() is some(start) {
+  while courses.size < most_starts and contacts.first() is some(start) {
     course = course_from(start, line, attempt)
 
     // It's only worth starting again where the try comes closer to a different stretch.
