@@ -1,5 +1,6 @@
-import test_tabs { BrowserTab, css, wait }
-import ./steps { draw_level, open_blank_sheet }
+import test_tabs { BrowserTab, becomes_true, css, wait }
+import ./narrow { finger }
+import ./steps { drag, draw_level, open_blank_sheet, tally }
 
 with test_tabs
 
@@ -20,6 +21,22 @@ test "the SVG has the very line that's on the page, and no ghosts" {
   expect file.name == "the-line-you-meant.svg"
   expect file.text().split_text("<path").list().size == 2
   expect file.text().contains("d=\"{tab.attribute(css(".ink"), "d") else "none"}\"")
+}
+
+test "a finger is one line on the page, after a reload, and in the SVG" {
+  tab = open_blank_sheet()
+  tab.click("Pen")
+  tab.click("Liner")
+  tab.press("escape")
+  for trace in finger() { drag(tab, trace.map(at => (at.x, at.y))) }
+  inked = tab.attribute(css(".ink"), "d") else "none"
+  expect tally(tab) == "3 strokes, 1 line"
+  expect ["300 400", "330 400"].all(end => inked.starts_with("M{end}") or inked.ends_with(end))
+  tab.reload()
+  expect becomes_true(5s, () => tally(tab) == "3 strokes, 1 line")
+  tab.click("Save")
+  tab.click("Line art as SVG")
+  expect tab.downloads()[0].text().contains("d=\"{inked}\"")
 }
 
 test "the pen that's chosen draws the page and the file, and is remembered" {
