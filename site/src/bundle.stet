@@ -78,7 +78,8 @@ pub fn Bundle.clashes_with(self, other: Bundle) -> Bool {
 pub fn Bundle.united(self, other: Bundle, status: Status) -> Bundle? {
   spec all = @strokes + other.strokes
   claim (result is none)
-    == (@clashes_with(other) or (status == :gathered and fit_to(line_through(all), all) != :faithful))
+    == (@clashes_with(other)
+      or (status == :gathered and fit_to(line_through(all), all) != :faithful))
   claim if result is some(both) {
     identical(both.strokes, @strokes + other.strokes) and both.status == status
   }

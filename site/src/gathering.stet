@@ -44,8 +44,9 @@ pub fn gathered(a: Bundle, b: Bundle, eagerness: Eagerness) -> Bundle? {
   if both.status == :gathered or is_no_worse(both, a, b) { both } else { none }
 }
 
-// A line that the artist has shaped may bridge a gap, or run between tries that are far apart. A new
-// stroke can leave it like that, but can't take it anywhere new, or away from an earlier stroke.
+// A line that the artist has shaped may bridge a gap, or run between tries that are far apart. A
+// new stroke can leave it like that, but can't take it anywhere new, or away from an earlier
+// stroke.
 fn is_no_worse(both: Bundle, a: Bundle, b: Bundle) -> Bool {
   fit = both.fit()
   if fit == :faithful { return true }
@@ -75,7 +76,10 @@ pub fn merged(a: Bundle, b: Bundle) -> Bundle {
   }
 
   both = a.united(b, :pinned) else fail Refusal.would_clash
-  if not (stands_for(both.line, a.line) and stands_for(both.line, b.line)) { fail Refusal.would_clash }
+  if not (stands_for(both.line, a.line) and stands_for(both.line, b.line)) {
+    fail Refusal.would_clash
+  }
+
   both
 }
 

@@ -47,8 +47,8 @@ fn parts_cleanly(bundle: Bundle, ids: [Int]) -> Bool {
   kept.fit() != :astray and left.fit() != :astray
 }
 
-// Whether the middle of each stroke is after the cut. If they're all on one side, the cut moves past
-// the nearest.
+// Whether the middle of each stroke is after the cut. If they're all on one side, the cut moves
+// past the nearest.
 fn mostly_after(bundle: Bundle, cut: Foot) -> List<Bool> {
   line = bundle.line
   places = bundle.strokes.map(stroke => {

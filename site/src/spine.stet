@@ -7,6 +7,10 @@ import ./geometry { Bounds, Point, direction, distance, ease, path_length }
 // In wobbles, how near to the spine's end a try has to pass to carry it on.
 const continuing_reach = 2.5
 
+// In wobbles of the longest try, the furthest that a loop can miss its own start by. The spine's
+// own wobble grows with its length, and would close a fine spiral that's made of short strokes.
+const closing_reach = 1.3
+
 // In wobbles, how far to the side of a line a try can be and still have a say in it.
 pub const widest_bundle = 4.0
 
@@ -14,10 +18,12 @@ pub fn spine_of(tries: [Curve]) -> Curve {
   require not tries.is_empty()
 
   var unused = tries.sorted_by(each => each.length())
-  var spine = closed_if_loop(unused.remove(unused.size - 1))
+  longest = unused.remove(unused.size - 1)
+  reach = closing_reach * longest.wobble()
+  var spine = closed_if_loop(longest, reach)
   while not spine.is_closed {
     longer = grown(spine, edit unused) else (bridge(spine, edit unused) else break)
-    spine = closed_if_loop(longer)
+    spine = closed_if_loop(longer, reach)
   }
 
   spine
@@ -163,9 +169,9 @@ pub fn lies_along(curve: Curve, spine: Curve) -> Bool {
 
 // A curve that comes round to its own start is a loop, as long as one lap stands for all of it. So
 // a circle that's drawn round and round is closed, and a spiral or a 9 isn't.
-fn closed_if_loop(take curve: Curve) -> Curve {
+fn closed_if_loop(take curve: Curve, reach: F64) -> Curve {
   if curve.is_closed or curve.is_dot() { return curve }
-  (start, end) = first_lap(curve) else return curve
+  (start, end) = first_lap(curve, min(reach, curve.wobble())) else return curve
   ring = Curve.through(drawn_shut(curve.points[start..=end]), curve.grain, is_closed: true)
   feet = course_along(ring, curve).feet
   if feet.all(foot => foot.distance <= 1.3 * ring.wobble()) { ring } else { curve }
@@ -173,8 +179,7 @@ fn closed_if_loop(take curve: Curve) -> Curve {
 
 // Where a curve first draws level with an earlier point, going the same way. That point is near
 // the start, but not always at it, since a hand takes a moment to settle into a loop.
-fn first_lap(curve: Curve) -> (Int, Int)? {
-  reach = curve.wobble()
+fn first_lap(curve: Curve, reach: F64) -> (Int, Int)? {
   for start in 0..=curve.steps() / 8 by 3 {
     heading = curve.headings[start]
     for end in start + 8..=curve.steps() {

@@ -57,3 +57,9 @@ test "a try that turns a corner just short of the spine's end carries it on" {
   spine = spine_of([curve(line(0.0, 0.0, 200.0, 0.0)), curve(turning)])
   expect spine.length().is_near(296.0, 5.0) and miss(spine, 194.0, 100.0) < 0.01
 }
+
+test "a fine spiral that's made of short strokes doesn't close into a ring" {
+  turns = List.filled_by(217, i => polar(100.0 + F64(i) * 0.1, F64(i) * 2.0))
+  spine = spine_of(List.filled_by(13, i => curve(turns[i * 16..=i * 16 + 24])))
+  expect not spine.is_closed and furthest(curve(turns), spine.points) < 0.5
+}
