@@ -307,3 +307,7 @@ test "a split leaves no part of a narrow shape without ink" (shape: Shape, spot:
 test "the end of a spiral is still inked when a split leaves a gap before it" {
   expect uninked_after_split(Shape { kind: :spiral, width: 40, seed: 5 }, 0, 0) < 12.0
 }
+
+test "half of an oval still goes round its tip after a split" {
+  expect uninked_after_split(Shape { kind: :oval, width: 36, seed: 25601 }, 10460, 0) < 12.0
+}

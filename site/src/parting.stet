@@ -8,7 +8,8 @@ import ./geometry { Point, direction, distance }
 // - A flick along the line parts the tries on its left from those on its right.
 // - A flick across a chain of short strokes parts those before it from those after.
 // - Failing that, the tries part at the widest gap between them.
-// - But if that would leave two sides of a narrow shape to be inked as one, it's cut at the flick.
+// - But if that would leave two sides of a narrow shape to be inked as one, it's cut near the
+//   flick.
 pub fn leaving(bundle: Bundle, flick: Curve) -> List<Int> {
   require bundle.strokes.size > 1
 
@@ -25,21 +26,14 @@ pub fn leaving(bundle: Bundle, flick: Curve) -> List<Int> {
   }
 
   chosen = if sides.has(true) and sides.has(false) { sides } else { past_widest_gap(offsets) }
-  ids = ids_of(bundle, chosen)
-
-  // A line that was merged from far apart has no better parts to offer.
-  if parts_cleanly(bundle, ids) or bundle.fit() == :astray { return ids }
-  after_cut = ids_of(bundle, mostly_after(bundle, contact))
-  if parts_cleanly(bundle, after_cut) { after_cut } else { ids }
-}
-
-fn ids_of(bundle: Bundle, chosen: [Bool]) -> List<Int> {
   var ids = List<Int>()
   for i, stroke in bundle.strokes {
     if chosen[i] { ids.push(stroke.id) }
   }
 
-  ids
+  // A line that was merged from far apart has no better parts to offer.
+  if parts_cleanly(bundle, ids) or bundle.fit() == :astray { return ids }
+  cuts_near(bundle, contact).first_where(cut => parts_cleanly(bundle, cut)) else ids
 }
 
 fn parts_cleanly(bundle: Bundle, ids: [Int]) -> Bool {
@@ -47,18 +41,18 @@ fn parts_cleanly(bundle: Bundle, ids: [Int]) -> Bool {
   kept.fit() != :astray and left.fit() != :astray
 }
 
-// Whether the middle of each stroke is after the cut. If they're all on one side, the cut moves
-// past the nearest.
-fn mostly_after(bundle: Bundle, cut: Foot) -> List<Bool> {
-  line = bundle.line
+// For each way to cut the line between the middles of two strokes, the ids of those after the cut.
+// The nearest to `spot` come first.
+fn cuts_near(bundle: Bundle, spot: Foot) -> List<List<Int>> {
   places = bundle.strokes.map(stroke => {
-    middle = course_along(line, stroke.gist).feet[stroke.gist.steps() / 2]
-    line.steps_between(cut.place, middle.place)
+    middle = course_along(bundle.line, stroke.gist).feet[stroke.gist.steps() / 2]
+    (bundle.line.steps_between(spot.place, middle.place), stroke.id)
   })
 
-  ranked = List.filled_by(places.size, i => i).sorted_by(i => places[i])
-  before = places.count(place => place <= 0.0).clamp(1, places.size - 1)
-  List.filled_by(places.size, i => ranked[before..].has(i))
+  ids = places.sorted_by(each => each.0).map(each => each.1)
+  before = places.count(each => each.0 <= 0.0)
+  ranks = List.filled_by(ids.size - 1, i => i + 1).sorted_by(rank => (rank - before).abs())
+  ranks.map(rank => ids[rank..].list())
 }
 
 // How far to the side of the line a try is, where the flick is if it passes there.

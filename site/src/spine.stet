@@ -67,7 +67,7 @@ fn sequel(spine: Curve, other: Curve) -> Sequel? {
   // A try that leaves at an angle has turned a corner, but only if it kept close until then.
   gap = mean_gap(course.overlap())
   is_turning = parting.heading.dot(course.attempt.headings[course.last]) < 0.7
-  if (is_turning and gap > other.wobble() / 2.0) or follows_gap(other, spine) { return none }
+  if (is_turning and gap > spine.wobble() / 2.0) or follows_gap(other, spine) { return none }
   Sequel { from: parting.place.round().to_int_clamped(0, spine.steps()), more, gap }
 }
 
