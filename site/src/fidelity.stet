@@ -7,7 +7,7 @@ import ./ink { longest_carry }
 pub type Fit = faithful | bridged | astray
 
 // In wobbles. Passes that are further apart than this aren't tries at the same stretch.
-const widest_miss = 1.6
+pub const widest_miss = 1.6
 
 // In pixels, how far smoothing can move a line to the outside of all its tries.
 const leeway = 8.0

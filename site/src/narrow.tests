@@ -311,3 +311,9 @@ test "the end of a spiral is still inked when a split leaves a gap before it" {
 test "half of an oval still goes round its tip after a split" {
   expect uninked_after_split(Shape { kind: :oval, width: 36, seed: 25601 }, 10460, 0) < 12.0
 }
+
+test "a split doesn't bridge a gap straight across the turns of a spiral" {
+  var sketch = sketch_of(Shape { kind: :spiral, width: 51, seed: 12 }.arcs())
+  expect split_along(edit sketch, Curve.through(line(379.4, 332.2, 419.4, 333.6), 1.0))
+  expect error(sketch) < 12.0
+}

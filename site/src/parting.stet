@@ -1,15 +1,15 @@
 // Where a flick parts a bundle. Strokes are never cut, so each goes whole to one side.
-import ./bundle { Bundle }
+import ./bundle { Bundle, widest_wobble }
 import ./course { course_along }
 import ./curve { Curve, Foot }
+import ./fidelity { widest_miss }
 import ./geometry { Point, direction, distance }
 
 // The ids of some of a bundle's strokes, but never of all or none of them.
 // - A flick along the line parts the tries on its left from those on its right.
 // - A flick across a chain of short strokes parts those before it from those after.
 // - Failing that, the tries part at the widest gap between them.
-// - But if that would leave two sides of a narrow shape to be inked as one, it's cut near the
-//   flick.
+// - But if that would take the ink across the shape, the line is cut near the flick.
 pub fn leaving(bundle: Bundle, flick: Curve) -> List<Int> {
   require bundle.strokes.size > 1
 
@@ -36,9 +36,14 @@ pub fn leaving(bundle: Bundle, flick: Curve) -> List<Int> {
   cuts_near(bundle, contact).first_where(cut => parts_cleanly(bundle, cut)) else ids
 }
 
+// Each part has to keep to its strokes, and any gap has to be bridged along the old line.
 fn parts_cleanly(bundle: Bundle, ids: [Int]) -> Bool {
   (kept, left) = bundle.divided(ids) else panic("There are strokes on both sides.")
-  kept.fit() != :astray and left.fit() != :astray
+  widest = widest_miss * widest_wobble(bundle.strokes)
+  [kept, left].all(
+    part => part.fit() != :astray
+      and course_along(bundle.line, part.line).feet.all(foot => foot.distance <= widest)
+  )
 }
 
 // For each way to cut the line between the middles of two strokes, the ids of those after the cut.
