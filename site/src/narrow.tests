@@ -317,3 +317,8 @@ test "a split doesn't bridge a gap straight across the turns of a spiral" {
   expect split_along(edit sketch, Curve.through(line(379.4, 332.2, 419.4, 333.6), 1.0))
   expect error(sketch) < 12.0
 }
+
+test "an arc that ends just past the tip of an oval keeps its curl" {
+  arcs = Shape { kind: :oval, width: 49, seed: 55419 }.arcs()
+  expect error(drawn(arcs[..5], 1)) < 12.0
+}

@@ -47,14 +47,18 @@ fn retraces(leg: Curve, line: Curve) -> Bool {
     and line.length() > 6.0 * line.wobble()
 }
 
-// A pencil often skids sideways as it lands or lifts.
+// A pencil often skids sideways as it lands or lifts. A stroke that was already bending, as round
+// the tip of an oval, meant to turn.
 fn without_hooks(curve: Curve) -> Curve {
   longest_hook = min(3, curve.steps() / 8)
   turns = corners(curve)
-  start = turns.first_where(i => i <= longest_hook) else 0
-  end = turns.last_where(i => i >= curve.steps() - longest_hook) else curve.steps()
+  start = turns.first_where(i => i <= longest_hook and is_straight_at(curve, i + 2)) else 0
+  end = turns.last_where(i => i >= curve.steps() - longest_hook and is_straight_at(curve, i - 2))
+    else curve.steps()
   Curve.through(curve.points[start..=end], curve.grain)
 }
+
+fn is_straight_at(curve: Curve, i: Int) -> Bool { straightness(curve, i, 2) > 0.94 }
 
 // Cuts a curve wherever it turns right back on itself.
 fn legs_of(curve: Curve) -> List<Curve> {
