@@ -1,5 +1,8 @@
 import test_tabs { BrowserTab, becomes_true, css, wait }
+import ./blunt { bluntness_of, roof }
+import ./curve { Curve }
 import ./narrow { finger }
+import ./readback { covers, parts_of }
 import ./steps { drag, draw_level, open_blank_sheet, tally }
 
 with test_tabs
@@ -37,6 +40,26 @@ test "a finger is one line on the page, after a reload, and in the SVG" {
   tab.click("Save")
   tab.click("Line art as SVG")
   expect tab.downloads()[0].text().contains("d=\"{inked}\"")
+}
+
+fn saved_path(tab: BrowserTab) -> Text {
+  tab.click("Save")
+  tab.click("Line art as SVG")
+  file = (tab.downloads().last() else panic("A file is saved.")).text()
+  (file.cut_text("<path d=\"").1 else panic("It has a path.")).cut('"').0
+}
+
+test "a roof comes to a point on the page and in the SVG, with either pen" {
+  tab = open_blank_sheet()
+  drag(tab, roof().map(at => (at.x, at.y)))
+  brushed = saved_path(tab)
+  expect tab.attribute(css(".ink"), "d") == brushed and covers(brushed, roof()[1])
+  tab.click("Pen")
+  tab.click("Liner")
+  tab.press("escape")
+  lined = saved_path(tab)
+  expect tab.attribute(css(".ink"), "d") == lined
+  expect bluntness_of(Curve.through(parts_of(lined)[0], 0.25), roof()) <= 2.5
 }
 
 test "the pen that's chosen draws the page and the file, and is remembered" {
