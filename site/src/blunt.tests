@@ -1,7 +1,8 @@
 // A corner that was plainly drawn has to be a corner in the ink, and a curve mustn't gain one.
+import random
 import ./curve { Curve }
 import ./flick { merge_along }
-import ./geometry { Point, direction, point }
+import ./geometry { Point, direction, distance, point, snapped }
 import ./pen { Pen }
 import ./readback { covers, parts_of }
 import ./shapes { furthest, line, path, polar }
@@ -100,4 +101,187 @@ test "a tremble is still taken out" {
   sketch = sketch_of([xs.map(x => point(x, 300.0 + 2.0 * (x / 5.0).sin()))])
   expect sharpest_turn(sketch) <= 15.0
   expect furthest(liner_ink(sketch), line(200.0, 300.0, 600.0, 300.0)) <= 2.0
+}
+
+type Heading = Int where 0 <= it < 360
+type Turn = Int where 40 <= it <= 120
+type Length = Int where 40 <= it <= 200
+
+// README.md gives these as the least turn and the shortest side that always stay sharp.
+data Elbow { heading: Heading, turn: Turn, is_left: Bool, first: Length, second: Length }
+
+fn Elbow.outline(self) -> List<Point> {
+  (tip, turn) = (point(400.0, 300.0), if @is_left { -@turn } else { @turn })
+  [
+    tip - unit(F64(@heading)) * F64(@first),
+    tip,
+    tip + unit(F64(@heading + turn)) * F64(@second),
+  ].map(snapped)
+}
+
+type Zoom = Int where 1 <= it <= 4
+
+test "any corner comes to a point, with either pen and at any zoom" (elbow: Elbow, zoom: Zoom) {
+  shape = elbow.outline()
+  sketch = sketch_of([shape])
+  expect bluntness(sketch, shape) <= 2.5 and sharpest_turn(sketch) >= F64(elbow.turn) - 2.0
+  expect covers(Pen { nib: :brush, weight: 1 }.path(only_line(sketch)), shape[1])
+
+  var zoomed = Sketch()
+  zoomed.draw(shape.map(at => at / F64(zoom)), 1.0 / F64(zoom))
+  on_screen = Curve.through(only_line(zoomed).points.map(at => at * F64(zoom)), 0.25)
+  expect bluntness_of(on_screen, shape) <= 2.5
+}
+
+test "the least corner with the shortest sides is sharp, whichever way it faces" {
+  for heading in 0..360 by 7 {
+    shape = Elbow { heading, turn: 40, is_left: heading % 2 == 0, first: 40, second: 40 }.outline()
+    expect sharpest_turn(sketch_of([shape])) >= 38.0
+  }
+}
+
+type Sides = Int where 3 <= it <= 9
+
+test "a polygon keeps every corner, wherever its stroke starts" (
+  sides: Sides,
+  length: Length,
+  heading: Heading,
+  start: u8,
+) {
+  var shape: List<Point> = [point(400.0, 300.0)]
+  for i in 0..sides {
+    shape.push(shape[i] + unit(F64(heading + 360 * i / sides)) * F64(length))
+  }
+
+  shape[sides] = shape[0]
+  from = shape[0].mix(shape[1], F64(start) / 256.0)
+  expect bluntness(sketch_of([[from] + shape[1..=sides] + [shape[1]]]), shape) <= 2.5
+}
+
+type Figure = roof | house | lid | sign
+
+fn Figure.outline(self) -> List<Point> {
+  match self {
+    :roof => roof()
+    :house => house()
+    :lid => lid()
+    :sign => sign()
+  }
+}
+
+type Nudge = Int where -2 <= it <= 2
+data Manner { x: Nudge, y: Nudge, is_backward: Bool }
+
+fn Manner.applied(self, shape: [Point], scale: F64 = 1.0) -> List<Point> {
+  moved = shape.map(at => at + point(F64(@x), F64(@y)) * scale)
+  if @is_backward { moved.reversed() } else { moved }
+}
+
+test "three tries at a shape are sharp" (figure: Figure, manners: [Manner; 3]) {
+  shape = figure.outline()
+  expect bluntness(sketch_of(manners.map(manner => manner.applied(shape))), shape) <= 4.0
+}
+
+test "tries that miss each other still turn in one place" (elbow: Elbow, manners: [Manner; 3]) {
+  shape = Elbow { ..elbow, first: max(elbow.first, 120), second: max(elbow.second, 120) }.outline()
+  sketch = sketch_of(manners.map(manner => manner.applied(shape, scale: 2.0)))
+  expect sharpest_turn(sketch) >= F64(elbow.turn) - 5.0 and bluntness(sketch, shape) <= 8.0
+}
+
+type Overlap = Int where 20 <= it <= 40
+
+test "pieces that each go a little way round a corner make a sharp one" (
+  elbow: Elbow,
+  overlaps: [Overlap; 2],
+) {
+  shape = elbow.outline()
+  past = [0, 1].map(i => shape[1] + direction(shape[1], shape[2 * i]) * F64(overlaps[i]))
+  sketch = sketch_of([shape[..2] + [past[1]], [past[0]] + shape[1..]])
+  expect bluntness(sketch, shape) <= 2.5 and sharpest_turn(sketch) >= F64(elbow.turn) - 2.0
+}
+
+test "any two sides that are merged at their ends come to a point" (elbow: Elbow) {
+  shape = elbow.outline()
+  var sketch = sketch_of([shape[..2].list(), shape[1..].list()])
+  sketch.merge(0, 1)
+  expect bluntness(sketch, shape) <= 2.5 and sharpest_turn(sketch) >= F64(elbow.turn) - 2.0
+}
+
+// A point about every 5 pixels, each moved at random by up to 1 across and 1 down.
+fn shaky(shape: [Point], seed: u16) -> List<Point> {
+  var dice = random.new(seed), trace = List<Point>()
+  for at in Curve.through(shape, 1.25).points {
+    trace.push(at + point(dice.float() - 0.5, dice.float() - 0.5) * 2.0)
+  }
+
+  trace
+}
+
+test "a shaky stroke of a shape is sharp" (figure: Figure, seed: u16) {
+  expect bluntness(sketch_of([shaky(figure.outline(), seed)]), figure.outline()) <= 4.0
+}
+
+// It sways by 2 pixels, every 31.
+fn trembling(shape: [Point], phase: Heading) -> List<Point> {
+  aim = Curve.through(shape, 0.5)
+  List.filled_by(aim.points.size, i => {
+    sway = 2.0 * (F64(phase).to_radians() + F64(i) * aim.step / 5.0).sin()
+    aim.points[i] + aim.headings[i].perpendicular() * sway
+  })
+}
+
+test "a trembling roof keeps its peak" (phase: Heading) {
+  sketch = sketch_of([trembling(roof(), phase)])
+  expect bluntness(sketch, roof()) <= 4.0 and sharpest_turn(sketch) >= 45.0
+}
+
+type Radius = Int where 50 <= it <= 200
+
+// An arc between two straight sides.
+fn rounded(elbow: Elbow, radius: Radius) -> List<Point> {
+  (from, to) = (F64(elbow.heading), F64(elbow.heading + elbow.turn))
+  bend = List.filled_by(31, i => polar(F64(radius), from + (to - from) * F64(i) / 30.0))
+  [bend[0] - unit(from + 90.0) * F64(elbow.first)]
+    + bend
+    + [bend[30] + unit(to + 90.0) * F64(elbow.second)]
+}
+
+test "a bend gains no corner, in one try or three" (
+  elbow: Elbow,
+  radius: Radius,
+  manners: [Manner; 3],
+) {
+  shape = rounded(elbow, radius)
+  expect sharpest_turn(sketch_of([shape])) <= 15.0
+  expect sharpest_turn(sketch_of(manners.map(manner => manner.applied(shape)))) <= 15.0
+}
+
+test "a circle gains no corner, whether it's quick, shaky or trembling" (
+  radius: Radius,
+  from: Heading,
+  seed: u16,
+) {
+  quick = List.filled_by(20, i => polar(F64(radius + 20), F64(from + 20 * i)))
+  slow = List.filled_by(191, i => polar(F64(radius + 20), F64(from + 2 * i)))
+  for trace in [quick, shaky(slow, seed), trembling(slow, from)] {
+    expect sharpest_turn(sketch_of([trace])) <= 15.0
+  }
+}
+
+type Pace = Int where 10 <= it <= 40
+
+test "the crests of a wave gain no corners" (pace: Pace, radius: Radius) {
+  height = F64(pace * pace) / F64(radius)
+  wave = List.filled_by(200, i => point(F64(2 * i), height * (F64(2 * i) / F64(pace)).sin()))
+  expect sharpest_turn(sketch_of([wave])) <= 15.0
+}
+
+test "the later tries decide between a corner and a bend" {
+  elbow = Elbow { heading: 0, turn: 50, is_left: false, first: 150, second: 150 }
+  bend = rounded(elbow, 60)
+  pointed = [bend[0], polar(60.0 / 25.0.to_radians().cos(), 25.0), bend[bend.size - 1]]
+  expect sharpest_turn(sketch_of([pointed, bend, bend])) <= 15.0
+
+  // The last of three tries has over half of the say.
+  expect sharpest_turn(sketch_of([bend, bend, pointed])) >= 25.0
 }
