@@ -1,8 +1,9 @@
 // One line through several tries. Every point of every try is put in order along their spine, and
 // then pulls that part of the spine toward itself. A later try pulls harder than an earlier one.
+import ./corner { Corner, straight_sided_corners }
 import ./course { Course, course_along }
 import ./curve { Curve, Foot }
-import ./geometry { Point, ease }
+import ./geometry { Point, distance, ease, path_length }
 import ./smoothing { smooth }
 import ./spine { spine_of }
 
@@ -15,6 +16,12 @@ const fading_length = 1.5
 // In wobbles, how far short of the line's end a try can stop and still be carried on to it.
 pub const longest_carry = 2.5
 
+// In steps, how far apart along the line two tries can turn and still mean the same corner.
+const corner_reach = 7
+
+// The share of the say that makes a corner. The latest try has enough by itself.
+const corner_say = 0.4
+
 // The tries go from the earliest to the latest.
 pub fn ink_through(tries: [Curve]) -> Curve {
   require not tries.is_empty()
@@ -26,29 +33,61 @@ pub fn ink_through(tries: [Curve]) -> Curve {
   if tries.size == 1 and tries[0].is_closed == spine.is_closed { return smooth(spine) }
   var stations = spine.points.map(point => Station { point })
   for each in tries {
-    if not each.is_dot() {
-      pull(edit stations, spine, ordered_along(spine, course_along(spine, each)))
-    }
+    if each.is_dot() { continue }
+    course = course_along(spine, each)
+    turns = turns_of(course, spine, stations)
+    pull(edit stations, spine, ordered_along(spine, course, turns), turns)
   }
 
   if spine.is_closed { _ = stations.pop() }
-  smooth(
-    Curve.through(stations.map(station => station.point), spine.grain, is_closed: spine.is_closed)
-  )
+  points = stations.map(station => station.point)
+  rough = Curve.through(points, spine.grain, is_closed: spine.is_closed)
+
+  // Tries that weave can leave a corner's sides too bent for it to be found again.
+  var known = List<Corner>()
+  for i, station in stations {
+    if station.sharpness < corner_say { continue }
+    at = (path_length(points[..=i]) / rough.step).round().to_int_clamped()
+    known.push(Corner { at: rough.index_of(at), tip: station.point })
+  }
+
+  smooth(rough, known: known)
 }
 
-// A point of the line, and how much say the tries that have passed it have had.
-type Station { point: Point, weight: F64 = 0.0 }
+// A point of the line, how much say the tries that have passed it have had, and the share of that
+// which came from tries that turned a corner here.
+type Station { point: Point, weight: F64 = 0.0, sharpness: F64 = 0.0 }
 
-fn Station.hear(edit self, point: Point, say: F64) {
+fn Station.hear(edit self, point: Point, say: F64, is_corner: Bool = false) {
   @weight = @weight * (1.0 - (1.0 - memory) * say) + say
   @point = @point.mix(point, say / @weight)
+  @sharpness += ((if is_corner { 1.0 } else { 0.0 }) - @sharpness) * say / @weight
+}
+
+// A try's corner, and the station that it pulls on.
+type Turn { corner: Corner, station: Int }
+
+// No two tries turn at quite the same place, and the mean of one that has turned and one that
+// hasn't would be a bend. So a corner goes to the station of an earlier try's, if one is near.
+fn turns_of(course: Course, spine: Curve, stations: [Station]) -> List<Turn> {
+  var turns = List<Turn>()
+  for corner in straight_sided_corners(course.attempt) {
+    own = course.feet[corner.at].place.round().to_int_clamped()
+    earlier = List
+      .filled_by(2 * corner_reach + 1, k => own - corner_reach + k)
+      .sorted_by(i => (i - own).abs())
+      .map(i => spine.index_of(i))
+      .first_where(at => stations[at].sharpness > 0.0 and turns.all(turn => turn.station != at))
+    turns.push(Turn { corner, station: earlier else spine.index_of(own) })
+  }
+
+  turns
 }
 
 // A point of a try, with its place along the spine.
 type Vote { place: F64, point: Point, gap: F64, say: F64 }
 
-fn ordered_along(spine: Curve, course: Course) -> List<Vote> {
+fn ordered_along(spine: Curve, course: Course, turns: [Turn]) -> List<Vote> {
   (attempt, feet) = (course.attempt, course.feet)
   last = attempt.steps()
 
@@ -62,10 +101,27 @@ fn ordered_along(spine: Curve, course: Course) -> List<Vote> {
     from_start = if lead_in.is_empty() { F64(i) } else { fading }
     from_end = if lead_out.is_empty() { F64(last - i) } else { fading }
     say = if attempt.is_closed { 1.0 } else { max(ease(min(from_start, from_end) / fading), 0.01) }
-    votes.push(Vote { place: foot.place, point: attempt.points[i], gap: foot.distance, say })
+    vote = Vote { place: foot.place, point: attempt.points[i], gap: foot.distance, say }
+    if at_turns(vote, i, turns, spine, attempt) is some(kept) { votes.push(kept) }
   }
 
   votes + lead_out
+}
+
+// A corner's tip votes at its station. A point near it that falls on the wrong side has no vote.
+fn at_turns(vote: Vote, i: Int, turns: [Turn], spine: Curve, attempt: Curve) -> Vote? {
+  for turn in turns {
+    (place, tip) = (F64(turn.station), turn.corner.tip)
+    past_tip = attempt.steps_between(F64(turn.corner.at), F64(i))
+    if past_tip == 0.0 {
+      return Vote { ..vote, place, point: tip, gap: distance(tip, spine.points[turn.station]) }
+    }
+
+    is_near = past_tip.abs() <= F64(corner_reach + 1)
+    if is_near and past_tip * spine.steps_between(place, vote.place) <= 0.0 { return none }
+  }
+
+  vote
 }
 
 // Votes for the rest of the spine beyond one end of a try, if there's only a little of it.
@@ -88,7 +144,7 @@ fn carried_on(spine: Curve, attempt: Curve, end: Foot, other_end: Foot, tip: Poi
 }
 
 // Each station between two neighboring votes hears the point that's level with it.
-fn pull(edit stations: List<Station>, spine: Curve, votes: [Vote]) {
+fn pull(edit stations: List<Station>, spine: Curve, votes: [Vote], turns: [Turn]) {
   var last_heard = -1
   for v in 1..votes.size {
     (from, to) = (votes[v - 1], votes[v])
@@ -101,7 +157,11 @@ fn pull(edit stations: List<Station>, spine: Curve, votes: [Vote]) {
       at = spine.index_of(place)
       if at == last_heard { continue }
       share = (F64(place) - from.place) / span
-      stations[at].hear(from.point.mix(to.point, share), from.say + (to.say - from.say) * share)
+      stations[at].hear(
+        from.point.mix(to.point, share),
+        from.say + (to.say - from.say) * share,
+        is_corner: turns.any(turn => turn.station == at),
+      )
       last_heard = at
     }
   }

@@ -1,9 +1,9 @@
 // The shape that a pen leaves when it follows a line.
 import json { Json }
 import ./bezier { coordinates, curves_through, tangent }
+import ./corner { Corner, corners, sharpened }
 import ./curve { Curve }
 import ./geometry { Point, ease, point }
-import ./smoothing { corners, sharpened }
 
 // A brush swells and tapers, so its path is an outline to fill. A liner's is a path to stroke.
 pub table Nib | label: Str {
@@ -30,9 +30,10 @@ pub fn Pen.path(self, line: Curve) -> Text {
 }
 
 pub fn center_path(line: Curve) -> Text {
-  points = sharpened(line)
+  found = corners(line)
+  points = sharpened(line, found)
   var path = "M{coordinates(points[0])}"
-  for (first, last) in stretches(line) {
+  for (first, last) in stretches(line, found) {
     path.add(curves_through(points[first..=last], leeway(line)))
   }
 
@@ -43,9 +44,10 @@ pub fn center_path(line: Curve) -> Text {
 // Each stretch gets round ends, which overlap to make its corners.
 fn outline(line: Curve, width: F64) -> Text {
   if line.is_dot() { return disc(line.points[0], 0.65 * width) }
-  points = sharpened(line)
+  found = corners(line)
+  points = sharpened(line, found)
   var path = ""
-  for (first, last) in stretches(line) {
+  for (first, last) in stretches(line, found) {
     stretch = points[first..=last]
     radii = List.filled_by(stretch.size, i => width / 2.0 * pressure(line, first + i))
     sideways = List.filled_by(stretch.size, i => tangent(stretch, i).perpendicular() * radii[i])
@@ -68,8 +70,8 @@ fn pressure(line: Curve, i: Int) -> F64 {
 }
 
 // The first and last point of each part of a line between its corners.
-fn stretches(line: Curve) -> List<(Int, Int)> {
-  cuts = [0] + corners(line).filter(i => i > 0) + [line.steps()]
+fn stretches(line: Curve, found: [Corner]) -> List<(Int, Int)> {
+  cuts = [0] + found.map(corner => corner.at).filter(i => i > 0) + [line.steps()]
   List.filled_by(cuts.size - 1, i => (cuts[i], cuts[i + 1]))
 }
 

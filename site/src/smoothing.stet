@@ -1,18 +1,17 @@
 // Takes the tremble out of a curve, and leaves its corners sharp.
+import ./corner { Corner, corners, sharpened }
 import ./curve { Curve }
 import ./geometry { Point, direction, distance, ease }
-
-// The cosine of 50 degrees, the least turn that counts as a corner.
-const corner_turn = 0.64
 
 // The widths of the blurs to try, in steps.
 const blur_radii = [10, 7, 5, 3, 2]
 
-pub fn smooth(curve: Curve) -> Curve {
+pub fn smooth(curve: Curve, known: [Corner] = []) -> Curve {
   if curve.is_dot() { return curve }
   leeway = min(0.25 * curve.wobble(), 4.5 * curve.grain)
-  pins = corners(curve)
-  sharp = sharpened(curve)
+  found = corners(curve, known: known)
+  pins = found.map(corner => corner.at)
+  sharp = sharpened(curve, found)
   points = if not curve.is_closed {
     smooth_between(sharp, pins, leeway)
   } else if pins.first() is some(first) {
@@ -24,52 +23,6 @@ pub fn smooth(curve: Curve) -> Curve {
   }
 
   Curve.through(points, curve.grain, is_closed: curve.is_closed)
-}
-
-// The positions of the points where a curve turns all at once, in order.
-pub fn corners(curve: Curve) -> List<Int> {
-  var found = List<Int>()
-  for i in 0..curve.steps() {
-    if is_corner(curve, i) and found.all(earlier => i - earlier > 3) { found.push(i) }
-  }
-
-  found
-}
-
-// Even spacing cuts across a corner. These are the curve's points, with each corner put back where
-// its two sides meet.
-pub fn sharpened(curve: Curve) -> List<Point> {
-  var points = curve.points
-  for i in corners(curve) {
-    (before, after) = (curve.point_at(i - 1), curve.point_at(i + 1))
-    arriving = direction(curve.point_at(i - 3), before)
-    leaving = direction(after, curve.point_at(i + 3))
-    if arriving.cross(leaving).abs() < 0.1 { continue }
-    tip = before + arriving * ((after - before).cross(leaving) / arriving.cross(leaving))
-    if distance(tip, points[i]) < curve.step { points[i] = tip }
-  }
-
-  if curve.is_closed { points[curve.steps()] = points[0] }
-  points
-}
-
-fn is_corner(curve: Curve, i: Int) -> Bool {
-  near = straightness(curve, i, 2)
-  if near > corner_turn { return false }
-  if straightness(curve, i - 1, 2) < near or straightness(curve, i + 1, 2) < near { return false }
-
-  // A tight bend, such as the end of a thin oval, goes on turning, and a corner doesn't.
-  if turn(near) < 0.7 * turn(straightness(curve, i, 7)) { return false }
-  straightness(curve, i - 3, 1) > 0.94 or straightness(curve, i + 3, 1) > 0.94
-}
-
-fn turn(cosine: F64) -> F64 { cosine.clamp(-1.0, 1.0).acos() }
-
-// The cosine of the turn at a point, as seen from `span` points before and after it.
-pub fn straightness(curve: Curve, i: Int, span: Int) -> F64 {
-  if not curve.is_closed and not (0 < i < curve.steps()) { return 1.0 }
-  here = curve.point_at(i)
-  direction(curve.point_at(i - span), here).dot(direction(here, curve.point_at(i + span)))
 }
 
 fn smooth_between(points: [Point], pins: [Int], leeway: F64) -> List<Point> {

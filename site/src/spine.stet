@@ -42,11 +42,13 @@ fn grown(spine: Curve, edit unused: List<Curve>) -> Curve? {
 
   (way, i, best) = try sequels.min_by(each => each.2.gap)
   wobble = unused.remove(i).wobble()
-  Curve.through(spliced(ways[way].points[..=best.from], best.more, wobble), spine.grain)
+  passed = best.from.place.floor().to_int_clamped(0, spine.steps())
+  kept = ways[way].points[..=passed] + [best.from.point]
+  Curve.through(spliced(kept, best.more, wobble), spine.grain)
 }
 
 // The part of a try that goes on from a point at the spine's end, and how far apart the two were.
-type Sequel { from: Int, more: List<Point>, gap: F64 }
+type Sequel { from: Foot, more: List<Point>, gap: F64 }
 
 fn sequel(spine: Curve, other: Curve) -> Sequel? {
   reach = continuing_reach * other.wobble()
@@ -68,7 +70,7 @@ fn sequel(spine: Curve, other: Curve) -> Sequel? {
   gap = mean_gap(course.overlap())
   is_turning = parting.heading.dot(course.attempt.headings[course.last]) < 0.7
   if (is_turning and gap > spine.wobble() / 2.0) or follows_gap(other, spine) { return none }
-  Sequel { from: parting.place.round().to_int_clamped(0, spine.steps()), more, gap }
+  Sequel { from: parting, more, gap }
 }
 
 fn mean_gap(feet: [Foot]) -> F64 { feet.map(foot => foot.distance).sum() / F64(feet.size) }

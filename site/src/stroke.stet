@@ -1,10 +1,10 @@
 // A rough stroke, exactly as it was drawn, and the curve that it was aiming for.
+import ./corner { corners, straight_sided_corners, straightness }
 import ./curve { Curve }
 import ./fidelity { fit_of }
 import ./geometry { Point }
 import ./ink { ink_through }
 import ./meeting { meeting }
-import ./smoothing { corners, straightness }
 
 pub type Stroke {
   // A sketch numbers its strokes from 0, in the order that they were drawn.
@@ -51,19 +51,25 @@ fn retraces(leg: Curve, line: Curve) -> Bool {
 // the tip of an oval, meant to turn.
 fn without_hooks(curve: Curve) -> Curve {
   longest_hook = min(3, curve.steps() / 8)
-  turns = corners(curve)
+  turns = corners(curve).map(corner => corner.at)
   start = turns.first_where(i => i <= longest_hook and is_straight_at(curve, i + 2)) else 0
   end = turns.last_where(i => i >= curve.steps() - longest_hook and is_straight_at(curve, i - 2))
     else curve.steps()
+
+  // Spacing a curve out again wears down its corners.
+  if start == 0 and end == curve.steps() { return curve }
   Curve.through(curve.points[start..=end], curve.grain)
 }
 
 fn is_straight_at(curve: Curve, i: Int) -> Bool { straightness(curve, i, 2) > 0.94 }
 
-// Cuts a curve wherever it turns right back on itself.
+// Cuts a curve wherever it turns right back on itself. Straight sides that open by more than 30
+// degrees are a corner, and can't be two tries.
 fn legs_of(curve: Curve) -> List<Curve> {
+  open = straight_sided_corners(curve).filter(corner => straightness(curve, corner.at, 9) > -0.87)
   var legs = List<Curve>(), start = 0
   for i in 1..=curve.steps() {
+    if open.any(corner => (corner.at - i).abs() <= 2) { continue }
     if i == curve.steps() or (i - start > 3 and turns_back(curve, i)) {
       legs.push(Curve.through(curve.points[start..=i], curve.grain))
       start = i
