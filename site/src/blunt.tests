@@ -182,6 +182,29 @@ test "three tries at a shape are sharp" (figure: Figure, manners: [Manner; 3]) {
   expect bluntness(sketch_of(manners.map(manner => manner.applied(shape))), shape) <= 4.0
 }
 
+// How many lines two tries at a closed shape make, if they start from the given corners.
+fn lines_from(shape: [Point], starts: [Int], seed: u16) -> Int {
+  var dice = random.new(seed), tries = List<List<Point>>()
+  for start in starts {
+    nudge = point(dice.float() - 0.5, dice.float() - 0.5) * 4.0
+    trace = (shape[start..] + shape[1..=start]).map(at => snapped(at + nudge))
+    tries.push(if dice.chance(0.5) { trace } else { trace.reversed() })
+  }
+
+  sketch_of(tries).bundles.size
+}
+
+test "a lid that's drawn from the top and then from the bottom is one line" {
+  expect lines_from(lid(), [1, 3], 152) == 1
+}
+
+test "tries at a closed shape make one line, whichever corners they start from" (seed: u16) {
+  box = path([(0.0, 0.0), (150.0, 0.0), (150.0, 150.0), (0.0, 150.0), (0.0, 0.0)])
+  for shape in [box, house(), lid()] {
+    for start in 0..shape.size - 1 { expect lines_from(shape, [1, start], seed) == 1 }
+  }
+}
+
 test "tries that miss each other still turn in one place" (elbow: Elbow, manners: [Manner; 3]) {
   shape = Elbow { ..elbow, first: max(elbow.first, 120), second: max(elbow.second, 120) }.outline()
   sketch = sketch_of(manners.map(manner => manner.applied(shape, scale: 2.0)))
