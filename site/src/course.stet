@@ -37,6 +37,20 @@ pub fn course_along(line: Curve, attempt: Curve) -> Course {
   courses.max_by(course => course.closeness()) else panic("A curve has points.")
 }
 
+// The same course, on the line turned round.
+pub fn Course.reversed(self, line: Curve) -> Course {
+  Course {
+    attempt: @attempt.reversed(),
+    feet: @feet.reversed().map(foot => Foot {
+      ..foot,
+      heading: -foot.heading,
+      place: F64(line.steps()) - foot.place,
+    }),
+    first: @attempt.steps() - @last,
+    last: @attempt.steps() - @first,
+  }
+}
+
 // The feet of the part of the try that's beside the line.
 pub fn Course.overlap(self) -> [Foot] { @feet[@first..=@last] }
 

@@ -36,7 +36,7 @@ fn grown(spine: Curve, edit unused: List<Curve>) -> Curve? {
   var sequels = List<(Int, Int, Sequel)>()
   for way in 0..ways.size {
     for i, each in unused {
-      if sequel(ways[way], each) is some(found) { sequels.push((way, i, found)) }
+      if sequel(ways[way], each, is_reversed: way == 1) is some(found) { sequels.push((way, i, found)) }
     }
   }
 
@@ -50,7 +50,7 @@ fn grown(spine: Curve, edit unused: List<Curve>) -> Curve? {
 // The part of a try that goes on from a point at the spine's end, and how far apart the two were.
 type Sequel { from: Foot, more: List<Point>, gap: F64 }
 
-fn sequel(spine: Curve, other: Curve) -> Sequel? {
+fn sequel(spine: Curve, other: Curve, is_reversed: Bool = false) -> Sequel? {
   reach = continuing_reach * other.wobble()
   end = spine.points[spine.steps()]
   if other.is_dot() or not other.bounds.is_within(reach, Bounds { low: end, high: end }) {
@@ -60,7 +60,14 @@ fn sequel(spine: Curve, other: Curve) -> Sequel? {
   passing = other.foot(end)
   if passing.room == 0.0 or passing.distance > reach { return none }
 
-  course = course_along(spine, other)
+  // A try across the place where a shape's two ends meet may have as good a course to either. Both
+  // ends are given the same one, or each could leave the try to the other.
+  course = if is_reversed {
+    course_along(spine.reversed(), other).reversed(spine)
+  } else {
+    course_along(spine, other)
+  }
+
   parting = course.feet[course.last]
   more = course.attempt.points[course.last..]
   rest = (F64(spine.steps()) - parting.place) * spine.step
