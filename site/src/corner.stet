@@ -41,8 +41,9 @@ fn distinct(candidates: [Corner], curve: Curve) -> List<Corner> {
 pub fn straight_sided_corners(curve: Curve) -> List<Corner> {
   var found = List<(F64, Corner)>()
   for i in 0..curve.steps() {
-    // Most of a curve is plainly no corner, and isn't worth a closer look.
-    if straightness(curve, i, 5) > 0.95 { continue }
+    // Most of a curve is nearly straight or turns steadily, and isn't worth a closer look.
+    near = straightness(curve, i, 5)
+    if near > 0.95 or turn(near) < 0.57 * turn(straightness(curve, i, 9)) { continue }
     for apex in apexes_at(curve, i) {
       nearest = [i - 1, i, i + 1].min_by(k => distance(curve.point_at(k), apex.tip)) else i
       found.push((apex.doubt, Corner { at: curve.index_of(nearest), tip: apex.tip }))
