@@ -140,6 +140,20 @@ test "the least corner with the shortest sides is sharp, whichever way it faces"
   }
 }
 
+type Slight = Int where 0 <= it <= 30
+type Steep = Int where 120 < it <= 155
+
+test "a slight turn is smoothed, and a steep one is sharp" (
+  elbow: Elbow,
+  slight: Slight,
+  steep: Steep,
+) {
+  (from, tip) = (elbow.outline()[0], elbow.outline()[1])
+  ends = [Int(slight), Int(steep)].map(turn => tip + unit(F64(elbow.heading + turn)) * 80.0)
+  expect sharpest_turn(sketch_of([[from, tip, ends[0]].list()])) <= 15.0
+  expect bluntness(sketch_of([[from, tip, ends[1]].list()]), [from, tip, ends[1]]) <= 2.5
+}
+
 type Sides = Int where 3 <= it <= 9
 
 test "a polygon keeps every corner, wherever its stroke starts" (
