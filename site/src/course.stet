@@ -41,11 +41,8 @@ pub fn course_along(line: Curve, attempt: Curve) -> Course {
 pub fn Course.reversed(self, line: Curve) -> Course {
   Course {
     attempt: @attempt.reversed(),
-    feet: @feet.reversed().map(foot => Foot {
-      ..foot,
-      heading: -foot.heading,
-      place: F64(line.steps()) - foot.place,
-    }),
+    feet: @feet.reversed()
+      .map(foot => Foot { ..foot, heading: -foot.heading, place: F64(line.steps()) - foot.place }),
     first: @attempt.steps() - @last,
     last: @attempt.steps() - @first,
   }

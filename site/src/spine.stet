@@ -36,7 +36,9 @@ fn grown(spine: Curve, edit unused: List<Curve>) -> Curve? {
   var sequels = List<(Int, Int, Sequel)>()
   for way in 0..ways.size {
     for i, each in unused {
-      if sequel(ways[way], each, is_reversed: way == 1) is some(found) { sequels.push((way, i, found)) }
+      if sequel(ways[way], each, is_reversed: way == 1) is some(found) {
+        sequels.push((way, i, found))
+      }
     }
   }
 

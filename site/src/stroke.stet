@@ -69,8 +69,8 @@ fn legs_of(curve: Curve) -> List<Curve> {
   open = straight_sided_corners(curve).filter(corner => straightness(curve, corner.at, 9) > -0.87)
   var legs = List<Curve>(), start = 0
   for i in 1..=curve.steps() {
-    if open.any(corner => (corner.at - i).abs() <= 2) { continue }
-    if i == curve.steps() or (i - start > 3 and turns_back(curve, i)) {
+    is_cut = i - start > 3 and turns_back(curve, i) and open.all(each => (each.at - i).abs() > 2)
+    if is_cut or i == curve.steps() {
       legs.push(Curve.through(curve.points[start..=i], curve.grain))
       start = i
     }
