@@ -32,10 +32,12 @@ fn only_line(sketch: Sketch) -> Frozen<Curve> {
   bundle.line
 }
 
-// What the liner draws for a sketch's one line, with a point at every pixel.
-fn liner_ink(sketch: Sketch) -> Curve {
-  Curve.through(parts_of(Pen { nib: :liner }.path(only_line(sketch)))[0], 0.25)
+// What the liner draws, with a point at every pixel.
+fn lined(line: Curve) -> Curve {
+  Curve.through(parts_of(Pen { nib: :liner }.path(line))[0], 0.25)
 }
+
+fn liner_ink(sketch: Sketch) -> Curve { lined(only_line(sketch)) }
 
 // How far some ink misses a corner of a shape by, or strays from the shape.
 pub fn bluntness_of(ink: Curve, shape: [Point]) -> F64 {
@@ -47,10 +49,12 @@ fn bluntness(sketch: Sketch, shape: [Point]) -> F64 {
   max(bluntness_of(only_line(sketch), shape), bluntness_of(liner_ink(sketch), shape))
 }
 
+fn sharpest_turn(sketch: Sketch) -> F64 { sharpest_turn_in(only_line(sketch)) }
+
 // In degrees, the most that the ink's direction changes in 10 pixels.
-fn sharpest_turn(sketch: Sketch) -> F64 {
-  ink = liner_ink(sketch).points
-  points = if only_line(sketch).is_closed { ink + ink[1..=10] } else { ink }
+pub fn sharpest_turn_in(inked: Curve) -> F64 {
+  ink = lined(inked).points
+  points = if inked.is_closed { ink + ink[1..=10] } else { ink }
   turns = List.filled_by(points.size - 11, i => {
     cosine = direction(points[i], points[i + 1]).dot(direction(points[i + 10], points[i + 11]))
     cosine.clamp(-1.0, 1.0).acos().to_degrees()

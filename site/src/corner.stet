@@ -53,7 +53,7 @@ pub fn straight_sided_corners(curve: Curve) -> List<Corner> {
   distinct(found.sorted_by(each => each.0).map(each => each.1), curve)
 }
 
-fn abrupt_corners(curve: Curve) -> List<Corner> {
+pub fn abrupt_corners(curve: Curve) -> List<Corner> {
   var found = List<Corner>()
   for at in 0..curve.steps() {
     if turns_abruptly(curve, at) { found.push(Corner { at, tip: abrupt_tip(curve, at) }) }

@@ -1,10 +1,11 @@
 // One line through several tries. Every point of every try is put in order along their spine, and
 // then pulls that part of the spine toward itself. A later try pulls harder than an earlier one.
-import ./corner { Corner, straight_sided_corners }
+import ./corner { Corner, abrupt_corners, corners, straight_sided_corners }
 import ./course { Course, course_along }
 import ./curve { Curve, Foot }
-import ./geometry { Point, distance, ease, path_length }
-import ./smoothing { smooth }
+import ./geometry { Point, distance, ease }
+import ./sides { least_turn }
+import ./smoothing { smooth, smooth_around }
 import ./spine { spine_of }
 
 // Where a new try passes, the earlier ones keep this much of their say.
@@ -22,6 +23,9 @@ const corner_reach = 7
 // The share of the say that makes a corner. The latest try has enough by itself.
 const corner_say = 0.4
 
+// In steps, how far a try has to go on beyond a place to have gone through it.
+const passing_room = 3.0
+
 // The tries go from the earliest to the latest.
 pub fn ink_through(tries: [Curve]) -> Curve {
   require not tries.is_empty()
@@ -32,11 +36,13 @@ pub fn ink_through(tries: [Curve]) -> Curve {
   // A lone try is its own spine, unless it went round more than once.
   if tries.size == 1 and tries[0].is_closed == spine.is_closed { return smooth(spine) }
   var stations = spine.points.map(point => Station { point })
-  for each in tries {
-    if each.is_dot() { continue }
-    course = course_along(spine, each)
+  courses = tries.filter(each => not each.is_dot()).map(each => course_along(spine, each))
+  var turned_at = List<F64>()
+  for course in courses {
     turns = turns_of(course, spine, stations)
     pull(edit stations, spine, ordered_along(spine, course, turns), turns)
+    turned_at.append(turns.map(turn => F64(turn.station)))
+    turned_at.append(abrupt_corners(course.attempt).map(corner => course.feet[corner.at].place))
   }
 
   if spine.is_closed { _ = stations.pop() }
@@ -44,14 +50,39 @@ pub fn ink_through(tries: [Curve]) -> Curve {
   rough = Curve.through(points, spine.grain, is_closed: spine.is_closed)
 
   // Tries that weave can leave a corner's sides too bent for it to be found again.
-  var known = List<Corner>()
+  var known = List<Corner>(), steps_to = List<F64>(), walked = 0.0
   for i, station in stations {
+    walked += distance(points[max(i - 1, 0)], points[i])
+    steps_to.push(walked / rough.step)
     if station.sharpness < corner_say { continue }
-    at = (path_length(points[..=i]) / rough.step).round().to_int_clamped()
-    known.push(Corner { at: rough.index_of(at), tip: station.point })
+    at = rough.index_of(steps_to[i].round().to_int_clamped())
+    known.push(Corner { at, tip: station.point })
   }
 
-  smooth(rough, known: known)
+  // Short tries that miss each other round a bend can average into two straight sides, and a corner
+  // that nobody drew.
+  meant = corners(rough, known: known).filter(corner => {
+    place = F64(steps_to.partition_point(steps => steps < F64(corner.at) - 0.5))
+    turned_at.any(other => spine.steps_between(place, other).abs() <= F64(corner_reach))
+      or not is_passed_through(place, spine, courses)
+  })
+
+  smooth_around(rough, meant)
+}
+
+// Whether a try goes on through a place of the spine, and no other meets it there at an angle.
+fn is_passed_through(place: F64, spine: Curve, courses: [Course]) -> Bool {
+  var headings = List<Point>(), through = List<Point>()
+  for course in courses {
+    gaps = course.feet.map(foot => spine.steps_between(place, foot.place).abs())
+    nearest = List.filled_by(gaps.size, i => i).min_by(i => gaps[i]) else continue
+    if gaps[nearest] > passing_room { continue }
+    heading = course.attempt.headings[nearest]
+    headings.push(heading)
+    if course.attempt.room_at(F64(nearest)) >= passing_room * spine.step { through.push(heading) }
+  }
+
+  through.any(heading => headings.all(other => heading.dot(other) > least_turn))
 }
 
 // A point of the line, how much say the tries that have passed it have had, and the share of that

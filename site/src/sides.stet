@@ -4,7 +4,7 @@ import ./curve { Curve }
 import ./geometry { Point, distance }
 
 // The cosine of 37 degrees. README.md promises 40, which leaves a shaky hand some to spare.
-const least_turn = 0.8
+pub const least_turn = 0.8
 
 // How many steps of each side to look at, and how many pixels of tremble they can have and still be
 // straight. A short stretch has to be steadier, or part of a tremble could pass for it.

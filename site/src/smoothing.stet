@@ -6,10 +6,12 @@ import ./geometry { Point, direction, distance, ease }
 // The widths of the blurs to try, in steps.
 const blur_radii = [10, 7, 5, 3, 2]
 
-pub fn smooth(curve: Curve, known: [Corner] = []) -> Curve {
+pub fn smooth(curve: Curve) -> Curve { smooth_around(curve, corners(curve)) }
+
+// Only the corners that are given stay sharp. They have to be in order.
+pub fn smooth_around(curve: Curve, found: [Corner]) -> Curve {
   if curve.is_dot() { return curve }
   leeway = min(0.25 * curve.wobble(), 4.5 * curve.grain)
-  found = corners(curve, known: known)
   pins = found.map(corner => corner.at)
   sharp = sharpened(curve, found)
   points = if not curve.is_closed {
