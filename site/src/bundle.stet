@@ -37,12 +37,40 @@ pub fn Bundle.new(stroke: Frozen<Stroke>) -> Bundle {
 // It's none if any of the strokes clash, or if they're gathered and their line isn't faithful.
 pub fn Bundle.of(strokes: Strokes, status: Status) -> Bundle? {
   require not strokes.is_empty()
-  claim if result is some(bundle) { identical(bundle.strokes, strokes) }
+  claim (result is not none) == can_share_a_line(strokes, status)
+  claim if result is some(bundle) {
+    identical(bundle.strokes, strokes) and bundle.status == status
+  }
 
   if strokes.any(a => strokes.any(b => a.id < b.id and clash(a, b))) { return none }
   line = line_through(strokes)
   if status == :gathered and strokes.size > 1 and fit_to(line, strokes) != :faithful { return none }
   Bundle { line, strokes, status }
+}
+
+pub spec fn can_share_a_line(strokes: Strokes, status: Status) -> Bool {
+  has_no_clash(strokes)
+    and (status != :gathered
+      or strokes.size <= 1
+      or fit_to(line_through(strokes), strokes) == :faithful)
+}
+
+pub spec fn has_no_clash(strokes: [Frozen<Stroke>]) -> Bool {
+  every a in strokes {
+    every b in strokes { not clash(a, b) }
+  }
+}
+
+pub proof fn no_clash_within(part: [Frozen<Stroke>], whole: [Frozen<Stroke>]) {
+  require every stroke in part { whole.count_of(stroke) > 0 }
+  require has_no_clash(whole)
+  claim has_no_clash(part)
+
+  prove every stroke in part {
+    any other in whole { identical(other, stroke) }
+  } by {
+    count_of_identical(whole, stroke)
+  }
 }
 
 fn line_through(strokes: [Frozen<Stroke>]) -> Frozen<Curve> {

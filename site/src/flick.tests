@@ -134,9 +134,9 @@ type Move = draw | merge | split | lift
 data Deed { move: Move, start: Spot, rest: Spots, zoom: Zoom }
 type Spots = List<Spot> where it.size <= 3
 type Zoom = Int where 1 <= it <= 4
-type Deeds = List<Deed> where it.size <= 14
+pub type Deeds = List<Deed> where it.size <= 14
 
-test "any strokes and flicks leave every stroke in a bundle that has a real line" (deeds: Deeds) {
+pub fn sketch_after(deeds: Deeds) -> Sketch {
   var sketch = sketch_of([level(0.0), level(6.0), level(30.0)])
   for deed in deeds {
     trace = path(([deed.start] + deed.rest).map(spot => (F64(spot.x), F64(spot.y))))
@@ -149,6 +149,11 @@ test "any strokes and flicks leave every stroke in a bundle that has a real line
     }
   }
 
+  sketch
+}
+
+test "any strokes and flicks leave every stroke in a bundle that has a real line" (deeds: Deeds) {
+  sketch = sketch_after(deeds)
   drawn = 3 + deeds.count(deed => deed.move == :draw)
   expect groups(sketch).flat_map(ids => ids).sorted() == List.filled_by(drawn, id => id)
   for bundle in sketch.bundles { expect not Pen {}.path(bundle.line).contains("NaN") }

@@ -11,6 +11,9 @@ pub fn settle(edit bundles: List<Bundle>, stroke: Frozen<Stroke>, eagerness: Eag
 
   claim changes_only_what_it_joins(stroke, old bundles, bundles, eagerness)
   claim pinned_count(bundles) == pinned_count(old bundles)
+  claim if (old bundles).all(bundle => bundle.status == :gathered) {
+    bundles.all(bundle => bundle.status == :gathered)
+  }
 
   newcomer = Bundle(stroke)
   var suitors = bundles.filter(bundle => attraction(newcomer, bundle, eagerness) is not none)
@@ -45,6 +48,7 @@ pub fn settle(edit bundles: List<Bundle>, stroke: Frozen<Stroke>, eagerness: Eag
 
 pub fn settle_all(strokes: [Frozen<Stroke>], eagerness: Eagerness) -> List<Bundle> {
   claim every stroke: Frozen<Stroke> { times_held(result, stroke) == strokes.count_of(stroke) }
+  claim every bundle in result { bundle.status == :gathered }
 
   var bundles = List<Bundle>()
   for stroke in strokes { settle(edit bundles, stroke, eagerness) }
@@ -67,7 +71,7 @@ pub spec fn changes_only_what_it_joins(
   }
 }
 
-spec fn holds(bundle: Bundle, stroke: Frozen<Stroke>) -> Bool {
+pub spec fn holds(bundle: Bundle, stroke: Frozen<Stroke>) -> Bool {
   bundle.strokes.count_of(stroke) > 0
 }
 

@@ -4,7 +4,7 @@ import json { Json }
 import ./bundle { Status }
 import ./gathering { Eagerness }
 import ./geometry { Point, point }
-import ./sketch { Filed, Sketch }
+import ./sketch { Filed, Sketch, bundles_are_apart }
 
 // These are in tenths of a unit: the first point's x and y, and then each move from there.
 type Moves = List<Int> where it.size >= 2
@@ -18,9 +18,32 @@ pub KeptStroke is Json
 pub Sheet is Json
 
 pub fn Sheet.of(sketch: Sketch, changed: Moment) -> Sheet {
+  claim result.strokes.size == sketch.strokes.size and result.eagerness == sketch.eagerness
+  claim every i, stroke in sketch.strokes { result.strokes[i].moves == moves_along(stroke.trace) }
+  claim every at, bundle in sketch.bundles {
+    every stroke in bundle.strokes {
+      result.strokes[stroke.id].bundle == at and result.strokes[stroke.id].status == bundle.status
+    }
+  }
+
+  proof bundles_are_apart(sketch)
   var homes = List.filled(sketch.strokes.size, 0)
   for at, bundle in sketch.bundles {
-    for stroke in bundle.strokes { homes[stroke.id] = at }
+    invariant homes.size == sketch.strokes.size
+    invariant every done in 0..at {
+      every stroke in sketch.bundles[done].strokes { homes[stroke.id] == done }
+    }
+
+    for i, stroke in bundle.strokes {
+      invariant homes.size == sketch.strokes.size
+      invariant every done in 0..at {
+        every other in sketch.bundles[done].strokes { homes[other.id] == done }
+      }
+
+      invariant every other in bundle.strokes[..i] { homes[other.id] == at }
+
+      homes[stroke.id] = at
+    }
   }
 
   strokes = sketch.strokes.map(stroke => KeptStroke {
@@ -34,14 +57,24 @@ pub fn Sheet.of(sketch: Sketch, changed: Moment) -> Sheet {
 }
 
 pub fn Sheet.sketch(self) -> Sketch {
-  filed = @strokes.map(kept => Filed {
+  claim result.strokes.size == @strokes.size and result.eagerness == @eagerness
+  claim every i, kept in @strokes { identical(result.strokes[i].trace, kept.trace()) }
+
+  Sketch.restored(@filed(), @eagerness)
+}
+
+pub fn Sheet.filed(self) -> List<Filed> {
+  claim result.size == @strokes.size
+  claim every i, kept in @strokes {
+    result[i].bundle == kept.bundle and result[i].status == kept.status
+  }
+
+  @strokes.map(kept => Filed {
     trace: kept.trace(),
     grain: kept.grain,
     bundle: kept.bundle,
     status: kept.status,
   })
-
-  Sketch.restored(filed, @eagerness)
 }
 
 fn moves_along(trace: [Point]) -> List<Int> {

@@ -1,5 +1,6 @@
 import ./example
-import ./flick { lift_along, split_along }
+import ./flick { Deeds, lift_along, sketch_after, split_along }
+import ./geometry { snapped }
 import ./shapes { curve, diameter, line }
 import ./sketch { groups, level, sketch_of }
 
@@ -26,4 +27,40 @@ test "if a sheet says that crossing strokes share a bundle, both are kept, and k
   var sheet = Sheet.of(sketch_of([diameter(200.0, 0.0), diameter(200.0, 90.0)]), noon)
   for edit kept in sheet.strokes { kept.bundle = 0 }
   expect groups(reopened(sheet)) == [[0], [1]]
+}
+
+test "a lifted bundle whose strokes are now judged to cross stays lifted" {
+  var sheet = Sheet.of(sketch_of([diameter(200.0, 0.0), diameter(200.0, 90.0)]), noon)
+  status = each(Status.lifted, :pinned)
+  for edit kept in sheet.strokes { (kept.bundle, kept.status) = (0, status) }
+  expect reopened(sheet).bundles.map(bundle => bundle.status) == [status, status]
+}
+
+test "each stroke of a damaged sheet keeps its own status" {
+  var sheet = Sheet.of(sketch_of([level(0.0), level(4.0)]), noon)
+  sheet.strokes[1].status = :lifted
+  expect reopened(sheet).inked().map(bundle => bundle.strokes.size) == [1]
+}
+
+// The proof of what a reload keeps stops short of the points, the JSON and the pad's own bundles.
+test "any sketch comes back the same" (deeds: Deeds, eagerness: Eagerness) {
+  set_time_limit(120s)
+  var sketch = sketch_after(deeds)
+  sketch.regather(eagerness)
+  back = reopened(Sheet.of(sketch, noon))
+  expect back.strokes == sketch.strokes and groups(back) == groups(sketch)
+  for bundle in sketch.bundles {
+    expect back.bundles.any(other => other.line == bundle.line and other.status == bundle.status)
+  }
+}
+
+type Tenths = Int where -100_000_000 <= it <= 100_000_000
+
+test "a point that the pointer can give is kept exactly" (
+  first: (Tenths, Tenths),
+  rest: List<(Tenths, Tenths)>,
+) {
+  trace = ([first] + rest).map(((x, y)) => snapped(point(F64(x) / 7.0, F64(y) / 7.0)))
+  expect KeptStroke { moves: moves_along(trace), grain: 1.0, bundle: 0, status: :gathered }.trace()
+    == trace
 }

@@ -1,11 +1,11 @@
 // A sketch is every stroke that has been drawn, and the bundles that they're gathered into.
-import ./bundle { Bundle, Status, Strokes }
+import ./bundle { Bundle, Status, Strokes, can_share_a_line, has_no_clash, no_clash_within }
 import ./gathering { Eagerness, merged, usual_eagerness }
 import ./geometry { Bounds, Point }
 import ./settling {
-  changes_only_what_it_joins, is_among, pinned_count, settle, settle_all, times_held,
+  changes_only_what_it_joins, holds, is_among, pinned_count, settle, settle_all, times_held,
 }
-import ./stroke { Stroke }
+import ./stroke { Stroke, clash }
 
 pub type Sketch {
   pub readonly strokes: Strokes = [],
@@ -16,16 +16,55 @@ pub type Sketch {
   claim every i, stroke in @strokes { stroke.id == i }
   claim every stroke: Frozen<Stroke> { times_held(@bundles, stroke) == @strokes.count_of(stroke) }
 
+// The same rule, by ids: a bundle's strokes are the sketch's own, and no other bundle has one.
+pub proof fn bundles_are_apart(sketch: Sketch) {
+  claim every bundle in sketch.bundles {
+    every stroke in bundle.strokes {
+      0 <= stroke.id < sketch.strokes.size and identical(sketch.strokes[stroke.id], stroke)
+    }
+  }
+
+  claim every i, first in sketch.bundles {
+    every j, second in sketch.bundles {
+      every a in first.strokes {
+        every b in second.strokes { i == j or a.id != b.id }
+      }
+    }
+  }
+
+  prove every bundle in sketch.bundles {
+    every stroke in bundle.strokes { times_held(sketch.bundles, stroke) > 0 }
+  }
+
+  prove every bundle in sketch.bundles {
+    every stroke in bundle.strokes {
+      0 <= stroke.id < sketch.strokes.size and identical(sketch.strokes[stroke.id], stroke)
+    }
+  } by {
+    count_of_identical(sketch.strokes, stroke)
+  }
+
+  prove every stroke: Frozen<Stroke> { sketch.strokes.count_of(stroke) <= 1 }
+}
+
 pub fn Sketch.new(eagerness: Eagerness = usual_eagerness) -> Sketch { Sketch { eagerness } }
 
 // A stroke from an earlier visit. Those with the same number for their bundle were together.
 pub data Filed { trace: List<Point>, grain: F64, bundle: Int, status: Status } where trace.size > 0
 
+pub fn Filed.is_with(self, other: Filed) -> Bool {
+  @bundle == other.bundle and @status == other.status
+}
+
 // If strokes that were together can't be, as when a sheet has been damaged or was kept under looser
-// rules, they're gathered anew.
+// rules, they're gathered anew, among themselves. What was lifted or shaped by hand still is.
 pub fn Sketch.restored(filed: [Filed], eagerness: Eagerness) -> Sketch {
-  claim result.strokes.size == filed.size
+  claim result.strokes.size == filed.size and result.eagerness == eagerness
   claim every i, each in filed { identical(result.strokes[i].trace, each.trace) }
+  claim every bundle in result.bundles { has_only_its_own(bundle, filed) }
+  claim every bundle in result.bundles {
+    bundle.status == :gathered or has_all_its_own(bundle, result.strokes, filed)
+  }
 
   var strokes = Strokes()
   for id, each in filed { strokes.push(Frozen.of(Stroke(id, each.trace, each.grain))) }
@@ -36,17 +75,77 @@ pub fn Sketch.restored(filed: [Filed], eagerness: Eagerness) -> Sketch {
       times_held(bundles, stroke) + rest.count_of(stroke) == strokes.count_of(stroke)
     }
 
-    first = filed[rest[0].id]
-    together = rest.filter(stroke => filed[stroke.id].bundle == first.bundle)
-    rest.retain(stroke => filed[stroke.id].bundle != first.bundle)
-    if Bundle.of(together, first.status) is some(bundle) {
-      bundles.push(bundle)
-    } else {
-      bundles.append(settle_all(together, eagerness))
+    invariant every bundle in bundles { has_only_its_own(bundle, filed) }
+    invariant every bundle in bundles {
+      bundle.status == :gathered or has_all_its_own(bundle, strokes, filed)
     }
+
+    invariant every stroke in rest {
+      every other in strokes {
+        not filed[other.id].is_with(filed[stroke.id]) or rest.count_of(other) > 0
+      }
+    }
+
+    first = filed[rest[0].id]
+    together = rest.filter(stroke => filed[stroke.id].is_with(first))
+    rest.retain(stroke => not filed[stroke.id].is_with(first))
+    parts = rebundled(together, first.status, eagerness)
+    prove every part in parts {
+      part.status == :gathered or has_all_its_own(part, strokes, filed)
+    } by {
+      spec own = strokes.filter(stroke => are_filed_together(filed, stroke.id, part.strokes[0].id))
+      prove together.count_of(part.strokes[0]) > 0
+      prove every stroke in own { together.count_of(stroke) > 0 }
+      prove every stroke in together { own.count_of(stroke) > 0 } by {
+        prove strokes.count_of(stroke) > 0
+        proof count_of_identical(strokes, stroke)
+        prove are_filed_together(filed, stroke.id, part.strokes[0].id)
+      }
+
+      if has_no_clash(own) { no_clash_within(together, own) }
+    }
+
+    bundles.append(parts)
   }
 
   Sketch { strokes, bundles, eagerness }
+}
+
+fn rebundled(strokes: Strokes, status: Status, eagerness: Eagerness) -> List<Bundle> {
+  require not strokes.is_empty()
+  claim every stroke: Frozen<Stroke> { times_held(result, stroke) == strokes.count_of(stroke) }
+  claim every bundle in result { bundle.status == status }
+  claim every bundle in result {
+    every stroke in bundle.strokes { strokes.count_of(stroke) > 0 }
+  }
+
+  claim if can_share_a_line(strokes, status) {
+    result.size == 1 and identical(result[0].strokes, strokes)
+  }
+
+  if Bundle.of(strokes, status) is some(bundle) { return [bundle] }
+  parts = settle_all(strokes, eagerness)
+  if status == :gathered { parts } else { parts.map(part => part.with_status(status)) }
+}
+
+// Whether a bundle has only strokes that were filed together, and the status that they had.
+pub spec fn has_only_its_own(bundle: Bundle, filed: [Filed]) -> Bool {
+  every stroke in bundle.strokes {
+    0 <= stroke.id < filed.size and filed[stroke.id].status == bundle.status
+  }
+    and every a in bundle.strokes {
+      every b in bundle.strokes { filed[a.id].bundle == filed[b.id].bundle }
+    }
+}
+
+// Whether a bundle has all the strokes that were filed with its first, unless two of them clash.
+pub spec fn has_all_its_own(bundle: Bundle, strokes: [Frozen<Stroke>], filed: [Filed]) -> Bool {
+  own = strokes.filter(stroke => are_filed_together(filed, stroke.id, bundle.strokes[0].id))
+  not has_no_clash(own) or every stroke in own { holds(bundle, stroke) }
+}
+
+pub spec fn are_filed_together(filed: [Filed], a: Int, b: Int) -> Bool {
+  0 <= a < filed.size and 0 <= b < filed.size and filed[a].is_with(filed[b])
 }
 
 pub fn Sketch.bounds(self) -> Bounds? {
