@@ -104,7 +104,7 @@ view Steps() {
       class="ghost icon"
       aria-label="Undo"
       data-tip="Undo"
-      disabled={not desk.history.can_undo()}
+      disabled={not desk.can_undo}
       on.click={desk.step_back()}
     >
       <Icon name={icons.undo_2}/>
@@ -113,7 +113,7 @@ view Steps() {
       class="ghost icon"
       aria-label="Redo"
       data-tip="Redo"
-      disabled={not desk.history.can_redo()}
+      disabled={not desk.can_redo}
       on.click={desk.step_forward()}
     >
       <Icon name={icons.redo_2}/>

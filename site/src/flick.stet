@@ -26,6 +26,8 @@ pub type Outcome = done | missed | refused(Refusal)
 // Merges all that can be merged of the lines that a flick touches. In a busy drawing it's hard to
 // touch only the lines that you mean, so one that can't be merged doesn't stop the others.
 pub fn merge_along(edit sketch: Sketch, flick: Curve) -> Outcome {
+  claim identical(sketch.strokes, old sketch.strokes)
+
   ids = touched(sketch.inked(), flick)
   var outcome = Outcome.missed
   for later in 1..ids.size {
@@ -57,6 +59,8 @@ pub fn planned_cut(bundles: [Bundle], flick: Curve) -> Cut? {
 }
 
 pub fn split_along(edit sketch: Sketch, flick: Curve) -> Bool {
+  claim identical(sketch.strokes, old sketch.strokes)
+
   cut = planned_cut(sketch.inked(), flick) else return false
   sketch.split(home(sketch, cut.bundle), cut.leaving)
 }
@@ -68,6 +72,8 @@ pub fn planned_lift(sketch: Sketch, flick: Curve) -> List<Int> {
 }
 
 pub fn lift_along(edit sketch: Sketch, flick: Curve) -> Bool {
+  claim identical(sketch.strokes, old sketch.strokes)
+
   ids = planned_lift(sketch, flick)
   for id in ids {
     at = home(sketch, id)

@@ -200,10 +200,17 @@ pub fn Sketch.merge(edit self, first: Int, second: Int) {
 // Moves some of a bundle's strokes to a new bundle. Returns false if either would be empty.
 pub fn Sketch.split(edit self, at: Int, leaving: [Int]) -> Bool {
   require 0 <= at < @bundles.size
+  spec held = old @bundles[at].strokes
   claim identical(@strokes, old @strokes)
   claim if result { @bundles.size == old @bundles.size + 1 } else { identical(self, old self) }
+  claim result
+    == (held.any(each => leaving.has(each.id)) and held.any(each => not leaving.has(each.id)))
   claim if result {
-    @bundles[at].status == :pinned and @bundles[@bundles.size - 1].status == :pinned
+    (kept, left) = (@bundles[at], @bundles[@bundles.size - 1])
+    kept.status == :pinned
+      and kept.strokes.all(each => not leaving.has(each.id))
+      and left.status == :pinned
+      and left.strokes.all(each => leaving.has(each.id))
   }
 
   claim every i, bundle in old @bundles { i == at or identical(@bundles[i], bundle) }
