@@ -12,7 +12,14 @@ type Moves = List<Int> where it.size >= 2
 type Grain = F64 where 0.01 <= it <= 100.0
 
 pub data KeptStroke { moves: Moves, grain: Grain, bundle: Int, status: Status }
-pub data Sheet { strokes: List<KeptStroke>, eagerness: Eagerness, changed: Moment }
+
+pub data Sheet {
+  strokes: List<KeptStroke>,
+  eagerness: Eagerness,
+  changed: Moment,
+  // When the version was changed that the tab which wrote this one had last read.
+  based_on: Moment? = none,
+}
 
 pub KeptStroke is Json
 pub Sheet is Json
@@ -61,6 +68,22 @@ pub fn Sheet.sketch(self) -> Sketch {
   claim every i, kept in @strokes { identical(result.strokes[i].trace, kept.trace()) }
 
   Sketch.restored(@filed(), @eagerness)
+}
+
+// Whether another tab's version can take this one's place. If it lacks a stroke, that has to be
+// because the artist undid it there, and not because that tab had never seen it.
+pub fn Sheet.gives_way_to(self, newer: Sheet) -> Bool {
+  claim result
+    == (newer.based_on == @changed or every i, kept in @strokes {
+      i < newer.strokes.size and newer.strokes[i].moves == kept.moves
+    })
+
+  if newer.based_on == @changed { return true }
+  for i, kept in @strokes {
+    if i >= newer.strokes.size or newer.strokes[i].moves != kept.moves { return false }
+  }
+
+  true
 }
 
 pub fn Sheet.filed(self) -> List<Filed> {

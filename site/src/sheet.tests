@@ -64,3 +64,10 @@ test "a point that the pointer can give is kept exactly" (
   expect KeptStroke { moves: moves_along(trace), grain: 1.0, bundle: 0, status: :gathered }.trace()
     == trace
 }
+
+test "a sheet that was kept before tabs told what they'd read still opens" {
+  sheet = json.decode<Sheet>(
+    `{"strokes":[{"moves":[0,0,4000,0],"grain":1,"bundle":0,"status":"lifted"}],"eagerness":5,"changed":"2027-01-01T00:00:00Z"}`
+  )
+  expect sheet.sketch().strokes[0].trace == level(0.0) and sheet.sketch().inked().is_empty()
+}

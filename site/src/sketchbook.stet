@@ -1,6 +1,7 @@
 // The sheets that this browser keeps. Every change on the desk is written to the open one.
 import page
 import storage
+import widgets/toasts
 import ./camera
 import ./desk
 import ./example
@@ -18,6 +19,9 @@ pub var open_key = page.uuid()
 
 // The record of what's on the desk, if there is one.
 var kept: Sheet? = none
+
+// When the version was changed that this tab last read. Anything since then was done here.
+var last_read: Moment? = none
 
 // The example is the only drawing that's ever on the desk without a record.
 pub live is_example = @kept is none and not desk.sketch.strokes.is_empty()
@@ -37,7 +41,7 @@ task resume {
 }
 
 pub fn keep(sketch: Sketch) {
-  sheet = Sheet.of(sketch, Clock.now())
+  sheet = Sheet { ..Sheet.of(sketch, Clock.now()), based_on: @last_read }
   if sketch.strokes.is_empty() { @sheets.remove(@open_key) } else { @sheets.set(@open_key, sheet) }
 
   @kept = sheet
@@ -64,6 +68,7 @@ pub fn open_example() {
 fn lay_out(key: Str, take sketch: Sketch) {
   @open_key = key
   @kept = @sheets.all.get(key)
+  @last_read = @kept?.changed
   camera.show(sketch.bounds())
   desk.lay_out(sketch)
 }
@@ -77,6 +82,22 @@ pub fn tear_out(key: Str) {
 fn catch_up() {
   newest = @sheets.all.get(@open_key) else return
   if newest == @kept { return }
+  if @kept is some(own) and own.changed != @last_read and not own.gives_way_to(newest) {
+    return branch_off()
+  }
+
   @kept = newest
+  @last_read = newest.changed
   desk.lay_out(newest.sketch())
+}
+
+// When two tabs save at once, the later one wins. What the other had drawn needs a new home.
+fn branch_off() {
+  @open_key = page.uuid()
+  @last_read = none
+  keep(desk.sketch)
+  toasts.show(
+    "Another tab changed this sheet too, so the sketchbook now has both versions.",
+    duration: 8s,
+  )
 }

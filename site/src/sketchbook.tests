@@ -1,7 +1,8 @@
 import json
-import test_tabs { BrowserTab, becomes_true, css, open_tab }
+import test_tabs { BrowserTab, becomes_true, css, open_tab, wait }
 import ./geometry { point }
-import ./steps { drag, draw_level, open_blank_sheet, tally }
+import ./shapes { line }
+import ./steps { drag, draw_level, hold, ink_heights, open_blank_sheet, tally }
 
 with test_tabs
 
@@ -122,4 +123,78 @@ test "a sheet of a thousand strokes can be opened, drawn on and gathered again" 
   expect tally(tab) == "1,081 strokes, 145 lines"
   tab.type("Eagerness", "6")
   expect tally(tab) == "1,081 strokes, 145 lines"
+}
+
+// What another tab's save looks like, if it hadn't heard of this tab's latest stroke.
+test "a stroke isn't lost to a save from a tab that hadn't seen it" {
+  tab = open_blank_sheet()
+  draw_level(tab, 200.0)
+  key = json.decode<Text>(tab.stored(:local, "bookmark") else "")
+  wait(1s)
+  earlier = json.decode<Sheet>(tab.stored_file("sheets/{key}")?.text() else "")
+  draw_level(tab, 400.0)
+  wait(1s)
+
+  var rival = earlier.sketch()
+  if each(true, false) {
+    rival.draw(line(300.0, 600.0, 700.0, 600.0), 1.0)
+  } else {
+    rival.regather(9)
+  }
+
+  tab.store_file("sheets/{key}", json.encode(Sheet.of(rival, earlier.changed)).bytes)
+  wait(1s)
+  expect ink_heights(tab) == [200, 400]
+  tab.reload()
+  expect comes_to(tab, "2 strokes, 2 lines")
+  tab.click("Sketchbook")
+  expect tab.texts(css(".gallery .size"))
+    == ["2 strokes", rival.strokes.size.with_noun("stroke", "strokes")]
+}
+
+test "two tabs that draw at the same moment both keep their strokes" {
+  first = open_blank_sheet()
+  draw_level(first, 200.0)
+  second = open_tab("/")
+  expect comes_to(second, "1 stroke, 1 line")
+  wait(1s)
+  hold(first, [(300.0, 400.0), (700.0, 400.0)])
+  hold(second, [(300.0, 500.0), (700.0, 520.0)])
+  first.pointer_up()
+  second.pointer_up()
+  expect comes_to(first, "3 strokes, 3 lines") and comes_to(second, "3 strokes, 3 lines")
+}
+
+test "a save that's held up doesn't take another tab's stroke when it lands" {
+  first = open_blank_sheet()
+  draw_level(first, 200.0)
+  second = open_tab("/")
+  expect comes_to(second, "1 stroke, 1 line")
+  wait(1s)
+  first.set_storage_full(true)
+  draw_level(first, 300.0)
+  wait(1s)
+  first.set_storage_full(false)
+  draw_level(second, 500.0)
+  wait(1s)
+  draw_level(first, 400.0)
+  wait(1s)
+  expect tally(first) == "3 strokes, 3 lines" and tally(second) == "2 strokes, 2 lines"
+  first.click("Sketchbook")
+  expect first.texts(css(".gallery .size")).sorted() == ["2 strokes", "3 strokes"]
+}
+
+test "a stroke that's undone in one tab goes from the other, and leaves no spare sheet" {
+  first = open_blank_sheet()
+  draw_level(first, 200.0)
+  second = open_tab("/")
+  expect comes_to(second, "1 stroke, 1 line")
+  wait(1s)
+  draw_level(second, 500.0)
+  expect comes_to(first, "2 strokes, 2 lines")
+  wait(1s)
+  second.click("Undo")
+  expect comes_to(first, "1 stroke, 1 line")
+  first.click("Sketchbook")
+  expect first.texts(css(".gallery .size")) == ["1 stroke"]
 }
