@@ -5,19 +5,29 @@ import widgets/shortcuts
 import widgets/toasts
 import widgets/tooltips
 import ./camera
-import ./commands { commands, obey }
+import ./commands { obey }
 import ./desk
 import ./dock { Dock }
 import ./paper { Paper }
+import ./sheet { Sheet }
+import ./shelf
 import ./sketchbook
 import ./top_bar { TopBar }
+
+// A sheet is only deleted once the artist has said yes.
+claim before shelf.erase(_) { dialog.confirm returned true }
+claim never uses shelf.write except [sketchbook.keep]
+
+// The desk is only cleared to open a sheet, or for another tab's version that loses no stroke.
+claim never uses desk.lay_out except [sketchbook.lay_out, sketchbook.take_in]
+claim before sketchbook.take_in(newest) { Sheet.gives_way_to(newer: newest) returned true }
 
 var listener = shortcuts.Listener()
 
 view Page() {
   <main
     class="pad light"
-    on.keydown={if @listener.press(event, commands) is some(order) { obey(order) }}
+    on.keydown={if @listener.press(event, commands.commands) is some(order) { obey(order) }}
   >
     <Paper/>
     if desk.sketch.strokes.is_empty() and not sketchbook.is_loading and not paper.is_in_use {

@@ -18,7 +18,9 @@ pub type Order =
   | drop_flick
   | save
 
-pub const commands: List<Command<Order>> = [
+// As a constant, this would have to be proved valid for the claims in app.stet, which Stet can't
+// do.
+pub live commands: List<Command<Order>> = [
   Command { id: :pick_up(:draw), label: "Draw", keys: "d" },
   Command { id: :pick_up(:split), label: "Split", keys: "s" },
   Command { id: :pick_up(:merge), label: "Merge", keys: "m" },

@@ -1,6 +1,6 @@
 import widgets/dialog
 import widgets/shortcuts
-import ./commands { commands }
+import ./commands
 
 pub view Help(on.close) {
   <dialog.Dialog class="help" aria-label="How it works" on.close={on.close()}>
@@ -29,7 +29,7 @@ pub view Help(on.close) {
         "Move the paper with two fingers, the wheel or the right button. Zoom in for fine detail."
       </li>
     </ul>
-    <shortcuts.Sheet class="wide-only" commands={commands}/>
+    <shortcuts.Sheet class="wide-only" commands={commands.commands}/>
     <footer class="row"><button class="end" on.click={on.close()}>"Close"</button></footer>
   </dialog.Dialog>
 }

@@ -71,14 +71,15 @@ pub fn Sheet.sketch(self) -> Sketch {
 }
 
 // Whether another tab's version can take this one's place. If it lacks a stroke, that has to be
-// because the artist undid it there, and not because that tab had never seen it.
-pub fn Sheet.gives_way_to(self, newer: Sheet) -> Bool {
+// because the artist undid it there, and not because that tab had never seen it. A version that
+// this tab only read is for the tab that wrote it to look after.
+pub fn Sheet.gives_way_to(self, newer: Sheet, last_read: Moment?) -> Bool {
   claim result
-    == (newer.based_on == @changed or every i, kept in @strokes {
+    == (last_read == @changed or newer.based_on == @changed or every i, kept in @strokes {
       i < newer.strokes.size and newer.strokes[i].moves == kept.moves
     })
 
-  if newer.based_on == @changed { return true }
+  if last_read == @changed or newer.based_on == @changed { return true }
   for i, kept in @strokes {
     if i >= newer.strokes.size or newer.strokes[i].moves != kept.moves { return false }
   }

@@ -7,9 +7,8 @@ import ./desk
 import ./example
 import ./replay
 import ./sheet { Sheet }
+import ./shelf
 import ./sketch { Sketch }
-
-live sheets = storage.records<Sheet>("sheets", on.outside_change: catch_up())
 
 // The key of the sheet to open at the next visit. It's empty until the first change.
 live bookmark = storage.slot("bookmark", "")
@@ -25,15 +24,21 @@ var last_read: Moment? = none
 
 // The example is the only drawing that's ever on the desk without a record.
 pub live is_example = @kept is none and not desk.sketch.strokes.is_empty()
-pub live is_loading = @sheets.is_loading
+pub live is_loading = shelf.is_loading
 
 pub live newest_first =
-  @sheets.all.map((key, sheet) => (key, sheet.changed)).sorted_by(each => each.1).reversed()
+  shelf.sheets.map((key, sheet) => (key, sheet.changed)).sorted_by(each => each.1).reversed()
 
-pub fn sheet_at(key: Str) -> Sheet? { @sheets.all.get(key) }
+pub fn sheet_at(key: Str) -> Sheet? { shelf.sheets.get(key) }
+
+// After every event, what's on the desk has been written down, so it's safe to lay out another.
+tested claim if @kept is some(sheet) {
+  sheet.strokes == Sheet.of(desk.sketch, sheet.changed).strokes
+    and (shelf.sheets.get(@open_key) is none or shelf.sheets.get(@open_key) == sheet)
+}
 
 task resume {
-  await until not @sheets.is_loading
+  await until not shelf.is_loading
 
   // Someone who's quick may have begun already.
   if @kept is not none { return }
@@ -41,16 +46,13 @@ task resume {
 }
 
 pub fn keep(sketch: Sketch) {
-  sheet = Sheet { ..Sheet.of(sketch, Clock.now()), based_on: @last_read }
-  if sketch.strokes.is_empty() { @sheets.remove(@open_key) } else { @sheets.set(@open_key, sheet) }
-
-  @kept = sheet
+  @kept = shelf.write(@open_key, sketch, @last_read)
   @bookmark.set(@open_key)
 }
 
 // A sheet that can't be read gives way to a new one, so that it's never saved over.
 pub fn open(key: Str) {
-  sheet = @sheets.all.get(key) else return open_new()
+  sheet = shelf.sheets.get(key) else return open_new()
   lay_out(key, sheet.sketch())
   @bookmark.set(key)
 }
@@ -67,25 +69,26 @@ pub fn open_example() {
 
 fn lay_out(key: Str, take sketch: Sketch) {
   @open_key = key
-  @kept = @sheets.all.get(key)
+  @kept = shelf.sheets.get(key)
   @last_read = @kept?.changed
   camera.show(sketch.bounds())
   desk.lay_out(sketch)
 }
 
 pub fn tear_out(key: Str) {
-  @sheets.remove(key)
+  shelf.erase(key)
   if key == @open_key { open_new() }
 }
 
 // If another tab has drawn on this sheet, the next stroke here mustn't save over what it drew.
-fn catch_up() {
-  newest = @sheets.all.get(@open_key) else return
-  if newest == @kept { return }
-  if @kept is some(own) and own.changed != @last_read and not own.gives_way_to(newest) {
-    return branch_off()
-  }
+pub fn catch_up() {
+  newest = shelf.sheets.get(@open_key) else return
+  own = @kept else return
+  if newest == own { return }
+  if own.gives_way_to(newest, @last_read) { take_in(newest) } else { branch_off() }
+}
 
+fn take_in(newest: Sheet) {
   @kept = newest
   @last_read = newest.changed
   desk.lay_out(newest.sketch())
