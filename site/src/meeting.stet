@@ -31,6 +31,10 @@ fn measure(short: Curve, long: Curve) -> Meeting {
   samples = sample(short, long, wobble)
   runs = runs_among(samples)
   if runs.any(run => parting(run) > plain_fork) { return :fork }
+
+  // Tries at a loop cross too, but they also run close together somewhere.
+  keeps_close = samples.any(each => each.is_shared() and each.gap <= touching)
+  if not keeps_close and runs.any(splays) and crosses(short, long, wobble) { return :crossing }
   if runs.any(run => parting(run) > 1.0) { return :slight_fork }
 
   enough = min(wobble, short.length() / 2.0) / short.step
@@ -109,7 +113,17 @@ fn followed(samples: [Sample], is_backward: Bool = false) -> List<Bool> {
 // How far curves that touch go on to part, where 1 is just enough to be a fork.
 fn parting(run: [Sample]) -> F64 {
   narrowest = run.filter(each => each.is_shared()).map(each => each.gap).min() else return 0.0
-  if narrowest > touching { return 0.0 }
+  if narrowest > touching { 0.0 } else { opening(run, narrowest) }
+}
+
+// The arms of a crossing may bend until they're side by side, which doesn't make it a run. This is
+// whether the curves touch at any angle, and go on to part past doubt.
+fn splays(run: [Sample]) -> Bool {
+  narrowest = run.map(each => each.gap).min() else return false
+  narrowest <= touching and opening(run, narrowest) > plain_fork
+}
+
+fn opening(run: [Sample], narrowest: F64) -> F64 {
   var widest = 0.0
   for each in run {
     enough = if each.is_aligned() { shallow_parting } else { steep_parting }
