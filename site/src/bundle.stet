@@ -1,9 +1,9 @@
 // A bundle is the strokes that were all meant as one line, and that line.
 import json { Json }
 import ./curve { Curve }
-import ./fidelity { Fit, fit_of }
+import ./fidelity { Fit, fit_of, passes_near, widest_miss }
 import ./ink { ink_through }
-import ./stroke { Stroke, clash }
+import ./stroke { Stroke, clash, held_to, keeps_to }
 
 // The pad gathered it, the artist split or merged it by hand, or the artist has lifted its ink.
 pub type Status = gathered | pinned | lifted
@@ -25,7 +25,11 @@ pub type Bundle {
   // The ink is that of these strokes, and nothing else has any effect on it.
   claim identical(@line, line_through(@strokes))
   // The pad never gathers strokes into a line that leaves them, or that leaves one without ink.
-  claim @status != :gathered or @strokes.size == 1 or fit_to(@line, @strokes) == :faithful
+  claim @status != :gathered or @strokes.size == 1 or is_faithful(@line, @strokes)
+  // The ink of a lone stroke passes near all that was drawn, or is just what was drawn.
+  claim @strokes.size > 1
+    or keeps_to(@line, @strokes[0].trace)
+    or identical(@line, Frozen.of(Curve.through(@strokes[0].trace, @strokes[0].gist.grain)))
 
 pub fn Bundle.new(stroke: Frozen<Stroke>) -> Bundle {
   claim identical(result.strokes, [stroke]) and result.status == :gathered
@@ -44,15 +48,13 @@ pub fn Bundle.of(strokes: Strokes, status: Status) -> Bundle? {
 
   if strokes.any(a => strokes.any(b => a.id < b.id and clash(a, b))) { return none }
   line = line_through(strokes)
-  if status == :gathered and strokes.size > 1 and fit_to(line, strokes) != :faithful { return none }
+  if status == :gathered and strokes.size > 1 and not is_faithful(line, strokes) { return none }
   Bundle { line, strokes, status }
 }
 
 pub spec fn can_share_a_line(strokes: Strokes, status: Status) -> Bool {
   has_no_clash(strokes)
-    and (status != :gathered
-      or strokes.size <= 1
-      or fit_to(line_through(strokes), strokes) == :faithful)
+    and (status != :gathered or strokes.size <= 1 or is_faithful(line_through(strokes), strokes))
 }
 
 pub spec fn has_no_clash(strokes: [Frozen<Stroke>]) -> Bool {
@@ -74,7 +76,19 @@ pub proof fn no_clash_within(part: [Frozen<Stroke>], whole: [Frozen<Stroke>]) {
 }
 
 fn line_through(strokes: [Frozen<Stroke>]) -> Frozen<Curve> {
-  Frozen.of(ink_through(strokes.sorted_by(stroke => stroke.id).map(stroke => stroke.gist)))
+  line = ink_through(strokes.sorted_by(stroke => stroke.id).map(stroke => stroke.gist))
+  Frozen.of(if strokes is [lone] { held_to(line, lone.trace, lone.gist.grain) } else { line })
+}
+
+// The fit is judged by each stroke's gist, so the line is also held against what was drawn.
+fn is_faithful(line: Curve, strokes: [Frozen<Stroke>]) -> Bool {
+  fit_to(line, strokes) == :faithful and covers(line, strokes, widest_miss)
+}
+
+// Whether a line passes within so many wobbles of all that was drawn.
+pub fn covers(line: Curve, strokes: [Frozen<Stroke>], wobbles: F64) -> Bool {
+  reach = wobbles * widest_wobble(strokes)
+  strokes.all(stroke => passes_near(line, stroke.trace, reach))
 }
 
 fn fit_to(line: Curve, strokes: [Frozen<Stroke>]) -> Fit {
@@ -106,8 +120,7 @@ pub fn Bundle.clashes_with(self, other: Bundle) -> Bool {
 pub fn Bundle.united(self, other: Bundle, status: Status) -> Bundle? {
   spec all = @strokes + other.strokes
   claim (result is none)
-    == (@clashes_with(other)
-      or (status == :gathered and fit_to(line_through(all), all) != :faithful))
+    == (@clashes_with(other) or (status == :gathered and not is_faithful(line_through(all), all)))
   claim if result is some(both) {
     identical(both.strokes, @strokes + other.strokes) and both.status == status
   }
@@ -115,7 +128,7 @@ pub fn Bundle.united(self, other: Bundle, status: Status) -> Bundle? {
   if @clashes_with(other) { return none }
   strokes = @strokes + other.strokes
   line = line_through(strokes)
-  if status == :gathered and fit_to(line, strokes) != :faithful { return none }
+  if status == :gathered and not is_faithful(line, strokes) { return none }
   Bundle { line, strokes, status }
 }
 

@@ -1,6 +1,7 @@
 // Judges a finished line against the tries that it stands for, however it was worked out.
 import ./course { course_along }
 import ./curve { Curve }
+import ./geometry { Point, distance }
 import ./ink { longest_carry }
 
 // From best to worst. A bridged line is faithful, except that it crosses a gap where no try goes.
@@ -49,6 +50,29 @@ pub fn fit_of(line: Curve, tries: [Curve], wobble: F64) -> Fit {
   }
 
   fit
+}
+
+// Whether a line passes within `reach` of all of a path, give or take a pixel. Unlike a fit, this
+// can be asked of a stroke just as it was drawn.
+pub fn passes_near(line: Curve, path: [Point], reach: F64) -> Bool {
+  least_stride = max(line.grain, line.step / 4.0)
+  var ahead = 0.0
+  for i, to in path {
+    from = path[max(i - 1, 0)]
+    span = distance(from, to)
+    while ahead <= span {
+      spot = if span == 0.0 { to } else { from.mix(to, ahead / span) }
+      spare = reach - line.foot(spot).distance
+      if not (spare >= 0.0) { return false }
+
+      // The path can't get out of reach any sooner.
+      ahead += max(spare, least_stride)
+    }
+
+    ahead -= span
+  }
+
+  true
 }
 
 // How far it is from a point of the line to the nearest try on each side.

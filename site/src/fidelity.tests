@@ -1,4 +1,5 @@
-import ./geometry { Point }
+import ./geometry { Point, point }
+import ./ruler { widest_gap }
 import ./shapes { arc, curve, line, path }
 
 fn level(y: F64) -> List<Point> { line(0.0, y, 400.0, y) }
@@ -41,4 +42,25 @@ test "a ring has to be drawn all the way round" {
   ring = Curve.through(arc(100.0, 0.0, 360.0), 1.0, is_closed: true)
   expect fit_of(ring, [curve(arc(100.0, 90.0, 450.0))], 20.0) == :faithful
   expect fit_of(ring, [curve(arc(100.0, 90.0, 430.0))], 20.0) == :bridged
+}
+
+type Spots = List<(u8, u8)> where 1 <= it.size <= 6
+
+fn spotted(spots: Spots) -> List<Point> { spots.map(((x, y)) => point(F64(x), F64(y))) }
+
+// The ruler's spots, and the search for the nearest place, can each be out by 2 pixels.
+test "passing near agrees with a plain measurement" (inked: Spots, drawn: Spots, reach: u8) {
+  line_inked = curve(spotted(inked))
+  gap = widest_gap(spotted(drawn), [line_inked.points])
+  if passes_near(line_inked, spotted(drawn), F64(reach)) {
+    expect gap <= F64(reach) + 1.0
+  } else {
+    expect gap > F64(reach) - 4.0
+  }
+}
+
+test "a line doesn't pass near a path that only leaves it between two points" {
+  arch = curve(arc(100.0, 180.0, 360.0))
+  expect not passes_near(arch, line(300.0, 300.0, 500.0, 300.0), 98.0)
+  expect passes_near(arch, line(300.0, 300.0, 500.0, 300.0), 101.0)
 }

@@ -1,5 +1,5 @@
 // When two bundles become one: by themselves, or because the artist says so.
-import ./bundle { Bundle, Status, widest_wobble }
+import ./bundle { Bundle, Status, covers, widest_wobble }
 import ./curve { Curve }
 import ./fidelity { fit_of }
 import ./meeting { meeting }
@@ -37,11 +37,14 @@ pub fn gathered(a: Bundle, b: Bundle, eagerness: Eagerness) -> Bundle? {
     (both.status == :pinned) == (a.status == :pinned or b.status == :pinned)
   }
 
+  claim if result is some(both) { both.status != :lifted }
   claim if a.status == :pinned and b.status == :pinned { result is none }
+  claim if result is some(both) { both.status == :gathered or is_inked_throughout(both) }
 
   _ = try attraction(a, b, eagerness)
   both = try a.united(b, if b.status == :pinned { Status.pinned } else { a.status })
-  if both.status == :gathered or is_no_worse(both, a, b) { both } else { none }
+  if both.status == :gathered { return both }
+  if is_inked_throughout(both) and is_no_worse(both, a, b) { both } else { none }
 }
 
 // A line that the artist has shaped may bridge a gap, or run between tries that are far apart. A
@@ -52,7 +55,12 @@ fn is_no_worse(both: Bundle, a: Bundle, b: Bundle) -> Bool {
   if fit == :faithful { return true }
   Int(fit) <= max(Int(a.fit()), Int(b.fit()))
     and fit_of(both.line, [a.line, b.line], widest_wobble(both.strokes)) == :faithful
-    and both.strokes.all(stroke => stands_for(both.line, stroke.gist))
+}
+
+// Each merge is judged by the lines as they are, so without this, several could take the ink ever
+// further from the first strokes.
+pub fn is_inked_throughout(bundle: Bundle) -> Bool {
+  covers(bundle.line, bundle.strokes, widest_bundle)
 }
 
 // Whether a line passes near all of a curve. If it didn't, some ink would vanish.
@@ -68,6 +76,8 @@ pub fn merged(a: Bundle, b: Bundle) -> Bundle {
     identical(result.strokes, a.strokes + b.strokes) and result.status == :pinned
   }
 
+  claim if succeeds { is_inked_throughout(result) }
+
   met = meeting(a.line, b.line)
   if met.is_clash() { fail Refusal.would_clash }
   if met == :apart and not are_side_by_side(a.line, b.line) {
@@ -80,6 +90,7 @@ pub fn merged(a: Bundle, b: Bundle) -> Bundle {
     fail Refusal.would_clash
   }
 
+  if not is_inked_throughout(both) { fail Refusal.too_far }
   both
 }
 

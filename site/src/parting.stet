@@ -3,13 +3,15 @@ import ./bundle { Bundle, widest_wobble }
 import ./course { course_along }
 import ./curve { Curve, Foot }
 import ./fidelity { widest_miss }
+import ./gathering { is_inked_throughout }
 import ./geometry { Point, direction, distance }
 
 // The ids of some of a bundle's strokes, but never of all or none of them.
 // - A flick along the line parts the tries on its left from those on its right.
 // - A flick across a chain of short strokes parts those before it from those after.
 // - Failing that, the tries part at the widest gap between them.
-// - But if that would take the ink across the shape, the line is cut near the flick.
+// - But if that would take the ink across the shape, or off a stroke, the line is cut near the
+//   flick.
 pub fn leaving(bundle: Bundle, flick: Curve) -> List<Int> {
   require bundle.strokes.size > 1
 
@@ -32,8 +34,19 @@ pub fn leaving(bundle: Bundle, flick: Curve) -> List<Int> {
   }
 
   // A line that was merged from far apart has no better parts to offer.
-  if parts_cleanly(bundle, ids) or bundle.fit() == :astray { return ids }
-  cuts_near(bundle, contact).first_where(cut => parts_cleanly(bundle, cut)) else ids
+  if parts_cleanly(bundle, ids) or (bundle.fit() == :astray and stays_inked(bundle, ids)) {
+    return ids
+  }
+
+  cuts = cuts_near(bundle, contact)
+  if cuts.first_where(cut => parts_cleanly(bundle, cut)) is some(cut) { return cut }
+  choices = [ids] + cuts + bundle.strokes.map(stroke => [stroke.id].list())
+  choices.first_where(choice => stays_inked(bundle, choice)) else ids
+}
+
+fn stays_inked(bundle: Bundle, ids: [Int]) -> Bool {
+  (kept, left) = bundle.divided(ids) else panic("There are strokes on both sides.")
+  is_inked_throughout(kept) and is_inked_throughout(left)
 }
 
 // Each part has to keep to its strokes, and any gap has to be bridged along the old line.

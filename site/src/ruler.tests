@@ -11,7 +11,10 @@ fn gap_to_step(from: Point, to: Point, spot: Point) -> F64 {
 
 pub fn gap_to(path: [Point], spot: Point) -> F64 {
   var least = F64.infinity()
-  for i, to in path { least = min(least, gap_to_step(path[max(i - 1, 0)], to, spot)) }
+  for i, to in path {
+    least = min(least, gap_to_step(path[max(i - 1, 0)], to, spot))
+  }
+
   least
 }
 

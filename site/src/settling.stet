@@ -30,6 +30,10 @@ pub fn settle(edit bundles: List<Bundle>, stroke: Frozen<Stroke>, eagerness: Eag
     invariant pinned_count(bundles) + pinned_count([grown]) + pinned_count(suitors[i..])
       == pinned_count(old bundles)
     invariant holds(grown, stroke)
+    invariant if (old bundles).all(bundle => bundle.status == :gathered) {
+      grown.status == :gathered and bundles.all(bundle => bundle.status == :gathered)
+    }
+
     invariant every bundle in old bundles {
       attraction(newcomer, bundle, eagerness) is not none or is_among(bundle, bundles)
     }

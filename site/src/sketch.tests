@@ -1,3 +1,4 @@
+import ./faithful { keeps_to_strokes }
 import ./geometry { point }
 import ./shapes { arc, branch, diameter, furthest, line }
 
@@ -134,10 +135,5 @@ test "strokes that share a few pixels and then curl apart keep their own lines" 
 test "the ink passes near every part of every stroke" (scrawls: Scrawls, eagerness: Eagerness) {
   var sketch = Sketch(eagerness: eagerness)
   for scrawl in scrawls { sketch.draw(scrawl.trace(), 1.0) }
-  for bundle in sketch.bundles {
-    for stroke in bundle.strokes {
-      expect bundle.line.feet_of(stroke.gist)
-        .all(foot => foot.distance <= 3.0 * bundle.line.wobble())
-    }
-  }
+  expect sketch.bundles.all(keeps_to_strokes)
 }

@@ -1,10 +1,11 @@
 // A rough stroke, exactly as it was drawn, and the curve that it was aiming for.
 import ./corner { corners, straight_sided_corners, straightness }
 import ./curve { Curve }
-import ./fidelity { fit_of }
+import ./fidelity { fit_of, passes_near, widest_miss }
 import ./geometry { Point }
 import ./ink { ink_through }
 import ./meeting { meeting }
+import ./smoothing { smooth }
 
 pub type Stroke {
   // A sketch numbers its strokes from 0, in the order that they were drawn.
@@ -17,7 +18,24 @@ pub fn Stroke.new(id: Int, trace: [Point], grain: F64) -> Stroke {
   require not trace.is_empty()
   claim result.id == id and identical(result.trace, trace)
 
-  Stroke { id, trace, gist: gist_of(Curve.through(trace, grain)) }
+  Stroke { id, trace, gist: held_to(gist_of(Curve.through(trace, grain)), trace, grain) }
+}
+
+// A scribble can be mistaken for a loop, and lose its loose ends. It's then only smoothed, or
+// failing that, left as it is.
+pub fn held_to(take line: Curve, trace: [Point], grain: F64) -> Curve {
+  require not trace.is_empty()
+  claim keeps_to(result, trace) or identical(result, Curve.through(trace, grain))
+  claim if keeps_to(line, trace) { identical(result, line) }
+
+  if keeps_to(line, trace) { return line }
+  whole = Curve.through(trace, grain)
+  steady = smooth(whole)
+  if keeps_to(steady, trace) { steady } else { whole }
+}
+
+pub fn keeps_to(line: Curve, trace: [Point]) -> Bool {
+  passes_near(line, trace, widest_miss * line.wobble())
 }
 
 // Whether two strokes cross or fork. Putting the earlier first makes the answer the same both ways.
