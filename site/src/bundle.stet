@@ -70,8 +70,6 @@ pub proof fn no_clash_within(part: [Frozen<Stroke>], whole: [Frozen<Stroke>]) {
 
   prove every stroke in part {
     any other in whole { identical(other, stroke) }
-  } by {
-    count_of_identical(whole, stroke)
   }
 }
 

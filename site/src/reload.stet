@@ -70,9 +70,5 @@ proof fn is_held_somewhere(bundles: [Bundle], stroke: Frozen<Stroke>) {
   }
 
   last = bundles[bundles.size - 1]
-  if holds(last, stroke) {
-    count_of_identical(last.strokes, stroke)
-  } else {
-    is_held_somewhere(bundles[..bundles.size - 1], stroke)
-  }
+  if not holds(last, stroke) { is_held_somewhere(bundles[..bundles.size - 1], stroke) }
 }

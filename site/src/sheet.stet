@@ -36,18 +36,12 @@ pub fn Sheet.of(sketch: Sketch, changed: Moment) -> Sheet {
   proof bundles_are_apart(sketch)
   var homes = List.filled(sketch.strokes.size, 0)
   for at, bundle in sketch.bundles {
-    invariant homes.size == sketch.strokes.size
     invariant every done in 0..at {
       every stroke in sketch.bundles[done].strokes { homes[stroke.id] == done }
     }
 
-    for i, stroke in bundle.strokes {
+    for stroke in bundle.strokes {
       invariant homes.size == sketch.strokes.size
-      invariant every done in 0..at {
-        every other in sketch.bundles[done].strokes { homes[other.id] == done }
-      }
-
-      invariant every other in bundle.strokes[..i] { homes[other.id] == at }
 
       homes[stroke.id] = at
     }

@@ -33,10 +33,6 @@ pub proof fn bundles_are_apart(sketch: Sketch) {
   }
 
   prove every bundle in sketch.bundles {
-    every stroke in bundle.strokes { times_held(sketch.bundles, stroke) > 0 }
-  }
-
-  prove every bundle in sketch.bundles {
     every stroke in bundle.strokes {
       0 <= stroke.id < sketch.strokes.size and identical(sketch.strokes[stroke.id], stroke)
     }
@@ -75,11 +71,7 @@ pub fn Sketch.restored(filed: [Filed], eagerness: Eagerness) -> Sketch {
       times_held(bundles, stroke) + rest.count_of(stroke) == strokes.count_of(stroke)
     }
 
-    invariant every bundle in bundles { has_only_its_own(bundle, filed) }
-    invariant every bundle in bundles {
-      bundle.status == :gathered or has_all_its_own(bundle, strokes, filed)
-    }
-
+    // Strokes that were filed together all leave `rest` at once.
     invariant every stroke in rest {
       every other in strokes {
         not filed[other.id].is_with(filed[stroke.id]) or rest.count_of(other) > 0
