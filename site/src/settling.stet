@@ -1,6 +1,6 @@
 // How a stroke finds its bundle, and what may change when it does.
 import ./bundle { Bundle }
-import ./gathering { Eagerness, attraction, closeness_rank, gathered }
+import ./gathering { Eagerness, attraction, closeness_rank, gathered, is_inked_throughout }
 import ./stroke { Stroke }
 
 // The stroke starts a bundle of its own, which takes in those that it runs with, closest first.
@@ -11,6 +11,7 @@ pub fn settle(edit bundles: List<Bundle>, stroke: Frozen<Stroke>, eagerness: Eag
 
   claim changes_only_what_it_joins(stroke, old bundles, bundles, eagerness)
   claim pinned_count(bundles) == pinned_count(old bundles)
+  claim bundles.last() is some(home) and (home.status == :gathered or is_inked_throughout(home))
   claim if (old bundles).all(bundle => bundle.status == :gathered) {
     bundles.all(bundle => bundle.status == :gathered)
   }

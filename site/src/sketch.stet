@@ -1,6 +1,6 @@
 // A sketch is every stroke that has been drawn, and the bundles that they're gathered into.
 import ./bundle { Bundle, Status, Strokes, can_share_a_line, has_no_clash, no_clash_within }
-import ./gathering { Eagerness, merged, usual_eagerness }
+import ./gathering { Eagerness, is_inked_throughout, merged, usual_eagerness }
 import ./geometry { Bounds, Point }
 import ./settling {
   changes_only_what_it_joins, holds, is_among, pinned_count, settle, settle_all, times_held,
@@ -158,6 +158,9 @@ pub fn Sketch.draw(edit self, trace: [Point], grain: F64) {
   // It never joins two bundles that the artist has shaped, so it can't undo a split.
   claim pinned_count(@bundles) == pinned_count(old @bundles)
 
+  // Nor can it take such a bundle's ink off its strokes.
+  claim @bundles.last() is some(home) and (home.status == :gathered or is_inked_throughout(home))
+
   stroke = Frozen.of(Stroke(@strokes.size, trace, grain))
   @strokes.push(stroke)
   settle(edit @bundles, stroke, @eagerness)
@@ -176,6 +179,7 @@ pub fn Sketch.merge(edit self, first: Int, second: Int) {
   claim if succeeds {
     @bundles.size == old @bundles.size - 1
       and @bundles[first].status == :pinned
+      and is_inked_throughout(@bundles[first])
       and identical(
         @bundles[first].strokes,
         old @bundles[first].strokes + old @bundles[second].strokes,
