@@ -326,3 +326,10 @@ test "the later tries decide between a corner and a bend" {
   // The last of three tries has over half of the say.
   expect sharpest_turn(sketch_of([bend, bend, pointed])) >= 25.0
 }
+
+test "a stroke that starts just before a corner, and closes there, keeps it" {
+  var shape: List<Point> = [point(400.0, 300.0)]
+  for i in 0..6 { shape.push(shape[i] + unit(F64(360 * i / 7)) * 40.0) }
+  trace = [shape[0].mix(shape[1], 173.0 / 256.0)] + shape[1..] + shape[..2]
+  expect bluntness(sketch_of([trace]), shape + [shape[0]]) <= 2.5
+}

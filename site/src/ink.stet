@@ -60,10 +60,11 @@ pub fn ink_through(tries: [Curve]) -> Curve {
   }
 
   // Short tries that miss each other round a bend can average into two straight sides, and a corner
-  // that nobody drew.
+  // that nobody drew. A lone try that closes a loop has nothing to miss.
   meant = corners(rough, known: known).filter(corner => {
     place = F64(steps_to.partition_point(steps => steps < F64(corner.at) - 0.5))
-    turned_at.any(other => spine.steps_between(place, other).abs() <= F64(corner_reach))
+    courses.size == 1
+      or turned_at.any(other => spine.steps_between(place, other).abs() <= F64(corner_reach))
       or not is_passed_through(place, spine, courses)
   })
 
