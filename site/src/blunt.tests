@@ -333,3 +333,9 @@ test "a stroke that starts just before a corner, and closes there, keeps it" {
   trace = [shape[0].mix(shape[1], 173.0 / 256.0)] + shape[1..] + shape[..2]
   expect bluntness(sketch_of([trace]), shape + [shape[0]]) <= 2.5
 }
+
+test "a try that sticks out past both ends of a V is still gathered" {
+  shape = Elbow { heading: 113, turn: 108, is_left: false, first: 120, second: 120 }.outline()
+  tries = [(0.0, -4.0), (2.0, 0.0), (4.0, 4.0)].map(((x, y)) => shape.map(at => at + point(x, y)))
+  expect sketch_of([tries[0].reversed(), tries[1], tries[2]]).bundles.size == 1
+}

@@ -43,10 +43,20 @@ fn grown(spine: Curve, edit unused: List<Curve>) -> Curve? {
   }
 
   (way, i, best) = try sequels.min_by(each => each.2.gap)
-  wobble = unused.remove(i).wobble()
-  passed = best.from.place.floor().to_int_clamped(0, spine.steps())
-  kept = ways[way].points[..=passed] + [best.from.point]
-  Curve.through(spliced(kept, best.more, wobble), spine.grain)
+  used = unused.remove(i)
+  longer = extended(ways[way], best, used.wobble())
+
+  // A try at a V that's shifted toward its mouth sticks out a little at the other end too.
+  back = longer.reversed()
+  stub = sequel(back, used, is_reversed: true) else return longer
+  if not (used.wobble() / 2.0 < path_length(stub.more) < used.wobble()) { return longer }
+  extended(back, stub, used.wobble()).reversed()
+}
+
+fn extended(spine: Curve, next: Sequel, wobble: F64) -> Curve {
+  passed = next.from.place.floor().to_int_clamped(0, spine.steps())
+  kept = spine.points[..=passed] + [next.from.point]
+  Curve.through(spliced(kept, next.more, wobble), spine.grain)
 }
 
 // The part of a try that goes on from a point at the spine's end, and how far apart the two were.
