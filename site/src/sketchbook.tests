@@ -198,3 +198,54 @@ test "a stroke that's undone in one tab goes from the other, and leaves no spare
   first.click("Sketchbook")
   expect first.texts(css(".gallery .size")) == ["1 stroke"]
 }
+
+// Two tabs that both show a sheet of one stroke.
+fn two_tabs() -> (BrowserTab, BrowserTab) {
+  first = open_blank_sheet()
+  draw_level(first, 200.0)
+  wait(1s)
+  second = open_tab("/")
+  expect comes_to(second, "1 stroke, 1 line")
+  (first, second)
+}
+
+// The stroke isn't saved until the tab's next change is.
+fn draw_while_full(tab: BrowserTab, y: F64) {
+  tab.set_storage_full(true)
+  draw_level(tab, y)
+  wait(1s)
+  tab.set_storage_full(false)
+}
+
+fn sizes_kept() -> List<Text> {
+  wait(1s)
+  tab = open_tab("/")
+  wait(1s)
+  tab.click("Sketchbook")
+  tab.texts(css(".gallery .size")).sorted()
+}
+
+test "a save that's held up doesn't take the stroke of a tab that has closed or moved on" {
+  set_time_limit(120s)
+  (first, second) = two_tabs()
+  draw_while_full(first, 300.0)
+  draw_level(second, 500.0)
+  wait(1s)
+  if each(true, false) { second.close() } else { second.click("New sheet") }
+  draw_level(first, 400.0)
+  expect sizes_kept() == ["2 strokes", "3 strokes"]
+}
+
+test "undoing a whole sheet doesn't take a stroke that another tab has added" {
+  set_time_limit(120s)
+  (first, second) = two_tabs()
+  draw_while_full(first, 300.0)
+  draw_level(second, 500.0)
+  wait(1s)
+  first.set_storage_full(true)
+  first.click("Undo")
+  wait(1s)
+  first.set_storage_full(false)
+  first.click("Undo")
+  expect sizes_kept() == ["2 strokes"]
+}
