@@ -9,7 +9,6 @@ import ./commands { obey }
 import ./desk
 import ./dock { Dock }
 import ./paper { Paper }
-import ./sheet { Sheet }
 import ./shelf
 import ./sketchbook
 import ./top_bar { TopBar }
@@ -18,9 +17,9 @@ import ./top_bar { TopBar }
 claim before shelf.erase(_) { dialog.confirm returned true }
 claim never uses shelf.write except [sketchbook.keep]
 
-// The desk is only cleared to open a sheet, or for another tab's version that loses no stroke.
+// The desk is only cleared to open a sheet, or once its own version has left the shelf.
 claim never uses desk.lay_out except [sketchbook.lay_out, sketchbook.take_in]
-claim before sketchbook.take_in(newest) { Sheet.gives_way_to(newer: newest) returned true }
+claim before sketchbook.take_in(_) { last shelf.has(_) returned false }
 
 var listener = shortcuts.Listener()
 

@@ -13,16 +13,10 @@ type Grain = F64 where 0.01 <= it <= 100.0
 
 pub data KeptStroke { moves: Moves, grain: Grain, bundle: Int, status: Status }
 
-pub data Sheet {
-  strokes: List<KeptStroke>,
-  eagerness: Eagerness,
-  changed: Moment,
-  // When the version was changed that the tab which wrote this one had last read.
-  based_on: Moment? = none,
-}
+pub data Sheet { strokes: List<KeptStroke>, eagerness: Eagerness, changed: Moment }
 
 pub KeptStroke is Json
-pub Sheet is Json
+pub Sheet is Json { removed = ["based_on"] }
 
 pub fn Sheet.of(sketch: Sketch, changed: Moment) -> Sheet {
   claim result.strokes.size == sketch.strokes.size and result.eagerness == sketch.eagerness
@@ -62,23 +56,6 @@ pub fn Sheet.sketch(self) -> Sketch {
   claim every i, kept in @strokes { identical(result.strokes[i].trace, kept.trace()) }
 
   Sketch.restored(@filed(), @eagerness)
-}
-
-// Whether another tab's version can take this one's place. If it lacks a stroke, that has to be
-// because the artist undid it there, and not because that tab had never seen it. A version that
-// this tab only read is for the tab that wrote it to look after.
-pub fn Sheet.gives_way_to(self, newer: Sheet, last_read: Moment?) -> Bool {
-  claim result
-    == (last_read == @changed or newer.based_on == @changed or every i, kept in @strokes {
-      i < newer.strokes.size and newer.strokes[i].moves == kept.moves
-    })
-
-  if last_read == @changed or newer.based_on == @changed { return true }
-  for i, kept in @strokes {
-    if i >= newer.strokes.size or newer.strokes[i].moves != kept.moves { return false }
-  }
-
-  true
 }
 
 pub fn Sheet.filed(self) -> List<Filed> {

@@ -13,14 +13,11 @@ import ./sketch { Sketch }
 // The key of the sheet to open at the next visit. It's empty until the first change.
 live bookmark = storage.slot("bookmark", "")
 
-// A sheet has no record until something has been drawn on it.
+// It changes with every save. A sheet has no record until something has been drawn on it.
 pub var open_key = page.uuid()
 
 // The record of what's on the desk, if there is one.
 var kept: Sheet? = none
-
-// When the version was changed that this tab last read. Anything since then was done here.
-var last_read: Moment? = none
 
 // The example is the only drawing that's ever on the desk without a record.
 pub live is_example = @kept is none and not desk.sketch.strokes.is_empty()
@@ -42,12 +39,18 @@ task resume {
 
   // Someone who's quick may have begun already.
   if @kept is not none { return }
-  if @bookmark.value.is_empty() { open_example() } else { open(@bookmark.value) }
+  marked = @bookmark.value
+  if marked.is_empty() { return open_example() }
+
+  // The version that was marked may have been replaced, or never have reached the disk.
+  open(if shelf.has(marked) { marked } else { shelf.versions_of(marked).last() else marked })
 }
 
 pub fn keep(sketch: Sketch) {
-  @kept = shelf.write(@open_key, sketch, @last_read)
-  @bookmark.set(@open_key)
+  (key, sheet) = shelf.write(sketch, @open_key, @kept)
+  @open_key = key
+  @kept = sheet
+  @bookmark.set(key)
 }
 
 // A sheet that can't be read gives way to a new one, so that it's never saved over.
@@ -70,7 +73,6 @@ pub fn open_example() {
 fn lay_out(key: Str, take sketch: Sketch) {
   @open_key = key
   @kept = shelf.sheets.get(key)
-  @last_read = @kept?.changed
   camera.show(sketch.bounds())
   desk.lay_out(sketch)
 }
@@ -80,27 +82,28 @@ pub fn tear_out(key: Str) {
   if key == @open_key { open_new() }
 }
 
-// If another tab has drawn on this sheet, the next stroke here mustn't save over what it drew.
+// Follows another tab that has gone on from the version that's on the desk.
 pub fn catch_up() {
-  newest = shelf.sheets.get(@open_key) else return
   own = @kept else return
-  if newest == own { return }
-  if own.gives_way_to(newest, @last_read) { take_in(newest) } else { branch_off() }
+  if not shelf.has(@open_key) {
+    if shelf.versions_of(@open_key).last() is some(newest) { take_in(newest) }
+    return
+  }
+
+  // A tab that's still running an older build of the page saves over its record.
+  is_saved_over = shelf.sheets.get(@open_key) != own
+  if is_saved_over { keep(desk.sketch) }
+  if is_saved_over or shelf.versions_of(@open_key).size > 1 {
+    toasts.show(
+      "Another tab changed this sheet too, so the sketchbook now has both versions.",
+      duration: 8s,
+    )
+  }
 }
 
-fn take_in(newest: Sheet) {
+fn take_in(key: Str) {
+  newest = shelf.sheets[key]
+  @open_key = key
   @kept = newest
-  @last_read = newest.changed
   desk.lay_out(newest.sketch())
-}
-
-// When two tabs save at once, the later one wins. What the other had drawn needs a new home.
-fn branch_off() {
-  @open_key = page.uuid()
-  @last_read = none
-  keep(desk.sketch)
-  toasts.show(
-    "Another tab changed this sheet too, so the sketchbook now has both versions.",
-    duration: 8s,
-  )
 }

@@ -135,6 +135,9 @@ test "a stroke isn't lost to a save from a tab that hadn't seen it" {
   draw_level(tab, 400.0)
   wait(1s)
 
+  // An older build of the page saves over the record that it has open.
+  latest = json.decode<Text>(tab.stored(:local, "bookmark") else "")
+  target = each(key, latest)
   var rival = earlier.sketch()
   if each(true, false) {
     rival.draw(line(300.0, 600.0, 700.0, 600.0), 1.0)
@@ -142,8 +145,11 @@ test "a stroke isn't lost to a save from a tab that hadn't seen it" {
     rival.regather(9)
   }
 
-  tab.store_file("sheets/{key}", json.encode(Sheet.of(rival, earlier.changed)).bytes)
+  tab.store_file("sheets/{target}", json.encode(Sheet.of(rival, earlier.changed)).bytes)
   wait(1s)
+  expect tab.is_visible(
+    "Another tab changed this sheet too, so the sketchbook now has both versions."
+  )
   expect ink_heights(tab) == [200, 400]
   tab.reload()
   expect comes_to(tab, "2 strokes, 2 lines")
@@ -247,5 +253,44 @@ test "undoing a whole sheet doesn't take a stroke that another tab has added" {
   wait(1s)
   first.set_storage_full(false)
   first.click("Undo")
+  expect sizes_kept() == ["2 strokes"]
+}
+
+test "a save that fails leaves the last one to be opened" {
+  tab = open_blank_sheet()
+  draw_level(tab, 200.0)
+  wait(1s)
+  draw_while_full(tab, 300.0)
+  tab.close()
+  expect comes_to(open_tab("/"), "1 stroke, 1 line")
+}
+
+test "two tabs on different sheets leave each other alone" {
+  set_time_limit(120s)
+  (first, second) = two_tabs()
+  second.click("New sheet")
+  first.press("-")
+  for y in [300.0, 400.0] {
+    draw_level(first, y)
+    first.hide()
+    draw_level(second, y)
+    wait(1s)
+    first.show()
+  }
+
+  expect first.is_enabled("Undo") and second.is_enabled("Undo")
+  expect sizes_kept() == ["2 strokes", "3 strokes"]
+}
+
+test "a sheet from before there were versions is still one sheet when it's drawn on" {
+  tab = open_blank_sheet()
+  tab.store_file(
+    "sheets/old",
+    `{"strokes":[{"moves":[0,0,4000,0],"grain":1,"bundle":0,"status":"gathered"}],"eagerness":5,"changed":"2027-01-02T00:00:00Z","based_on":"2027-01-01T00:00:00Z"}`.bytes,
+  )
+  tab.store(:local, "bookmark", `"old"`)
+  tab.reload()
+  expect comes_to(tab, "1 stroke, 1 line")
+  draw_level(tab, 200.0)
   expect sizes_kept() == ["2 strokes"]
 }
