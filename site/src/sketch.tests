@@ -137,3 +137,11 @@ test "the ink passes near every part of every stroke" (scrawls: Scrawls, eagerne
   for scrawl in scrawls { sketch.draw(scrawl.trace(), 1.0) }
   expect sketch.bundles.all(keeps_to_strokes)
 }
+
+test "strokes between the arms of a fork don't close it" {
+  arms = [branch(200.0, 0.0, -7.0), branch(200.0, 0.0, 7.0)]
+  var sketch = sketch_of(arms)
+  expect sketch.bundles.size == 2
+  for _ in 0..3 { sketch.draw(branch(200.0, 0.0, 0.0), 1.0) }
+  expect sketch.home_of(0) != sketch.home_of(1)
+}
