@@ -160,3 +160,45 @@ test "both arms are inked when they're built from short strokes" (
   set_time_limit(120s)
   expect feathered_error(junction, eagerness, seed) <= 22.0
 }
+
+type Opening = fork | crossing | parallel
+type Rib = Int where 0 <= it <= 8
+type Ribs = List<Rib> where it.size <= 8
+
+// Nine shapes that fan out from one arm to another, which are 1.5 to 3.2 wobbles apart at most.
+data Fan { opening: Opening, arm: Arm, width: u8 }
+
+fn Fan.rib(self, rib: Rib) -> List<Point> {
+  middle = through(@arm.toward(180), @arm.toward(0))
+  widest = wobble_of(middle) * (1.5 + F64(@width) / 150.0) * (F64(rib) / 8.0 - 0.5)
+  List.filled_by(middle.size - 1, i => {
+    along = 2.0 * F64(i) / F64(middle.size - 2) - 1.0
+    share = match @opening {
+      :fork => max(along, 0.0)
+      :crossing => along
+      :parallel => 1.0
+    }
+
+    middle[i] + (middle[i + 1] - middle[i]).normalize_or_zero().perpendicular() * (widest * share)
+  })
+}
+
+// Smoothing can bring each stroke a pixel nearer.
+fn is_never_too_wide(sketch: Sketch) -> Bool {
+  sketch.bundles.all(bundle => {
+    traces = bundle.strokes.map(stroke => stroke.trace)
+    limit = 2.0 * (traces.map(trace => wobble_of(trace)).max() else 0.0) + 2.0
+    traces.all(a => traces.all(b => widest_gap(a, [b]) <= limit))
+  })
+}
+
+test "whatever is drawn between them, arms that part by over 2 wobbles aren't gathered" (
+  fan: Fan,
+  ribs: Ribs,
+  eagerness: Eagerness,
+) {
+  set_time_limit(120s)
+  var sketch = Sketch(eagerness: eagerness)
+  for rib in [0, 8] + ribs { sketch.draw(fan.rib(rib), 1.0) }
+  expect is_never_too_wide(sketch)
+}
