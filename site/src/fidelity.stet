@@ -10,11 +10,14 @@ pub type Fit = faithful | bridged | astray
 // In wobbles. Passes that are further apart than this aren't tries at the same stretch.
 pub const widest_miss = 1.6
 
+// In wobbles, how far apart the outermost tries can be, however many others lie between them.
+const widest_spread = 2.0
+
 // In pixels, how far smoothing can move a line to the outside of all its tries.
 const leeway = 8.0
 
 // A line is faithful if each try keeps near one stretch of it from end to end, and all of it is on
-// a try or between two that are near each other.
+// a try or between two that are near each other. Nowhere do the tries spread like a fork's arms.
 pub fn fit_of(line: Curve, tries: [Curve], wobble: F64) -> Fit {
   widest = widest_miss * wobble
   var flanks = List.filled(line.points.size, Flanks {})
@@ -39,11 +42,14 @@ pub fn fit_of(line: Curve, tries: [Curve], wobble: F64) -> Fit {
   var fit = Fit.faithful
   for i in 0..line.steps() {
     match (flanks[i].left, flanks[i].right) {
-      (some(left), some(right)) => if left + right > widest { return :astray }
-      (some(gap), none) | (none, some(gap)) => {
+      (some(left), some(right)) => {
+        if left.nearest + right.nearest > widest { return :astray }
+        if left.furthest + right.furthest > widest_spread * wobble { return :astray }
+      }
+      (some(gaps), none) | (none, some(gaps)) => {
         // At a tip, the tries that stop short still have their say.
         is_tip = line.room_at(F64(i)) <= longest_carry * wobble
-        if gap > leeway * line.grain and not is_tip { return :astray }
+        if gaps.nearest > leeway * line.grain and not is_tip { return :astray }
       }
       (none, none) => fit = :bridged
     }
@@ -75,10 +81,12 @@ pub fn passes_near(line: Curve, path: [Point], reach: F64) -> Bool {
   true
 }
 
-// How far it is from a point of the line to the nearest try on each side.
-type Flanks { left: F64? = none, right: F64? = none }
+// How far it is from a point of the line to the tries on each side.
+type Flanks { left: Gaps? = none, right: Gaps? = none }
+type Gaps { nearest: F64, furthest: F64 }
 
 fn Flanks.add(edit self, gap: F64, is_left: Bool = false) {
   edit side = if is_left { @left } else { @right }
-  side = min(side else gap, gap)
+  known = side else Gaps { nearest: gap, furthest: gap }
+  side = Gaps { nearest: min(known.nearest, gap), furthest: max(known.furthest, gap) }
 }

@@ -15,6 +15,11 @@ test "a line can run between tries, unless they're too far apart" {
   expect fit(level(20.0), [level(0.0), level(15.0), level(33.0)]) == :faithful
 }
 
+test "the outermost tries can be 2 wobbles apart, if others lie between them" {
+  expect fit(level(20.0), [level(0.0), level(20.0), level(39.0)]) == :faithful
+  expect fit(level(20.0), [level(0.0), level(20.0), level(41.0)]) == :astray
+}
+
 test "a line can't run outside all its tries" {
   expect fit(level(4.0), [level(0.0), level(-9.0)]) == :faithful
   expect fit(level(12.0), [level(0.0), level(-9.0)]) == :astray
