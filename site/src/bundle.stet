@@ -1,6 +1,6 @@
 // A bundle is the strokes that were all meant as one line, and that line.
 import json { Json }
-import ./curve { Curve }
+import ./curve { Curve, most_wobble }
 import ./fidelity { Fit, fit_of, passes_near, widest_miss }
 import ./ink { ink_through }
 import ./stroke { Stroke, clash, held_to, keeps_to }
@@ -83,10 +83,13 @@ fn is_faithful(line: Curve, strokes: [Frozen<Stroke>]) -> Bool {
   fit_to(line, strokes) == :faithful and covers(line, strokes, widest_miss)
 }
 
-// Whether a line passes within so many wobbles of all that was drawn.
+// Whether a line passes within so many wobbles of all that was drawn. A wobble is never more than it
+// could be on the screen that each stroke was drawn on.
 pub fn covers(line: Curve, strokes: [Frozen<Stroke>], wobbles: F64) -> Bool {
-  reach = wobbles * widest_wobble(strokes)
-  strokes.all(stroke => passes_near(line, stroke.trace, reach))
+  widest = widest_wobble(strokes)
+  strokes.all(stroke => {
+    passes_near(line, stroke.trace, wobbles * min(widest, most_wobble * stroke.gist.grain))
+  })
 }
 
 fn fit_to(line: Curve, strokes: [Frozen<Stroke>]) -> Fit {

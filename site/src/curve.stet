@@ -28,6 +28,9 @@ const pixels_per_step = 4.0
 const fewest_steps = 12
 const most_steps = 4000
 
+// In pixels.
+pub const most_wobble = 28.0
+
 pub fn Curve.through(path: [Point], grain: F64, is_closed: Bool = false) -> Curve {
   require not path.is_empty()
 
@@ -96,7 +99,9 @@ pub fn Curve.is_dot(self) -> Bool { @length() < 3.0 * @grain }
 
 // How far a hand usually misses by when it goes over this curve again. Long sweeps miss by more,
 // up to a point.
-pub fn Curve.wobble(self) -> F64 { @grain * min(2.0 + 0.9 * (@length() / @grain).sqrt(), 28.0) }
+pub fn Curve.wobble(self) -> F64 {
+  @grain * min(2.0 + 0.9 * (@length() / @grain).sqrt(), most_wobble)
+}
 
 // Finds the nearest place to `target`. Where the curve passes by twice, as a figure of eight does,
 // a `heading` picks the part that runs the same way, or exactly the other way.

@@ -16,6 +16,11 @@ const widest_spread = 2.0
 // In pixels, how far smoothing can move a line to the outside of all its tries.
 const leeway = 8.0
 
+// A line is smoothed at the zoom of its longest try, which would lose the detail of one that was
+// drawn much closer up. Beyond this many times as close, a try can go over a line, but not carry
+// it on.
+const closest_zoom = 2.0
+
 // A line is faithful if each try keeps near one stretch of it from end to end, and all of it is on
 // a try or between two that are near each other. Nowhere do the tries spread like a fork's arms.
 pub fn fit_of(line: Curve, tries: [Curve], wobble: F64) -> Fit {
@@ -23,6 +28,7 @@ pub fn fit_of(line: Curve, tries: [Curve], wobble: F64) -> Fit {
   var flanks = List.filled(line.points.size, Flanks {})
   for each in tries {
     course = course_along(line, each)
+    is_close_up = each.grain * closest_zoom < line.grain
     for i, foot in course.feet {
       offset = course.attempt.points[i] - foot.point
 
@@ -34,13 +40,17 @@ pub fn fit_of(line: Curve, tries: [Curve], wobble: F64) -> Fit {
       from = course.feet[max(i - 1, 0)].place
       to = from + line.steps_between(from, foot.place)
       for place in from.floor().to_int_clamped() - 1..=to.ceil().to_int_clamped() + 1 {
-        flanks[line.index_of(place)].add(foot.distance, is_left: foot.heading.cross(offset) < 0.0)
+        edit here = flanks[line.index_of(place)]
+        here.add(foot.distance, is_left: foot.heading.cross(offset) < 0.0)
+        if not is_close_up { here.is_at_its_zoom = true }
       }
     }
   }
 
   var fit = Fit.faithful
   for i in 0..line.steps() {
+    is_passed = flanks[i].left is not none or flanks[i].right is not none
+    if is_passed and not flanks[i].is_at_its_zoom { return :astray }
     match (flanks[i].left, flanks[i].right) {
       (some(left), some(right)) => {
         if left.nearest + right.nearest > widest { return :astray }
@@ -81,8 +91,9 @@ pub fn passes_near(line: Curve, path: [Point], reach: F64) -> Bool {
   true
 }
 
-// How far it is from a point of the line to the tries on each side.
-type Flanks { left: Gaps? = none, right: Gaps? = none }
+// How far it is from a point of the line to the tries on each side, and whether any of them was
+// drawn at about the line's own zoom.
+type Flanks { left: Gaps? = none, right: Gaps? = none, is_at_its_zoom: Bool = false }
 type Gaps { nearest: F64, furthest: F64 }
 
 fn Flanks.add(edit self, gap: F64, is_left: Bool = false) {

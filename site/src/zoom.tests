@@ -81,3 +81,12 @@ test "a try at a curve joins it, however close up it's drawn" (a: Fifths, b: Fif
   )
   expect sketch.bundles.size == 1
 }
+
+test "a line can be carried on from twice as close, but no closer" {
+  for (near, lines) in [(2.0, 1), (2.1, 2)] {
+    var sketch = Sketch()
+    sketch.draw_zoomed(line(-400.0, 0.0, 0.0, 0.0), 1.0)
+    sketch.draw_zoomed(line(-100.0, 0.0, 200.0, 0.0), near)
+    expect sketch.bundles.size == lines
+  }
+}
