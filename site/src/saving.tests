@@ -88,13 +88,17 @@ test "the PNG is cropped to the ink and its margin, at three times the size" {
   expect picture.be32(16) == 464 * 3 and picture.be32(20) == 64 * 3
 }
 
-fn picture_of(heights: [F64], tab: BrowserTab) -> List<u8> {
-  tab.click("New sheet")
-  for y in heights { draw_level(tab, y) }
+fn picture(tab: BrowserTab) -> List<u8> {
   tab.click("Save")
   tab.click("Picture as PNG")
   wait(1s)
   (tab.downloads().last() else panic("A file is saved.")).body
+}
+
+fn picture_of(heights: [F64], tab: BrowserTab) -> List<u8> {
+  tab.click("New sheet")
+  for y in heights { draw_level(tab, y) }
+  picture(tab)
 }
 
 test "the PNG shows each line, wherever on the paper the drawing is" {
@@ -102,4 +106,15 @@ test "the PNG shows each line, wherever on the paper the drawing is" {
   two_lines = picture_of([200.0, 400.0], tab)
   expect picture_of([300.0, 500.0], tab) == two_lines
   expect picture_of([200.0, 300.0, 400.0], tab) != two_lines
+}
+
+test "the PNG has a dot that the liner drew" {
+  tab = open_blank_sheet()
+  tab.click("Pen")
+  tab.click("Liner")
+  tab.press("escape")
+  for y in [200.0, 400.0] { draw_level(tab, y) }
+  without = picture(tab)
+  drag(tab, [(500.0, 300.0)])
+  expect picture(tab) != without
 }
