@@ -29,7 +29,15 @@ pub fn Pen.path(self, line: Curve) -> Text {
   }
 }
 
+// A canvas leaves out a path that has no length, round caps and all.
+const shortest_mark = 0.1
+
 pub fn center_path(line: Curve) -> Text {
+  if line.length() < shortest_mark {
+    dash = [line.points[0], line.points[0] + point(shortest_mark, 0.0)]
+    return "M{coordinates(dash[0])}{curves_through(dash, leeway(line))}"
+  }
+
   found = corners(line)
   points = sharpened(line, found)
   var path = "M{coordinates(points[0])}"
