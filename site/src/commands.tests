@@ -64,3 +64,16 @@ test "every control fits on a phone" {
     expect box.x >= 0.0 and box.x + box.width <= 360.0 and box.y + box.height <= 700.0
   }
 }
+
+test "Show all brings back strokes that are far apart, and the paper can be drawn on there" {
+  tab = open_blank_sheet()
+  draw_level(tab, 300.0)
+  tab.scroll_by(css(".paper"), 0.0, 100000.0)
+  draw_level(tab, 300.0)
+  tab.click("Show all")
+  expect ink_heights(tab) == [64, 660]
+  tab.scroll_by(css(".paper"), 0.0, -50.0)
+  expect ink_heights(tab) == [114, 710]
+  draw_level(tab, 400.0)
+  expect ink_heights(tab) == [114, 400, 710]
+}
