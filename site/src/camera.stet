@@ -22,11 +22,11 @@ pub fn zoom(factor: F64) {
 
 // Brings a drawing into the window. If there's none, the paper goes back to its natural size.
 pub fn show(drawing: Bounds?) {
-  @place = if drawing is some(bounds) { framing(bounds) } else { Placement {} }
+  (width, height) = Window.size()
+  @place = if drawing is some(bounds) { framing(bounds, width, height) } else { Placement {} }
 }
 
-fn framing(bounds: Bounds) -> Placement {
-  (width, height) = Window.size()
+fn framing(bounds: Bounds, width: Int, height: Int) -> Placement {
   free_height = F64(height) - top_bar - bottom_bar
   extent = bounds.padded(20.0).extent()
   scale = min(F64(width) / extent.x, free_height / extent.y).clamp(min_scale, 1.25)
