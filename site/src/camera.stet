@@ -2,6 +2,7 @@
 import extra/gestures { Motion, Placement }
 import ./geometry { Bounds }
 
+// Only showing the whole of a drawing goes further out than this.
 pub const min_scale = 0.2
 pub const max_scale = 4.0
 
@@ -12,7 +13,7 @@ const bottom_bar = 140.0
 pub var place = Placement {}
 
 pub fn follow(motion: Motion) {
-  @place.follow(motion, min_scale: min_scale, max_scale: max_scale)
+  @place.follow(motion, min_scale: min(min_scale, @place.scale), max_scale: max_scale)
 }
 
 pub fn zoom(factor: F64) {
@@ -27,9 +28,9 @@ pub fn show(drawing: Bounds?) {
 }
 
 fn framing(bounds: Bounds, width: Int, height: Int) -> Placement {
-  free_height = F64(height) - top_bar - bottom_bar
+  free_height = max(F64(height) - top_bar - bottom_bar, F64(height) / 4.0)
   extent = bounds.padded(20.0).extent()
-  scale = min(F64(width) / extent.x, free_height / extent.y).clamp(min_scale, 1.25)
+  scale = min(min(F64(width) / extent.x, free_height / extent.y), 1.25)
   Placement {
     x: F64(width) / 2.0 - bounds.middle().x * scale,
     y: top_bar + free_height / 2.0 - bounds.middle().y * scale,

@@ -1,5 +1,6 @@
 // Sorts out what the pointers on the paper are doing: one leaves a trail, or some move the paper.
 import extra/gestures { Motion, Placement, Pointers }
+import ./camera { min_scale }
 import ./geometry { Point, path_length, point, snapped }
 
 // Where a pointer has been, on the paper.
@@ -32,7 +33,8 @@ pub fn Gesture.press(edit self, event: PointerEvent, place: Placement) {
     @trail = Trail {
       pointer: event.id,
       is_finger: event.touch,
-      grain: 1.0 / place.scale,
+      // A sheet can't keep just any grain, and showing all of one may zoom out without limit.
+      grain: 1.0 / max(place.scale, min_scale),
       points: [on_paper(event, place)],
     }
   }
