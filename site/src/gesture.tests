@@ -53,3 +53,13 @@ test "a hand can rest on the glass while a pen draws" {
   gesture.press(finger(2, 500.0), still)
   expect gesture.trail is none
 }
+
+test "a hand that slides as it lands doesn't cost the pen its first stroke" {
+  var gesture = Gesture()
+  gesture.press(finger(1, 500.0), still)
+  _ = gesture.move(finger(1, 530.0), still)
+  gesture.press(stylus(0.0), still)
+  _ = gesture.move(stylus(40.0), still)
+  expect across(gesture.release(stylus(40.0))) == [0.0, 40.0]
+  expect gesture.release(finger(1, 530.0)) is none
+}
