@@ -63,3 +63,34 @@ test "a hand that slides as it lands doesn't cost the pen its first stroke" {
   expect across(gesture.release(stylus(40.0))) == [0.0, 40.0]
   expect gesture.release(finger(1, 530.0)) is none
 }
+
+type Digit = Int where 1 <= it <= 3
+type Touch = down(Digit, u8) | slide(Digit, u8) | up(Digit)
+
+// Returns whether any of the touches left a stroke.
+fn fidget(edit gesture: Gesture, touches: [Touch]) -> Bool {
+  var has_marked = false
+  for touch in touches {
+    match touch {
+      :down(id, x) => gesture.press(finger(id, F64(x)), still)
+      :slide(id, x) => _ = gesture.move(finger(id, F64(x)), still)
+      :up(id) => if gesture.release(finger(id, 0.0)) is not none { has_marked = true }
+    }
+  }
+
+  has_marked
+}
+
+test "whatever a hand does, a pen's stroke is kept whole, and the hand leaves none beside it" (
+  before: List<Touch>,
+  during: List<Touch>,
+  after: List<Touch>,
+) {
+  var gesture = Gesture()
+  _ = fidget(edit gesture, before)
+  gesture.press(stylus(0.0), still)
+  expect not fidget(edit gesture, during)
+  _ = gesture.move(stylus(40.0), still)
+  expect across(gesture.release(stylus(40.0))) == [0.0, 40.0]
+  expect not fidget(edit gesture, after)
+}
