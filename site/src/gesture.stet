@@ -21,8 +21,10 @@ pub fn Gesture.new() -> Gesture { Gesture {} }
 pub fn Gesture.press(edit self, event: PointerEvent, place: Placement) {
   if event.pen { @has_seen_pen = true }
   if @trail is some(trail) {
-    is_barely_begun = trail.is_finger and path_length(trail.points) < pinch_slack * trail.grain
-    if not is_barely_begun { return }
+    // A touch is no stroke if it turns out to be the start of a pinch, or the hand that holds a
+    // pen.
+    is_barely_begun = path_length(trail.points) < pinch_slack * trail.grain
+    if not (trail.is_finger and (is_barely_begun or event.pen)) { return }
     @trail = none
   }
 
