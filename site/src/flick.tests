@@ -158,3 +158,10 @@ test "any strokes and flicks leave every stroke in a bundle that has a real line
   expect groups(sketch).flat_map(ids => ids).sorted() == List.filled_by(drawn, id => id)
   for bundle in sketch.bundles { expect not Pen {}.path(bundle.line).contains("NaN") }
 }
+
+test "a flick on a lifted line's ghost inks it again" {
+  var sketch = sketch_of([level(0.0), level(17.0)])
+  expect lift_along(edit sketch, downward(200.0)) and sketch.inked().is_empty()
+  expect lift_along(edit sketch, curve(line(200.0, -30.0, 200.0, 1.0)))
+  expect sketch.inked().size == 1
+}
