@@ -165,3 +165,15 @@ test "a flick on a lifted line's ghost inks it again" {
   expect lift_along(edit sketch, curve(line(200.0, -30.0, 200.0, 1.0)))
   expect sketch.inked().size == 1
 }
+
+test "a tap anywhere on any ghost of a lifted line inks it again" (
+  deeds: Deeds,
+  pick: u8,
+  spot: u8,
+) {
+  var sketch = sketch_after(deeds)
+  for at in 0..sketch.bundles.size { sketch.set_lifted(at, true) }
+  stroke = sketch.strokes[Int(pick) % sketch.strokes.size]
+  _ = lift_along(edit sketch, curve([stroke.trace[Int(spot) % stroke.trace.size]]))
+  expect sketch.inked().any(bundle => bundle.strokes.any(other => other.id == stroke.id))
+}
