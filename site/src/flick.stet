@@ -2,6 +2,7 @@
 import ./bundle { Bundle }
 import ./curve { Curve }
 import ./gathering { Refusal }
+import ./geometry { Bounds }
 import ./parting { leaving }
 import ./sketch { Sketch }
 
@@ -68,7 +69,22 @@ pub fn split_along(edit sketch: Sketch, flick: Curve) -> Bool {
 // The lines that a flick would lift, or if it touches no ink, the ones that it would ink again.
 pub fn planned_lift(sketch: Sketch, flick: Curve) -> List<Int> {
   inked = touched(sketch.inked(), flick)
-  if inked.is_empty() { touched(sketch.bundles, flick) } else { inked }
+  if not inked.is_empty() { return inked }
+  lifted = sketch.bundles.filter(bundle => bundle.status == :lifted)
+  on_line = touched(lifted, flick)
+  lifted
+    .filter(bundle => on_line.has(bundle.id()) or touches_a_ghost(bundle, flick))
+    .map(bundle => bundle.id())
+}
+
+fn touches_a_ghost(bundle: Bundle, flick: Curve) -> Bool {
+  near = reach * flick.grain
+  bundle.strokes
+    .filter(stroke => Bounds.around(stroke.trace).is_within(near, flick.bounds))
+    .any(stroke => {
+      ghost = Curve.through(stroke.trace, flick.grain)
+      flick.points.any(point => ghost.foot(point).distance <= near)
+    })
 }
 
 pub fn lift_along(edit sketch: Sketch, flick: Curve) -> Bool {
