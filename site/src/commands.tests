@@ -77,3 +77,17 @@ test "Show all brings back strokes that are far apart, and the paper can be draw
   draw_level(tab, 400.0)
   expect ink_heights(tab) == [114, 400, 710]
 }
+
+test "Shift and an arrow move the paper, and a plain arrow is left to the slider" {
+  tab = open_blank_sheet()
+  draw_level(tab, 300.0)
+  start = tab.bounding_box(css(".ink"))
+  for (key, x, y) in [("up", 0, 100), ("left", 100, 100), ("down", 100, 0), ("right", 0, 0)] {
+    tab.press("shift+{key}")
+    now = tab.bounding_box(css(".ink"))
+    expect (now.x - start.x).is_near(F64(x), 0.1) and (now.y - start.y).is_near(F64(y), 0.1)
+  }
+
+  tab.press_in("Eagerness", "up")
+  expect tab.value("Eagerness") == "6" and ink_heights(tab) == [300]
+}
