@@ -21,6 +21,11 @@ pub fn zoom(factor: F64) {
   follow(Motion { x: F64(width) / 2.0, y: F64(height) / 2.0, scale: factor })
 }
 
+// Moves the window over the paper, by steps of 100 pixels.
+pub fn pan(right: F64, down: F64) {
+  follow(Motion { x: 0.0, y: 0.0, dx: -100.0 * right, dy: -100.0 * down })
+}
+
 // Brings a drawing into the window. If there's none, the paper goes back to its natural size.
 pub fn show(drawing: Bounds?) {
   (width, height) = Window.size()

@@ -12,6 +12,7 @@ pub type Order =
   | show(Layers)
   | adjust(by: Int)
   | zoom(factor: F64)
+  | pan(right: F64, down: F64)
   | show_all
   | undo
   | redo
@@ -34,6 +35,10 @@ pub live commands: List<Command<Order>> = [
   Command { id: :show(:clean), label: "Show the ink", keys: "3" },
   Command { id: :zoom(1.5), label: "Zoom in", keys: "plus" },
   Command { id: :zoom(1.0 / 1.5), label: "Zoom out", keys: "-" },
+  Command { id: :pan(-1.0, 0.0), label: "Look left", keys: "shift+left" },
+  Command { id: :pan(1.0, 0.0), label: "Look right", keys: "shift+right" },
+  Command { id: :pan(0.0, -1.0), label: "Look up", keys: "shift+up" },
+  Command { id: :pan(0.0, 1.0), label: "Look down", keys: "shift+down" },
   Command { id: :show_all, label: "Show all", keys: "0" },
   Command { id: :undo, label: "Undo", keys: "mod+z" },
   Command { id: :redo, label: "Redo", keys: "mod+shift+z" },
@@ -50,6 +55,7 @@ pub fn obey(order: Order) {
     :adjust(by) => desk.set_eagerness((desk.sketch.eagerness + by).clamp(0, 10))
     // Moving the paper under a stroke would put a jump in it.
     :zoom(factor) => if not paper.is_in_use { camera.zoom(factor) }
+    :pan(right, down) => if not paper.is_in_use { camera.pan(right, down) }
     :show_all => if not paper.is_in_use { camera.show(desk.sketch.bounds()) }
     :undo => desk.step_back()
     :redo => desk.step_forward()
