@@ -19,7 +19,6 @@ claim never uses shelf.write except [sketchbook.keep]
 
 // The desk is only cleared to open a sheet, or once its own version has left the shelf.
 claim never uses desk.lay_out except [sketchbook.lay_out, sketchbook.take_in]
-claim before sketchbook.take_in(_) { last shelf.has(_) returned false }
 
 var listener = shortcuts.Listener()
 

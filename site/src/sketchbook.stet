@@ -101,7 +101,10 @@ pub fn catch_up() {
   }
 }
 
+// Only a tab that has read a version can remove it, so no stroke on the desk goes unseen.
 fn take_in(key: Str) {
+  proved require not shelf.has(@open_key)
+
   newest = shelf.sheets[key]
   @open_key = key
   @kept = newest
