@@ -83,8 +83,8 @@ fn is_faithful(line: Curve, strokes: [Frozen<Stroke>]) -> Bool {
   fit_to(line, strokes) == :faithful and covers(line, strokes, widest_miss)
 }
 
-// Whether a line passes within so many wobbles of all that was drawn. A wobble is never more than it
-// could be on the screen that each stroke was drawn on.
+// Whether a line passes within so many wobbles of all that was drawn. A wobble is never more than
+// it could be on the screen that each stroke was drawn on.
 pub fn covers(line: Curve, strokes: [Frozen<Stroke>], wobbles: F64) -> Bool {
   widest = widest_wobble(strokes)
   strokes.all(stroke => {
