@@ -1,5 +1,7 @@
 // The clean line art that's saved: the ink alone, cropped to fit, on no background.
-import ./geometry { Bounds }
+import ./bundle { Bundle }
+import ./geometry { Bounds, Point }
+import ./inking { Inking }
 import ./pen { Pen }
 import ./sketch { Sketch }
 
@@ -11,18 +13,22 @@ pub data Artwork { frame: Bounds, pen: Pen, paths: List<Text> }
 
 // It's none if there's no ink.
 pub fn Artwork.of(sketch: Sketch, pen: Pen) -> Artwork? {
-  bundles = sketch.inked().sorted_by(bundle => bundle.id())
+  bundles = sketch.inked().filter(bundle => bundle.has_ink()).sorted_by(bundle => bundle.id())
   if bundles.is_empty() { return none }
-  corners = bundles.flat_map(bundle => [bundle.line.bounds.low, bundle.line.bounds.high].list())
-  padded = Bounds.around(corners).padded(margin)
+  padded = Bounds.around(bundles.flat_map(inked_points)).padded(margin)
   Artwork {
     frame: Bounds {
       low: padded.low.map(each => each.round()),
       high: padded.high.map(each => each.round()),
     },
     pen,
-    paths: bundles.map(bundle => pen.path(bundle.line)),
+    paths: bundles.map(bundle => pen.finished_path(bundle.line, bundle.finish)),
   }
+}
+
+fn inked_points(bundle: Bundle) -> List<Point> {
+  if bundle.finish.is_plain() { return bundle.line.points }
+  Inking(bundle.line, bundle.finish).pieces.flat_map(piece => piece.points)
 }
 
 pub fn Artwork.view_box(self) -> Text {

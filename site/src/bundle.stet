@@ -2,6 +2,7 @@
 import json { Json }
 import ./curve { Curve, most_wobble }
 import ./fidelity { Fit, fit_of, passes_near, widest_miss }
+import ./finish { Finish }
 import ./ink { ink_through }
 import ./stroke { Stroke, clash, held_to, keeps_to }
 
@@ -16,6 +17,7 @@ pub type Bundle {
   pub readonly strokes: Strokes,
   pub readonly line: Frozen<Curve>,
   pub readonly status: Status,
+  pub readonly finish: Finish = Finish {},
 }
   claim not @strokes.is_empty()
   // Strokes that cross or fork are never in one bundle.
@@ -112,6 +114,17 @@ pub fn Bundle.with_status(self, status: Status) -> Bundle {
   claim identical(result, Bundle { ..self, status })
 
   Bundle { ..self, status }
+}
+
+// It has none if it's lifted, or bare from end to end.
+pub fn Bundle.has_ink(self) -> Bool {
+  @status != :lifted and not @finish.inked_spans(@line).is_empty()
+}
+
+pub fn Bundle.with_finish(self, finish: Finish) -> Bundle {
+  claim identical(result, Bundle { ..self, finish })
+
+  Bundle { ..self, finish }
 }
 
 pub fn Bundle.clashes_with(self, other: Bundle) -> Bool {

@@ -2,6 +2,7 @@
 import ./bezier { polyline }
 import ./bundle { Bundle }
 import ./curve { Curve }
+import ./finish { Finish }
 import ./pen { Pen }
 import ./stroke { Stroke }
 
@@ -20,7 +21,9 @@ pub view Drawing(bundles: [Bundle], pen: Pen) {
   <g class="inks {pen.nib.name}" stroke-width={pen.width()}>
     // A line that gains or loses strokes is a new element, so its ink starts out wet.
     for bundle in @in_order key "{bundle.id()}+{bundle.strokes.size}" {
-      if bundle.status != :lifted { <Ink line={bundle.line} pen={pen}/> }
+      if bundle.status != :lifted {
+        <Ink line={bundle.line} finish={bundle.finish} pen={pen}/>
+      }
     }
   </g>
 }
@@ -29,6 +32,6 @@ view Ghost(stroke: Frozen<Stroke>) {
   <path class="ghost-line" d={polyline(stroke.trace)}/>
 }
 
-view Ink(line: Frozen<Curve>, pen: Pen) {
-  <path class="ink" d={pen.path(line)}/>
+view Ink(line: Frozen<Curve>, finish: Finish, pen: Pen) {
+  <path class="ink" d={pen.finished_path(line, finish)}/>
 }

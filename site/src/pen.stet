@@ -3,7 +3,10 @@ import json { Json }
 import ./bezier { coordinates, curves_through, tangent }
 import ./corner { Corner, corners, sharpened }
 import ./curve { Curve }
+import ./finish { Finish }
 import ./geometry { Point, ease, point }
+import ./inking { Inking }
+import ./track { Span, Track }
 
 // A brush swells and tapers, so its path is an outline to fill. A liner's is a path to stroke.
 pub table Nib | label: Str {
@@ -27,6 +30,18 @@ pub fn Pen.path(self, line: Curve) -> Text {
     :brush => outline(line, @width())
     :liner => center_path(line)
   }
+}
+
+// It's empty if the whole line is bare.
+pub fn Pen.finished_path(self, line: Frozen<Curve>, finish: Finish) -> Text {
+  if finish.bare.is_empty() { return @path(line) }
+  inking = Inking(line, finish)
+  inking.pieces
+    .map(piece => match @nib {
+      :brush => outline_of_piece(piece, inking, @width())
+      :liner => center_of_piece(piece, line)
+    })
+    .join("")
 }
 
 // A canvas leaves out a path that has no length, round caps and all.
@@ -58,29 +73,68 @@ fn outline(line: Curve, width: F64) -> Text {
   for (first, last) in stretches(line, found) {
     stretch = points[first..=last]
     radii = List.filled_by(stretch.size, i => width / 2.0 * pressure(line, first + i))
-    sideways = List.filled_by(stretch.size, i => tangent(stretch, i).perpendicular() * radii[i])
-    there = List.filled_by(stretch.size, i => stretch[i] + sideways[i])
-    back = List.filled_by(stretch.size, i => stretch[i] - sideways[i]).reversed()
-    path.add("M{coordinates(there[0])}{curves_through(there, leeway(line))}")
-    path.add("{half_turn(radii[radii.size - 1], back[0])}{curves_through(back, leeway(line))}")
-    path.add("{half_turn(radii[0], there[0])}Z")
+    path.add(swath(stretch, radii, leeway(line)))
   }
 
   path
 }
 
-// A brush lands and lifts lightly, and is broadest when it's pulled across its tip.
+pub fn center_of_piece(piece: Track, line: Curve) -> Text {
+  curves = stretches_of_piece(piece, line)
+    .map(places => curves_through(places.map(place => piece.point_at(place)), leeway(line)))
+  "M{coordinates(piece.points[0])}{curves.join("")}"
+}
+
+// The brush only tapers toward an end that's untouched. It has its whole body at any other.
+fn outline_of_piece(piece: Track, inking: Inking, width: F64) -> Text {
+  (line, span) = (inking.line, piece.span())
+  untouched = [span.from, span.to].filter(place => inking.is_untouched_end(place))
+  taper = min(taper_of(line), span.length())
+  var path = ""
+  for places in stretches_of_piece(piece, line) {
+    radii = places.map(place => {
+      room = untouched.map(end => (place - end).abs()).min() else taper
+      width / 2.0 * pressure_at(room / taper, piece.heading_at(place, 2.0 * line.step))
+    })
+
+    path.add(swath(places.map(place => piece.point_at(place)), radii, leeway(line)))
+  }
+
+  path
+}
+
+fn swath(stretch: [Point], radii: [F64], leeway: F64) -> Text {
+  sideways = List.filled_by(stretch.size, i => tangent(stretch, i).perpendicular() * radii[i])
+  there = List.filled_by(stretch.size, i => stretch[i] + sideways[i])
+  back = List.filled_by(stretch.size, i => stretch[i] - sideways[i]).reversed()
+  "M{coordinates(there[0])}{curves_through(there, leeway)}"
+    + "{half_turn(radii[radii.size - 1], back[0])}{curves_through(back, leeway)}"
+    + "{half_turn(radii[0], there[0])}Z"
+}
+
 fn pressure(line: Curve, i: Int) -> F64 {
-  taper = min(line.length() / 2.5, 70.0 * line.grain)
-  landed = 0.2 + 0.8 * ease(0.15 + line.room_at(F64(i)) / taper)
-  across = line.headings[i].cross(point(0.8, -0.6))
+  pressure_at(line.room_at(F64(i)) / taper_of(line), line.headings[i])
+}
+
+// A brush lands and lifts lightly, and is broadest when it's pulled across its tip.
+fn pressure_at(share_of_taper: F64, heading: Point) -> F64 {
+  landed = 0.2 + 0.8 * ease(0.15 + share_of_taper)
+  across = heading.cross(point(0.8, -0.6))
   landed * (0.62 + 0.6 * across * across)
 }
+
+fn taper_of(line: Curve) -> F64 { min(line.length() / 2.5, 70.0 * line.grain) }
 
 // The first and last point of each part of a line between its corners.
 fn stretches(line: Curve, found: [Corner]) -> List<(Int, Int)> {
   cuts = [0] + found.map(corner => corner.at).filter(i => i > 0) + [line.steps()]
   List.filled_by(cuts.size - 1, i => (cuts[i], cuts[i + 1]))
+}
+
+// Evenly spaced places along each part of a piece between its corners.
+fn stretches_of_piece(piece: Track, line: Curve) -> List<List<F64>> {
+  cuts = [piece.span().from] + piece.corners + [piece.span().to]
+  List.filled_by(cuts.size - 1, i => Span { from: cuts[i], to: cuts[i + 1] }.places(line.step))
 }
 
 fn leeway(line: Curve) -> F64 { 0.25 * line.grain }

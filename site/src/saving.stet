@@ -13,7 +13,7 @@ const sharpest = 3.0
 const most_pixels = 4000.0
 
 pub view SaveMenu() {
-  <menus.Menu class="primary" disabled={desk.sketch.inked().is_empty()}>
+  <menus.Menu class="primary" disabled={not desk.sketch.bundles.any(bundle => bundle.has_ink())}>
     view label() {
       <Icon name={icons.download}/><span class="word">"Save"</span>
     }

@@ -1,5 +1,6 @@
 // A sketch is every stroke that has been drawn, and the bundles that they're gathered into.
 import ./bundle { Bundle, Status, Strokes, can_share_a_line, has_no_clash, no_clash_within }
+import ./finish { Finish }
 import ./gathering { Eagerness, is_inked_throughout, merged, usual_eagerness }
 import ./geometry { Bounds, Point }
 import ./settling {
@@ -228,7 +229,26 @@ pub fn Sketch.set_lifted(edit self, at: Int, is_lifted: Bool) {
   @bundles[at] = @bundles[at].with_status(if is_lifted { :lifted } else { :pinned })
 }
 
-// The bundles that have ink.
+// Gives the bundles at some positions a new finish. This is all that Trim and Neaten can do.
+pub fn Sketch.refinish(edit self, changes: [(Int, Finish)]) {
+  claim differs_only_in_finish(self, old self)
+
+  for (at, finish) in changes { @bundles[at] = @bundles[at].with_finish(finish) }
+}
+
+// Whether every stroke is the same and in the same bundle, which has the same line and status.
+pub spec fn differs_only_in_finish(sketch: Sketch, earlier: Sketch) -> Bool {
+  identical(sketch.strokes, earlier.strokes)
+    and sketch.eagerness == earlier.eagerness
+    and sketch.bundles.size == earlier.bundles.size
+    and every i, bundle in earlier.bundles {
+      identical(sketch.bundles[i].strokes, bundle.strokes)
+        and identical(sketch.bundles[i].line, bundle.line)
+        and sketch.bundles[i].status == bundle.status
+    }
+}
+
+// The bundles that aren't lifted.
 pub fn Sketch.inked(self) -> List<Bundle> { @bundles.filter(bundle => bundle.status != :lifted) }
 
 // Gathers the strokes again, as if the pad had always been this eager. What the artist has split,

@@ -1,0 +1,70 @@
+// A track is the path that a pen follows. Unlike a curve, it has its corners put back, and can be
+// cut anywhere.
+import json { Json }
+import ./corner { corners, sharpened }
+import ./curve { Curve }
+import ./geometry { Point, direction }
+
+// A place is a distance along a line from its start, and a span lies between two of them.
+pub data Span { from: F64, to: F64 }
+pub Span is Json
+
+pub fn Span.length(self) -> F64 { @to - @from }
+
+// Evenly spaced places from one end to the other, about a step apart.
+pub fn Span.places(self, step: F64) -> List<F64> {
+  steps = max((@length() / step).round().to_int_clamped(), 1)
+  List.filled_by(steps + 1, i => @from + @length() * F64(i) / F64(steps))
+}
+
+// In units of paper. Places that are this close are the same one.
+pub const hair = 0.001
+
+// A part that's cut from a track keeps the places that it had there.
+pub type Track {
+  pub readonly points: List<Point>,
+  pub readonly places: List<F64>,
+  pub readonly corners: List<F64>,
+}
+
+// A loop is followed twice round, so that any stretch of it can be cut out in one piece.
+pub fn Track.of(line: Curve) -> Track {
+  found = corners(line)
+  var points = sharpened(line, found), turns = found.map(corner => corner.at)
+  if line.is_closed {
+    points = points + points[1..]
+    turns = turns + turns.map(at => at + line.steps())
+  }
+
+  Track {
+    places: List.filled_by(points.size, i => F64(i) * line.step),
+    points,
+    corners: turns.map(at => F64(at) * line.step),
+  }
+}
+
+pub fn Track.span(self) -> Span { Span { from: @places[0], to: @places[@places.size - 1] } }
+
+// Counting past an end stops there.
+pub fn Track.point_at(self, place: F64) -> Point {
+  next = @places.partition_point(each => each <= place)
+  if next == 0 { return @points[0] }
+  if next == @points.size { return @points[next - 1] }
+  share = (place - @places[next - 1]) / (@places[next] - @places[next - 1])
+  @points[next - 1].mix(@points[next], share)
+}
+
+// Which way it runs at a place, as seen from `blur` before and after it.
+pub fn Track.heading_at(self, place: F64, blur: F64) -> Point {
+  direction(@point_at(place - blur), @point_at(place + blur))
+}
+
+pub fn Track.part(self, span: Span) -> Track {
+  first = @places.partition_point(each => each <= span.from + hair)
+  last = max(@places.partition_point(each => each < span.to - hair), first)
+  Track {
+    points: [@point_at(span.from)] + @points[first..last] + [@point_at(span.to)],
+    places: [span.from] + @places[first..last] + [span.to],
+    corners: @corners.filter(place => span.from + hair < place < span.to - hair),
+  }
+}
