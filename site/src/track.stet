@@ -3,7 +3,7 @@
 import json { Json }
 import ./corner { corners, sharpened }
 import ./curve { Curve }
-import ./geometry { Point, direction }
+import ./geometry { Point, direction, distance }
 
 // A place is a distance along a line from its start, and a span lies between two of them.
 pub data Span { from: F64, to: F64 }
@@ -25,6 +25,14 @@ pub type Track {
   pub readonly points: List<Point>,
   pub readonly places: List<F64>,
   pub readonly corners: List<F64>,
+  // How far it is to each point. Going out to a corner's tip is a little further than its place says.
+  pub readonly walked: List<F64>,
+}
+
+fn Track.new(take points: List<Point>, take places: List<F64>, take corners: List<F64>) -> Track {
+  var walked: List<F64> = [0.0]
+  for i in 1..points.size { walked.push(walked[i - 1] + distance(points[i - 1], points[i])) }
+  Track { points, places, corners, walked }
 }
 
 // A loop is followed twice round, so that any stretch of it can be cut out in one piece.
@@ -36,14 +44,21 @@ pub fn Track.of(line: Curve) -> Track {
     turns = turns + turns.map(at => at + line.steps())
   }
 
-  Track {
-    places: List.filled_by(points.size, i => F64(i) * line.step),
-    points,
-    corners: turns.map(at => F64(at) * line.step),
-  }
+  places = List.filled_by(points.size, i => F64(i) * line.step)
+  Track(points, places, turns.map(at => F64(at) * line.step))
 }
 
-pub fn Track.span(self) -> Span { Span { from: @places[0], to: @places[@places.size - 1] } }
+// A track with no corners, whose places are counted on from `start`.
+pub fn Track.through(points: [Point], start: F64 = 0.0) -> Track {
+  require points.size >= 2
+
+  track = Track(points, [], [])
+  Track { ..track, places: track.walked.map(length => start + length) }
+}
+
+pub fn Track.steps(self) -> Int { @points.size - 1 }
+
+pub fn Track.span(self) -> Span { Span { from: @places[0], to: @places[@steps()] } }
 
 // Counting past an end stops there.
 pub fn Track.point_at(self, place: F64) -> Point {
@@ -62,9 +77,9 @@ pub fn Track.heading_at(self, place: F64, blur: F64) -> Point {
 pub fn Track.part(self, span: Span) -> Track {
   first = @places.partition_point(each => each <= span.from + hair)
   last = max(@places.partition_point(each => each < span.to - hair), first)
-  Track {
-    points: [@point_at(span.from)] + @points[first..last] + [@point_at(span.to)],
-    places: [span.from] + @places[first..last] + [span.to],
-    corners: @corners.filter(place => span.from + hair < place < span.to - hair),
-  }
+  Track(
+    [@point_at(span.from)] + @points[first..last] + [@point_at(span.to)],
+    [span.from] + @places[first..last] + [span.to],
+    @corners.filter(place => span.from + hair < place < span.to - hair),
+  )
 }

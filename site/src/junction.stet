@@ -1,0 +1,36 @@
+// A junction is where a line's ink crosses or touches other ink, or itself.
+import ./contact { Contact, contacts, distilled }
+import ./geometry { Bounds }
+import ./inking { Inking }
+import ./track { Track }
+
+// The two sides of a corner are close together near its tip, but that's no junction. To meet
+// itself, a line has to go this many times as far round as the gap that it leaves.
+const least_detour = 12.0
+
+// Where a track meets any of the ink, in order. The track is part of the line `own`, or carries it
+// on. Ink touches if its middle is within so many pixels.
+pub fn junctions(track: Track, own: Int, inks: [Inking], pixels: F64) -> List<Contact> {
+  line = inks[own].line
+  bounds = Bounds.around(track.points)
+  var found = List<Contact>()
+  for i, ink in inks {
+    if not ink.bounds.is_within(pixels, bounds) { continue }
+
+    // A pen is no wider on the paper for being used from further off.
+    near = pixels * min(1.0, min(line.grain, ink.line.grain))
+    for piece in ink.pieces {
+      var met = contacts(track, piece, near)
+      if i == own {
+        met.retain(
+          each => ink.way_between(each.place, each.other_place)
+            > least_detour * each.gap + 2.0 * near
+        )
+      }
+
+      found.append(distilled(met, line.step))
+    }
+  }
+
+  found.sorted_by(contact => contact.place)
+}
