@@ -10,7 +10,7 @@ import ./track { Span }
 // One stroke, which is bare between each pair of places.
 fn bared(trace: [Point], spans: [(F64, F64)]) -> Sketch {
   var sketch = sketch_of([trace.list()])
-  sketch.refinish([(0, Finish { bare: spans.map(((from, to)) => Span { from, to }) })])
+  sketch.refinish([Finish { bare: spans.map(((from, to)) => Span { from, to }) }])
   sketch
 }
 

@@ -3,6 +3,7 @@ import ./bundle { Bundle, Status, Strokes, can_share_a_line, has_no_clash, no_cl
 import ./finish { Finish }
 import ./gathering { Eagerness, is_inked_throughout, merged, usual_eagerness }
 import ./geometry { Bounds, Point }
+import ./inking { Inking }
 import ./settling {
   changes_only_what_it_joins, holds, is_among, pinned_count, settle, settle_all, times_held,
 }
@@ -229,11 +230,21 @@ pub fn Sketch.set_lifted(edit self, at: Int, is_lifted: Bool) {
   @bundles[at] = @bundles[at].with_status(if is_lifted { :lifted } else { :pinned })
 }
 
-// Gives the bundles at some positions a new finish. This is all that Trim and Neaten can do.
-pub fn Sketch.refinish(edit self, changes: [(Int, Finish)]) {
+// The ink of each bundle that isn't lifted.
+pub fn Sketch.inkings(self) -> List<Inking> {
+  @inked().map(bundle => Inking(bundle.line, bundle.finish))
+}
+
+// Gives each of those a finish, in the same order. This is all that Trim and Neaten can do.
+pub fn Sketch.refinish(edit self, finishes: [Finish]) {
   claim differs_only_in_finish(self, old self)
 
-  for (at, finish) in changes { @bundles[at] = @bundles[at].with_finish(finish) }
+  var next = 0
+  for at in 0..@bundles.size {
+    if @bundles[at].status == :lifted { continue }
+    @bundles[at] = @bundles[at].with_finish(finishes[next])
+    next += 1
+  }
 }
 
 // Whether every stroke is the same and in the same bundle, which has the same line and status.

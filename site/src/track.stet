@@ -11,6 +11,13 @@ pub Span is Json
 
 pub fn Span.length(self) -> F64 { @to - @from }
 
+// The same stretch of a line, which starts in the first lap if that's a loop.
+pub fn Span.on(self, line: Curve) -> Span {
+  if not line.is_closed { return self }
+  laps = (@from / line.length()).floor() * line.length()
+  Span { from: @from - laps, to: @to - laps }
+}
+
 // Evenly spaced places from one end to the other, about a step apart.
 pub fn Span.places(self, step: F64) -> List<F64> {
   steps = max((@length() / step).round().to_int_clamped(), 1)

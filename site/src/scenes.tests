@@ -1,0 +1,32 @@
+// The drawings that Trim and Neaten are tried on, and how their ink is read back.
+import ./geometry { Point, point }
+import ./pen { Pen }
+import ./readback { parts_of }
+import ./ruler { gap_to, widest_gap }
+import ./shapes { arc, line }
+import ./sketch { Sketch }
+
+pub fn sun_and_horizon() -> List<List<Point>> {
+  [arc(100.0, 0.0, 360.0), line(200.0, 360.0, 600.0, 360.0)]
+}
+
+pub fn posts() -> List<List<Point>> {
+  ends = [(300.0, 390.0), (400.0, 415.0), (500.0, 370.0), (600.0, 430.0)]
+  [line(200.0, 400.0, 700.0, 400.0)] + ends.map(((x, y)) => line(x, 250.0, x, y))
+}
+
+// Each piece that the liner draws for the line that a stroke is in.
+pub fn ink_of(sketch: Sketch, stroke: Int) -> List<List<Point>> {
+  bundle = sketch.bundles[sketch.home_of(stroke) else panic("There's no such stroke.")]
+  parts_of(Pen { nib: :liner }.finished_path(bundle.line, bundle.finish))
+}
+
+// Whether some pieces are these shapes and nothing else, to within so many pixels.
+pub fn look_like(pieces: [List<Point>], shapes: [List<Point>], within: F64 = 0.5) -> Bool {
+  pieces.all(piece => widest_gap(piece, shapes) <= within)
+    and shapes.all(shape => widest_gap(shape, pieces) <= within)
+}
+
+pub fn is_inked_at(pieces: [List<Point>], x: F64, y: F64) -> Bool {
+  pieces.any(piece => gap_to(piece, point(x, y)) <= 2.0)
+}
