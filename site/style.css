@@ -76,6 +76,7 @@
 
 .preview { fill: none; stroke: var(--wet-ink); stroke-width: 5px }
 .preview path { vector-effect: non-scaling-stroke }
+.preview .returning { stroke: var(--pencil) }
 .preview.split path:first-child { stroke: var(--ink) }
 
 /* The bars float over the paper, and only their controls take the pointer. */

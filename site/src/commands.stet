@@ -26,6 +26,7 @@ pub live commands: List<Command<Order>> = [
   Command { id: :pick_up(:split), label: "Split", keys: "s" },
   Command { id: :pick_up(:merge), label: "Merge", keys: "m" },
   Command { id: :pick_up(:lift), label: "Lift", keys: "l" },
+  Command { id: :pick_up(:trim), label: "Trim", keys: "t" },
   Command { id: :drop_flick, label: "Call off a flick", keys: "escape" },
   Command { id: :adjust(-1), label: "Less eager", keys: "[" },
   Command { id: :adjust(1), label: "More eager", keys: "]" },

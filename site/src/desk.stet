@@ -1,12 +1,14 @@
 // The sketch that's being worked on, and the tool that's in hand.
 import widgets/toasts
-import ./draft { Draft }
+import ./curve { Curve }
+import ./draft { Draft, pointer_to_lift }
 import ./gathering { Eagerness }
 import ./geometry { Point }
 import ./replay
 import ./sketch { Sketch }
 import ./sketchbook
 import ./tool { Tool }
+import ./trim { planned_trim }
 
 var draft = Draft(Sketch())
 pub var tool = Tool.draw
@@ -24,10 +26,14 @@ fn end_step() {
 pub fn pick_up(tool: Tool) { @tool = tool }
 
 pub fn use_tool(tool: Tool, trace: [Point], grain: F64) {
+  leaves_a_line =
+    tool == :trim and planned_trim(@draft.sketch.inkings(), Curve.through(trace, grain)).leaves_a_line
   if @draft.use_tool(tool, trace, grain) is some(excuse) {
     return toasts.show(excuse, duration: 4s)
   }
 
+  // A flick may trim one line and leave another.
+  if leaves_a_line { toasts.show(pointer_to_lift, duration: 4s) }
   end_step()
 }
 

@@ -31,6 +31,7 @@ view Tools() {
             :split => icons.split
             :merge => icons.merge
             :lift => icons.eraser
+            :trim => icons.scissors
           }}
         />
         {tool.label}

@@ -7,8 +7,12 @@ import ./gathering { Eagerness }
 import ./geometry { Point }
 import ./sketch { Sketch }
 import ./tool { Tool }
+import ./trim { trim_along }
 
 const most_steps = 300
+
+pub const pointer_to_lift =
+  "A line with no junction can't be trimmed. Use Lift to take its ink off."
 
 pub type Draft {
   pub readonly sketch: Sketch,
@@ -61,6 +65,11 @@ fn apply(edit sketch: Sketch, tool: Tool, trace: [Point], grain: F64) -> Text? {
       return "Flick a line that has two or more strokes."
     }
     :lift => if not lift_along(edit sketch, flick) { return "That flick didn't touch a line." }
+    :trim => match trim_along(edit sketch, flick) {
+      :done => {}
+      :missed => return "That flick didn't cross a line."
+      :left_a_line => return pointer_to_lift
+    }
     :merge => match merge_along(edit sketch, flick) {
       :done => {}
       :missed => return "Touch both lines in one flick."

@@ -13,7 +13,7 @@ pub view Help(on.close) {
     <ul>
       <li>
         <b>"Eagerness"</b>
-        " sets how far apart two tries can be and still combine. It leaves alone the lines that you've split, merged or lifted."
+        " sets how far apart two tries can be and still combine. It leaves alone the lines that you've split, merged, lifted, trimmed or neatened."
       </li>
       <li>
         <b>"Split"</b>
@@ -24,6 +24,10 @@ pub view Help(on.close) {
       <li>
         <b>"Lift"</b>
         " takes the ink off a guide line or a mistake, so that it isn't in the art that you save."
+      </li>
+      <li>
+        <b>"Trim"</b>
+        " bares a line from one junction to the next, so that it can pass behind something."
       </li>
       <li>
         "Move the paper with two fingers, the wheel or the right button. Zoom in for fine detail."

@@ -47,7 +47,7 @@ pub fn Pen.finished_path(self, line: Frozen<Curve>, finish: Finish) -> Text {
 // A canvas leaves out a path that has no length, round caps and all.
 const shortest_mark = 0.1
 
-pub fn center_path(line: Curve) -> Text {
+fn center_path(line: Curve) -> Text {
   if line.length() < shortest_mark {
     dash = [line.points[0], line.points[0] + point(shortest_mark, 0.0)]
     return "M{coordinates(dash[0])}{curves_through(dash, leeway(line))}"

@@ -1,38 +1,55 @@
 // Shows what a flick will do, while it can still be changed.
+import ./bundle { Bundle }
 import ./curve { Curve }
+import ./finish { Finish }
 import ./flick { planned_cut, planned_lift, touched }
-import ./pen { center_path }
+import ./pen { Pen, center_of_piece }
 import ./sketch { Sketch }
 import ./tool { Tool }
+import ./trim { planned_trim }
 
 pub view Preview(sketch: Sketch, tool: Tool, flick: Curve) {
-  live lines = lines_at_stake(sketch, tool, flick)
+  live bundles = bundles_at_stake(sketch, tool, flick)
 
   <g class="preview {tool.name}">
-    for i, line in @lines key i { <Highlight line={line}/> }
+    for i, bundle in @bundles key i { <Highlight line={bundle.line} finish={bundle.finish}/> }
+    if tool == :trim { <Stretches sketch={sketch} flick={flick}/> }
   </g>
 }
 
-view Highlight(line: Frozen<Curve>) {
-  <path d={center_path(line)}/>
+view Highlight(line: Frozen<Curve>, finish: Finish) {
+  <path d={Pen { nib: :liner }.finished_path(line, finish)}/>
 }
 
-// The two lines that a split would make, or the lines that another flick has touched.
-fn lines_at_stake(sketch: Sketch, tool: Tool, flick: Curve) -> List<Frozen<Curve>> {
-  match tool {
-    :draw => []
-    :split => halves(sketch, flick) else []
-    :merge => lines_of(sketch, touched(sketch.inked(), flick))
-    :lift => lines_of(sketch, planned_lift(sketch, flick))
+// The ink that a trim would take off, or put back.
+view Stretches(sketch: Sketch, flick: Curve) {
+  live inks = sketch.inkings()
+  live plan = planned_trim(@inks, flick)
+
+  for i, stretch in @plan.going key i {
+    <path class="going" d={center_of_piece(stretch.track, @inks[stretch.ink].line)}/>
+  }
+  for i, stretch in @plan.returning key i {
+    <path class="returning" d={center_of_piece(stretch.track, @inks[stretch.ink].line)}/>
   }
 }
 
-fn halves(sketch: Sketch, flick: Curve) -> List<Frozen<Curve>>? {
-  cut = try planned_cut(sketch.inked(), flick)
-  (kept, left) = try sketch.bundles[try sketch.home_of(cut.bundle)].divided(cut.leaving)
-  [kept.line, left.line]
+// The two lines that a split would make, or the lines that a merge or a lift has touched.
+fn bundles_at_stake(sketch: Sketch, tool: Tool, flick: Curve) -> List<Bundle> {
+  match tool {
+    :draw | :trim => []
+    :split => halves(sketch, flick) else []
+    :merge => with_ids(sketch, touched(sketch.inked(), flick))
+    :lift => with_ids(sketch, planned_lift(sketch, flick))
+  }
 }
 
-fn lines_of(sketch: Sketch, ids: [Int]) -> List<Frozen<Curve>> {
-  sketch.bundles.filter(bundle => ids.has(bundle.id())).map(bundle => bundle.line)
+fn halves(sketch: Sketch, flick: Curve) -> List<Bundle>? {
+  cut = try planned_cut(sketch.inked(), flick)
+  (kept, left) = try sketch.bundles[try sketch.home_of(cut.bundle)].divided(cut.leaving)
+  [kept, left]
+}
+
+fn with_ids(sketch: Sketch, ids: [Int]) -> List<Bundle> {
+  sketch.bundles.filter(bundle => ids.has(bundle.id()))
 }

@@ -77,9 +77,10 @@ fn Plan.bare(edit self, inks: [Inking], i: Int, path: Track, near: F64) {
 fn stretch_around(place: F64, piece: Span, junctions_at: [F64], ink: Inking) -> Span {
   lap = ink.line.length()
   if ink.line.is_closed and ink.finish.bare.is_empty() {
-    from = junctions_at.last_where(at => at <= place) else junctions_at[junctions_at.size - 1]
-    to = junctions_at.first_where(at => at > place) else junctions_at[0]
-    return Span { from, to: if to > from + hair { to } else { to + lap } }
+    from =
+      junctions_at.last_where(at => at <= place) else (junctions_at[junctions_at.size - 1] - lap)
+    to = junctions_at.first_where(at => at > place) else (junctions_at[0] + lap)
+    return Span { from, to }.on(ink.line)
   }
 
   inner = junctions_at.filter(at => piece.from + hair < at < piece.to - hair)

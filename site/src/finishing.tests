@@ -1,0 +1,81 @@
+// Trim and Neaten, as someone uses them on the page.
+import test_tabs { BrowserTab, css }
+import ./geometry { Point }
+import ./readback { parts_of }
+import ./scenes { is_inked_at, look_like, posts, sun_and_horizon }
+import ./shapes { line }
+import ./steps { drag, hold, open_blank_sheet, tally }
+
+with test_tabs
+
+const across_horizon = [(400.0, 340.0), (400.0, 380.0)]
+
+// The liner's paths are the middle of the ink, so they're easy to measure.
+fn open_drawing(traces: [List<Point>]) -> BrowserTab {
+  tab = open_blank_sheet()
+  tab.click("Pen")
+  tab.click("Liner")
+  tab.press("escape")
+  for trace in traces {
+    spots = if trace.size > 60 { trace.chunks(4).map(chunk => chunk[0]) } else { trace }
+    drag(tab, spots.map(at => (at.x, at.y)))
+  }
+
+  tab
+}
+
+fn path_of(tab: BrowserTab, selector: Str) -> Text {
+  tab.attribute(css(selector), "d") else panic("It has a path.")
+}
+
+// The pieces of a line on the page. Lines are counted from 1, in the order that they were begun.
+fn shown(tab: BrowserTab, nth: Int) -> List<List<Point>> {
+  parts_of(path_of(tab, ".ink:nth-child({nth})"))
+}
+
+fn saved_paths(tab: BrowserTab) -> List<Text> {
+  tab.click("Save")
+  tab.click("Line art as SVG")
+  file = (tab.downloads().last() else panic("A file is saved.")).text()
+  file.split_text("<path d=\"").list()[1..].map(rest => Text(rest.cut('"').0))
+}
+
+fn is_behind_the_sun(horizon: [List<Point>]) -> Bool {
+  look_like(
+    horizon,
+    [line(200.0, 360.0, 321.0, 360.0), line(479.0, 360.0, 600.0, 360.0)],
+    within: 2.0,
+  )
+}
+
+test "Trim shows what will go, bares it on the page and in the SVG, and is one step to undo" {
+  tab = open_drawing(sun_and_horizon())
+  tab.press("t")
+  hold(tab, across_horizon)
+  going = parts_of(path_of(tab, ".preview .going"))
+  expect look_like(going, [line(321.0, 360.0, 479.0, 360.0)], within: 2.0)
+  expect is_inked_at(shown(tab, 2), 400.0, 360.0)
+  tab.pointer_up()
+  expect is_behind_the_sun(shown(tab, 2)) and tally(tab) == "2 strokes, 2 lines"
+  expect tab.count(css(`.ghost-line[d="M200 360L600 360"]`)) == 1
+  expect saved_paths(tab) == [1, 2].map(nth => path_of(tab, ".ink:nth-child({nth})"))
+
+  hold(tab, across_horizon)
+  expect parts_of(path_of(tab, ".preview .returning")) == going
+  tab.pointer_up()
+  expect look_like(shown(tab, 2), [sun_and_horizon()[1]])
+  tab.click("Undo")
+  expect is_behind_the_sun(shown(tab, 2))
+  tab.click("Undo")
+  expect look_like(shown(tab, 2), [sun_and_horizon()[1]]) and tally(tab) == "2 strokes, 2 lines"
+}
+
+test "the page points to Lift for a line with no junction, even if the flick trims another" {
+  tab = open_drawing(posts())
+  tab.click("Trim")
+  trims_another = each(false, true)
+  drag(tab, [(480.0, 300.0), (if trims_another { 620.0 } else { 520.0 }, 300.0)])
+  expect tab.is_visible("A line with no junction can't be trimmed. Use Lift to take its ink off.")
+  expect look_like(shown(tab, 4), [posts()[3]])
+  expect is_inked_at(shown(tab, 5), 600.0, 300.0) != trims_another
+}
