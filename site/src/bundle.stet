@@ -116,6 +116,9 @@ pub fn Bundle.with_status(self, status: Status) -> Bundle {
   Bundle { ..self, status }
 }
 
+// Whether it's still just as the pad gathered and inked it.
+pub fn Bundle.is_untouched(self) -> Bool { @status == :gathered and @finish.is_plain() }
+
 // It has none if it's lifted, or bare from end to end.
 pub fn Bundle.has_ink(self) -> Bool {
   @status != :lifted and not @finish.inked_spans(@line).is_empty()

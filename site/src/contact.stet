@@ -52,7 +52,12 @@ fn nearest_approach(a: Track, i: Int, b: Track, j: Int) -> Contact {
     (share_along(p, q, r), 0.0),
     (share_along(p, q, s), 1.0),
   ]
-  best = if is_crossing { crossing } else { ends.min_by(((t, u)) => distance(p.mix(q, t), r.mix(s, u))) }
+  best = if is_crossing {
+    crossing
+  } else {
+    ends.min_by(((t, u)) => distance(p.mix(q, t), r.mix(s, u)))
+  }
+
   (share, other_share) = best else panic("Two steps come nearest somewhere.")
   point = r.mix(s, other_share)
   Contact {
@@ -77,13 +82,18 @@ pub fn crossing_shares(a: Point, a_stride: Point, b: Point, b_stride: Point) -> 
 pub fn distilled(found: [Contact], longest_step: F64) -> List<Contact> {
   var kept = List<Contact>(), start = 0
   for end in 1..=found.size {
-    if end < found.size and found[end].place - found[end - 1].place <= 2.0 * longest_step { continue }
+    if end < found.size and found[end].place - found[end - 1].place <= 2.0 * longest_step {
+      continue
+    }
+
     run = found[start..end]
     start = end
     least = run.map(each => each.gap).min() else panic("A run has a contact.")
     closest = run.filter(each => each.gap <= least + hair)
     crossings = run.filter(each => each.is_crossing)
-    kept.append(if crossings.is_empty() { [closest[0], closest[closest.size - 1]] } else { crossings })
+    kept.append(
+      if crossings.is_empty() { [closest[0], closest[closest.size - 1]] } else { crossings }
+    )
   }
 
   kept

@@ -26,8 +26,8 @@ fn end_step() {
 pub fn pick_up(tool: Tool) { @tool = tool }
 
 pub fn use_tool(tool: Tool, trace: [Point], grain: F64) {
-  leaves_a_line =
-    tool == :trim and planned_trim(@draft.sketch.inkings(), Curve.through(trace, grain)).leaves_a_line
+  leaves_a_line = tool == :trim
+    and planned_trim(@draft.sketch.inkings(), Curve.through(trace, grain)).leaves_a_line
   if @draft.use_tool(tool, trace, grain) is some(excuse) {
     return toasts.show(excuse, duration: 4s)
   }

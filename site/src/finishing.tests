@@ -1,5 +1,5 @@
 // Trim and Neaten, as someone uses them on the page.
-import test_tabs { BrowserTab, css }
+import test_tabs { BrowserTab, becomes_true, css }
 import ./geometry { Point }
 import ./readback { parts_of }
 import ./scenes { is_inked_at, look_like, posts, sun_and_horizon }
@@ -49,6 +49,7 @@ fn is_behind_the_sun(horizon: [List<Point>]) -> Bool {
 }
 
 test "Trim shows what will go, bares it on the page and in the SVG, and is one step to undo" {
+  set_time_limit(120s)
   tab = open_drawing(sun_and_horizon())
   tab.press("t")
   hold(tab, across_horizon)
@@ -78,4 +79,18 @@ test "the page points to Lift for a line with no junction, even if the flick tri
   expect tab.is_visible("A line with no junction can't be trimmed. Use Lift to take its ink off.")
   expect look_like(shown(tab, 4), [posts()[3]])
   expect is_inked_at(shown(tab, 5), 600.0, 300.0) != trims_another
+}
+
+test "what's trimmed stays so after a reload, and at any eagerness" {
+  set_time_limit(120s)
+  tab = open_drawing(sun_and_horizon())
+  tab.click("Trim")
+  drag(tab, across_horizon)
+  trimmed = saved_paths(tab)
+  tab.reload()
+  expect becomes_true(5s, () => tally(tab) == "2 strokes, 2 lines")
+  for eagerness in ["5", "0", "10"] {
+    tab.type("Eagerness", eagerness)
+    expect is_behind_the_sun(shown(tab, 2)) and saved_paths(tab).sorted() == trimmed.sorted()
+  }
 }

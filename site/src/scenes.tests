@@ -1,5 +1,5 @@
 // The drawings that Trim and Neaten are tried on, and how their ink is read back.
-import ./geometry { Point, point }
+import ./geometry { Point, point, snapped }
 import ./pen { Pen }
 import ./readback { parts_of }
 import ./ruler { gap_to, widest_gap }
@@ -7,7 +7,7 @@ import ./shapes { arc, line }
 import ./sketch { Sketch }
 
 pub fn sun_and_horizon() -> List<List<Point>> {
-  [arc(100.0, 0.0, 360.0), line(200.0, 360.0, 600.0, 360.0)]
+  [arc(100.0, 0.0, 360.0).map(snapped), line(200.0, 360.0, 600.0, 360.0)]
 }
 
 pub fn posts() -> List<List<Point>> {

@@ -1,7 +1,8 @@
-// A sketch as it's kept between visits: the rough strokes, and which bundle each is in. The ink is
-// worked out again from those.
+// A sketch as it's kept between visits: the rough strokes, which bundle each is in, and what Trim
+// and Neaten did. The ink is worked out again from those.
 import json { Json }
-import ./bundle { Status }
+import ./bundle { Bundle, Status }
+import ./finish { Finish }
 import ./gathering { Eagerness }
 import ./geometry { Point, point }
 import ./sketch { Filed, Sketch, bundles_are_apart }
@@ -11,7 +12,14 @@ type Moves = List<Int> where it.size >= 2
 
 type Grain = F64 where 0.01 <= it <= 100.0
 
-pub data KeptStroke { moves: Moves, grain: Grain, bundle: Int, status: Status }
+// A bundle's finish is kept with its earliest stroke, unless it's plain.
+pub data KeptStroke {
+  moves: Moves,
+  grain: Grain,
+  bundle: Int,
+  status: Status,
+  finish: Finish? = none,
+}
 
 pub data Sheet { strokes: List<KeptStroke>, eagerness: Eagerness, changed: Moment }
 
@@ -46,9 +54,14 @@ pub fn Sheet.of(sketch: Sketch, changed: Moment) -> Sheet {
     grain: stroke.gist.grain,
     bundle: homes[stroke.id],
     status: sketch.bundles[homes[stroke.id]].status,
+    finish: finish_kept_with(stroke.id, sketch.bundles[homes[stroke.id]]),
   })
 
   Sheet { strokes, eagerness: sketch.eagerness, changed }
+}
+
+fn finish_kept_with(id: Int, bundle: Bundle) -> Finish? {
+  if bundle.finish.is_plain() or id != bundle.id() { none } else { bundle.finish }
 }
 
 pub fn Sheet.sketch(self) -> Sketch {
@@ -69,6 +82,7 @@ pub fn Sheet.filed(self) -> List<Filed> {
     grain: kept.grain,
     bundle: kept.bundle,
     status: kept.status,
+    finish: kept.finish else Finish {},
   })
 }
 

@@ -3,10 +3,11 @@ import ./flick { Deeds, lift_along, sketch_after, split_along }
 import ./geometry { snapped }
 import ./shapes { curve, diameter, line }
 import ./sketch { groups, level, sketch_of }
+import ./trim { sunset, trim_across }
 
 const noon = Moment.from_ms(0)
 
-fn reopened(sheet: Sheet) -> Sketch { json.decode<Sheet>(json.encode(sheet)).sketch() }
+pub fn reopened(sheet: Sheet) -> Sketch { json.decode<Sheet>(json.encode(sheet)).sketch() }
 
 test "a sketch comes back with the same strokes, bundles and ink" {
   var sketch = sketch_of(example.traces())
@@ -70,4 +71,19 @@ test "a sheet that was kept before tabs told what they'd read still opens" {
     `{"strokes":[{"moves":[0,0,4000,0],"grain":1,"bundle":0,"status":"lifted"}],"eagerness":5,"changed":"2027-01-01T00:00:00Z"}`
   )
   expect sheet.sketch().strokes[0].trace == level(0.0) and sheet.sketch().inked().is_empty()
+}
+
+test "what's trimmed comes back, even on a line that's lifted or has several strokes" {
+  var sketch = sunset()
+  sketch.draw(line(300.0, 100.0, 300.0, 500.0), 1.0)
+  sketch.draw(line(303.0, 100.0, 303.0, 500.0), 1.0)
+  expect trim_across(edit sketch, 280.0, 450.0, 320.0, 450.0) == :done
+  sketch.set_lifted(1, true)
+  expect reopened(Sheet.of(sketch, noon)).bundles.map(each => (each.line, each.status, each.finish))
+    == sketch.bundles.map(each => (each.line, each.status, each.finish))
+}
+
+test "a sheet that was never trimmed or neatened is written as it always was" {
+  expect json.encode(Sheet.of(sketch_of([level(0.0)]), noon).strokes)
+    == `[{"moves":[0,0,4000,0],"grain":1,"bundle":0,"status":"gathered"}]`
 }

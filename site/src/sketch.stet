@@ -47,8 +47,15 @@ pub proof fn bundles_are_apart(sketch: Sketch) {
 
 pub fn Sketch.new(eagerness: Eagerness = usual_eagerness) -> Sketch { Sketch { eagerness } }
 
-// A stroke from an earlier visit. Those with the same number for their bundle were together.
-pub data Filed { trace: List<Point>, grain: F64, bundle: Int, status: Status } where trace.size > 0
+// A stroke from an earlier visit. Those with the same number for their bundle were together, and
+// the earliest of them has its finish.
+pub data Filed {
+  trace: List<Point>,
+  grain: F64,
+  bundle: Int,
+  status: Status,
+  finish: Finish = Finish {},
+} where trace.size > 0
 
 pub fn Filed.is_with(self, other: Filed) -> Bool {
   @bundle == other.bundle and @status == other.status
@@ -83,7 +90,7 @@ pub fn Sketch.restored(filed: [Filed], eagerness: Eagerness) -> Sketch {
     first = filed[rest[0].id]
     together = rest.filter(stroke => filed[stroke.id].is_with(first))
     rest.retain(stroke => not filed[stroke.id].is_with(first))
-    parts = rebundled(together, first.status, eagerness)
+    parts = rebundled(together, first.status, first.finish, eagerness)
     prove every part in parts {
       part.status == :gathered or has_all_its_own(part, strokes, filed)
     } by {
@@ -105,7 +112,12 @@ pub fn Sketch.restored(filed: [Filed], eagerness: Eagerness) -> Sketch {
   Sketch { strokes, bundles, eagerness }
 }
 
-fn rebundled(strokes: Strokes, status: Status, eagerness: Eagerness) -> List<Bundle> {
+fn rebundled(
+  strokes: Strokes,
+  status: Status,
+  finish: Finish,
+  eagerness: Eagerness,
+) -> List<Bundle> {
   require not strokes.is_empty()
   claim every stroke: Frozen<Stroke> { times_held(result, stroke) == strokes.count_of(stroke) }
   claim every bundle in result { bundle.status == status }
@@ -117,7 +129,7 @@ fn rebundled(strokes: Strokes, status: Status, eagerness: Eagerness) -> List<Bun
     result.size == 1 and identical(result[0].strokes, strokes)
   }
 
-  if Bundle.of(strokes, status) is some(bundle) { return [bundle] }
+  if Bundle.of(strokes, status) is some(bundle) { return [bundle.with_finish(finish)] }
   parts = settle_all(strokes, eagerness)
   if status == :gathered { parts } else { parts.map(part => part.with_status(status)) }
 }
@@ -263,22 +275,24 @@ pub spec fn differs_only_in_finish(sketch: Sketch, earlier: Sketch) -> Bool {
 pub fn Sketch.inked(self) -> List<Bundle> { @bundles.filter(bundle => bundle.status != :lifted) }
 
 // Gathers the strokes again, as if the pad had always been this eager. What the artist has split,
-// merged or lifted is left alone.
+// merged, lifted, trimmed or neatened is left alone.
 pub fn Sketch.regather(edit self, eagerness: Eagerness) {
   claim identical(@strokes, old @strokes) and @eagerness == eagerness
-  claim every bundle in old @bundles { bundle.status == :gathered or is_among(bundle, @bundles) }
+  claim every bundle in old @bundles {
+    (bundle.status == :gathered and bundle.finish.is_plain()) or is_among(bundle, @bundles)
+  }
 
   var loose = Strokes()
   for i, bundle in @bundles {
     invariant every stroke: Frozen<Stroke> {
       loose.count_of(stroke)
-        == times_held(@bundles[..i].filter(each => each.status == :gathered), stroke)
+        == times_held(@bundles[..i].filter(each => each.is_untouched()), stroke)
     }
 
-    if bundle.status == :gathered { loose.extend(bundle.strokes) }
+    if bundle.is_untouched() { loose.extend(bundle.strokes) }
   }
 
   loose.sort_by(stroke => stroke.id)
-  @bundles = @bundles.filter(bundle => bundle.status != :gathered) + settle_all(loose, eagerness)
+  @bundles = @bundles.filter(bundle => not bundle.is_untouched()) + settle_all(loose, eagerness)
   @eagerness = eagerness
 }

@@ -32,13 +32,17 @@ pub type Track {
   pub readonly points: List<Point>,
   pub readonly places: List<F64>,
   pub readonly corners: List<F64>,
-  // How far it is to each point. Going out to a corner's tip is a little further than its place says.
+  // How far it is to each point. Going out to a corner's tip is a little further than its place
+  // says.
   pub readonly walked: List<F64>,
 }
 
 fn Track.new(take points: List<Point>, take places: List<F64>, take corners: List<F64>) -> Track {
   var walked: List<F64> = [0.0]
-  for i in 1..points.size { walked.push(walked[i - 1] + distance(points[i - 1], points[i])) }
+  for i in 1..points.size {
+    walked.push(walked[i - 1] + distance(points[i - 1], points[i]))
+  }
+
   Track { points, places, corners, walked }
 }
 
