@@ -3,6 +3,7 @@ import json { Json }
 import ./curve { Curve, most_wobble }
 import ./fidelity { Fit, fit_of, passes_near, widest_miss }
 import ./finish { Finish }
+import ./inheritance { drawn_over, inherited }
 import ./ink { ink_through }
 import ./stroke { Stroke, clash, held_to, keeps_to }
 
@@ -130,6 +131,13 @@ pub fn Bundle.with_finish(self, finish: Finish) -> Bundle {
   Bundle { ..self, finish }
 }
 
+// Restores the bare stretches that one of its strokes runs along.
+pub fn Bundle.drawn_over(self, stroke: Stroke) -> Bundle {
+  claim identical(result, Bundle { ..self, finish: result.finish })
+
+  Bundle { ..self, finish: drawn_over(@finish, @line, stroke.gist) }
+}
+
 pub fn Bundle.clashes_with(self, other: Bundle) -> Bool {
   @strokes.any(a => other.strokes.any(b => clash(a, b)))
 }
@@ -146,7 +154,8 @@ pub fn Bundle.united(self, other: Bundle, status: Status) -> Bundle? {
   strokes = @strokes + other.strokes
   line = line_through(strokes)
   if status == :gathered and not is_faithful(line, strokes) { return none }
-  Bundle { line, strokes, status }
+  finish = inherited(line, [(@line, @finish), (other.line, other.finish)])
+  Bundle { line, strokes, status, finish }
 }
 
 // The strokes that stay, and those whose ids are `leaving`. It's none unless there are some of
@@ -165,8 +174,10 @@ pub fn Bundle.divided(self, leaving: [Int]) -> (Bundle, Bundle)? {
   kept = @strokes.filter(stroke => not leaving.has(stroke.id))
   left = @strokes.filter(stroke => leaving.has(stroke.id))
   if kept.is_empty() or left.is_empty() { return none }
-  (
-    Bundle { line: line_through(kept), strokes: kept, status: :pinned },
-    Bundle { line: line_through(left), strokes: left, status: :pinned },
-  )
+  (@part(kept), @part(left))
+}
+
+fn Bundle.part(self, strokes: Strokes) -> Bundle {
+  line = line_through(strokes)
+  Bundle { finish: inherited(line, [(@line, @finish)]), line, strokes, status: :pinned }
 }

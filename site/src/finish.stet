@@ -10,6 +10,14 @@ pub Finish is Json
 
 pub fn Finish.is_plain(self) -> Bool { self == Finish {} }
 
+// In pixels.
+const longest_reach = 20.0
+
+// How far Neaten can move an end of a line. There's a little to spare, for rounding.
+pub fn reach_of(line: Curve) -> F64 {
+  min(longest_reach * line.grain, line.length() / 4.0) + 10.0 * hair
+}
+
 // The stretches of a line that have ink, in order.
 pub fn Finish.inked_spans(self, line: Curve) -> List<Span> {
   whole = Span { from: 0.0, to: line.length() }

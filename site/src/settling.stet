@@ -48,7 +48,7 @@ pub fn settle(edit bundles: List<Bundle>, stroke: Frozen<Stroke>, eagerness: Eag
     }
   }
 
-  bundles.push(grown)
+  bundles.push(grown.drawn_over(stroke))
 }
 
 pub fn settle_all(strokes: [Frozen<Stroke>], eagerness: Eagerness) -> List<Bundle> {

@@ -1,0 +1,93 @@
+// What becomes of a finish when a stroke, a split or a merge changes the line under it.
+import ./course { longest_skip }
+import ./curve { Curve }
+import ./finish { Finish, reach_of }
+import ./track { Span, hair }
+
+// In pixels, how far a new stroke can run along a bare stretch and leave it bare.
+const longest_overrun = 20.0
+
+// In pixels. If a line's end was bare, and it grows by no more than this, the new end is bare too.
+const speck = 8.0
+
+// The finish of a line that's made from some earlier ones. Their bare stretches stay bare.
+pub fn inherited(line: Curve, earlier: [(Frozen<Curve>, Finish)]) -> Finish {
+  var bare = List<Span>()
+  for (source, finish) in earlier {
+    for span in finish.bare { bare.append(moved(span, source, line)) }
+  }
+
+  Finish { bare }
+}
+
+fn moved(span: Span, source: Curve, line: Curve) -> List<Span> {
+  found = shadows(span, source, line)
+  if source.is_closed or (span.from > hair and span.to < source.length() - hair) { return found }
+
+  // A whisker is too short for any stroke to restore, so it mustn't be left as a hole in a line
+  // that now goes on past it.
+  is_whisker = span.length() <= reach_of(source)
+  found.filter_map(each => {
+    is_at_start = not line.is_closed and each.from <= speck * line.grain
+    is_at_end = not line.is_closed and each.to >= line.length() - speck * line.grain
+    if is_whisker and not (is_at_start or is_at_end) { return none }
+    Span {
+      from: if is_at_start { 0.0 } else { each.from },
+      to: if is_at_end { line.length() } else { each.to },
+    }
+  })
+}
+
+// Restores the bare stretches of a line that a stroke runs along.
+pub fn drawn_over(finish: Finish, line: Curve, stroke: Curve) -> Finish {
+  if finish.bare.is_empty() { return finish }
+  runs = shadows(Span { from: 0.0, to: stroke.length() }, stroke, line)
+  laps = if line.is_closed { [-line.length(), 0.0, line.length()].list() } else { [0.0].list() }
+  bare = finish.bare.filter(span => {
+    overlaps = runs.flat_map(
+      run => laps.map(lap => max(min(run.to + lap, span.to) - max(run.from + lap, span.from), 0.0))
+    )
+    overlaps.sum() <= longest_overrun * stroke.grain + hair
+  })
+
+  Finish { ..finish, bare }
+}
+
+// The stretches of a line that lie beside a span of another curve.
+fn shadows(span: Span, source: Curve, line: Curve) -> List<Span> {
+  if source.is_dot() or line.is_dot() { return [] }
+  skip = longest_skip * source.wobble()
+  var runs = List<List<F64>>(), last_place = -F64.infinity(), last_step = 0.0
+  for place in span.places(source.step) {
+    step = step_beside(place / source.step, source, line) else continue
+    stride = line.steps_between(last_step, step)
+    if place - last_place > skip or stride.abs() * line.step > skip {
+      runs.push([step])
+      last_step = step
+    } else {
+      last_step += stride
+      runs[runs.size - 1].push(last_step)
+    }
+
+    last_place = place
+  }
+
+  runs
+    .map(run => {
+      steps = run.sorted_by(step => step)
+      from = steps[0] * line.step
+      Span { from, to: min(steps[steps.size - 1] * line.step, from + line.length()) }.on(line)
+    })
+    .filter(shadow => shadow.length() > hair)
+}
+
+// Where a line passes a position on another curve. Each has to be about the nearest to the other,
+// since the line may have stopped short, or only pass by on the far side of a narrow shape.
+fn step_beside(step: F64, source: Curve, line: Curve) -> F64? {
+  i = step.floor().to_int_clamped()
+  spot = source.point_at(i).mix(source.point_at(i + 1), step - step.floor())
+  foot = line.foot(spot, heading: source.headings[source.index_of(i)])
+  back = source.foot(foot.point, heading: foot.heading)
+  is_mutual = source.steps_between(step, back.place).abs() * source.step <= source.wobble()
+  if is_mutual { foot.place } else { none }
+}
