@@ -27,7 +27,7 @@ pub fn Artwork.of(sketch: Sketch, pen: Pen) -> Artwork? {
 }
 
 fn inked_points(bundle: Bundle) -> List<Point> {
-  if bundle.finish.is_plain() { return bundle.line.points }
+  if bundle.finish.is_whole() { return bundle.line.points }
   Inking(bundle.line, bundle.finish).pieces.flat_map(piece => piece.points)
 }
 

@@ -29,6 +29,8 @@ pub type Bundle {
   claim identical(@line, line_through(@strokes))
   // The pad never gathers strokes into a line that leaves them, or that leaves one without ink.
   claim @status != :gathered or @strokes.size == 1 or is_faithful(@line, @strokes)
+  // Ink is only added or bent within reach of an end of the line that the pad inked.
+  claim @finish.is_within_reach(@line)
   // The ink of a lone stroke passes near all that was drawn, or is just what was drawn.
   claim @strokes.size > 1
     or keeps_to(@line, @strokes[0].trace)
@@ -125,10 +127,12 @@ pub fn Bundle.has_ink(self) -> Bool {
   @status != :lifted and not @finish.inked_spans(@line).is_empty()
 }
 
-pub fn Bundle.with_finish(self, finish: Finish) -> Bundle {
-  claim identical(result, Bundle { ..self, finish })
+// It's none if the finish would put ink out of reach of the line's ends.
+pub fn Bundle.with_finish(self, finish: Finish) -> Bundle? {
+  claim (result is not none) == finish.is_within_reach(@line)
+  claim if result is some(bundle) { identical(bundle, Bundle { ..self, finish }) }
 
-  Bundle { ..self, finish }
+  if finish.is_within_reach(@line) { Bundle { ..self, finish } } else { none }
 }
 
 // Restores the bare stretches that one of its strokes runs along.

@@ -1,12 +1,46 @@
 // What Trim and Neaten have done to a line. The line itself stays as the pad inked it.
 import json { Json }
 import ./curve { Curve }
+import ./geometry { Point, distance, path_length }
 import ./track { Span, hair }
+
+// Places grow toward a line's last end.
+pub table End | outward: F64 {
+  first       | -1.0
+  last        | 1.0
+}
+
+pub fn End.of(self, span: Span) -> F64 {
+  if self == :first { span.from } else { span.to }
+}
+
+// The span between a place and one that's further toward this end.
+pub fn End.span(self, inner: F64, outer: F64) -> Span {
+  if self == :first { Span { from: outer, to: inner } } else { Span { from: inner, to: outer } }
+}
+
+// A piece that Neaten added. It leaves the line at `root`, and takes the place of all that's
+// beyond, so its own places go on from there. Without it, the ink would stop at `stop`.
+pub data Tail { root: F64, stop: F64, points: List<Point> } where points.size >= 2
+
+pub data Ending { tail: Tail? = none }
 
 // Bare stretches that touch are kept apart, so that a flick can restore one and leave the other.
 // On a loop, one that passes the start ends at a place beyond the loop's length.
-pub data Finish { bare: List<Span> = [] }
+pub data Finish { bare: List<Span> = [], first: Ending = Ending {}, last: Ending = Ending {} }
+
+pub Tail is Json
+pub Ending is Json
 pub Finish is Json
+
+pub fn Finish.at(self, end: End) -> edit Ending {
+  if end == :first { @first } else { @last }
+}
+
+// Whether the ink is just the line that the pad inked.
+pub fn Finish.is_whole(self) -> Bool {
+  @bare.is_empty() and @first.tail is none and @last.tail is none
+}
 
 pub fn Finish.is_plain(self) -> Bool { self == Finish {} }
 
@@ -18,10 +52,51 @@ pub fn reach_of(line: Curve) -> F64 {
   min(longest_reach * line.grain, line.length() / 4.0) + 10.0 * hair
 }
 
+pub fn whole_of(line: Curve) -> Span { Span { from: 0.0, to: line.length() } }
+
+// Whether all that's been added to a line, or bent, is within reach of the end that the pad gave
+// it.
+pub fn Finish.is_within_reach(self, line: Curve) -> Bool {
+  (@first.tail is not some(tail) or tail.is_within_reach(:first, line))
+    and (@last.tail is not some(tail) or tail.is_within_reach(:last, line))
+}
+
+pub fn Tail.is_within_reach(self, end: End, line: Curve) -> Bool {
+  tip = line.points[if end == :first { 0 } else { line.steps() }]
+  not line.is_closed
+    and (@root - end.of(whole_of(line))).abs() <= reach_of(line)
+    and @points.all(point => distance(point, tip) <= reach_of(line))
+}
+
+// The place where a line ends, with its tail if it has one.
+pub fn Finish.limit(self, end: End, line: Curve) -> F64 {
+  tail = @at(end).tail else return end.of(whole_of(line))
+  tail.root + end.outward * path_length(tail.points)
+}
+
 // The stretches of a line that have ink, in order.
 pub fn Finish.inked_spans(self, line: Curve) -> List<Span> {
-  whole = Span { from: 0.0, to: line.length() }
+  whole = Span { from: @limit(:first, line), to: @limit(:last, line) }
   if line.is_closed { left_of_loop(whole, @bare) } else { left_of(whole, @bare) }
+}
+
+// Takes off a tail, which leaves the end as it was without it.
+pub fn Finish.drop_tail(edit self, end: End, line: Curve) {
+  tail = @at(end).tail.take() else return
+  own_end = end.of(whole_of(line))
+  var kept = List<Span>()
+  for span in @bare {
+    inner = if end == :first { span.to } else { span.from }
+    if (end.of(span) - tail.root) * end.outward <= -hair {
+      kept.push(span)
+    } else if (inner - tail.root) * end.outward < 0.0 {
+      // What the tail was joined to is bare, so there's nothing to go back to.
+      kept.push(end.span(inner, tail.stop))
+    }
+  }
+
+  if (own_end - tail.stop) * end.outward > hair { kept.push(end.span(tail.stop, own_end)) }
+  @bare = kept
 }
 
 // The parts of a span that none of the bare ones covers, in order.

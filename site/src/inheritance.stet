@@ -1,7 +1,7 @@
 // What becomes of a finish when a stroke, a split or a merge changes the line under it.
 import ./course { longest_skip }
 import ./curve { Curve }
-import ./finish { Finish, reach_of }
+import ./finish { End, Finish, reach_of, whole_of }
 import ./track { Span, hair }
 
 // In pixels, how far a new stroke can run along a bare stretch and leave it bare.
@@ -10,11 +10,14 @@ const longest_overrun = 20.0
 // In pixels. If a line's end was bare, and it grows by no more than this, the new end is bare too.
 const speck = 8.0
 
-// The finish of a line that's made from some earlier ones. Their bare stretches stay bare.
+// The finish of a line that's made from some earlier ones. Their bare stretches stay bare, but
+// their tails go, since the ends may have moved.
 pub fn inherited(line: Curve, earlier: [(Frozen<Curve>, Finish)]) -> Finish {
   var bare = List<Span>()
   for (source, finish) in earlier {
-    for span in finish.bare { bare.append(moved(span, source, line)) }
+    var without_tails = finish
+    for end in End.all { without_tails.drop_tail(end, source) }
+    for span in without_tails.bare { bare.append(moved(span, source, line)) }
   }
 
   Finish { bare }
@@ -41,7 +44,7 @@ fn moved(span: Span, source: Curve, line: Curve) -> List<Span> {
 // Restores the bare stretches of a line that a stroke runs along.
 pub fn drawn_over(finish: Finish, line: Curve, stroke: Curve) -> Finish {
   if finish.bare.is_empty() { return finish }
-  runs = shadows(Span { from: 0.0, to: stroke.length() }, stroke, line)
+  runs = shadows(whole_of(stroke), stroke, line)
   laps = if line.is_closed { [-line.length(), 0.0, line.length()].list() } else { [0.0].list() }
   bare = finish.bare.filter(span => {
     overlaps = runs.flat_map(

@@ -3,7 +3,7 @@ import json { Json }
 import ./bezier { coordinates, curves_through, tangent }
 import ./corner { Corner, corners, sharpened }
 import ./curve { Curve }
-import ./finish { Finish }
+import ./finish { End, Finish }
 import ./geometry { Point, ease, point }
 import ./inking { Inking }
 import ./track { Span, Track }
@@ -34,7 +34,7 @@ pub fn Pen.path(self, line: Curve) -> Text {
 
 // It's empty if the whole line is bare.
 pub fn Pen.finished_path(self, line: Frozen<Curve>, finish: Finish) -> Text {
-  if finish.bare.is_empty() { return @path(line) }
+  if finish.is_whole() { return @path(line) }
   inking = Inking(line, finish)
   inking.pieces
     .map(piece => match @nib {
@@ -88,7 +88,7 @@ pub fn center_of_piece(piece: Track, line: Curve) -> Text {
 // The brush only tapers toward an end that's untouched. It has its whole body at any other.
 fn outline_of_piece(piece: Track, inking: Inking, width: F64) -> Text {
   (line, span) = (inking.line, piece.span())
-  untouched = [span.from, span.to].filter(place => inking.is_untouched_end(place))
+  untouched = End.all.filter(end => inking.is_untouched(span, end)).map(end => end.of(span))
   taper = min(taper_of(line), span.length())
   var path = ""
   for places in stretches_of_piece(piece, line) {

@@ -129,7 +129,7 @@ fn rebundled(
     result.size == 1 and identical(result[0].strokes, strokes)
   }
 
-  if Bundle.of(strokes, status) is some(bundle) { return [bundle.with_finish(finish)] }
+  if Bundle.of(strokes, status) is some(bundle) { return [bundle.with_finish(finish) else bundle] }
   parts = settle_all(strokes, eagerness)
   if status == :gathered { parts } else { parts.map(part => part.with_status(status)) }
 }
@@ -254,7 +254,7 @@ pub fn Sketch.refinish(edit self, finishes: [Finish]) {
   var next = 0
   for at in 0..@bundles.size {
     if @bundles[at].status == :lifted { continue }
-    @bundles[at] = @bundles[at].with_finish(finishes[next])
+    @bundles[at] = @bundles[at].with_finish(finishes[next]) else panic("A tail is out of reach.")
     next += 1
   }
 }

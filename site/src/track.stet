@@ -85,6 +85,11 @@ pub fn Track.heading_at(self, place: F64, blur: F64) -> Point {
   direction(@point_at(place - blur), @point_at(place + blur))
 }
 
+// The next track has to start at the point and the place where this one stops.
+pub fn Track.followed_by(self, next: Track) -> Track {
+  Track(@points + next.points[1..], @places + next.places[1..], @corners + next.corners)
+}
+
 pub fn Track.part(self, span: Span) -> Track {
   first = @places.partition_point(each => each <= span.from + hair)
   last = max(@places.partition_point(each => each < span.to - hair), first)

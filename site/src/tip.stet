@@ -1,0 +1,84 @@
+// A tip is where a piece of ink stops. These are the ways in which Neaten can move one.
+import ./finish { End, Finish, Tail, reach_of }
+import ./geometry { Point, direction }
+import ./inking { Inking }
+import ./track { Span, hair }
+
+pub data Tip {
+  // The position of its line among the inked ones.
+  ink: Int,
+  end: End,
+  piece: Span,
+  point: Point,
+  // Straight on, away from the ink.
+  heading: Point,
+  reach: F64,
+  // Whether it's an end of the whole line, and not the edge of a bare stretch between two pieces.
+  is_outermost: Bool,
+}
+
+pub fn tips_of(inks: [Inking], i: Int) -> List<Tip> {
+  ink = inks[i]
+  if ink.line.is_dot() or (ink.line.is_closed and ink.finish.is_whole()) { return [] }
+  var tips = List<Tip>()
+  for k, piece in ink.pieces {
+    for end in End.all {
+      place = end.of(piece.span())
+      point = ink.route.point_at(place)
+      tips.push(Tip {
+        ink: i,
+        end,
+        piece: piece.span(),
+        point,
+        heading: direction(ink.route.point_at(place - end.outward * ink.line.step), point),
+        reach: reach_of(ink.line),
+        is_outermost: k == (if end == :first { 0 } else { ink.pieces.size - 1 }),
+      })
+    }
+  }
+
+  tips
+}
+
+pub fn Tip.place(self) -> F64 { @end.of(@piece) }
+
+// The place that's some way back along its piece, or at the piece's other end.
+pub fn Tip.behind(self, length: F64) -> F64 {
+  @place() - @end.outward * min(length, @piece.length())
+}
+
+// A bare stretch that's already at the tip grows, so that one flick still restores all of it.
+pub fn Tip.cut_back(self, to: F64, ink: Inking) -> Finish {
+  var finish = ink.finish, is_grown = false
+  for edit span in finish.bare {
+    edge = if @end == :first { span.to } else { span.from }
+    if ink.way_between(edge, @place()) > hair { continue }
+    span = @end.span(edge + (to - @place()), @end.of(span)).on(ink.line)
+    is_grown = true
+  }
+
+  if not is_grown { finish.bare.push(@end.span(to, @place())) }
+  finish
+}
+
+// Sends the ink on from a place, through some points. It's none if they're out of reach of the end
+// that the pad gave the line, however near they are to where the ink stops now.
+pub fn Tip.led_on(self, from: F64, points: [Point], ink: Inking) -> Finish? {
+  if not @is_outermost { return none }
+  var tail = Tail { root: from, stop: @place(), points: [ink.route.point_at(from)] + points }
+  if ink.finish.at(@end).tail is some(earlier) {
+    if (from - earlier.root) * @end.outward > hair {
+      kept = ink.route.part(@end.span(earlier.root, from)).points
+      tail.points = (if @end == :first { kept.reversed() } else { kept }) + points
+      tail.root = earlier.root
+    }
+
+    if (@place() - earlier.root) * @end.outward > 0.0 { tail.stop = earlier.stop }
+  }
+
+  if not tail.is_within_reach(@end, ink.line) { return none }
+  var finish = ink.finish
+  finish.bare.retain(span => (@end.of(span) - @place()) * @end.outward < 0.0)
+  finish.at(@end).tail = tail
+  finish
+}
