@@ -5,7 +5,7 @@ import ./track { Track, hair }
 // A place on each track, the other's point there, and how far apart the two are.
 pub data Contact { place: F64, other_place: F64, point: Point, gap: F64, is_crossing: Bool }
 
-// Where each step of a track comes nearest to each step of another, if that's `near` or nearer.
+// Where a step of one track crosses a step of another, or has an end that's `near` to it or nearer.
 // They're in order along the first.
 pub fn contacts(track: Track, other: Track, near: F64) -> List<Contact> {
   var found = List<Contact>()
@@ -37,35 +37,35 @@ fn search(
     search(edit found, a, a_from, a_to, b, b_from, b_middle, near)
     search(edit found, a, a_from, a_to, b, b_middle, b_to, near)
   } else {
-    contact = nearest_approach(a, a_from, b, b_from)
-    if contact.gap <= near { found.push(contact) }
+    add_contacts(edit found, a, a_from, b, b_from, near)
   }
 }
 
-fn nearest_approach(a: Track, i: Int, b: Track, j: Int) -> Contact {
+// Two steps that don't cross come nearest at an end of one. If they overlap, that's a tie.
+fn add_contacts(edit found: List<Contact>, a: Track, i: Int, b: Track, j: Int, near: F64) {
   (p, q, r, s) = (a.points[i], a.points[i + 1], b.points[j], b.points[j + 1])
-  crossing = crossing_shares(p, q - p, r, s - r)
-  is_crossing = crossing is some((t, u)) and 0.0 <= t <= 1.0 and 0.0 <= u <= 1.0
-  ends = [
-    (0.0, share_along(r, s, p)),
-    (1.0, share_along(r, s, q)),
-    (share_along(p, q, r), 0.0),
-    (share_along(p, q, s), 1.0),
-  ]
-  best = if is_crossing {
-    crossing
-  } else {
-    ends.min_by(((t, u)) => distance(p.mix(q, t), r.mix(s, u)))
+  var crossing = crossing_shares(p, q - p, r, s - r)
+  if crossing is some((t, u)) and not (0.0 <= t <= 1.0 and 0.0 <= u <= 1.0) { crossing = none }
+  shares: List<(F64, F64)> = if crossing is some(both) { [both] } else {
+    [
+      (0.0, share_along(r, s, p)),
+      (1.0, share_along(r, s, q)),
+      (share_along(p, q, r), 0.0),
+      (share_along(p, q, s), 1.0),
+    ]
   }
 
-  (share, other_share) = best else panic("Two steps come nearest somewhere.")
-  point = r.mix(s, other_share)
-  Contact {
-    place: a.places[i] + (a.places[i + 1] - a.places[i]) * share,
-    other_place: b.places[j] + (b.places[j + 1] - b.places[j]) * other_share,
-    point,
-    gap: distance(p.mix(q, share), point),
-    is_crossing,
+  for (share, other_share) in shares {
+    point = r.mix(s, other_share)
+    gap = distance(p.mix(q, share), point)
+    if gap > near { continue }
+    found.push(Contact {
+      place: a.places[i] + (a.places[i + 1] - a.places[i]) * share,
+      other_place: b.places[j] + (b.places[j + 1] - b.places[j]) * other_share,
+      point,
+      gap,
+      is_crossing: crossing is not none,
+    })
   }
 }
 

@@ -1,6 +1,8 @@
 // Neaten mends the ends that overshoot a junction, or stop short of one.
-import ./contact { Contact }
-import ./finish { Finish }
+import ./bezier { Bezier }
+import ./contact { Contact, contacts, crossing_shares }
+import ./finish { Finish, reach_of, whole_of }
+import ./geometry { Bounds, Point, direction, distance }
 import ./inking { Inking, leading_out }
 import ./junction { junctions }
 import ./sketch { Sketch, differs_only_in_finish }
@@ -11,8 +13,23 @@ import ./track { Track, hair }
 // pen would show a wider gap.
 const touching = 0.5
 
+// The cosine of 30 degrees. Two ends face each other if each points at the other as nearly as this,
+// and they're short of a corner if they'd have to turn by more.
+const straight_on = 0.866
+
+// In reaches. Two lines run side by side if, this far back from an end, they've parted by less than
+// this.
+const look_back = 3.0
+const widest_parting = 0.75
+
+// In reaches, how much of a line bends when it curves in.
+const bend_length = 0.9
+
+// How many steps a curved tail has.
+const tail_steps = 6
+
 // In the order that they're tried.
-type Rule = cut_back | carry_on
+type Rule = cut_back | carry_on | meet | curve_in
 
 // Returns how many ends it changed.
 pub fn neaten(edit sketch: Sketch) -> Int {
@@ -71,11 +88,13 @@ fn sweep(edit inks: List<Inking>, edit loose: List<Int>, last_rule: Rule) -> Boo
 fn mend(tip: Tip, edit inks: List<Inking>, last_rule: Rule) -> Bool {
   for rule in Rule.all[..=Int(last_rule)] {
     found = match rule {
-      :cut_back => cut_back(tip, inks)
-      :carry_on => carried_on(tip, inks)
+      :cut_back => cut_back(tip, inks).map(finish => [(tip.ink, finish)].list())
+      :carry_on => carried_on(tip, inks).map(finish => [(tip.ink, finish)].list())
+      :meet => nearest_meeting(tip, inks)?.finishes
+      :curve_in => curved_in(tip, inks).map(finish => [(tip.ink, finish)].list())
     }
 
-    inks[tip.ink] = Inking(inks[tip.ink].line, found else continue)
+    for (i, finish) in found else continue { inks[i] = Inking(inks[i].line, finish) }
     return true
   }
 
@@ -100,5 +119,111 @@ fn cut_back(tip: Tip, inks: [Inking]) -> Finish? {
 fn carried_on(tip: Tip, inks: [Inking]) -> Finish? {
   ahead = leading_out(tip.end, tip.place(), [tip.point, tip.point + tip.heading * tip.reach])
   met = try nearest_junction(ahead, tip, inks)
+
+  // If all that it would touch is an end that faces it, each has to come halfway. Otherwise the
+  // brush would be pinched there.
+  if nearest_meeting(tip, inks) is some(meeting)
+      and faces(tip, meeting.other)
+      and distance(meeting.other.point, met.point) <= inks[tip.ink].line.step {
+    return none
+  }
+
   tip.led_on(tip.place(), [met.point], inks[tip.ink])
+}
+
+// The other end, and the finish that each line gets.
+type Meeting { other: Tip, finishes: List<(Int, Finish)> }
+
+fn nearest_meeting(tip: Tip, inks: [Inking]) -> Meeting? {
+  spot = Bounds { low: tip.point, high: tip.point }
+  var others = List<Tip>()
+  for i, ink in inks {
+    if ink.bounds.is_within(tip.reach + reach_of(ink.line), spot) {
+      others.append(tips_of(inks, i))
+    }
+  }
+
+  for other in others.sorted_by(each => distance(each.point, tip.point)) {
+    (ours, theirs) = ways_to_meet(tip, other) else continue
+    if is_at_junction(other, inks) or cut_back(other, inks) is not none { continue }
+    first = tip.led_on(tip.place(), ours, inks[tip.ink]) else continue
+    ink = if other.ink == tip.ink { Inking(inks[tip.ink].line, first) } else { inks[other.ink] }
+    second = other.led_on(other.place(), theirs, ink) else continue
+    return Meeting { other, finishes: [(tip.ink, first), (other.ink, second)] }
+  }
+
+  none
+}
+
+// The points that would take each of two ends to the other.
+fn ways_to_meet(a: Tip, b: Tip) -> (List<Point>, List<Point>)? {
+  if faces(a, b) {
+    handle = distance(a.point, b.point) / 3.0
+    bridge = Bezier {
+      from: a.point,
+      out: a.point + a.heading * handle,
+      into: b.point + b.heading * handle,
+      to: b.point,
+    }
+
+    points = List.filled_by(2 * tail_steps + 1, i => bridge.at(F64(i) / F64(2 * tail_steps)))
+    return (points[1..=tail_steps].list(), points[tail_steps..2 * tail_steps].reversed())
+  }
+
+  if a.heading.dot(-b.heading) > straight_on { return none }
+  (to_a, to_b) = try crossing_shares(a.point, a.heading, b.point, b.heading)
+  if not (hair < to_a <= a.reach and hair < to_b <= b.reach) { return none }
+  corner = a.point + a.heading * to_a
+  ([corner], [corner])
+}
+
+fn faces(a: Tip, b: Tip) -> Bool {
+  across = direction(a.point, b.point)
+  distance(a.point, b.point) <= min(a.reach, b.reach)
+    and a.heading.dot(across) >= straight_on
+    and b.heading.dot(-across) >= straight_on
+}
+
+fn curved_in(tip: Tip, inks: [Inking]) -> Finish? {
+  spot = Bounds { low: tip.point, high: tip.point }
+  var choices = List<Contact>()
+  for i, ink in inks {
+    if i == tip.ink or not ink.bounds.is_within(tip.reach / 2.0, spot) { continue }
+    for piece in ink.pieces {
+      met = nearest_on(piece, tip.point, tip.reach / 2.0) else continue
+      if not runs_beside(tip, inks[tip.ink], piece, met) { choices.push(met) }
+    }
+  }
+
+  bent_to(try choices.min_by(met => met.gap), tip, inks[tip.ink])
+}
+
+fn nearest_on(piece: Track, spot: Point, near: F64) -> Contact? {
+  contacts(Track.through([spot, spot]), piece, near).min_by(met => met.gap)
+}
+
+// The other piece may stop before the look back does, so the gap there is taken to the way that it
+// was heading. If it stops before it's even level with the tip, the two are end to end.
+fn runs_beside(tip: Tip, ink: Inking, piece: Track, met: Contact) -> Bool {
+  back = ink.route.point_at(tip.behind(look_back * tip.reach))
+  level = nearest_on(piece, back, distance(back, met.point) + hair) else met
+  heading = piece.heading_at(level.other_place, ink.line.step)
+  (level.point - tip.point).dot(tip.heading) < 0.0
+    and heading.length() > 0.0
+    and heading.cross(back - level.point).abs() < met.gap + widest_parting * tip.reach
+}
+
+// The bend grows from nothing, so the line has no kink where it starts.
+fn bent_to(met: Contact, tip: Tip, ink: Inking) -> Finish? {
+  short_by = max((tip.end.of(whole_of(ink.line)) - tip.place()) * tip.end.outward, 0.0)
+  length = min(bend_length * tip.reach - short_by, tip.piece.length() / 2.0)
+  if length < met.gap { return none }
+  from = tip.behind(length)
+  points = List.filled_by(tail_steps, i => {
+    share = F64(i + 1) / F64(tail_steps)
+    ink.route.point_at(from + (tip.place() - from) * share)
+      + (met.point - tip.point) * (share * share)
+  })
+
+  tip.led_on(from, points, ink)
 }

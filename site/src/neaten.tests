@@ -1,5 +1,6 @@
-import ./scenes { ink_of, look_like, posts }
-import ./shapes { line, path }
+import ./ruler { gap_to }
+import ./scenes { clean_box, dome, ink_of, look_like, posts, rough_box }
+import ./shapes { line, path, polar }
 import ./sketch { groups, sketch_of }
 import ./trim { sunset, trim_across }
 
@@ -102,4 +103,89 @@ test "a stroke over a neatened line leaves its whisker bare, and its tail to be 
   for x in [302.0, 402.0] { sketch.draw(line(x, 260.0, x, 340.0), 1.0) }
   expect feet(sketch) == [390, 400, 370, 430]
   expect pressed(edit sketch) == 1 and feet(sketch) == [400, 400, 370, 430]
+}
+
+pub fn all_ink(sketch: Sketch) -> List<List<Point>> {
+  sketch.inked().flat_map(bundle => ink_of(sketch, bundle.id()))
+}
+
+test "one press makes a box of four rough sides, in whatever order and way they were drawn" {
+  (first, stride, is_backward) = (each(0..4), each(1, 3), each(false, true))
+  sides = List.filled_by(4, i => rough_box()[(first + i * stride) % 4])
+  var sketch = sketch_of(sides.map(side => if is_backward { side.reversed() } else { side }))
+  expect pressed(edit sketch) == 8 and look_like(all_ink(sketch), [clean_box()], within: 0.05)
+  expect groups(sketch) == [[0], [1], [2], [3]]
+}
+
+test "a small cross and hatching are left alone" {
+  var sketch = Sketch(eagerness: 0)
+  sketch.draw(line(385.0, 300.0, 415.0, 300.0), 1.0)
+  sketch.draw(line(400.0, 285.0, 400.0, 315.0), 1.0)
+  for x in [500.0, 509.0, 518.0, 527.0] { sketch.draw(line(x, 250.0, x, 350.0), 1.0) }
+  expect sketch.bundles.size == 6 and pressed(edit sketch) == 0
+}
+
+type Lean = Int where -1 <= it <= 1
+type Stagger = Int where -20 <= it <= 20
+type Hatching = List<(Lean, Stagger, Stagger, Bool)> where it.size <= 8
+
+test "so is hatching that's ragged" (strokes: Hatching) {
+  var sketch = Sketch(eagerness: 0)
+  for i, (lean, top, bottom, is_upward) in strokes {
+    x = 9.0 * F64(i)
+    trace = line(x - F64(lean), F64(top), x + F64(lean), 100.0 + F64(bottom))
+    sketch.draw(if is_upward { trace.reversed() } else { trace }, 1.0)
+  }
+
+  expect pressed(edit sketch) == 0
+}
+
+test "two ends that face each other each come halfway, and are still two lines" {
+  y = each(300.0, 304.0)
+  var sketch = sketch_of([line(200.0, 300.0, 394.0, 300.0), line(406.0, y, 600.0, y)])
+  expect pressed(edit sketch) == 2 and sketch.inked().size == 2
+  expect look_like(
+    all_ink(sketch),
+    [path([(200.0, 300.0), (394.0, 300.0), (406.0, y), (600.0, y)])],
+    within: 0.7,
+  )
+  expect gap_to(ink_of(sketch, 0)[0], ink_of(sketch, 1)[0][0]) < 0.02
+}
+
+test "ends meet across a gap within reach, or at a corner of over 30 degrees that each can reach" {
+  (turn, short_by, changed) = each(
+    (0.0, 10.0, 2),
+    (0.0, 11.0, 0),
+    (25.0, 15.0, 0),
+    (35.0, 15.0, 2),
+    (90.0, 20.0, 2),
+    (90.0, 21.0, 0),
+  )
+  var sketch =
+    sketch_of([180.0, turn].map(angle => [polar(200.0, angle), polar(short_by, angle)].list()))
+  expect pressed(edit sketch) == changed
+}
+
+test "a line's own two ends can meet at a corner" {
+  corners = [(500.0, 200.0), (500.0, 400.0), (300.0, 400.0)]
+  var sketch = sketch_of([path([(312.0, 200.0)] + corners + [(300.0, 215.0)])])
+  expect pressed(edit sketch) == 2 and look_like(all_ink(sketch), [clean_box()])
+}
+
+test "the top of each wall curves in to touch a circle, and nothing else moves" {
+  var sketch = sketch_of(dome())
+  expect pressed(edit sketch) == 2 and sketch.bundles[0].is_untouched()
+  for (id, x) in [(1, 335.0), (2, 465.0)] {
+    [wall] = ink_of(sketch, id) else panic("A wall is one piece.")
+    expect gap_to(ink_of(sketch, 0)[0], wall[0]) < 0.3
+    expect wall.all(at => at.y < 272.0 or (at.x - x).abs() < 0.3)
+  }
+}
+
+test "an end curves in to a line that's within half its reach, and parts from it by over 14 degrees" {
+  (angle, gap, changed) = each((20.0, 9.5, 1), (20.0, 10.5, 0), (16.0, 8.0, 1), (13.0, 8.0, 0))
+  slope = [polar(0.0, 0.0), polar(200.0, angle)].list()
+  var sketch = Sketch(eagerness: 0)
+  for trace in [line(100.0, 300.0 - gap, 800.0, 300.0 - gap), slope] { sketch.draw(trace, 1.0) }
+  expect pressed(edit sketch) == changed
 }

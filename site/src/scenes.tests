@@ -3,7 +3,7 @@ import ./geometry { Point, point, snapped }
 import ./pen { Pen }
 import ./readback { parts_of }
 import ./ruler { gap_to, widest_gap }
-import ./shapes { arc, line }
+import ./shapes { arc, line, path }
 import ./sketch { Sketch }
 
 pub fn sun_and_horizon() -> List<List<Point>> {
@@ -29,4 +29,22 @@ pub fn look_like(pieces: [List<Point>], shapes: [List<Point>], within: F64 = 0.5
 
 pub fn is_inked_at(pieces: [List<Point>], x: F64, y: F64) -> Bool {
   pieces.any(piece => gap_to(piece, point(x, y)) <= 2.0)
+}
+
+// Two corners are overshot by one side, one by both, and one by neither.
+pub fn rough_box() -> List<List<Point>> {
+  [
+    line(288.0, 200.0, 512.0, 200.0), line(500.0, 188.0, 500.0, 390.0),
+    line(490.0, 400.0, 288.0, 400.0), line(300.0, 390.0, 300.0, 212.0),
+  ]
+}
+
+pub fn clean_box() -> List<Point> {
+  path([(300.0, 200.0), (500.0, 200.0), (500.0, 400.0), (300.0, 400.0), (300.0, 200.0)])
+}
+
+// A circle that's drawn from its lowest point, between two walls that just miss it.
+pub fn dome() -> List<List<Point>> {
+  circle = arc(60.0, 90.0, 450.0).map(at => snapped(at - point(0.0, 50.0)))
+  [circle, line(335.0, 250.0, 335.0, 450.0), line(465.0, 250.0, 465.0, 450.0)]
 }
