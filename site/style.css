@@ -201,7 +201,7 @@
 .help .shortcuts { display: block; columns: 2; column-gap: 40px; font-size: 0.9rem }
 
 /* The dock reaches the zoom buttons, so they move up. */
-@media (width < 1120px) {
+@media (width < 1260px) {
   .zoom { bottom: 84px }
 }
 
@@ -211,13 +211,17 @@
   .tally { font-size: 0.8rem }
   .top-bar > button { width: 38px; padding: 0 }
   .word { position: absolute; width: 1px; height: 1px; overflow: hidden; clip-path: inset(50%) }
-  .zoom { bottom: 180px; right: 2px }
   .hint { font-size: 0.9rem; line-height: 1.25 }
   .toasts { --toasts-inset: 60px 10px auto auto }
+}
+
+/* The dock doesn't fit in one row. */
+@media (width < 1020px) {
+  .zoom { bottom: 180px; right: 2px }
 
   .dock {
     display: grid;
-    grid-template: "tools tools steps" "eagerness layers layers" / 1fr auto auto;
+    grid-template: "tools tools neaten steps" "eagerness layers layers layers" / 1fr auto auto auto;
     gap: 4px 0;
     width: min(100%, 26rem);
   }
@@ -225,7 +229,8 @@
   .cluster { padding: 0 6px }
   .cluster + .cluster { border: 0 }
   .tools { grid-area: tools }
-  .tools button { flex: 1; flex-direction: column; gap: 2px; height: auto; padding: 5px 0; font-size: 0.75rem }
+  .neaten { grid-area: neaten }
+  :is(.tools, .neaten) button { flex: 1; flex-direction: column; gap: 2px; height: auto; padding: 5px 0; font-size: 0.75rem }
   .steps { grid-area: steps }
   .eagerness { grid-area: eagerness; width: auto; padding-inline: 12px 6px }
   .layers { grid-area: layers; gap: 2px }

@@ -9,6 +9,7 @@ import ./tool { Tool }
 
 pub type Order =
   | pick_up(Tool)
+  | neaten
   | show(Layers)
   | adjust(by: Int)
   | zoom(factor: F64)
@@ -27,6 +28,7 @@ pub live commands: List<Command<Order>> = [
   Command { id: :pick_up(:merge), label: "Merge", keys: "m" },
   Command { id: :pick_up(:lift), label: "Lift", keys: "l" },
   Command { id: :pick_up(:trim), label: "Trim", keys: "t" },
+  Command { id: :neaten, label: "Neaten", keys: "n" },
   Command { id: :drop_flick, label: "Call off a flick", keys: "escape" },
   Command { id: :adjust(-1), label: "Less eager", keys: "[" },
   Command { id: :adjust(1), label: "More eager", keys: "]" },
@@ -48,6 +50,7 @@ pub live commands: List<Command<Order>> = [
 pub fn obey(order: Order) {
   match order {
     :pick_up(tool) => desk.pick_up(tool)
+    :neaten => desk.neaten()
     // The other tools always show both layers, so this would seem to do nothing with one in hand.
     :show(layers) => {
       look.show(layers)

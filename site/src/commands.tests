@@ -57,11 +57,13 @@ test "the help opens and closes, and keys do nothing behind it" {
   expect tab.attribute("Draw", "aria-pressed") == "true"
 }
 
-test "every control fits on a phone" {
+test "every control fits on a phone, and in the narrowest window of each other layout" {
   tab = open_tab("/")
-  tab.resize(360, 700)
-  for box in tab.bounding_boxes(css("button, input")) {
-    expect box.x >= 0.0 and box.x + box.width <= 360.0 and box.y + box.height <= 700.0
+  for width in [360, 860, 1020] {
+    tab.resize(width, 700)
+    for box in tab.bounding_boxes(css("button, input")) {
+      expect box.x >= 0.0 and box.x + box.width <= F64(width) and box.y + box.height <= 700.0
+    }
   }
 }
 

@@ -37,6 +37,12 @@ pub fn use_tool(tool: Tool, trace: [Point], grain: F64) {
   end_step()
 }
 
+pub fn neaten() {
+  changed = @draft.neaten()
+  toasts.show("Neaten changed {changed.with_noun("end", "ends")}.", duration: 4s)
+  if changed > 0 { end_step() }
+}
+
 pub fn set_eagerness(eagerness: Eagerness) {
   if @draft.set_eagerness(eagerness) { end_step() }
 }

@@ -17,7 +17,7 @@ pub view Dock() {
         {desk.tool.hint}
       }
     </p>
-    <div class="dock"><Tools/><EagernessSlider/><LayerSwitch/><Steps/></div>
+    <div class="dock"><Tools/><NeatenButton/><EagernessSlider/><LayerSwitch/><Steps/></div>
   </footer>
 }
 
@@ -37,6 +37,12 @@ view Tools() {
         {tool.label}
       </button>
     }
+  </div>
+}
+
+view NeatenButton() {
+  <div class="cluster neaten">
+    <button class="ghost" on.click={desk.neaten()}><Icon name={icons.wand_sparkles}/>"Neaten"</button>
   </div>
 }
 

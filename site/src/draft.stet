@@ -5,7 +5,8 @@ import ./curve { Curve }
 import ./flick { lift_along, merge_along, split_along }
 import ./gathering { Eagerness }
 import ./geometry { Point }
-import ./sketch { Sketch }
+import ./neaten { neaten }
+import ./sketch { Sketch, differs_only_in_finish }
 import ./tool { Tool }
 import ./trim { trim_along }
 
@@ -79,6 +80,21 @@ fn apply(edit sketch: Sketch, tool: Tool, trace: [Point], grain: F64) -> Text? {
   }
 
   none
+}
+
+// Returns how many ends it changed. If that's none, it leaves no step to undo.
+pub fn Draft.neaten(edit self) -> Int {
+  claim differs_only_in_finish(@sketch, old @sketch)
+  claim if result > 0 { identical(undone(self).sketch, old @sketch) } else { identical(self, old self) }
+
+  var changed = @sketch
+  ends = neaten(edit changed)
+  if ends > 0 {
+    @history.record(replace(edit @sketch, changed))
+    @is_adjusting = false
+  }
+
+  ends
 }
 
 // Returns false if it was that already.

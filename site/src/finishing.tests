@@ -1,8 +1,9 @@
 // Trim and Neaten, as someone uses them on the page.
 import test_tabs { BrowserTab, becomes_true, css }
+import ./bezier { polyline }
 import ./geometry { Point }
 import ./readback { parts_of }
-import ./scenes { is_inked_at, look_like, posts, sun_and_horizon }
+import ./scenes { clean_box, is_inked_at, look_like, lowest, posts, rough_box, sun_and_horizon }
 import ./shapes { line }
 import ./steps { drag, hold, open_blank_sheet, tally }
 
@@ -94,3 +95,34 @@ test "what's trimmed stays so after a reload, and at any eagerness" {
     expect is_behind_the_sun(shown(tab, 2)) and saved_paths(tab).sorted() == trimmed.sorted()
   }
 }
+
+fn all_shown(tab: BrowserTab) -> List<List<Point>> {
+  List.filled_by(tab.count(css(".ink")), i => i + 1).flat_map(nth => shown(tab, nth))
+}
+
+test "Neaten makes a box in one step, says how many ends it changed, and leaves the ghosts" {
+  set_time_limit(120s)
+  tab = open_drawing(rough_box())
+  tab.click("Neaten")
+  expect tab.is_visible("Neaten changed 8 ends.") and tally(tab) == "4 strokes, 4 lines"
+  expect look_like(all_shown(tab), [clean_box()])
+  expect look_like(saved_paths(tab).flat_map(data => parts_of(data)), [clean_box()])
+  for side in rough_box() {
+    expect tab.count(css(".ghost-line[d=\"{polyline(side)}\"]")) == 1
+  }
+
+  tab.press("n")
+  expect tab.is_visible("Neaten changed 0 ends.") and look_like(all_shown(tab), [clean_box()])
+  tab.click("Undo")
+  expect look_like(all_shown(tab), rough_box())
+}
+
+test "Neaten gives the same answer at any zoom" {
+  tab = open_drawing(posts())
+  tab.click(each("Zoom in", "Zoom out"))
+  tab.click("Neaten")
+  expect tab.is_visible("Neaten changed 2 ends.") and feet_shown(tab) == [400, 400, 370, 430]
+}
+
+// How far down each post goes, to the nearest pixel.
+fn feet_shown(tab: BrowserTab) -> List<Int> { [2, 3, 4, 5].map(nth => lowest(shown(tab, nth))) }

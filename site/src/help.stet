@@ -30,6 +30,10 @@ pub view Help(on.close) {
         " bares a line from one junction to the next, so that it can pass behind something."
       </li>
       <li>
+        <b>"Neaten"</b>
+        " mends every end that overshoots another line or stops just short. To put one back, flick it with Trim."
+      </li>
+      <li>
         "Move the paper with two fingers, the wheel or the right button. Zoom in for fine detail."
       </li>
     </ul>

@@ -1,5 +1,5 @@
 import ./ruler { gap_to }
-import ./scenes { clean_box, dome, ink_of, look_like, posts, rough_box }
+import ./scenes { clean_box, dome, ink_of, look_like, lowest, posts, rough_box }
 import ./shapes { line, path, polar }
 import ./sketch { groups, sketch_of }
 import ./trim { sunset, trim_across }
@@ -10,13 +10,7 @@ pub fn neat_posts() -> Sketch {
   sketch
 }
 
-// How far down each post goes, to the nearest pixel.
-pub fn feet(sketch: Sketch) -> List<Int> {
-  [1, 2, 3, 4].map(id => {
-    (ink_of(sketch, id).flat_map(piece => piece.map(at => at.y)).max() else 0.0).round()
-      .to_int_clamped()
-  })
-}
+pub fn feet(sketch: Sketch) -> List<Int> { [1, 2, 3, 4].map(id => lowest(ink_of(sketch, id))) }
 
 // How many ends the first press changes. A second one has to change nothing.
 fn pressed(edit sketch: Sketch) -> Int {

@@ -48,3 +48,8 @@ pub fn dome() -> List<List<Point>> {
   circle = arc(60.0, 90.0, 450.0).map(at => snapped(at - point(0.0, 50.0)))
   [circle, line(335.0, 250.0, 335.0, 450.0), line(465.0, 250.0, 465.0, 450.0)]
 }
+
+// How far down some pieces go, to the nearest pixel.
+pub fn lowest(pieces: [List<Point>]) -> Int {
+  (pieces.flat_map(piece => piece.map(at => at.y)).max() else 0.0).round().to_int_clamped()
+}
