@@ -10,8 +10,16 @@ pub table End | outward: F64 {
   last        | 1.0
 }
 
+pub fn End.opposite(self) -> End {
+  if self == :first { :last } else { :first }
+}
+
 pub fn End.of(self, span: Span) -> F64 {
   if self == :first { span.from } else { span.to }
+}
+
+pub fn End.point_of(self, line: Curve) -> Point {
+  line.points[if self == :first { 0 } else { line.steps() }]
 }
 
 // The span between a place and one that's further toward this end.
@@ -23,7 +31,8 @@ pub fn End.span(self, inner: F64, outer: F64) -> Span {
 // beyond, so its own places go on from there. Without it, the ink would stop at `stop`.
 pub data Tail { root: F64, stop: F64, points: List<Point> } where points.size >= 2
 
-pub data Ending { tail: Tail? = none }
+// Neaten leaves an end alone once a flick has put it back.
+pub data Ending { tail: Tail? = none, is_left_alone: Bool = false }
 
 // Bare stretches that touch are kept apart, so that a flick can restore one and leave the other.
 // On a loop, one that passes the start ends at a place beyond the loop's length.
@@ -62,10 +71,9 @@ pub fn Finish.is_within_reach(self, line: Curve) -> Bool {
 }
 
 pub fn Tail.is_within_reach(self, end: End, line: Curve) -> Bool {
-  tip = line.points[if end == :first { 0 } else { line.steps() }]
   not line.is_closed
     and (@root - end.of(whole_of(line))).abs() <= reach_of(line)
-    and @points.all(point => distance(point, tip) <= reach_of(line))
+    and @points.all(point => distance(point, end.point_of(line)) <= reach_of(line))
 }
 
 // The place where a line ends, with its tail if it has one.
@@ -80,23 +88,30 @@ pub fn Finish.inked_spans(self, line: Curve) -> List<Span> {
   if line.is_closed { left_of_loop(whole, @bare) } else { left_of(whole, @bare) }
 }
 
+// The end whose tail a place is on.
+pub fn Finish.tail_over(self, place: F64) -> End? {
+  End.all.first_where(end => @at(end).tail is some(tail) and (place - tail.root) * end.outward > hair)
+}
+
+// What was bare at an end before its tail was added.
+pub fn Finish.whisker_under_tail(self, end: End, line: Curve) -> Span? {
+  whisker = end.span((try @at(end).tail).stop, end.of(whole_of(line)))
+  if whisker.length() > hair { whisker } else { none }
+}
+
 // Takes off a tail, which leaves the end as it was without it.
 pub fn Finish.drop_tail(edit self, end: End, line: Curve) {
+  whisker = @whisker_under_tail(end, line)
   tail = @at(end).tail.take() else return
-  own_end = end.of(whole_of(line))
-  var kept = List<Span>()
-  for span in @bare {
-    inner = if end == :first { span.to } else { span.from }
-    if (end.of(span) - tail.root) * end.outward <= -hair {
-      kept.push(span)
-    } else if (inner - tail.root) * end.outward < 0.0 {
-      // What the tail was joined to is bare, so there's nothing to go back to.
-      kept.push(end.span(inner, tail.stop))
-    }
-  }
+  @bare = @bare.filter_map(span => {
+    if (end.of(span) - tail.root) * end.outward <= hair { return span }
 
-  if (own_end - tail.stop) * end.outward > hair { kept.push(end.span(tail.stop, own_end)) }
-  @bare = kept
+    // If the tail was bare where it leaves the line, so is what it took the place of.
+    inner = end.opposite().of(span)
+    if (inner - tail.root) * end.outward < 0.0 { end.span(inner, tail.stop) } else { none }
+  })
+
+  if whisker is some(span) { @bare.push(span) }
 }
 
 // The parts of a span that none of the bare ones covers, in order.

@@ -126,3 +126,19 @@ test "Neaten gives the same answer at any zoom" {
 
 // How far down each post goes, to the nearest pixel.
 fn feet_shown(tab: BrowserTab) -> List<Int> { [2, 3, 4, 5].map(nth => lowest(shown(tab, nth))) }
+
+test "flicks put ends back, and Neaten leaves them even after a reload" {
+  set_time_limit(120s)
+  tab = open_drawing(posts())
+  tab.click("Neaten")
+  tab.click("Trim")
+  hold(tab, [(280.0, 395.0), (320.0, 395.0)])
+  expect look_like(parts_of(path_of(tab, ".preview .going")), [line(300.0, 390.0, 300.0, 400.0)])
+  tab.pointer_up()
+  for (x, y) in [(600.0, 420.0), (400.0, 410.0)] { drag(tab, [(x - 20.0, y), (x + 20.0, y)]) }
+  tab.reload()
+  expect becomes_true(5s, () => tally(tab) == "5 strokes, 5 lines")
+  tab.click("Neaten")
+  expect tab.is_visible("Neaten changed 0 ends.") and tab.is_disabled("Undo")
+  expect feet_shown(tab) == [390, 415, 370, 400]
+}

@@ -1,6 +1,7 @@
 // What a flick means. It's a quick stroke that leaves no mark, and acts on the lines it touches.
 import ./bundle { Bundle }
 import ./curve { Curve }
+import ./finish { End, reach_of }
 import ./gathering { Refusal }
 import ./geometry { Bounds }
 import ./parting { leaving }
@@ -14,8 +15,14 @@ pub fn touched(bundles: [Bundle], flick: Curve) -> List<Int> {
   near = reach * flick.grain
   var found = List<(Int, Int)>()
   for bundle in bundles {
-    if not bundle.line.bounds.is_within(near, flick.bounds) { continue }
-    at = flick.points.find_where(point => bundle.line.foot(point).distance <= near) else continue
+    if not bundle.line.bounds.is_within(near + reach_of(bundle.line), flick.bounds) { continue }
+    tails =
+      End.all.filter_map(end => Curve.through((try bundle.finish.at(end).tail).points, flick.grain))
+    at = flick.points.find_where(point => {
+      bundle.line.foot(point).distance <= near
+        or tails.any(tail => tail.foot(point).distance <= near)
+    }) else continue
+
     found.push((at, bundle.id()))
   }
 

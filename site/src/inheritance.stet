@@ -1,7 +1,8 @@
 // What becomes of a finish when a stroke, a split or a merge changes the line under it.
 import ./course { longest_skip }
 import ./curve { Curve }
-import ./finish { End, Finish, reach_of, whole_of }
+import ./finish { End, Ending, Finish, reach_of, whole_of }
+import ./geometry { distance }
 import ./track { Span, hair }
 
 // In pixels, how far a new stroke can run along a bare stretch and leave it bare.
@@ -20,7 +21,19 @@ pub fn inherited(line: Curve, earlier: [(Frozen<Curve>, Finish)]) -> Finish {
     for span in without_tails.bare { bare.append(moved(span, source, line)) }
   }
 
-  Finish { bare }
+  Finish { bare, first: ending_at(:first, line, earlier), last: ending_at(:last, line, earlier) }
+}
+
+// An end that was put back is still left alone, unless it has moved out of reach.
+fn ending_at(end: End, line: Curve, earlier: [(Frozen<Curve>, Finish)]) -> Ending {
+  is_left_alone = not line.is_closed
+    and earlier.any(
+      ((source, finish)) => End.all.any(
+        was => finish.at(was).is_left_alone
+          and distance(was.point_of(source), end.point_of(line)) <= reach_of(source)
+      )
+    )
+  Ending { is_left_alone }
 }
 
 fn moved(span: Span, source: Curve, line: Curve) -> List<Span> {

@@ -17,12 +17,15 @@ pub data Tip {
   is_outermost: Bool,
 }
 
+// The tips of a line that Neaten may move.
 pub fn tips_of(inks: [Inking], i: Int) -> List<Tip> {
   ink = inks[i]
   if ink.line.is_dot() or (ink.line.is_closed and ink.finish.is_whole()) { return [] }
   var tips = List<Tip>()
   for k, piece in ink.pieces {
     for end in End.all {
+      is_outermost = k == (if end == :first { 0 } else { ink.pieces.size - 1 })
+      if is_outermost and ink.finish.at(end).is_left_alone { continue }
       place = end.of(piece.span())
       point = ink.route.point_at(place)
       tips.push(Tip {
@@ -32,7 +35,7 @@ pub fn tips_of(inks: [Inking], i: Int) -> List<Tip> {
         point,
         heading: direction(ink.route.point_at(place - end.outward * ink.line.step), point),
         reach: reach_of(ink.line),
-        is_outermost: k == (if end == :first { 0 } else { ink.pieces.size - 1 }),
+        is_outermost,
       })
     }
   }
@@ -51,7 +54,7 @@ pub fn Tip.behind(self, length: F64) -> F64 {
 pub fn Tip.cut_back(self, to: F64, ink: Inking) -> Finish {
   var finish = ink.finish, is_grown = false
   for edit span in finish.bare {
-    edge = if @end == :first { span.to } else { span.from }
+    edge = @end.opposite().of(span)
     if ink.way_between(edge, @place()) > hair { continue }
     span = @end.span(edge + (to - @place()), @end.of(span)).on(ink.line)
     is_grown = true

@@ -11,6 +11,10 @@ pub Span is Json
 
 pub fn Span.length(self) -> F64 { @to - @from }
 
+pub fn Span.within(self, other: Span) -> Span {
+  Span { from: max(@from, other.from), to: min(@to, other.to) }
+}
+
 // The same stretch of a line, which starts in the first lap if that's a loop.
 pub fn Span.on(self, line: Curve) -> Span {
   if not line.is_closed { return self }

@@ -1,8 +1,8 @@
-// What a flick of Trim means. It bares the stretches of ink that it crosses, or if it crosses none,
-// restores the bare ones that it does.
+// What a flick of Trim means. It bares the stretches of ink that it crosses, and takes off the
+// pieces that Neaten added. If it crosses no ink, it restores the bare stretches that it does.
 import ./contact { contacts, distilled }
 import ./curve { Curve }
-import ./finish { Finish }
+import ./finish { End, Finish }
 import ./inking { Inking }
 import ./junction { junctions }
 import ./sketch { Sketch, differs_only_in_finish }
@@ -45,7 +45,7 @@ pub fn planned_trim(inks: [Inking], flick: Curve) -> Plan {
   var plan = Plan { finishes: inks.map(ink => ink.finish) }
   path = Track.through(flick.points)
   near = grazing * flick.grain
-  for i in 0..inks.size { plan.bare(inks, i, path, near) }
+  for i in 0..inks.size { plan.take_off(inks, i, path, near) }
   if plan.going.is_empty() and not plan.leaves_a_line {
     for i, ink in inks { plan.restore(ink, i, path, near) }
   }
@@ -53,10 +53,23 @@ pub fn planned_trim(inks: [Inking], flick: Curve) -> Plan {
   plan
 }
 
-fn Plan.bare(edit self, inks: [Inking], i: Int, path: Track, near: F64) {
+fn Plan.take_off(edit self, inks: [Inking], i: Int, path: Track, near: F64) {
   ink = inks[i]
-  crossed = ink.pieces.map(piece => distilled(contacts(piece, path, near), ink.line.step))
-  if crossed.all(each => each.is_empty()) { return }
+  crossed = ink.pieces.map(
+    piece => distilled(contacts(piece, path, near), ink.line.step).map(contact => contact.place)
+  )
+  @bare(inks, i, crossed.map(places => places.filter(place => ink.finish.tail_over(place) is none)))
+  for end in End.all {
+    if crossed.any(places => places.any(place => ink.finish.tail_over(place) == end)) {
+      @remove_tail(ink, i, end)
+    }
+  }
+}
+
+// The places that are crossed are given for each piece.
+fn Plan.bare(edit self, inks: [Inking], i: Int, crossed: [List<F64>]) {
+  if crossed.all(places => places.is_empty()) { return }
+  ink = inks[i]
   met = ink.pieces.map(piece => junctions(piece, i, inks, touching).map(contact => contact.place))
   if ink.line.is_dot() or met.all(places => places.is_empty()) {
     @leaves_a_line = true
@@ -64,12 +77,26 @@ fn Plan.bare(edit self, inks: [Inking], i: Int, path: Track, near: F64) {
   }
 
   for k, piece in ink.pieces {
-    for crossing in crossed[k] {
-      span = stretch_around(crossing.place, piece.span(), met[k], ink)
+    for place in crossed[k] {
+      span = stretch_around(place, piece.span(), met[k], ink)
       if @finishes[i].bare.has(span) { continue }
       @finishes[i].bare.push(span)
       @going.push(Stretch { ink: i, track: ink.route.part(span) })
     }
+  }
+}
+
+fn Plan.remove_tail(edit self, ink: Inking, i: Int, end: End) {
+  tail = ink.finish.at(end).tail else return
+  @finishes[i].drop_tail(end, ink.line)
+  @finishes[i].at(end).is_left_alone = true
+  for piece in ink.pieces {
+    outer = end.of(piece.span())
+    if ink.finish.tail_over(outer) != end { continue }
+    @going.push(Stretch {
+      ink: i,
+      track: piece.part(piece.span().within(end.span(tail.root, outer))),
+    })
   }
 }
 
@@ -99,6 +126,20 @@ fn Plan.restore(edit self, ink: Inking, i: Int, path: Track, near: F64) {
     track = ink.route.part(span)
     if contacts(track, path, near).is_empty() { continue }
     @finishes[i].bare.retain(other => other != span)
+    @returning.push(Stretch { ink: i, track })
+    for end in End.all {
+      is_at_end = (end.of(span) - ink.finish.limit(end, ink.line)).abs() <= hair
+      if is_at_end and not ink.line.is_closed { @finishes[i].at(end).is_left_alone = true }
+    }
+  }
+
+  // An end that was cut back, and later carried on, still has its whisker to restore.
+  for end in End.all {
+    whisker = ink.finish.whisker_under_tail(end, ink.line) else continue
+    track = Track.of(ink.line).part(whisker)
+    if contacts(track, path, near).is_empty() { continue }
+    @remove_tail(ink, i, end)
+    @finishes[i].bare.retain(other => other != whisker)
     @returning.push(Stretch { ink: i, track })
   }
 }
