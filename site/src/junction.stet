@@ -4,6 +4,10 @@ import ./geometry { Bounds }
 import ./inking { Inking }
 import ./track { Track }
 
+// In pixels, how near the middles of two lines have to come to touch. At the usual weight, that's
+// about where their ink overlaps.
+pub const touching = 2.0
+
 // The two sides of a corner are close together near its tip, but that's no junction. To meet
 // itself, a line has to go this many times as far round as the gap that it leaves.
 const least_detour = 12.0

@@ -3,15 +3,15 @@ import ./bezier { Bezier }
 import ./contact { Contact, contacts, crossing_shares }
 import ./finish { Finish, reach_of, whole_of }
 import ./geometry { Bounds, Point, direction, distance }
-import ./inking { Inking, leading_out }
-import ./junction { junctions }
+import ./inking { Inking }
+import ./junction { junctions, touching }
 import ./sketch { Sketch, differs_only_in_finish }
 import ./tip { Tip, tips_of }
 import ./track { Track, hair }
 
-// In pixels, how near an end has to be to the middle of other ink to be at a junction. The finest
+// In pixels, how near an end has to be to the middle of other ink to need no mending. The finest
 // pen would show a wider gap.
-const touching = 0.5
+const snug = 0.5
 
 // The cosine of 30 degrees. Two ends face each other if each points at the other as nearly as this,
 // and they're short of a corner if they'd have to turn by more.
@@ -29,7 +29,7 @@ const bend_length = 0.9
 const tail_steps = 6
 
 // In the order that they're tried.
-type Rule = cut_back | carry_on | meet | curve_in
+type Rule = close_up | cut_back | carry_on | meet | curve_in
 
 // Returns how many ends it changed.
 pub fn neaten(edit sketch: Sketch) -> Int {
@@ -88,6 +88,7 @@ fn sweep(edit inks: List<Inking>, edit loose: List<Int>, last_rule: Rule) -> Boo
 fn mend(tip: Tip, edit inks: List<Inking>, last_rule: Rule) -> Bool {
   for rule in Rule.all[..=Int(last_rule)] {
     found = match rule {
+      :close_up => closed_up(tip, inks).map(finish => [(tip.ink, finish)].list())
       :cut_back => cut_back(tip, inks).map(finish => [(tip.ink, finish)].list())
       :carry_on => carried_on(tip, inks).map(finish => [(tip.ink, finish)].list())
       :meet => nearest_meeting(tip, inks)?.finishes
@@ -102,11 +103,22 @@ fn mend(tip: Tip, edit inks: List<Inking>, last_rule: Rule) -> Bool {
 }
 
 fn is_at_junction(tip: Tip, inks: [Inking]) -> Bool {
-  nearest_junction(Track.through([tip.point, tip.point], start: tip.place()), tip, inks) is not none
+  nearest_junction(tip.ahead(0.0), tip, inks) is not none
 }
 
 fn nearest_junction(track: Track, tip: Tip, inks: [Inking]) -> Contact? {
-  junctions(track, tip.ink, inks, touching).min_by(each => (each.place - tip.place()).abs())
+  junctions(track, tip.ink, inks, snug).min_by(each => (each.place - tip.place()).abs())
+}
+
+// An end that stops just short of the middle of other ink looks as if it's at a junction. It's made
+// snug before anything is cut back, or it could be cut away from what it touches.
+fn closed_up(tip: Tip, inks: [Inking]) -> Finish? {
+  touched = junctions(tip.ahead(0.0), tip.ink, inks, touching)
+  gap = try touched
+    .filter(met => (met.point - tip.point).dot(tip.heading) > 0.0)
+    .map(met => met.gap)
+    .min()
+  carried_on(Tip { ..tip, reach: min(3.0 * gap, tip.reach) }, inks)
 }
 
 fn cut_back(tip: Tip, inks: [Inking]) -> Finish? {
@@ -117,8 +129,7 @@ fn cut_back(tip: Tip, inks: [Inking]) -> Finish? {
 }
 
 fn carried_on(tip: Tip, inks: [Inking]) -> Finish? {
-  ahead = leading_out(tip.end, tip.place(), [tip.point, tip.point + tip.heading * tip.reach])
-  met = try nearest_junction(ahead, tip, inks)
+  met = try nearest_junction(tip.ahead(tip.reach), tip, inks)
 
   // If all that it would touch is an end that faces it, each has to come halfway. Otherwise the
   // brush would be pinched there.

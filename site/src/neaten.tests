@@ -183,3 +183,18 @@ test "an end curves in to a line that's within half its reach, and parts from it
   for trace in [line(100.0, 300.0 - gap, 800.0, 300.0 - gap), slope] { sketch.draw(trace, 1.0) }
   expect pressed(edit sketch) == changed
 }
+
+test "an end that only just touches a line isn't cut away from it, and nor is that line" {
+  var sketch = Sketch(eagerness: 0)
+  for trace in [
+    line(0.0, 200.0, 0.0, 398.5), line(-100.0, 400.0, 210.0, 400.0),
+    line(-100.0, 388.0, 100.0, 388.0), line(195.0, 300.0, 195.0, 500.0),
+    line(203.0, 500.0, 203.0, 401.5),
+  ] {
+    sketch.draw(trace, 1.0)
+  }
+
+  _ = pressed(edit sketch)
+  expect look_like(ink_of(sketch, 0), [line(0.0, 200.0, 0.0, 400.0)])
+  expect look_like(ink_of(sketch, 1), [line(-100.0, 400.0, 203.0, 400.0)])
+}

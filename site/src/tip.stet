@@ -1,8 +1,8 @@
 // A tip is where a piece of ink stops. These are the ways in which Neaten can move one.
 import ./finish { End, Finish, Tail, reach_of }
 import ./geometry { Point, direction }
-import ./inking { Inking }
-import ./track { Span, hair }
+import ./inking { Inking, leading_out }
+import ./track { Span, Track, hair }
 
 pub data Tip {
   // The position of its line among the inked ones.
@@ -48,6 +48,11 @@ pub fn Tip.place(self) -> F64 { @end.of(@piece) }
 // The place that's some way back along its piece, or at the piece's other end.
 pub fn Tip.behind(self, length: F64) -> F64 {
   @place() - @end.outward * min(length, @piece.length())
+}
+
+// The way that it would go if it were carried straight on.
+pub fn Tip.ahead(self, length: F64) -> Track {
+  leading_out(@end, @place(), [@point, @point + @heading * length])
 }
 
 // A bare stretch that's already at the tip grows, so that one flick still restores all of it.

@@ -4,13 +4,9 @@ import ./contact { contacts, distilled }
 import ./curve { Curve }
 import ./finish { End, Finish }
 import ./inking { Inking }
-import ./junction { junctions }
+import ./junction { junctions, touching }
 import ./sketch { Sketch, differs_only_in_finish }
 import ./track { Span, Track, hair }
-
-// In pixels, how near the middles of two lines have to come to touch. At the usual weight, that's
-// about where their ink overlaps.
-const touching = 2.0
 
 // In pixels, how near a flick has to come to a line to have crossed it.
 const grazing = 0.5
