@@ -46,7 +46,9 @@ fn add_contacts(edit found: List<Contact>, a: Track, i: Int, b: Track, j: Int, n
   (p, q, r, s) = (a.points[i], a.points[i + 1], b.points[j], b.points[j + 1])
   var crossing = crossing_shares(p, q - p, r, s - r)
   if crossing is some((t, u)) and not (0.0 <= t <= 1.0 and 0.0 <= u <= 1.0) { crossing = none }
-  shares: List<(F64, F64)> = if crossing is some(both) { [both] } else {
+  shares: List<(F64, F64)> = if crossing is some(both) {
+    [both]
+  } else {
     [
       (0.0, share_along(r, s, p)),
       (1.0, share_along(r, s, q)),

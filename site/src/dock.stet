@@ -42,7 +42,9 @@ view Tools() {
 
 view NeatenButton() {
   <div class="cluster neaten">
-    <button class="ghost" on.click={desk.neaten()}><Icon name={icons.wand_sparkles}/>"Neaten"</button>
+    <button class="ghost" on.click={desk.neaten()}>
+      <Icon name={icons.wand_sparkles}/>"Neaten"
+    </button>
   </div>
 }
 

@@ -85,7 +85,11 @@ fn apply(edit sketch: Sketch, tool: Tool, trace: [Point], grain: F64) -> Text? {
 // Returns how many ends it changed. If that's none, it leaves no step to undo.
 pub fn Draft.neaten(edit self) -> Int {
   claim differs_only_in_finish(@sketch, old @sketch)
-  claim if result > 0 { identical(undone(self).sketch, old @sketch) } else { identical(self, old self) }
+  claim if result > 0 {
+    identical(undone(self).sketch, old @sketch)
+  } else {
+    identical(self, old self)
+  }
 
   var changed = @sketch
   ends = neaten(edit changed)

@@ -90,7 +90,9 @@ pub fn Finish.inked_spans(self, line: Curve) -> List<Span> {
 
 // The end whose tail a place is on.
 pub fn Finish.tail_over(self, place: F64) -> End? {
-  End.all.first_where(end => @at(end).tail is some(tail) and (place - tail.root) * end.outward > hair)
+  End.all.first_where(
+    end => @at(end).tail is some(tail) and (place - tail.root) * end.outward > hair
+  )
 }
 
 // What was bare at an end before its tail was added.

@@ -2,7 +2,7 @@
 import ./contact { Contact, contacts, distilled }
 import ./geometry { Bounds }
 import ./inking { Inking }
-import ./track { Track }
+import ./track { Track, hair }
 
 // In pixels, how near the middles of two lines have to come to touch. At the usual weight, that's
 // about where their ink overlaps.
@@ -11,6 +11,9 @@ pub const touching = 2.0
 // The two sides of a corner are close together near its tip, but that's no junction. To meet
 // itself, a line has to go this many times as far round as the gap that it leaves.
 const least_detour = 12.0
+
+// In steps. Nor is it one where the very tip of a corner folds back on itself.
+const least_loop = 2.5
 
 // Where a track meets any of the ink, in order. The track is part of the line `own`, or carries it
 // on. Ink touches if its middle is within so many pixels.
@@ -28,11 +31,17 @@ pub fn junctions(track: Track, own: Int, inks: [Inking], pixels: F64) -> List<Co
       if i == own {
         met.retain(
           each => ink.way_between(each.place, each.other_place)
-            > least_detour * each.gap + 2.0 * near
+            > least_detour * each.gap + least_loop * line.step
         )
       }
 
       found.append(distilled(met, line.step))
+
+      // An end that rests on the track is a junction, even if the two come closer nearby.
+      for end in [piece.span().from, piece.span().to] {
+        resting = met.filter(each => (each.other_place - end).abs() <= hair)
+        if resting.min_by(each => each.gap) is some(nearest) { found.push(nearest) }
+      }
     }
   }
 

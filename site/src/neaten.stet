@@ -47,8 +47,8 @@ pub fn neaten(edit sketch: Sketch) -> Int {
 // A stub that's cut right back loses both its tips, but only one of them was an end to mend.
 fn ends_changed(before: [Inking], after: [Inking], i: Int) -> Int {
   now = tips_of(after, i)
-  moved =
-    tips_of(before, i).count(tip => now.all(each => each.end != tip.end or each.point != tip.point))
+  moved = tips_of(before, i)
+    .count(tip => now.all(each => each.end != tip.end or distance(each.point, tip.point) > hair))
   moved - (before[i].pieces.size - after[i].pieces.size)
 }
 
@@ -121,11 +121,17 @@ fn closed_up(tip: Tip, inks: [Inking]) -> Finish? {
   carried_on(Tip { ..tip, reach: min(3.0 * gap, tip.reach) }, inks)
 }
 
+// It looks further back than it can cut, or a line that's crossed at a slant just out of reach
+// would seem to touch within it.
 fn cut_back(tip: Tip, inks: [Inking]) -> Finish? {
   ink = inks[tip.ink]
-  last_of_it = ink.route.part(tip.end.span(tip.behind(tip.reach), tip.place()))
+  last_of_it = ink.route.part(tip.end.span(tip.behind(1.5 * tip.reach), tip.place()))
   met = try nearest_junction(last_of_it, tip, inks)
-  if (met.place - tip.place()).abs() <= hair { none } else { tip.cut_back(met.place, ink) }
+  if hair < (met.place - tip.place()).abs() <= tip.reach {
+    tip.cut_back(met.place, ink)
+  } else {
+    none
+  }
 }
 
 fn carried_on(tip: Tip, inks: [Inking]) -> Finish? {
