@@ -15,13 +15,20 @@ const least_detour = 12.0
 // In steps. Nor is it one where the very tip of a corner folds back on itself.
 const least_loop = 2.5
 
-// Where a track meets any of the ink, in order. The track is part of the line `own`, or carries it
-// on. Ink touches if its middle is within so many pixels.
-pub fn junctions(track: Track, own: Int, inks: [Inking], pixels: F64) -> List<Contact> {
+// Where a track meets the ink of the lines at some positions, in order. The track is part of the
+// line `own`, or carries it on. Ink touches if its middle is within so many pixels.
+pub fn junctions(
+  track: Track,
+  own: Int,
+  inks: [Inking],
+  among: [Int],
+  pixels: F64,
+) -> List<Contact> {
   line = inks[own].line
   bounds = Bounds.around(track.points)
   var found = List<Contact>()
-  for i, ink in inks {
+  for i in among {
+    ink = inks[i]
     if not ink.bounds.is_within(pixels, bounds) { continue }
 
     // A pen is no wider on the paper for being used from further off.

@@ -11,7 +11,9 @@ fn ink_of(trace: [Point], finish: Finish = Finish {}) -> Inking {
 
 // How far along the first line each of its junctions is, to the nearest pixel.
 fn places_on(inks: [Inking]) -> List<Int> {
-  found = inks[0].pieces.flat_map(piece => junctions(piece, 0, inks, 2.0))
+  found = inks[0].pieces.flat_map(
+    piece => junctions(piece, 0, inks, List.filled_by(inks.size, i => i), 2.0)
+  )
   Set.of(found.map(contact => contact.place.round().to_int_clamped())).keys()
 }
 

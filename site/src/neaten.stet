@@ -37,8 +37,7 @@ pub fn neaten(edit sketch: Sketch) -> Int {
   claim result > 0 or identical(sketch, old sketch)
 
   before = sketch.inkings()
-  var inks = copy before
-  mend_all(edit inks)
+  inks = mended(before)
   changed = List.filled_by(inks.size, i => ends_changed(before, inks, i)).sum()
   if changed > 0 { sketch.refinish(inks.map(ink => ink.finish)) }
   changed
@@ -52,30 +51,50 @@ fn ends_changed(before: [Inking], after: [Inking], i: Int) -> Int {
   moved - (before[i].pieces.size - after[i].pieces.size)
 }
 
+// The lines, and for each, the positions of all those that could come into mending its ends.
+type Work { inks: List<Inking>, neighbors: List<List<Int>> }
+
 // One mend can make a junction for another end, as when a line is carried on to one that overshoots
-// it. So each rule waits until the earlier ones have nothing left to do, and it all ends with a
-// look at every end that finds nothing, which is just what a second press would do.
-fn mend_all(edit inks: List<Inking>) {
-  var has_mended = true
-  while has_mended {
-    has_mended = false
-    var loose = List.filled_by(inks.size, i => i)
-    for last_rule in Rule.all {
-      while sweep(edit inks, edit loose, last_rule) { has_mended = true }
-    }
+// it. So each rule waits until the earlier ones have nothing left to do. It all ends with a look at
+// every end that finds nothing, which is all that a second press could find.
+fn mended(inks: [Inking]) -> List<Inking> {
+  var work = Work { inks, neighbors: List.filled_by(inks.size, i => neighbors_of(inks, i)) }
+  var loose = List.filled_by(inks.size, i => i)
+  for last_rule in Rule.all {
+    while work.sweep(edit loose, last_rule) {}
   }
+
+  loop {
+    loose = List.filled_by(inks.size, i => i)
+    if not work.sweep(edit loose, :curve_in) { return take work.inks }
+  }
+}
+
+// A tip moves by up to a reach, and then looks a reach and a half around it. The other line's ends
+// may have moved too, and have their own reach.
+fn neighbors_of(inks: [Inking], i: Int) -> List<Int> {
+  spots =
+    tips_of(inks, i).map(tip => Bounds { low: tip.point, high: tip.point }.padded(3.0 * tip.reach))
+  if spots.is_empty() { return [] }
+  var found = List<Int>()
+  for j, ink in inks {
+    margin = 2.0 * reach_of(ink.line)
+    if spots.any(spot => ink.bounds.is_within(margin, spot)) { found.push(j) }
+  }
+
+  found
 }
 
 // Mends each end of the `loose` lines that it can, and keeps only the lines that have one left.
 // Returns whether it mended any.
-fn sweep(edit inks: List<Inking>, edit loose: List<Int>, last_rule: Rule) -> Bool {
+fn Work.sweep(edit self, edit loose: List<Int>, last_rule: Rule) -> Bool {
   var has_mended = false, still_loose = List<Int>()
   for i in loose {
     var is_loose = false, k = 0
-    while tips_of(inks, i).get(k) is some(tip) {
+    while tips_of(@inks, i).get(k) is some(tip) {
       k += 1
-      if is_at_junction(tip, inks) { continue }
-      if mend(tip, edit inks, last_rule) { has_mended = true } else { is_loose = true }
+      if @is_at_junction(tip) { continue }
+      if @mend(tip, last_rule) { has_mended = true } else { is_loose = true }
     }
 
     if is_loose { still_loose.push(i) }
@@ -85,48 +104,49 @@ fn sweep(edit inks: List<Inking>, edit loose: List<Int>, last_rule: Rule) -> Boo
   has_mended
 }
 
-fn mend(tip: Tip, edit inks: List<Inking>, last_rule: Rule) -> Bool {
+fn Work.mend(edit self, tip: Tip, last_rule: Rule) -> Bool {
   for rule in Rule.all[..=Int(last_rule)] {
     found = match rule {
-      :close_up => closed_up(tip, inks).map(finish => [(tip.ink, finish)].list())
-      :cut_back => cut_back(tip, inks).map(finish => [(tip.ink, finish)].list())
-      :carry_on => carried_on(tip, inks).map(finish => [(tip.ink, finish)].list())
-      :meet => nearest_meeting(tip, inks)?.finishes
-      :curve_in => curved_in(tip, inks).map(finish => [(tip.ink, finish)].list())
+      :close_up => @closed_up(tip).map(finish => [(tip.ink, finish)].list())
+      :cut_back => @cut_back(tip).map(finish => [(tip.ink, finish)].list())
+      :carry_on => @carried_on(tip).map(finish => [(tip.ink, finish)].list())
+      :meet => @nearest_meeting(tip)?.finishes
+      :curve_in => @curved_in(tip).map(finish => [(tip.ink, finish)].list())
     }
 
-    for (i, finish) in found else continue { inks[i] = Inking(inks[i].line, finish) }
+    for (i, finish) in found else continue { @inks[i] = Inking(@inks[i].line, finish) }
     return true
   }
 
   false
 }
 
-fn is_at_junction(tip: Tip, inks: [Inking]) -> Bool {
-  nearest_junction(tip.ahead(0.0), tip, inks) is not none
+fn Work.is_at_junction(self, tip: Tip) -> Bool {
+  @nearest_junction(tip.ahead(0.0), tip) is not none
 }
 
-fn nearest_junction(track: Track, tip: Tip, inks: [Inking]) -> Contact? {
-  junctions(track, tip.ink, inks, snug).min_by(each => (each.place - tip.place()).abs())
+fn Work.nearest_junction(self, track: Track, tip: Tip) -> Contact? {
+  junctions(track, tip.ink, @inks, @neighbors[tip.ink], snug)
+    .min_by(each => (each.place - tip.place()).abs())
 }
 
 // An end that stops just short of the middle of other ink looks as if it's at a junction. It's made
 // snug before anything is cut back, or it could be cut away from what it touches.
-fn closed_up(tip: Tip, inks: [Inking]) -> Finish? {
-  touched = junctions(tip.ahead(0.0), tip.ink, inks, touching)
+fn Work.closed_up(self, tip: Tip) -> Finish? {
+  touched = junctions(tip.ahead(0.0), tip.ink, @inks, @neighbors[tip.ink], touching)
   gap = try touched
     .filter(met => (met.point - tip.point).dot(tip.heading) > 0.0)
     .map(met => met.gap)
     .min()
-  carried_on(Tip { ..tip, reach: min(3.0 * gap, tip.reach) }, inks)
+  @carried_on(Tip { ..tip, reach: min(3.0 * gap, tip.reach) })
 }
 
 // It looks further back than it can cut, or a line that's crossed at a slant just out of reach
 // would seem to touch within it.
-fn cut_back(tip: Tip, inks: [Inking]) -> Finish? {
-  ink = inks[tip.ink]
+fn Work.cut_back(self, tip: Tip) -> Finish? {
+  ink = @inks[tip.ink]
   last_of_it = ink.route.part(tip.end.span(tip.behind(1.5 * tip.reach), tip.place()))
-  met = try nearest_junction(last_of_it, tip, inks)
+  met = try @nearest_junction(last_of_it, tip)
   if hair < (met.place - tip.place()).abs() <= tip.reach {
     tip.cut_back(met.place, ink)
   } else {
@@ -134,37 +154,38 @@ fn cut_back(tip: Tip, inks: [Inking]) -> Finish? {
   }
 }
 
-fn carried_on(tip: Tip, inks: [Inking]) -> Finish? {
-  met = try nearest_junction(tip.ahead(tip.reach), tip, inks)
+fn Work.carried_on(self, tip: Tip) -> Finish? {
+  met = try @nearest_junction(tip.ahead(tip.reach), tip)
 
   // If all that it would touch is an end that faces it, each has to come halfway. Otherwise the
   // brush would be pinched there.
-  if nearest_meeting(tip, inks) is some(meeting)
+  if @nearest_meeting(tip) is some(meeting)
       and faces(tip, meeting.other)
-      and distance(meeting.other.point, met.point) <= inks[tip.ink].line.step {
+      and distance(meeting.other.point, met.point) <= @inks[tip.ink].line.step {
     return none
   }
 
-  tip.led_on(tip.place(), [met.point], inks[tip.ink])
+  tip.led_on(tip.place(), [met.point], @inks[tip.ink])
 }
 
 // The other end, and the finish that each line gets.
 type Meeting { other: Tip, finishes: List<(Int, Finish)> }
 
-fn nearest_meeting(tip: Tip, inks: [Inking]) -> Meeting? {
+fn Work.nearest_meeting(self, tip: Tip) -> Meeting? {
   spot = Bounds { low: tip.point, high: tip.point }
   var others = List<Tip>()
-  for i, ink in inks {
+  for i in @neighbors[tip.ink] {
+    ink = @inks[i]
     if ink.bounds.is_within(tip.reach + reach_of(ink.line), spot) {
-      others.append(tips_of(inks, i))
+      others.append(tips_of(@inks, i))
     }
   }
 
   for other in others.sorted_by(each => distance(each.point, tip.point)) {
     (ours, theirs) = ways_to_meet(tip, other) else continue
-    if is_at_junction(other, inks) or cut_back(other, inks) is not none { continue }
-    first = tip.led_on(tip.place(), ours, inks[tip.ink]) else continue
-    ink = if other.ink == tip.ink { Inking(inks[tip.ink].line, first) } else { inks[other.ink] }
+    if @is_at_junction(other) or @cut_back(other) is not none { continue }
+    first = tip.led_on(tip.place(), ours, @inks[tip.ink]) else continue
+    ink = if other.ink == tip.ink { Inking(@inks[tip.ink].line, first) } else { @inks[other.ink] }
     second = other.led_on(other.place(), theirs, ink) else continue
     return Meeting { other, finishes: [(tip.ink, first), (other.ink, second)] }
   }
@@ -201,18 +222,19 @@ fn faces(a: Tip, b: Tip) -> Bool {
     and b.heading.dot(-across) >= straight_on
 }
 
-fn curved_in(tip: Tip, inks: [Inking]) -> Finish? {
+fn Work.curved_in(self, tip: Tip) -> Finish? {
   spot = Bounds { low: tip.point, high: tip.point }
   var choices = List<Contact>()
-  for i, ink in inks {
+  for i in @neighbors[tip.ink] {
+    ink = @inks[i]
     if i == tip.ink or not ink.bounds.is_within(tip.reach / 2.0, spot) { continue }
     for piece in ink.pieces {
       met = nearest_on(piece, tip.point, tip.reach / 2.0) else continue
-      if not runs_beside(tip, inks[tip.ink], piece, met) { choices.push(met) }
+      if not runs_beside(tip, @inks[tip.ink], piece, met) { choices.push(met) }
     }
   }
 
-  bent_to(try choices.min_by(met => met.gap), tip, inks[tip.ink])
+  bent_to(try choices.min_by(met => met.gap), tip, @inks[tip.ink])
 }
 
 fn nearest_on(piece: Track, spot: Point, near: F64) -> Contact? {

@@ -66,7 +66,10 @@ fn Plan.take_off(edit self, inks: [Inking], i: Int, path: Track, near: F64) {
 fn Plan.bare(edit self, inks: [Inking], i: Int, crossed: [List<F64>]) {
   if crossed.all(places => places.is_empty()) { return }
   ink = inks[i]
-  met = ink.pieces.map(piece => junctions(piece, i, inks, touching).map(contact => contact.place))
+  every_line = List.filled_by(inks.size, j => j)
+  met = ink.pieces.map(
+    piece => junctions(piece, i, inks, every_line, touching).map(contact => contact.place)
+  )
   if ink.line.is_dot() or met.all(places => places.is_empty()) {
     @leaves_a_line = true
     return
