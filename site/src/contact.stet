@@ -2,8 +2,15 @@
 import ./geometry { Point, distance, share_along }
 import ./track { Track, hair }
 
-// A place on each track, the other's point there, and how far apart the two are.
-pub data Contact { place: F64, other_place: F64, point: Point, gap: F64, is_crossing: Bool }
+pub data Contact {
+  place: F64,
+  other_place: F64,
+  // The other track's point there, and how much of it lies between that and its nearer end.
+  point: Point,
+  room: F64,
+  gap: F64,
+  is_crossing: Bool,
+}
 
 // Where a step of one track crosses a step of another, or has an end that's `near` to it or nearer.
 // They're in order along the first.
@@ -61,10 +68,12 @@ fn add_contacts(edit found: List<Contact>, a: Track, i: Int, b: Track, j: Int, n
     point = r.mix(s, other_share)
     gap = distance(p.mix(q, share), point)
     if gap > near { continue }
+    other_place = b.places[j] + (b.places[j + 1] - b.places[j]) * other_share
     found.push(Contact {
       place: a.places[i] + (a.places[i + 1] - a.places[i]) * share,
-      other_place: b.places[j] + (b.places[j + 1] - b.places[j]) * other_share,
+      other_place,
       point,
+      room: min(other_place - b.span().from, b.span().to - other_place),
       gap,
       is_crossing: crossing is not none,
     })

@@ -34,9 +34,16 @@ pub data Tail { root: F64, stop: F64, points: List<Point> } where points.size >=
 // Neaten leaves an end alone once a flick has put it back.
 pub data Ending { tail: Tail? = none, is_left_alone: Bool = false }
 
-// Bare stretches that touch are kept apart, so that a flick can restore one and leave the other.
-// On a loop, one that passes the start ends at a place beyond the loop's length.
-pub data Finish { bare: List<Span> = [], first: Ending = Ending {}, last: Ending = Ending {} }
+pub data Finish {
+  // Stretches that touch are kept apart, so that a flick can restore one and leave the other. On a
+  // loop, one that passes the start ends at a place beyond the loop's length.
+  bare: List<Span> = [],
+  first: Ending = Ending {},
+  last: Ending = Ending {},
+  // The places where the ink was made to stop on the side of a line. A brush's round end could poke
+  // through a thinner one, so it's squared off there.
+  squared: List<F64> = [],
+}
 
 pub Tail is Json
 pub Ending is Json

@@ -41,6 +41,10 @@ pub fn Inking.way_between(self, from: F64, to: F64) -> F64 {
   (@line.steps_between(from / @line.step, to / @line.step) * @line.step).abs()
 }
 
+pub fn Inking.is_squared_at(self, place: F64) -> Bool {
+  @finish.squared.any(each => @way_between(each, place) <= hair)
+}
+
 // Whether a piece stops at one end just as the pad left it, and hasn't been cut or carried on.
 pub fn Inking.is_untouched(self, piece: Span, end: End) -> Bool {
   not @line.is_closed

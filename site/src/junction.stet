@@ -1,5 +1,6 @@
 // A junction is where a line's ink crosses or touches other ink, or itself.
 import ./contact { Contact, contacts, distilled }
+import ./finish { End, Finish }
 import ./geometry { Bounds }
 import ./inking { Inking }
 import ./track { Track, hair }
@@ -7,6 +8,10 @@ import ./track { Track, hair }
 // In pixels, how near the middles of two lines have to come to touch. At the usual weight, that's
 // about where their ink overlaps.
 pub const touching = 2.0
+
+// In pixels, how near an end has to be to the middle of other ink to need no mending. The finest
+// pen would show a wider gap.
+pub const snug = 0.5
 
 // The two sides of a corner are close together near its tip, but that's no junction. To meet
 // itself, a line has to go this many times as far round as the gap that it leaves.
@@ -53,4 +58,23 @@ pub fn junctions(
   }
 
   found.sorted_by(contact => contact.place)
+}
+
+// A line's finish, with its cut and mended ends squared where they're on the side of other ink. One
+// at a corner stays round, to fill it.
+pub fn squared_off(own: Int, inks: [Inking], among: [Int]) -> Finish {
+  ink = inks[own]
+  if ink.finish.is_whole() { return Finish { ..ink.finish, squared: [] } }
+  var squared = List<F64>()
+  for piece in ink.pieces {
+    for end in End.all.filter(each => not ink.is_untouched(piece.span(), each)) {
+      place = end.of(piece.span())
+      spot = Track.through([piece.point_at(place), piece.point_at(place)], start: place)
+      if junctions(spot, own, inks, among, snug).any(met => met.room > touching) {
+        squared.push(place)
+      }
+    }
+  }
+
+  Finish { ..ink.finish, squared }
 }

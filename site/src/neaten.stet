@@ -4,14 +4,10 @@ import ./contact { Contact, contacts, crossing_shares }
 import ./finish { Finish, reach_of, whole_of }
 import ./geometry { Bounds, Point, direction, distance }
 import ./inking { Inking }
-import ./junction { junctions, touching }
+import ./junction { junctions, snug, squared_off, touching }
 import ./sketch { Sketch, differs_only_in_finish }
 import ./tip { Tip, tips_of }
 import ./track { Track, hair }
-
-// In pixels, how near an end has to be to the middle of other ink to need no mending. The finest
-// pen would show a wider gap.
-const snug = 0.5
 
 // The cosine of 30 degrees. Two ends face each other if each points at the other as nearly as this,
 // and they're short of a corner if they'd have to turn by more.
@@ -37,10 +33,18 @@ pub fn neaten(edit sketch: Sketch) -> Int {
   claim result > 0 or identical(sketch, old sketch)
 
   before = sketch.inkings()
-  inks = mended(before)
-  changed = List.filled_by(inks.size, i => ends_changed(before, inks, i)).sum()
-  if changed > 0 { sketch.refinish(inks.map(ink => ink.finish)) }
-  changed
+  work = mended(before)
+  ends = List.filled_by(before.size, i => ends_changed(before, work.inks, i))
+  if ends.sum() <= 0 { return 0 }
+  sketch.refinish(List.filled_by(before.size, i => {
+    if work.inks[i].finish == before[i].finish {
+      before[i].finish
+    } else {
+      squared_off(i, work.inks, work.neighbors[i])
+    }
+  }))
+
+  ends.sum()
 }
 
 // A stub that's cut right back loses both its tips, but only one of them was an end to mend.
@@ -57,7 +61,7 @@ type Work { inks: List<Inking>, neighbors: List<List<Int>> }
 // One mend can make a junction for another end, as when a line is carried on to one that overshoots
 // it. So each rule waits until the earlier ones have nothing left to do. It all ends with a look at
 // every end that finds nothing, which is all that a second press could find.
-fn mended(inks: [Inking]) -> List<Inking> {
+fn mended(inks: [Inking]) -> Work {
   var work = Work { inks, neighbors: List.filled_by(inks.size, i => neighbors_of(inks, i)) }
   var loose = List.filled_by(inks.size, i => i)
   for last_rule in Rule.all {
@@ -66,7 +70,7 @@ fn mended(inks: [Inking]) -> List<Inking> {
 
   loop {
     loose = List.filled_by(inks.size, i => i)
-    if not work.sweep(edit loose, :curve_in) { return take work.inks }
+    if not work.sweep(edit loose, :curve_in) { return work }
   }
 }
 

@@ -1,3 +1,6 @@
+import ./geometry { point }
+import ./pen { Pen, Weight }
+import ./readback { covers }
 import ./ruler { gap_to }
 import ./scenes { clean_box, dome, ink_of, look_like, lowest, posts, rough_box }
 import ./shapes { line, path, polar }
@@ -197,4 +200,46 @@ test "an end that only just touches a line isn't cut away from it, and nor is th
   _ = pressed(edit sketch)
   expect look_like(ink_of(sketch, 0), [line(0.0, 200.0, 0.0, 400.0)])
   expect look_like(ink_of(sketch, 1), [line(-100.0, 400.0, 203.0, 400.0)])
+}
+
+// Whether the brush has ink at a spot.
+fn is_brushed(sketch: Sketch, weight: Weight, spot: Point) -> Bool {
+  sketch.inked().any(each => covers(Pen { weight }.finished_path(each.line, each.finish), spot))
+}
+
+test "the brush keeps its body into a junction, and doesn't poke through a thinner line" {
+  (foot, is_trimmed) = each((390.0, false), (412.0, false), (440.0, true))
+  var sketch = sketch_of([posts()[0], line(225.0, 250.0, 225.0, foot)])
+  if is_trimmed {
+    _ = trim_across(edit sketch, 210.0, 420.0, 240.0, 420.0)
+  } else {
+    _ = pressed(edit sketch)
+  }
+
+  // The post is 12 wide, and the ground only 6, as it tapers.
+  for y in [340.0, 390.0, 396.0, 399.5] {
+    for x in [219.5, 225.0, 230.5] { expect is_brushed(sketch, 12, point(x, y)) }
+  }
+
+  expect is_brushed(sketch, 12, point(225.0, 402.5))
+    and not is_brushed(sketch, 12, point(225.0, 403.5))
+}
+
+test "the brush leaves no gap or notch in a box's corners, and no whisker, at any weight" (
+  weight: Weight,
+) {
+  var sketch = sketch_of(rough_box())
+  _ = neaten(edit sketch)
+  for corner in clean_box()[..4] {
+    out = (corner - point(400.0, 300.0)) / 100.0
+    for way in [point(-out.x, 0.0), point(0.0, -out.y)] {
+      for step in 0..30 {
+        expect is_brushed(sketch, weight, corner + way * F64(step) + out * 0.01)
+      }
+
+      expect not is_brushed(sketch, weight, corner - way * (0.55 * F64(weight)))
+    }
+
+    expect is_brushed(sketch, weight, corner + out * (0.27 * F64(weight)))
+  }
 }

@@ -85,6 +85,9 @@ pub fn center_of_piece(piece: Track, line: Curve) -> Text {
   "M{coordinates(piece.points[0])}{curves.join("")}"
 }
 
+// A squared end still bulges by a quarter of the brush's radius, so that it can't leave a hairline.
+const square_cap = 2.125
+
 // The brush only tapers toward an end that's untouched. It has its whole body at any other.
 fn outline_of_piece(piece: Track, inking: Inking, width: F64) -> Text {
   (line, span) = (inking.line, piece.span())
@@ -97,19 +100,33 @@ fn outline_of_piece(piece: Track, inking: Inking, width: F64) -> Text {
       width / 2.0 * pressure_at(room / taper, piece.heading_at(place, 2.0 * line.step))
     })
 
-    path.add(swath(places.map(place => piece.point_at(place)), radii, leeway(line)))
+    caps = [places[0], places[places.size - 1]].map(place => if inking.is_squared_at(place) {
+      square_cap
+    } else {
+      1.0
+    })
+
+    path.add(
+      swath(
+        places.map(place => piece.point_at(place)),
+        radii,
+        leeway(line),
+        caps: (caps[0], caps[1]),
+      )
+    )
   }
 
   path
 }
 
-fn swath(stretch: [Point], radii: [F64], leeway: F64) -> Text {
+// Each end is an arc, whose radius is the brush's there times its number in `caps`.
+fn swath(stretch: [Point], radii: [F64], leeway: F64, caps: (F64, F64) = (1.0, 1.0)) -> Text {
   sideways = List.filled_by(stretch.size, i => tangent(stretch, i).perpendicular() * radii[i])
   there = List.filled_by(stretch.size, i => stretch[i] + sideways[i])
   back = List.filled_by(stretch.size, i => stretch[i] - sideways[i]).reversed()
   "M{coordinates(there[0])}{curves_through(there, leeway)}"
-    + "{half_turn(radii[radii.size - 1], back[0])}{curves_through(back, leeway)}"
-    + "{half_turn(radii[0], there[0])}Z"
+    + "{arc(caps.1 * radii[radii.size - 1], back[0])}{curves_through(back, leeway)}"
+    + "{arc(caps.0 * radii[0], there[0])}Z"
 }
 
 fn pressure(line: Curve, i: Int) -> F64 {
@@ -139,11 +156,11 @@ fn stretches_of_piece(piece: Track, line: Curve) -> List<List<F64>> {
 
 fn leeway(line: Curve) -> F64 { 0.25 * line.grain }
 
-fn half_turn(radius: F64, to: Point) -> Text {
+fn arc(radius: F64, to: Point) -> Text {
   "A{coordinates(point(radius, radius))} 0 0 0 {coordinates(to)}"
 }
 
 fn disc(center: Point, radius: F64) -> Text {
   (left, right) = (center - point(radius, 0.0), center + point(radius, 0.0))
-  "M{coordinates(left)}{half_turn(radius, right)}{half_turn(radius, left)}Z"
+  "M{coordinates(left)}{arc(radius, right)}{arc(radius, left)}Z"
 }

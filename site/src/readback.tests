@@ -20,17 +20,19 @@ pub fn parts_of(data: Str) -> List<List<Point>> {
       (out, into) = (point(numbers[0], numbers[1]), point(numbers[2], numbers[3]))
       part.append(List.filled_by(30, i => Bezier { from, out, into, to }.at(F64(i + 1) / 30.0)))
     } else {
-      part.append(half_circle(from, to))
+      part.append(arc_between(from, to, numbers[0]))
     }
   }
 
   parts
 }
 
-fn half_circle(from: Point, to: Point) -> List<Point> {
-  center = from.mix(to, 0.5)
+fn arc_between(from: Point, to: Point, radius: F64) -> List<Point> {
+  half = (to - from).length() / 2.0
+  depth = if radius > half + 0.02 { (radius * radius - half * half).sqrt() } else { 0.0 }
+  center = from.mix(to, 0.5) + point(to.y - from.y, from.x - to.x).normalize_or_zero() * depth
   List.filled_by(12, i => {
-    angle = (-15.0 * F64(i + 1)).to_radians()
+    angle = -2.0 * half.atan2(depth) * F64(i + 1) / 12.0
     center + (from - center).rotate(point(angle.cos(), angle.sin()))
   })
 }

@@ -4,7 +4,7 @@ import ./contact { contacts, distilled }
 import ./curve { Curve }
 import ./finish { End, Finish }
 import ./inking { Inking }
-import ./junction { junctions, touching }
+import ./junction { junctions, squared_off, touching }
 import ./sketch { Sketch, differs_only_in_finish }
 import ./track { Span, Track, hair }
 
@@ -28,12 +28,21 @@ pub fn trim_along(edit sketch: Sketch, flick: Curve) -> Outcome {
   claim differs_only_in_finish(sketch, old sketch)
   claim result == :done or identical(sketch, old sketch)
 
-  plan = planned_trim(sketch.inkings(), flick)
+  var inks = sketch.inkings()
+  plan = planned_trim(inks, flick)
   if plan.going.is_empty() and plan.returning.is_empty() {
     return if plan.leaves_a_line { :left_a_line } else { :missed }
   }
 
-  sketch.refinish(plan.finishes)
+  every_line = List.filled_by(inks.size, i => i)
+  changed = every_line.filter(i => plan.finishes[i] != inks[i].finish)
+  for i in changed { inks[i] = Inking(inks[i].line, plan.finishes[i]) }
+  sketch.refinish(every_line.map(i => if changed.has(i) {
+    squared_off(i, inks, every_line)
+  } else {
+    inks[i].finish
+  }))
+
   :done
 }
 
