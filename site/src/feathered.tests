@@ -1,9 +1,10 @@
 // A curve that's drawn in short strokes mustn't gain a corner where they miss each other.
 import random
 import ./blunt { sharpest_turn_in }
+import ./corner { corners }
 import ./curve { Curve }
 import ./geometry { Point, point, snapped }
-import ./shapes { path }
+import ./shapes { path, polar }
 import ./sketch { sketch_of }
 
 type Kind = jaw | wave | ring
@@ -84,4 +85,39 @@ test "nor do 360 tight ones that are drawn loosely" {
 
 test "two strokes that end on either side of a crest don't make a corner of it" {
   expect sharpest_turn(feathered(outline(:wave, 66), 6, 1338)) <= 30.0
+}
+
+// An octagon with sides of about 100 pixels, whose corners are bends of some radius.
+fn octagon(radius: F64, spin: Int) -> List<Point> {
+  List.filled_by(72, i => {
+    corner = F64(spin + 45 * (i / 9))
+    polar(130.0 - radius, corner) + polar(radius, corner + 5.625 * F64(i % 9 - 4)) - polar(0.0, 0.0)
+  })
+}
+
+// How many corners 50 such octagons have in all, if they're sketched in strokes of 70 pixels. Each
+// stroke misses by up to 2, and each of its points by up to half of `shake`.
+fn corners_sketched(radius: F64, shake: F64) -> Int {
+  List.filled_by(50, seed => seed).sum(seed => {
+    aim = Curve.through(octagon(radius, seed), 1.25, is_closed: true)
+    var dice = random.new(u64(seed)), strokes = List<List<Point>>()
+    for start in 0..aim.steps() by 7 {
+      miss = point(dice.float() - 0.5, dice.float() - 0.5) * 4.0
+      strokes.push(List.filled_by(15, i => {
+        snapped(
+          aim.point_at(start + i) + miss + point(dice.float() - 0.5, dice.float() - 0.5) * shake
+        )
+      }))
+    }
+
+    sketch_of(strokes).bundles.sum(bundle => corners(bundle.line).size)
+  })
+}
+
+// README.md gives this limit. Looser rules that won corners back put many on the rounded one.
+test "an octagon of short strokes keeps its corners unless they shake, and a rounded one stays round" {
+  set_time_limit(120s)
+  expect corners_sketched(0.0, 0.0) >= 380
+  expect corners_sketched(0.0, 2.0) >= 240
+  expect corners_sketched(50.0, 2.0) <= 2
 }
