@@ -18,7 +18,7 @@ pub type Bundle {
   pub readonly strokes: Strokes,
   pub readonly line: Frozen<Curve>,
   pub readonly status: Status,
-  pub readonly finish: Finish = Finish {},
+  pub readonly finish: Frozen<Finish> = Frozen.of(Finish {}),
 }
   claim not @strokes.is_empty()
   // Strokes that cross or fork are never in one bundle.
@@ -128,7 +128,7 @@ pub fn Bundle.has_ink(self) -> Bool {
 }
 
 // It's none if the finish would put ink out of reach of the line's ends.
-pub fn Bundle.with_finish(self, finish: Finish) -> Bundle? {
+pub fn Bundle.with_finish(self, finish: Frozen<Finish>) -> Bundle? {
   claim (result is not none) == finish.is_within_reach(@line)
   claim if result is some(bundle) { identical(bundle, Bundle { ..self, finish }) }
 
@@ -139,7 +139,7 @@ pub fn Bundle.with_finish(self, finish: Finish) -> Bundle? {
 pub fn Bundle.drawn_over(self, stroke: Stroke) -> Bundle {
   claim identical(result, Bundle { ..self, finish: result.finish })
 
-  Bundle { ..self, finish: drawn_over(@finish, @line, stroke.gist) }
+  Bundle { ..self, finish: Frozen.of(drawn_over(@finish, @line, stroke.gist)) }
 }
 
 pub fn Bundle.clashes_with(self, other: Bundle) -> Bool {
@@ -158,7 +158,7 @@ pub fn Bundle.united(self, other: Bundle, status: Status) -> Bundle? {
   strokes = @strokes + other.strokes
   line = line_through(strokes)
   if status == :gathered and not is_faithful(line, strokes) { return none }
-  finish = inherited(line, [(@line, @finish), (other.line, other.finish)])
+  finish = Frozen.of(inherited(line, [(@line, @finish), (other.line, other.finish)]))
   Bundle { line, strokes, status, finish }
 }
 
@@ -182,6 +182,9 @@ pub fn Bundle.divided(self, leaving: [Int]) -> (Bundle, Bundle)? {
 }
 
 fn Bundle.part(self, strokes: Strokes) -> Bundle {
+  require not strokes.is_empty()
+  proved require has_no_clash(strokes)
+
   line = line_through(strokes)
-  Bundle { finish: inherited(line, [(@line, @finish)]), line, strokes, status: :pinned }
+  Bundle { finish: Frozen.of(inherited(line, [(@line, @finish)])), line, strokes, status: :pinned }
 }

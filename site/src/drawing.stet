@@ -32,6 +32,6 @@ view Ghost(stroke: Frozen<Stroke>) {
   <path class="ghost-line" d={polyline(stroke.trace)}/>
 }
 
-view Ink(line: Frozen<Curve>, finish: Finish, pen: Pen) {
+view Ink(line: Frozen<Curve>, finish: Frozen<Finish>, pen: Pen) {
   <path class="ink" d={pen.finished_path(line, finish)}/>
 }

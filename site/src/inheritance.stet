@@ -13,10 +13,10 @@ const speck = 8.0
 
 // The finish of a line that's made from some earlier ones. Their bare stretches stay bare, but
 // their tails go, since the ends may have moved.
-pub fn inherited(line: Curve, earlier: [(Frozen<Curve>, Finish)]) -> Finish {
+pub fn inherited(line: Curve, earlier: [(Frozen<Curve>, Frozen<Finish>)]) -> Finish {
   var bare = List<Span>()
   for (source, finish) in earlier {
-    var without_tails = finish
+    var without_tails = finish.value
     for end in End.all { without_tails.drop_tail(end, source) }
     for span in without_tails.bare { bare.append(moved(span, source, line)) }
   }
@@ -25,7 +25,7 @@ pub fn inherited(line: Curve, earlier: [(Frozen<Curve>, Finish)]) -> Finish {
 }
 
 // An end that was put back is still left alone, unless it has moved out of reach.
-fn ending_at(end: End, line: Curve, earlier: [(Frozen<Curve>, Finish)]) -> Ending {
+fn ending_at(end: End, line: Curve, earlier: [(Frozen<Curve>, Frozen<Finish>)]) -> Ending {
   is_left_alone = not line.is_closed
     and earlier.any(
       ((source, finish)) => End.all.any(

@@ -17,7 +17,7 @@ pub view Preview(sketch: Sketch, tool: Tool, flick: Curve) {
   </g>
 }
 
-view Highlight(line: Frozen<Curve>, finish: Finish) {
+view Highlight(line: Frozen<Curve>, finish: Frozen<Finish>) {
   <path d={Pen { nib: :liner }.finished_path(line, finish)}/>
 }
 

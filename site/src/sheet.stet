@@ -18,7 +18,7 @@ pub data KeptStroke {
   grain: Grain,
   bundle: Int,
   status: Status,
-  finish: Finish? = none,
+  finish: Frozen<Finish>? = none,
 }
 
 pub data Sheet { strokes: List<KeptStroke>, eagerness: Eagerness, changed: Moment }
@@ -60,7 +60,7 @@ pub fn Sheet.of(sketch: Sketch, changed: Moment) -> Sheet {
   Sheet { strokes, eagerness: sketch.eagerness, changed }
 }
 
-fn finish_kept_with(id: Int, bundle: Bundle) -> Finish? {
+fn finish_kept_with(id: Int, bundle: Bundle) -> Frozen<Finish>? {
   if bundle.finish.is_plain() or id != bundle.id() { none } else { bundle.finish }
 }
 
@@ -82,7 +82,7 @@ pub fn Sheet.filed(self) -> List<Filed> {
     grain: kept.grain,
     bundle: kept.bundle,
     status: kept.status,
-    finish: kept.finish else Finish {},
+    finish: kept.finish else Frozen.of(Finish {}),
   })
 }
 

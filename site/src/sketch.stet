@@ -54,7 +54,7 @@ pub data Filed {
   grain: F64,
   bundle: Int,
   status: Status,
-  finish: Finish = Finish {},
+  finish: Frozen<Finish> = Frozen.of(Finish {}),
 } where trace.size > 0
 
 pub fn Filed.is_with(self, other: Filed) -> Bool {
@@ -115,7 +115,7 @@ pub fn Sketch.restored(filed: [Filed], eagerness: Eagerness) -> Sketch {
 fn rebundled(
   strokes: Strokes,
   status: Status,
-  finish: Finish,
+  finish: Frozen<Finish>,
   eagerness: Eagerness,
 ) -> List<Bundle> {
   require not strokes.is_empty()
@@ -254,7 +254,8 @@ pub fn Sketch.refinish(edit self, finishes: [Finish]) {
   var next = 0
   for at in 0..@bundles.size {
     if @bundles[at].status == :lifted { continue }
-    @bundles[at] = @bundles[at].with_finish(finishes[next]) else panic("A tail is out of reach.")
+    @bundles[at] =
+      @bundles[at].with_finish(Frozen.of(finishes[next])) else panic("A tail is out of reach.")
     next += 1
   }
 }
