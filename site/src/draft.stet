@@ -45,6 +45,7 @@ pub fn Draft.use_tool(edit self, tool: Tool, trace: [Point], grain: F64) -> Text
     @sketch.strokes.size == count
   }
 
+  claim tool != :trim or differs_only_in_finish(@sketch, old @sketch)
   claim if result is none {
     identical(undone(self).sketch, old @sketch)
   } else {

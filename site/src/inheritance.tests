@@ -1,6 +1,8 @@
+import random
 import ./flick { lift_along, merge_along, split_along }
+import ./ruler { gap_to }
 import ./scenes { ink_of, is_inked_at, look_like, posts, sun_and_horizon }
-import ./shapes { arc, line, path }
+import ./shapes { arc, line, path, polar }
 import ./sketch { Sketch, groups, sketch_of }
 import ./trim { sunset, trim_across }
 
@@ -100,4 +102,30 @@ test "a whisker that's bare leaves no speck when it's gone over, and no hole if 
   (drawn_to, inked_to) = each((418.0, 400.0), (500.0, 500.0))
   sketch.draw(line(400.0, 300.0, 400.0, drawn_to), 1.0)
   expect look_like(ink_of(sketch, 2), [line(400.0, 250.0, 400.0, inked_to)])
+}
+
+// Loose tries at parts of a ring, which a flick has bared between two spokes.
+test "a ring keeps its gap, and only its gap, through strokes that miss it and splits" (seed: u16) {
+  set_time_limit(120s)
+  var dice = random.new(seed)
+  (start, gap, radius) = (360.0 * dice.float(), 360.0 * dice.float(), 80.0 + 100.0 * dice.float())
+  spokes = [-25.0, 25.0].map(off => [polar(30.0, gap + off), polar(230.0, gap + off)].list())
+  var sketch = sketch_of([arc(radius, start, start + 360.0)] + spokes)
+  (inner, outer) = (polar(radius - 9.0, gap), polar(radius + 9.0, gap))
+  expect trim_across(edit sketch, inner.x, inner.y, outer.x, outer.y) == :done
+  for _ in 0..4 {
+    from = gap + 25.0 + 200.0 * dice.float()
+    trace = arc(radius + 8.0 * dice.float() - 4.0, from, from + 30.0 + 80.0 * dice.float())
+    sketch.draw(if dice.chance(0.5) { trace } else { trace.reversed() }, 1.0)
+    if dice.chance(0.3) {
+      _ = sketch.split(sketch.bundles.size - 1, [dice.below(sketch.strokes.size)])
+    }
+  }
+
+  ink = ink_of(sketch, 0)
+  for degrees in 0..360 by 2 {
+    is_inked = ink.any(piece => gap_to(piece, polar(radius, gap + F64(degrees))) <= 7.0)
+    if degrees < 18 or degrees > 342 { expect not is_inked }
+    if 26 <= degrees <= 334 { expect is_inked }
+  }
 }

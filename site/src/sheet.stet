@@ -35,6 +35,14 @@ pub fn Sheet.of(sketch: Sketch, changed: Moment) -> Sheet {
     }
   }
 
+  claim every bundle in sketch.bundles {
+    every stroke in bundle.strokes {
+      stroke.id != bundle.id()
+        or bundle.finish.is_plain()
+        or identical(result.strokes[stroke.id].finish, some(bundle.finish))
+    }
+  }
+
   proof bundles_are_apart(sketch)
   var homes = List.filled(sketch.strokes.size, 0)
   for at, bundle in sketch.bundles {

@@ -237,6 +237,7 @@ pub fn Sketch.set_lifted(edit self, at: Int, is_lifted: Bool) {
   claim identical(@strokes, old @strokes)
     and identical(@bundles[at].strokes, old @bundles[at].strokes)
   claim (@bundles[at].status == :lifted) == is_lifted
+  claim identical(@bundles[at].finish, old @bundles[at].finish)
   claim every i, bundle in old @bundles { i == at or identical(@bundles[i], bundle) }
 
   @bundles[at] = @bundles[at].with_status(if is_lifted { :lifted } else { :pinned })
@@ -250,6 +251,9 @@ pub fn Sketch.inkings(self) -> List<Inking> {
 // Gives each of those a finish, in the same order. This is all that Trim and Neaten can do.
 pub fn Sketch.refinish(edit self, finishes: [Finish]) {
   claim differs_only_in_finish(self, old self)
+  claim every i, bundle in old @bundles {
+    bundle.status != :lifted or identical(@bundles[i], bundle)
+  }
 
   var next = 0
   for at in 0..@bundles.size {

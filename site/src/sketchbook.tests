@@ -112,7 +112,7 @@ fn flock(birds: Int) -> Sheet {
   Sheet.of(sketch, Moment.from_ms(0))
 }
 
-test "a sheet of a thousand strokes can be opened, drawn on and gathered again" {
+test "a sheet of a thousand strokes can be opened, drawn on, gathered again and neatened" {
   set_time_limit(120s)
   tab = open_blank_sheet()
   tab.store_file("sheets/flock", json.encode(flock(8)).bytes)
@@ -123,6 +123,8 @@ test "a sheet of a thousand strokes can be opened, drawn on and gathered again" 
   expect tally(tab) == "1,081 strokes, 145 lines"
   tab.type("Eagerness", "6")
   expect tally(tab) == "1,081 strokes, 145 lines"
+  tab.click("Neaten")
+  expect tally(tab) == "1,081 strokes, 145 lines" and tab.is_visible("Neaten changed 176 ends.")
 }
 
 // What another tab's save looks like, if it hadn't heard of this tab's latest stroke.
