@@ -25,7 +25,7 @@ pub type Bundle {
   claim every a in @strokes {
     every b in @strokes { not clash(a, b) }
   }
-  // The ink is that of these strokes, and nothing else has any effect on it.
+  // The line is that of these strokes, and nothing else has any effect on it.
   claim identical(@line, line_through(@strokes))
   // The pad never gathers strokes into a line that leaves them, or that leaves one without ink.
   claim @status != :gathered or @strokes.size == 1 or is_faithful(@line, @strokes)

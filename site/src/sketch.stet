@@ -62,7 +62,8 @@ pub fn Filed.is_with(self, other: Filed) -> Bool {
 }
 
 // If strokes that were together can't be, as when a sheet has been damaged or was kept under looser
-// rules, they're gathered anew, among themselves. What was lifted or shaped by hand still is.
+// rules, they're gathered anew, among themselves. What was lifted or shaped by hand still is, but a
+// finish is only kept on the line that it was made for.
 pub fn Sketch.restored(filed: [Filed], eagerness: Eagerness) -> Sketch {
   claim result.strokes.size == filed.size and result.eagerness == eagerness
   claim every i, each in filed { identical(result.strokes[i].trace, each.trace) }
