@@ -5,7 +5,7 @@ import ./finish { Finish, reach_of, whole_of }
 import ./geometry { Bounds, Point, direction, distance }
 import ./inking { Inking }
 import ./junction { junctions, snug, squared_off, touching }
-import ./sketch { Sketch, differs_only_in_finish }
+import ./sketch { Sketch, differs_only_in_finish, differs_only_in_last_finish }
 import ./tip { Tip, tips_of }
 import ./track { Track, hair }
 
@@ -33,7 +33,12 @@ pub fn neaten(edit sketch: Sketch) -> Int {
   claim result > 0 or identical(sketch, old sketch)
 
   before = sketch.inkings()
-  work = mended(before)
+  var work = Work {
+    inks: before,
+    neighbors: List.filled_by(before.size, i => neighbors_of(before, i)),
+  }
+
+  work.mend_all()
   ends = List.filled_by(before.size, i => ends_changed(before, work.inks, i))
   if ends.sum() <= 0 { return 0 }
   sketch.refinish(List.filled_by(before.size, i => {
@@ -47,6 +52,24 @@ pub fn neaten(edit sketch: Sketch) -> Int {
   ends.sum()
 }
 
+// Mends the line that a stroke has just made or joined, which is the last. A stroke changes no
+// other.
+pub fn neaten_drawn(edit sketch: Sketch) {
+  require not sketch.bundles.is_empty()
+  claim differs_only_in_last_finish(sketch, old sketch)
+
+  sketch.refinish_last(last_mended(sketch.inkings()))
+}
+
+// It's squared off even if no end moves, since a line that's gone over keeps its cuts but not that.
+fn last_mended(inks: [Inking]) -> Finish {
+  every_line = List.filled_by(inks.size, i => i)
+  drawn = inks.size - 1
+  var work = Work { inks, neighbors: List.filled(inks.size, every_line), first_free: drawn }
+  work.mend_all()
+  squared_off(drawn, work.inks, every_line)
+}
+
 // A stub that's cut right back loses both its tips, but only one of them was an end to mend.
 fn ends_changed(before: [Inking], after: [Inking], i: Int) -> Int {
   now = tips_of(after, i)
@@ -55,22 +78,23 @@ fn ends_changed(before: [Inking], after: [Inking], i: Int) -> Int {
   moved - (before[i].pieces.size - after[i].pieces.size)
 }
 
-// The lines, and for each, the positions of all those that could come into mending its ends.
-type Work { inks: List<Inking>, neighbors: List<List<Int>> }
+// The lines, and for each, the positions of all those that could come into mending its ends. The
+// lines before `first_free` have to stay as they are.
+type Work { inks: List<Inking>, neighbors: List<List<Int>>, first_free: Int = 0 }
 
 // One mend can make a junction for another end, as when a line is carried on to one that overshoots
 // it. So each rule waits until the earlier ones have nothing left to do. It all ends with a look at
 // every end that finds nothing, which is all that a second press could find.
-fn mended(inks: [Inking]) -> Work {
-  var work = Work { inks, neighbors: List.filled_by(inks.size, i => neighbors_of(inks, i)) }
-  var loose = List.filled_by(inks.size, i => i)
+fn Work.mend_all(edit self) {
+  free = List.filled_by(@inks.size - @first_free, i => @first_free + i)
+  var loose = copy free
   for last_rule in Rule.all {
-    while work.sweep(edit loose, last_rule) {}
+    while @sweep(edit loose, last_rule) {}
   }
 
   loop {
-    loose = List.filled_by(inks.size, i => i)
-    if not work.sweep(edit loose, :curve_in) { return work }
+    loose = copy free
+    if not @sweep(edit loose, :curve_in) { return }
   }
 }
 
@@ -118,7 +142,11 @@ fn Work.mend(edit self, tip: Tip, last_rule: Rule) -> Bool {
       :curve_in => @curved_in(tip).map(finish => [(tip.ink, finish)].list())
     }
 
-    for (i, finish) in found else continue { @inks[i] = Inking(@inks[i].line, finish) }
+    finishes = found else continue
+
+    // The rule that fits has to wait for the button, and a later one would spoil its work.
+    if finishes.any(((i, _)) => i < @first_free) { return false }
+    for (i, finish) in finishes { @inks[i] = Inking(@inks[i].line, finish) }
     return true
   }
 

@@ -203,7 +203,7 @@ test "an end that only just touches a line isn't cut away from it, and nor is th
 }
 
 // Whether the brush has ink at a spot.
-fn is_brushed(sketch: Sketch, weight: Weight, spot: Point) -> Bool {
+pub fn is_brushed(sketch: Sketch, weight: Weight, spot: Point) -> Bool {
   sketch.inked().any(each => covers(Pen { weight }.finished_path(each.line, each.finish), spot))
 }
 

@@ -249,7 +249,7 @@ pub fn Sketch.inkings(self) -> List<Inking> {
   @inked().map(bundle => Inking(bundle.line, bundle.finish))
 }
 
-// Gives each of those a finish, in the same order. This is all that Trim and Neaten can do.
+// Gives each of those a finish, in the same order. This is all that Trim and the Neaten button can do.
 pub fn Sketch.refinish(edit self, finishes: [Finish]) {
   claim differs_only_in_finish(self, old self)
   claim every i, bundle in old @bundles {
@@ -263,6 +263,22 @@ pub fn Sketch.refinish(edit self, finishes: [Finish]) {
       @bundles[at].with_finish(Frozen.of(finishes[next])) else panic("A tail is out of reach.")
     next += 1
   }
+}
+
+// Gives a finish to the last bundle alone.
+pub fn Sketch.refinish_last(edit self, finish: Finish) {
+  require not @bundles.is_empty()
+  claim differs_only_in_last_finish(self, old self)
+
+  at = @bundles.size - 1
+  @bundles[at] = @bundles[at].with_finish(Frozen.of(finish)) else panic("A tail is out of reach.")
+}
+
+pub spec fn differs_only_in_last_finish(sketch: Sketch, earlier: Sketch) -> Bool {
+  differs_only_in_finish(sketch, earlier)
+    and every i, bundle in earlier.bundles {
+      i == earlier.bundles.size - 1 or identical(sketch.bundles[i], bundle)
+    }
 }
 
 // Whether every stroke is the same and in the same bundle, which has the same line and status.

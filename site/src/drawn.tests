@@ -1,0 +1,112 @@
+// Neaten as I draw: what a stroke does to the ends of its own line.
+import ./geometry { Point, point }
+import ./neaten { all_ink, feet, is_brushed, neaten, neaten_drawn }
+import ./ruler { gap_to }
+import ./scenes { clean_box, dome, ink_of, look_like, lowest, posts, rough_box, sun_and_horizon }
+import ./shapes { line, path }
+import ./sketch { Sketch, groups, sketch_of }
+import ./trim { trim_across }
+
+fn draw_neatly(edit sketch: Sketch, trace: [Point], grain: F64 = 1.0) {
+  sketch.draw(trace, grain)
+  neaten_drawn(edit sketch)
+}
+
+fn drawn_neatly(traces: [List<Point>]) -> Sketch {
+  var sketch = Sketch()
+  for trace in traces { draw_neatly(edit sketch, trace) }
+  sketch
+}
+
+test "a post within reach of the ground ends on it as soon as it's drawn" {
+  var sketch = drawn_neatly(posts()[..1])
+  for i, foot in [400, 400, 370, 430] {
+    draw_neatly(edit sketch, posts()[i + 1])
+    expect lowest(ink_of(sketch, i + 1)) == foot
+  }
+
+  expect sketch.bundles.map(bundle => bundle.is_untouched()) == [true, false, false, true, true]
+  expect neaten(edit sketch) == 0
+}
+
+test "posts stay as they are when the ground is drawn after them, or is moved" {
+  traces = posts()[1..].list() + [posts()[0]]
+  expect drawn_neatly(traces) == sketch_of(traces)
+
+  var sketch = drawn_neatly(posts())
+  draw_neatly(edit sketch, line(200.0, 408.0, 700.0, 408.0))
+  expect groups(sketch)[0] == [0, 5] and feet(sketch) == [400, 400, 370, 430]
+}
+
+test "lifted ground is no junction for a new post" {
+  var sketch = sketch_of(posts()[..1])
+  sketch.set_lifted(0, true)
+  for post in posts()[1..] { draw_neatly(edit sketch, post) }
+  expect feet(sketch) == [390, 415, 370, 430]
+}
+
+test "a post that's gone over is mended again, and the brush doesn't poke through the ground" {
+  (first, second) = (each(390.0, 412.0), each(390.0, 412.0))
+  sketch =
+    drawn_neatly([posts()[0], line(225.0, 250.0, 225.0, first), line(225.0, 250.0, 225.0, second)])
+  expect groups(sketch) == [[0], [1, 2]] and lowest(ink_of(sketch, 1)) == 400
+  expect is_brushed(sketch, 12, point(225.0, 402.5))
+    and not is_brushed(sketch, 12, point(225.0, 403.5))
+}
+
+test "a stroke's own two ends are cut back to each other, or meet at a corner" {
+  (start, end) = each(((290.0, 200.0), (300.0, 190.0)), ((312.0, 200.0), (300.0, 215.0)))
+  sketch = drawn_neatly([path([start, (500.0, 200.0), (500.0, 400.0), (300.0, 400.0), end])])
+  expect look_like(all_ink(sketch), [clean_box()])
+}
+
+test "a new wall's top curves in to touch a circle" {
+  sketch = drawn_neatly(dome()[..2])
+  [wall] = ink_of(sketch, 1) else panic("A wall is one piece.")
+  expect gap_to(ink_of(sketch, 0)[0], wall[0]) < 0.3 and sketch.bundles[0].is_untouched()
+}
+
+test "a line that was cut back is carried on by a stroke, with no hole" {
+  var sketch = drawn_neatly([line(400.0, 200.0, 400.0, 400.0), line(200.0, 300.0, 412.0, 300.0)])
+  expect look_like(ink_of(sketch, 1), [line(200.0, 300.0, 400.0, 300.0)])
+  draw_neatly(edit sketch, line(340.0, 300.0, 600.0, 300.0))
+  expect look_like(ink_of(sketch, 1), [line(200.0, 300.0, 600.0, 300.0)])
+  expect groups(sketch) == [[0], [1, 2]]
+}
+
+test "an end that was put back is left alone when it's gone over" {
+  (foot, flick) = each((390.0, 395.0), (415.0, 408.0))
+  post = line(300.0, 250.0, 300.0, foot)
+  var sketch = drawn_neatly([posts()[0], post])
+  expect trim_across(edit sketch, 280.0, flick, 320.0, flick) == :done
+  expect look_like(ink_of(sketch, 1), [post])
+  draw_neatly(edit sketch, post)
+  expect groups(sketch) == [[0], [1, 2]] and look_like(ink_of(sketch, 1), [post])
+}
+
+test "a horizon that's carried on to a post is still bare behind the sun" {
+  var sketch = drawn_neatly(sun_and_horizon())
+  expect trim_across(edit sketch, 400.0, 340.0, 400.0, 380.0) == :done
+  draw_neatly(edit sketch, line(650.0, 250.0, 650.0, 450.0))
+  draw_neatly(edit sketch, line(500.0, 360.0, 640.0, 360.0))
+  expect look_like(
+    ink_of(sketch, 1),
+    [line(200.0, 360.0, 321.0, 360.0), line(479.0, 360.0, 650.0, 360.0)],
+    within: 2.0,
+  )
+}
+
+test "a corner that both lines stop short of is left for the button, which makes it sharp" {
+  short_by = each(5.0, 15.0)
+  sides = [line(200.0, 200.0, 400.0 - short_by, 200.0), line(400.0, 400.0, 400.0, 200.0 + short_by)]
+  var sketch = drawn_neatly(sides)
+  expect sketch == sketch_of(sides) and neaten(edit sketch) == 2
+  expect look_like(all_ink(sketch), [path([(200.0, 200.0), (400.0, 200.0), (400.0, 400.0)])])
+}
+
+test "one press finishes a rough box, in whatever order its sides were drawn" {
+  (first, stride) = (each(0..4), each(1, 3))
+  var sketch = drawn_neatly(List.filled_by(4, i => rough_box()[(first + i * stride) % 4]))
+  _ = neaten(edit sketch)
+  expect look_like(all_ink(sketch), [clean_box()])
+}
