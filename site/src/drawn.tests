@@ -110,3 +110,43 @@ test "one press finishes a rough box, in whatever order its sides were drawn" {
   _ = neaten(edit sketch)
   expect look_like(all_ink(sketch), [clean_box()])
 }
+
+test "a new line crosses the whole gap to an end that faces it, which stays" {
+  y = each(300.0, 304.0)
+  earlier = line(200.0, 300.0, 394.0, 300.0)
+  var sketch = drawn_neatly([earlier, line(410.0, y, 600.0, y)])
+  expect sketch.bundles.size == 2 and sketch.bundles[0] == sketch_of([earlier]).bundles[0]
+  expect look_like(ink_of(sketch, 1), [path([(394.0, 300.0), (410.0, y), (600.0, y)])], within: 0.7)
+  expect gap_to(ink_of(sketch, 1)[0], point(394.0, 300.0)) < 0.02 and neaten(edit sketch) == 0
+}
+
+test "a gap or a corner that the button closed is still closed when one side is gone over" {
+  (side, again) = each(
+    (line(600.0, 200.0, 406.0, 200.0), line(600.0, 202.0, 406.0, 202.0)),
+    (line(400.0, 400.0, 400.0, 215.0), line(402.0, 400.0, 402.0, 215.0)),
+    (line(400.0, 400.0, 400.0, 215.0), line(398.0, 400.0, 398.0, 215.0)),
+  )
+  var sketch = sketch_of([line(200.0, 200.0, 394.0, 200.0), side])
+  expect neaten(edit sketch) == 2
+  draw_neatly(edit sketch, again)
+  [ink] = ink_of(sketch, 1) else panic("A side is one piece.")
+  expect groups(sketch) == [[0], [1, 2]] and gap_to(ink_of(sketch, 0)[0], ink[ink.size - 1]) < 0.5
+}
+
+test "a new line stops at an end that only just touches it, and isn't cut away from that" {
+  var sketch = Sketch(eagerness: 0)
+  for trace in [line(195.0, 300.0, 195.0, 500.0), line(203.0, 500.0, 203.0, 401.5)] {
+    sketch.draw(trace, 1.0)
+  }
+
+  draw_neatly(edit sketch, line(0.0, 400.0, each(214.0, 207.0), 400.0))
+  [ground] = ink_of(sketch, 2) else panic("The ground is one piece.")
+  expect look_like([ground], [line(0.0, 400.0, 203.0, 400.0)], within: 1.6)
+  expect gap_to(ground, point(203.0, 401.5)) < 0.02
+}
+
+test "an end is carried straight on to a line, and not aside to its tip" {
+  (top, lean) = (each(398.5, 399.0), each(-20.0, 0.0, 20.0))
+  sketch = drawn_neatly([line(200.0 + lean, 500.0, 200.0, top), line(0.0, 400.0, 190.0, 400.0)])
+  expect look_like(ink_of(sketch, 1), [line(0.0, 400.0, 200.0, 400.0)], within: 0.4)
+}

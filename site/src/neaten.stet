@@ -144,7 +144,7 @@ fn Work.mend(edit self, tip: Tip, last_rule: Rule) -> Bool {
 
     finishes = found else continue
 
-    // The rule that fits has to wait for the button, and a later one would spoil its work.
+    // A corner with an end that can't move is left for the button. Curving in would blunt it.
     if finishes.any(((i, _)) => i < @first_free) { return false }
     for (i, finish) in finishes { @inks[i] = Inking(@inks[i].line, finish) }
     return true
@@ -154,12 +154,17 @@ fn Work.mend(edit self, tip: Tip, last_rule: Rule) -> Bool {
 }
 
 fn Work.is_at_junction(self, tip: Tip) -> Bool {
-  @nearest_junction(tip.ahead(0.0), tip) is not none
+  not junctions(tip.ahead(0.0), tip.ink, @inks, @neighbors[tip.ink], snug).is_empty()
 }
 
+// An end that can't move is never made snug, so it counts if it only just touches the track.
 fn Work.nearest_junction(self, track: Track, tip: Tip) -> Contact? {
-  junctions(track, tip.ink, @inks, @neighbors[tip.ink], snug)
-    .min_by(each => (each.place - tip.place()).abs())
+  among = @neighbors[tip.ink]
+  missed =
+    among.filter(i => i < @first_free and junctions(track, tip.ink, @inks, [i], snug).is_empty())
+  ends = junctions(track, tip.ink, @inks, missed, touching).filter(each => each.room <= hair)
+  met = junctions(track, tip.ink, @inks, among, snug) + ends
+  met.min_by(each => (each.place - tip.place()).abs())
 }
 
 // An end that stops just short of the middle of other ink looks as if it's at a junction. It's made
@@ -219,6 +224,14 @@ fn Work.nearest_meeting(self, tip: Tip) -> Meeting? {
     first = tip.led_on(tip.place(), ours, @inks[tip.ink]) else continue
     ink = if other.ink == tip.ink { Inking(@inks[tip.ink].line, first) } else { @inks[other.ink] }
     second = other.led_on(other.place(), theirs, ink) else continue
+
+    // An end that can't move can't come halfway, so this one goes all the way.
+    if other.ink < @first_free and faces(tip, other) {
+      across = ours + theirs.reversed()[1..] + [other.point]
+      finish = tip.led_on(tip.place(), across, @inks[tip.ink]) else continue
+      return Meeting { other, finishes: [(tip.ink, finish)] }
+    }
+
     return Meeting { other, finishes: [(tip.ink, first), (other.ink, second)] }
   }
 
