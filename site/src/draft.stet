@@ -5,7 +5,8 @@ import ./curve { Curve }
 import ./flick { lift_along, merge_along, split_along }
 import ./gathering { Eagerness }
 import ./geometry { Point }
-import ./neaten { neaten }
+import ./neaten { neaten, neaten_drawn }
+import ./settling { changes_only_what_it_joins }
 import ./sketch { Sketch, differs_only_in_finish }
 import ./tool { Tool }
 import ./trim { trim_along }
@@ -34,13 +35,25 @@ pub fn Draft.new(take sketch: Sketch) -> Draft {
 }
 
 // Draws a stroke or makes a flick. One that does nothing says why, and leaves no step to undo.
-pub fn Draft.use_tool(edit self, tool: Tool, trace: [Point], grain: F64) -> Text? {
+pub fn Draft.use_tool(
+  edit self,
+  tool: Tool,
+  trace: [Point],
+  grain: F64,
+  neatens_strokes: Bool = false,
+) -> Text? {
   require not trace.is_empty()
   spec count = old @sketch.strokes.size
   claim if tool == :draw {
     result is none
       and @sketch.strokes.size == count + 1
       and identical(@sketch.strokes[count].trace, trace)
+      and changes_only_what_it_joins(
+        @sketch.strokes[count],
+        old @sketch.bundles,
+        @sketch.bundles,
+        @sketch.eagerness,
+      )
   } else {
     @sketch.strokes.size == count
   }
@@ -54,6 +67,7 @@ pub fn Draft.use_tool(edit self, tool: Tool, trace: [Point], grain: F64) -> Text
 
   var changed = @sketch
   if apply(edit changed, tool, trace, grain) is some(excuse) { return excuse }
+  if tool == :draw and neatens_strokes { neaten_drawn(edit changed) }
   @history.record(replace(edit @sketch, changed))
   @is_adjusting = false
   none

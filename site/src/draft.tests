@@ -1,4 +1,5 @@
 import ./geometry { point }
+import ./scenes { ink_of, look_like, posts }
 import ./shapes { line }
 
 // With so few rows, strokes often share a line, and flicks often touch one.
@@ -62,4 +63,25 @@ test "when the oldest steps are forgotten, their strokes stay" {
   for size in 6..=305 {
     expect draft.step_forward() and draft.sketch.strokes.size == size
   }
+}
+
+test "a stroke and its mending are one step to undo and redo" {
+  var draft = Draft(Sketch()), versions = List<Sketch>()
+  for trace in [posts()[0], posts()[1], line(306.0, 250.0, 306.0, 412.0)] {
+    expect draft.use_tool(:draw, trace, 1.0, neatens_strokes: true) is none
+    versions.push(draft.sketch)
+  }
+
+  expect look_like(ink_of(versions[1], 1), [line(300.0, 250.0, 300.0, 400.0)])
+  expect look_like(ink_of(versions[2], 1), [line(304.0, 250.0, 304.0, 400.0)], within: 2.0)
+  for i in [1, 0] { expect draft.step_back() and draft.sketch == versions[i] }
+  for i in [1, 2] { expect draft.step_forward() and draft.sketch == versions[i] }
+}
+
+test "a flick mends nothing, though strokes would" {
+  var draft = Draft(Sketch())
+  for trace in [posts()[0], posts()[4], posts()[1]] { _ = draft.use_tool(:draw, trace, 1.0) }
+  flick = line(580.0, 420.0, 620.0, 420.0)
+  expect draft.use_tool(each(Tool.trim, :lift), flick, 1.0, neatens_strokes: true) is none
+  expect look_like(ink_of(draft.sketch, 2), [posts()[1]])
 }
