@@ -1,5 +1,6 @@
 // The keyboard's shortcuts.
 import widgets/shortcuts { Command }
+import widgets/toasts
 import ./camera
 import ./desk
 import ./look { Layers }
@@ -10,6 +11,7 @@ import ./tool { Tool }
 pub type Order =
   | pick_up(Tool)
   | neaten
+  | switch_neatening
   | show(Layers)
   | adjust(by: Int)
   | zoom(factor: F64)
@@ -29,6 +31,7 @@ pub live commands: List<Command<Order>> = [
   Command { id: :pick_up(:lift), label: "Lift", keys: "l" },
   Command { id: :pick_up(:trim), label: "Trim", keys: "t" },
   Command { id: :neaten, label: "Neaten", keys: "n" },
+  Command { id: :switch_neatening, label: "Neaten as I draw", keys: "a" },
   Command { id: :drop_flick, label: "Call off a flick", keys: "escape" },
   Command { id: :adjust(-1), label: "Less eager", keys: "[" },
   Command { id: :adjust(1), label: "More eager", keys: "]" },
@@ -51,6 +54,12 @@ pub fn obey(order: Order) {
   match order {
     :pick_up(tool) => desk.pick_up(tool)
     :neaten => desk.neaten()
+    // The switch is out of sight in its menu, so the key says which way it went.
+    :switch_neatening => {
+      is_on = not look.neatens_strokes
+      look.set_neatening(is_on)
+      toasts.show("Neaten as I draw is {if is_on { "on" } else { "off" }}.", duration: 2s)
+    }
     // The other tools always show both layers, so this would seem to do nothing with one in hand.
     :show(layers) => {
       look.show(layers)

@@ -4,6 +4,7 @@ import ./curve { Curve }
 import ./draft { Draft, pointer_to_lift }
 import ./gathering { Eagerness }
 import ./geometry { Point }
+import ./look
 import ./replay
 import ./sketch { Sketch }
 import ./sketchbook
@@ -28,7 +29,7 @@ pub fn pick_up(tool: Tool) { @tool = tool }
 pub fn use_tool(tool: Tool, trace: [Point], grain: F64) {
   leaves_a_line = tool == :trim
     and planned_trim(@draft.sketch.inkings(), Curve.through(trace, grain)).leaves_a_line
-  if @draft.use_tool(tool, trace, grain) is some(excuse) {
+  if @draft.use_tool(tool, trace, grain, neatens_strokes: look.neatens_strokes) is some(excuse) {
     return toasts.show(excuse, duration: 4s)
   }
 

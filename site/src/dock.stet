@@ -103,6 +103,10 @@ view PenChooser() {
           on.input={look.set_weight(value)}
         />
       </label>
+      <label>
+        <input type="checkbox" role="switch" checked={look.neatens_strokes} on.change={look.set_neatening(checked)}/>
+        "Neaten as I draw"
+      </label>
     </div>
   </menus.Popover>
 }

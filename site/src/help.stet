@@ -34,6 +34,10 @@ pub view Help(on.close) {
         " mends every end that overshoots another line or stops just short. To put one back, flick it with Trim."
       </li>
       <li>
+        <b>"Neaten as I draw"</b>
+        ", in the Pen menu, mends the ends of each line as you draw it or go over it. It moves no other line."
+      </li>
+      <li>
         "Move the paper with two fingers, the wheel or the right button. Zoom in for fine detail."
       </li>
     </ul>
