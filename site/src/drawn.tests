@@ -146,7 +146,8 @@ test "a new line stops at an end that only just touches it, and isn't cut away f
 }
 
 test "an end is carried straight on to a line, and not aside to its tip" {
-  (top, lean) = (each(398.5, 399.0), each(-20.0, 0.0, 20.0))
-  sketch = drawn_neatly([line(200.0 + lean, 500.0, 200.0, top), line(0.0, 400.0, 190.0, 400.0)])
+  lean = each(-1.0, 0.0, 1.0)
+  slope = line(200.0 + 100.0 * lean, 500.0, 200.0 - 1.5 * lean, 398.5)
+  sketch = drawn_neatly([slope, line(0.0, 400.0, 190.0, 400.0)])
   expect look_like(ink_of(sketch, 1), [line(0.0, 400.0, 200.0, 400.0)], within: 0.4)
 }

@@ -5,7 +5,7 @@ import ./bundle { Bundle }
 import ./curve { Curve }
 import ./flick { lift_along, merge_along, split_along }
 import ./geometry { Point, path_length, point, snapped }
-import ./neaten { neaten }
+import ./neaten { mended_among_all, neaten, neaten_drawn }
 import ./pen { Pen }
 import ./readback { parts_of }
 import ./ruler { gap_to }
@@ -152,4 +152,29 @@ test "an end that Neaten moves is counted, goes no further than its reach, and i
 
 test "two ends that lie along each other don't take turns to cut each other back" {
   expect is_well_mended(worked_on(each(1079, 1137, 1354, 4179)))
+}
+
+// A sketch that has been worked on, and then drawn on with each stroke's line mended.
+fn draws_neatly(seed: u64, check: fn(Sketch, Sketch) -> Bool) -> Bool {
+  var dice = random.new(seed + 1), sketch = worked_on(seed)
+  for _ in 0..6 {
+    perform(if dice.chance(0.5) { :draw } else { :redraw }, edit sketch, edit dice)
+    unmended = copy sketch
+    neaten_drawn(edit sketch)
+    if not check(unmended, sketch) { return false }
+  }
+
+  true
+}
+
+fn last_of(sketch: Sketch) -> Bundle { sketch.bundles[sketch.bundles.size - 1] }
+
+test "a stroke's line is mended just as it would be if every other line were looked at" (
+  seed: u16,
+) {
+  set_time_limit(120s)
+  expect draws_neatly(
+    seed,
+    (before, after) => last_of(after).finish.value == mended_among_all(before),
+  )
 }

@@ -1,5 +1,6 @@
 // Neaten mends the ends that overshoot a junction, or stop short of one.
 import ./bezier { Bezier }
+import ./bundle { Bundle }
 import ./contact { Contact, contacts, crossing_shares }
 import ./finish { Finish, reach_of, whole_of }
 import ./geometry { Bounds, Point, direction, distance }
@@ -58,10 +59,38 @@ pub fn neaten_drawn(edit sketch: Sketch) {
   require not sketch.bundles.is_empty()
   claim differs_only_in_last_finish(sketch, old sketch)
 
-  sketch.refinish_last(last_mended(sketch.inkings()))
+  at = sketch.bundles.size - 1
+  drawn = Inking(sketch.bundles[at].line, sketch.bundles[at].finish)
+  sketch.refinish_last(last_mended(inkings_around(drawn, sketch.bundles[..at]) + [drawn]))
 }
 
-// It's squared off even if no end moves, since a line that's gone over keeps its cuts but not that.
+// The ink that could come into mending a line. Working out all the rest would slow every stroke.
+fn inkings_around(drawn: Inking, others: [Bundle]) -> List<Inking> {
+  spots = drawn.pieces.flat_map(piece => [piece.points[0], piece.points[piece.steps()]].list())
+
+  // An end that one of these might meet looks for its own junctions, and may have a longer reach.
+  var reach = reach_of(drawn.line)
+  for other in others {
+    if is_inked_near(other, spots, reach_of(drawn.line)) {
+      reach = max(reach, reach_of(other.line))
+    }
+  }
+
+  others
+    .filter(other => is_inked_near(other, spots, reach))
+    .map(other => Inking(other.line, other.finish))
+}
+
+// It allows as much as `neighbors_of` does.
+fn is_inked_near(bundle: Bundle, spots: [Point], reach: F64) -> Bool {
+  margin = 3.0 * reach + 2.0 * reach_of(bundle.line) + touching
+  bundle.status != :lifted and spots.any(spot => {
+    bundle.line.bounds.is_within(margin, Bounds { low: spot, high: spot })
+      and bundle.line.points.any(each => distance(each, spot) <= margin)
+  })
+}
+
+// It's squared off even if no end moves, since going over a line keeps its cuts but rounds them.
 fn last_mended(inks: [Inking]) -> Finish {
   every_line = List.filled_by(inks.size, i => i)
   drawn = inks.size - 1
