@@ -1,7 +1,7 @@
 // What has to hold however Trim and Neaten are used, among strokes, splits, merges and lifts. The
 // ink is read back from the liner's path, and measured with code that the pad doesn't share.
 import random
-import ./bundle { Bundle }
+import ./bundle { Bundle, Status, Strokes }
 import ./curve { Curve }
 import ./flick { lift_along, merge_along, split_along }
 import ./geometry { Point, path_length, point, snapped }
@@ -122,6 +122,10 @@ fn is_on_ink(sketch: Sketch, spot: Point) -> Bool {
 pub fn is_well_mended(before: Sketch) -> Bool {
   var after = copy before
   changed = neaten(edit after)
+  moves_ends_well(before, after, changed)
+}
+
+fn moves_ends_well(before: Sketch, after: Sketch, most: Int) -> Bool {
   var moved = 0
   for i, bundle in after.bundles {
     // A stub that's cut right away may take another end's junction with it.
@@ -140,7 +144,7 @@ pub fn is_well_mended(before: Sketch) -> Bool {
     }
   }
 
-  moved <= changed
+  moved <= most
 }
 
 test "an end that Neaten moves is counted, goes no further than its reach, and is left on ink" (
@@ -177,4 +181,27 @@ test "a stroke's line is mended just as it would be if every other line were loo
     seed,
     (before, after) => last_of(after).finish.value == mended_among_all(before),
   )
+}
+
+test "an end that a stroke mends goes no further than its reach, and is left on ink" (seed: u16) {
+  set_time_limit(120s)
+  expect draws_neatly(seed, (before, after) => {
+    not strays(last_of(after)) and moves_ends_well(before, after, tips(last_of(before)).size)
+  })
+}
+
+fn gathering_of(sketch: Sketch) -> List<(Strokes, Frozen<Curve>, Status)> {
+  sketch.bundles.map(bundle => (bundle.strokes, bundle.line, bundle.status))
+}
+
+test "the same strokes make the same bundles, whether or not their lines are mended" (seed: u16) {
+  set_time_limit(120s)
+  var dice = random.new(seed), plain = worked_on(seed), neat = copy plain
+  for _ in 0..12 {
+    perform(if dice.chance(0.4) { :draw } else { :redraw }, edit plain, edit dice)
+    stroke = plain.strokes[plain.strokes.size - 1]
+    neat.draw(stroke.trace, stroke.gist.grain)
+    neaten_drawn(edit neat)
+    expect neat.strokes == plain.strokes and gathering_of(neat) == gathering_of(plain)
+  }
 }
