@@ -67,7 +67,7 @@ pub fn Draft.use_tool(
 
   var changed = @sketch
   if apply(edit changed, tool, trace, grain) is some(excuse) { return excuse }
-  if tool == :draw and neatens_strokes { neaten_drawn(edit changed) }
+  if tool == :draw and neatens_strokes { neaten_drawn(edit changed, @sketch.bundles) }
   @history.record(replace(edit @sketch, changed))
   @is_adjusting = false
   none

@@ -1,5 +1,7 @@
 // Neaten as I draw: what a stroke does to the ends of its own line.
-import ./geometry { Point, point }
+import random
+import ./example
+import ./geometry { Point, point, snapped }
 import ./neaten { all_ink, feet, is_brushed, neaten, neaten_drawn }
 import ./ruler { gap_to }
 import ./scenes { clean_box, dome, ink_of, look_like, lowest, posts, rough_box, sun_and_horizon }
@@ -7,9 +9,10 @@ import ./shapes { line, path }
 import ./sketch { Sketch, groups, sketch_of }
 import ./trim { trim_across }
 
-fn draw_neatly(edit sketch: Sketch, trace: [Point], grain: F64 = 1.0) {
+pub fn draw_neatly(edit sketch: Sketch, trace: [Point], grain: F64 = 1.0) {
+  earlier = copy sketch.bundles
   sketch.draw(trace, grain)
-  neaten_drawn(edit sketch)
+  neaten_drawn(edit sketch, earlier)
 }
 
 fn drawn_neatly(traces: [List<Point>]) -> Sketch {
@@ -150,4 +153,61 @@ test "an end is carried straight on to a line, and not aside to its tip" {
   slope = line(200.0 + 100.0 * lean, 500.0, 200.0 - 1.5 * lean, 398.5)
   sketch = drawn_neatly([slope, line(0.0, 400.0, 190.0, 400.0)])
   expect look_like(ink_of(sketch, 1), [line(0.0, 400.0, 200.0, 400.0)], within: 0.4)
+}
+
+test "a cut end is inked again once short strokes take it out of reach, and leaves no hole" {
+  var sketch = drawn_neatly([line(400.0, 200.0, 400.0, 400.0), line(200.0, 300.0, 412.0, 300.0)])
+  for (from, to, inked_to) in [
+    (385.0, 418.0, 400.0), (406.0, 424.0, 424.0), (410.0, 450.0, 450.0),
+  ] {
+    draw_neatly(edit sketch, line(from, 300.0, to, 300.0))
+    expect sketch.bundles.size == 2
+    expect look_like(ink_of(sketch, 1), [line(200.0, 300.0, inked_to, 300.0)])
+  }
+}
+
+test "a post that's gone over follows the ground up, though that leaves over a reach bare" {
+  post = line(400.0, 250.0, 400.0, 418.0)
+  var sketch = drawn_neatly([posts()[0], post, line(200.0, 392.0, 700.0, 392.0), post])
+  expect lowest(ink_of(sketch, 1)) == 395
+  draw_neatly(edit sketch, line(400.0, 405.0, 400.0, 480.0))
+  expect look_like(ink_of(sketch, 1), [line(400.0, 250.0, 400.0, 480.0)])
+}
+
+test "a longer end that was trimmed stays bare when its line is carried on" {
+  var sketch = drawn_neatly([posts()[0], posts()[4]])
+  expect trim_across(edit sketch, 580.0, 420.0, 620.0, 420.0) == :done
+  draw_neatly(edit sketch, line(600.0, 414.0, 600.0, 500.0))
+  expect look_like(ink_of(sketch, 1), [
+    line(600.0, 250.0, 600.0, 400.0), line(600.0, 430.0, 600.0, 500.0),
+  ])
+}
+
+fn leaves_no_hole(traces: [List<Point>]) -> Bool {
+  var sketch = Sketch()
+  for id, trace in traces {
+    draw_neatly(edit sketch, trace)
+    if ink_of(sketch, id).size != 1 { return false }
+  }
+
+  true
+}
+
+test "a line that's feathered across others never gets a hole" (seed: u16) {
+  set_time_limit(120s)
+  var dice = random.new(seed), to = 0.0
+  (longest, lean) = (25.0 + 50.0 * dice.float(), 30.0 * dice.float())
+  var traces = [20.0, 90.0, 160.0].list().map(x => line(x - lean, -30.0, x + lean, 30.0))
+  while to < 200.0 {
+    length = longest * (0.5 + dice.float() / 2.0)
+    to += 0.6 * length * dice.float()
+    traces.push(line(to - length, 5.0 * dice.float(), to, 5.0 * dice.float()).map(snapped))
+  }
+
+  expect leaves_no_hole(traces)
+}
+
+test "nor does any line of the example" {
+  set_time_limit(120s)
+  expect leaves_no_hole(example.traces())
 }

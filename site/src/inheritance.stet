@@ -38,7 +38,7 @@ fn ending_at(end: End, line: Curve, earlier: [(Frozen<Curve>, Frozen<Finish>)]) 
 
 fn moved(span: Span, source: Curve, line: Curve) -> List<Span> {
   found = shadows(span, source, line)
-  if source.is_closed or (span.from > hair and span.to < source.length() - hair) { return found }
+  if not is_at_an_end(span, source) { return found }
 
   // A whisker is too short for any stroke to restore, so it mustn't be left as a hole in a line
   // that now goes on past it.
@@ -52,6 +52,29 @@ fn moved(span: Span, source: Curve, line: Curve) -> List<Span> {
       to: if is_at_end { line.length() } else { each.to },
     }
   })
+}
+
+fn is_at_an_end(span: Span, line: Curve) -> Bool {
+  not line.is_closed and (span.from <= hair or span.to >= line.length() - hair)
+}
+
+// A line that's mended after each of many short strokes grows past its cut a speck at a time, until
+// that's too long to count as a whisker, and is left as a hole. So this restores a bare end as soon
+// as the line grows out of reach there. It allows a speck more for one that has been cut twice.
+pub fn outgrown(finish: Finish, line: Curve, earlier: [(Frozen<Curve>, Frozen<Finish>)]) -> Finish {
+  var bare = copy finish.bare
+  for (source, was) in earlier {
+    longest = reach_of(source) + speck * source.grain
+    for span in was.bare.filter(each => is_at_an_end(each, source) and each.length() <= longest) {
+      for now in moved(span, source, line) {
+        has_grown = now.length() > max(span.length() + line.grain, reach_of(line))
+        if is_at_an_end(now, line) and not has_grown { continue }
+        bare.retain(each => each.within(now).length() < each.length() / 2.0)
+      }
+    }
+  }
+
+  Finish { ..finish, bare }
 }
 
 // Restores the bare stretches of a line that a stroke runs along.

@@ -3,8 +3,10 @@
 import random
 import ./bundle { Bundle, Status, Strokes }
 import ./curve { Curve }
+import ./drawn { draw_neatly }
 import ./flick { lift_along, merge_along, split_along }
 import ./geometry { Point, path_length, point, snapped }
+import ./inheritance { outgrown }
 import ./neaten { mended_among_all, neaten, neaten_drawn }
 import ./pen { Pen }
 import ./readback { parts_of }
@@ -162,9 +164,16 @@ test "two ends that lie along each other don't take turns to cut each other back
 fn draws_neatly(seed: u64, check: fn(Sketch, Sketch) -> Bool) -> Bool {
   var dice = random.new(seed + 1), sketch = worked_on(seed)
   for _ in 0..6 {
+    earlier = copy sketch.bundles
     perform(if dice.chance(0.5) { :draw } else { :redraw }, edit sketch, edit dice)
-    unmended = copy sketch
-    neaten_drawn(edit sketch)
+
+    // Ends are mended from where they are once a cut that has been outgrown is restored.
+    var unmended = copy sketch
+    home = last_of(sketch)
+    joined =
+      earlier.filter(each => not sketch.bundles.has(each)).map(each => (each.line, each.finish))
+    unmended.refinish_last(outgrown(home.finish, home.line, joined))
+    neaten_drawn(edit sketch, earlier)
     if not check(unmended, sketch) { return false }
   }
 
@@ -200,8 +209,7 @@ test "the same strokes make the same bundles, whether or not their lines are men
   for _ in 0..12 {
     perform(if dice.chance(0.4) { :draw } else { :redraw }, edit plain, edit dice)
     stroke = plain.strokes[plain.strokes.size - 1]
-    neat.draw(stroke.trace, stroke.gist.grain)
-    neaten_drawn(edit neat)
+    draw_neatly(edit neat, stroke.trace, grain: stroke.gist.grain)
     expect neat.strokes == plain.strokes and gathering_of(neat) == gathering_of(plain)
   }
 }

@@ -4,6 +4,7 @@ import ./bundle { Bundle }
 import ./contact { Contact, contacts, crossing_shares }
 import ./finish { Finish, reach_of, whole_of }
 import ./geometry { Bounds, Point, direction, distance }
+import ./inheritance { outgrown }
 import ./inking { Inking }
 import ./junction { junctions, snug, squared_off, touching }
 import ./sketch { Sketch, differs_only_in_finish, differs_only_in_last_finish }
@@ -53,14 +54,17 @@ pub fn neaten(edit sketch: Sketch) -> Int {
   ends.sum()
 }
 
-// Mends the line that a stroke has just made or joined, which is the last. A stroke changes no
-// other.
-pub fn neaten_drawn(edit sketch: Sketch) {
+// Mends the line that the latest stroke has made or joined, and no other. The `earlier` bundles are
+// those from before that stroke.
+pub fn neaten_drawn(edit sketch: Sketch, earlier: [Bundle]) {
   require not sketch.bundles.is_empty()
   claim differs_only_in_last_finish(sketch, old sketch)
 
   at = sketch.bundles.size - 1
-  drawn = Inking(sketch.bundles[at].line, sketch.bundles[at].finish)
+  home = sketch.bundles[at]
+  joined = earlier.filter(bundle => home.strokes.any(stroke => stroke.id == bundle.strokes[0].id))
+  finish = outgrown(home.finish, home.line, joined.map(each => (each.line, each.finish)))
+  drawn = Inking(home.line, finish)
   sketch.refinish_last(last_mended(inkings_around(drawn, sketch.bundles[..at]) + [drawn]))
 }
 
