@@ -124,10 +124,10 @@ fn is_on_ink(sketch: Sketch, spot: Point) -> Bool {
 pub fn is_well_mended(before: Sketch) -> Bool {
   var after = copy before
   changed = neaten(edit after)
-  moves_ends_well(before, after, changed)
+  moves_ends_well(before, after, changed, tip => is_on_ink(after, tip))
 }
 
-fn moves_ends_well(before: Sketch, after: Sketch, most: Int) -> Bool {
+fn moves_ends_well(before: Sketch, after: Sketch, most: Int, is_landed: fn(Point) -> Bool) -> Bool {
   var moved = 0
   for i, bundle in after.bundles {
     // A stub that's cut right away may take another end's junction with it.
@@ -142,7 +142,7 @@ fn moves_ends_well(before: Sketch, after: Sketch, most: Int) -> Bool {
       moved += 1
 
       // The way round a corner's tip is a pixel or two longer than the line that the reach is on.
-      if shift > reach + 2.0 * bundle.line.grain or not is_on_ink(after, tip) { return false }
+      if shift > reach + 2.0 * bundle.line.grain or not is_landed(tip) { return false }
     }
   }
 
@@ -192,11 +192,29 @@ test "a stroke's line is mended just as it would be if every other line were loo
   )
 }
 
+// An end may be cut back to another line's that only touches it. That one can't move, and this one
+// may have no reach left to close the gap.
+fn is_well_drawn(seed: u64) -> Bool {
+  draws_neatly(seed, (before, after) => {
+    others = after.inked()[..after.inked().size - 1].flat_map(tips)
+    not strays(last_of(after))
+      and moves_ends_well(before, after, tips(last_of(before)).size, tip => {
+        is_on_ink(after, tip) or others.any(other => (other - tip).length() <= 2.02)
+      })
+  })
+}
+
 test "an end that a stroke mends goes no further than its reach, and is left on ink" (seed: u16) {
   set_time_limit(120s)
-  expect draws_neatly(seed, (before, after) => {
-    not strays(last_of(after)) and moves_ends_well(before, after, tips(last_of(before)).size)
-  })
+  expect is_well_drawn(seed)
+}
+
+test "or touching another line's end, when its reach runs out" {
+  expect is_well_drawn(each(297, 2420, 2903))
+}
+
+test "an end that's cut back to touch another isn't then cut away from it" {
+  expect is_well_drawn(each(15749, 31173, 34987, 45365, 61192))
 }
 
 fn gathering_of(sketch: Sketch) -> List<(Strokes, Frozen<Curve>, Status)> {

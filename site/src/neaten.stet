@@ -190,14 +190,26 @@ fn Work.is_at_junction(self, tip: Tip) -> Bool {
   not junctions(tip.ahead(0.0), tip.ink, @inks, @neighbors[tip.ink], snug).is_empty()
 }
 
-// An end that can't move is never made snug, so it counts if it only just touches the track.
 fn Work.nearest_junction(self, track: Track, tip: Tip) -> Contact? {
-  among = @neighbors[tip.ink]
-  missed =
-    among.filter(i => i < @first_free and junctions(track, tip.ink, @inks, [i], snug).is_empty())
-  ends = junctions(track, tip.ink, @inks, missed, touching).filter(each => each.room <= hair)
-  met = junctions(track, tip.ink, @inks, among, snug) + ends
+  met = junctions(track, tip.ink, @inks, @neighbors[tip.ink], snug) + @fixed_ends(track, tip)
   met.min_by(each => (each.place - tip.place()).abs())
+}
+
+// An end that can't move is never made snug, so it's a junction if it only just touches a track.
+// The tip of a line that crosses there isn't another.
+fn Work.fixed_ends(self, track: Track, tip: Tip) -> List<Contact> {
+  near = 2.0 * @inks[tip.ink].line.step
+  var ends = List<Contact>()
+  for i in @neighbors[tip.ink].filter(each => each < @first_free) {
+    met = junctions(track, tip.ink, @inks, [i], touching)
+    for end in met.filter(each => each.room <= hair) {
+      if not met.any(each => each.is_crossing and (each.place - end.place).abs() <= near) {
+        ends.push(end)
+      }
+    }
+  }
+
+  ends
 }
 
 // An end that stops just short of the middle of other ink looks as if it's at a junction. It's made
