@@ -104,7 +104,12 @@ view PenChooser() {
         />
       </label>
       <label>
-        <input type="checkbox" role="switch" checked={look.neatens_strokes} on.change={look.set_neatening(checked)}/>
+        <input
+          type="checkbox"
+          role="switch"
+          checked={look.neatens_strokes}
+          on.change={look.set_neatening(checked)}
+        />
         "Neaten as I draw"
       </label>
     </div>

@@ -7,7 +7,9 @@ import ./gathering { Eagerness }
 import ./geometry { Point }
 import ./neaten { neaten, neaten_drawn }
 import ./settling { changes_only_what_it_joins }
-import ./sketch { Sketch, differs_only_in_finish }
+import ./sketch {
+  Sketch, differs_only_in_finish, differs_only_in_last_finish, still_changes_only_what_it_joins,
+}
 import ./tool { Tool }
 import ./trim { trim_along }
 
@@ -58,6 +60,11 @@ pub fn Draft.use_tool(
     @sketch.strokes.size == count
   }
 
+  // Neatening as it's drawn only changes the finish of the stroke's own line, and never a flick.
+  spec plain = applied(old @sketch, tool, trace, grain)
+  claim result is not none or differs_only_in_last_finish(@sketch, plain)
+  claim result is not none or (tool == :draw and neatens_strokes) or identical(@sketch, plain)
+
   claim tool != :trim or differs_only_in_finish(@sketch, old @sketch)
   claim if result is none {
     identical(undone(self).sketch, old @sketch)
@@ -67,7 +74,12 @@ pub fn Draft.use_tool(
 
   var changed = @sketch
   if apply(edit changed, tool, trace, grain) is some(excuse) { return excuse }
-  if tool == :draw and neatens_strokes { neaten_drawn(edit changed, @sketch.bundles) }
+  if tool == :draw and neatens_strokes {
+    spec drawn = changed
+    neaten_drawn(edit changed, @sketch.bundles)
+    proof still_changes_only_what_it_joins(@sketch, drawn, changed)
+  }
+
   @history.record(replace(edit @sketch, changed))
   @is_adjusting = false
   none
@@ -150,6 +162,11 @@ pub fn Draft.step_forward(edit self) -> Bool {
 spec fn has_every_stroke(sketch: Sketch, earlier: Sketch) -> Bool {
   earlier.strokes.size <= sketch.strokes.size
     and identical(sketch.strokes[..earlier.strokes.size], earlier.strokes)
+}
+
+fn applied(take sketch: Sketch, tool: Tool, trace: [Point], grain: F64) -> Sketch {
+  _ = apply(edit sketch, tool, trace, grain)
+  sketch
 }
 
 fn undone(take draft: Draft) -> Draft {

@@ -249,7 +249,8 @@ pub fn Sketch.inkings(self) -> List<Inking> {
   @inked().map(bundle => Inking(bundle.line, bundle.finish))
 }
 
-// Gives each of those a finish, in the same order. This is all that Trim and the Neaten button can do.
+// Gives each of those a finish, in the same order. This is all that Trim and the Neaten button can
+// do.
 pub fn Sketch.refinish(edit self, finishes: [Finish]) {
   claim differs_only_in_finish(self, old self)
   claim every i, bundle in old @bundles {
@@ -275,10 +276,32 @@ pub fn Sketch.refinish_last(edit self, finish: Finish) {
 }
 
 pub spec fn differs_only_in_last_finish(sketch: Sketch, earlier: Sketch) -> Bool {
-  differs_only_in_finish(sketch, earlier)
-    and every i, bundle in earlier.bundles {
-      i == earlier.bundles.size - 1 or identical(sketch.bundles[i], bundle)
-    }
+  differs_only_in_finish(sketch, earlier) and every i, bundle in earlier.bundles {
+    i == earlier.bundles.size - 1 or identical(sketch.bundles[i], bundle)
+  }
+}
+
+// The last bundle has the new stroke, so it's none of those that the stroke had to leave alone.
+pub proof fn still_changes_only_what_it_joins(before: Sketch, drawn: Sketch, mended: Sketch) {
+  require drawn.strokes.size == before.strokes.size + 1
+
+  stroke = drawn.strokes[before.strokes.size]
+
+  require changes_only_what_it_joins(stroke, before.bundles, drawn.bundles, drawn.eagerness)
+  require differs_only_in_last_finish(mended, drawn)
+
+  claim changes_only_what_it_joins(stroke, before.bundles, mended.bundles, mended.eagerness)
+
+  last = drawn.bundles.size - 1
+  proof bundles_are_apart(before)
+  proof count_of_identical(drawn.bundles[last].strokes, stroke)
+  prove every bundle in before.bundles { not identical(bundle, drawn.bundles[last]) }
+  prove every bundle in before.bundles {
+    not is_among(bundle, drawn.bundles) or is_among(bundle, mended.bundles)
+  } by {
+    proof count_of_identical(drawn.bundles, bundle)
+    proof count_of_identical(mended.bundles, bundle)
+  }
 }
 
 // Whether every stroke is the same and in the same bundle, which has the same line and status.
