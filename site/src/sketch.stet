@@ -292,15 +292,9 @@ pub proof fn still_changes_only_what_it_joins(before: Sketch, drawn: Sketch, men
 
   claim changes_only_what_it_joins(stroke, before.bundles, mended.bundles, mended.eagerness)
 
-  last = drawn.bundles.size - 1
   proof bundles_are_apart(before)
-  proof count_of_identical(drawn.bundles[last].strokes, stroke)
-  prove every bundle in before.bundles { not identical(bundle, drawn.bundles[last]) }
   prove every bundle in before.bundles {
     not is_among(bundle, drawn.bundles) or is_among(bundle, mended.bundles)
-  } by {
-    proof count_of_identical(drawn.bundles, bundle)
-    proof count_of_identical(mended.bundles, bundle)
   }
 }
 
