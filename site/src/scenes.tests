@@ -53,3 +53,11 @@ pub fn dome() -> List<List<Point>> {
 pub fn lowest(pieces: [List<Point>]) -> Int {
   (pieces.flat_map(piece => piece.map(at => at.y)).max() else 0.0).round().to_int_clamped()
 }
+
+// Two halves, with an opening at the top and a narrower one at the bottom.
+pub fn room() -> List<List<Point>> {
+  [
+    path([(460.0, 200.0), (300.0, 200.0), (300.0, 450.0), (480.0, 450.0)]),
+    path([(520.0, 200.0), (700.0, 200.0), (700.0, 450.0), (520.0, 450.0)]),
+  ]
+}
