@@ -1,5 +1,6 @@
 // Crossings and forks as a hand draws them, with arms that bend, weave and tremble.
 import random
+import ./curve { Curve }
 import ./feathered { feathered }
 import ./gathering { Eagerness }
 import ./geometry { Point, point, snapped }
@@ -82,8 +83,18 @@ fn is_kept_apart(junction: Junction, eagerness: Eagerness, seed: u16) -> Bool {
   opening = junction.opening()
   var sketch = junction.drawn([0, 1], eagerness, seed)
   if sketch.bundles.size == 1 { return opening <= 2.0 }
-  sketch.merge(0, 1) catch _ { return true }
-  opening <= 4.0
+  opening <= 4.0 or flicks_between(sketch).all(flick => {
+    var tried = copy sketch
+    tried.merge(0, 1, flick) catch _ { return true }
+    false
+  })
+}
+
+// From an end or the middle of one line, to an end or the middle of the other.
+fn flicks_between(sketch: Sketch) -> List<Curve> {
+  spots =
+    sketch.bundles.map(bundle => bundle.line.ends() + [bundle.line.points[bundle.line.steps() / 2]])
+  spots[0].flat_map(from => spots[1].map(to => Curve.through([from, to], 1.0)))
 }
 
 test "arms that part are kept apart, however they bend" (
@@ -111,7 +122,7 @@ test "a crossing whose arms bend until they're side by side can't be merged" {
   arms = [(300, 0), (152, 45), (300, 40), (180, -50)].map(((length, bend)) => Arm { length, bend })
   junction = Junction { is_fork: false, turn: 50, arms: [arms[0], arms[1], arms[2], arms[3]] }
   var sketch = junction.drawn([0, 1], 10, 0)
-  expect sketch.merge(0, 1) fails :would_clash
+  for flick in flicks_between(sketch) { expect sketch.merge(0, 1, flick) fails :would_clash }
 }
 
 type Aim = Int where 0 <= it <= 1

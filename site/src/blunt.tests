@@ -244,7 +244,7 @@ test "pieces that each go a little way round a corner make a sharp one" (
 test "any two sides that are merged at their ends come to a point" (elbow: Elbow) {
   shape = elbow.outline()
   var sketch = sketch_of([shape[..2].list(), shape[1..].list()])
-  sketch.merge(0, 1)
+  sketch.merge(0, 1, Curve.through([shape[1]], 1.0))
   expect bluntness(sketch, shape) <= 2.5 and sharpest_turn(sketch) >= F64(elbow.turn) - 2.0
 }
 

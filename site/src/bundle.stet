@@ -4,7 +4,7 @@ import ./curve { Curve, most_wobble }
 import ./fidelity { Fit, fit_of, passes_near, widest_miss }
 import ./finish { Finish }
 import ./inheritance { drawn_over, inherited }
-import ./ink { ink_through }
+import ./join { Join, ink_joined }
 import ./stroke { Stroke, clash, held_to, keeps_to }
 
 // The pad gathered it, the artist split or merged it by hand, or the artist has lifted its ink.
@@ -16,6 +16,7 @@ pub type Strokes = List<Frozen<Stroke>>
 // Bundles are only made here, so there's no way to get one that breaks these claims.
 pub type Bundle {
   pub readonly strokes: Strokes,
+  pub readonly joins: List<Join> = [],
   pub readonly line: Frozen<Curve>,
   pub readonly status: Status,
   pub readonly finish: Frozen<Finish> = Frozen.of(Finish {}),
@@ -25,8 +26,10 @@ pub type Bundle {
   claim every a in @strokes {
     every b in @strokes { not clash(a, b) }
   }
-  // The line is that of these strokes, and nothing else has any effect on it.
-  claim identical(@line, line_through(@strokes))
+  // The line is that of these strokes, and of where the artist joined them. Nothing else has any
+  // effect on it.
+  claim identical(@line, line_through(@strokes, @joins))
+  claim @status != :gathered or @joins.is_empty()
   // The pad never gathers strokes into a line that leaves them, or that leaves one without ink.
   claim @status != :gathered or @strokes.size == 1 or is_faithful(@line, @strokes)
   // Ink is only added or bent within reach of an end of the line that the pad inked.
@@ -40,26 +43,31 @@ pub fn Bundle.new(stroke: Frozen<Stroke>) -> Bundle {
   claim identical(result.strokes, [stroke]) and result.status == :gathered
 
   strokes: Strokes = [stroke]
-  Bundle { line: line_through(strokes), strokes, status: :gathered }
+  Bundle { line: line_through(strokes, []), strokes, status: :gathered }
 }
 
 // It's none if any of the strokes clash, or if they're gathered and their line isn't faithful.
-pub fn Bundle.of(strokes: Strokes, status: Status) -> Bundle? {
+pub fn Bundle.of(strokes: Strokes, joins: List<Join>, status: Status) -> Bundle? {
   require not strokes.is_empty()
+  require status != :gathered or joins.is_empty()
   claim (result is not none) == can_share_a_line(strokes, status)
   claim if result is some(bundle) {
-    identical(bundle.strokes, strokes) and bundle.status == status
+    identical(bundle.strokes, strokes)
+      and identical(bundle.joins, joins)
+      and bundle.status == status
   }
 
   if strokes.any(a => strokes.any(b => a.id < b.id and clash(a, b))) { return none }
-  line = line_through(strokes)
+  line = line_through(strokes, joins)
   if status == :gathered and strokes.size > 1 and not is_faithful(line, strokes) { return none }
-  Bundle { line, strokes, status }
+  Bundle { line, strokes, joins, status }
 }
 
 pub spec fn can_share_a_line(strokes: Strokes, status: Status) -> Bool {
   has_no_clash(strokes)
-    and (status != :gathered or strokes.size <= 1 or is_faithful(line_through(strokes), strokes))
+    and (status != :gathered
+      or strokes.size <= 1
+      or is_faithful(line_through(strokes, []), strokes))
 }
 
 pub spec fn has_no_clash(strokes: [Frozen<Stroke>]) -> Bool {
@@ -78,8 +86,8 @@ pub proof fn no_clash_within(part: [Frozen<Stroke>], whole: [Frozen<Stroke>]) {
   }
 }
 
-fn line_through(strokes: [Frozen<Stroke>]) -> Frozen<Curve> {
-  line = ink_through(strokes.sorted_by(stroke => stroke.id).map(stroke => stroke.gist))
+fn line_through(strokes: [Frozen<Stroke>], joins: [Join]) -> Frozen<Curve> {
+  line = ink_joined(strokes, joins)
   Frozen.of(if strokes is [lone] { held_to(line, lone.trace, lone.gist.grain) } else { line })
 }
 
@@ -146,20 +154,27 @@ pub fn Bundle.clashes_with(self, other: Bundle) -> Bool {
   @strokes.any(a => other.strokes.any(b => clash(a, b)))
 }
 
-pub fn Bundle.united(self, other: Bundle, status: Status) -> Bundle? {
+// Both keep their joins, and may be given one to each other.
+pub fn Bundle.united(self, other: Bundle, status: Status, added: [Join] = []) -> Bundle? {
+  require status != :gathered
+    or (@status == :gathered and other.status == :gathered and added.is_empty())
   spec all = @strokes + other.strokes
   claim (result is none)
-    == (@clashes_with(other) or (status == :gathered and not is_faithful(line_through(all), all)))
+    == (@clashes_with(other)
+      or (status == :gathered and not is_faithful(line_through(all, []), all)))
   claim if result is some(both) {
-    identical(both.strokes, @strokes + other.strokes) and both.status == status
+    identical(both.strokes, @strokes + other.strokes)
+      and identical(both.joins, @joins + other.joins + added)
+      and both.status == status
   }
 
   if @clashes_with(other) { return none }
   strokes = @strokes + other.strokes
-  line = line_through(strokes)
+  joins = @joins + other.joins + added
+  line = line_through(strokes, joins)
   if status == :gathered and not is_faithful(line, strokes) { return none }
   finish = Frozen.of(inherited(line, [(@line, @finish), (other.line, other.finish)]))
-  Bundle { line, strokes, status, finish }
+  Bundle { line, strokes, joins, status, finish }
 }
 
 // The strokes that stay, and those whose ids are `leaving`. It's none unless there are some of
@@ -185,6 +200,9 @@ fn Bundle.part(self, strokes: Strokes) -> Bundle {
   require not strokes.is_empty()
   proved require has_no_clash(strokes)
 
-  line = line_through(strokes)
-  Bundle { finish: Frozen.of(inherited(line, [(@line, @finish)])), line, strokes, status: :pinned }
+  ids = strokes.map(stroke => stroke.id)
+  joins = @joins.filter_map(join => join.among(ids))
+  line = line_through(strokes, joins)
+  finish = Frozen.of(inherited(line, [(@line, @finish)]))
+  Bundle { line, strokes, joins, status: :pinned, finish }
 }

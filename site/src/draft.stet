@@ -103,6 +103,7 @@ fn apply(edit sketch: Sketch, tool: Tool, trace: [Point], grain: F64) -> Text? {
       :missed => return "Touch both lines in one flick."
       :refused(:would_clash) => return "Those lines cross or fork, so they stay apart."
       :refused(:too_far) => return "Those are too far apart to be one line."
+      :refused(:not_at_ends) => return "Flick from the end of one line to the end of the other."
     }
   }
 

@@ -1,9 +1,11 @@
-// Trim and Neaten, as someone uses them on the page.
+// Trim, Neaten and the joining of ends, as someone uses them on the page.
 import test_tabs { BrowserTab, becomes_true, css }
 import ./bezier { polyline }
 import ./geometry { Point }
 import ./readback { parts_of }
-import ./scenes { clean_box, is_inked_at, look_like, lowest, posts, rough_box, sun_and_horizon }
+import ./scenes {
+  clean_box, is_inked_at, look_like, lowest, posts, room, rough_box, sun_and_horizon,
+}
 import ./shapes { line }
 import ./steps { drag, hold, open_blank_sheet, tally }
 
@@ -244,4 +246,25 @@ test "a pen that was chosen before there was a switch is kept, and the switch is
   tab.reload()
   tab.click("Pen")
   expect tab.value("Weight") == "10" and not tab.is_checked("Neaten as I draw")
+}
+
+test "a room's top is joined on the page, in the SVG, after a reload and at any eagerness" {
+  set_time_limit(120s)
+  tab = open_drawing(room())
+  joined = [room()[0].reversed() + room()[1]]
+  tab.click("Merge")
+  drag(tab, [(280.0, 320.0), (720.0, 320.0)])
+  expect tab.is_visible("Flick from the end of one line to the end of the other.")
+  drag(tab, [(460.0, 200.0), (520.0, 200.0)])
+  expect tally(tab) == "2 strokes, 1 line" and look_like(all_shown(tab), joined)
+  tab.click("Draw")
+  draw(tab, line(300.0, 250.0, 300.0, 400.0))
+  tab.reload()
+  expect becomes_true(5s, () => tally(tab) == "3 strokes, 1 line")
+  for eagerness in ["5", "0", "10"] {
+    tab.type("Eagerness", eagerness)
+    expect look_like(all_shown(tab), joined)
+  }
+
+  expect look_like(saved_paths(tab).flat_map(data => parts_of(data)), joined)
 }

@@ -2,8 +2,11 @@
 import ./bundle { Bundle, Status, covers, widest_wobble }
 import ./curve { Curve }
 import ./fidelity { fit_of }
+import ./gap { flicked_gap }
+import ./geometry { Point }
+import ./join { Join, Part }
 import ./meeting { meeting }
-import ./spine { gap_between_ends, lies_along, widest_bundle }
+import ./spine { lies_along, widest_bundle }
 
 pub type Eagerness = Int where 0 <= it <= 10
 
@@ -53,7 +56,10 @@ pub fn gathered(a: Bundle, b: Bundle, eagerness: Eagerness) -> Bundle? {
 fn is_no_worse(both: Bundle, a: Bundle, b: Bundle) -> Bool {
   fit = both.fit()
   if fit == :faithful { return true }
-  Int(fit) <= max(Int(a.fit()), Int(b.fit()))
+
+  // A join across a few pixels may or may not be seen as a bridge, from one stroke to the next.
+  is_at_a_join = fit == :bridged and not both.joins.is_empty()
+  (is_at_a_join or Int(fit) <= max(Int(a.fit()), Int(b.fit())))
     and fit_of(both.line, [a.line, b.line], widest_wobble(both.strokes)) == :faithful
 }
 
@@ -68,24 +74,18 @@ fn stands_for(line: Curve, curve: Curve) -> Bool {
   curve.points.all(point => line.foot(point).distance <= widest_bundle * line.wobble())
 }
 
-pub type Refusal = would_clash | too_far
+pub type Refusal = would_clash | too_far | not_at_ends
 
 // The artist can overrule the eagerness, but one line still can't be a crossing or a fork.
-pub fn merged(a: Bundle, b: Bundle) -> Bundle {
+// `is_alone` says that the flick touches no other line.
+pub fn merged(a: Bundle, b: Bundle, flick: Curve, is_alone: Bool) -> Bundle {
   claim if succeeds {
     identical(result.strokes, a.strokes + b.strokes) and result.status == :pinned
   }
 
   claim if succeeds { is_inked_throughout(result) }
 
-  met = meeting(a.line, b.line)
-  if met.is_clash() { fail Refusal.would_clash }
-  if met == :apart and not are_side_by_side(a.line, b.line) {
-    if meet_in_a_tee(a.line, b.line) { fail Refusal.would_clash }
-    if gap_between_ends(a.line, b.line) > widest_gap(a.line, b.line) { fail Refusal.too_far }
-  }
-
-  both = a.united(b, :pinned) else fail Refusal.would_clash
+  both = a.united(b, :pinned, added: joins_for(a, b, flick, is_alone)) else fail Refusal.would_clash
   if not (stands_for(both.line, a.line) and stands_for(both.line, b.line)) {
     fail Refusal.would_clash
   }
@@ -94,7 +94,36 @@ pub fn merged(a: Bundle, b: Bundle) -> Bundle {
   both
 }
 
-fn widest_gap(a: Curve, b: Curve) -> F64 { widest_bundle * max(a.wobble(), b.wobble()) }
+// The join that a flick asks for. There's none where it lays one line over another.
+fn joins_for(a: Bundle, b: Bundle, flick: Curve, is_alone: Bool) -> List<Join> {
+  met = meeting(a.line, b.line)
+  run_together = met != :apart or are_side_by_side(a.line, b.line)
+  if met.is_clash() or (not run_together and meet_in_a_tee(a.line, b.line)) {
+    fail Refusal.would_clash
+  }
+
+  gap = flicked_gap(a.line, b.line, flick) else {
+    if run_together { return [] }
+    fail Refusal.too_far
+  }
+
+  if run_together and (a.line.is_dot() or b.line.is_dot() or gap.is_flicked_abreast(flick)) {
+    return []
+  }
+
+  if not gap.can_close() { fail Refusal.too_far }
+
+  // A flick that's far from a gap only closes it if there's nothing else that it could mean.
+  if not gap.is_passed_by(flick) and (not is_alone or gap.opposite().can_close()) {
+    fail Refusal.not_at_ends
+  }
+
+  [Join { first: part_of(a, gap.from()), second: part_of(b, gap.to()) }]
+}
+
+fn part_of(bundle: Bundle, end: Point) -> Part {
+  Part { strokes: bundle.strokes.map(stroke => stroke.id), end }
+}
 
 fn are_side_by_side(a: Curve, b: Curve) -> Bool { lies_along(a, b) or lies_along(b, a) }
 

@@ -27,10 +27,10 @@ const corner_say = 0.4
 const passing_room = 3.0
 
 // The tries go from the earliest to the latest.
-pub fn ink_through(tries: [Curve]) -> Curve {
+pub fn ink_through(tries: [Curve], is_joined: Bool = false) -> Curve {
   require not tries.is_empty()
 
-  spine = spine_of(tries)
+  spine = spine_of(tries, is_joined: is_joined)
   if spine.is_dot() { return spine }
 
   // A lone try is its own spine, unless it went round more than once.

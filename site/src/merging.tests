@@ -1,12 +1,15 @@
 // Which ends a flick of Merge joins.
 import random
+import ./blunt { sharpest_turn_in }
+import ./bundle { Status }
 import ./flick { Outcome, merge_along }
 import ./geometry { Point, point, snapped }
+import ./join { Join, Part }
 import ./ruler { gap_to, wobble_of }
 import ./scenes { ink_of, is_inked_at, look_like, room }
-import ./shapes { curve, line, path, polar }
+import ./shapes { arc, curve, line, path, polar }
 import ./sheet { Sheet, reopened }
-import ./sketch { Sketch, sketch_of }
+import ./sketch { Sketch, groups, sketch_of }
 
 pub fn merge_across(edit sketch: Sketch, x1: F64, y1: F64, x2: F64, y2: F64) -> Outcome {
   merge_along(edit sketch, curve(line(x1, y1, x2, y2)))
@@ -152,4 +155,104 @@ test "a flick through two lines never closes an opening that it's nowhere near" 
     is_closed = ink_of(sketch, 0).any(piece => gap_to(piece, middle) < 3.0)
     expect not is_closed or ends.all(end => gap_to(flick, end) <= 41.0)
   }
+}
+
+fn rails(gap: F64) -> List<List<Point>> {
+  [line(300.0, 200.0, 700.0, 200.0), line(300.0, 200.0 + gap, 700.0, 200.0 + gap)]
+}
+
+test "a flick from end to end makes a U of two rails, and one through them makes one rail" {
+  var sketch = sketch_of(rails(40.0))
+  expect merge_across(edit sketch, 703.0, 198.0, 696.0, 243.0) == :done
+  expect is_one_line(sketch, rails(40.0)[0] + rails(40.0)[1].reversed(), within: 1.0)
+
+  sketch = sketch_of(rails(40.0))
+  x = each(310.0, 500.0, 695.0)
+  expect merge_across(edit sketch, x, 170.0, x, 270.0) == :done
+  expect is_one_line(sketch, line(300.0, 226.0, 700.0, 226.0))
+}
+
+test "a flick through a room's walls is refused, since it could mean either opening" {
+  var sketch = sketch_of(room())
+  expect merge_across(edit sketch, 280.0, 320.0, 720.0, 320.0) == :refused(:not_at_ends)
+  expect sketch == sketch_of(room())
+}
+
+test "a flick through two lines closes their only gap, unless it touches a third" {
+  sides = [line(200.0, 300.0, 390.0, 300.0), line(400.0, 310.0, 400.0, 500.0)]
+  var sketch = sketch_of(sides)
+  expect merge_across(edit sketch, 270.0, 280.0, 420.0, 430.0) == :done
+  sketch = sketch_of(sides + [line(400.0, 600.0, 700.0, 600.0)])
+  expect merge_across(edit sketch, 270.0, 280.0, 620.0, 630.0) != :done
+}
+
+test "a line that a flick only crosses on its way from end to end is left out" {
+  post = line(490.0, 170.0, 490.0, 350.0)
+  var sketch = sketch_of([post] + room())
+  expect merge_across(edit sketch, 455.0, 200.0, 525.0, 200.0) == :done
+  expect groups(sketch) == [[0], [1, 2]] and look_like(ink_of(sketch, 0), [post])
+  expect look_like(ink_of(sketch, 1), [room()[0].reversed() + room()[1]])
+}
+
+test "one flick along a row of dashes joins them all" {
+  dashes = [3, 0, 4, 2, 1].map(i => line(F64(i) * 60.0, 0.0, F64(i) * 60.0 + 40.0, 0.0))
+  var sketch = sketch_of(dashes)
+  (from, to) = each((0.0, 280.0), (40.0, 240.0), (330.0, -50.0))
+  expect merge_across(edit sketch, from, 3.0, to, -3.0) == :done
+  expect is_one_line(sketch, line(0.0, 0.0, 280.0, 0.0))
+}
+
+test "ends that overlap are eased into each other, and the other two are left" {
+  var sketch = sketch_of([arc(150.0, 86.0, 274.0), arc(166.0, 266.0, 454.0)])
+  sketch.regather(0)
+  expect merge_across(edit sketch, 400.0, 120.0, 400.0, 165.0) == :done
+  ink = ink_of(sketch, 0)
+  expect sketch.bundles.size == 1 and sharpest_turn_in(sketch.bundles[0].line) <= 15.0
+  expect ink.size == 1 and gap_to(ink[0], point(400.0, 142.0)) <= 8.5
+  expect is_inked_at(ink, 400.0, 450.0) and is_inked_at(ink, 400.0, 466.0)
+}
+
+test "a ring that was split is a ring again when its halves are joined" {
+  var sketch = sketch_of([arc(100.0, 75.0, 285.0), arc(100.0, 255.0, 465.0)])
+  expect sketch.split(0, [1]) and merge_across(edit sketch, 380.0, 200.0, 420.0, 200.0) == :done
+  expect sketch.bundles[0].line.is_closed
+    and is_one_line(sketch, arc(100.0, 0.0, 360.0), within: 3.0)
+}
+
+test "a stroke can close the other opening, and the join outlasts a split that takes that away" {
+  var sketch = sketch_of(room())
+  expect merge_across(edit sketch, 460.0, 200.0, 520.0, 200.0) == :done
+  sketch.draw(line(420.0, 450.0, 580.0, 450.0), 1.0)
+  expect sketch.bundles.size == 1 and sketch.bundles[0].line.is_closed
+  expect sketch.split(0, [2]) and look_like(ink_of(sketch, 0), [room()[0].reversed() + room()[1]])
+}
+
+test "lines that are split at their join are as they were" {
+  var sketch = sketch_of(room())
+  expect merge_across(edit sketch, 460.0, 200.0, 520.0, 200.0) == :done and sketch.split(0, [1])
+  expect sketch.bundles.map(each => (each.line, each.joins))
+    == sketch_of(room()).bundles.map(each => (each.line, each.joins))
+}
+
+test "a line that was merged before joins were kept opens as it was" {
+  var sheet = Sheet.of(sketch_of(room()), Moment.from_ms(0))
+  for edit kept in sheet.strokes { (kept.bundle, kept.status) = (0, :pinned) }
+  expect is_one_line(reopened(sheet), room()[0] + room()[1].reversed())
+}
+
+type Id = Int where -1 <= it <= 3
+type Ids = List<Id> where it.size <= 3
+
+test "a sheet whose joins are damaged opens with all its strokes" (
+  sides: List<(Ids, Ids)>,
+  status: Status,
+) {
+  var sheet = Sheet.of(sketch_of(room() + [[point(490.0, 200.0)]]), Moment.from_ms(0))
+  for edit kept in sheet.strokes { (kept.bundle, kept.status) = (0, status) }
+  sheet.strokes[0].joins = sides.map(((first, second)) => Join {
+    first: Part { strokes: first.map(id => Int(id)), end: point(0.0, 0.0) },
+    second: Part { strokes: second.map(id => Int(id)), end: point(900.0, 0.0) },
+  })
+
+  expect groups(reopened(sheet)).flat_map(ids => ids).sorted() == [0, 1, 2]
 }

@@ -2,7 +2,7 @@
 import ./bundle { Bundle }
 import ./curve { Curve }
 import ./finish { Finish }
-import ./flick { planned_cut, planned_lift, touched }
+import ./flick { planned_cut, planned_lift, planned_merge }
 import ./pen { Pen, center_of_piece }
 import ./sketch { Sketch }
 import ./tool { Tool }
@@ -34,12 +34,12 @@ view Stretches(sketch: Sketch, flick: Curve) {
   }
 }
 
-// The two lines that a split would make, or the lines that a merge or a lift has touched.
+// The two lines that a split would make, or the lines that a merge or a lift would act on.
 fn bundles_at_stake(sketch: Sketch, tool: Tool, flick: Curve) -> List<Bundle> {
   match tool {
     :draw | :trim => []
     :split => halves(sketch, flick) else []
-    :merge => with_ids(sketch, touched(sketch.inked(), flick))
+    :merge => with_ids(sketch, planned_merge(sketch.inked(), flick))
     :lift => with_ids(sketch, planned_lift(sketch, flick))
   }
 }

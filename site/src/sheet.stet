@@ -1,10 +1,11 @@
-// A sketch as it's kept between visits: the rough strokes, which bundle each is in, and what Trim
-// and Neaten did. The ink is worked out again from those.
+// A sketch as it's kept between visits: the rough strokes, which bundle each is in, where lines
+// were joined, and what Trim and Neaten did. The ink is worked out again from those.
 import json { Json }
 import ./bundle { Bundle, Status }
 import ./finish { Finish }
 import ./gathering { Eagerness }
 import ./geometry { Point, point }
+import ./join { Join }
 import ./sketch { Filed, Sketch, bundles_are_apart }
 
 // These are in tenths of a unit: the first point's x and y, and then each move from there.
@@ -12,13 +13,14 @@ type Moves = List<Int> where it.size >= 2
 
 type Grain = F64 where 0.01 <= it <= 100.0
 
-// A bundle's finish is kept with its earliest stroke, unless it's plain.
+// A bundle's joins and finish are kept with its earliest stroke, unless there's nothing to keep.
 pub data KeptStroke {
   moves: Moves,
   grain: Grain,
   bundle: Int,
   status: Status,
   finish: Frozen<Finish>? = none,
+  joins: List<Join>? = none,
 }
 
 pub data Sheet { strokes: List<KeptStroke>, eagerness: Eagerness, changed: Moment }
@@ -43,6 +45,14 @@ pub fn Sheet.of(sketch: Sketch, changed: Moment) -> Sheet {
     }
   }
 
+  claim every bundle in sketch.bundles {
+    every stroke in bundle.strokes {
+      stroke.id != bundle.id()
+        or bundle.joins.is_empty()
+        or identical(result.strokes[stroke.id].joins, some(bundle.joins))
+    }
+  }
+
   proof bundles_are_apart(sketch)
   var homes = List.filled(sketch.strokes.size, 0)
   for at, bundle in sketch.bundles {
@@ -63,6 +73,7 @@ pub fn Sheet.of(sketch: Sketch, changed: Moment) -> Sheet {
     bundle: homes[stroke.id],
     status: sketch.bundles[homes[stroke.id]].status,
     finish: finish_kept_with(stroke.id, sketch.bundles[homes[stroke.id]]),
+    joins: joins_kept_with(stroke.id, sketch.bundles[homes[stroke.id]]),
   })
 
   Sheet { strokes, eagerness: sketch.eagerness, changed }
@@ -70,6 +81,10 @@ pub fn Sheet.of(sketch: Sketch, changed: Moment) -> Sheet {
 
 fn finish_kept_with(id: Int, bundle: Bundle) -> Frozen<Finish>? {
   if bundle.finish.is_plain() or id != bundle.id() { none } else { bundle.finish }
+}
+
+fn joins_kept_with(id: Int, bundle: Bundle) -> List<Join>? {
+  if bundle.joins.is_empty() or id != bundle.id() { none } else { bundle.joins }
 }
 
 pub fn Sheet.sketch(self) -> Sketch {
@@ -90,6 +105,7 @@ pub fn Sheet.filed(self) -> List<Filed> {
     grain: kept.grain,
     bundle: kept.bundle,
     status: kept.status,
+    joins: kept.joins else [],
     finish: kept.finish else Frozen.of(Finish {}),
   })
 }

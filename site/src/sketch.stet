@@ -1,9 +1,11 @@
 // A sketch is every stroke that has been drawn, and the bundles that they're gathered into.
 import ./bundle { Bundle, Status, Strokes, can_share_a_line, has_no_clash, no_clash_within }
+import ./curve { Curve }
 import ./finish { Finish }
 import ./gathering { Eagerness, is_inked_throughout, merged, usual_eagerness }
 import ./geometry { Bounds, Point }
 import ./inking { Inking }
+import ./join { Join }
 import ./settling {
   changes_only_what_it_joins, holds, is_among, pinned_count, settle, settle_all, times_held,
 }
@@ -48,12 +50,13 @@ pub proof fn bundles_are_apart(sketch: Sketch) {
 pub fn Sketch.new(eagerness: Eagerness = usual_eagerness) -> Sketch { Sketch { eagerness } }
 
 // A stroke from an earlier visit. Those with the same number for their bundle were together, and
-// the earliest of them has its finish.
+// the earliest of them has its joins and its finish.
 pub data Filed {
   trace: List<Point>,
   grain: F64,
   bundle: Int,
   status: Status,
+  joins: List<Join> = [],
   finish: Frozen<Finish> = Frozen.of(Finish {}),
 } where trace.size > 0
 
@@ -91,7 +94,7 @@ pub fn Sketch.restored(filed: [Filed], eagerness: Eagerness) -> Sketch {
     first = filed[rest[0].id]
     together = rest.filter(stroke => filed[stroke.id].is_with(first))
     rest.retain(stroke => not filed[stroke.id].is_with(first))
-    parts = rebundled(together, first.status, first.finish, eagerness)
+    parts = rebundled(together, first.status, first.joins, first.finish, eagerness)
     prove every part in parts {
       part.status == :gathered or has_all_its_own(part, strokes, filed)
     } by {
@@ -116,6 +119,7 @@ pub fn Sketch.restored(filed: [Filed], eagerness: Eagerness) -> Sketch {
 fn rebundled(
   strokes: Strokes,
   status: Status,
+  joins: List<Join>,
   finish: Frozen<Finish>,
   eagerness: Eagerness,
 ) -> List<Bundle> {
@@ -130,7 +134,10 @@ fn rebundled(
     result.size == 1 and identical(result[0].strokes, strokes)
   }
 
-  if Bundle.of(strokes, status) is some(bundle) { return [bundle.with_finish(finish) else bundle] }
+  if Bundle.of(strokes, if status == :gathered { [] } else { joins }, status) is some(bundle) {
+    return [bundle.with_finish(finish) else bundle]
+  }
+
   parts = settle_all(strokes, eagerness)
   if status == :gathered { parts } else { parts.map(part => part.with_status(status)) }
 }
@@ -186,8 +193,9 @@ pub fn Sketch.home_of(self, id: Int) -> Int? {
   @bundles.find_where(bundle => bundle.strokes.any(stroke => stroke.id == id))
 }
 
-// Makes one bundle of those at two positions, or fails with the reason why it can't.
-pub fn Sketch.merge(edit self, first: Int, second: Int) {
+// Makes one bundle of those at two positions, as a flick asks, or fails with the reason why it
+// can't. `is_alone` says that the flick touches no other line.
+pub fn Sketch.merge(edit self, first: Int, second: Int, flick: Curve, is_alone: Bool = true) {
   require 0 <= first < second < @bundles.size
   claim identical(@strokes, old @strokes)
   claim if fails { identical(self, old self) }
@@ -203,7 +211,7 @@ pub fn Sketch.merge(edit self, first: Int, second: Int) {
 
   claim every i, bundle in old @bundles { i == first or i == second or is_among(bundle, @bundles) }
 
-  both = merged(@bundles[first], @bundles[second])
+  both = merged(@bundles[first], @bundles[second], flick, is_alone)
   @bundles[first] = both
   _ = @bundles.remove(second)
 }

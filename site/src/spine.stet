@@ -14,13 +14,15 @@ const closing_reach = 1.3
 // In wobbles, how far to the side of a line a try can be and still have a say in it.
 pub const widest_bundle = 4.0
 
-pub fn spine_of(tries: [Curve]) -> Curve {
+// If a try is two lines that the artist joined, their other ends stay apart until a try goes on
+// from one, unless they already lie on each other.
+pub fn spine_of(tries: [Curve], is_joined: Bool = false) -> Curve {
   require not tries.is_empty()
 
   var unused = tries.sorted_by(each => each.length())
   longest = unused.remove(unused.size - 1)
   reach = closing_reach * longest.wobble()
-  var spine = closed_if_loop(longest, reach)
+  var spine = closed_if_loop(longest, if is_joined { longest.step } else { reach })
   while not spine.is_closed {
     longer = grown(spine, edit unused) else (bridge(spine, edit unused) else break)
     spine = closed_if_loop(longer, reach)
@@ -95,7 +97,7 @@ fn sequel(spine: Curve, other: Curve, is_reversed: Bool = false) -> Sequel? {
 fn mean_gap(feet: [Foot]) -> F64 { feet.map(foot => foot.distance).sum() / F64(feet.size) }
 
 // Adds `more` to a path, easing across the sideways gap between them.
-fn spliced(path: [Point], more: [Point], wobble: F64) -> List<Point> {
+pub fn spliced(path: [Point], more: [Point], wobble: F64) -> List<Point> {
   gap = path[path.size - 1] - more[0]
   var points: List<Point> = path, walked = 0.0
   for i in 1..more.size {
@@ -161,15 +163,6 @@ fn is_straight_on(a: Curve, from: Int, b: Curve, to: Int) -> Bool {
 
 fn outward(curve: Curve, end: Int) -> Point {
   if end == 0 { -curve.headings[end] } else { curve.headings[end] }
-}
-
-pub fn gap_between_ends(a: Curve, b: Curve) -> F64 {
-  var gap = F64.infinity()
-  for from in a.ends() {
-    for to in b.ends() { gap = min(gap, distance(from, to)) }
-  }
-
-  gap
 }
 
 // Whether most of a curve runs beside the spine, and isn't far off or past an end of it.

@@ -1,0 +1,90 @@
+// Which gap between two lines a flick of Merge is for, and whether it's for a gap at all.
+import ./curve { Curve, Foot }
+import ./finish { End, reach_of }
+import ./flick { touch_reach }
+import ./geometry { Point, distance }
+import ./join { overlap }
+import ./spine { widest_bundle }
+
+// In pixels, how near a flick has to pass to an end to be at it.
+const end_reach = 40.0
+
+// The cosine of 37 degrees. Lines that are nearer to parallel than this can run side by side.
+const parallel = 0.8
+
+// It lies between the last end of one line and the first of another.
+pub data Gap { head: Curve, tail: Curve }
+
+pub fn Gap.from(self) -> Point { End.last.point_of(@head) }
+
+pub fn Gap.to(self) -> Point { End.first.point_of(@tail) }
+
+// The gap on the shortest way from where a flick touches one line to where it touches the other.
+// A loop has none.
+pub fn flicked_gap(a: Curve, b: Curve, flick: Curve) -> Gap? {
+  if a.is_closed or b.is_closed { return none }
+  var ways = List<(F64, Gap)>()
+  for (to_head, head) in ways_out(a, flick) {
+    for (to_tail, tail) in ways_out(b, flick) {
+      gap = Gap { head, tail: tail.reversed() }
+      ways.push((to_head + distance(gap.from(), gap.to()) + to_tail, gap))
+    }
+  }
+
+  (try ways.min_by(way => way.0)).1
+}
+
+// A line, turned to run toward each of its ends, and how far that end is along it from a flick.
+fn ways_out(line: Curve, flick: Curve) -> List<(F64, Curve)> {
+  places = touches(line, flick).map(foot => foot.place * line.step).sorted_by(place => place)
+  [(line.length() - places[places.size - 1], copy line), (places[0], line.reversed())]
+}
+
+// The places of a line that a flick touches, or failing that, the nearest.
+fn touches(line: Curve, flick: Curve) -> List<Foot> {
+  feet = flick.points.map(point => line.foot(point))
+  least = feet.map(foot => foot.distance).min() else panic("A curve has points.")
+  feet.filter(foot => foot.distance <= max(least, touch_reach * flick.grain))
+}
+
+// The gap between the same two lines' other ends.
+pub fn Gap.opposite(self) -> Gap { Gap { head: @head.reversed(), tail: @tail.reversed() } }
+
+// Ends that overlap only have to be near each other's lines.
+pub fn Gap.can_close(self) -> Bool {
+  distance(@from(), @tail.points[overlap(@head, @tail) else 0])
+    <= widest_bundle * max(@head.wobble(), @tail.wobble())
+}
+
+pub fn Gap.is_passed_by(self, flick: Curve) -> Bool {
+  passes(flick, @from()) and passes(flick, @to())
+}
+
+fn passes(flick: Curve, end: Point) -> Bool { flick.foot(end).distance <= end_reach * flick.grain }
+
+// Whether a flick goes through the two lines where they run side by side, and not from the end of
+// one to the end of the other.
+pub fn Gap.is_flicked_abreast(self, flick: Curve) -> Bool {
+  if @is_spanned_by(flick) or @is_spanned_by(flick.reversed()) { return false }
+  if @is_passed_by(flick) and overlap(@head, @tail) is not none { return false }
+  is_beside(@head, @tail, flick) or is_beside(@tail, @head, flick)
+}
+
+// Ends that a tap would touch at once are too close for a flick to go from one to the other.
+fn Gap.is_spanned_by(self, flick: Curve) -> Bool {
+  distance(@from(), @to()) > touch_reach * flick.grain
+    and distance(End.first.point_of(flick), @from()) <= reach_of(@head)
+    and distance(End.last.point_of(flick), @to()) <= reach_of(@tail)
+}
+
+// Whether a place that a flick touches on one line is beside the stretch that it touches of
+// another.
+fn is_beside(line: Curve, other: Curve, flick: Curve) -> Bool {
+  theirs = touches(other, flick)
+  touches(line, flick).any(own => {
+    foot = other.foot(own.point, heading: own.heading)
+    foot.room > 0.0
+      and foot.heading.dot(own.heading).abs() > parallel
+      and theirs.any(each => (each.place - foot.place).abs() * other.step <= flick.length())
+  })
+}

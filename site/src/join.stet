@@ -1,0 +1,98 @@
+// Where the artist joined one line to another, end to end. It's kept, since the strokes alone don't
+// say which of their ends were meant.
+import json { Json }
+import ./corner { corners, sharpened }
+import ./curve { Curve }
+import ./geometry { Point, distance }
+import ./ink { ink_through }
+import ./spine { spliced }
+import ./stroke { Stroke }
+import ./track { hair }
+
+// The ids of the strokes of one of the two lines, and where its end was.
+pub data Part { strokes: List<Int>, end: Point }
+pub data Join { first: Part, second: Part }
+
+pub Part is Json
+pub Join is Json
+
+// The cosine of 40 degrees. Two ends that pass each other more steeply don't overlap.
+const same_way = 0.766
+
+// What's left of a join once a split has taken all but some strokes. It needs one on each side.
+pub fn Join.among(self, ids: [Int]) -> Join? {
+  Join { first: try @first.among(ids), second: try @second.among(ids) }
+}
+
+fn Part.among(self, ids: [Int]) -> Part? {
+  strokes = @strokes.filter(id => ids.has(id))
+  if strokes.is_empty() { none } else { Part { ..self, strokes } }
+}
+
+// A stroke, or two lines that have been joined. Those go by the id of their latest stroke.
+type Try { id: Int, curve: Curve, is_joined: Bool = false }
+
+// Each join, from the earliest, makes one try of the two lines that it joined. So they keep their
+// shapes, and later strokes are ordered along them.
+pub fn ink_joined(strokes: [Frozen<Stroke>], joins: [Join]) -> Curve {
+  var tries = strokes.map(stroke => Try { id: stroke.id, curve: stroke.gist })
+  for join in joins {
+    ids = join.first.strokes + join.second.strokes
+    head = join.first.line(tries) else continue
+    tail = join.second.line(tries) else continue
+    id = ids.max() else continue
+    tries.retain(each => not ids.has(each.id))
+    tries.push(Try { id, curve: joined(head, tail.reversed()), is_joined: true })
+  }
+
+  ink_of(tries)
+}
+
+fn ink_of(tries: [Try]) -> Curve {
+  ink_through(
+    tries.sorted_by(each => each.id).map(each => each.curve),
+    is_joined: tries.any(each => each.is_joined),
+  )
+}
+
+// It runs toward the end that was joined. It's none if it has no strokes, or no ends.
+fn Part.line(self, tries: [Try]) -> Curve? {
+  own = tries.filter(each => @strokes.has(each.id))
+  if own.is_empty() { return none }
+
+  // Inking a line again for each join would wear it down.
+  line = if own is [lone] { lone.curve } else { ink_of(own) }
+  [start, stop] = line.ends() else return none
+  if distance(start, @end) < distance(stop, @end) { line.reversed() } else { line }
+}
+
+// One path, that goes on from the last end of one line to the first of another.
+fn joined(head: Curve, tail: Curve) -> Curve {
+  (before, after) = (sharpened(head, corners(head)), sharpened(tail, corners(tail)))
+  longer = if head.length() >= tail.length() { head } else { tail }
+  points = if overlap(head, tail) is some(steps) {
+    spliced(before, after[steps..], min(head.wobble(), tail.wobble()))
+  } else {
+    before + after
+  }
+
+  Curve.through(points, longer.grain)
+}
+
+// If the last end of one line has gone past the first of another, and they're going the same way,
+// how many steps of the second it has passed.
+pub fn overlap(head: Curve, tail: Curve) -> Int? {
+  _ = try steps_passed(tail.reversed(), head.reversed())
+  steps_passed(head, tail)
+}
+
+fn steps_passed(head: Curve, tail: Curve) -> Int? {
+  end = head.points[head.steps()]
+  if (end - tail.points[0]).dot(tail.headings[0]) <= hair { return none }
+  for i in 0..tail.steps() {
+    if distance(end, tail.points[i + 1]) < distance(end, tail.points[i]) { continue }
+    return if head.headings[head.steps()].dot(tail.headings[i]) > same_way { i } else { none }
+  }
+
+  none
+}
