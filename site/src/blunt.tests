@@ -45,11 +45,11 @@ pub fn bluntness_of(ink: Curve, shape: [Point]) -> F64 {
 }
 
 // It's the worse of the line itself and what the liner makes of it.
-fn bluntness(sketch: Sketch, shape: [Point]) -> F64 {
+pub fn bluntness(sketch: Sketch, shape: [Point]) -> F64 {
   max(bluntness_of(only_line(sketch), shape), bluntness_of(liner_ink(sketch), shape))
 }
 
-fn sharpest_turn(sketch: Sketch) -> F64 { sharpest_turn_in(only_line(sketch)) }
+pub fn sharpest_turn(sketch: Sketch) -> F64 { sharpest_turn_in(only_line(sketch)) }
 
 // In degrees, the most that the ink's direction changes in 10 pixels.
 pub fn sharpest_turn_in(inked: Curve) -> F64 {
