@@ -107,14 +107,14 @@ test "a tremble is still taken out" {
   expect furthest(liner_ink(sketch), line(200.0, 300.0, 600.0, 300.0)) <= 2.0
 }
 
-type Heading = Int where 0 <= it < 360
-type Turn = Int where 40 <= it <= 120
-type Length = Int where 40 <= it <= 200
+pub type Heading = Int where 0 <= it < 360
+pub type Turn = Int where 40 <= it <= 120
+pub type Length = Int where 40 <= it <= 200
 
 // README.md gives these as the least turn and the shortest side that always stay sharp.
-data Elbow { heading: Heading, turn: Turn, is_left: Bool, first: Length, second: Length }
+pub data Elbow { heading: Heading, turn: Turn, is_left: Bool, first: Length, second: Length }
 
-fn Elbow.outline(self) -> List<Point> {
+pub fn Elbow.outline(self) -> List<Point> {
   (tip, turn) = (point(400.0, 300.0), if @is_left { -@turn } else { @turn })
   [
     tip - unit(F64(@heading)) * F64(@first),
@@ -123,7 +123,7 @@ fn Elbow.outline(self) -> List<Point> {
   ].map(snapped)
 }
 
-type Zoom = Int where 1 <= it <= 4
+pub type Zoom = Int where 1 <= it <= 4
 
 test "any corner comes to a point, with either pen and at any zoom" (elbow: Elbow, zoom: Zoom) {
   shape = elbow.outline()
@@ -249,7 +249,7 @@ test "any two sides that are merged at their ends come to a point" (elbow: Elbow
 }
 
 // A point about every 5 pixels, each moved at random by up to 1 across and 1 down.
-fn shaky(shape: [Point], seed: u16) -> List<Point> {
+pub fn shaky(shape: [Point], seed: u16) -> List<Point> {
   var dice = random.new(seed), trace = List<Point>()
   for at in Curve.through(shape, 1.25).points {
     trace.push(at + point(dice.float() - 0.5, dice.float() - 0.5) * 2.0)

@@ -15,7 +15,7 @@ pub fn merge_across(edit sketch: Sketch, x1: F64, y1: F64, x2: F64, y2: F64) -> 
   merge_along(edit sketch, curve(line(x1, y1, x2, y2)))
 }
 
-fn reloaded(sketch: Sketch) -> Sketch { reopened(Sheet.of(sketch, Moment.from_ms(0))) }
+pub fn reloaded(sketch: Sketch) -> Sketch { reopened(Sheet.of(sketch, Moment.from_ms(0))) }
 
 fn is_one_line(sketch: Sketch, shape: [Point], within: F64 = 0.5) -> Bool {
   sketch.bundles.size == 1 and look_like(ink_of(sketch, 0), [shape.list()], within: within)

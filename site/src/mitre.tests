@@ -1,10 +1,12 @@
 // The corner that Merge makes of two sides that stop short of it.
-import ./blunt { bluntness, sharpest_turn }
-import ./geometry { Point, point, snapped }
-import ./merging { merge_across }
+import ./blunt { Elbow, Heading, Zoom, bluntness, bluntness_of, sharpest_turn }
+import ./curve { Curve }
+import ./flick { merge_along }
+import ./geometry { Point, direction, point, snapped }
+import ./merging { merge_across, reloaded }
 import ./neaten { neaten }
 import ./shapes { arc, line, path }
-import ./sketch { sketch_of }
+import ./sketch { Sketch, sketch_of }
 
 test "a square corner is sharp, whether or not Neaten has made it first" {
   var sketch = sketch_of([line(200.0, 300.0, 392.0, 300.0), line(400.0, 308.0, 400.0, 500.0)])
@@ -24,4 +26,81 @@ test "an arch is one smooth arc" {
   var sketch = sketch_of(halves.map(half => half.map(at => snapped(at + point(0.0, 100.0)))))
   expect merge_across(edit sketch, 370.0, 253.0, 430.0, 253.0) == :done
   expect sharpest_turn(sketch) <= 6.0
+}
+
+type Shortfall = Int where 0 <= it <= 20
+data Stop { short_by: Shortfall, is_backward: Bool }
+
+// The sides of an elbow, each of which stops short of its tip, and the whole of their shape.
+fn sides_of(elbow: Elbow, stops: [Stop; 2]) -> (List<List<Point>>, List<Point>) {
+  var shape = elbow.outline(), sides = List<List<Point>>()
+  for i, stop in stops {
+    shift = direction(shape[1], shape[2 * i]) * F64(stop.short_by)
+    shape[2 * i] += shift
+    side = [shape[2 * i], shape[1] + shift].list().map(snapped)
+    sides.push(if stop.is_backward { side.reversed() } else { side })
+  }
+
+  (sides, shape)
+}
+
+// It cuts the corner, from 22 pixels before one end to 22 after the other.
+fn flick_round(shape: [Point], stops: [Stop; 2]) -> List<Point> {
+  [0, 1].list().map(i => shape[1] + direction(shape[1], shape[2 * i]) * F64(stops[i].short_by + 22))
+}
+
+fn comes_to_a_point(elbow: Elbow, stops: [Stop; 2]) -> Bool {
+  (sides, shape) = sides_of(elbow, stops)
+  var sketch = sketch_of(sides)
+  if merge_along(edit sketch, Curve.through(flick_round(shape, stops), 1.0)) != :done {
+    return false
+  }
+
+  var gone_over = reloaded(sketch)
+  gone_over.draw(sides[0], 1.0)
+  [sketch, gone_over].all(
+    each => bluntness(each, shape) <= 2.5 and sharpest_turn(each) >= F64(elbow.turn) - 2.0
+  )
+}
+
+test "straight sides that stop within 20 pixels of a corner are merged in it, and stay so" (
+  elbow: Elbow,
+  stops: [Stop; 2],
+) {
+  expect comes_to_a_point(elbow, stops)
+}
+
+test "those are pixels on the screen" (elbow: Elbow, stops: [Stop; 2], zoom: Zoom) {
+  (sides, shape) = sides_of(elbow, stops)
+  var sketch = Sketch()
+  grain = 1.0 / F64(zoom)
+  for side in sides { sketch.draw(side.map(at => at * grain), grain) }
+  flick = Curve.through(flick_round(shape, stops).map(at => at * grain), grain)
+  expect merge_along(edit sketch, flick) == :done
+  expect bluntness_of(
+    Curve.through(sketch.bundles[0].line.points.map(at => at / grain), 0.25),
+    shape,
+  ) <= 2.5
+}
+
+type Radius = Int where 40 <= it <= 200
+type Opening = Int where 4 <= it <= 40
+
+// A corner would stand out beyond the circle.
+fn stays_round(radius: Radius, opening: Opening, heading: Heading) -> Bool {
+  (middle, half) = (F64(heading), (F64(opening) / F64(radius) / 2.0).to_degrees())
+  halves = [
+    arc(F64(radius), middle - 140.0, middle - half),
+    arc(F64(radius), middle + half, middle + 140.0),
+  ]
+  var sketch = sketch_of(halves)
+  merge_along(edit sketch, Curve.through([halves[0][240], halves[1][0]], 1.0)) == :done
+    and sharpest_turn(sketch) <= 30.0
+    and sketch.bundles[0].line.points.all(
+      at => (at - point(400.0, 300.0)).length() <= F64(radius) + 1.0
+    )
+}
+
+test "two arcs of a circle gain no corner" (radius: Radius, opening: Opening, heading: Heading) {
+  expect stays_round(radius, opening, heading)
 }
