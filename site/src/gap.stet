@@ -3,7 +3,8 @@ import ./curve { Curve, Foot }
 import ./finish { End, reach_of }
 import ./flick { touch_reach }
 import ./geometry { Point, distance }
-import ./join { overlap }
+import ./join { corner_between, overlap }
+import ./meeting { same_way }
 import ./spine { widest_bundle }
 
 // In pixels, how near a flick has to pass to an end to be at it.
@@ -50,8 +51,9 @@ fn touches(line: Curve, flick: Curve) -> List<Foot> {
 // The gap between the same two lines' other ends.
 pub fn Gap.opposite(self) -> Gap { Gap { head: @head.reversed(), tail: @tail.reversed() } }
 
-// Ends that overlap only have to be near each other's lines.
+// Ends that overlap only have to be near each other's lines, and those at a corner near that.
 pub fn Gap.can_close(self) -> Bool {
+  if corner_between(@head, @tail) is not none { return true }
   distance(@from(), @tail.points[overlap(@head, @tail) else 0])
     <= widest_bundle * max(@head.wobble(), @tail.wobble())
 }
@@ -66,8 +68,17 @@ fn passes(flick: Curve, end: Point) -> Bool { flick.foot(end).distance <= end_re
 // one to the end of the other.
 pub fn Gap.is_flicked_abreast(self, flick: Curve) -> Bool {
   if @is_spanned_by(flick) or @is_spanned_by(flick.reversed()) { return false }
-  if @is_passed_by(flick) and overlap(@head, @tail) is not none { return false }
+  if @is_passed_by(flick) and (overlap(@head, @tail) is not none or @is_at_an_open_corner()) {
+    return false
+  }
+
   is_beside(@head, @tail, flick) or is_beside(@tail, @head, flick)
+}
+
+// A narrower V can't be told from two tries at one line.
+fn Gap.is_at_an_open_corner(self) -> Bool {
+  corner_between(@head, @tail) is not none
+    and @head.headings[@head.steps()].dot(@tail.headings[0]) > -same_way
 }
 
 // Ends that a tap would touch at once are too close for a flick to go from one to the other.

@@ -5,6 +5,7 @@ import ./corner { corners, sharpened }
 import ./curve { Curve }
 import ./geometry { Point, distance }
 import ./ink { ink_through }
+import ./sides { Side, least_turn, meeting_place, whole_side }
 import ./spine { spliced }
 import ./stroke { Stroke }
 import ./track { hair }
@@ -18,6 +19,10 @@ pub Join is Json
 
 // The cosine of 40 degrees. Two ends that pass each other more steeply don't overlap.
 const same_way = 0.766
+
+// In pixels, how far from a corner its sides can stop. README.md promises 20, which leaves one to
+// spare.
+const corner_reach = 21.0
 
 // What's left of a join once a split has taken all but some strokes. It needs one on each side.
 pub fn Join.among(self, ids: [Int]) -> Join? {
@@ -70,13 +75,41 @@ fn Part.line(self, tries: [Try]) -> Curve? {
 fn joined(head: Curve, tail: Curve) -> Curve {
   (before, after) = (sharpened(head, corners(head)), sharpened(tail, corners(tail)))
   longer = if head.length() >= tail.length() { head } else { tail }
-  points = if overlap(head, tail) is some(steps) {
+  points = if corner_between(head, tail) is some(tip) {
+    short_of(tip, before) + [tip] + short_of(tip, after.reversed()).reversed()
+  } else if overlap(head, tail) is some(steps) {
     spliced(before, after[steps..], min(head.wobble(), tail.wobble()))
   } else {
     before + after
   }
 
   Curve.through(points, longer.grain)
+}
+
+// The corner that the last end of one line and the first of another would make, if both are
+// straight, and stop near it on either side.
+pub fn corner_between(head: Curve, tail: Curve) -> Point? {
+  // The turn is taken at the very ends, since the sides of a gentle arc have some of their own.
+  if head.headings[head.steps()].dot(tail.headings[0]) > least_turn { return none }
+  tip = try meeting_place(try last_side(head), try last_side(tail.reversed()))
+  if distance(tip, head.points[head.steps()]) > corner_reach * head.grain { return none }
+  if distance(tip, tail.points[0]) > corner_reach * tail.grain { return none }
+  tip
+}
+
+// The last stretch of a line, after any corner, if it's straight.
+fn last_side(line: Curve) -> Side? {
+  if line.is_dot() { return none }
+  steps = (whole_side * line.grain / line.step).round().to_int_clamped(1, line.steps())
+  after_corner = corners(line).last().map(corner => corner.at + 1) else 0
+  Side.straight_along(line.points[max(line.steps() - steps, after_corner)..], line.grain)
+}
+
+// A path, without any of its last points that have gone past a corner.
+fn short_of(tip: Point, path: [Point]) -> List<Point> {
+  var kept: List<Point> = path
+  while kept is [.., before, last] and (tip - last).dot(last - before) <= 0.0 { _ = kept.pop() }
+  kept
 }
 
 // If the last end of one line has gone past the first of another, and they're going the same way,

@@ -8,7 +8,7 @@ import ./curve { Curve }
 pub type Meeting = apart | run(looseness: F64) | crossing | slight_fork | fork
 
 // The cosine of 25 degrees. Curves that meet more steeply aren't going the same way.
-const same_way = 0.906
+pub const same_way = 0.906
 
 // These are in wobbles: the widest gap in a run, the widest at which curves touch, and the growth
 // in the gap that makes a fork, at a shallow angle and at a steep one.

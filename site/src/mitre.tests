@@ -1,10 +1,11 @@
 // The corner that Merge makes of two sides that stop short of it.
-import ./blunt { Elbow, Heading, Zoom, bluntness, bluntness_of, sharpest_turn }
+import ./blunt { Elbow, Heading, Zoom, bluntness, bluntness_of, shaky, sharpest_turn }
 import ./curve { Curve }
 import ./flick { merge_along }
 import ./geometry { Point, direction, point, snapped }
 import ./merging { merge_across, reloaded }
 import ./neaten { neaten }
+import ./scenes { clean_box, rough_box }
 import ./shapes { arc, line, path }
 import ./sketch { Sketch, sketch_of }
 
@@ -103,4 +104,34 @@ fn stays_round(radius: Radius, opening: Opening, heading: Heading) -> Bool {
 
 test "two arcs of a circle gain no corner" (radius: Radius, opening: Opening, heading: Heading) {
   expect stays_round(radius, opening, heading)
+}
+
+test "a side may pass the corner, and one that stops over 20 pixels short makes none" {
+  (x, y, is_sharp) = each((410.0, 312.0, true), (408.0, 292.0, true), (376.0, 308.0, false))
+  var sketch = sketch_of([line(200.0, 300.0, x, 300.0), line(400.0, y, 400.0, 500.0)])
+  expect merge_across(edit sketch, 370.0, 300.0, 400.0, 330.0) == :done
+  expect (bluntness(sketch, path([(200.0, 300.0), (400.0, 300.0), (400.0, 500.0)])) <= 2.0)
+    == is_sharp
+}
+
+test "a shaky corner is sharp too" (elbow: Elbow, seed: u16) {
+  stops = [Stop { short_by: 16, is_backward: false }, Stop { short_by: 8, is_backward: true }]
+  wide = Elbow { ..elbow, turn: max(elbow.turn, 60), first: 150, second: 150 }
+  (sides, shape) = sides_of(wide, stops)
+  var sketch = sketch_of(sides.map(side => shaky(side, seed)))
+  expect merge_along(edit sketch, Curve.through(flick_round(shape, stops), 1.0)) == :done
+  expect bluntness(sketch, shape) <= 4.0
+}
+
+test "a box keeps the corners that were merged, when a side is split off again" {
+  var sketch = sketch_of(rough_box())
+  for (x, y) in [(500.0, 200.0), (500.0, 400.0), (300.0, 400.0)] {
+    inward = (point(400.0, 300.0) - point(x, y)) * 0.3
+    expect merge_across(edit sketch, x + inward.x, y, x, y + inward.y) == :done
+  }
+
+  shape = [point(288.0, 200.0)] + clean_box()[1..4]
+  expect bluntness(sketch, shape + [point(300.0, 212.0)]) <= 2.0
+  expect sketch.split(0, [3])
+  expect bluntness_of(sketch.bundles[0].line, shape[..3] + [point(288.0, 400.0)]) <= 2.0
 }

@@ -16,6 +16,10 @@ const clearance = 3
 // In pixels, how far the points near a tip can cut inside it, beyond what tremble explains.
 const rounding = 0.5
 
+// In pixels, how much of the end of a line shows whether it's straight, and how far it can stray.
+pub const whole_side = 40.0
+const side_tremble = 0.35
+
 // Where two sides meet. The doubt is how far the curve strays from them, for their length.
 pub data Apex { tip: Point, doubt: F64 }
 
@@ -103,6 +107,15 @@ fn Side.along(points: [Point]) -> Side {
   }
 
   Side { through: sum / F64(points.size), heading: drift.normalize_or_zero() }
+}
+
+// The side that some evenly spaced points make, if they're straight. A short one has to be
+// steadier, or a piece of a tight bend would pass for it.
+pub fn Side.straight_along(points: [Point], grain: F64) -> Side? {
+  side = Side.along(points)
+  share = distance(points[0], points[points.size - 1]) / (whole_side * grain)
+  tremble = (side.misfit(points) / F64(points.size)).sqrt()
+  if tremble <= side_tremble * grain * min(share * share, 1.0) { side } else { none }
 }
 
 fn Side.offset(self, point: Point) -> F64 { @heading.cross(point - @through) }
