@@ -1,13 +1,15 @@
 // Sorts out what the pointers on the paper are doing: one leaves a trail, or some move the paper.
 import extra/gestures { Motion, Placement, Pointers }
 import ./camera { min_scale }
-import ./geometry { Point, path_length, point, snapped }
+import ./geometry { Point, distance, path_length, point, snapped }
 
 // Where a pointer has been, on the paper.
 pub data Trail { pointer: Int, is_finger: Bool, grain: F64, points: List<Point> }
 
 pub type Gesture {
   pub readonly trail: Trail? = none,
+  // Where on the screen the trail began, for as long as it's only a click that closed a menu.
+  click: Point? = none,
   movers: Pointers = Pointers.new(),
   // Once someone has used a pen, a touch is a resting hand or a pan, and never a stroke.
   has_seen_pen: Bool = false,
@@ -16,9 +18,15 @@ pub type Gesture {
 // In pixels, how far the first finger of a pinch may slide before the second one lands.
 const pinch_slack = 24.0
 
+// In pixels, how far a press that closes a menu has to go to be more than a click.
+const least_drag = 8.0
+
 pub fn Gesture.new() -> Gesture { Gesture {} }
 
-pub fn Gesture.press(edit self, event: PointerEvent, place: Placement) {
+// Whether there's a trail that would be a stroke or a flick if it ended now.
+pub fn Gesture.is_marking(self) -> Bool { @trail is not none and @click is none }
+
+pub fn Gesture.press(edit self, event: PointerEvent, place: Placement, closes_menu: Bool = false) {
   if event.pen { @has_seen_pen = true }
   if @trail is some(trail) {
     // A touch is no stroke if it turns out to be the start of a pinch, or the hand that holds a
@@ -32,6 +40,7 @@ pub fn Gesture.press(edit self, event: PointerEvent, place: Placement) {
   leaves_trail = event.button == 0 and @movers.count() == 0 and not (event.touch and @has_seen_pen)
   if event.touch or not leaves_trail { @movers.press(event) }
   if leaves_trail {
+    @click = if closes_menu { point(event.x, event.y) } else { none }
     @trail = Trail {
       pointer: event.id,
       is_finger: event.touch,
@@ -47,7 +56,12 @@ pub fn Gesture.move(edit self, event: PointerEvent, place: Placement) -> Motion?
   motion = @movers.move(event)
   if edit @trail is some(trail) {
     here = on_paper(event, place)
-    if trail.pointer == event.id and trail.points.last() != here { trail.points.push(here) }
+    if trail.pointer != event.id { return none }
+    if trail.points.last() != here { trail.points.push(here) }
+    if @click is some(start) and distance(start, point(event.x, event.y)) >= least_drag {
+      @click = none
+    }
+
     return none
   }
 
@@ -57,13 +71,18 @@ pub fn Gesture.move(edit self, event: PointerEvent, place: Placement) -> Motion?
 // Call this when a pointer is lifted or canceled. Returns its trail, if it was leaving one.
 pub fn Gesture.release(edit self, event: PointerEvent) -> Trail? {
   @movers.cancel(event)
-  if @trail?.pointer == event.id { @trail.take() } else { none }
+  if @trail?.pointer == event.id { @end_trail() } else { none }
 }
 
 // Lets go of every pointer, for when their ends may never be heard.
 pub fn Gesture.interrupt(edit self) -> Trail? {
   @movers = Pointers.new()
-  @trail.take()
+  @end_trail()
+}
+
+fn Gesture.end_trail(edit self) -> Trail? {
+  ended = @trail.take()
+  if @click is none { ended } else { none }
 }
 
 fn on_paper(event: PointerEvent, place: Placement) -> Point {

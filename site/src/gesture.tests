@@ -64,6 +64,16 @@ test "a hand that slides as it lands doesn't cost the pen its first stroke" {
   expect gesture.release(finger(1, 530.0)) is none
 }
 
+test "a press that closes a menu is a stroke from its start, once it has been 8 pixels away" {
+  var gesture = Gesture()
+  for (furthest, trail) in [(7.0, List<F64>()), (8.0, [0.0, -5.0, 8.0, 1.0])] {
+    gesture.press(mouse(0.0), still, closes_menu: true)
+    for x in [-5.0, furthest, 1.0] { _ = gesture.move(mouse(x), still) }
+    expect across(if each(false, true) { gesture.release(mouse(1.0)) } else { gesture.interrupt() })
+      == trail
+  }
+}
+
 type Digit = Int where 1 <= it <= 3
 type Touch = down(Digit, u8) | slide(Digit, u8) | up(Digit)
 

@@ -20,15 +20,27 @@ var trail_tool = Tool.draw
 pub live is_in_use = @gesture.trail is not none
 live tool_in_use = if @gesture.trail is none { desk.tool } else { @trail_tool }
 
+var press_closes_menu = false
+
+// The Pen menu has gone by the time that the paper hears the press that closed it. This has been
+// waiting for longer than the menu has, so it hears each press first.
+task watch_pen_menu {
+  loop {
+    await Window.wait_for_press_outside(".pen-chooser")
+    @press_closes_menu = not Window.find(".pen-chooser", "class").is_empty()
+  }
+}
+
 fn press(event: PointerEvent) {
-  replay.stop()
+  if not @press_closes_menu { replay.stop() }
   if @gesture.trail is none { @trail_tool = desk.tool.for_press(event) }
-  @gesture.press(event, camera.place)
+  @gesture.press(event, camera.place, closes_menu: @press_closes_menu)
 }
 
 fn move(event: PointerEvent) {
   if @gesture.trail is not none {
     for each in moves_in(event) { _ = @gesture.move(each, camera.place) }
+    if replay.is_playing and @gesture.is_marking() { replay.stop() }
   } else if @gesture.move(event, camera.place) is some(motion) {
     camera.follow(motion)
   }
@@ -81,7 +93,7 @@ pub view Paper() {
     >
       <Drawing bundles={replay.bundles} pen={look.pen}/>
       <Pull/>
-      if @gesture.trail is some(trail) {
+      if @gesture.is_marking() and @gesture.trail is some(trail) {
         if @trail_tool != :draw {
           <Preview
             sketch={desk.sketch}
