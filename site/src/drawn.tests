@@ -15,7 +15,7 @@ pub fn draw_neatly(edit sketch: Sketch, trace: [Point], grain: F64 = 1.0) {
   neaten_drawn(edit sketch, earlier)
 }
 
-fn drawn_neatly(traces: [List<Point>]) -> Sketch {
+pub fn drawn_neatly(traces: [List<Point>]) -> Sketch {
   var sketch = Sketch()
   for trace in traces { draw_neatly(edit sketch, trace) }
   sketch
