@@ -1,9 +1,12 @@
 // Only Trim leaves a gap in the middle of a line's ink.
-import ./drawn { drawn_neatly }
-import ./geometry { Point }
+import random
+import ./drawn { draw_neatly, drawn_neatly }
+import ./flick { merge_along, split_along }
+import ./geometry { Point, snapped }
+import ./merging { reloaded }
 import ./neaten { neaten }
 import ./scenes { ink_of, look_like }
-import ./shapes { line }
+import ./shapes { curve, line }
 import ./sketch { Sketch, sketch_of }
 
 fn level(from: F64, to: F64) -> List<Point> { line(from, 300.0, to, 300.0) }
@@ -46,4 +49,51 @@ test "a post that was cut back twice is whole once it's carried on" {
     line(305.0, 400.0, 305.0, 600.0),
   ])
   expect look_like(ink_of(sketch, 2), [line(305.0, 250.0, 305.0, 600.0)], within: 1.0)
+}
+
+test "however slowly a line goes on, it's all inked once it's over a reach past its cut" (
+  seed: u16,
+  neatens_strokes: Bool,
+) {
+  var dice = random.new(seed), sketch = cut_from(412.0), end = 412.0
+  while end < 450.0 {
+    end += F64(1 + dice.below(8))
+    trace = level(end - 18.0, end)
+    if neatens_strokes { draw_neatly(edit sketch, trace) } else { sketch.draw(trace, 1.0) }
+    if dice.chance(0.5) { _ = neaten(edit sketch) }
+    expect ink_of(sketch, 1).size == 1
+
+    // The line itself doesn't grow for a stroke that goes on by only a pixel or two.
+    reached = sketch.bundles[1].line.bounds.high.x
+    expect reached > end - 3.0
+    expect reached <= 420.1 or look_like(ink_of(sketch, 1), [level(200.0, reached)])
+  }
+}
+
+// Short strokes along one line and across a fence, in any order, among everything but Trim.
+fn keeps_ink_whole(seed: u16) -> Bool {
+  var dice = random.new(seed)
+  (longest, lean) = (15.0 + 50.0 * dice.float(), 30.0 * dice.float())
+  var sketch = sketch_of([20.0, 45.0, 90.0].list().map(x => line(x - lean, -30.0, x + lean, 30.0)))
+  for _ in 0..25 {
+    (x, length) = (120.0 * dice.float(), longest * (0.5 + dice.float() / 2.0))
+    trace = line(x - length, 4.0 * dice.float(), x, 4.0 * dice.float()).map(snapped)
+    match dice.below(12) {
+      0 | 1 => _ = neaten(edit sketch)
+      2 => _ = merge_along(edit sketch, curve(trace))
+      3 => _ = split_along(edit sketch, curve(line(x, -9.0, x, 9.0)))
+      4 => sketch = reloaded(sketch)
+      5..=7 => sketch.draw(trace, 1.0)
+      else => draw_neatly(edit sketch, if dice.chance(0.5) { trace } else { trace.reversed() })
+    }
+
+    if sketch.bundles.any(bundle => ink_of(sketch, bundle.id()).size > 1) { return false }
+  }
+
+  true
+}
+
+test "without Trim, no line's ink is ever in pieces" (seed: u16) {
+  set_time_limit(120s)
+  expect keeps_ink_whole(seed)
 }

@@ -60,12 +60,13 @@ fn perform(act: Act, edit sketch: Sketch, edit dice: random.Rng) {
   }
 }
 
-pub fn worked_on(seed: u64) -> Sketch {
+pub fn worked_on(seed: u64, may_trim: Bool = true) -> Sketch {
   var dice = random.new(seed), sketch = Sketch()
   for _ in 0..=dice.below(10) { sketch.draw(any_trace(edit dice), 1.0) }
   likely = Act.all.list() + [Act.neaten, :neaten, :trim, :trim, :trim, :redraw]
   for _ in 0..dice.below(25) {
-    perform(likely[dice.below(likely.size)], edit sketch, edit dice)
+    act = likely[dice.below(likely.size)]
+    perform(if act == :trim and not may_trim { :redraw } else { act }, edit sketch, edit dice)
   }
 
   sketch
@@ -97,6 +98,11 @@ test "ink is only added or bent within reach of an end of the line that the pad 
   expect sketch.bundles.all(
     each => not Pen {}.finished_path(each.line, each.finish).contains("NaN")
   )
+}
+
+test "only Trim leaves a gap in the middle of a line's ink" (seed: u16) {
+  set_time_limit(120s)
+  expect worked_on(seed, may_trim: false).bundles.all(bundle => ink(bundle).size <= 1)
 }
 
 test "a second press changes nothing, and nor does one after a reload" (seed: u16) {
