@@ -34,10 +34,29 @@ pub data Tail { root: F64, stop: F64, points: List<Point> } where points.size >=
 // Neaten leaves an end alone once a flick has put it back.
 pub data Ending { tail: Tail? = none, is_left_alone: Bool = false }
 
+// What bared a stretch. Sheets from before this was kept don't say.
+pub type Cause = trim | neaten
+
+pub data Bare { from: F64, to: F64, by: Cause? = none }
+
+pub fn Bare.of(span: Span, by: Cause?) -> Bare { Bare { from: span.from, to: span.to, by } }
+
+pub fn Bare.span(self) -> Span { Span { from: @from, to: @to } }
+
+// If it isn't known, it's taken to be Neaten wherever that could have done it.
+pub fn Bare.cause(self, line: Curve) -> Cause {
+  if @by is some(cause) { return cause }
+  if is_at_an_end(@span(), line) and @span().length() <= reach_of(line) { :neaten } else { :trim }
+}
+
+pub fn is_at_an_end(span: Span, line: Curve) -> Bool {
+  not line.is_closed and (span.from <= hair or span.to >= line.length() - hair)
+}
+
 pub data Finish {
   // Stretches that touch are kept apart, so that a flick can restore one and leave the other. On a
   // loop, one that passes the start ends at a place beyond the loop's length.
-  bare: List<Span> = [],
+  bare: List<Bare> = [],
   first: Ending = Ending {},
   last: Ending = Ending {},
   // The places where the ink was made to stop on the side of a line. A brush's round end could poke
@@ -45,6 +64,8 @@ pub data Finish {
   squared: List<F64> = [],
 }
 
+pub Cause is Json
+pub Bare is Json
 pub Tail is Json
 pub Ending is Json
 pub Finish is Json
@@ -92,7 +113,8 @@ pub fn Finish.limit(self, end: End, line: Curve) -> F64 {
 // The stretches of a line that have ink, in order.
 pub fn Finish.inked_spans(self, line: Curve) -> List<Span> {
   whole = Span { from: @limit(:first, line), to: @limit(:last, line) }
-  if line.is_closed { left_of_loop(whole, @bare) } else { left_of(whole, @bare) }
+  bare = @bare.map(each => each.span())
+  if line.is_closed { left_of_loop(whole, bare) } else { left_of(whole, bare) }
 }
 
 // The end whose tail a place is on.
@@ -112,15 +134,16 @@ pub fn Finish.whisker_under_tail(self, end: End, line: Curve) -> Span? {
 pub fn Finish.drop_tail(edit self, end: End, line: Curve) {
   whisker = @whisker_under_tail(end, line)
   tail = @at(end).tail.take() else return
-  @bare = @bare.filter_map(span => {
-    if (end.of(span) - tail.root) * end.outward <= hair { return span }
+  @bare = @bare.filter_map(each => {
+    if (end.of(each.span()) - tail.root) * end.outward <= hair { return each }
 
     // If the tail was bare where it leaves the line, so is what it took the place of.
-    inner = end.opposite().of(span)
-    if (inner - tail.root) * end.outward < 0.0 { end.span(inner, tail.stop) } else { none }
+    inner = end.opposite().of(each.span())
+    if (inner - tail.root) * end.outward >= 0.0 { return none }
+    Bare.of(end.span(inner, tail.stop), each.by)
   })
 
-  if whisker is some(span) { @bare.push(span) }
+  if whisker is some(span) { @bare.push(Bare.of(span, :neaten)) }
 }
 
 // The parts of a span that none of the bare ones covers, in order.

@@ -1,4 +1,5 @@
 // Only Trim leaves a gap in the middle of a line's ink.
+import json
 import random
 import ./drawn { draw_neatly, drawn_neatly }
 import ./flick { merge_along, split_along }
@@ -7,7 +8,9 @@ import ./merging { reloaded }
 import ./neaten { neaten }
 import ./scenes { ink_of, look_like }
 import ./shapes { curve, line }
+import ./sheet { Sheet }
 import ./sketch { Sketch, sketch_of }
+import ./trim { trim_across }
 
 fn level(from: F64, to: F64) -> List<Point> { line(from, 300.0, to, 300.0) }
 
@@ -74,7 +77,9 @@ test "however slowly a line goes on, it's all inked once it's over a reach past 
 fn keeps_ink_whole(seed: u16) -> Bool {
   var dice = random.new(seed)
   (longest, lean) = (15.0 + 50.0 * dice.float(), 30.0 * dice.float())
-  var sketch = sketch_of([20.0, 45.0, 90.0].list().map(x => line(x - lean, -30.0, x + lean, 30.0)))
+  var sketch = sketch_of(
+    [20.0, 45.0, 90.0].list().map(x => line(x - lean, -30.0, x + lean, 30.0).map(snapped))
+  )
   for _ in 0..25 {
     (x, length) = (120.0 * dice.float(), longest * (0.5 + dice.float() / 2.0))
     trace = line(x - length, 4.0 * dice.float(), x, 4.0 * dice.float()).map(snapped)
@@ -96,4 +101,37 @@ fn keeps_ink_whole(seed: u16) -> Bool {
 test "without Trim, no line's ink is ever in pieces" (seed: u16) {
   set_time_limit(120s)
   expect keeps_ink_whole(seed)
+}
+
+test "an end that was trimmed stays bare when it's carried on in just the same way" {
+  var sketch = sketch_of([line(400.0, 200.0, 400.0, 400.0), level(200.0, 415.0)])
+  expect trim_across(edit sketch, 410.0, 290.0, 410.0, 310.0) == :done
+  sketch = reloaded(sketch)
+  for trace in [level(403.0, 421.0), level(405.0, 600.0)] { sketch.draw(trace, 1.0) }
+  expect look_like(ink_of(sketch, 1), [level(200.0, 400.0), level(421.0, 600.0)])
+}
+
+// One rail was cut back to the post from x = 415, and the other trimmed from x = 440.
+const old_sheet = """
+  \{"strokes":[
+    \{"moves":[4000,2000,0,4000],"grain":1,"bundle":0,"status":"gathered"},
+    \{"moves":[2000,3000,2150,0],"grain":1,"bundle":1,"status":"gathered",
+      "finish":\{"bare":[\{"from":200,"to":215}],"squared":[200]}},
+    \{"moves":[2000,4000,2400,0],"grain":1,"bundle":2,"status":"gathered",
+      "finish":\{"bare":[\{"from":200,"to":240}],"squared":[200]}}
+  ],"eagerness":5,"changed":"2027-01-01T00:00:00Z"}
+  """
+
+test "a sheet that doesn't say what bared its ends opens as it was, and gains no hole" {
+  var sketch = json.decode<Sheet>(old_sheet).sketch()
+  expect look_like(ink_of(sketch, 1), [level(200.0, 400.0)])
+  expect look_like(ink_of(sketch, 2), [line(200.0, 400.0, 400.0, 400.0)])
+  for trace in [level(403.0, 421.0), level(405.0, 600.0), line(424.0, 400.0, 600.0, 400.0)] {
+    sketch.draw(trace, 1.0)
+  }
+
+  expect look_like(ink_of(sketch, 1), [level(200.0, 600.0)])
+  expect look_like(ink_of(sketch, 2), [
+    line(200.0, 400.0, 400.0, 400.0), line(440.0, 400.0, 600.0, 400.0),
+  ])
 }

@@ -1,8 +1,8 @@
 // What becomes of a finish when a stroke, a split or a merge changes the line under it.
 import ./course { longest_skip }
 import ./curve { Curve }
-import ./finish { End, Ending, Finish, reach_of, whole_of }
-import ./geometry { distance }
+import ./finish { Bare, End, Ending, Finish, is_at_an_end, reach_of, whole_of }
+import ./geometry { Point, distance }
 import ./track { Span, hair }
 
 // In pixels, how far a new stroke can run along a bare stretch and leave it bare.
@@ -11,14 +11,22 @@ const longest_overrun = 20.0
 // In pixels. If a line's end was bare, and it grows by no more than this, the new end is bare too.
 const speck = 8.0
 
-// The finish of a line that's made from some earlier ones. Their bare stretches stay bare, but
-// their tails go, since the ends may have moved.
+// The finish of a line that's made from some earlier ones. What was trimmed stays bare, and what
+// Neaten cut does while it's still an end. Their tails go, since the ends may have moved.
 pub fn inherited(line: Curve, earlier: [(Frozen<Curve>, Frozen<Finish>)]) -> Finish {
-  var bare = List<Span>()
+  var bare = List<Bare>()
   for (source, finish) in earlier {
     var without_tails = finish.value
     for end in End.all { without_tails.drop_tail(end, source) }
-    for span in without_tails.bare { bare.append(moved(span, source, line)) }
+    for each in without_tails.bare {
+      bare.append(
+        if each.cause(source) == :neaten {
+          still_cut(each.span(), source, line).map(span => Bare.of(span, :neaten))
+        } else {
+          moved(each.span(), source, line).map(span => Bare.of(span, :trim))
+        }
+      )
+    }
   }
 
   Finish { bare, first: ending_at(:first, line, earlier), last: ending_at(:last, line, earlier) }
@@ -36,6 +44,30 @@ fn ending_at(end: End, line: Curve, earlier: [(Frozen<Curve>, Frozen<Finish>)]) 
   Ending { is_left_alone }
 }
 
+// A cut only ever goes on to be a stretch at the same end. So it's dropped once the line has gone
+// on past it, whether in one stroke or a speck at a time.
+fn still_cut(cut: Span, source: Curve, line: Curve) -> List<Span> {
+  if line.is_closed or not is_at_an_end(cut, source) { return [] }
+  shadows(cut, source, line).filter_map(shadow => {
+    is_turned = heading_along(cut, source).dot(heading_along(shadow, line)) < 0.0
+    end = if (cut.from <= hair) == is_turned { End.last } else { End.first }
+    now = end.span(end.opposite().of(shadow), end.of(whole_of(line)))
+    has_gone_on =
+      now.length() - shadow.length() > speck * line.grain or has_outgrown(now, cut, line)
+    if has_gone_on { none } else { now }
+  })
+}
+
+fn heading_along(span: Span, line: Curve) -> Point {
+  line.headings[line.index_of(((span.from + span.to) / 2.0 / line.step).round().to_int_clamped())]
+}
+
+// Whether a bare end has been lengthened, to more than Neaten could cut.
+fn has_outgrown(now: Span, was: Span, line: Curve) -> Bool {
+  now.length() > max(was.length() + line.grain / 2.0, reach_of(line))
+}
+
+// Where a stretch that was trimmed is on a new line.
 fn moved(span: Span, source: Curve, line: Curve) -> List<Span> {
   found = shadows(span, source, line)
   if not is_at_an_end(span, source) { return found }
@@ -54,22 +86,18 @@ fn moved(span: Span, source: Curve, line: Curve) -> List<Span> {
   })
 }
 
-fn is_at_an_end(span: Span, line: Curve) -> Bool {
-  not line.is_closed and (span.from <= hair or span.to >= line.length() - hair)
-}
-
-// A line that's mended after each of many short strokes grows past its cut a speck at a time, until
-// that's too long to count as a whisker, and is left as a hole. So this restores a bare end as soon
-// as the line grows out of reach there. It allows a speck more for one that has been cut twice.
+// Short strokes can carry a line past a trimmed whisker a speck at a time, until that's too long to
+// count as one. While strokes are mended, this restores it as soon as the line grows out of reach
+// there. It allows a speck more for one that has been cut back since.
 pub fn outgrown(finish: Finish, line: Curve, earlier: [(Frozen<Curve>, Frozen<Finish>)]) -> Finish {
   var bare = copy finish.bare
   for (source, was) in earlier {
     longest = reach_of(source) + speck * source.grain
-    for span in was.bare.filter(each => is_at_an_end(each, source) and each.length() <= longest) {
+    trimmed = was.bare.filter(each => each.cause(source) == :trim).map(each => each.span())
+    for span in trimmed.filter(each => is_at_an_end(each, source) and each.length() <= longest) {
       for now in moved(span, source, line) {
-        has_grown = now.length() > max(span.length() + line.grain, reach_of(line))
-        if is_at_an_end(now, line) and not has_grown { continue }
-        bare.retain(each => each.within(now).length() < each.length() / 2.0)
+        if is_at_an_end(now, line) and not has_outgrown(now, span, line) { continue }
+        bare.retain(each => each.span().within(now).length() < each.span().length() / 2.0)
       }
     }
   }

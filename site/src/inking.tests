@@ -1,16 +1,16 @@
 import ./artwork { Artwork }
+import ./finish { Bare }
 import ./geometry { Point, point }
 import ./pen { Nib, Pen }
 import ./readback { covers, parts_of }
 import ./ruler { widest_gap }
 import ./shapes { arc, line, path }
 import ./sketch { Sketch, sketch_of }
-import ./track { Span }
 
 // One stroke, which is bare between each pair of places.
 fn bared(trace: [Point], spans: [(F64, F64)]) -> Sketch {
   var sketch = sketch_of([trace.list()])
-  sketch.refinish([Finish { bare: spans.map(((from, to)) => Span { from, to }) }])
+  sketch.refinish([Finish { bare: spans.map(((from, to)) => Bare { from, to }) }])
   sketch
 }
 

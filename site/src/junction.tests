@@ -1,5 +1,5 @@
 import ./curve { Curve }
-import ./finish { Finish }
+import ./finish { Bare, Finish }
 import ./geometry { Point, point }
 import ./ruler { gap_to }
 import ./shapes { arc, line, path }
@@ -29,7 +29,7 @@ test "a crossing is one junction, however shallow, and so is an end that touches
 
 test "a bare stretch makes no junction" {
   post =
-    ink_of(line(50.0, -30.0, 50.0, 30.0), finish: Finish { bare: [Span { from: 20.0, to: 40.0 }] })
+    ink_of(line(50.0, -30.0, 50.0, 30.0), finish: Finish { bare: [Bare { from: 20.0, to: 40.0 }] })
   expect places_on([level(), post]) == []
 }
 

@@ -1,5 +1,5 @@
 // A tip is where a piece of ink stops. These are the ways in which Neaten can move one.
-import ./finish { End, Finish, Tail, reach_of }
+import ./finish { Bare, End, Finish, Tail, reach_of }
 import ./geometry { Point, direction }
 import ./inking { Inking, leading_out }
 import ./track { Span, Track, hair }
@@ -58,14 +58,15 @@ pub fn Tip.ahead(self, length: F64) -> Track {
 // A bare stretch that's already at the tip grows, so that one flick still restores all of it.
 pub fn Tip.cut_back(self, to: F64, ink: Inking) -> Finish {
   var finish = ink.finish, is_grown = false
-  for edit span in finish.bare {
-    edge = @end.opposite().of(span)
+  for edit each in finish.bare {
+    edge = @end.opposite().of(each.span())
     if ink.way_between(edge, @place()) > hair { continue }
-    span = @end.span(edge + (to - @place()), @end.of(span)).on(ink.line)
+    grown = @end.span(edge + (to - @place()), @end.of(each.span())).on(ink.line)
+    each = Bare.of(grown, each.cause(ink.line))
     is_grown = true
   }
 
-  if not is_grown { finish.bare.push(@end.span(to, @place())) }
+  if not is_grown { finish.bare.push(Bare.of(@end.span(to, @place()), :neaten)) }
   finish
 }
 
@@ -86,7 +87,7 @@ pub fn Tip.led_on(self, from: F64, points: [Point], ink: Inking) -> Finish? {
 
   if not tail.is_within_reach(@end, ink.line) { return none }
   var finish = ink.finish
-  finish.bare.retain(span => (@end.of(span) - @place()) * @end.outward < 0.0)
+  finish.bare.retain(each => (@end.of(each.span()) - @place()) * @end.outward < 0.0)
   finish.at(@end).tail = tail
   finish
 }

@@ -1,13 +1,11 @@
 // A track is the path that a pen follows. Unlike a curve, it has its corners put back, and can be
 // cut anywhere.
-import json { Json }
 import ./corner { corners, sharpened }
 import ./curve { Curve }
 import ./geometry { Point, direction, distance }
 
 // A place is a distance along a line from its start, and a span lies between two of them.
 pub data Span { from: F64, to: F64 }
-pub Span is Json
 
 pub fn Span.length(self) -> F64 { @to - @from }
 

@@ -2,7 +2,7 @@
 // pieces that Neaten added. If it crosses no ink, it restores the bare stretches that it does.
 import ./contact { contacts, distilled }
 import ./curve { Curve }
-import ./finish { End, Finish }
+import ./finish { Bare, End, Finish }
 import ./inking { Inking }
 import ./junction { junctions, squared_off, touching }
 import ./sketch { Sketch, differs_only_in_finish }
@@ -87,8 +87,8 @@ fn Plan.bare(edit self, inks: [Inking], i: Int, crossed: [List<F64>]) {
   for k, piece in ink.pieces {
     for place in crossed[k] {
       span = stretch_around(place, piece.span(), met[k], ink)
-      if @finishes[i].bare.has(span) { continue }
-      @finishes[i].bare.push(span)
+      if @finishes[i].bare.has(Bare.of(span, :trim)) { continue }
+      @finishes[i].bare.push(Bare.of(span, :trim))
       @going.push(Stretch { ink: i, track: ink.route.part(span) })
     }
   }
@@ -130,10 +130,10 @@ fn stretch_around(place: F64, piece: Span, junctions_at: [F64], ink: Inking) -> 
 }
 
 fn Plan.restore(edit self, ink: Inking, i: Int, path: Track, near: F64) {
-  for span in ink.finish.bare {
+  for span in ink.finish.bare.map(each => each.span()) {
     track = ink.route.part(span)
     if contacts(track, path, near).is_empty() { continue }
-    @finishes[i].bare.retain(other => other != span)
+    @finishes[i].bare.retain(other => other.span() != span)
     @returning.push(Stretch { ink: i, track })
     for end in End.all {
       is_at_end = (end.of(span) - ink.finish.limit(end, ink.line)).abs() <= hair
@@ -147,7 +147,7 @@ fn Plan.restore(edit self, ink: Inking, i: Int, path: Track, near: F64) {
     track = Track.of(ink.line).part(whisker)
     if contacts(track, path, near).is_empty() { continue }
     @remove_tail(ink, i, end)
-    @finishes[i].bare.retain(other => other != whisker)
+    @finishes[i].bare.retain(other => other.span() != whisker)
     @returning.push(Stretch { ink: i, track })
   }
 }
