@@ -4,7 +4,8 @@ import ./course { course_along }
 import ./curve { Curve, Foot }
 import ./fidelity { widest_miss }
 import ./gathering { is_inked_throughout }
-import ./geometry { Point, direction, distance }
+import ./geometry { direction }
+import ./lane { Lane, offsets_from, spot_between }
 
 // The ids of some of a bundle's strokes, but never of all or none of them.
 // - A flick along the line parts the tries on its left from those on its right.
@@ -17,17 +18,23 @@ pub fn leaving(bundle: Bundle, flick: Curve) -> List<Int> {
 
   line = bundle.line
   contact = line.feet_of(flick).min_by(foot => foot.distance) else panic("A curve has points.")
-  offsets = bundle.strokes.map(stroke => offset_near(contact.point, stroke.gist, line, flick))
   is_lengthwise =
     direction(flick.points[0], flick.points[flick.steps()]).dot(contact.heading).abs() > 0.7
-  sides = if is_lengthwise {
-    middle = mean_offset(flick.points, line)
-    offsets.map(offset => offset > middle)
-  } else {
+  lanes = bundle.strokes.map(stroke => Lane.of(stroke.gist, line))
+  sides: List<Bool> = if not is_lengthwise {
     sides_of_cut(bundle, contact)
+  } else if spot_between(lanes, line, flick) is some(spot) {
+    offsets_from(spot, lanes, line).map(offset => offset > 0.0)
+  } else {
+    []
   }
 
-  chosen = if sides.has(true) and sides.has(false) { sides } else { past_widest_gap(offsets) }
+  chosen = if sides.has(true) and sides.has(false) {
+    sides
+  } else {
+    past_widest_gap(offsets_from(contact.point, lanes, line))
+  }
+
   var ids = List<Int>()
   for i, stroke in bundle.strokes {
     if chosen[i] { ids.push(stroke.id) }
@@ -71,23 +78,6 @@ fn cuts_near(bundle: Bundle, spot: Foot) -> List<List<Int>> {
   before = places.count(each => each.0 <= 0.0)
   ranks = List.filled_by(ids.size - 1, i => i + 1).sorted_by(rank => (rank - before).abs())
   ranks.map(rank => ids[rank..].list())
-}
-
-// How far to the side of the line a try is, where the flick is if it passes there.
-fn offset_near(spot: Point, attempt: Curve, line: Curve, flick: Curve) -> F64 {
-  nearby = attempt.points.filter(
-    point => distance(point, spot) <= max(flick.length(), 2.0 * line.wobble())
-  )
-  if nearby.is_empty() { mean_offset(attempt.points, line) } else { mean_offset(nearby, line) }
-}
-
-fn mean_offset(points: [Point], line: Curve) -> F64 {
-  offsets = points.map(point => {
-    foot = line.foot(point)
-    foot.heading.cross(point - foot.point)
-  })
-
-  offsets.sum() / F64(points.size)
 }
 
 // Whether each stroke lies mostly after the cut. It's empty if most of them go right through it.

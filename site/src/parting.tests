@@ -85,3 +85,23 @@ test "a flick anywhere between two lines parts all their strokes by side" (road:
   set_time_limit(120s)
   expect parts_by_side(road, seed) != false
 }
+
+test "even where both chains only meet end to end" { expect parts_by_side(:ring, 1602) == true }
+
+test "a stroke that wanders goes by the side that it's on where it's nearest to the flick" {
+  rails = [line(200.0, 300.0, 700.0, 300.0), line(200.0, 312.0, 700.0, 312.0)]
+  var sketch = sketch_of(rails + [line(350.0, 301.0, 600.0, 311.0)])
+  (x, joins_upper) = each((220.0, true), (370.0, true), (520.0, false), (620.0, false))
+  expect split_along(edit sketch, Curve.through(line(x, 306.0, x + 60.0, 306.0), 1.0))
+  expect groups(sketch).size == 2 and (sketch.home_of(2) == sketch.home_of(0)) == joins_upper
+}
+
+test "a flick across both lines parts their strokes in the same way" {
+  rails = [line(200.0, 300.0, 700.0, 300.0), line(200.0, 312.0, 700.0, 312.0)]
+  var sketch = sketch_of(
+    rails[..] + rails + [line(200.0, 312.0, 400.0, 312.0), line(500.0, 300.0, 700.0, 300.0)]
+  )
+  x = each(300.0, 450.0, 600.0)
+  expect split_along(edit sketch, Curve.through(line(x, 280.0, x, 330.0), 1.0))
+  expect groups(sketch) == [[0, 2, 5], [1, 3, 4]]
+}
