@@ -54,3 +54,10 @@ test "an end that the button would leave straight isn't bent as it's drawn" (see
   set_time_limit(120s)
   expect bends_only_as_the_button_would(seed)
 }
+
+test "nor does it bend across a gap to an end that the button would take elsewhere" {
+  // The button would carry the slope on to the level line, and cut that back to it.
+  sides = [line(250.0, 350.0, 395.0, 305.0), line(600.0, 300.0, 405.0, 300.0)]
+  var sketch = drawn_neatly(sides)
+  expect look_like(all_ink(sketch), sides) and neaten(edit sketch) == 2
+}

@@ -2,7 +2,7 @@
 import ./bezier { Bezier }
 import ./bundle { Bundle }
 import ./contact { Contact, contacts, crossing_shares }
-import ./finish { Finish, reach_of, whole_of }
+import ./finish { End, Finish, reach_of, whole_of }
 import ./geometry { Bounds, Point, direction, distance }
 import ./inheritance { outgrown }
 import ./inking { Inking }
@@ -40,7 +40,7 @@ pub fn neaten(edit sketch: Sketch) -> Int {
     neighbors: List.filled_by(before.size, i => neighbors_of(before, i)),
   }
 
-  work.mend_all()
+  work.mend_all(List.filled_by(before.size, i => i))
   ends = List.filled_by(before.size, i => ends_changed(before, work.inks, i))
   if ends.sum() <= 0 { return 0 }
   sketch.refinish(List.filled_by(before.size, i => {
@@ -98,9 +98,28 @@ fn is_inked_near(bundle: Bundle, spots: [Point], reach: F64) -> Bool {
 fn last_mended(inks: [Inking]) -> Finish {
   every_line = List.filled_by(inks.size, i => i)
   drawn = inks.size - 1
-  var work = Work { inks, neighbors: List.filled(inks.size, every_line), first_free: drawn }
-  work.mend_all()
+  unmended = Work { inks, neighbors: List.filled(inks.size, every_line) }
+  var work = Work { ..unmended, first_free: drawn }
+  work.mend_all([drawn])
+
+  // Most strokes have no end to bend, and needn't ask what the button would do.
+  if not work.bends.is_empty() {
+    work = Work { ..unmended, first_free: drawn, allowed: bends_of_button(unmended, drawn) }
+    work.mend_all([drawn])
+  }
+
   squared_off(drawn, work.inks, every_line)
+}
+
+// Only the lines that stop near one's ends can change what the button does with those.
+fn bends_of_button(take work: Work, drawn: Int) -> List<Bend> {
+  own = tips_of(work.inks, drawn)
+  nearby = work.neighbors[drawn].filter(i => tips_of(work.inks, i).any(other => {
+    own.any(tip => distance(tip.point, other.point) <= 2.0 * (tip.reach + other.reach))
+  }))
+
+  work.mend_all(nearby)
+  work.bends
 }
 
 // A stub that's cut right back loses both its tips, but only one of them was an end to mend.
@@ -113,20 +132,40 @@ fn ends_changed(before: [Inking], after: [Inking], i: Int) -> Int {
 
 // The lines, and for each, the positions of all those that could come into mending its ends. The
 // lines before `first_free` have to stay as they are.
-type Work { inks: List<Inking>, neighbors: List<List<Int>>, first_free: Int = 0 }
+type Work {
+  inks: List<Inking>,
+  neighbors: List<List<Int>>,
+  first_free: Int = 0,
+  // Those that have been made, and if there's a limit, the only ones that may be.
+  bends: List<Bend> = [],
+  allowed: List<Bend>? = none,
+}
+
+// An end that leaves its course, and the spot on other ink that it makes for.
+type Bend { ink: Int, end: End, toward: Point }
+
+fn Bend.of(tip: Tip, toward: Point) -> Bend { Bend { ink: tip.ink, end: tip.end, toward } }
+
+fn Bend.is_like(self, other: Bend) -> Bool {
+  @ink == other.ink and @end == other.end and distance(@toward, other.toward) <= touching
+}
+
+// The finish that each of one or two lines gets, and the ends that it bends.
+type Mend { finishes: List<(Int, Finish)>, bends: List<Bend> = [] }
+
+fn Mend.of(tip: Tip, finish: Finish) -> Mend { Mend { finishes: [(tip.ink, finish)] } }
 
 // One mend can make a junction for another end, as when a line is carried on to one that overshoots
 // it. So each rule waits until the earlier ones have nothing left to do. It all ends with a look at
 // every end that finds nothing, which is all that a second press could find.
-fn Work.mend_all(edit self) {
-  free = List.filled_by(@inks.size - @first_free, i => @first_free + i)
-  var loose = copy free
+fn Work.mend_all(edit self, lines: List<Int>) {
+  var loose = copy lines
   for last_rule in Rule.all {
     while @sweep(edit loose, last_rule) {}
   }
 
   loop {
-    loose = copy free
+    loose = copy lines
     if not @sweep(edit loose, :curve_in) { return }
   }
 }
@@ -168,22 +207,28 @@ fn Work.sweep(edit self, edit loose: List<Int>, last_rule: Rule) -> Bool {
 fn Work.mend(edit self, tip: Tip, last_rule: Rule) -> Bool {
   for rule in Rule.all[..=Int(last_rule)] {
     found = match rule {
-      :close_up => @closed_up(tip).map(finish => [(tip.ink, finish)].list())
-      :cut_back => @cut_back(tip).map(finish => [(tip.ink, finish)].list())
-      :carry_on => @carried_on(tip).map(finish => [(tip.ink, finish)].list())
-      :meet => @nearest_meeting(tip)?.finishes
-      :curve_in => @curved_in(tip).map(finish => [(tip.ink, finish)].list())
+      :close_up => @closed_up(tip).map(finish => Mend.of(tip, finish))
+      :cut_back => @cut_back(tip).map(finish => Mend.of(tip, finish))
+      :carry_on => @carried_on(tip).map(finish => Mend.of(tip, finish))
+      :meet => @nearest_meeting(tip)?.mend
+      :curve_in => @curved_in(tip)
     }
 
-    finishes = found else continue
+    mend = found else continue
 
     // A corner with an end that can't move is left for the button. Curving in would blunt it.
-    if finishes.any(((i, _)) => i < @first_free) { return false }
-    for (i, finish) in finishes { @inks[i] = Inking(@inks[i].line, finish) }
+    if mend.finishes.any(((i, _)) => i < @first_free) { return false }
+    if not mend.bends.all(bend => @allows(bend)) { return false }
+    for (i, finish) in mend.finishes { @inks[i] = Inking(@inks[i].line, finish) }
+    @bends.extend(mend.bends)
     return true
   }
 
   false
+}
+
+fn Work.allows(self, bend: Bend) -> Bool {
+  @allowed is not some(bends) or bends.any(each => each.is_like(bend))
 }
 
 fn Work.is_at_junction(self, tip: Tip) -> Bool {
@@ -250,8 +295,8 @@ fn Work.carried_on(self, tip: Tip) -> Finish? {
   tip.led_on(tip.place(), [met.point], @inks[tip.ink])
 }
 
-// The other end, and the finish that each line gets.
-type Meeting { other: Tip, finishes: List<(Int, Finish)> }
+// The other end, and how the two are brought together.
+type Meeting { other: Tip, mend: Mend }
 
 fn Work.nearest_meeting(self, tip: Tip) -> Meeting? {
   spot = Bounds { low: tip.point, high: tip.point }
@@ -274,13 +319,24 @@ fn Work.nearest_meeting(self, tip: Tip) -> Meeting? {
     if other.ink < @first_free and faces(tip, other) {
       across = ours + theirs.reversed()[1..] + [other.point]
       finish = tip.led_on(tip.place(), across, @inks[tip.ink]) else continue
-      return Meeting { other, finishes: [(tip.ink, finish)] }
+      return Meeting {
+        other,
+        mend: Mend { ..Mend.of(tip, finish), bends: bend_to_face(tip, other) },
+      }
     }
 
-    return Meeting { other, finishes: [(tip.ink, first), (other.ink, second)] }
+    finishes = [(tip.ink, first), (other.ink, second)].list()
+    bends = bend_to_face(tip, other) + bend_to_face(other, tip)
+    return Meeting { other, mend: Mend { finishes, bends } }
   }
 
   none
+}
+
+// An end bends to one that it faces, unless that's in its path.
+fn bend_to_face(tip: Tip, other: Tip) -> List<Bend> {
+  is_aside = tip.heading.cross(other.point - tip.point).abs() > touching
+  if faces(tip, other) and is_aside { [Bend.of(tip, other.point)] } else { [] }
 }
 
 // The points that would take each of two ends to the other.
@@ -312,7 +368,7 @@ fn faces(a: Tip, b: Tip) -> Bool {
     and b.heading.dot(-across) >= straight_on
 }
 
-fn Work.curved_in(self, tip: Tip) -> Finish? {
+fn Work.curved_in(self, tip: Tip) -> Mend? {
   spot = Bounds { low: tip.point, high: tip.point }
   var choices = List<Contact>()
   for i in @neighbors[tip.ink] {
@@ -324,7 +380,9 @@ fn Work.curved_in(self, tip: Tip) -> Finish? {
     }
   }
 
-  bent_to(try choices.min_by(met => met.gap), tip, @inks[tip.ink])
+  nearest = try choices.min_by(met => met.gap)
+  finish = try bent_to(nearest, tip, @inks[tip.ink])
+  Mend { ..Mend.of(tip, finish), bends: [Bend.of(tip, nearest.point)] }
 }
 
 fn nearest_on(piece: Track, spot: Point, near: F64) -> Contact? {
