@@ -2,8 +2,8 @@
 import ./curve { Curve, Foot }
 import ./finish { End, reach_of }
 import ./flick { touch_reach }
-import ./geometry { Point, distance }
-import ./join { corner_between, overlap }
+import ./geometry { Bounds, Point, distance }
+import ./join { corner_between, corner_reach, overlap }
 import ./meeting { same_way }
 import ./spine { widest_bundle }
 
@@ -25,8 +25,9 @@ pub fn Gap.to(self) -> Point { End.first.point_of(@tail) }
 pub fn flicked_gap(a: Curve, b: Curve, flick: Curve) -> Gap? {
   if a.is_closed or b.is_closed { return none }
   var ways = List<(F64, Gap)>()
+  tails = ways_out(b, flick)
   for (to_head, head) in ways_out(a, flick) {
-    for (to_tail, tail) in ways_out(b, flick) {
+    for (to_tail, tail) in tails {
       gap = Gap { head, tail: tail.reversed() }
       ways.push((to_head + distance(gap.from(), gap.to()) + to_tail, gap))
     }
@@ -41,9 +42,11 @@ fn ways_out(line: Curve, flick: Curve) -> List<(F64, Curve)> {
   [(line.length() - places[places.size - 1], copy line), (places[0], line.reversed())]
 }
 
-// The places of a line that a flick touches, or failing that, the nearest.
+// The places of a line that a flick touches, or if it only touches a tail, the nearest.
 fn touches(line: Curve, flick: Curve) -> List<Foot> {
-  feet = flick.points.map(point => line.foot(point))
+  margin = touch_reach * flick.grain + reach_of(line)
+  nearby = flick.points.filter(at => line.bounds.is_within(margin, Bounds { low: at, high: at }))
+  feet = (if nearby.is_empty() { flick.points } else { nearby }).map(at => line.foot(at))
   least = feet.map(foot => foot.distance).min() else panic("A curve has points.")
   feet.filter(foot => foot.distance <= max(least, touch_reach * flick.grain))
 }
@@ -51,11 +54,18 @@ fn touches(line: Curve, flick: Curve) -> List<Foot> {
 // The gap between the same two lines' other ends.
 pub fn Gap.opposite(self) -> Gap { Gap { head: @head.reversed(), tail: @tail.reversed() } }
 
+// Whether any two of their ends are near enough to be worth a closer look.
+pub fn have_a_gap(a: Curve, b: Curve) -> Bool {
+  widest = max(widest_gap(a, b), corner_reach * (a.grain + b.grain))
+  a.ends().any(from => b.ends().any(to => distance(from, to) <= widest))
+}
+
+fn widest_gap(a: Curve, b: Curve) -> F64 { widest_bundle * max(a.wobble(), b.wobble()) }
+
 // Ends that overlap only have to be near each other's lines, and those at a corner near that.
 pub fn Gap.can_close(self) -> Bool {
   if corner_between(@head, @tail) is not none { return true }
-  distance(@from(), @tail.points[overlap(@head, @tail) else 0])
-    <= widest_bundle * max(@head.wobble(), @tail.wobble())
+  distance(@from(), @tail.points[overlap(@head, @tail) else 0]) <= widest_gap(@head, @tail)
 }
 
 pub fn Gap.is_passed_by(self, flick: Curve) -> Bool {

@@ -2,7 +2,7 @@
 import ./bundle { Bundle, Status, covers, widest_wobble }
 import ./curve { Curve }
 import ./fidelity { fit_of }
-import ./gap { flicked_gap }
+import ./gap { flicked_gap, have_a_gap }
 import ./geometry { Point }
 import ./join { Join, Part }
 import ./meeting { meeting }
@@ -102,11 +102,9 @@ fn joins_for(a: Bundle, b: Bundle, flick: Curve, is_alone: Bool) -> List<Join> {
     fail Refusal.would_clash
   }
 
-  gap = flicked_gap(a.line, b.line, flick) else {
-    if run_together { return [] }
-    fail Refusal.too_far
-  }
-
+  // A long flick asks this of every pair of the lines that it touches, and most are far apart.
+  if not run_together and not have_a_gap(a.line, b.line) { fail Refusal.too_far }
+  gap = flicked_gap(a.line, b.line, flick) else return []
   if run_together and (a.line.is_dot() or b.line.is_dot() or gap.is_flicked_abreast(flick)) {
     return []
   }

@@ -22,7 +22,7 @@ const same_way = 0.766
 
 // In pixels, how far from a corner its sides can stop. README.md promises 20, which leaves one to
 // spare.
-const corner_reach = 21.0
+pub const corner_reach = 21.0
 
 // What's left of a join once a split has taken all but some strokes. It needs one on each side.
 pub fn Join.among(self, ids: [Int]) -> Join? {
