@@ -256,3 +256,10 @@ test "a sheet whose joins are damaged opens with all its strokes" (
 
   expect groups(reopened(sheet)).flat_map(ids => ids).sorted() == [0, 1, 2]
 }
+
+test "a flick through two lines that soon part doesn't join their ends instead" {
+  traces = [line(0.0, 0.0, 400.0, 0.0), path([(120.0, 25.0), (240.0, 25.0), (240.0, 250.0)])]
+  var sketch = sketch_of(traces)
+  expect merge_across(edit sketch, 200.0, -20.0, 200.0, 45.0) == :refused(:not_at_ends)
+  expect sketch == sketch_of(traces)
+}
