@@ -85,12 +85,14 @@ pub fn merged(a: Bundle, b: Bundle, flick: Curve, is_alone: Bool) -> Bundle {
 
   claim if succeeds { is_inked_throughout(result) }
 
-  both = a.united(b, :pinned, added: joins_for(a, b, flick, is_alone)) else fail Refusal.would_clash
+  added = joins_for(a, b, flick, is_alone)
+  both = a.united(b, :pinned, added: added) else fail Refusal.would_clash
   if not (stands_for(both.line, a.line) and stands_for(both.line, b.line)) {
     fail Refusal.would_clash
   }
 
   if not is_inked_throughout(both) { fail Refusal.too_far }
+  if added.is_empty() and is_end_to_end(both.line, a.line, b.line) { fail Refusal.not_at_ends }
   both
 }
 
@@ -117,6 +119,12 @@ fn joins_for(a: Bundle, b: Bundle, flick: Curve, is_alone: Bool) -> List<Join> {
   }
 
   [Join { first: part_of(a, gap.from()), second: part_of(b, gap.to()) }]
+}
+
+// Where one line can't be laid over another, the ink goes on to it from the nearest end, wherever
+// the flick was. It's then as long as both.
+fn is_end_to_end(line: Curve, a: Curve, b: Curve) -> Bool {
+  not a.is_dot() and not b.is_dot() and line.length() >= a.length() + b.length()
 }
 
 fn part_of(bundle: Bundle, end: Point) -> Part {
