@@ -19,6 +19,10 @@ pub fn settle(edit bundles: List<Bundle>, stroke: Frozen<Stroke>, eagerness: Eag
   newcomer = Bundle(stroke)
   var suitors = bundles.filter(bundle => attraction(newcomer, bundle, eagerness) is not none)
   bundles.retain(bundle => attraction(newcomer, bundle, eagerness) is none)
+  prove every other: Frozen<Stroke> {
+    times_held(bundles, other) + times_held(suitors, other) == times_held(old bundles, other)
+  }
+
   suitors.sort_by(bundle => closeness_rank(newcomer, bundle, eagerness))
 
   var grown = copy newcomer
@@ -42,6 +46,11 @@ pub fn settle(edit bundles: List<Bundle>, stroke: Frozen<Stroke>, eagerness: Eag
     invariant every done in suitors[..i] { is_among(done, bundles) or is_inside(done, grown) }
 
     if gathered(grown, suitor, eagerness) is some(both) {
+      prove every other: Frozen<Stroke> {
+        both.strokes.count_of(other)
+          == grown.strokes.count_of(other) + suitor.strokes.count_of(other)
+      }
+
       grown = both
     } else {
       bundles.push(suitor)
