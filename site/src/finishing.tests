@@ -268,3 +268,25 @@ test "a room's top is joined on the page, in the SVG, after a reload and at any 
 
   expect look_like(saved_paths(tab).flat_map(data => parts_of(data)), joined)
 }
+
+test "Undo parts a room's halves again, and Redo gives the very same joined line" {
+  tab = open_drawing(room())
+  tab.click("Merge")
+  drag(tab, [(460.0, 200.0), (520.0, 200.0)])
+  joined = path_of(tab, ".ink")
+  tab.click("Undo")
+  expect tally(tab) == "2 strokes, 2 lines" and look_like(all_shown(tab), room())
+  tab.click("Redo")
+  expect tally(tab) == "2 strokes, 1 line" and path_of(tab, ".ink") == joined
+}
+
+test "ends that are too far apart aren't merged, the page says why, and there's no step to undo" {
+  halves = [line(200.0, 300.0, 400.0, 300.0), line(500.0, 300.0, 700.0, 300.0)]
+  tab = open_drawing(halves)
+  tab.click("Merge")
+  drag(tab, [(400.0, 300.0), (500.0, 300.0)])
+  expect tab.is_visible("Those are too far apart to be one line.")
+  expect tally(tab) == "2 strokes, 2 lines"
+  tab.click("Undo")
+  expect tally(tab) == "1 stroke, 1 line" and look_like(all_shown(tab), halves[..1])
+}

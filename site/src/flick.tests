@@ -2,6 +2,7 @@ import ./geometry { Point }
 import ./pen { Pen }
 import ./shapes { arc, branch, curve, diameter, furthest, line, miss, path }
 import ./sketch { groups, level, sketch_of }
+import ./trim { sunset }
 
 fn downward(x: F64) -> Curve { curve(line(x, -50.0, x, 350.0)) }
 
@@ -127,6 +128,26 @@ test "a flick that lifts one line doesn't bring back another" {
   expect lift_along(edit sketch, curve(path([(200.0, 0.0)])))
   expect lift_along(edit sketch, downward(200.0))
   expect sketch.inked().is_empty()
+}
+
+test "a flick across a bare stretch lifts the whole of its line, and no other" {
+  var sketch = sunset()
+  expect lift_along(edit sketch, curve(line(400.0, 340.0, 400.0, 380.0)))
+  expect sketch.bundles[0] == sunset().bundles[0] and sketch.bundles[1].status == :lifted
+}
+
+test "the slider leaves alone a line that was lifted and inked again" {
+  var sketch = sketch_of([300.0, 312.0].map(y => line(200.0, y, 600.0, y)))
+  (flicks, heights) = each((2, [308.0].list()), (0, [300.0, 312.0].list()))
+  for _ in 0..flicks {
+    expect lift_along(edit sketch, curve(line(400.0, 280.0, 400.0, 330.0)))
+  }
+
+  sketch.regather(0)
+  expect sketch.inked().size == heights.size
+  for i, y in heights {
+    expect furthest(sketch.bundles[i].line, line(200.0, y, 600.0, y)) < 0.5
+  }
 }
 
 type Spot { x: u8, y: u8 }

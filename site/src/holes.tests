@@ -135,3 +135,12 @@ test "a sheet that doesn't say what bared its ends opens as it was, and gains no
     line(200.0, 400.0, 400.0, 400.0), line(440.0, 400.0, 600.0, 400.0),
   ])
 }
+
+test "with the switch on, a short trimmed end is inked again once a stroke takes it out of reach" {
+  var sketch = sketch_of([line(400.0, 200.0, 400.0, 400.0), level(200.0, 415.0)])
+  expect trim_across(edit sketch, 410.0, 290.0, 410.0, 310.0) == :done
+  for (from, to) in [(403.0, 421.0), (405.0, 600.0)] {
+    draw_neatly(edit sketch, level(from, to))
+    expect look_like(ink_of(sketch, 1), [level(200.0, to)])
+  }
+}

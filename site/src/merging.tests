@@ -2,14 +2,16 @@
 import random
 import ./blunt { sharpest_turn_in }
 import ./bundle { Status }
-import ./flick { Outcome, merge_along }
+import ./flick { Outcome, lift_along, merge_along }
 import ./geometry { Point, point, snapped }
 import ./join { Join, Part }
+import ./neaten { neaten }
 import ./ruler { gap_to, wobble_of }
 import ./scenes { ink_of, is_inked_at, look_like, room }
 import ./shapes { arc, curve, line, path, polar }
 import ./sheet { Sheet, reopened }
 import ./sketch { Sketch, groups, sketch_of }
+import ./trim { trim_across }
 
 pub fn merge_across(edit sketch: Sketch, x1: F64, y1: F64, x2: F64, y2: F64) -> Outcome {
   merge_along(edit sketch, curve(line(x1, y1, x2, y2)))
@@ -262,4 +264,60 @@ test "a flick through two lines that soon part doesn't join their ends instead" 
   var sketch = sketch_of(traces)
   expect merge_across(edit sketch, 200.0, -20.0, 200.0, 45.0) == :refused(:not_at_ends)
   expect sketch == sketch_of(traces)
+}
+
+fn join_top(edit sketch: Sketch) {
+  if merge_across(edit sketch, 460.0, 200.0, 520.0, 200.0) != :done { panic("It wasn't joined.") }
+}
+
+test "a wall that was trimmed stays bare when the room's top is joined, until Trim restores it" {
+  var sketch = sketch_of(room() + [280.0, 380.0].map(y => line(250.0, y, 350.0, y)))
+  expect trim_across(edit sketch, 280.0, 330.0, 320.0, 330.0) == :done
+  join_top(edit sketch)
+  if each(false, true) { sketch = reloaded(sketch) }
+  expect sketch.inked().size == 3 and look_like(ink_of(sketch, 0), [
+    path([(480.0, 450.0), (300.0, 450.0), (300.0, 380.0)]),
+    path([(300.0, 280.0), (300.0, 200.0)]) + room()[1],
+  ])
+  expect trim_across(edit sketch, 280.0, 330.0, 320.0, 330.0) == :done
+  expect look_like(ink_of(sketch, 0), [room()[0].reversed() + room()[1]])
+}
+
+test "joining a room's top leaves a narrow gap at its bottom, which Neaten then closes" {
+  var traces = room()
+  (traces[0][3].x, traces[1][3].x) = (494.0, 506.0)
+  var sketch = sketch_of(traces)
+  join_top(edit sketch)
+  expect is_one_line(sketch, traces[0].reversed() + traces[1])
+  expect neaten(edit sketch) == 2
+  (traces[0][3].x, traces[1][3].x) = (500.0, 500.0)
+  for neat in [sketch, reloaded(sketch)] {
+    [ink] = ink_of(neat, 0) else panic("The room is one piece.")
+    expect is_one_line(neat, traces[0].reversed() + traces[1])
+    expect [ink[0], ink[ink.size - 1]].all(end => (end - point(500.0, 450.0)).length() <= 0.5)
+  }
+}
+
+test "a joined line that's lifted, reloaded and inked again still has just its join" {
+  var sketch = sketch_of(room())
+  join_top(edit sketch)
+  across_wall = curve(line(280.0, 330.0, 320.0, 330.0))
+  expect lift_along(edit sketch, across_wall) and sketch.inked().is_empty()
+  sketch = reloaded(sketch)
+  expect sketch.inked().is_empty() and lift_along(edit sketch, across_wall)
+  expect sketch.inked().size == 1 and is_one_line(sketch, room()[0].reversed() + room()[1])
+}
+
+test "a dot that's merged with a line carries the line on to it" {
+  var sketch = sketch_of([line(200.0, 300.0, 500.0, 300.0), [point(530.0, 300.0)]])
+  expect merge_across(edit sketch, 480.0, 300.0, 540.0, 300.0) == :done
+  expect is_one_line(sketch, line(200.0, 300.0, 530.0, 300.0))
+}
+
+test "an arc that's merged with a ring draws that side of it out, and it's still a ring" {
+  var sketch = sketch_of([arc(100.0, 90.0, 450.0), arc(130.0, 200.0, 340.0)])
+  expect sketch.bundles.size == 2 and merge_across(edit sketch, 400.0, 150.0, 400.0, 220.0) == :done
+  ring = sketch.bundles[0].line
+  expect sketch.bundles.size == 1 and ring.is_closed
+  expect ring.bounds.low.y.is_near(181.0, 1.0) and ring.bounds.high.y.is_near(399.0, 1.0)
 }

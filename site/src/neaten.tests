@@ -36,6 +36,12 @@ test "lifted ground is no junction" {
   expect pressed(edit sketch) == 0
 }
 
+test "a dot is a junction, and an end is cut back to it" {
+  var sketch = sketch_of([line(200.0, 300.0, 600.0, 300.0), [point(585.0, 300.0)]])
+  expect pressed(edit sketch) == 1
+  expect look_like(ink_of(sketch, 0), [line(200.0, 300.0, 585.0, 300.0)])
+}
+
 fn post_on_ground(top: F64, foot: F64, grain: F64) -> Sketch {
   var sketch = sketch_of([posts()[0]])
   sketch.draw(line(450.0, top, 450.0, foot), grain)
