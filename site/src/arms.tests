@@ -4,6 +4,7 @@ import ./curve { Curve }
 import ./feathered { feathered }
 import ./gathering { Eagerness }
 import ./geometry { Point, point, snapped }
+import ./merging { merge_first_two }
 import ./ruler { widest_gap, wobble_of }
 import ./sketch { Sketch, groups }
 
@@ -85,7 +86,7 @@ fn is_kept_apart(junction: Junction, eagerness: Eagerness, seed: u16) -> Bool {
   if sketch.bundles.size == 1 { return opening <= 2.0 }
   opening <= 4.0 or flicks_between(sketch).all(flick => {
     var tried = copy sketch
-    tried.merge(0, 1, flick) catch _ { return true }
+    merge_first_two(edit tried, flick) catch _ { return true }
     false
   })
 }
@@ -122,7 +123,9 @@ test "a crossing whose arms bend until they're side by side can't be merged" {
   arms = [(300, 0), (152, 45), (300, 40), (180, -50)].map(((length, bend)) => Arm { length, bend })
   junction = Junction { is_fork: false, turn: 50, arms: [arms[0], arms[1], arms[2], arms[3]] }
   var sketch = junction.drawn([0, 1], 10, 0)
-  for flick in flicks_between(sketch) { expect sketch.merge(0, 1, flick) fails :would_clash }
+  for flick in flicks_between(sketch) {
+    expect merge_first_two(edit sketch, flick) fails :would_clash
+  }
 }
 
 type Aim = Int where 0 <= it <= 1

@@ -3,6 +3,7 @@ import random
 import ./curve { Curve }
 import ./flick { merge_along }
 import ./geometry { Point, direction, distance, point, snapped }
+import ./merging { merge_first_two }
 import ./pen { Pen }
 import ./readback { covers, parts_of }
 import ./shapes { furthest, line, path, polar }
@@ -244,7 +245,7 @@ test "pieces that each go a little way round a corner make a sharp one" (
 test "any two sides that are merged at their ends come to a point" (elbow: Elbow) {
   shape = elbow.outline()
   var sketch = sketch_of([shape[..2].list(), shape[1..].list()])
-  sketch.merge(0, 1, Curve.through([shape[1]], 1.0))
+  merge_first_two(edit sketch, Curve.through([shape[1]], 1.0))
   expect bluntness(sketch, shape) <= 2.5 and sharpest_turn(sketch) >= F64(elbow.turn) - 2.0
 }
 

@@ -1,64 +1,13 @@
 // What a flick means. It's a quick stroke that leaves no mark, and acts on the lines it touches.
 import ./bundle { Bundle }
 import ./curve { Curve }
-import ./finish { End, reach_of }
-import ./gap { flicked_gap }
-import ./gathering { Refusal }
-import ./geometry { Bounds, Point }
+import ./geometry { Bounds }
+import ./merging { Refusal, merger_for, planned_merge }
 import ./parting { leaving }
 import ./sketch { Sketch }
-
-// In pixels, how near to a line counts as touching it.
-pub const touch_reach = 9.0
-
-// The ids of the bundles whose lines a flick touches, in the order that it reaches them.
-pub fn touched(bundles: [Bundle], flick: Curve) -> List<Int> {
-  near = touch_reach * flick.grain
-  var found = List<(Int, Int)>()
-  for bundle in bundles {
-    if not bundle.line.bounds.is_within(near + reach_of(bundle.line), flick.bounds) { continue }
-    tails =
-      End.all.filter_map(end => Curve.through((try bundle.finish.at(end).tail).points, flick.grain))
-    at = flick.points.find_where(point => {
-      bundle.line.foot(point).distance <= near
-        or tails.any(tail => tail.foot(point).distance <= near)
-    }) else continue
-
-    found.push((at, bundle.id()))
-  }
-
-  found.sorted().map(each => each.1)
-}
+import ./touch { touch_reach, touched }
 
 pub type Outcome = done | missed | refused(Refusal)
-
-// The ids of the lines that a flick would try to merge. One that goes from the end of one line to
-// the end of another leaves out any that it only crosses on the way.
-pub fn planned_merge(bundles: [Bundle], flick: Curve) -> List<Int> {
-  ids = touched(bundles, flick)
-  lines = bundles.filter(bundle => ids.has(bundle.id()))
-  first = bundle_at(End.first.point_of(flick), lines) else return ids
-  last = bundle_at(End.last.point_of(flick), lines) else return ids
-  gap = flicked_gap(first.line, last.line, flick) else return ids
-  if first.id() == last.id() or not gap.is_passed_by(flick) or gap.is_flicked_abreast(flick) {
-    return ids
-  }
-
-  links = lines.filter(bundle => is_link(bundle.line, flick)).map(bundle => bundle.id())
-  ids.filter(id => id == first.id() or id == last.id() or links.has(id))
-}
-
-// The line that's nearest to a spot, if it's within its reach.
-fn bundle_at(spot: Point, bundles: [Bundle]) -> read Bundle? {
-  nearest = try bundles.min_by(bundle => bundle.line.foot(spot).distance)
-  if nearest.line.foot(spot).distance <= reach_of(nearest.line) { nearest } else { none }
-}
-
-// Whether a flick goes along the whole of a line, as it does along a row of dashes.
-fn is_link(line: Curve, flick: Curve) -> Bool {
-  not line.is_closed
-    and flick.feet_of(line).all(foot => foot.distance <= 2.0 * touch_reach * flick.grain)
-}
 
 // Merges all that can be merged of the lines that a flick touches. In a busy drawing it's hard to
 // touch only the lines that you mean, so one that can't be merged doesn't stop the others.
@@ -71,7 +20,12 @@ pub fn merge_along(edit sketch: Sketch, flick: Curve) -> Outcome {
     for earlier in reverse 0..later {
       (a, b) = (home(sketch, ids[earlier]), home(sketch, ids[later]))
       if a == b { continue }
-      sketch.merge(min(a, b), max(a, b), flick, is_alone: ids.size == 2) catch refusal {
+      (first, second) = (min(a, b), max(a, b))
+      {
+        merger =
+          merger_for(flick, sketch.bundles[first], sketch.bundles[second], is_alone: ids.size == 2)
+        sketch.merge(first, second, merger)
+      } catch refusal {
         if outcome == :missed { outcome = :refused(refusal) }
         continue
       }

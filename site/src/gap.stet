@@ -1,11 +1,12 @@
-// Which gap between two lines a flick of Merge is for, and whether it's for a gap at all.
+// Measures the gap between two lines' ends, and how a flick lies to it. merging.stet says what
+// comes of the answers.
 import ./curve { Curve, Foot }
 import ./finish { End, reach_of }
-import ./flick { touch_reach }
-import ./geometry { Bounds, Point, distance }
+import ./geometry { Point, distance }
 import ./join { corner_between, corner_reach, overlap }
 import ./meeting { same_way }
 import ./spine { widest_bundle }
+import ./touch { touch_reach, touches }
 
 // In pixels, how near a flick has to pass to an end to be at it.
 const end_reach = 40.0
@@ -42,15 +43,6 @@ fn ways_out(line: Curve, flick: Curve) -> List<(F64, Curve)> {
   [(line.length() - places[places.size - 1], copy line), (places[0], line.reversed())]
 }
 
-// The places of a line that a flick touches, or if it only touches a tail, the nearest.
-fn touches(line: Curve, flick: Curve) -> List<Foot> {
-  margin = touch_reach * flick.grain + reach_of(line)
-  nearby = flick.points.filter(at => line.bounds.is_within(margin, Bounds { low: at, high: at }))
-  feet = (if nearby.is_empty() { flick.points } else { nearby }).map(at => line.foot(at))
-  least = feet.map(foot => foot.distance).min() else panic("A curve has points.")
-  feet.filter(foot => foot.distance <= max(least, touch_reach * flick.grain))
-}
-
 // The gap between the same two lines' other ends.
 pub fn Gap.opposite(self) -> Gap { Gap { head: @head.reversed(), tail: @tail.reversed() } }
 
@@ -82,7 +74,8 @@ pub fn Gap.is_flicked_abreast(self, flick: Curve) -> Bool {
     return false
   }
 
-  is_beside(@head, @tail, flick) or is_beside(@tail, @head, flick)
+  (on_head, on_tail) = (touches(@head, flick), touches(@tail, flick))
+  is_beside(on_head, @tail, on_tail, flick) or is_beside(on_tail, @head, on_head, flick)
 }
 
 // A narrower V can't be told from two tries at one line.
@@ -100,9 +93,8 @@ fn Gap.is_spanned_by(self, flick: Curve) -> Bool {
 
 // Whether a place that a flick touches on one line is beside the stretch that it touches of
 // another.
-fn is_beside(line: Curve, other: Curve, flick: Curve) -> Bool {
-  theirs = touches(other, flick)
-  touches(line, flick).any(own => {
+fn is_beside(ours: [Foot], other: Curve, theirs: [Foot], flick: Curve) -> Bool {
+  ours.any(own => {
     foot = other.foot(own.point, heading: own.heading)
     foot.room > 0.0
       and foot.heading.dot(own.heading).abs() > parallel

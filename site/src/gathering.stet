@@ -1,12 +1,8 @@
-// When two bundles become one: by themselves, or because the artist says so.
+// When two bundles become one by themselves. When the artist says so, that's merging.stet.
 import ./bundle { Bundle, Status, covers, widest_wobble }
-import ./curve { Curve }
 import ./fidelity { fit_of }
-import ./gap { flicked_gap, have_a_gap }
-import ./geometry { Point }
-import ./join { Join, Part }
 import ./meeting { meeting }
-import ./spine { lies_along, widest_bundle }
+import ./spine { widest_bundle }
 
 pub type Eagerness = Int where 0 <= it <= 10
 
@@ -67,77 +63,4 @@ fn is_no_worse(both: Bundle, a: Bundle, b: Bundle) -> Bool {
 // further from the first strokes.
 pub fn is_inked_throughout(bundle: Bundle) -> Bool {
   covers(bundle.line, bundle.strokes, widest_bundle)
-}
-
-// Whether a line passes near all of a curve. If it didn't, some ink would vanish.
-fn stands_for(line: Curve, curve: Curve) -> Bool {
-  curve.points.all(point => line.foot(point).distance <= widest_bundle * line.wobble())
-}
-
-pub type Refusal = would_clash | too_far | not_at_ends
-
-// The artist can overrule the eagerness, but one line still can't be a crossing or a fork.
-// `is_alone` says that the flick touches no other line.
-pub fn merged(a: Bundle, b: Bundle, flick: Curve, is_alone: Bool) -> Bundle {
-  claim if succeeds {
-    identical(result.strokes, a.strokes + b.strokes) and result.status == :pinned
-  }
-
-  claim if succeeds { is_inked_throughout(result) }
-
-  added = joins_for(a, b, flick, is_alone)
-  both = a.united(b, :pinned, added: added) else fail Refusal.would_clash
-  if not (stands_for(both.line, a.line) and stands_for(both.line, b.line)) {
-    fail Refusal.would_clash
-  }
-
-  if not is_inked_throughout(both) { fail Refusal.too_far }
-  if added.is_empty() and is_end_to_end(both.line, a.line, b.line) { fail Refusal.not_at_ends }
-  both
-}
-
-// The join that a flick asks for. There's none where it lays one line over another.
-fn joins_for(a: Bundle, b: Bundle, flick: Curve, is_alone: Bool) -> List<Join> {
-  met = meeting(a.line, b.line)
-  run_together = met != :apart or are_side_by_side(a.line, b.line)
-  if met.is_clash() or (not run_together and meet_in_a_tee(a.line, b.line)) {
-    fail Refusal.would_clash
-  }
-
-  // A long flick asks this of every pair of the lines that it touches, and most are far apart.
-  if not run_together and not have_a_gap(a.line, b.line) { fail Refusal.too_far }
-  gap = flicked_gap(a.line, b.line, flick) else return []
-  if run_together and (a.line.is_dot() or b.line.is_dot() or gap.is_flicked_abreast(flick)) {
-    return []
-  }
-
-  if not gap.can_close() { fail Refusal.too_far }
-
-  // A flick that's far from a gap only closes it if there's nothing else that it could mean.
-  if not gap.is_passed_by(flick) and (not is_alone or gap.opposite().can_close()) {
-    fail Refusal.not_at_ends
-  }
-
-  [Join { first: part_of(a, gap.from()), second: part_of(b, gap.to()) }]
-}
-
-// Where one line can't be laid over another, the ink goes on to it from the nearest end, wherever
-// the flick was. It's then as long as both.
-fn is_end_to_end(line: Curve, a: Curve, b: Curve) -> Bool {
-  not a.is_dot() and not b.is_dot() and line.length() >= a.length() + b.length()
-}
-
-fn part_of(bundle: Bundle, end: Point) -> Part {
-  Part { strokes: bundle.strokes.map(stroke => stroke.id), end }
-}
-
-fn are_side_by_side(a: Curve, b: Curve) -> Bool { lies_along(a, b) or lies_along(b, a) }
-
-fn meet_in_a_tee(a: Curve, b: Curve) -> Bool { ends_on_side(a, b) or ends_on_side(b, a) }
-
-fn ends_on_side(stem: Curve, bar: Curve) -> Bool {
-  stem.ends().any(end => {
-    foot = bar.foot(end)
-    foot.distance < bar.wobble() and foot.room > 1.5 * bar.wobble()
-  })
 }

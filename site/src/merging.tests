@@ -17,6 +17,11 @@ pub fn merge_across(edit sketch: Sketch, x1: F64, y1: F64, x2: F64, y2: F64) -> 
   merge_along(edit sketch, curve(line(x1, y1, x2, y2)))
 }
 
+// As a flick would that was for these two lines alone.
+pub fn merge_first_two(edit sketch: Sketch, flick: Curve) {
+  sketch.merge(0, 1, merger_for(flick, sketch.bundles[0], sketch.bundles[1]))
+}
+
 pub fn reloaded(sketch: Sketch) -> Sketch { reopened(Sheet.of(sketch, Moment.from_ms(0))) }
 
 fn is_one_line(sketch: Sketch, shape: [Point], within: F64 = 0.5) -> Bool {

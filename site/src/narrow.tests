@@ -4,6 +4,7 @@ import ./curve { Curve }
 import ./flick { split_along }
 import ./gathering { Eagerness }
 import ./geometry { Point, distance, point }
+import ./merging { merge_first_two }
 import ./shapes { furthest, line, miss, path, polar }
 import ./sketch { Filed, Sketch, sketch_of }
 
@@ -245,7 +246,7 @@ test "nor does it drag a line that was merged by hand" {
     (line(430.0, 0.0, 800.0, 0.0), line(400.0, 0.0, 430.0, 0.0)),
   )
   var sketch = sketch_of([line(0.0, 0.0, 400.0, 0.0), second])
-  sketch.merge(0, 1, Curve.through(flick, 1.0))
+  merge_first_two(edit sketch, Curve.through(flick, 1.0))
   for i in 1..=14 {
     sketch.draw(line(0.0, F64(i) * -4.0 + 8.0, 400.0, F64(i) * -4.0 + 8.0), 1.0)
   }
@@ -256,7 +257,7 @@ test "nor does it drag a line that was merged by hand" {
 
 test "a line that was merged from far apart takes new tries, and keeps near the old ones" {
   var sketch = sketch_of([line(0.0, 0.0, 400.0, 0.0), line(0.0, 60.0, 400.0, 60.0)])
-  sketch.merge(0, 1, Curve.through(line(200.0, 0.0, 200.0, 60.0), 1.0))
+  merge_first_two(edit sketch, Curve.through(line(200.0, 0.0, 200.0, 60.0), 1.0))
   for i in 0..25 {
     sketch.draw(line(0.0, F64(40 + 5 * i), 400.0, F64(40 + 5 * i)), 1.0)
   }
@@ -278,7 +279,7 @@ test "a merge bridges a gap in one side of a finger, and doesn't cross to the ot
   (gap, base) = (each(15.0, 45.0), each(400.0, 440.0))
   most = [point(300.0, 400.0)] + fingertip(30.0, 240.0)
   var sketch = drawn([most, line(330.0, 240.0 + gap, 330.0, base)], 0)
-  sketch.merge(0, 1, Curve.through(line(330.0, 240.0, 330.0, 240.0 + gap), 1.0))
+  merge_first_two(edit sketch, Curve.through(line(330.0, 240.0, 330.0, 240.0 + gap), 1.0))
   expect furthest(only_line(sketch), most + [point(330.0, base)]) < 2.0
   expect runs_between(only_line(sketch), point(300.0, 400.0), point(330.0, base))
 }

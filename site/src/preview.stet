@@ -2,7 +2,8 @@
 import ./bundle { Bundle }
 import ./curve { Curve }
 import ./finish { Finish }
-import ./flick { planned_cut, planned_lift, planned_merge }
+import ./flick { planned_cut, planned_lift }
+import ./merging { planned_merge }
 import ./pen { Pen, center_of_piece }
 import ./sketch { Sketch }
 import ./tool { Tool }

@@ -1,11 +1,11 @@
 // A sketch is every stroke that has been drawn, and the bundles that they're gathered into.
 import ./bundle { Bundle, Status, Strokes, can_share_a_line, has_no_clash, no_clash_within }
-import ./curve { Curve }
 import ./finish { Finish }
-import ./gathering { Eagerness, is_inked_throughout, merged, usual_eagerness }
+import ./gathering { Eagerness, is_inked_throughout, usual_eagerness }
 import ./geometry { Bounds, Point }
 import ./inking { Inking }
 import ./join { Join }
+import ./merging { Merger, merged }
 import ./settling {
   changes_only_what_it_joins, holds, is_among, pinned_count, settle, settle_all, times_held,
 }
@@ -193,9 +193,8 @@ pub fn Sketch.home_of(self, id: Int) -> Int? {
   @bundles.find_where(bundle => bundle.strokes.any(stroke => stroke.id == id))
 }
 
-// Makes one bundle of those at two positions, as a flick asks, or fails with the reason why it
-// can't. `is_alone` says that the flick touches no other line.
-pub fn Sketch.merge(edit self, first: Int, second: Int, flick: Curve, is_alone: Bool = true) {
+// Makes one bundle of those at two positions, or fails with the reason why it can't.
+pub fn Sketch.merge(edit self, first: Int, second: Int, merger: Merger) {
   require 0 <= first < second < @bundles.size
   claim identical(@strokes, old @strokes)
   claim if fails { identical(self, old self) }
@@ -211,7 +210,7 @@ pub fn Sketch.merge(edit self, first: Int, second: Int, flick: Curve, is_alone: 
 
   claim every i, bundle in old @bundles { i == first or i == second or is_among(bundle, @bundles) }
 
-  both = merged(@bundles[first], @bundles[second], flick, is_alone)
+  both = merged(@bundles[first], @bundles[second], merger)
   @bundles[first] = both
   _ = @bundles.remove(second)
 }

@@ -108,9 +108,17 @@ pub fn spliced(path: [Point], more: [Point], wobble: F64) -> List<Point> {
   points
 }
 
-// A bundle that was split or merged by hand may have gaps. This jumps the shortest one, from an end
-// of the spine to an end of a try that the spine doesn't pass yet. The others are kept, since
-// one may be beside the wrong stretch for now.
+// Jumps the shortest gap from an end of the spine to an end of a try that it doesn't pass yet. The
+// others are kept, since one may be beside the wrong stretch for now.
+//
+// A gap that the artist joined never gets here, since join.stet has made one try of its two sides.
+// This is for the gaps that no join tells of:
+// - A split has taken strokes out of the middle of a line.
+// - A line was merged before joins were kept, and has to open as it did.
+// - A merge lays one line over another, and a dot or a try is left past the end. merging.stet
+//   refuses it if that's the whole of a line.
+// - The pad is trying out strokes together, and one doesn't carry the spine on. fidelity.stet
+//   keeps them apart if the jump goes where no try does.
 fn bridge(spine: Curve, edit unused: List<Curve>) -> Curve? {
   unused.sort_by(each => shortest_jump(spine, each))
   next = unused.remove(
