@@ -7,6 +7,7 @@ import ./geometry { Bounds, Point, direction, distance }
 import ./inheritance { outgrown }
 import ./inking { Inking }
 import ./junction { junctions, snug, squared_off, touching }
+import ./nearby { inkings_around, neighbors_of, stopping_near }
 import ./sketch { Sketch, differs_only_in_finish, differs_only_in_last_finish }
 import ./tip { Tip, tips_of }
 import ./track { Track, hair }
@@ -68,32 +69,6 @@ pub fn neaten_drawn(edit sketch: Sketch, earlier: [Bundle]) {
   sketch.refinish_last(last_mended(inkings_around(drawn, sketch.bundles[..at]) + [drawn]))
 }
 
-// The ink that could come into mending a line. Working out all the rest would slow every stroke.
-fn inkings_around(drawn: Inking, others: [Bundle]) -> List<Inking> {
-  spots = drawn.pieces.flat_map(piece => [piece.points[0], piece.points[piece.steps()]].list())
-
-  // An end that one of these might meet looks for its own junctions, and may have a longer reach.
-  var reach = reach_of(drawn.line)
-  for other in others {
-    if is_inked_near(other, spots, reach_of(drawn.line)) {
-      reach = max(reach, reach_of(other.line))
-    }
-  }
-
-  others
-    .filter(other => is_inked_near(other, spots, reach))
-    .map(other => Inking(other.line, other.finish))
-}
-
-// It allows as much as `neighbors_of` does.
-fn is_inked_near(bundle: Bundle, spots: [Point], reach: F64) -> Bool {
-  margin = 3.0 * reach + 2.0 * reach_of(bundle.line) + touching
-  bundle.status != :lifted and spots.any(spot => {
-    bundle.line.bounds.is_within(margin, Bounds { low: spot, high: spot })
-      and bundle.line.points.any(each => distance(each, spot) <= margin)
-  })
-}
-
 // It's squared off even if no end moves, since going over a line keeps its cuts but rounds them.
 fn last_mended(inks: [Inking]) -> Finish {
   every_line = List.filled_by(inks.size, i => i)
@@ -113,12 +88,7 @@ fn last_mended(inks: [Inking]) -> Finish {
 
 // Only the lines that stop near one's ends can change what the button does with those.
 fn bends_of_button(take work: Work, drawn: Int) -> List<Bend> {
-  own = tips_of(work.inks, drawn)
-  nearby = work.neighbors[drawn].filter(i => tips_of(work.inks, i).any(other => {
-    own.any(tip => distance(tip.point, other.point) <= 2.0 * (tip.reach + other.reach))
-  }))
-
-  work.mend_all(nearby)
+  work.mend_all(stopping_near(work.inks, drawn))
   work.bends
 }
 
@@ -168,21 +138,6 @@ fn Work.mend_all(edit self, lines: List<Int>) {
     loose = copy lines
     if not @sweep(edit loose, :curve_in) { return }
   }
-}
-
-// A tip moves by up to a reach, and then looks a reach and a half around it. The other line's ends
-// may have moved too, and have their own reach.
-fn neighbors_of(inks: [Inking], i: Int) -> List<Int> {
-  spots =
-    tips_of(inks, i).map(tip => Bounds { low: tip.point, high: tip.point }.padded(3.0 * tip.reach))
-  if spots.is_empty() { return [] }
-  var found = List<Int>()
-  for j, ink in inks {
-    margin = 2.0 * reach_of(ink.line)
-    if spots.any(spot => ink.bounds.is_within(margin, spot)) { found.push(j) }
-  }
-
-  found
 }
 
 // Mends each end of the `loose` lines that it can, and keeps only the lines that have one left.
