@@ -41,7 +41,7 @@ pub fn neaten(edit sketch: Sketch) -> Int {
     neighbors: List.filled_by(before.size, i => neighbors_of(before, i)),
   }
 
-  work.mend_all(List.filled_by(before.size, i => i))
+  mend_all(edit work, List.filled_by(before.size, i => i), _ => true)
   ends = List.filled_by(before.size, i => ends_changed(before, work.inks, i))
   if ends.sum() <= 0 { return 0 }
   sketch.refinish(List.filled_by(before.size, i => {
@@ -69,27 +69,39 @@ pub fn neaten_drawn(edit sketch: Sketch, earlier: [Bundle]) {
   sketch.refinish_last(last_mended(inkings_around(drawn, sketch.bundles[..at]) + [drawn]))
 }
 
-// It's squared off even if no end moves, since going over a line keeps its cuts but rounds them.
+// Mends the last of some lines by the button's rules, but turns down any mend that would move
+// another line, or that would bend an end where the button wouldn't.
 fn last_mended(inks: [Inking]) -> Finish {
-  every_line = List.filled_by(inks.size, i => i)
   drawn = inks.size - 1
-  unmended = Work { inks, neighbors: List.filled(inks.size, every_line) }
-  var work = Work { ..unmended, first_free: drawn }
-  work.mend_all([drawn])
+  var work = Work { ..among_all(inks), fixed: List.filled_by(drawn, i => i) }
+  var allowed: List<Bend>? = none
+  mend_all(edit work, [drawn], mend => {
+    if mend.finishes.any(((i, _)) => i != drawn) { return false }
 
-  // Most strokes have no end to bend, and needn't ask what the button would do.
-  if not work.bends.is_empty() {
-    work = Work { ..unmended, first_free: drawn, allowed: bends_of_button(unmended, drawn) }
-    work.mend_all([drawn])
-  }
+    // Most strokes have no end to bend, and needn't ask what the button would do.
+    if mend.bends.is_empty() { return true }
+    if allowed is none { allowed = bends_of_button(inks, drawn) }
+    allowed is some(bends) and mend.bends.all(bend => bends.any(each => each.is_like(bend)))
+  })
 
-  squared_off(drawn, work.inks, every_line)
+  // It's squared off even if no end moves, since going over a line keeps its cuts but rounds them.
+  squared_off(drawn, work.inks, work.neighbors[drawn])
 }
 
 // Only the lines that stop near one's ends can change what the button does with those.
-fn bends_of_button(take work: Work, drawn: Int) -> List<Bend> {
-  work.mend_all(stopping_near(work.inks, drawn))
-  work.bends
+fn bends_of_button(inks: [Inking], drawn: Int) -> List<Bend> {
+  var work = among_all(inks), bends = List<Bend>()
+  mend_all(edit work, stopping_near(inks, drawn), mend => {
+    bends.extend(mend.bends)
+    true
+  })
+
+  bends
+}
+
+// These few lines were all chosen for being near, so each is a neighbor of every other.
+fn among_all(inks: [Inking]) -> Work {
+  Work { inks, neighbors: List.filled(inks.size, List.filled_by(inks.size, i => i)) }
 }
 
 // A stub that's cut right back loses both its tips, but only one of them was an end to mend.
@@ -100,15 +112,13 @@ fn ends_changed(before: [Inking], after: [Inking], i: Int) -> Int {
   moved - (before[i].pieces.size - after[i].pieces.size)
 }
 
-// The lines, and for each, the positions of all those that could come into mending its ends. The
-// lines before `first_free` have to stay as they are.
-type Work {
+// The lines that are being mended.
+data Work {
   inks: List<Inking>,
+  // For each, the positions of all those that could come into mending its ends.
   neighbors: List<List<Int>>,
-  first_free: Int = 0,
-  // Those that have been made, and if there's a limit, the only ones that may be.
-  bends: List<Bend> = [],
-  allowed: List<Bend>? = none,
+  // The positions of any that have to stay as they are, and so can't come to meet an end.
+  fixed: List<Int> = [],
 }
 
 // An end that leaves its course, and the spot on other ink that it makes for.
@@ -121,35 +131,48 @@ fn Bend.is_like(self, other: Bend) -> Bool {
 }
 
 // The finish that each of one or two lines gets, and the ends that it bends.
-type Mend { finishes: List<(Int, Finish)>, bends: List<Bend> = [] }
+data Mend { finishes: List<(Int, Finish)>, bends: List<Bend> = [] }
 
 fn Mend.of(tip: Tip, finish: Finish) -> Mend { Mend { finishes: [(tip.ink, finish)] } }
 
+// Mends the ends of the lines at some positions. Each mend is only made if it `is_wanted`. If it
+// isn't, the later rules aren't tried in its place: curving in would blunt a corner that's left.
+//
 // One mend can make a junction for another end, as when a line is carried on to one that overshoots
 // it. So each rule waits until the earlier ones have nothing left to do. It all ends with a look at
 // every end that finds nothing, which is all that a second press could find.
-fn Work.mend_all(edit self, lines: List<Int>) {
+fn mend_all(edit work: Work, lines: List<Int>, is_wanted: fn(Mend) -> Bool) {
   var loose = copy lines
   for last_rule in Rule.all {
-    while @sweep(edit loose, last_rule) {}
+    while sweep(edit work, edit loose, last_rule, is_wanted) {}
   }
 
   loop {
     loose = copy lines
-    if not @sweep(edit loose, :curve_in) { return }
+    if not sweep(edit work, edit loose, :curve_in, is_wanted) { return }
   }
 }
 
 // Mends each end of the `loose` lines that it can, and keeps only the lines that have one left.
 // Returns whether it mended any.
-fn Work.sweep(edit self, edit loose: List<Int>, last_rule: Rule) -> Bool {
+fn sweep(
+  edit work: Work,
+  edit loose: List<Int>,
+  last_rule: Rule,
+  is_wanted: fn(Mend) -> Bool,
+) -> Bool {
   var has_mended = false, still_loose = List<Int>()
   for i in loose {
     var is_loose = false, k = 0
-    while tips_of(@inks, i).get(k) is some(tip) {
+    while tips_of(work.inks, i).get(k) is some(tip) {
       k += 1
-      if @is_at_junction(tip) { continue }
-      if @mend(tip, last_rule) { has_mended = true } else { is_loose = true }
+      if work.is_at_junction(tip) { continue }
+      if work.first_mend(tip, last_rule) is some(mend) and is_wanted(mend) {
+        for (j, finish) in mend.finishes { work.inks[j] = Inking(work.inks[j].line, finish) }
+        has_mended = true
+      } else {
+        is_loose = true
+      }
     }
 
     if is_loose { still_loose.push(i) }
@@ -159,7 +182,8 @@ fn Work.sweep(edit self, edit loose: List<Int>, last_rule: Rule) -> Bool {
   has_mended
 }
 
-fn Work.mend(edit self, tip: Tip, last_rule: Rule) -> Bool {
+// What the first rule that fits a tip would do, of those up to `last_rule`.
+fn Work.first_mend(self, tip: Tip, last_rule: Rule) -> Mend? {
   for rule in Rule.all[..=Int(last_rule)] {
     found = match rule {
       :close_up => @closed_up(tip).map(finish => Mend.of(tip, finish))
@@ -169,21 +193,10 @@ fn Work.mend(edit self, tip: Tip, last_rule: Rule) -> Bool {
       :curve_in => @curved_in(tip)
     }
 
-    mend = found else continue
-
-    // A corner with an end that can't move is left for the button. Curving in would blunt it.
-    if mend.finishes.any(((i, _)) => i < @first_free) { return false }
-    if not mend.bends.all(bend => @allows(bend)) { return false }
-    for (i, finish) in mend.finishes { @inks[i] = Inking(@inks[i].line, finish) }
-    @bends.extend(mend.bends)
-    return true
+    if found is not none { return found }
   }
 
-  false
-}
-
-fn Work.allows(self, bend: Bend) -> Bool {
-  @allowed is not some(bends) or bends.any(each => each.is_like(bend))
+  none
 }
 
 fn Work.is_at_junction(self, tip: Tip) -> Bool {
@@ -200,7 +213,7 @@ fn Work.nearest_junction(self, track: Track, tip: Tip) -> Contact? {
 fn Work.fixed_ends(self, track: Track, tip: Tip) -> List<Contact> {
   near = 2.0 * @inks[tip.ink].line.step
   var ends = List<Contact>()
-  for i in @neighbors[tip.ink].filter(each => each < @first_free) {
+  for i in @fixed {
     met = junctions(track, tip.ink, @inks, [i], touching)
     for end in met.filter(each => each.room <= hair) {
       if not met.any(each => each.is_crossing and (each.place - end.place).abs() <= near) {
@@ -271,7 +284,7 @@ fn Work.nearest_meeting(self, tip: Tip) -> Meeting? {
     second = other.led_on(other.place(), theirs, ink) else continue
 
     // An end that can't move can't come halfway, so this one goes all the way.
-    if other.ink < @first_free and faces(tip, other) {
+    if faces(tip, other) and @fixed.has(other.ink) {
       across = ours + theirs.reversed()[1..] + [other.point]
       finish = tip.led_on(tip.place(), across, @inks[tip.ink]) else continue
       return Meeting {
