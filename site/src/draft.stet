@@ -5,7 +5,8 @@ import ./curve { Curve }
 import ./flick { lift_along, merge_along, split_along }
 import ./gathering { Eagerness }
 import ./geometry { Point }
-import ./neaten { neaten, neaten_drawn }
+import ./neaten { neaten }
+import ./neaten_drawn { neaten_drawn }
 import ./settling { changes_only_what_it_joins }
 import ./sketch {
   Sketch, differs_only_in_finish, differs_only_in_last_finish, still_changes_only_what_it_joins,

@@ -1,7 +1,7 @@
 // Only Trim leaves a gap in the middle of a line's ink.
 import json
 import random
-import ./drawn { draw_neatly, drawn_neatly }
+import ./neaten_drawn { draw_neatly, drawn_neatly }
 import ./flick { merge_along, split_along }
 import ./geometry { Point, snapped }
 import ./merging { reloaded }

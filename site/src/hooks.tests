@@ -1,6 +1,6 @@
 // Neaten as I draw only bends an end where the button would.
 import random
-import ./drawn { draw_neatly, drawn_neatly }
+import ./neaten_drawn { draw_neatly, drawn_neatly }
 import ./geometry { point, snapped }
 import ./neaten { all_ink, neaten }
 import ./ruler { gap_to }

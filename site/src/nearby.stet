@@ -17,7 +17,8 @@ fn range(reach: F64) -> F64 { 2.0 * reach }
 
 // The positions of the lines that could come into mending the ends of the one at `i`.
 pub fn neighbors_of(inks: [Inking], i: Int) -> List<Int> {
-  seen = tips_of(inks, i).map(tip => Bounds { low: tip.point, high: tip.point }.padded(sight(tip.reach)))
+  seen =
+    tips_of(inks, i).map(tip => Bounds { low: tip.point, high: tip.point }.padded(sight(tip.reach)))
   if seen.is_empty() { return [] }
   var found = List<Int>()
   for j, ink in inks {

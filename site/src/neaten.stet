@@ -1,34 +1,13 @@
-// Neaten mends the ends that overshoot a junction, or stop short of one.
-import ./bezier { Bezier }
-import ./bundle { Bundle }
-import ./contact { Contact, contacts, crossing_shares }
-import ./finish { End, Finish, reach_of, whole_of }
-import ./geometry { Bounds, Point, direction, distance }
-import ./inheritance { outgrown }
+// The Neaten button, which mends every end that overshoots a junction, or stops short of one.
+import ./geometry { distance }
 import ./inking { Inking }
-import ./junction { junctions, snug, squared_off, touching }
-import ./nearby { inkings_around, neighbors_of, stopping_near }
-import ./sketch { Sketch, differs_only_in_finish, differs_only_in_last_finish }
-import ./tip { Tip, tips_of }
-import ./track { Track, hair }
-
-// The cosine of 30 degrees. Two ends face each other if each points at the other as nearly as this,
-// and they're short of a corner if they'd have to turn by more.
-const straight_on = 0.866
-
-// In reaches. Two lines run side by side if, this far back from an end, they've parted by less than
-// this.
-const look_back = 3.0
-const widest_parting = 0.75
-
-// In reaches, how much of a line bends when it curves in.
-const bend_length = 0.9
-
-// How many steps a curved tail has.
-const tail_steps = 6
-
-// In the order that they're tried.
-type Rule = close_up | cut_back | carry_on | meet | curve_in
+import ./junction { squared_off }
+import ./mend { Work }
+import ./mending { mend_all }
+import ./nearby { neighbors_of }
+import ./sketch { Sketch, differs_only_in_finish }
+import ./tip { tips_of }
+import ./track { hair }
 
 // Returns how many ends it changed.
 pub fn neaten(edit sketch: Sketch) -> Int {
@@ -55,330 +34,10 @@ pub fn neaten(edit sketch: Sketch) -> Int {
   ends.sum()
 }
 
-// Mends the line that the latest stroke has made or joined, and no other. The `earlier` bundles are
-// those from before that stroke.
-pub fn neaten_drawn(edit sketch: Sketch, earlier: [Bundle]) {
-  require not sketch.bundles.is_empty()
-  claim differs_only_in_last_finish(sketch, old sketch)
-
-  at = sketch.bundles.size - 1
-  home = sketch.bundles[at]
-  joined = earlier.filter(bundle => home.strokes.any(stroke => stroke.id == bundle.strokes[0].id))
-  finish = outgrown(home.finish, home.line, joined.map(each => (each.line, each.finish)))
-  drawn = Inking(home.line, finish)
-  sketch.refinish_last(last_mended(inkings_around(drawn, sketch.bundles[..at]) + [drawn]))
-}
-
-// Mends the last of some lines by the button's rules, but turns down any mend that would move
-// another line, or that would bend an end where the button wouldn't.
-fn last_mended(inks: [Inking]) -> Finish {
-  drawn = inks.size - 1
-  var work = Work { ..among_all(inks), fixed: List.filled_by(drawn, i => i) }
-  var allowed: List<Bend>? = none
-  mend_all(edit work, [drawn], mend => {
-    if mend.finishes.any(((i, _)) => i != drawn) { return false }
-
-    // Most strokes have no end to bend, and needn't ask what the button would do.
-    if mend.bends.is_empty() { return true }
-    if allowed is none { allowed = bends_of_button(inks, drawn) }
-    allowed is some(bends) and mend.bends.all(bend => bends.any(each => each.is_like(bend)))
-  })
-
-  // It's squared off even if no end moves, since going over a line keeps its cuts but rounds them.
-  squared_off(drawn, work.inks, work.neighbors[drawn])
-}
-
-// Only the lines that stop near one's ends can change what the button does with those.
-fn bends_of_button(inks: [Inking], drawn: Int) -> List<Bend> {
-  var work = among_all(inks), bends = List<Bend>()
-  mend_all(edit work, stopping_near(inks, drawn), mend => {
-    bends.extend(mend.bends)
-    true
-  })
-
-  bends
-}
-
-// These few lines were all chosen for being near, so each is a neighbor of every other.
-fn among_all(inks: [Inking]) -> Work {
-  Work { inks, neighbors: List.filled(inks.size, List.filled_by(inks.size, i => i)) }
-}
-
 // A stub that's cut right back loses both its tips, but only one of them was an end to mend.
 fn ends_changed(before: [Inking], after: [Inking], i: Int) -> Int {
   now = tips_of(after, i)
   moved = tips_of(before, i)
     .count(tip => now.all(each => each.end != tip.end or distance(each.point, tip.point) > hair))
   moved - (before[i].pieces.size - after[i].pieces.size)
-}
-
-// The lines that are being mended.
-data Work {
-  inks: List<Inking>,
-  // For each, the positions of all those that could come into mending its ends.
-  neighbors: List<List<Int>>,
-  // The positions of any that have to stay as they are, and so can't come to meet an end.
-  fixed: List<Int> = [],
-}
-
-// An end that leaves its course, and the spot on other ink that it makes for.
-type Bend { ink: Int, end: End, toward: Point }
-
-fn Bend.of(tip: Tip, toward: Point) -> Bend { Bend { ink: tip.ink, end: tip.end, toward } }
-
-fn Bend.is_like(self, other: Bend) -> Bool {
-  @ink == other.ink and @end == other.end and distance(@toward, other.toward) <= touching
-}
-
-// The finish that each of one or two lines gets, and the ends that it bends.
-data Mend { finishes: List<(Int, Finish)>, bends: List<Bend> = [] }
-
-fn Mend.of(tip: Tip, finish: Finish) -> Mend { Mend { finishes: [(tip.ink, finish)] } }
-
-// Mends the ends of the lines at some positions. Each mend is only made if it `is_wanted`. If it
-// isn't, the later rules aren't tried in its place: curving in would blunt a corner that's left.
-//
-// One mend can make a junction for another end, as when a line is carried on to one that overshoots
-// it. So each rule waits until the earlier ones have nothing left to do. It all ends with a look at
-// every end that finds nothing, which is all that a second press could find.
-fn mend_all(edit work: Work, lines: List<Int>, is_wanted: fn(Mend) -> Bool) {
-  var loose = copy lines
-  for last_rule in Rule.all {
-    while sweep(edit work, edit loose, last_rule, is_wanted) {}
-  }
-
-  loop {
-    loose = copy lines
-    if not sweep(edit work, edit loose, :curve_in, is_wanted) { return }
-  }
-}
-
-// Mends each end of the `loose` lines that it can, and keeps only the lines that have one left.
-// Returns whether it mended any.
-fn sweep(
-  edit work: Work,
-  edit loose: List<Int>,
-  last_rule: Rule,
-  is_wanted: fn(Mend) -> Bool,
-) -> Bool {
-  var has_mended = false, still_loose = List<Int>()
-  for i in loose {
-    var is_loose = false, k = 0
-    while tips_of(work.inks, i).get(k) is some(tip) {
-      k += 1
-      if work.is_at_junction(tip) { continue }
-      if work.first_mend(tip, last_rule) is some(mend) and is_wanted(mend) {
-        for (j, finish) in mend.finishes { work.inks[j] = Inking(work.inks[j].line, finish) }
-        has_mended = true
-      } else {
-        is_loose = true
-      }
-    }
-
-    if is_loose { still_loose.push(i) }
-  }
-
-  loose = still_loose
-  has_mended
-}
-
-// What the first rule that fits a tip would do, of those up to `last_rule`.
-fn Work.first_mend(self, tip: Tip, last_rule: Rule) -> Mend? {
-  for rule in Rule.all[..=Int(last_rule)] {
-    found = match rule {
-      :close_up => @closed_up(tip).map(finish => Mend.of(tip, finish))
-      :cut_back => @cut_back(tip).map(finish => Mend.of(tip, finish))
-      :carry_on => @carried_on(tip).map(finish => Mend.of(tip, finish))
-      :meet => @nearest_meeting(tip)?.mend
-      :curve_in => @curved_in(tip)
-    }
-
-    if found is not none { return found }
-  }
-
-  none
-}
-
-fn Work.is_at_junction(self, tip: Tip) -> Bool {
-  not junctions(tip.ahead(0.0), tip.ink, @inks, @neighbors[tip.ink], snug).is_empty()
-}
-
-fn Work.nearest_junction(self, track: Track, tip: Tip) -> Contact? {
-  met = junctions(track, tip.ink, @inks, @neighbors[tip.ink], snug) + @fixed_ends(track, tip)
-  met.min_by(each => (each.place - tip.place()).abs())
-}
-
-// An end that can't move is never made snug, so it's a junction if it only just touches a track.
-// The tip of a line that crosses there isn't another.
-fn Work.fixed_ends(self, track: Track, tip: Tip) -> List<Contact> {
-  near = 2.0 * @inks[tip.ink].line.step
-  var ends = List<Contact>()
-  for i in @fixed {
-    met = junctions(track, tip.ink, @inks, [i], touching)
-    for end in met.filter(each => each.room <= hair) {
-      if not met.any(each => each.is_crossing and (each.place - end.place).abs() <= near) {
-        ends.push(end)
-      }
-    }
-  }
-
-  ends
-}
-
-// An end that stops just short of the middle of other ink looks as if it's at a junction. It's made
-// snug before anything is cut back, or it could be cut away from what it touches.
-fn Work.closed_up(self, tip: Tip) -> Finish? {
-  touched = junctions(tip.ahead(0.0), tip.ink, @inks, @neighbors[tip.ink], touching)
-  gap = try touched
-    .filter(met => (met.point - tip.point).dot(tip.heading) > 0.0)
-    .map(met => met.gap)
-    .min()
-  @carried_on(Tip { ..tip, reach: min(3.0 * gap, tip.reach) })
-}
-
-// It looks further back than it can cut, or a line that's crossed at a slant just out of reach
-// would seem to touch within it.
-fn Work.cut_back(self, tip: Tip) -> Finish? {
-  ink = @inks[tip.ink]
-  last_of_it = ink.route.part(tip.end.span(tip.behind(1.5 * tip.reach), tip.place()))
-  met = try @nearest_junction(last_of_it, tip)
-  if hair < (met.place - tip.place()).abs() <= tip.reach {
-    tip.cut_back(met.place, ink)
-  } else {
-    none
-  }
-}
-
-fn Work.carried_on(self, tip: Tip) -> Finish? {
-  met = try @nearest_junction(tip.ahead(tip.reach), tip)
-
-  // If all that it would touch is an end that faces it, each has to come halfway. Otherwise the
-  // brush would be pinched there.
-  if @nearest_meeting(tip) is some(meeting)
-      and faces(tip, meeting.other)
-      and distance(meeting.other.point, met.point) <= @inks[tip.ink].line.step {
-    return none
-  }
-
-  tip.led_on(tip.place(), [met.point], @inks[tip.ink])
-}
-
-// The other end, and how the two are brought together.
-type Meeting { other: Tip, mend: Mend }
-
-fn Work.nearest_meeting(self, tip: Tip) -> Meeting? {
-  spot = Bounds { low: tip.point, high: tip.point }
-  var others = List<Tip>()
-  for i in @neighbors[tip.ink] {
-    ink = @inks[i]
-    if ink.bounds.is_within(tip.reach + reach_of(ink.line), spot) {
-      others.append(tips_of(@inks, i))
-    }
-  }
-
-  for other in others.sorted_by(each => distance(each.point, tip.point)) {
-    (ours, theirs) = ways_to_meet(tip, other) else continue
-    if @is_at_junction(other) or @cut_back(other) is not none { continue }
-    first = tip.led_on(tip.place(), ours, @inks[tip.ink]) else continue
-    ink = if other.ink == tip.ink { Inking(@inks[tip.ink].line, first) } else { @inks[other.ink] }
-    second = other.led_on(other.place(), theirs, ink) else continue
-
-    // An end that can't move can't come halfway, so this one goes all the way.
-    if faces(tip, other) and @fixed.has(other.ink) {
-      across = ours + theirs.reversed()[1..] + [other.point]
-      finish = tip.led_on(tip.place(), across, @inks[tip.ink]) else continue
-      return Meeting {
-        other,
-        mend: Mend { ..Mend.of(tip, finish), bends: bend_to_face(tip, other) },
-      }
-    }
-
-    finishes = [(tip.ink, first), (other.ink, second)].list()
-    bends = bend_to_face(tip, other) + bend_to_face(other, tip)
-    return Meeting { other, mend: Mend { finishes, bends } }
-  }
-
-  none
-}
-
-// An end bends to one that it faces, unless that's in its path.
-fn bend_to_face(tip: Tip, other: Tip) -> List<Bend> {
-  is_aside = tip.heading.cross(other.point - tip.point).abs() > touching
-  if faces(tip, other) and is_aside { [Bend.of(tip, other.point)] } else { [] }
-}
-
-// The points that would take each of two ends to the other.
-fn ways_to_meet(a: Tip, b: Tip) -> (List<Point>, List<Point>)? {
-  if faces(a, b) {
-    handle = distance(a.point, b.point) / 3.0
-    bridge = Bezier {
-      from: a.point,
-      out: a.point + a.heading * handle,
-      into: b.point + b.heading * handle,
-      to: b.point,
-    }
-
-    points = List.filled_by(2 * tail_steps + 1, i => bridge.at(F64(i) / F64(2 * tail_steps)))
-    return (points[1..=tail_steps].list(), points[tail_steps..2 * tail_steps].reversed())
-  }
-
-  if a.heading.dot(-b.heading) > straight_on { return none }
-  (to_a, to_b) = try crossing_shares(a.point, a.heading, b.point, b.heading)
-  if not (hair < to_a <= a.reach and hair < to_b <= b.reach) { return none }
-  corner = a.point + a.heading * to_a
-  ([corner], [corner])
-}
-
-fn faces(a: Tip, b: Tip) -> Bool {
-  across = direction(a.point, b.point)
-  distance(a.point, b.point) <= min(a.reach, b.reach)
-    and a.heading.dot(across) >= straight_on
-    and b.heading.dot(-across) >= straight_on
-}
-
-fn Work.curved_in(self, tip: Tip) -> Mend? {
-  spot = Bounds { low: tip.point, high: tip.point }
-  var choices = List<Contact>()
-  for i in @neighbors[tip.ink] {
-    ink = @inks[i]
-    if i == tip.ink or not ink.bounds.is_within(tip.reach / 2.0, spot) { continue }
-    for piece in ink.pieces {
-      met = nearest_on(piece, tip.point, tip.reach / 2.0) else continue
-      if not runs_beside(tip, @inks[tip.ink], piece, met) { choices.push(met) }
-    }
-  }
-
-  nearest = try choices.min_by(met => met.gap)
-  finish = try bent_to(nearest, tip, @inks[tip.ink])
-  Mend { ..Mend.of(tip, finish), bends: [Bend.of(tip, nearest.point)] }
-}
-
-fn nearest_on(piece: Track, spot: Point, near: F64) -> Contact? {
-  contacts(Track.through([spot, spot]), piece, near).min_by(met => met.gap)
-}
-
-// The other piece may stop before the look back does, so the gap there is taken to the way that it
-// was heading. If it stops before it's even level with the tip, the two are end to end.
-fn runs_beside(tip: Tip, ink: Inking, piece: Track, met: Contact) -> Bool {
-  back = ink.route.point_at(tip.behind(look_back * tip.reach))
-  level = nearest_on(piece, back, distance(back, met.point) + hair) else met
-  heading = piece.heading_at(level.other_place, ink.line.step)
-  (level.point - tip.point).dot(tip.heading) < 0.0
-    and heading.length() > 0.0
-    and heading.cross(back - level.point).abs() < met.gap + widest_parting * tip.reach
-}
-
-// The bend grows from nothing, so the line has no kink where it starts.
-fn bent_to(met: Contact, tip: Tip, ink: Inking) -> Finish? {
-  short_by = max((tip.end.of(whole_of(ink.line)) - tip.place()) * tip.end.outward, 0.0)
-  length = min(bend_length * tip.reach - short_by, tip.piece.length() / 2.0)
-  if length < met.gap { return none }
-  from = tip.behind(length)
-  points = List.filled_by(tail_steps, i => {
-    share = F64(i + 1) / F64(tail_steps)
-    ink.route.point_at(from + (tip.place() - from) * share)
-      + (met.point - tip.point) * (share * share)
-  })
-
-  tip.led_on(from, points, ink)
 }

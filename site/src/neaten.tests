@@ -1,4 +1,4 @@
-import ./geometry { point }
+import ./geometry { Point, point }
 import ./pen { Pen, Weight }
 import ./readback { covers }
 import ./ruler { gap_to }
@@ -248,16 +248,4 @@ test "the brush leaves no gap or notch in a box's corners, and no whisker, at an
 
     expect is_brushed(sketch, weight, corner + out * (0.27 * F64(weight)))
   }
-}
-
-// What a stroke's line would get if every other line were looked at, however far off.
-pub fn mended_among_all(sketch: Sketch) -> Finish { last_mended(sketch.inkings()) }
-
-test "a short line doesn't cross a gap to a whisker, though its junction is far off" {
-  var sketch = sketch_of([line(300.0, 300.0, 500.0, 300.0), line(482.0, 297.0, 482.0, 303.0)])
-  earlier = copy sketch.bundles
-  sketch.draw(line(520.0, 302.0, 504.0, 302.0), 0.25)
-  expected = mended_among_all(sketch)
-  neaten_drawn(edit sketch, earlier)
-  expect sketch.bundles[2].finish.value == expected and expected.is_plain()
 }

@@ -3,11 +3,11 @@
 import random
 import ./bundle { Bundle, Status, Strokes }
 import ./curve { Curve }
-import ./drawn { draw_neatly }
 import ./flick { lift_along, merge_along, split_along }
 import ./geometry { Point, path_length, point, snapped }
 import ./inheritance { outgrown }
-import ./neaten { mended_among_all, neaten, neaten_drawn }
+import ./neaten { neaten }
+import ./neaten_drawn { draw_neatly, mended_among_all, neaten_drawn }
 import ./pen { Pen }
 import ./readback { parts_of }
 import ./ruler { gap_to }

@@ -2,7 +2,7 @@
 import random
 import ./example
 import ./geometry { Point, point, snapped }
-import ./neaten { all_ink, feet, is_brushed, neaten, neaten_drawn }
+import ./neaten { all_ink, feet, is_brushed, neaten }
 import ./ruler { gap_to }
 import ./scenes { clean_box, dome, ink_of, look_like, lowest, posts, rough_box, sun_and_horizon }
 import ./shapes { line, path }
@@ -210,4 +210,16 @@ test "a line that's feathered across others never gets a hole" (seed: u16) {
 test "nor does any line of the example" {
   set_time_limit(120s)
   expect leaves_no_hole(example.traces())
+}
+
+// What a stroke's line would get if every other line were looked at, however far off.
+pub fn mended_among_all(sketch: Sketch) -> Finish { last_mended(sketch.inkings()) }
+
+test "a short line doesn't cross a gap to a whisker, though its junction is far off" {
+  var sketch = sketch_of([line(300.0, 300.0, 500.0, 300.0), line(482.0, 297.0, 482.0, 303.0)])
+  earlier = copy sketch.bundles
+  sketch.draw(line(520.0, 302.0, 504.0, 302.0), 0.25)
+  expected = mended_among_all(sketch)
+  neaten_drawn(edit sketch, earlier)
+  expect sketch.bundles[2].finish.value == expected and expected.is_plain()
 }
