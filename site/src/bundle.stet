@@ -3,7 +3,7 @@ import json { Json }
 import ./curve { Curve, most_wobble }
 import ./fidelity { Fit, fit_of, passes_near, widest_miss }
 import ./finish { Finish }
-import ./inheritance { drawn_over, inherited }
+import ./inheritance { Source, drawn_over, inherited }
 import ./join { Join, ink_joined }
 import ./stroke { Stroke, clash, held_to, keeps_to }
 
@@ -150,6 +150,8 @@ pub fn Bundle.drawn_over(self, stroke: Stroke) -> Bundle {
   Bundle { ..self, finish: Frozen.of(drawn_over(@finish, @line, stroke.gist)) }
 }
 
+pub fn Bundle.as_source(self) -> Source { Source { line: @line, finish: @finish } }
+
 pub fn Bundle.clashes_with(self, other: Bundle) -> Bool {
   @strokes.any(a => other.strokes.any(b => clash(a, b)))
 }
@@ -173,7 +175,7 @@ pub fn Bundle.united(self, other: Bundle, status: Status, added: [Join] = []) ->
   joins = @joins + other.joins + added
   line = line_through(strokes, joins)
   if status == :gathered and not is_faithful(line, strokes) { return none }
-  finish = Frozen.of(inherited(line, [(@line, @finish), (other.line, other.finish)]))
+  finish = Frozen.of(inherited(line, [@as_source(), other.as_source()]))
   Bundle { line, strokes, joins, status, finish }
 }
 
@@ -203,6 +205,6 @@ fn Bundle.part(self, strokes: Strokes) -> Bundle {
   ids = strokes.map(stroke => stroke.id)
   joins = @joins.filter_map(join => join.among(ids))
   line = line_through(strokes, joins)
-  finish = Frozen.of(inherited(line, [(@line, @finish)]))
+  finish = Frozen.of(inherited(line, [@as_source()]))
   Bundle { line, strokes, joins, status: :pinned, finish }
 }

@@ -1,108 +1,77 @@
 // What becomes of a finish when a stroke, a split or a merge changes the line under it.
+import ./bare_end { BareEnd, Carried }
 import ./course { longest_skip }
 import ./curve { Curve }
-import ./finish { Bare, End, Ending, Finish, is_at_an_end, reach_of, whole_of }
-import ./geometry { Point, distance }
+import ./finish { Bare, End, Ending, Finish, reach_of, whole_of }
+import ./geometry { distance }
 import ./track { Span, hair }
 
 // In pixels, how far a new stroke can run along a bare stretch and leave it bare.
 const longest_overrun = 20.0
 
-// In pixels. If a line's end was bare, and it grows by no more than this, the new end is bare too.
-const speck = 8.0
+// A line that a new one is made from, and its finish.
+pub data Source { line: Frozen<Curve>, finish: Frozen<Finish> }
 
-// The finish of a line that's made from some earlier ones. What was trimmed stays bare, and what
-// Neaten cut does while it's still an end. Their tails go, since the ends may have moved.
-pub fn inherited(line: Curve, earlier: [(Frozen<Curve>, Frozen<Finish>)]) -> Finish {
+// The finish of a line that's made from some earlier ones. Their tails go, since the ends may have
+// moved.
+pub fn inherited(line: Curve, sources: [Source]) -> Finish {
   var bare = List<Bare>()
-  for (source, finish) in earlier {
-    var without_tails = finish.value
-    for end in End.all { without_tails.drop_tail(end, source) }
+  for source in sources {
+    var without_tails = source.finish.value
+    for end in End.all { without_tails.drop_tail(end, source.line) }
     for each in without_tails.bare {
-      bare.append(
-        if each.cause(source) == :neaten {
-          still_cut(each.span(), source, line).map(span => Bare.of(span, :neaten))
-        } else {
-          moved(each.span(), source, line).map(span => Bare.of(span, :trim))
-        }
-      )
+      cause = each.cause(source.line)
+      bare.append(still_bare(each, source.line, line).map(span => Bare.of(span, cause)))
     }
   }
 
-  Finish { bare, first: ending_at(:first, line, earlier), last: ending_at(:last, line, earlier) }
+  Finish { bare, first: ending_at(:first, line, sources), last: ending_at(:last, line, sources) }
 }
 
-// An end that was put back is still left alone, unless it has moved out of reach.
-fn ending_at(end: End, line: Curve, earlier: [(Frozen<Curve>, Frozen<Finish>)]) -> Ending {
-  is_left_alone = not line.is_closed
-    and earlier.any(
-      ((source, finish)) => End.all.any(
-        was => finish.at(was).is_left_alone
-          and distance(was.point_of(source), end.point_of(line)) <= reach_of(source)
-      )
-    )
-  Ending { is_left_alone }
+// In the middle of a line, only what was trimmed stays bare. At an end, bare_end.stet decides.
+fn still_bare(bare: Bare, source: Curve, line: Curve) -> List<Span> {
+  if BareEnd.of(bare, source) is some(end) {
+    return carried(end, bare.span(), source, line)
+      .filter(each => each.fate != :inked)
+      .map(each => each.span)
+  }
+
+  if bare.cause(source) == :trim { shadows(bare.span(), source, line) } else { [] }
 }
 
-// A cut only ever goes on to be a stretch at the same end. So it's dropped once the line has gone
-// on past it, whether in one stroke or a speck at a time.
-fn still_cut(cut: Span, source: Curve, line: Curve) -> List<Span> {
-  if line.is_closed or not is_at_an_end(cut, source) { return [] }
-  shadows(cut, source, line).filter_map(shadow => {
-    is_turned = heading_along(cut, source).dot(heading_along(shadow, line)) < 0.0
-    end = if (cut.from <= hair) == is_turned { End.last } else { End.first }
-    now = end.span(end.opposite().of(shadow), end.of(whole_of(line)))
-    has_gone_on =
-      now.length() - shadow.length() > speck * line.grain or has_outgrown(now, cut, line)
-    if has_gone_on { none } else { now }
-  })
-}
-
-fn heading_along(span: Span, line: Curve) -> Point {
-  line.headings[line.index_of(((span.from + span.to) / 2.0 / line.step).round().to_int_clamped())]
-}
-
-// Whether a bare end has been lengthened, to more than Neaten could cut.
-fn has_outgrown(now: Span, was: Span, line: Curve) -> Bool {
-  now.length() > max(was.length() + line.grain / 2.0, reach_of(line))
-}
-
-// Where a stretch that was trimmed is on a new line.
-fn moved(span: Span, source: Curve, line: Curve) -> List<Span> {
-  found = shadows(span, source, line)
-  if not is_at_an_end(span, source) { return found }
-
-  // A whisker is too short for any stroke to restore, so it mustn't be left as a hole in a line
-  // that now goes on past it.
-  is_whisker = span.length() <= reach_of(source)
-  found.filter_map(each => {
-    is_at_start = not line.is_closed and each.from <= speck * line.grain
-    is_at_end = not line.is_closed and each.to >= line.length() - speck * line.grain
-    if is_whisker and not (is_at_start or is_at_end) { return none }
-    Span {
-      from: if is_at_start { 0.0 } else { each.from },
-      to: if is_at_end { line.length() } else { each.to },
-    }
-  })
-}
-
-// Short strokes can carry a line past a trimmed whisker a speck at a time, until that's too long to
-// count as one. While strokes are mended, this restores it as soon as the line grows out of reach
-// there. It allows a speck more for one that has been cut back since.
-pub fn outgrown(finish: Finish, line: Curve, earlier: [(Frozen<Curve>, Frozen<Finish>)]) -> Finish {
+// Inks the ends that `inherited` leaves for Neaten as I draw. This is a step of its own so that
+// gathering never knows of the switch, which is how draft.stet proves that a stroke makes the same
+// bundles with it on or off.
+pub fn inked_by_switch(finish: Finish, line: Curve, sources: [Source]) -> Finish {
   var bare = copy finish.bare
-  for (source, was) in earlier {
-    longest = reach_of(source) + speck * source.grain
-    trimmed = was.bare.filter(each => each.cause(source) == :trim).map(each => each.span())
-    for span in trimmed.filter(each => is_at_an_end(each, source) and each.length() <= longest) {
-      for now in moved(span, source, line) {
-        if is_at_an_end(now, line) and not has_outgrown(now, span, line) { continue }
-        bare.retain(each => each.span().within(now).length() < each.span().length() / 2.0)
+  for source in sources {
+    for was in source.finish.bare {
+      end = BareEnd.of(was, source.line) else continue
+      if not end.may_be_inked_by_switch() { continue }
+      for now in carried(end, was.span(), source.line, line) {
+        if now.fate != :inked_by_switch { continue }
+        bare.retain(each => each.span().within(now.span).length() < each.span().length() / 2.0)
       }
     }
   }
 
   Finish { ..finish, bare }
+}
+
+fn carried(end: BareEnd, span: Span, source: Curve, line: Curve) -> List<Carried> {
+  shadows(span, source, line).map(shadow => end.carried(span, source, shadow, line))
+}
+
+// An end that was put back is still left alone, unless it has moved out of reach.
+fn ending_at(end: End, line: Curve, sources: [Source]) -> Ending {
+  is_left_alone = not line.is_closed
+    and sources.any(
+      source => End.all.any(
+        was => source.finish.at(was).is_left_alone
+          and distance(was.point_of(source.line), end.point_of(line)) <= reach_of(source.line)
+      )
+    )
+  Ending { is_left_alone }
 }
 
 // Restores the bare stretches of a line that a stroke runs along.

@@ -5,7 +5,7 @@ import ./bundle { Bundle, Status, Strokes }
 import ./curve { Curve }
 import ./flick { lift_along, merge_along, split_along }
 import ./geometry { Point, path_length, point, snapped }
-import ./inheritance { outgrown }
+import ./inheritance { inked_by_switch }
 import ./neaten { neaten }
 import ./neaten_drawn { draw_neatly, mended_among_all, neaten_drawn }
 import ./pen { Pen }
@@ -173,12 +173,11 @@ fn draws_neatly(seed: u64, check: fn(Sketch, Sketch) -> Bool) -> Bool {
     earlier = copy sketch.bundles
     perform(if dice.chance(0.5) { :draw } else { :redraw }, edit sketch, edit dice)
 
-    // Ends are mended from where they are once a cut that has been outgrown is restored.
+    // Ends are mended from where they are once the switch has inked any that were outgrown.
     var unmended = copy sketch
     home = last_of(sketch)
-    joined =
-      earlier.filter(each => not sketch.bundles.has(each)).map(each => (each.line, each.finish))
-    unmended.refinish_last(outgrown(home.finish, home.line, joined))
+    joined = earlier.filter(each => not sketch.bundles.has(each)).map(each => each.as_source())
+    unmended.refinish_last(inked_by_switch(home.finish, home.line, joined))
     neaten_drawn(edit sketch, earlier)
     if not check(unmended, sketch) { return false }
   }

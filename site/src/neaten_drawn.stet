@@ -2,7 +2,7 @@
 import ./bundle { Bundle }
 import ./finish { Finish }
 import ./geometry { distance }
-import ./inheritance { outgrown }
+import ./inheritance { inked_by_switch }
 import ./inking { Inking }
 import ./junction { squared_off, touching }
 import ./mend { Bend, Work }
@@ -19,7 +19,7 @@ pub fn neaten_drawn(edit sketch: Sketch, earlier: [Bundle]) {
   at = sketch.bundles.size - 1
   home = sketch.bundles[at]
   joined = earlier.filter(bundle => home.strokes.any(stroke => stroke.id == bundle.strokes[0].id))
-  finish = outgrown(home.finish, home.line, joined.map(each => (each.line, each.finish)))
+  finish = inked_by_switch(home.finish, home.line, joined.map(each => each.as_source()))
   drawn = Inking(home.line, finish)
   sketch.refinish_last(last_mended(inkings_around(drawn, sketch.bundles[..at]) + [drawn]))
 }

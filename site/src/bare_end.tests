@@ -144,3 +144,16 @@ test "with the switch on, a short trimmed end is inked again once a stroke takes
     expect look_like(ink_of(sketch, 1), [level(200.0, to)])
   }
 }
+
+test "a trimmed end that a line goes past is inked up to a reach, or 8 pixels more with the switch" {
+  (end, neatens_strokes, is_inked) =
+    each((419.0, false, true), (421.0, false, false), (427.0, true, true), (429.0, true, false))
+  var sketch = sketch_of([line(400.0, 200.0, 400.0, 400.0), level(200.0, end)])
+  expect trim_across(edit sketch, 410.0, 290.0, 410.0, 310.0) == :done
+  trace = level(end - 16.0, 600.0)
+  if neatens_strokes { draw_neatly(edit sketch, trace) } else { sketch.draw(trace, 1.0) }
+  expect look_like(
+    ink_of(sketch, 1),
+    if is_inked { [level(200.0, 600.0)].list() } else { [level(200.0, 400.0), level(end, 600.0)] },
+  )
+}
