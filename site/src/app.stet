@@ -35,7 +35,7 @@ view Page() {
     <Dock/>
     <div class="zoom">
       <buttons.Buttons
-        can_zoom_in={camera.place.scale < camera.max_scale}
+        can_zoom_in={camera.placement.scale < camera.max_scale}
         can_zoom_out={true}
         on.zoom={obey(if value == 0.0 { :show_all } else { :zoom(value) })}
       />

@@ -10,10 +10,10 @@ pub const max_scale = 4.0
 const top_bar = 64.0
 const bottom_bar = 140.0
 
-pub var place = Placement {}
+pub var placement = Placement {}
 
 pub fn follow(motion: Motion) {
-  @place.follow(motion, min_scale: min(min_scale, @place.scale), max_scale: max_scale)
+  @placement.follow(motion, min_scale: min(min_scale, @placement.scale), max_scale: max_scale)
 }
 
 pub fn zoom(factor: F64) {
@@ -29,7 +29,7 @@ pub fn pan(right: F64, down: F64) {
 // Brings a drawing into the window. If there's none, the paper goes back to its natural size.
 pub fn show(drawing: Bounds?) {
   (width, height) = Window.size()
-  @place = if drawing is some(bounds) { framing(bounds, width, height) } else { Placement {} }
+  @placement = if drawing is some(bounds) { framing(bounds, width, height) } else { Placement {} }
 }
 
 fn framing(bounds: Bounds, width: Int, height: Int) -> Placement {

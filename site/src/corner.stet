@@ -1,7 +1,7 @@
 // Finds where a curve turns all at once, and tells that from a bend or a tremble.
 import ./curve { Curve }
 import ./geometry { Point, direction, distance }
-import ./sides { Side, apexes_at, meeting_place }
+import ./sides { Side, apexes_at, meeting_point }
 
 // The position of the curve's nearest point, and the place where the corner's two sides meet.
 pub data Corner { at: Int, tip: Point }
@@ -76,7 +76,7 @@ fn abrupt_tip(curve: Curve, i: Int) -> Point {
   (before, after) = (curve.point_at(i - 1), curve.point_at(i + 1))
   arriving = Side { through: before, heading: direction(curve.point_at(i - 3), before) }
   leaving = Side { through: after, heading: direction(after, curve.point_at(i + 3)) }
-  tip = meeting_place(arriving, leaving) else curve.points[i]
+  tip = meeting_point(arriving, leaving) else curve.points[i]
   if distance(tip, curve.points[i]) < curve.step { tip } else { curve.points[i] }
 }
 

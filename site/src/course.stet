@@ -1,5 +1,5 @@
 // Which stretch of a line a try was aiming for. Where a line comes back near itself, the nearest
-// place to one of the try's points may be across the shape. So the try is followed as a whole: it
+// spot to one of the try's points may be across the shape. So the try is followed as a whole: it
 // goes along the line one way, and never jumps to another part of it.
 import ./curve { Curve, Foot }
 import ./geometry { distance }
@@ -7,7 +7,7 @@ import ./geometry { distance }
 pub data Course {
   // The try, turned so that it runs the same way as the line.
   attempt: Curve,
-  // The place on the line for each of its points.
+  // The spot on the line for each of its points.
   feet: List<Foot>,
   // Any points before the first or after the last have gone past an end of the line.
   first: Int,
@@ -21,12 +21,12 @@ pub const longest_skip = 4.0
 const most_starts = 3
 
 pub fn course_along(line: Curve, attempt: Curve) -> Course {
-  var contacts = contacts_with(line, attempt), courses = List<Course>()
-  while courses.size < most_starts and contacts.first() is some(start) {
+  var footholds = footholds_on(line, attempt), courses = List<Course>()
+  while courses.size < most_starts and footholds.first() is some(start) {
     course = course_from(start, line, attempt)
 
     // It's only worth starting again where the try comes closer to a different stretch.
-    contacts = contacts[1..].filter(each => {
+    footholds = footholds[1..].filter(each => {
       taken = course.feet[if start.is_backward { attempt.steps() - each.at } else { each.at }]
       each.foot.room > 0.0 and each.doubt < min(taken.distance - line.grain, attempt.wobble())
     })
@@ -41,8 +41,11 @@ pub fn course_along(line: Curve, attempt: Curve) -> Course {
 pub fn Course.reversed(self, line: Curve) -> Course {
   Course {
     attempt: @attempt.reversed(),
-    feet: @feet.reversed()
-      .map(foot => Foot { ..foot, heading: -foot.heading, place: F64(line.steps()) - foot.place }),
+    feet: @feet.reversed().map(foot => Foot {
+      ..foot,
+      heading: -foot.heading,
+      position: F64(line.steps()) - foot.position,
+    }),
     first: @attempt.steps() - @last,
     last: @attempt.steps() - @first,
   }
@@ -56,29 +59,29 @@ fn Course.closeness(self) -> F64 {
   @overlap().map(foot => 1.0 - (foot.distance / @attempt.wobble()).sqrt()).sum()
 }
 
-// A point of a try, and the nearest place to it on the whole line.
-type Contact { at: Int, foot: Foot, is_backward: Bool, doubt: F64 }
+// A point of a try, and the nearest spot to it on the whole line.
+type Foothold { at: Int, foot: Foot, is_backward: Bool, doubt: F64 }
 
 // The surest come first.
-fn contacts_with(line: Curve, attempt: Curve) -> List<Contact> {
-  var contacts = List<Contact>()
+fn footholds_on(line: Curve, attempt: Curve) -> List<Foothold> {
+  var footholds = List<Foothold>()
   gaps = max(attempt.steps() / 8, 3)
   for k in 0..=gaps {
     at = attempt.steps() * k / gaps
     foot = line.foot(attempt.points[at], heading: attempt.headings[at])
     agreement = foot.heading.dot(attempt.headings[at])
     doubt = foot.distance + attempt.wobble() * (1.0 - agreement.abs())
-    contacts.push(Contact { at, foot, is_backward: agreement < 0.0, doubt })
+    footholds.push(Foothold { at, foot, is_backward: agreement < 0.0, doubt })
   }
 
-  contacts.sorted_by(each => (each.foot.room == 0.0, each.doubt.ordered_bits()))
+  footholds.sorted_by(each => (each.foot.room == 0.0, each.doubt.ordered_bits()))
 }
 
-fn course_from(contact: Contact, line: Curve, given: Curve) -> Course {
-  attempt = if contact.is_backward { given.reversed() } else { given }
-  start = if contact.is_backward { given.steps() - contact.at } else { contact.at }
+fn course_from(foothold: Foothold, line: Curve, given: Curve) -> Course {
+  attempt = if foothold.is_backward { given.reversed() } else { given }
+  start = if foothold.is_backward { given.steps() - foothold.at } else { foothold.at }
   skip = longest_skip * max(line.wobble(), attempt.wobble())
-  var feet = List.filled(attempt.points.size, contact.foot)
+  var feet = List.filled(attempt.points.size, foothold.foot)
   for i in start + 1..feet.size {
     feet[i] = line.next_foot(feet[i - 1], skip, attempt.points[i], attempt.headings[i])
   }
@@ -98,7 +101,7 @@ fn passing(end: Int, line: Curve, attempt: Curve, feet: [Foot], from: Int = 0) -
   near = attempt.wobble() / line.step
   var best: Int? = none, least = F64.infinity()
   for i in from..feet.size {
-    if (feet[i].place - F64(end)).abs() > near { continue }
+    if (feet[i].position - F64(end)).abs() > near { continue }
     away = distance(attempt.points[i], line.points[end])
     if away < least { (best, least) = (i, away) }
   }

@@ -16,7 +16,7 @@ test "a try keeps to its own side, even where it drifts nearer to the other" {
 test "a try that turns short of a tip comes back along the other side" {
   short = path([(100.0, 2.0), (180.0, 2.0), (180.0, 18.0), (100.0, 18.0)])
   feet = course_along(curve(hairpin()), curve(short)).feet
-  expect feet[0].place.is_near(25.0, 0.01) and feet[feet.size - 1].place.is_near(80.0, 0.01)
+  expect feet[0].position.is_near(25.0, 0.01) and feet[feet.size - 1].position.is_near(80.0, 0.01)
 }
 
 test "a try that goes past an end isn't taken for the side that's next to it" {
@@ -34,5 +34,5 @@ test "a try goes on across the place where a ring starts" {
 
 test "a try that turns back where the line doesn't has left it" {
   feet = course_along(curve(line(0.0, 10.0, 200.0, 10.0)), curve(hairpin())).feet
-  for i in 1..feet.size { expect feet[i].place >= feet[i - 1].place }
+  for i in 1..feet.size { expect feet[i].position >= feet[i - 1].position }
 }

@@ -13,13 +13,13 @@ pub type Curve {
   pub readonly bounds: Bounds,
 }
 
-// The place on a curve that's nearest to some point.
+// The spot on a curve that's nearest to some point.
 pub data Foot {
   point: Point,
   heading: Point,
   distance: F64,
-  // A position among the curve's points, where 2.5 is halfway from the third to the fourth.
-  place: F64,
+  // A position counts steps, so 2.5 is halfway from the curve's third point to its fourth.
+  position: F64,
   // How much of the curve lies between here and its nearer end.
   room: F64,
 }
@@ -103,17 +103,17 @@ pub fn Curve.wobble(self) -> F64 {
   @grain * min(2.0 + 0.9 * (@length() / @grain).sqrt(), most_wobble)
 }
 
-// Finds the nearest place to `target`. Where the curve passes by twice, as a figure of eight does,
+// Finds the nearest spot to `target`. Where the curve passes by twice, as a figure of eight does,
 // a `heading` picks the part that runs the same way, or exactly the other way.
 pub fn Curve.foot(self, target: Point, heading: Point? = none) -> Foot {
   @foot_beside(@nearest_index(target, heading), target)
 }
 
-// Finds the nearest place to `target` in a short walk from an earlier foot, which is toward the
+// Finds the nearest spot to `target` in a short walk from an earlier foot, which is toward the
 // start if its length is negative. It never steps back, and a part that runs against `heading` is
 // its last choice.
 pub fn Curve.next_foot(self, from: Foot, walk: F64, target: Point, heading: Point) -> Foot {
-  start = from.place.round().to_int_clamped(0, @steps())
+  start = from.position.round().to_int_clamped(0, @steps())
   way = if walk < 0.0 { -1 } else { 1 }
   ahead = if @is_closed { @steps() / 3 } else if walk < 0.0 { start } else { @steps() - start }
   steps = (walk.abs() / @step).to_int_clamped(0, ahead)
@@ -134,11 +134,11 @@ pub fn Curve.next_foot(self, from: Foot, walk: F64, target: Point, heading: Poin
   }
 
   found = @foot_beside(best, target)
-  if @steps_between(from.place, found.place) * walk >= 0.0 { return found }
+  if @steps_between(from.position, found.position) * walk >= 0.0 { return found }
   Foot { ..from, distance: distance(from.point, target) }
 }
 
-// How far on one place is from another, by the shorter way if the curve is closed.
+// How far on one position is from another, by the shorter way if the curve is closed.
 pub fn Curve.steps_between(self, from: F64, to: F64) -> F64 {
   lap = F64(@steps())
   if @is_closed { to - from - lap * ((to - from) / lap).round() } else { to - from }
@@ -186,18 +186,18 @@ fn Curve.misalignment(self, i: Int, heading: Point?) -> F64 {
 fn Curve.foot_on_step(self, i: Int, target: Point) -> Foot {
   share = share_along(@points[i], @points[i + 1], target)
   point = @points[i].mix(@points[i + 1], share)
-  place = F64(i) + share
+  position = F64(i) + share
   Foot {
     point,
     heading: @headings[if share < 0.5 { i } else { i + 1 }],
     distance: distance(point, target),
-    place,
-    room: @room_at(place),
+    position,
+    room: @room_at(position),
   }
 }
 
-pub fn Curve.room_at(self, place: F64) -> F64 {
-  if @is_closed { @length() } else { min(place, F64(@steps()) - place) * @step }
+pub fn Curve.room_at(self, position: F64) -> F64 {
+  if @is_closed { @length() } else { min(position, F64(@steps()) - position) * @step }
 }
 
 // The foot on this curve of each of the other's points.

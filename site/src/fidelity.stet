@@ -37,10 +37,10 @@ pub fn fit_of(line: Curve, tries: [Curve], wobble: F64) -> Fit {
       if foot.distance > widest or sticks_out { return :astray }
 
       // Each point answers for the line back to the last one's foot, with a step to spare each way.
-      from = course.feet[max(i - 1, 0)].place
-      to = from + line.steps_between(from, foot.place)
-      for place in from.floor().to_int_clamped() - 1..=to.ceil().to_int_clamped() + 1 {
-        edit here = flanks[line.index_of(place)]
+      from = course.feet[max(i - 1, 0)].position
+      to = from + line.steps_between(from, foot.position)
+      for position in from.floor().to_int_clamped() - 1..=to.ceil().to_int_clamped() + 1 {
+        edit here = flanks[line.index_of(position)]
         here.add(foot.distance, is_left: foot.heading.cross(offset) < 0.0)
         if not is_close_up { here.is_at_its_zoom = true }
       }

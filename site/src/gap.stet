@@ -2,7 +2,7 @@
 // comes of the answers.
 import ./curve { Curve, Foot }
 import ./finish { End, reach_of }
-import ./geometry { Point, distance }
+import ./geometry { Point, distance, parallel }
 import ./join { corner_between, corner_reach, overlap }
 import ./meeting { same_way }
 import ./spine { widest_bundle }
@@ -10,9 +10,6 @@ import ./touch { touch_reach, touches }
 
 // In pixels, how near a flick has to pass to an end to be at it.
 const end_reach = 40.0
-
-// The cosine of 37 degrees. Lines that are nearer to parallel than this can run side by side.
-const parallel = 0.8
 
 // It lies between the last end of one line and the first of another.
 pub data Gap { head: Curve, tail: Curve }
@@ -39,7 +36,7 @@ pub fn flicked_gap(a: Curve, b: Curve, flick: Curve) -> Gap? {
 
 // A line, turned to run toward each of its ends, and how far that end is along it from a flick.
 fn ways_out(line: Curve, flick: Curve) -> List<(F64, Curve)> {
-  places = touches(line, flick).map(foot => foot.place * line.step).sorted_by(place => place)
+  places = touches(line, flick).map(foot => foot.position * line.step).sorted_by(place => place)
   [(line.length() - places[places.size - 1], copy line), (places[0], line.reversed())]
 }
 
@@ -91,13 +88,13 @@ fn Gap.is_spanned_by(self, flick: Curve) -> Bool {
     and distance(End.last.point_of(flick), @to()) <= reach_of(@tail)
 }
 
-// Whether a place that a flick touches on one line is beside the stretch that it touches of
+// Whether a spot that a flick touches on one line is beside the stretch that it touches of
 // another.
 fn is_beside(ours: [Foot], other: Curve, theirs: [Foot], flick: Curve) -> Bool {
   ours.any(own => {
     foot = other.foot(own.point, heading: own.heading)
     foot.room > 0.0
       and foot.heading.dot(own.heading).abs() > parallel
-      and theirs.any(each => (each.place - foot.place).abs() * other.step <= flick.length())
+      and theirs.any(each => (each.position - foot.position).abs() * other.step <= flick.length())
   })
 }

@@ -3,6 +3,12 @@ import vectors { Vec2 }
 
 pub type Point = Vec2<F64>
 
+// The cosine of 30 degrees. A heading that's this near to another goes straight on from it.
+pub const straight_on = 0.866
+
+// The cosine of 37 degrees. Lines that are nearer to parallel than this can run side by side.
+pub const parallel = 0.8
+
 pub fn point(x: F64, y: F64) -> Point { Vec2 { x, y } }
 
 // Strokes are kept to a tenth of a unit, so that saving one loses nothing.

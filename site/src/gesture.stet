@@ -26,7 +26,12 @@ pub fn Gesture.new() -> Gesture { Gesture {} }
 // Whether there's a trail that would be a stroke or a flick if it ended now.
 pub fn Gesture.is_marking(self) -> Bool { @trail is not none and @click is none }
 
-pub fn Gesture.press(edit self, event: PointerEvent, place: Placement, closes_menu: Bool = false) {
+pub fn Gesture.press(
+  edit self,
+  event: PointerEvent,
+  placement: Placement,
+  closes_menu: Bool = false,
+) {
   if event.pen { @has_seen_pen = true }
   if @trail is some(trail) {
     // A touch is no stroke if it turns out to be the start of a pinch, or the hand that holds a
@@ -45,17 +50,17 @@ pub fn Gesture.press(edit self, event: PointerEvent, place: Placement, closes_me
       pointer: event.id,
       is_finger: event.touch,
       // A sheet can't keep just any grain, and showing all of one may zoom out without limit.
-      grain: 1.0 / max(place.scale, min_scale),
-      points: [on_paper(event, place)],
+      grain: 1.0 / max(placement.scale, min_scale),
+      points: [on_paper(event, placement)],
     }
   }
 }
 
 // Returns how the paper should move, if it should.
-pub fn Gesture.move(edit self, event: PointerEvent, place: Placement) -> Motion? {
+pub fn Gesture.move(edit self, event: PointerEvent, placement: Placement) -> Motion? {
   motion = @movers.move(event)
   if edit @trail is some(trail) {
-    here = on_paper(event, place)
+    here = on_paper(event, placement)
     if trail.pointer != event.id { return none }
     if trail.points.last() != here { trail.points.push(here) }
     if @click is some(start) and distance(start, point(event.x, event.y)) >= least_drag {
@@ -85,7 +90,7 @@ fn Gesture.end_trail(edit self) -> Trail? {
   if @click is none { ended } else { none }
 }
 
-fn on_paper(event: PointerEvent, place: Placement) -> Point {
-  (x, y) = place.point_under(event.x, event.y)
+fn on_paper(event: PointerEvent, placement: Placement) -> Point {
+  (x, y) = placement.point_under(event.x, event.y)
   snapped(point(x, y))
 }

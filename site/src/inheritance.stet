@@ -93,16 +93,16 @@ pub fn drawn_over(finish: Finish, line: Curve, stroke: Curve) -> Finish {
 fn shadows(span: Span, source: Curve, line: Curve) -> List<Span> {
   if source.is_dot() or line.is_dot() { return [] }
   skip = longest_skip * source.wobble()
-  var runs = List<List<F64>>(), last_place = -F64.infinity(), last_step = 0.0
+  var runs = List<List<F64>>(), last_place = -F64.infinity(), last_position = 0.0
   for place in span.places(source.step) {
-    step = step_beside(place / source.step, source, line) else continue
-    stride = line.steps_between(last_step, step)
+    position = position_beside(place / source.step, source, line) else continue
+    stride = line.steps_between(last_position, position)
     if place - last_place > skip or stride.abs() * line.step > skip {
-      runs.push([step])
-      last_step = step
+      runs.push([position])
+      last_position = position
     } else {
-      last_step += stride
-      runs[runs.size - 1].push(last_step)
+      last_position += stride
+      runs[runs.size - 1].push(last_position)
     }
 
     last_place = place
@@ -110,20 +110,21 @@ fn shadows(span: Span, source: Curve, line: Curve) -> List<Span> {
 
   runs
     .map(run => {
-      steps = run.sorted_by(step => step)
-      from = steps[0] * line.step
-      Span { from, to: min(steps[steps.size - 1] * line.step, from + line.length()) }.on(line)
+      positions = run.sorted_by(position => position)
+      from = positions[0] * line.step
+      to = min(positions[positions.size - 1] * line.step, from + line.length())
+      Span { from, to }.on(line)
     })
     .filter(shadow => shadow.length() > hair)
 }
 
 // Where a line passes a position on another curve. Each has to be about the nearest to the other,
 // since the line may have stopped short, or only pass by on the far side of a narrow shape.
-fn step_beside(step: F64, source: Curve, line: Curve) -> F64? {
-  i = step.floor().to_int_clamped()
-  spot = source.point_at(i).mix(source.point_at(i + 1), step - step.floor())
+fn position_beside(position: F64, source: Curve, line: Curve) -> F64? {
+  i = position.floor().to_int_clamped()
+  spot = source.point_at(i).mix(source.point_at(i + 1), position - position.floor())
   foot = line.foot(spot, heading: source.headings[source.index_of(i)])
   back = source.foot(foot.point, heading: foot.heading)
-  is_mutual = source.steps_between(step, back.place).abs() * source.step <= source.wobble()
-  if is_mutual { foot.place } else { none }
+  is_mutual = source.steps_between(position, back.position).abs() * source.step <= source.wobble()
+  if is_mutual { foot.position } else { none }
 }

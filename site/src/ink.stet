@@ -18,12 +18,12 @@ const fading_length = 1.5
 pub const longest_carry = 2.5
 
 // In steps, how far apart along the line two tries can turn and still mean the same corner.
-const corner_reach = 7
+const corner_spread = 7
 
 // The share of the say that makes a corner. The latest try has enough by itself.
 const corner_say = 0.4
 
-// In steps, how far a try has to go on beyond a place to have gone through it.
+// In steps, how far a try has to go on beyond a position to have gone through it.
 const passing_room = 3.0
 
 // The tries go from the earliest to the latest.
@@ -42,7 +42,7 @@ pub fn ink_through(tries: [Curve], is_joined: Bool = false) -> Curve {
     turns = turns_of(course, spine, stations)
     pull(edit stations, spine, ordered_along(spine, course, turns), turns)
     turned_at.append(turns.map(turn => F64(turn.station)))
-    turned_at.append(abrupt_corners(course.attempt).map(corner => course.feet[corner.at].place))
+    turned_at.append(abrupt_corners(course.attempt).map(corner => course.feet[corner.at].position))
   }
 
   if spine.is_closed { _ = stations.pop() }
@@ -62,20 +62,20 @@ pub fn ink_through(tries: [Curve], is_joined: Bool = false) -> Curve {
   // Short tries that miss each other round a bend can average into two straight sides, and a corner
   // that nobody drew. A lone try that closes a loop has nothing to miss.
   meant = corners(rough, known: known).filter(corner => {
-    place = F64(steps_to.partition_point(steps => steps < F64(corner.at) - 0.5))
+    position = F64(steps_to.partition_point(steps => steps < F64(corner.at) - 0.5))
     courses.size == 1
-      or turned_at.any(other => spine.steps_between(place, other).abs() <= F64(corner_reach))
-      or not is_passed_through(place, spine, courses)
+      or turned_at.any(other => spine.steps_between(position, other).abs() <= F64(corner_spread))
+      or not is_passed_through(position, spine, courses)
   })
 
   smooth_around(rough, meant)
 }
 
-// Whether a try goes on through a place of the spine, and no other meets it there at an angle.
-fn is_passed_through(place: F64, spine: Curve, courses: [Course]) -> Bool {
+// Whether a try goes on through a position of the spine, and no other meets it there at an angle.
+fn is_passed_through(position: F64, spine: Curve, courses: [Course]) -> Bool {
   var headings = List<Point>(), through = List<Point>()
   for course in courses {
-    gaps = course.feet.map(foot => spine.steps_between(place, foot.place).abs())
+    gaps = course.feet.map(foot => spine.steps_between(position, foot.position).abs())
     nearest = List.filled_by(gaps.size, i => i).min_by(i => gaps[i]) else continue
     if gaps[nearest] > passing_room { continue }
     heading = course.attempt.headings[nearest]
@@ -104,9 +104,9 @@ type Turn { corner: Corner, station: Int }
 fn turns_of(course: Course, spine: Curve, stations: [Station]) -> List<Turn> {
   var turns = List<Turn>()
   for corner in straight_sided_corners(course.attempt) {
-    own = course.feet[corner.at].place.round().to_int_clamped()
+    own = course.feet[corner.at].position.round().to_int_clamped()
     earlier = List
-      .filled_by(2 * corner_reach + 1, k => own - corner_reach + k)
+      .filled_by(2 * corner_spread + 1, k => own - corner_spread + k)
       .sorted_by(i => (i - own).abs())
       .map(i => spine.index_of(i))
       .first_where(at => stations[at].sharpness > 0.0 and turns.all(turn => turn.station != at))
@@ -116,8 +116,8 @@ fn turns_of(course: Course, spine: Curve, stations: [Station]) -> List<Turn> {
   turns
 }
 
-// A point of a try, with its place along the spine.
-type Vote { place: F64, point: Point, gap: F64, say: F64 }
+// A point of a try, with its position along the spine.
+type Vote { position: F64, point: Point, gap: F64, say: F64 }
 
 fn ordered_along(spine: Curve, course: Course, turns: [Turn]) -> List<Vote> {
   (attempt, feet) = (course.attempt, course.feet)
@@ -133,7 +133,7 @@ fn ordered_along(spine: Curve, course: Course, turns: [Turn]) -> List<Vote> {
     from_start = if lead_in.is_empty() { F64(i) } else { fading }
     from_end = if lead_out.is_empty() { F64(last - i) } else { fading }
     say = if attempt.is_closed { 1.0 } else { max(ease(min(from_start, from_end) / fading), 0.01) }
-    vote = Vote { place: foot.place, point: attempt.points[i], gap: foot.distance, say }
+    vote = Vote { position: foot.position, point: attempt.points[i], gap: foot.distance, say }
     if at_turns(vote, i, turns, spine, attempt) is some(kept) { votes.push(kept) }
   }
 
@@ -143,14 +143,14 @@ fn ordered_along(spine: Curve, course: Course, turns: [Turn]) -> List<Vote> {
 // A corner's tip votes at its station. A point near it that falls on the wrong side has no vote.
 fn at_turns(vote: Vote, i: Int, turns: [Turn], spine: Curve, attempt: Curve) -> Vote? {
   for turn in turns {
-    (place, tip) = (F64(turn.station), turn.corner.tip)
+    (position, tip) = (F64(turn.station), turn.corner.tip)
     past_tip = attempt.steps_between(F64(turn.corner.at), F64(i))
     if past_tip == 0.0 {
-      return Vote { ..vote, place, point: tip, gap: distance(tip, spine.points[turn.station]) }
+      return Vote { ..vote, position, point: tip, gap: distance(tip, spine.points[turn.station]) }
     }
 
-    is_near = past_tip.abs() <= F64(corner_reach + 1)
-    if is_near and past_tip * spine.steps_between(place, vote.place) <= 0.0 { return none }
+    is_near = past_tip.abs() <= F64(corner_spread + 1)
+    if is_near and past_tip * spine.steps_between(position, vote.position) <= 0.0 { return none }
   }
 
   vote
@@ -159,8 +159,8 @@ fn at_turns(vote: Vote, i: Int, turns: [Turn], spine: Curve, attempt: Curve) -> 
 // Votes for the rest of the spine beyond one end of a try, if there's only a little of it.
 fn carried_on(spine: Curve, attempt: Curve, end: Foot, other_end: Foot, tip: Point) -> List<Vote> {
   if spine.is_closed { return [] }
-  passed = end.place.floor().to_int_clamped(0, spine.steps())
-  rest = if end.place > other_end.place {
+  passed = end.position.floor().to_int_clamped(0, spine.steps())
+  rest = if end.position > other_end.position {
     List.filled_by(spine.steps() - passed + 1, i => min(passed + i + 1, spine.steps()))
   } else {
     List.filled_by(passed + 1, i => passed - i)
@@ -168,7 +168,7 @@ fn carried_on(spine: Curve, attempt: Curve, end: Foot, other_end: Foot, tip: Poi
 
   if F64(rest.size) * spine.step > longest_carry * attempt.wobble() { return [] }
   rest.map(i => Vote {
-    place: F64(i),
+    position: F64(i),
     point: spine.points[i] + (tip - end.point),
     gap: end.distance,
     say: 1.0,
@@ -180,15 +180,15 @@ fn pull(edit stations: List<Station>, spine: Curve, votes: [Vote], turns: [Turn]
   var last_heard = -1
   for v in 1..votes.size {
     (from, to) = (votes[v - 1], votes[v])
-    span = spine.steps_between(from.place, to.place)
+    span = spine.steps_between(from.position, to.position)
 
-    // Inside a corner the place jumps a little. A longer jump is to another part of the line.
+    // Inside a corner the position jumps a little. A longer jump is to another part of the line.
     stride = (to.point - from.point).length()
     if span == 0.0 or span.abs() * spine.step > 3.0 * (stride + from.gap + to.gap) { continue }
-    for place in whole_numbers(from.place, from.place + span) {
-      at = spine.index_of(place)
+    for position in whole_numbers(from.position, from.position + span) {
+      at = spine.index_of(position)
       if at == last_heard { continue }
-      share = (F64(place) - from.place) / span
+      share = (F64(position) - from.position) / span
       stations[at].hear(
         from.point.mix(to.point, share),
         from.say + (to.say - from.say) * share,

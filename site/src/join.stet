@@ -5,7 +5,7 @@ import ./corner { corners, sharpened }
 import ./curve { Curve }
 import ./geometry { Point, distance }
 import ./ink { ink_through }
-import ./sides { Side, least_turn, meeting_place, whole_side }
+import ./sides { Side, least_turn, meeting_point, whole_side }
 import ./spine { spliced }
 import ./stroke { Stroke }
 import ./track { hair }
@@ -18,7 +18,7 @@ pub Part is Json
 pub Join is Json
 
 // The cosine of 40 degrees. Two ends that pass each other more steeply don't overlap.
-const same_way = 0.766
+const steepest_overlap = 0.766
 
 // In pixels, how far from a corner its sides can stop. README.md promises 20, which leaves one to
 // spare.
@@ -91,7 +91,7 @@ fn joined(head: Curve, tail: Curve) -> Curve {
 pub fn corner_between(head: Curve, tail: Curve) -> Point? {
   // The turn is taken at the very ends, since the sides of a gentle arc have some of their own.
   if head.headings[head.steps()].dot(tail.headings[0]) > least_turn { return none }
-  tip = try meeting_place(try last_side(head), try last_side(tail.reversed()))
+  tip = try meeting_point(try last_side(head), try last_side(tail.reversed()))
   if distance(tip, head.points[head.steps()]) > corner_reach * head.grain { return none }
   if distance(tip, tail.points[0]) > corner_reach * tail.grain { return none }
   tip
@@ -124,7 +124,11 @@ fn steps_passed(head: Curve, tail: Curve) -> Int? {
   if (end - tail.points[0]).dot(tail.headings[0]) <= hair { return none }
   for i in 0..tail.steps() {
     if distance(end, tail.points[i + 1]) < distance(end, tail.points[i]) { continue }
-    return if head.headings[head.steps()].dot(tail.headings[i]) > same_way { i } else { none }
+    return if head.headings[head.steps()].dot(tail.headings[i]) > steepest_overlap {
+      i
+    } else {
+      none
+    }
   }
 
   none

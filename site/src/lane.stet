@@ -15,8 +15,8 @@ pub fn Lane.of(attempt: Curve, line: Curve) -> Lane {
   course = course_along(line, attempt)
   var offsets = Map<Int, F64>()
   for i, foot in course.feet {
-    from = course.feet[max(i - 1, 0)].place
-    to = from + line.steps_between(from, foot.place)
+    from = course.feet[max(i - 1, 0)].position
+    to = from + line.steps_between(from, foot.position)
 
     // It goes a step past each end, so that tries which only meet end to end are neighbors.
     first = from.round().to_int_clamped() - (if i == 0 { 1 } else { 0 })
@@ -31,7 +31,7 @@ pub fn Lane.of(attempt: Curve, line: Curve) -> Lane {
 // The ink's point that's level with a spot, and how far to the side of it the spot is.
 fn level_with(spot: Point, line: Curve) -> (Int, F64) {
   foot = line.foot(spot)
-  (line.index_of(foot.place.round().to_int_clamped()), foot.heading.cross(spot - foot.point))
+  (line.index_of(foot.position.round().to_int_clamped()), foot.heading.cross(spot - foot.point))
 }
 
 // The nearest point to the middle of a flick where it has tries on both sides.
@@ -79,8 +79,8 @@ fn steps_apart(from: Int, to: Int, line: Curve) -> F64 {
 }
 
 // How far it is to the side of another, at those of some points of the ink that both pass.
-fn Lane.gap_from(self, other: Lane, places: [Int]) -> F64? {
-  gaps = places.filter_map(at => try @offsets.get(at) - try other.offsets.get(at))
+fn Lane.gap_from(self, other: Lane, positions: [Int]) -> F64? {
+  gaps = positions.filter_map(at => try @offsets.get(at) - try other.offsets.get(at))
   if gaps.is_empty() { none } else { gaps.sum() / F64(gaps.size) }
 }
 

@@ -13,7 +13,7 @@ pub const same_way = 0.906
 // These are in wobbles: the widest gap in a run, the widest at which curves touch, and the growth
 // in the gap that makes a fork, at a shallow angle and at a steep one.
 const widest_run = 2.0
-const touching = 0.6
+const widest_touch = 0.6
 const shallow_parting = 1.6
 const steep_parting = 1.0
 
@@ -33,7 +33,7 @@ fn measure(short: Curve, long: Curve) -> Meeting {
   if runs.any(run => parting(run) > plain_fork) { return :fork }
 
   // Tries at a loop cross too, but they also run close together somewhere.
-  keeps_close = samples.any(each => each.is_shared() and each.gap <= touching)
+  keeps_close = samples.any(each => each.is_shared() and each.gap <= widest_touch)
   if not keeps_close and runs.any(splays) and crosses(short, long, wobble) { return :crossing }
   if runs.any(run => parting(run) > 1.0) { return :slight_fork }
 
@@ -53,16 +53,16 @@ fn shared(samples: [Sample]) -> F64 { F64(samples.count(each => each.is_shared()
 pub fn Meeting.is_clash(self) -> Bool { self is :crossing | :fork }
 
 // What one point of a curve sees of the other curve: how far away it is, and how much of it lies
-// before and after that place. All three are in wobbles.
+// before and after that spot. All three are in wobbles.
 type Sample { gap: F64, before: F64, after: F64, agreement: F64 }
 
 fn sample(curve: Curve, other: Curve, wobble: F64) -> List<Sample> {
   var samples = List<Sample>()
   for i, foot in other.feet_of(curve) {
-    rest = F64(other.steps()) - foot.place
+    rest = F64(other.steps()) - foot.position
     samples.push(Sample {
       gap: foot.distance / wobble,
-      before: (if other.is_closed { other.length() } else { foot.place * other.step }) / wobble,
+      before: (if other.is_closed { other.length() } else { foot.position * other.step }) / wobble,
       after: (if other.is_closed { other.length() } else { rest * other.step }) / wobble,
       agreement: foot.heading.dot(curve.headings[i]),
     })
@@ -113,14 +113,14 @@ fn followed(samples: [Sample], is_backward: Bool = false) -> List<Bool> {
 // How far curves that touch go on to part, where 1 is just enough to be a fork.
 fn parting(run: [Sample]) -> F64 {
   narrowest = run.filter(each => each.is_shared()).map(each => each.gap).min() else return 0.0
-  if narrowest > touching { 0.0 } else { opening(run, narrowest) }
+  if narrowest > widest_touch { 0.0 } else { opening(run, narrowest) }
 }
 
 // The arms of a crossing may bend until they're side by side, which doesn't make it a run. This is
 // whether the curves touch at any angle, and go on to part past doubt.
 fn splays(run: [Sample]) -> Bool {
   narrowest = run.map(each => each.gap).min() else return false
-  narrowest <= touching and opening(run, narrowest) > plain_fork
+  narrowest <= widest_touch and opening(run, narrowest) > plain_fork
 }
 
 fn opening(run: [Sample], narrowest: F64) -> F64 {

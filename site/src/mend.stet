@@ -2,15 +2,11 @@
 import ./bezier { Bezier }
 import ./contact { Contact, contacts, crossing_shares }
 import ./finish { End, Finish, reach_of, whole_of }
-import ./geometry { Bounds, Point, direction, distance }
+import ./geometry { Bounds, Point, direction, distance, straight_on }
 import ./inking { Inking }
 import ./junction { junctions, snug, touching }
 import ./tip { Tip, tips_of }
 import ./track { Track, hair }
-
-// The cosine of 30 degrees. Two ends face each other if each points at the other as nearly as this,
-// and they're short of a corner if they'd have to turn by more.
-const straight_on = 0.866
 
 // In reaches. Two lines run side by side if, this far back from an end, they've parted by less than
 // this.
@@ -52,7 +48,7 @@ pub fn Work.first_mend(self, tip: Tip, last_rule: Rule) -> Mend? {
       :close_up => @closed_up(tip).map(finish => Mend.of(tip, finish))
       :cut_back => @cut_back(tip).map(finish => Mend.of(tip, finish))
       :carry_on => @carried_on(tip).map(finish => Mend.of(tip, finish))
-      :meet => @nearest_meeting(tip)?.mend
+      :meet => @nearest_pairing(tip)?.mend
       :curve_in => @curved_in(tip)
     }
 
@@ -117,9 +113,9 @@ fn Work.carried_on(self, tip: Tip) -> Finish? {
 
   // If all that it would touch is an end that faces it, each has to come halfway. Otherwise the
   // brush would be pinched there.
-  if @nearest_meeting(tip) is some(meeting)
-      and faces(tip, meeting.other)
-      and distance(meeting.other.point, met.point) <= @inks[tip.ink].line.step {
+  if @nearest_pairing(tip) is some(pairing)
+      and faces(tip, pairing.other)
+      and distance(pairing.other.point, met.point) <= @inks[tip.ink].line.step {
     return none
   }
 
@@ -127,9 +123,9 @@ fn Work.carried_on(self, tip: Tip) -> Finish? {
 }
 
 // The other end, and how the two are brought together.
-type Meeting { other: Tip, mend: Mend }
+type Pairing { other: Tip, mend: Mend }
 
-fn Work.nearest_meeting(self, tip: Tip) -> Meeting? {
+fn Work.nearest_pairing(self, tip: Tip) -> Pairing? {
   spot = Bounds { low: tip.point, high: tip.point }
   var others = List<Tip>()
   for i in @neighbors[tip.ink] {
@@ -150,7 +146,7 @@ fn Work.nearest_meeting(self, tip: Tip) -> Meeting? {
     if faces(tip, other) and @fixed.has(other.ink) {
       across = ours + theirs.reversed()[1..] + [other.point]
       finish = tip.led_on(tip.place(), across, @inks[tip.ink]) else continue
-      return Meeting {
+      return Pairing {
         other,
         mend: Mend { ..Mend.of(tip, finish), bends: bend_to_face(tip, other) },
       }
@@ -158,7 +154,7 @@ fn Work.nearest_meeting(self, tip: Tip) -> Meeting? {
 
     finishes = [(tip.ink, first), (other.ink, second)].list()
     bends = bend_to_face(tip, other) + bend_to_face(other, tip)
-    return Meeting { other, mend: Mend { finishes, bends } }
+    return Pairing { other, mend: Mend { finishes, bends } }
   }
 
   none
@@ -185,6 +181,7 @@ fn ways_to_meet(a: Tip, b: Tip) -> (List<Point>, List<Point>)? {
     return (points[1..=tail_steps].list(), points[tail_steps..2 * tail_steps].reversed())
   }
 
+  // Ends that would hardly have to turn aren't short of a corner.
   if a.heading.dot(-b.heading) > straight_on { return none }
   (to_a, to_b) = try crossing_shares(a.point, a.heading, b.point, b.heading)
   if not (hair < to_a <= a.reach and hair < to_b <= b.reach) { return none }
@@ -192,6 +189,7 @@ fn ways_to_meet(a: Tip, b: Tip) -> (List<Point>, List<Point>)? {
   ([corner], [corner])
 }
 
+// Whether each points at the other, across a gap that both can reach over.
 fn faces(a: Tip, b: Tip) -> Bool {
   across = direction(a.point, b.point)
   distance(a.point, b.point) <= min(a.reach, b.reach)

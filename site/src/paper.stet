@@ -34,14 +34,14 @@ task watch_pen_menu {
 fn press(event: PointerEvent) {
   if not @press_closes_menu { replay.stop() }
   if @gesture.trail is none { @trail_tool = desk.tool.for_press(event) }
-  @gesture.press(event, camera.place, closes_menu: @press_closes_menu)
+  @gesture.press(event, camera.placement, closes_menu: @press_closes_menu)
 }
 
 fn move(event: PointerEvent) {
   if @gesture.trail is not none {
-    for each in moves_in(event) { _ = @gesture.move(each, camera.place) }
+    for each in moves_in(event) { _ = @gesture.move(each, camera.placement) }
     if replay.is_playing and @gesture.is_marking() { replay.stop() }
-  } else if @gesture.move(event, camera.place) is some(motion) {
+  } else if @gesture.move(event, camera.placement) is some(motion) {
     camera.follow(motion)
   }
 }
@@ -89,7 +89,7 @@ pub view Paper() {
   >
     <g
       class="sheet"
-      transform="translate({camera.place.x} {camera.place.y}) scale({camera.place.scale})"
+      transform="translate({camera.placement.x} {camera.placement.y}) scale({camera.placement.scale})"
     >
       <Drawing bundles={replay.bundles} pen={look.pen}/>
       <Pull/>

@@ -69,13 +69,13 @@ fn parts_cleanly(bundle: Bundle, ids: [Int]) -> Bool {
 // For each way to cut the line between the middles of two strokes, the ids of those after the cut.
 // The nearest to `spot` come first.
 fn cuts_near(bundle: Bundle, spot: Foot) -> List<List<Int>> {
-  places = bundle.strokes.map(stroke => {
+  positions = bundle.strokes.map(stroke => {
     middle = course_along(bundle.line, stroke.gist).feet[stroke.gist.steps() / 2]
-    (bundle.line.steps_between(spot.place, middle.place), stroke.id)
+    (bundle.line.steps_between(spot.position, middle.position), stroke.id)
   })
 
-  ids = places.sorted_by(each => each.0).map(each => each.1)
-  before = places.count(each => each.0 <= 0.0)
+  ids = positions.sorted_by(each => each.0).map(each => each.1)
+  before = positions.count(each => each.0 <= 0.0)
   ranks = List.filled_by(ids.size - 1, i => i + 1).sorted_by(rank => (rank - before).abs())
   ranks.map(rank => ids[rank..].list())
 }
@@ -95,9 +95,9 @@ fn sides_of_cut(bundle: Bundle, cut: Foot) -> List<Bool> {
 fn is_after(foot: Foot, cut: Foot, line: Curve) -> Bool {
   lap = F64(line.steps())
   if line.is_closed {
-    (foot.place - cut.place).floor_mod(lap) < lap / 2.0
+    (foot.position - cut.position).floor_mod(lap) < lap / 2.0
   } else {
-    foot.place > cut.place
+    foot.position > cut.position
   }
 }
 

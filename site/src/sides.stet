@@ -40,7 +40,7 @@ pub fn apexes_at(curve: Curve, i: Int) -> List<Apex> {
     // A side may bow a little, so its far end has no say in where the tip is.
     before = Side.along(points[max(back - (steps - 4), 0)..back])
     after = Side.along(points[back + 1..=back + min(steps - 4, ahead)])
-    tip = meeting_place(before, after) else continue
+    tip = meeting_point(before, after) else continue
     doubt = (misfit / F64(points.size)).sqrt() / F64(points.size)
     if is_beside(tip, curve, i) { found.push(Apex { tip, doubt }) }
   }
@@ -123,7 +123,7 @@ fn Side.offset(self, point: Point) -> F64 { @heading.cross(point - @through) }
 fn Side.misfit(self, points: [Point]) -> F64 { squares(points.map(each => @offset(each))) }
 
 // It's none if the sides are too nearly parallel to tell.
-pub fn meeting_place(a: Side, b: Side) -> Point? {
+pub fn meeting_point(a: Side, b: Side) -> Point? {
   sine = a.heading.cross(b.heading)
   if sine.abs() < 0.1 { none } else { a.through + a.heading * (b.offset(a.through) / sine) }
 }

@@ -51,7 +51,7 @@ fn smooth_stretch(
   }
 
   wide = relax(points, radius, is_closed)
-  spoiled = spoiled_places(wide, points, radius, leeway, is_closed)
+  spoiled = spoiled_positions(wide, points, radius, leeway, is_closed)
   if spoiled.is_empty() { return wide }
   narrow = smooth_stretch(points, radii[1..], leeway, is_closed: is_closed)
   trust = clear_of(spoiled, 4 * radius, points.size, is_closed)
@@ -60,7 +60,7 @@ fn smooth_stretch(
 
 // Where a blur has moved the points too far, or mostly to one side. A tremble goes both ways, so
 // that means a bend has been lost.
-fn spoiled_places(
+fn spoiled_positions(
   moved: [Point],
   points: [Point],
   radius: Int,
@@ -88,12 +88,13 @@ fn spoiled_places(
   spoiled
 }
 
-// For each of `count` points, a share that's 0 at any of `places`, and 1 from `reach` points away.
-fn clear_of(places: [Int], reach: Int, count: Int, is_closed: Bool) -> List<F64> {
+// For each of `count` points, a share that's 0 at any of `positions`, and 1 from `reach` points
+// away.
+fn clear_of(positions: [Int], reach: Int, count: Int, is_closed: Bool) -> List<F64> {
   var shares = List.filled(count, 1.0)
-  for place in places {
+  for position in positions {
     for away in -reach..=reach {
-      i = if is_closed { (place + away).floor_mod(count - 1) } else { place + away }
+      i = if is_closed { (position + away).floor_mod(count - 1) } else { position + away }
       if 0 <= i < count { shares[i] = min(shares[i], F64(away.abs()) / F64(reach)) }
     }
   }

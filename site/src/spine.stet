@@ -2,7 +2,7 @@
 // the tries that go further. It only has to put their points in order, so it may be rough.
 import ./course { course_along }
 import ./curve { Curve, Foot }
-import ./geometry { Bounds, Point, direction, distance, ease, path_length }
+import ./geometry { Bounds, Point, direction, distance, ease, parallel, path_length, straight_on }
 
 // In wobbles, how near to the spine's end a try has to pass to carry it on.
 const continuing_reach = 2.5
@@ -56,7 +56,7 @@ fn grown(spine: Curve, edit unused: List<Curve>) -> Curve? {
 }
 
 fn extended(spine: Curve, next: Sequel, wobble: F64) -> Curve {
-  passed = next.from.place.floor().to_int_clamped(0, spine.steps())
+  passed = next.from.position.floor().to_int_clamped(0, spine.steps())
   kept = spine.points[..=passed] + [next.from.point]
   Curve.through(spliced(kept, next.more, wobble), spine.grain)
 }
@@ -84,7 +84,7 @@ fn sequel(spine: Curve, other: Curve, is_reversed: Bool = false) -> Sequel? {
 
   parting = course.feet[course.last]
   more = course.attempt.points[course.last..]
-  rest = (F64(spine.steps()) - parting.place) * spine.step
+  rest = (F64(spine.steps()) - parting.position) * spine.step
   if parting.distance > reach or path_length(more) < rest + spine.grain { return none }
 
   // A try that leaves at an angle has turned a corner, but only if it kept close until then.
@@ -166,7 +166,9 @@ fn jump(a: Curve, from: Int, b: Curve, to: Int) -> F64 {
 // Whether two ends point at each other, to within 30 degrees.
 fn is_straight_on(a: Curve, from: Int, b: Curve, to: Int) -> Bool {
   across = direction(a.points[from], b.points[to])
-  not b.is_closed and outward(a, from).dot(across) > 0.866 and outward(b, to).dot(-across) > 0.866
+  not b.is_closed
+    and outward(a, from).dot(across) > straight_on
+    and outward(b, to).dot(-across) > straight_on
 }
 
 fn outward(curve: Curve, end: Int) -> Point {
@@ -182,7 +184,7 @@ pub fn lies_along(curve: Curve, spine: Curve) -> Bool {
   reach = widest_bundle * curve.wobble()
   var beside = 0
   for i, foot in spine.feet_of(curve) {
-    is_parallel = foot.heading.dot(curve.headings[i]).abs() > 0.8
+    is_parallel = foot.heading.dot(curve.headings[i]).abs() > parallel
     if is_parallel and foot.room > 0.0 and foot.distance <= reach { beside += 1 }
   }
 
@@ -207,7 +209,7 @@ fn first_lap(curve: Curve, reach: F64) -> (Int, Int)? {
     for end in start + 8..=curve.steps() {
       if distance(curve.points[start], curve.points[end]) > reach { continue }
       ahead = (curve.points[end] - curve.points[start]).dot(heading)
-      if ahead.abs() <= 0.6 * curve.step and curve.headings[end].dot(heading) > 0.8 {
+      if ahead.abs() <= 0.6 * curve.step and curve.headings[end].dot(heading) > parallel {
         return (start, end)
       }
     }

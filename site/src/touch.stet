@@ -26,7 +26,7 @@ pub fn touched(bundles: [Bundle], flick: Curve) -> List<Int> {
   found.sorted().map(each => each.1)
 }
 
-// The places of a line that a flick touches, or if it only touches a tail, the nearest.
+// The spots of a line that a flick touches, or if it only touches a tail, the nearest.
 pub fn touches(line: Curve, flick: Curve) -> List<Foot> {
   margin = touch_reach * flick.grain + reach_of(line)
   nearby = flick.points.filter(at => line.bounds.is_within(margin, Bounds { low: at, high: at }))

@@ -4,7 +4,8 @@ import ./corner { corners, sharpened }
 import ./curve { Curve }
 import ./geometry { Point, direction, distance }
 
-// A place is a distance along a line from its start, and a span lies between two of them.
+// A place is a distance along a line from its start, and a span lies between two of them. A count
+// of steps along it is a position, as in curve.stet.
 pub data Span { from: F64, to: F64 }
 
 pub fn Span.length(self) -> F64 { @to - @from }
