@@ -1,6 +1,7 @@
 // Crossings and forks as a hand draws them, with arms that bend, weave and tremble.
 import random
 import ./curve { Curve }
+import ./end { ends_of }
 import ./feathered { feathered }
 import ./gathering { Eagerness }
 import ./geometry { Point, point, snapped }
@@ -93,8 +94,9 @@ fn is_kept_apart(junction: Junction, eagerness: Eagerness, seed: u16) -> Bool {
 
 // From an end or the middle of one line, to an end or the middle of the other.
 fn flicks_between(sketch: Sketch) -> List<Curve> {
-  spots =
-    sketch.bundles.map(bundle => bundle.line.ends() + [bundle.line.points[bundle.line.steps() / 2]])
+  spots = sketch.bundles.map(
+    bundle => ends_of(bundle.line) + [bundle.line.points[bundle.line.steps() / 2]]
+  )
   spots[0].flat_map(from => spots[1].map(to => Curve.through([from, to], 1.0)))
 }
 

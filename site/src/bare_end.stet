@@ -1,6 +1,7 @@
 // When a bare stretch at the end of a line is inked again, because the line has grown there.
 import ./curve { Curve }
-import ./finish { Bare, End, is_at_an_end, reach_of, whole_of }
+import ./end { End }
+import ./finish { Bare, is_at_an_end, reach_of, whole_of }
 import ./geometry { Point }
 import ./track { Span, hair }
 

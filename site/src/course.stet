@@ -2,6 +2,7 @@
 // spot to one of the try's points may be across the shape. So the try is followed as a whole: it
 // goes along the line one way, and never jumps to another part of it.
 import ./curve { Curve, Foot }
+import ./end { End }
 import ./geometry { distance }
 
 pub data Course {
@@ -90,19 +91,19 @@ fn course_from(foothold: Foothold, line: Curve, given: Curve) -> Course {
     feet[i] = line.next_foot(feet[i + 1], -skip, attempt.points[i], attempt.headings[i])
   }
 
-  first = passing(0, line, attempt, feet[..=start]) else 0
-  last = passing(line.steps(), line, attempt, feet, from: start) else attempt.steps()
+  first = passing(:first, line, attempt, feet[..=start]) else 0
+  last = passing(:last, line, attempt, feet, from: start) else attempt.steps()
   Course { attempt, feet, first, last }
 }
 
 // The try's point that's nearest to an end of the line, if it gets to within a wobble of that end.
-fn passing(end: Int, line: Curve, attempt: Curve, feet: [Foot], from: Int = 0) -> Int? {
+fn passing(end: End, line: Curve, attempt: Curve, feet: [Foot], from: Int = 0) -> Int? {
   if line.is_closed { return none }
   near = attempt.wobble() / line.step
   var best: Int? = none, least = F64.infinity()
   for i in from..feet.size {
-    if (feet[i].position - F64(end)).abs() > near { continue }
-    away = distance(attempt.points[i], line.points[end])
+    if (feet[i].position - F64(end.index_in(line))).abs() > near { continue }
+    away = distance(attempt.points[i], end.point_of(line))
     if away < least { (best, least) = (i, away) }
   }
 

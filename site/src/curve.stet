@@ -84,10 +84,6 @@ pub fn Curve.index_of(self, i: Int) -> Int {
 
 pub fn Curve.point_at(self, i: Int) -> Point { @points[@index_of(i)] }
 
-pub fn Curve.ends(self) -> List<Point> {
-  if @is_closed { [] } else { [@points[0], @points[@steps()]] }
-}
-
 pub fn Curve.reversed(self) -> Curve {
   Curve { ..self, points: @points.reversed(), headings: @headings.reversed().map(each => -each) }
 }

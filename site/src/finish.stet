@@ -1,31 +1,9 @@
 // What Trim and Neaten have done to a line. The line itself stays as the pad inked it.
 import json { Json }
 import ./curve { Curve }
+import ./end { End }
 import ./geometry { Point, distance, path_length }
 import ./track { Span, hair }
-
-// Places grow toward a line's last end.
-pub table End | outward: F64 {
-  first       | -1.0
-  last        | 1.0
-}
-
-pub fn End.opposite(self) -> End {
-  if self == :first { :last } else { :first }
-}
-
-pub fn End.of(self, span: Span) -> F64 {
-  if self == :first { span.from } else { span.to }
-}
-
-pub fn End.point_of(self, line: Curve) -> Point {
-  line.points[if self == :first { 0 } else { line.steps() }]
-}
-
-// The span between a place and one that's further toward this end.
-pub fn End.span(self, inner: F64, outer: F64) -> Span {
-  if self == :first { Span { from: outer, to: inner } } else { Span { from: inner, to: outer } }
-}
 
 // A piece that Neaten added. It leaves the line at `root`, and takes the place of all that's
 // beyond, so its own places go on from there. Without it, the ink would stop at `stop`.

@@ -1,7 +1,8 @@
 // Measures the gap between two lines' ends, and how a flick lies to it. merging.stet says what
 // comes of the answers.
 import ./curve { Curve, Foot }
-import ./finish { End, reach_of }
+import ./end { End, ends_of }
+import ./finish { reach_of }
 import ./geometry { Point, distance, parallel }
 import ./join { corner_between, corner_reach, overlap }
 import ./meeting { same_way }
@@ -46,7 +47,7 @@ pub fn Gap.opposite(self) -> Gap { Gap { head: @head.reversed(), tail: @tail.rev
 // Whether any two of their ends are near enough to be worth a closer look.
 pub fn have_a_gap(a: Curve, b: Curve) -> Bool {
   widest = max(widest_gap(a, b), corner_reach * (a.grain + b.grain))
-  a.ends().any(from => b.ends().any(to => distance(from, to) <= widest))
+  ends_of(a).any(from => ends_of(b).any(to => distance(from, to) <= widest))
 }
 
 fn widest_gap(a: Curve, b: Curve) -> F64 { widest_bundle * max(a.wobble(), b.wobble()) }
@@ -78,7 +79,7 @@ pub fn Gap.is_flicked_abreast(self, flick: Curve) -> Bool {
 // A narrower V can't be told from two tries at one line.
 fn Gap.is_at_an_open_corner(self) -> Bool {
   corner_between(@head, @tail) is not none
-    and @head.headings[@head.steps()].dot(@tail.headings[0]) > -same_way
+    and End.last.heading_of(@head).dot(End.first.heading_of(@tail)) > -same_way
 }
 
 // Ends that a tap would touch at once are too close for a flick to go from one to the other.

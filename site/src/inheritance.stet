@@ -2,7 +2,8 @@
 import ./bare_end { BareEnd, Carried }
 import ./course { longest_skip }
 import ./curve { Curve }
-import ./finish { Bare, End, Ending, Finish, reach_of, whole_of }
+import ./end { End }
+import ./finish { Bare, Ending, Finish, reach_of, whole_of }
 import ./geometry { distance }
 import ./track { Span, hair }
 

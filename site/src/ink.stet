@@ -3,6 +3,7 @@
 import ./corner { Corner, abrupt_corners, corners, straight_sided_corners }
 import ./course { Course, course_along }
 import ./curve { Curve, Foot }
+import ./end { End }
 import ./geometry { Point, distance, ease }
 import ./sides { least_turn }
 import ./smoothing { smooth, smooth_around }
@@ -125,8 +126,8 @@ fn ordered_along(spine: Curve, course: Course, turns: [Turn]) -> List<Vote> {
 
   // A try that stops just short of the line's end is carried on to it. Otherwise the tip would
   // flick toward whichever try happened to be longest.
-  lead_in = carried_on(spine, attempt, feet[0], feet[last], attempt.points[0])
-  lead_out = carried_on(spine, attempt, feet[last], feet[0], attempt.points[last])
+  lead_in = carried_on(spine, attempt, feet[0], feet[last], End.first.point_of(attempt))
+  lead_out = carried_on(spine, attempt, feet[last], feet[0], End.last.point_of(attempt))
   fading = fading_length * attempt.wobble() / attempt.step
   var votes = lead_in.reversed()
   for i, foot in feet {

@@ -1,6 +1,7 @@
 // The ink that a line has once it's finished, which may be in several pieces, or in none.
 import ./curve { Curve }
-import ./finish { End, Finish, whole_of }
+import ./end { End }
+import ./finish { Finish, whole_of }
 import ./geometry { Bounds, Point, path_length }
 import ./track { Span, Track, hair }
 

@@ -3,6 +3,7 @@
 import json { Json }
 import ./corner { corners, sharpened }
 import ./curve { Curve }
+import ./end { End, ends_of }
 import ./geometry { Point, distance }
 import ./ink { ink_through }
 import ./sides { Side, least_turn, meeting_point, whole_side }
@@ -67,7 +68,7 @@ fn Part.line(self, tries: [Try]) -> Curve? {
 
   // Inking a line again for each join would wear it down.
   line = if own is [lone] { lone.curve } else { ink_of(own) }
-  [start, stop] = line.ends() else return none
+  [start, stop] = ends_of(line) else return none
   if distance(start, @end) < distance(stop, @end) { line.reversed() } else { line }
 }
 
@@ -90,10 +91,10 @@ fn joined(head: Curve, tail: Curve) -> Curve {
 // straight, and stop near it on either side.
 pub fn corner_between(head: Curve, tail: Curve) -> Point? {
   // The turn is taken at the very ends, since the sides of a gentle arc have some of their own.
-  if head.headings[head.steps()].dot(tail.headings[0]) > least_turn { return none }
+  if End.last.heading_of(head).dot(End.first.heading_of(tail)) > least_turn { return none }
   tip = try meeting_point(try last_side(head), try last_side(tail.reversed()))
-  if distance(tip, head.points[head.steps()]) > corner_reach * head.grain { return none }
-  if distance(tip, tail.points[0]) > corner_reach * tail.grain { return none }
+  if distance(tip, End.last.point_of(head)) > corner_reach * head.grain { return none }
+  if distance(tip, End.first.point_of(tail)) > corner_reach * tail.grain { return none }
   tip
 }
 
@@ -120,15 +121,11 @@ pub fn overlap(head: Curve, tail: Curve) -> Int? {
 }
 
 fn steps_passed(head: Curve, tail: Curve) -> Int? {
-  end = head.points[head.steps()]
-  if (end - tail.points[0]).dot(tail.headings[0]) <= hair { return none }
+  end = End.last.point_of(head)
+  if (end - End.first.point_of(tail)).dot(End.first.heading_of(tail)) <= hair { return none }
   for i in 0..tail.steps() {
     if distance(end, tail.points[i + 1]) < distance(end, tail.points[i]) { continue }
-    return if head.headings[head.steps()].dot(tail.headings[i]) > steepest_overlap {
-      i
-    } else {
-      none
-    }
+    return if End.last.heading_of(head).dot(tail.headings[i]) > steepest_overlap { i } else { none }
   }
 
   none

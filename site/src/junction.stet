@@ -1,6 +1,7 @@
 // A junction is where a line's ink crosses or touches other ink, or itself.
 import ./contact { Contact, contacts, distilled }
-import ./finish { End, Finish }
+import ./end { End }
+import ./finish { Finish }
 import ./geometry { Bounds }
 import ./inking { Inking }
 import ./track { Track, hair }

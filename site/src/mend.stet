@@ -1,7 +1,8 @@
 // Neaten's rules. Each works out how one tip could be mended, and changes nothing.
 import ./bezier { Bezier }
 import ./contact { Contact, contacts, crossing_shares }
-import ./finish { End, Finish, reach_of, whole_of }
+import ./end { End }
+import ./finish { Finish, reach_of, whole_of }
 import ./geometry { Bounds, Point, direction, distance, straight_on }
 import ./inking { Inking }
 import ./junction { junctions, snug, touching }

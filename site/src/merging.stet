@@ -2,7 +2,8 @@
 // their ends, and when it's refused.
 import ./bundle { Bundle }
 import ./curve { Curve }
-import ./finish { End, reach_of }
+import ./end { End, ends_of }
+import ./finish { reach_of }
 import ./gap { Gap, flicked_gap, have_a_gap }
 import ./gathering { is_inked_throughout }
 import ./geometry { Point }
@@ -93,7 +94,7 @@ fn are_side_by_side(a: Curve, b: Curve) -> Bool { lies_along(a, b) or lies_along
 fn meet_in_a_tee(a: Curve, b: Curve) -> Bool { ends_on_side(a, b) or ends_on_side(b, a) }
 
 fn ends_on_side(stem: Curve, bar: Curve) -> Bool {
-  stem.ends().any(end => {
+  ends_of(stem).any(end => {
     foot = bar.foot(end)
     foot.distance < bar.wobble() and foot.room > 1.5 * bar.wobble()
   })

@@ -107,7 +107,7 @@ fn in_any_order(a: [Point], b: [Point], edit dice: random.Rng) -> Sketch {
 
 // Smoothing can take 8 pixels off a bend, but it leaves the ends where they were drawn.
 fn runs_along(sketch: Sketch, shape: [Point]) -> Bool {
-  ends = sketch.bundles[0].line.ends()
+  ends = ends_of(sketch.bundles[0].line)
   is_one_line(sketch, shape, within: 8.0)
     and [shape[0], shape[shape.size - 1]].all(end => ends.any(own => (own - end).length() <= 2.0))
 }

@@ -1,6 +1,7 @@
 // Shapes that come back near themselves. The ink has to follow the strokes round them.
 import random
 import ./curve { Curve }
+import ./end { ends_of }
 import ./flick { split_along }
 import ./gathering { Eagerness }
 import ./geometry { Point, distance, point }
@@ -71,7 +72,7 @@ fn only_line(sketch: Sketch) -> Frozen<Curve> {
 }
 
 fn runs_between(inked: Curve, from: Point, to: Point) -> Bool {
-  [from, to].all(end => inked.ends().any(other => distance(end, other) < 2.0))
+  [from, to].all(end => ends_of(inked).any(other => distance(end, other) < 2.0))
 }
 
 test "a cup's rim is one closed line" {

@@ -3,6 +3,7 @@
 import random
 import ./bundle { Bundle, Status, Strokes }
 import ./curve { Curve }
+import ./end { ends_of }
 import ./flick { lift_along, merge_along, split_along }
 import ./geometry { Point, path_length, point, snapped }
 import ./inheritance { inked_by_switch }
@@ -85,7 +86,7 @@ pub fn strays(bundle: Bundle) -> Bool {
   grain = bundle.line.grain
   reach = min(20.0 * grain, path_length(own) / 4.0)
   ink(bundle).any(piece => piece.chunks(5).any(spots => {
-    is_near_an_end = bundle.line.ends().any(end => (spots[0] - end).length() <= reach + grain)
+    is_near_an_end = ends_of(bundle.line).any(end => (spots[0] - end).length() <= reach + grain)
     not is_near_an_end and not (gap_to(own, spots[0]) <= 1.5 * grain)
   }))
 }

@@ -2,6 +2,7 @@
 import ./bundle { Bundle, widest_wobble }
 import ./course { course_along }
 import ./curve { Curve, Foot }
+import ./end { End }
 import ./fidelity { widest_miss }
 import ./gathering { is_inked_throughout }
 import ./geometry { direction }
@@ -19,7 +20,7 @@ pub fn leaving(bundle: Bundle, flick: Curve) -> List<Int> {
   line = bundle.line
   contact = line.feet_of(flick).min_by(foot => foot.distance) else panic("A curve has points.")
   is_lengthwise =
-    direction(flick.points[0], flick.points[flick.steps()]).dot(contact.heading).abs() > 0.7
+    direction(End.first.point_of(flick), End.last.point_of(flick)).dot(contact.heading).abs() > 0.7
   lanes = bundle.strokes.map(stroke => Lane.of(stroke.gist, line))
   sides: List<Bool> = if not is_lengthwise {
     sides_of_cut(bundle, contact)

@@ -3,7 +3,8 @@ import json { Json }
 import ./bezier { coordinates, curves_through, tangent }
 import ./corner { Corner, corners, sharpened }
 import ./curve { Curve }
-import ./finish { End, Finish }
+import ./end { End }
+import ./finish { Finish }
 import ./geometry { Point, ease, point }
 import ./inking { Inking }
 import ./track { Span, Track }
@@ -49,8 +50,9 @@ const shortest_mark = 0.1
 
 fn center_path(line: Curve) -> Text {
   if line.length() < shortest_mark {
-    dash = [line.points[0], line.points[0] + point(shortest_mark, 0.0)]
-    return "M{coordinates(dash[0])}{curves_through(dash, leeway(line))}"
+    spot = End.first.point_of(line)
+    dash = [spot, spot + point(shortest_mark, 0.0)]
+    return "M{coordinates(spot)}{curves_through(dash, leeway(line))}"
   }
 
   found = corners(line)
@@ -66,7 +68,7 @@ fn center_path(line: Curve) -> Text {
 
 // Each stretch gets round ends, which overlap to make its corners.
 fn outline(line: Curve, width: F64) -> Text {
-  if line.is_dot() { return disc(line.points[0], 0.65 * width) }
+  if line.is_dot() { return disc(End.first.point_of(line), 0.65 * width) }
   found = corners(line)
   points = sharpened(line, found)
   var path = ""

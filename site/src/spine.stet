@@ -2,6 +2,7 @@
 // the tries that go further. It only has to put their points in order, so it may be rough.
 import ./course { course_along }
 import ./curve { Curve, Foot }
+import ./end { End }
 import ./geometry { Bounds, Point, direction, distance, ease, parallel, path_length, straight_on }
 
 // In wobbles, how near to the spine's end a try has to pass to carry it on.
@@ -66,7 +67,7 @@ type Sequel { from: Foot, more: List<Point>, gap: F64 }
 
 fn sequel(spine: Curve, other: Curve, is_reversed: Bool = false) -> Sequel? {
   reach = continuing_reach * other.wobble()
-  end = spine.points[spine.steps()]
+  end = End.last.point_of(spine)
   if other.is_dot() or not other.bounds.is_within(reach, Bounds { low: end, high: end }) {
     return none
   }
@@ -130,15 +131,15 @@ fn bridge(spine: Curve, edit unused: List<Curve>) -> Curve? {
     (spine.reversed(), next),
     (spine.reversed(), next.reversed()),
   ]
-  (head, tail) = try joins.min_by(((a, b)) => jump(a, a.steps(), b, 0))
+  (head, tail) = try joins.min_by(((a, b)) => jump(a, :last, b, :first))
   Curve.through(head.points + tail.points, spine.grain)
 }
 
 // Whether a try starts straight ahead of an end of the spine, and is nearer to it that way than it
 // is side by side. If so, it's the next stretch, even if an earlier stretch runs beside it.
 fn follows_gap(curve: Curve, spine: Curve) -> Bool {
-  for from in [0, spine.steps()] {
-    for to in [0, curve.steps()] {
+  for from in End.all {
+    for to in End.all {
       if is_straight_on(spine, from, curve, to)
           and jump(spine, from, curve, to) < mean_gap(course_along(spine, curve).overlap()) {
         return true
@@ -151,34 +152,33 @@ fn follows_gap(curve: Curve, spine: Curve) -> Bool {
 
 fn shortest_jump(a: Curve, b: Curve) -> F64 {
   var shortest = F64.infinity()
-  for from in [0, a.steps()] {
-    for to in [0, b.steps()] { shortest = min(shortest, jump(a, from, b, to)) }
+  for from in End.all {
+    for to in End.all { shortest = min(shortest, jump(a, from, b, to)) }
   }
 
   shortest
 }
 
 // How far it is from an end of one curve to an end of another. Going straight on counts for half.
-fn jump(a: Curve, from: Int, b: Curve, to: Int) -> F64 {
-  distance(a.points[from], b.points[to]) * (if is_straight_on(a, from, b, to) { 0.5 } else { 1.0 })
+fn jump(a: Curve, from: End, b: Curve, to: End) -> F64 {
+  distance(from.point_of(a), to.point_of(b))
+    * (if is_straight_on(a, from, b, to) { 0.5 } else { 1.0 })
 }
 
 // Whether two ends point at each other, to within 30 degrees.
-fn is_straight_on(a: Curve, from: Int, b: Curve, to: Int) -> Bool {
-  across = direction(a.points[from], b.points[to])
+fn is_straight_on(a: Curve, from: End, b: Curve, to: End) -> Bool {
+  across = direction(from.point_of(a), to.point_of(b))
   not b.is_closed
     and outward(a, from).dot(across) > straight_on
     and outward(b, to).dot(-across) > straight_on
 }
 
-fn outward(curve: Curve, end: Int) -> Point {
-  if end == 0 { -curve.headings[end] } else { curve.headings[end] }
-}
+fn outward(curve: Curve, end: End) -> Point { end.heading_of(curve) * end.outward }
 
 // Whether most of a curve runs beside the spine, and isn't far off or past an end of it.
 pub fn lies_along(curve: Curve, spine: Curve) -> Bool {
   if curve.is_dot() {
-    return spine.foot(curve.points[0]).distance <= curve.wobble()
+    return spine.foot(End.first.point_of(curve)).distance <= curve.wobble()
   }
 
   reach = widest_bundle * curve.wobble()

@@ -1,5 +1,6 @@
 // A tip is where a piece of ink stops. These are the ways in which Neaten can move one.
-import ./finish { Bare, End, Finish, Tail, reach_of }
+import ./end { End }
+import ./finish { Bare, Finish, Tail, reach_of }
 import ./geometry { Point, direction }
 import ./inking { Inking, leading_out }
 import ./track { Span, Track, hair }

@@ -1,7 +1,8 @@
 // Which lines a flick touches, and where.
 import ./bundle { Bundle }
 import ./curve { Curve, Foot }
-import ./finish { End, reach_of }
+import ./end { End }
+import ./finish { reach_of }
 import ./geometry { Bounds }
 
 // In pixels, how near to a line counts as touching it.

@@ -2,7 +2,8 @@
 // pieces that Neaten added. If it crosses no ink, it restores the bare stretches that it does.
 import ./contact { contacts, distilled }
 import ./curve { Curve }
-import ./finish { Bare, End, Finish }
+import ./end { End }
+import ./finish { Bare, Finish }
 import ./inking { Inking }
 import ./junction { junctions, squared_off, touching }
 import ./sketch { Sketch, differs_only_in_finish }
