@@ -1,7 +1,7 @@
 // The shape that a pen leaves when it follows a line.
 import json { Json }
 import ./bezier { coordinates, curves_through, tangent }
-import ./corner { Corner, corners, sharpened }
+import ./corner { corners, sharpened }
 import ./curve { Curve }
 import ./end { End }
 import ./finish { Finish }
@@ -26,109 +26,117 @@ pub fn Pen.width(self) -> F64 {
   F64(@weight * (if @nib == :brush { 10 } else { 7 })) / 10.0
 }
 
+// A canvas leaves out a path that has no length, round caps and all.
+const shortest_mark = 0.1
+
+// Only a whole line can be a dot or a loop.
 pub fn Pen.path(self, line: Curve) -> Text {
-  match @nib {
-    :brush => outline(line, @width())
-    :liner => center_path(line)
+  start = End.first.point_of(line)
+  if @nib == :brush and line.is_dot() { return disc(start, 0.65 * @width()) }
+  if @nib == :liner and line.length() < shortest_mark {
+    return @follow([Section { points: [start, start + point(shortest_mark, 0.0)] }], line)
   }
+
+  var path = @follow(@sections_of_line(line), line)
+  if @nib == :liner and line.is_closed { path.add("Z") }
+  path
+}
+
+pub fn Pen.piece_path(self, piece: Track, inking: Inking) -> Text {
+  @follow(@sections_of_piece(piece, inking), inking.line)
 }
 
 // It's empty if the whole line is bare.
 pub fn Pen.finished_path(self, line: Frozen<Curve>, finish: Finish) -> Text {
   if finish.is_whole() { return @path(line) }
   inking = Inking(line, finish)
-  inking.pieces
-    .map(piece => match @nib {
-      :brush => outline_of_piece(piece, inking, @width())
-      :liner => center_of_piece(piece, line)
-    })
-    .join("")
+  inking.pieces.map(piece => @piece_path(piece, inking)).join("")
 }
 
-// A canvas leaves out a path that has no length, round caps and all.
-const shortest_mark = 0.1
-
-fn center_path(line: Curve) -> Text {
-  if line.length() < shortest_mark {
-    spot = End.first.point_of(line)
-    dash = [spot, spot + point(shortest_mark, 0.0)]
-    return "M{coordinates(spot)}{curves_through(dash, leeway(line))}"
-  }
-
-  found = corners(line)
-  points = sharpened(line, found)
-  var path = "M{coordinates(points[0])}"
-  for (first, last) in stretches(line, found) {
-    path.add(curves_through(points[first..=last], leeway(line)))
-  }
-
-  if line.is_closed { path.add("Z") }
-  path
+// The ink from one corner to the next, as evenly spaced points.
+type Section {
+  points: List<Point>,
+  // The rest is only for a brush: how hard it's pressed at each point, and how each end is capped.
+  pressures: List<F64> = [],
+  caps: (F64, F64) = (round_cap, round_cap),
 }
 
-// Each stretch gets round ends, which overlap to make its corners.
-fn outline(line: Curve, width: F64) -> Text {
-  if line.is_dot() { return disc(End.first.point_of(line), 0.65 * width) }
-  found = corners(line)
-  points = sharpened(line, found)
-  var path = ""
-  for (first, last) in stretches(line, found) {
-    stretch = points[first..=last]
-    radii = List.filled_by(stretch.size, i => width / 2.0 * pressure(line, first + i))
-    path.add(swath(stretch, radii, leeway(line)))
-  }
-
-  path
-}
-
-pub fn center_of_piece(piece: Track, line: Curve) -> Text {
-  curves = stretches_of_piece(piece, line)
-    .map(places => curves_through(places.map(place => piece.point_at(place)), leeway(line)))
-  "M{coordinates(piece.points[0])}{curves.join("")}"
-}
-
-// A squared end still bulges by a quarter of the brush's radius, so that it can't leave a hairline.
+// A cap is an arc, whose radius is the brush's there times one of these. A squared end still bulges
+// by a quarter of the brush's radius, so that it can't leave a hairline.
+const round_cap = 1.0
 const square_cap = 2.125
 
-// The brush only tapers toward an end that's untouched. It has its whole body at any other.
-fn outline_of_piece(piece: Track, inking: Inking, width: F64) -> Text {
-  (line, span) = (inking.line, piece.span())
-  untouched = End.all.filter(end => inking.is_untouched(span, end)).map(end => end.of(span))
-  taper = min(taper_of(line), span.length())
-  var path = ""
-  for places in stretches_of_piece(piece, line) {
-    radii = places.map(place => {
-      room = untouched.map(end => (place - end).abs()).min() else taper
-      width / 2.0 * pressure_at(room / taper, piece.heading_at(place, 2.0 * line.step))
-    })
+// A whole line and a piece of one differ only in how their sections are found.
+// - A whole line's own points are evenly spaced already, and the brush tapers toward both ends.
+// - A piece can be cut between two points, and can have a tail, so it's spaced out afresh. The
+//   brush has to keep its whole body at an end that was cut or carried on.
+// A whole line could be spaced out afresh too, but that takes longer, and would move the numbers in
+// the art that's saved.
 
-    caps = [places[0], places[places.size - 1]].map(place => if inking.is_squared_at(place) {
-      square_cap
-    } else {
-      1.0
-    })
+fn Pen.sections_of_line(self, line: Curve) -> List<Section> {
+  found = corners(line)
+  points = sharpened(line, found)
+  cuts = [0] + found.map(corner => corner.at).filter(i => i > 0) + [line.steps()]
+  List.filled_by(cuts.size - 1, k => {
+    var section = Section { points: points[cuts[k]..=cuts[k + 1]] }
+    if @nib == :brush {
+      section.pressures = List.filled_by(section.points.size, i => pressure(line, cuts[k] + i))
+    }
 
-    path.add(
-      swath(
-        places.map(place => piece.point_at(place)),
-        radii,
-        leeway(line),
-        caps: (caps[0], caps[1]),
-      )
-    )
-  }
-
-  path
+    section
+  })
 }
 
-// Each end is an arc, whose radius is the brush's there times its number in `caps`.
-fn swath(stretch: [Point], radii: [F64], leeway: F64, caps: (F64, F64) = (1.0, 1.0)) -> Text {
-  sideways = List.filled_by(stretch.size, i => tangent(stretch, i).perpendicular() * radii[i])
-  there = List.filled_by(stretch.size, i => stretch[i] + sideways[i])
-  back = List.filled_by(stretch.size, i => stretch[i] - sideways[i]).reversed()
+fn Pen.sections_of_piece(self, piece: Track, inking: Inking) -> List<Section> {
+  cuts = [piece.span().from] + piece.corners + [piece.span().to]
+  List.filled_by(cuts.size - 1, k => {
+    places = Span { from: cuts[k], to: cuts[k + 1] }.places(inking.line.step)
+    var section = Section { points: places.map(place => piece.point_at(place)) }
+    if @nib == :brush {
+      section.pressures = pressures_along(piece, places, inking)
+      section.caps = (cap_at(places[0], inking), cap_at(places[places.size - 1], inking))
+    }
+
+    section
+  })
+}
+
+// A liner goes on from each section into the next. A brush gives each its own outline, and their
+// round ends overlap to make the corners.
+fn Pen.follow(self, sections: [Section], line: Curve) -> Text {
+  match @nib {
+    :brush => sections.map(section => swath(section, @width(), leeway(line))).join("")
+    :liner => {
+      curves = sections.map(section => curves_through(section.points, leeway(line)))
+      "M{coordinates(sections[0].points[0])}{curves.join("")}"
+    }
+  }
+}
+
+fn swath(section: Section, width: F64, leeway: F64) -> Text {
+  Section { points, pressures, caps } = section
+  radii = pressures.map(each => width / 2.0 * each)
+  sideways = List.filled_by(points.size, i => tangent(points, i).perpendicular() * radii[i])
+  there = List.filled_by(points.size, i => points[i] + sideways[i])
+  back = List.filled_by(points.size, i => points[i] - sideways[i]).reversed()
   "M{coordinates(there[0])}{curves_through(there, leeway)}"
     + "{arc(caps.1 * radii[radii.size - 1], back[0])}{curves_through(back, leeway)}"
     + "{arc(caps.0 * radii[0], there[0])}Z"
+}
+
+fn cap_at(place: F64, inking: Inking) -> F64 {
+  if inking.is_squared_at(place) { square_cap } else { round_cap }
+}
+
+// The brush only tapers toward an end that's untouched.
+fn pressures_along(piece: Track, places: [F64], inking: Inking) -> List<F64> {
+  (line, span) = (inking.line, piece.span())
+  untouched = End.all.filter(end => inking.is_untouched(span, end)).map(end => end.of(span))
+  taper = min(taper_of(line), span.length())
+  places.map(place => {
+    room = untouched.map(end => (place - end).abs()).min() else taper
+    pressure_at(room / taper, piece.heading_at(place, 2.0 * line.step))
+  })
 }
 
 fn pressure(line: Curve, i: Int) -> F64 {
@@ -143,18 +151,6 @@ fn pressure_at(share_of_taper: F64, heading: Point) -> F64 {
 }
 
 fn taper_of(line: Curve) -> F64 { min(line.length() / 2.5, 70.0 * line.grain) }
-
-// The first and last point of each part of a line between its corners.
-fn stretches(line: Curve, found: [Corner]) -> List<(Int, Int)> {
-  cuts = [0] + found.map(corner => corner.at).filter(i => i > 0) + [line.steps()]
-  List.filled_by(cuts.size - 1, i => (cuts[i], cuts[i + 1]))
-}
-
-// Evenly spaced places along each part of a piece between its corners.
-fn stretches_of_piece(piece: Track, line: Curve) -> List<List<F64>> {
-  cuts = [piece.span().from] + piece.corners + [piece.span().to]
-  List.filled_by(cuts.size - 1, i => Span { from: cuts[i], to: cuts[i + 1] }.places(line.step))
-}
 
 fn leeway(line: Curve) -> F64 { 0.25 * line.grain }
 

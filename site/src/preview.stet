@@ -4,10 +4,12 @@ import ./curve { Curve }
 import ./finish { Finish }
 import ./flick { planned_cut, planned_lift }
 import ./merging { planned_merge }
-import ./pen { Pen, center_of_piece }
+import ./pen { Pen }
 import ./sketch { Sketch }
 import ./tool { Tool }
 import ./trim { planned_trim }
+
+const liner = Pen { nib: :liner }
 
 pub view Preview(sketch: Sketch, tool: Tool, flick: Curve) {
   live bundles = bundles_at_stake(sketch, tool, flick)
@@ -19,7 +21,7 @@ pub view Preview(sketch: Sketch, tool: Tool, flick: Curve) {
 }
 
 view Highlight(line: Frozen<Curve>, finish: Frozen<Finish>) {
-  <path d={Pen { nib: :liner }.finished_path(line, finish)}/>
+  <path d={liner.finished_path(line, finish)}/>
 }
 
 // The ink that a trim would take off, or put back.
@@ -28,10 +30,10 @@ view Stretches(sketch: Sketch, flick: Curve) {
   live plan = planned_trim(@inks, flick)
 
   for i, stretch in @plan.going key i {
-    <path class="going" d={center_of_piece(stretch.track, @inks[stretch.ink].line)}/>
+    <path class="going" d={liner.piece_path(stretch.track, @inks[stretch.ink])}/>
   }
   for i, stretch in @plan.returning key i {
-    <path class="returning" d={center_of_piece(stretch.track, @inks[stretch.ink].line)}/>
+    <path class="returning" d={liner.piece_path(stretch.track, @inks[stretch.ink])}/>
   }
 }
 
