@@ -1,6 +1,6 @@
 import test_tabs { becomes_true, css, open_tab }
 import ./example
-import ./steps { drag, draw_level, hold, ink_heights, open_blank_sheet, tally }
+import ./helpers/steps { drag, draw_level, hold, ink_heights, open_blank_sheet, tally }
 
 with test_tabs
 

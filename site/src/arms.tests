@@ -2,12 +2,12 @@
 import random
 import ./curve { Curve }
 import ./end { ends_of }
-import ./feathered { feathered }
 import ./gathering { Eagerness }
 import ./geometry { Point, point, snapped }
-import ./merging { merge_first_two }
-import ./ruler { widest_gap, wobble_of }
-import ./sketch { Sketch, groups }
+import ./helpers/generated { feathered }
+import ./helpers/ruler { widest_gap, wobble_of }
+import ./helpers/sketches { groups, merge_first_two }
+import ./sketch { Sketch }
 
 type Length = Int where 60 <= it <= 300
 type Bend = Int where -60 <= it <= 60

@@ -1,5 +1,5 @@
-import ./shapes { line }
-import ./sketch { sketch_of }
+import ./helpers/shapes { line }
+import ./helpers/sketches { sketch_of }
 
 test "the file has each inked line and nothing else, with a margin round them" {
   var sketch = sketch_of([

@@ -1,48 +1,46 @@
 // Only Trim leaves a gap in the middle of a line's ink.
 import json
 import random
-import ./neaten_drawn { draw_neatly, drawn_neatly }
 import ./flick { merge_along, split_along }
 import ./geometry { Point, snapped }
-import ./merging { reloaded }
+import ./helpers/inks { ink_of, look_like }
+import ./helpers/shapes { curve, line }
+import ./helpers/sketches { draw_neatly, drawn_neatly, reloaded, sketch_of, trim_across }
 import ./neaten { neaten }
-import ./scenes { ink_of, look_like }
-import ./shapes { curve, line }
 import ./sheet { Sheet }
-import ./sketch { Sketch, sketch_of }
-import ./trim { trim_across }
+import ./sketch { Sketch }
 
-fn level(from: F64, to: F64) -> List<Point> { line(from, 300.0, to, 300.0) }
+// Part of the line that the tests here carry on.
+fn rail(from: F64, to: F64) -> List<Point> { line(from, 300.0, to, 300.0) }
 
-// The level line is stroke 1, and has been cut back to the upright at x = 400.
+// The rail is stroke 1, and has been cut back to the upright at x = 400.
 fn cut_from(end: F64) -> Sketch {
-  var sketch = sketch_of([line(400.0, 200.0, 400.0, 400.0), level(200.0, end)])
+  var sketch = sketch_of([line(400.0, 200.0, 400.0, 400.0), rail(200.0, end)])
   _ = neaten(edit sketch)
   sketch
 }
 
 test "a line that the button cut back is whole once it's carried on, in two strokes" {
   var sketch = cut_from(415.0)
-  for trace in [level(403.0, 421.0), level(405.0, 600.0)] { sketch.draw(trace, 1.0) }
-  expect look_like(ink_of(sketch, 1), [level(200.0, 600.0)])
+  for trace in [rail(403.0, 421.0), rail(405.0, 600.0)] { sketch.draw(trace, 1.0) }
+  expect look_like(ink_of(sketch, 1), [rail(200.0, 600.0)])
 }
 
 test "or in short ones, with a press after each" {
   var sketch = cut_from(412.0)
   for end in [419.0, 426.0, 433.0, 440.0] {
-    sketch.draw(level(end - 18.0, end), 1.0)
+    sketch.draw(rail(end - 18.0, end), 1.0)
     _ = neaten(edit sketch)
   }
 
-  sketch.draw(level(430.0, 520.0), 1.0)
-  expect look_like(ink_of(sketch, 1), [level(200.0, 520.0)])
+  sketch.draw(rail(430.0, 520.0), 1.0)
+  expect look_like(ink_of(sketch, 1), [rail(200.0, 520.0)])
 }
 
 test "a short stroke that unites two lines leaves no hole where one was cut back to the other" {
-  sketch =
-    drawn_neatly([line(437.0, 301.0, 458.0, 300.0), level(415.0, 441.0), level(425.0, 449.0)])
+  sketch = drawn_neatly([line(437.0, 301.0, 458.0, 300.0), rail(415.0, 441.0), rail(425.0, 449.0)])
   expect sketch.bundles.size == 1 and ink_of(sketch, 0).size == 1
-  expect look_like(ink_of(sketch, 0), [level(415.0, 458.0)], within: 1.0)
+  expect look_like(ink_of(sketch, 0), [rail(415.0, 458.0)], within: 1.0)
 }
 
 test "a post that was cut back twice is whole once it's carried on" {
@@ -61,7 +59,7 @@ test "however slowly a line goes on, it's all inked once it's over a reach past 
   var dice = random.new(seed), sketch = cut_from(412.0), end = 412.0
   while end < 450.0 {
     end += F64(1 + dice.below(8))
-    trace = level(end - 18.0, end)
+    trace = rail(end - 18.0, end)
     if neatens_strokes { draw_neatly(edit sketch, trace) } else { sketch.draw(trace, 1.0) }
     if dice.chance(0.5) { _ = neaten(edit sketch) }
     expect ink_of(sketch, 1).size == 1
@@ -69,7 +67,7 @@ test "however slowly a line goes on, it's all inked once it's over a reach past 
     // The line itself doesn't grow for a stroke that goes on by only a pixel or two.
     reached = sketch.bundles[1].line.bounds.high.x
     expect reached > end - 3.0
-    expect reached <= 420.1 or look_like(ink_of(sketch, 1), [level(200.0, reached)])
+    expect reached <= 420.1 or look_like(ink_of(sketch, 1), [rail(200.0, reached)])
   }
 }
 
@@ -104,11 +102,11 @@ test "without Trim, no line's ink is ever in pieces" (seed: u16) {
 }
 
 test "an end that was trimmed stays bare when it's carried on in just the same way" {
-  var sketch = sketch_of([line(400.0, 200.0, 400.0, 400.0), level(200.0, 415.0)])
+  var sketch = sketch_of([line(400.0, 200.0, 400.0, 400.0), rail(200.0, 415.0)])
   expect trim_across(edit sketch, 410.0, 290.0, 410.0, 310.0) == :done
   sketch = reloaded(sketch)
-  for trace in [level(403.0, 421.0), level(405.0, 600.0)] { sketch.draw(trace, 1.0) }
-  expect look_like(ink_of(sketch, 1), [level(200.0, 400.0), level(421.0, 600.0)])
+  for trace in [rail(403.0, 421.0), rail(405.0, 600.0)] { sketch.draw(trace, 1.0) }
+  expect look_like(ink_of(sketch, 1), [rail(200.0, 400.0), rail(421.0, 600.0)])
 }
 
 // One rail was cut back to the post from x = 415, and the other trimmed from x = 440.
@@ -124,36 +122,36 @@ const old_sheet = """
 
 test "a sheet that doesn't say what bared its ends opens as it was, and gains no hole" {
   var sketch = json.decode<Sheet>(old_sheet).sketch()
-  expect look_like(ink_of(sketch, 1), [level(200.0, 400.0)])
+  expect look_like(ink_of(sketch, 1), [rail(200.0, 400.0)])
   expect look_like(ink_of(sketch, 2), [line(200.0, 400.0, 400.0, 400.0)])
-  for trace in [level(403.0, 421.0), level(405.0, 600.0), line(424.0, 400.0, 600.0, 400.0)] {
+  for trace in [rail(403.0, 421.0), rail(405.0, 600.0), line(424.0, 400.0, 600.0, 400.0)] {
     sketch.draw(trace, 1.0)
   }
 
-  expect look_like(ink_of(sketch, 1), [level(200.0, 600.0)])
+  expect look_like(ink_of(sketch, 1), [rail(200.0, 600.0)])
   expect look_like(ink_of(sketch, 2), [
     line(200.0, 400.0, 400.0, 400.0), line(440.0, 400.0, 600.0, 400.0),
   ])
 }
 
 test "with the switch on, a short trimmed end is inked again once a stroke takes it out of reach" {
-  var sketch = sketch_of([line(400.0, 200.0, 400.0, 400.0), level(200.0, 415.0)])
+  var sketch = sketch_of([line(400.0, 200.0, 400.0, 400.0), rail(200.0, 415.0)])
   expect trim_across(edit sketch, 410.0, 290.0, 410.0, 310.0) == :done
   for (from, to) in [(403.0, 421.0), (405.0, 600.0)] {
-    draw_neatly(edit sketch, level(from, to))
-    expect look_like(ink_of(sketch, 1), [level(200.0, to)])
+    draw_neatly(edit sketch, rail(from, to))
+    expect look_like(ink_of(sketch, 1), [rail(200.0, to)])
   }
 }
 
 test "a trimmed end that a line goes past is inked up to a reach, or 8 pixels more with the switch" {
   (end, neatens_strokes, is_inked) =
     each((419.0, false, true), (421.0, false, false), (427.0, true, true), (429.0, true, false))
-  var sketch = sketch_of([line(400.0, 200.0, 400.0, 400.0), level(200.0, end)])
+  var sketch = sketch_of([line(400.0, 200.0, 400.0, 400.0), rail(200.0, end)])
   expect trim_across(edit sketch, 410.0, 290.0, 410.0, 310.0) == :done
-  trace = level(end - 16.0, 600.0)
+  trace = rail(end - 16.0, 600.0)
   if neatens_strokes { draw_neatly(edit sketch, trace) } else { sketch.draw(trace, 1.0) }
   expect look_like(
     ink_of(sketch, 1),
-    if is_inked { [level(200.0, 600.0)].list() } else { [level(200.0, 400.0), level(end, 600.0)] },
+    if is_inked { [rail(200.0, 600.0)].list() } else { [rail(200.0, 400.0), rail(end, 600.0)] },
   )
 }

@@ -1,5 +1,5 @@
 import ./geometry { point }
-import ./shapes { arc, curve, furthest }
+import ./helpers/shapes { arc, curve, furthest }
 
 test "a few curves follow an arc closely" {
   shape = arc(200.0, 0.0, 180.0)

@@ -2,14 +2,15 @@
 import random
 import ./curve { Curve }
 import ./flick { merge_along }
-import ./geometry { Point, direction, distance, point, snapped }
-import ./merging { merge_first_two }
+import ./geometry { Point, direction, point, snapped }
+import ./helpers/generated { Elbow, Heading, Length, Zoom, shaky }
+import ./helpers/inks { bluntness, bluntness_of, liner_ink, only_line, sharpest_turn }
+import ./helpers/readback { covers }
+import ./helpers/scenes { roof }
+import ./helpers/shapes { furthest, line, path, polar, toward }
+import ./helpers/sketches { merge_first_two, sketch_of }
 import ./pen { Pen }
-import ./readback { covers, parts_of }
-import ./shapes { furthest, line, path, polar }
-import ./sketch { Sketch, sketch_of }
-
-pub fn roof() -> List<Point> { path([(250.0, 400.0), (400.0, 320.0), (550.0, 400.0)]) }
+import ./sketch { Sketch }
 
 fn house() -> List<Point> {
   path([
@@ -27,44 +28,6 @@ fn sign() -> List<Point> {
     (280.0, 350.0), (280.0, 250.0), (350.0, 180.0),
   ])
 }
-
-fn only_line(sketch: Sketch) -> Frozen<Curve> {
-  [bundle] = sketch.bundles else panic("There are {sketch.bundles.size} lines.")
-  bundle.line
-}
-
-// What the liner draws, with a point at every pixel.
-fn lined(line: Curve) -> Curve {
-  Curve.through(parts_of(Pen { nib: :liner }.path(line))[0], 0.25)
-}
-
-fn liner_ink(sketch: Sketch) -> Curve { lined(only_line(sketch)) }
-
-// How far some ink misses a corner of a shape by, or strays from the shape.
-pub fn bluntness_of(ink: Curve, shape: [Point]) -> F64 {
-  max(shape.map(corner => ink.foot(corner).distance).max() else 0.0, furthest(ink, shape))
-}
-
-// It's the worse of the line itself and what the liner makes of it.
-pub fn bluntness(sketch: Sketch, shape: [Point]) -> F64 {
-  max(bluntness_of(only_line(sketch), shape), bluntness_of(liner_ink(sketch), shape))
-}
-
-pub fn sharpest_turn(sketch: Sketch) -> F64 { sharpest_turn_in(only_line(sketch)) }
-
-// In degrees, the most that the ink's direction changes in 10 pixels.
-pub fn sharpest_turn_in(inked: Curve) -> F64 {
-  ink = lined(inked).points
-  points = if inked.is_closed { ink + ink[1..=10] } else { ink }
-  turns = List.filled_by(points.size - 11, i => {
-    cosine = direction(points[i], points[i + 1]).dot(direction(points[i + 10], points[i + 11]))
-    cosine.clamp(-1.0, 1.0).acos().to_degrees()
-  })
-
-  turns.max() else 0.0
-}
-
-fn unit(degrees: F64) -> Point { polar(1.0, degrees) - polar(0.0, 0.0) }
 
 test "a roof, a house, a lid and a sign are sharp" {
   shape = each(roof(), house(), lid(), sign())
@@ -96,8 +59,8 @@ test "a quick circle is still one smooth ring" {
 }
 
 test "a bend between two straight sides is still smooth" {
-  bend = List.filled_by(13, i => point(400.0, 360.0) + unit(F64(i) * 5.0 - 90.0) * 60.0)
-  trace = [point(250.0, 300.0)] + bend + [bend[12] + unit(60.0) * 150.0]
+  bend = List.filled_by(13, i => point(400.0, 360.0) + toward(F64(i) * 5.0 - 90.0) * 60.0)
+  trace = [point(250.0, 300.0)] + bend + [bend[12] + toward(60.0) * 150.0]
   expect sharpest_turn(sketch_of([trace])) <= 15.0
 }
 
@@ -107,24 +70,6 @@ test "a tremble is still taken out" {
   expect sharpest_turn(sketch) <= 15.0
   expect furthest(liner_ink(sketch), line(200.0, 300.0, 600.0, 300.0)) <= 2.0
 }
-
-pub type Heading = Int where 0 <= it < 360
-pub type Turn = Int where 40 <= it <= 120
-pub type Length = Int where 40 <= it <= 200
-
-// README.md gives these as the least turn and the shortest side that always stay sharp.
-pub data Elbow { heading: Heading, turn: Turn, is_left: Bool, first: Length, second: Length }
-
-pub fn Elbow.outline(self) -> List<Point> {
-  (tip, turn) = (point(400.0, 300.0), if @is_left { -@turn } else { @turn })
-  [
-    tip - unit(F64(@heading)) * F64(@first),
-    tip,
-    tip + unit(F64(@heading + turn)) * F64(@second),
-  ].map(snapped)
-}
-
-pub type Zoom = Int where 1 <= it <= 4
 
 test "any corner comes to a point, with either pen and at any zoom" (elbow: Elbow, zoom: Zoom) {
   shape = elbow.outline()
@@ -154,7 +99,7 @@ test "a slight turn is smoothed, and a steep one is sharp" (
   steep: Steep,
 ) {
   (from, tip) = (elbow.outline()[0], elbow.outline()[1])
-  ends = [Int(slight), Int(steep)].map(turn => tip + unit(F64(elbow.heading + turn)) * 80.0)
+  ends = [Int(slight), Int(steep)].map(turn => tip + toward(F64(elbow.heading + turn)) * 80.0)
   expect sharpest_turn(sketch_of([[from, tip, ends[0]].list()])) <= 15.0
   expect bluntness(sketch_of([[from, tip, ends[1]].list()]), [from, tip, ends[1]]) <= 2.5
 }
@@ -169,7 +114,7 @@ test "a polygon keeps every corner, wherever its stroke starts" (
 ) {
   var shape: List<Point> = [point(400.0, 300.0)]
   for i in 0..sides {
-    shape.push(shape[i] + unit(F64(heading + 360 * i / sides)) * F64(length))
+    shape.push(shape[i] + toward(F64(heading + 360 * i / sides)) * F64(length))
   }
 
   shape[sides] = shape[0]
@@ -249,16 +194,6 @@ test "any two sides that are merged at their ends come to a point" (elbow: Elbow
   expect bluntness(sketch, shape) <= 2.5 and sharpest_turn(sketch) >= F64(elbow.turn) - 2.0
 }
 
-// A point about every 5 pixels, each moved at random by up to 1 across and 1 down.
-pub fn shaky(shape: [Point], seed: u16) -> List<Point> {
-  var dice = random.new(seed), trace = List<Point>()
-  for at in Curve.through(shape, 1.25).points {
-    trace.push(at + point(dice.float() - 0.5, dice.float() - 0.5) * 2.0)
-  }
-
-  trace
-}
-
 test "a shaky stroke of a shape is sharp" (figure: Figure, seed: u16) {
   expect bluntness(sketch_of([shaky(figure.outline(), seed)]), figure.outline()) <= 4.0
 }
@@ -283,9 +218,9 @@ type Radius = Int where 50 <= it <= 200
 fn rounded(elbow: Elbow, radius: Radius) -> List<Point> {
   (from, to) = (F64(elbow.heading), F64(elbow.heading + elbow.turn))
   bend = List.filled_by(31, i => polar(F64(radius), from + (to - from) * F64(i) / 30.0))
-  [bend[0] - unit(from + 90.0) * F64(elbow.first)]
+  [bend[0] - toward(from + 90.0) * F64(elbow.first)]
     + bend
-    + [bend[30] + unit(to + 90.0) * F64(elbow.second)]
+    + [bend[30] + toward(to + 90.0) * F64(elbow.second)]
 }
 
 test "a bend gains no corner, in one try or three" (
@@ -330,7 +265,7 @@ test "the later tries decide between a corner and a bend" {
 
 test "a stroke that starts just before a corner, and closes there, keeps it" {
   var shape: List<Point> = [point(400.0, 300.0)]
-  for i in 0..6 { shape.push(shape[i] + unit(F64(360 * i / 7)) * 40.0) }
+  for i in 0..6 { shape.push(shape[i] + toward(F64(360 * i / 7)) * 40.0) }
   trace = [shape[0].mix(shape[1], 173.0 / 256.0)] + shape[1..] + shape[..2]
   expect bluntness(sketch_of([trace]), shape + [shape[0]]) <= 2.5
 }

@@ -1,5 +1,5 @@
 import ./geometry { Point }
-import ./shapes { arc, curve, line, path }
+import ./helpers/shapes { arc, curve, line, path }
 
 // Out along a height of 0, and back along 20.
 fn hairpin() -> List<Point> { path([(0.0, 0.0), (200.0, 0.0), (200.0, 20.0), (0.0, 20.0)]) }

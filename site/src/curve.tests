@@ -1,5 +1,5 @@
 import ./geometry { point }
-import ./shapes { arc, curve, eight, line, path }
+import ./helpers/shapes { arc, curve, eight, line, path }
 
 test "points are evenly spaced, however unevenly the pointer reported them" {
   even = curve(path([(0.0, 0.0), (1.0, 0.0), (1.0, 0.0), (90.0, 0.0), (100.0, 0.0)]))

@@ -1,6 +1,7 @@
 import ./geometry { point }
-import ./scenes { ink_of, look_like, posts }
-import ./shapes { line }
+import ./helpers/inks { ink_of, look_like }
+import ./helpers/scenes { posts }
+import ./helpers/shapes { line }
 
 // With so few rows, strokes often share a line, and flicks often touch one.
 type Row = Int where 0 <= it <= 5

@@ -1,11 +1,12 @@
 // Flicks at the ends that Neaten has mended.
 import ./curve { Curve }
 import ./flick { lift_along }
-import ./neaten { all_ink, feet, neat_posts, neaten }
-import ./scenes { clean_box, dome, ink_of, look_like, posts, rough_box }
-import ./shapes { line }
-import ./sketch { Sketch, sketch_of }
-import ./trim { trim_across }
+import ./helpers/inks { all_ink, ink_of, look_like }
+import ./helpers/scenes { clean_box, dome, feet, neat_posts, posts, rough_box }
+import ./helpers/shapes { line }
+import ./helpers/sketches { sketch_of, trim_across }
+import ./neaten { neaten }
+import ./sketch { Sketch }
 
 // A level flick across the post at `x`.
 fn flick_post(edit sketch: Sketch, x: F64, y: F64) {

@@ -1,5 +1,6 @@
-import ./shapes { curve, furthest }
-import ./sketch { Sketch, sketch_of }
+import ./helpers/shapes { curve, furthest }
+import ./helpers/sketches { sketch_of }
+import ./sketch { Sketch }
 
 // Whether a shape has a line that follows it from end to end, and goes nowhere else.
 fn is_inked(shape: [Point], sketch: Sketch) -> Bool {

@@ -1,15 +1,14 @@
 // The ink, held against the strokes just as they were drawn. The limits are README.md's.
 import random
-import ./bundle { Bundle }
 import ./curve { Curve }
 import ./flick { merge_along, split_along }
 import ./geometry { Point, point, snapped }
-import ./ruler { widest_gap, wobble_of }
-import ./sketch { Sketch, sketch_of }
+import ./helpers/inks { keeps_to_strokes }
+import ./helpers/shapes { unit }
+import ./helpers/sketches { sketch_of }
+import ./sketch { Sketch }
 
 type Doodle = arc | coil | scrub | scribble | meander
-
-fn unit(angle: F64) -> Point { point(angle.cos(), angle.sin()) }
 
 fn Doodle.trace(self, edit dice: random.Rng) -> List<Point> {
   start = point(300.0 + 60.0 * dice.float(), 250.0 + 60.0 * dice.float())
@@ -85,17 +84,6 @@ fn busy_sketch(seed: u16, has_flicks: Bool = false) -> Sketch {
   }
 
   sketch
-}
-
-// Whether the ink passes near all of each stroke. Unless the artist has shaped the line, which may
-// leave a gap to bridge, the strokes also have to pass near all of the ink.
-pub fn keeps_to_strokes(bundle: Bundle) -> Bool {
-  traces = bundle.strokes.map(stroke => stroke.trace)
-  wobble = traces.map(trace => wobble_of(trace)).max() else 0.0
-  may_be_wide = bundle.status != :gathered and traces.size > 1
-  limit = (if may_be_wide { 4.0 } else { 1.6 }) * wobble + 1.0
-  traces.all(trace => widest_gap(trace, [bundle.line.points]) <= limit)
-    and (may_be_wide or widest_gap(bundle.line.points, traces) <= limit)
 }
 
 fn is_faithful(sketch: Sketch) -> Bool { sketch.bundles.all(keeps_to_strokes) }

@@ -1,15 +1,15 @@
 // A curve that's drawn in short strokes mustn't gain a corner where they miss each other.
 import random
-import ./blunt { sharpest_turn_in }
 import ./corner { corners }
 import ./curve { Curve }
 import ./geometry { Point, point, snapped }
-import ./shapes { path, polar }
-import ./sketch { sketch_of }
+import ./helpers/generated { Sway, feathered }
+import ./helpers/inks { sharpest_turn_in }
+import ./helpers/shapes { path, polar }
+import ./helpers/sketches { sketch_of }
 
 type Kind = jaw | wave | ring
 type Radius = Int where 40 <= it <= 120
-type Sway = Int where 0 <= it <= 6
 
 // The radius is that of the tightest bend.
 fn outline(kind: Kind, radius: Radius) -> List<Point> {
@@ -23,31 +23,8 @@ fn outline(kind: Kind, radius: Radius) -> List<Point> {
   })
 }
 
-// Goes once or twice along a shape, in overlapping strokes of 48 to 120 pixels. Each weaves from
-// side to side by up to `sway` pixels.
-pub fn feathered(shape: [Point], sway: Sway, seed: u16) -> List<List<Point>> {
-  aim = Curve.through(shape, 1.0)
-  var dice = random.new(seed), strokes = List<List<Point>>()
-  for _ in 0..=dice.below(2) {
-    var end = 0
-    while end < aim.steps() {
-      start = (end - 5 - dice.below(6)).clamp(0, aim.steps() - 12)
-      end = min(start + 12 + dice.below(19), aim.steps())
-      (size, phase, pace) = (F64(sway) * dice.float(), 6.3 * dice.float(), 0.2 * dice.float())
-      stroke = List.filled_by(end - start + 1, i => {
-        sideways = aim.headings[start + i].perpendicular()
-        snapped(aim.points[start + i] + sideways * (size * (phase + pace * F64(i)).sin()))
-      })
-
-      strokes.push(if dice.chance(0.5) { stroke } else { stroke.reversed() })
-    }
-  }
-
-  strokes
-}
-
 // A corner turns by 37 degrees or more, and these curves by up to 14.
-fn sharpest_turn(strokes: [List<Point>]) -> F64 {
+fn sharpest_turn_of(strokes: [List<Point>]) -> F64 {
   sketch_of(strokes).bundles.map(bundle => sharpest_turn_in(bundle.line)).max() else 0.0
 }
 
@@ -61,7 +38,7 @@ test "four short strokes round a dip aren't inked as a V" {
     ]),
     path([(280.0, 325.0), (297.0, 320.0), (314.0, 310.0), (341.0, 288.0)]),
   ]
-  expect sketch_of(dip).bundles.size == 1 and sharpest_turn(dip) <= 22.0
+  expect sketch_of(dip).bundles.size == 1 and sharpest_turn_of(dip) <= 22.0
 }
 
 test "a curve of short strokes gains no corner" (
@@ -70,7 +47,7 @@ test "a curve of short strokes gains no corner" (
   sway: Sway,
   seed: u16,
 ) {
-  expect sharpest_turn(feathered(outline(kind, radius), sway, seed)) <= 30.0
+  expect sharpest_turn_of(feathered(outline(kind, radius), sway, seed)) <= 30.0
 }
 
 // It only happened to about 2 in 100 of these, which generated inputs could miss.
@@ -78,13 +55,13 @@ test "nor do 360 tight ones that are drawn loosely" {
   set_time_limit(120s)
   for kind in Kind.all {
     for seed in 0..120 {
-      expect sharpest_turn(feathered(outline(kind, 40 + seed % 41), 6, u16(seed))) <= 30.0
+      expect sharpest_turn_of(feathered(outline(kind, 40 + seed % 41), 6, u16(seed))) <= 30.0
     }
   }
 }
 
 test "two strokes that end on either side of a crest don't make a corner of it" {
-  expect sharpest_turn(feathered(outline(:wave, 66), 6, 1338)) <= 30.0
+  expect sharpest_turn_of(feathered(outline(:wave, 66), 6, 1338)) <= 30.0
 }
 
 // An octagon with sides of about 100 pixels, whose corners are bends of some radius.

@@ -1,8 +1,6 @@
 import ./geometry { Point, point }
-import ./ruler { widest_gap }
-import ./shapes { arc, curve, line, path }
-
-fn level(y: F64) -> List<Point> { line(0.0, y, 400.0, y) }
+import ./helpers/ruler { widest_gap }
+import ./helpers/shapes { arc, curve, level, line, path }
 
 // With a wobble of 20, tries can be 32 apart.
 fn fit(inked: [Point], tries: [List<Point>]) -> Fit {

@@ -2,48 +2,19 @@
 import test_tabs { BrowserTab, becomes_true, css }
 import ./bezier { polyline }
 import ./geometry { Point }
-import ./readback { parts_of }
-import ./scenes {
-  clean_box, is_inked_at, look_like, lowest, posts, room, rough_box, sun_and_horizon,
+import ./helpers/generated { Zoom }
+import ./helpers/inks { is_inked_at, look_like, lowest }
+import ./helpers/readback { parts_of }
+import ./helpers/scenes { clean_box, posts, room, rough_box, sun_and_horizon }
+import ./helpers/shapes { line }
+import ./helpers/steps {
+  all_shown, comes_to, drag, draw, hold, open_blank_sheet, open_drawing, path_of, saved_paths,
+  shown, tally,
 }
-import ./shapes { line }
-import ./steps { drag, hold, open_blank_sheet, tally }
 
 with test_tabs
 
 const across_horizon = [(400.0, 340.0), (400.0, 380.0)]
-
-// The liner's paths are the middle of the ink, so they're easy to measure.
-fn open_drawing(traces: [List<Point>], neatens_strokes: Bool = false) -> BrowserTab {
-  tab = open_blank_sheet()
-  tab.click("Pen")
-  tab.click("Liner")
-  if neatens_strokes { tab.click("Neaten as I draw") }
-  tab.press("escape")
-  for trace in traces { draw(tab, trace) }
-  tab
-}
-
-fn draw(tab: BrowserTab, trace: [Point]) {
-  spots = if trace.size > 60 { trace.chunks(4).map(chunk => chunk[0]) } else { trace.list() }
-  drag(tab, spots.map(at => (at.x, at.y)))
-}
-
-fn path_of(tab: BrowserTab, selector: Str) -> Text {
-  tab.attribute(css(selector), "d") else panic("It has a path.")
-}
-
-// The pieces of a line on the page. Lines are counted from 1, in the order that they were begun.
-fn shown(tab: BrowserTab, nth: Int) -> List<List<Point>> {
-  parts_of(path_of(tab, ".ink:nth-child({nth})"))
-}
-
-fn saved_paths(tab: BrowserTab) -> List<Text> {
-  tab.click("Save")
-  tab.click("Line art as SVG")
-  file = (tab.downloads().last() else panic("A file is saved.")).text()
-  file.split_text("<path d=\"").list()[1..].map(rest => Text(rest.cut('"').0))
-}
 
 fn is_behind_the_sun(horizon: [List<Point>]) -> Bool {
   look_like(
@@ -93,15 +64,11 @@ test "what's trimmed stays so after a reload, and at any eagerness" {
   drag(tab, across_horizon)
   trimmed = saved_paths(tab)
   tab.reload()
-  expect becomes_true(5s, () => tally(tab) == "2 strokes, 2 lines")
+  expect comes_to(tab, "2 strokes, 2 lines")
   for eagerness in ["5", "0", "10"] {
     tab.type("Eagerness", eagerness)
     expect is_behind_the_sun(shown(tab, 2)) and saved_paths(tab).sorted() == trimmed.sorted()
   }
-}
-
-fn all_shown(tab: BrowserTab) -> List<List<Point>> {
-  List.filled_by(tab.count(css(".ink")), i => i + 1).flat_map(nth => shown(tab, nth))
 }
 
 test "Neaten makes a box in one step, says how many ends it changed, and leaves the ghosts" {
@@ -141,7 +108,7 @@ test "flicks put ends back, and Neaten leaves them even after a reload" {
   tab.pointer_up()
   for (x, y) in [(600.0, 420.0), (400.0, 410.0)] { drag(tab, [(x - 20.0, y), (x + 20.0, y)]) }
   tab.reload()
-  expect becomes_true(5s, () => tally(tab) == "5 strokes, 5 lines")
+  expect comes_to(tab, "5 strokes, 5 lines")
   tab.click("Neaten")
   expect tab.is_visible("Neaten changed 0 ends.") and tab.is_disabled("Undo")
   expect feet_shown(tab) == [390, 415, 370, 400]
@@ -188,7 +155,7 @@ test "a rung that's mended as it's drawn stays so in the SVG, after a reload and
   tab = open_drawing(uprights + [line(290.0, 300.0, 488.0, 300.0)], neatens_strokes: true)
   expect look_like(saved_paths(tab).flat_map(data => parts_of(data)), ladder)
   tab.reload()
-  expect becomes_true(5s, () => tally(tab) == "3 strokes, 3 lines")
+  expect comes_to(tab, "3 strokes, 3 lines")
   for eagerness in ["5", "0", "10"] {
     tab.type("Eagerness", eagerness)
     expect look_like(all_shown(tab), ladder)
@@ -207,7 +174,7 @@ test "the switch starts off, is remembered, and changes nothing on the sheet" {
   expect tally(tab) == "1 stroke, 1 line"
   tab.click("Redo")
   tab.reload()
-  expect becomes_true(5s, () => tally(tab) == "2 strokes, 2 lines")
+  expect comes_to(tab, "2 strokes, 2 lines")
   tab.click("Pen")
   expect tab.is_checked("Neaten as I draw") and lowest(shown(tab, 2)) == 390
   tab.press("escape")
@@ -260,7 +227,7 @@ test "a room's top is joined on the page, in the SVG, after a reload and at any 
   tab.click("Draw")
   draw(tab, line(300.0, 250.0, 300.0, 400.0))
   tab.reload()
-  expect becomes_true(5s, () => tally(tab) == "3 strokes, 1 line")
+  expect comes_to(tab, "3 strokes, 1 line")
   for eagerness in ["5", "0", "10"] {
     tab.type("Eagerness", eagerness)
     expect look_like(all_shown(tab), joined)

@@ -1,8 +1,9 @@
 import ./geometry { Point }
+import ./helpers/generated { Deeds, sketch_after }
+import ./helpers/scenes { sunset }
+import ./helpers/shapes { arc, branch, curve, diameter, furthest, level, line, miss, path }
+import ./helpers/sketches { groups, sketch_of }
 import ./pen { Pen }
-import ./shapes { arc, branch, curve, diameter, furthest, line, miss, path }
-import ./sketch { groups, level, sketch_of }
-import ./trim { sunset }
 
 fn downward(x: F64) -> Curve { curve(line(x, -50.0, x, 350.0)) }
 
@@ -148,29 +149,6 @@ test "the slider leaves alone a line that was lifted and inked again" {
   for i, y in heights {
     expect furthest(sketch.bundles[i].line, line(200.0, y, 600.0, y)) < 0.5
   }
-}
-
-type Spot { x: u8, y: u8 }
-type Move = draw | merge | split | lift
-data Deed { move: Move, start: Spot, rest: Spots, zoom: Zoom }
-type Spots = List<Spot> where it.size <= 3
-type Zoom = Int where 1 <= it <= 4
-pub type Deeds = List<Deed> where it.size <= 14
-
-pub fn sketch_after(deeds: Deeds) -> Sketch {
-  var sketch = sketch_of([level(0.0), level(6.0), level(30.0)])
-  for deed in deeds {
-    trace = path(([deed.start] + deed.rest).map(spot => (F64(spot.x), F64(spot.y))))
-    flick = Curve.through(trace, 1.0 / F64(deed.zoom))
-    match deed.move {
-      :draw => sketch.draw(trace, flick.grain)
-      :merge => _ = merge_along(edit sketch, flick)
-      :split => _ = split_along(edit sketch, flick)
-      :lift => _ = lift_along(edit sketch, flick)
-    }
-  }
-
-  sketch
 }
 
 test "any strokes and flicks leave every stroke in a bundle that has a real line" (deeds: Deeds) {

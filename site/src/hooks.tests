@@ -1,11 +1,11 @@
 // Neaten as I draw only bends an end where the button would.
 import random
-import ./neaten_drawn { draw_neatly, drawn_neatly }
 import ./geometry { point, snapped }
-import ./neaten { all_ink, neaten }
-import ./ruler { gap_to }
-import ./scenes { ink_of, look_like }
-import ./shapes { line, path, polar }
+import ./helpers/inks { all_ink, ink_of, look_like }
+import ./helpers/ruler { gap_to }
+import ./helpers/shapes { line, path, polar }
+import ./helpers/sketches { draw_neatly, drawn_neatly }
+import ./neaten { neaten }
 import ./sketch { Sketch }
 
 test "an upright stays straight beside a line that stops short of it, and the button squares them" {

@@ -1,10 +1,11 @@
 import random
 import ./flick { lift_along, merge_along, split_along }
-import ./ruler { gap_to }
-import ./scenes { ink_of, is_inked_at, look_like, posts, sun_and_horizon }
-import ./shapes { arc, line, path, polar }
-import ./sketch { Sketch, groups, sketch_of }
-import ./trim { sunset, trim_across }
+import ./helpers/inks { ink_of, is_inked_at, look_like }
+import ./helpers/ruler { gap_to }
+import ./helpers/scenes { posts, sun_and_horizon, sunset }
+import ./helpers/shapes { arc, line, path, polar }
+import ./helpers/sketches { groups, sketch_of, trim_across }
+import ./sketch { Sketch }
 
 fn stroke(x1: F64, y1: F64, x2: F64, y2: F64) -> Curve { Curve.through(line(x1, y1, x2, y2), 1.0) }
 

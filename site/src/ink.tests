@@ -1,14 +1,16 @@
 import ./geometry { point }
-import ./shapes { arc, curve, eight, furthest, line, miss, path }
+import ./helpers/shapes { arc, curve, eight, furthest, level, line, miss, path }
 
 type Height = Int where -12 <= it <= 12
 data Try { height: Height, is_backward: Bool }
 
-fn level(y: F64) -> Curve { curve(line(0.0, y, 400.0, y)) }
-
 test "the later of two tries gets 1 part in 1.55" {
-  expect furthest(ink_through([level(0.0), level(15.5)]), line(0.0, 10.0, 400.0, 10.0)) < 0.1
-  expect furthest(ink_through([level(15.5), level(0.0)]), line(0.0, 5.5, 400.0, 5.5)) < 0.1
+  expect furthest(
+    ink_through([curve(level(0.0)), curve(level(15.5))]),
+    line(0.0, 10.0, 400.0, 10.0),
+  ) < 0.1
+  expect furthest(ink_through([curve(level(15.5)), curve(level(0.0))]), line(0.0, 5.5, 400.0, 5.5))
+    < 0.1
 }
 
 test "level tries are inked at their mean, each counting 0.55 of the next" (
@@ -24,9 +26,9 @@ test "level tries are inked at their mean, each counting 0.55 of the next" (
   }
 
   inked = ink_through(tries.map(each => if each.is_backward {
-    level(F64(each.height)).reversed()
+    curve(level(F64(each.height))).reversed()
   } else {
-    level(F64(each.height))
+    curve(level(F64(each.height)))
   }))
 
   expect furthest(inked, line(0.0, sum / weights, 400.0, sum / weights)) < 0.1
@@ -40,7 +42,7 @@ test "going over one part of a line moves that part alone" {
 }
 
 test "the tip doesn't flick toward the longest try" {
-  inked = ink_through([curve(line(-20.0, 0.0, 420.0, 0.0)), level(15.5)])
+  inked = ink_through([curve(line(-20.0, 0.0, 420.0, 0.0)), curve(level(15.5))])
   expect furthest(inked, line(-20.0, 10.0, 420.0, 10.0)) < 0.1
 }
 
@@ -67,11 +69,12 @@ test "any scribbles give a line of real numbers" (scribbles: List<List<(u8, u8)>
   tries = scribbles.map(
     corners => curve([point(9.0, 9.0)] + corners.map(((x, y)) => point(F64(x), F64(y))))
   )
-  inked = ink_through([level(0.0)] + tries)
+  inked = ink_through([curve(level(0.0))] + tries)
   expect inked.points.all(each => each.is_finite())
 }
 
 test "a dot beside a line has no say in it, and one further off is joined to it" {
-  expect ink_through([level(0.0), curve([point(9.0, 1.0)])]).points.all(each => each.y == 0.0)
-  expect miss(ink_through([level(0.0), curve([point(-9.0, 9.0)])]), -9.0, 9.0) < 1.0
+  expect ink_through([curve(level(0.0)), curve([point(9.0, 1.0)])]).points
+    .all(each => each.y == 0.0)
+  expect miss(ink_through([curve(level(0.0)), curve([point(-9.0, 9.0)])]), -9.0, 9.0) < 1.0
 }

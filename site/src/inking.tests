@@ -1,11 +1,12 @@
 import ./artwork { Artwork }
 import ./finish { Bare }
 import ./geometry { Point, point }
+import ./helpers/readback { covers, parts_of }
+import ./helpers/ruler { widest_gap }
+import ./helpers/shapes { arc, line, path }
+import ./helpers/sketches { sketch_of }
 import ./pen { Nib, Pen }
-import ./readback { covers, parts_of }
-import ./ruler { widest_gap }
-import ./shapes { arc, line, path }
-import ./sketch { Sketch, sketch_of }
+import ./sketch { Sketch }
 
 // One stroke, which is bare between each pair of places.
 fn bared(trace: [Point], spans: [(F64, F64)]) -> Sketch {

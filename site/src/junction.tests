@@ -1,11 +1,10 @@
 import ./curve { Curve }
 import ./finish { Bare, Finish }
 import ./geometry { Point, point }
-import ./ruler { gap_to }
-import ./shapes { arc, line, path }
-import ./track { Span }
+import ./helpers/ruler { gap_to }
+import ./helpers/shapes { arc, level, line, path }
 
-fn ink_of(trace: [Point], finish: Finish = Finish {}) -> Inking {
+fn inking_of(trace: [Point], finish: Finish = Finish {}) -> Inking {
   Inking(Frozen.of(Curve.through(trace, 1.0)), finish)
 }
 
@@ -17,26 +16,27 @@ fn places_on(inks: [Inking]) -> List<Int> {
   Set.of(found.map(contact => contact.place.round().to_int_clamped())).keys()
 }
 
-fn level() -> Inking { ink_of(line(0.0, 0.0, 400.0, 0.0)) }
-
 test "a crossing is one junction, however shallow, and so is an end that touches" {
   others = [
     line(50.0, -30.0, 50.0, 30.0), line(100.0, -5.0, 300.0, 5.0), line(350.0, 90.0, 350.0, 1.5),
     line(380.0, 90.0, 380.0, 2.5),
   ]
-  expect places_on([level()] + others.map(trace => ink_of(trace))) == [50, 200, 350]
+  expect places_on([inking_of(level(0.0))] + others.map(trace => inking_of(trace)))
+    == [50, 200, 350]
 }
 
 test "a bare stretch makes no junction" {
-  post =
-    ink_of(line(50.0, -30.0, 50.0, 30.0), finish: Finish { bare: [Bare { from: 20.0, to: 40.0 }] })
-  expect places_on([level(), post]) == []
+  post = inking_of(line(50.0, -30.0, 50.0, 30.0), finish: Finish {
+    bare: [Bare { from: 20.0, to: 40.0 }],
+  })
+
+  expect places_on([inking_of(level(0.0)), post]) == []
 }
 
 test "a line meets itself where it crosses, but not at a sharp corner or where a loop closes" {
   knot = path([(0.0, 0.0), (100.0, 0.0), (100.0, 40.0), (60.0, 40.0), (60.0, -20.0)])
-  expect places_on([ink_of(knot)]) == [60, 220]
-  expect places_on([ink_of(path([(0.0, 0.0), (200.0, 0.0), (0.0, 70.0)]))]) == []
+  expect places_on([inking_of(knot)]) == [60, 220]
+  expect places_on([inking_of(path([(0.0, 0.0), (200.0, 0.0), (0.0, 70.0)]))]) == []
   ring = Frozen.of(Curve.through(arc(50.0, 0.0, 358.0), 1.0, is_closed: true))
   expect places_on([Inking(ring, Finish {})]) == []
 }

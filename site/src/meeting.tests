@@ -1,5 +1,5 @@
 import ./geometry { Point }
-import ./shapes { arc, branch, curve, diameter, eight, line, path, polar }
+import ./helpers/shapes { arc, branch, curve, diameter, eight, line, path, polar }
 
 type Degrees = Int where 0 <= it < 360
 type Length = Int where 60 <= it <= 900

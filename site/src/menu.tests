@@ -1,6 +1,7 @@
 // Putting the Pen menu away with a press on the paper.
 import test_tabs { BrowserTab, becomes_true, css }
-import ./steps { drag, draw_level, ink_heights, open_blank_sheet, tally }
+import ./helpers/generated { Zoom }
+import ./helpers/steps { drag, draw_level, ink_heights, open_blank_sheet, tally }
 import ./tool { Tool }
 
 with test_tabs

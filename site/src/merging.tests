@@ -1,28 +1,17 @@
 // Which ends a flick of Merge joins.
 import random
-import ./blunt { sharpest_turn_in }
 import ./bundle { Status }
-import ./flick { Outcome, lift_along, merge_along }
+import ./flick { lift_along, merge_along }
 import ./geometry { Point, point, snapped }
+import ./helpers/inks { ink_of, is_inked_at, look_like, sharpest_turn_in }
+import ./helpers/ruler { gap_to, wobble_of }
+import ./helpers/scenes { room }
+import ./helpers/shapes { arc, curve, line, path, polar }
+import ./helpers/sketches { groups, merge_across, reloaded, reopened, sketch_of, trim_across }
 import ./join { Join, Part }
 import ./neaten { neaten }
-import ./ruler { gap_to, wobble_of }
-import ./scenes { ink_of, is_inked_at, look_like, room }
-import ./shapes { arc, curve, line, path, polar }
-import ./sheet { Sheet, reopened }
-import ./sketch { Sketch, groups, sketch_of }
-import ./trim { trim_across }
-
-pub fn merge_across(edit sketch: Sketch, x1: F64, y1: F64, x2: F64, y2: F64) -> Outcome {
-  merge_along(edit sketch, curve(line(x1, y1, x2, y2)))
-}
-
-// As a flick would that was for these two lines alone.
-pub fn merge_first_two(edit sketch: Sketch, flick: Curve) {
-  sketch.merge(0, 1, merger_for(flick, sketch.bundles[0], sketch.bundles[1]))
-}
-
-pub fn reloaded(sketch: Sketch) -> Sketch { reopened(Sheet.of(sketch, Moment.from_ms(0))) }
+import ./sheet { Sheet }
+import ./sketch { Sketch }
 
 fn is_one_line(sketch: Sketch, shape: [Point], within: F64 = 0.5) -> Bool {
   sketch.bundles.size == 1 and look_like(ink_of(sketch, 0), [shape.list()], within: within)

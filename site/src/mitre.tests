@@ -1,13 +1,14 @@
 // The corner that Merge makes of two sides that stop short of it.
-import ./blunt { Elbow, Heading, Zoom, bluntness, bluntness_of, shaky, sharpest_turn }
 import ./curve { Curve }
 import ./flick { merge_along }
 import ./geometry { Point, direction, point, snapped }
-import ./merging { merge_across, reloaded }
+import ./helpers/generated { Elbow, Heading, Zoom, shaky }
+import ./helpers/inks { bluntness, bluntness_of, sharpest_turn }
+import ./helpers/scenes { clean_box, rough_box }
+import ./helpers/shapes { arc, line, path }
+import ./helpers/sketches { merge_across, reloaded, sketch_of }
 import ./neaten { neaten }
-import ./scenes { clean_box, rough_box }
-import ./shapes { arc, line, path }
-import ./sketch { Sketch, sketch_of }
+import ./sketch { Sketch }
 
 test "a square corner is sharp, whether or not Neaten has made it first" {
   var sketch = sketch_of([line(200.0, 300.0, 392.0, 300.0), line(400.0, 308.0, 400.0, 500.0)])

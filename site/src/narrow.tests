@@ -5,13 +5,11 @@ import ./end { ends_of }
 import ./flick { split_along }
 import ./gathering { Eagerness }
 import ./geometry { Point, distance, point }
-import ./merging { merge_first_two }
-import ./shapes { furthest, line, miss, path, polar }
-import ./sketch { Filed, Sketch, sketch_of }
-
-fn sweep(from: Int, to: Int, at: fn(F64) -> Point) -> List<Point> {
-  List.filled_by((to - from) / 5 + 1, i => at(F64(from + 5 * i)))
-}
+import ./helpers/inks { only_line }
+import ./helpers/scenes { finger }
+import ./helpers/shapes { fingertip, furthest, line, miss, path, polar, sweep }
+import ./helpers/sketches { merge_first_two, sketch_of }
+import ./sketch { Filed, Sketch }
 
 fn oval(length: F64, width: F64, from: Int, to: Int) -> List<Point> {
   sweep(
@@ -24,25 +22,15 @@ fn oval(length: F64, width: F64, from: Int, to: Int) -> List<Point> {
   )
 }
 
-// Up from (300, base), over a half circle, and down again.
-fn fingertip(width: F64, base: F64) -> List<Point> {
-  over = sweep(180, 360, t => polar(width / 2.0, t) + point(width / 2.0 - 100.0, -100.0))
-  [point(300.0, base)] + over + [point(300.0 + width, base)]
-}
-
 fn coil(pitch: F64, to: Int) -> List<Point> {
   sweep(0, to, t => polar(20.0 + pitch * t / 360.0, t))
 }
 
-pub fn rim() -> List<List<Point>> {
+fn rim() -> List<List<Point>> {
   [45, 135, 225, 315].map(from => oval(300.0, 50.0, from, from + 150))
 }
 
-pub fn finger() -> List<List<Point>> {
-  [line(300.0, 400.0, 300.0, 220.0), line(330.0, 400.0, 330.0, 220.0), fingertip(30.0, 300.0)]
-}
-
-pub fn spiral() -> List<List<Point>> { [coil(60.0, 900), coil(60.0, 720)] }
+fn spiral() -> List<List<Point>> { [coil(60.0, 900), coil(60.0, 720)] }
 
 // How far the furthest point of some curves is from all of the others.
 fn furthest_from(these: [Curve], others: [Curve]) -> F64 {
@@ -64,11 +52,6 @@ fn strokes_of(sketch: Sketch) -> List<Curve> {
 fn error(sketch: Sketch) -> F64 {
   strokes = strokes_of(sketch)
   max(furthest_from(inks(sketch), strokes), furthest_from(strokes, inks(sketch)))
-}
-
-fn only_line(sketch: Sketch) -> Frozen<Curve> {
-  [bundle] = sketch.bundles else panic("There are {sketch.bundles.size} lines.")
-  bundle.line
 }
 
 fn runs_between(inked: Curve, from: Point, to: Point) -> Bool {
@@ -183,12 +166,6 @@ fn Shape.arcs(self) -> List<List<Point>> {
   arcs
 }
 
-fn drawn(traces: [List<Point>], eagerness: Eagerness) -> Sketch {
-  var sketch = Sketch(eagerness: eagerness)
-  for trace in traces { sketch.draw(trace, 1.0) }
-  sketch
-}
-
 // Ink that hopped between sides that are 36 apart would be at least 12 from both.
 test "the ink keeps to a narrow shape after every stroke" (shape: Shape, eagerness: Eagerness) {
   set_time_limit(120s)
@@ -226,7 +203,7 @@ test "sides that are over 1.6 wobbles apart stay apart" (
     fingertip(width, 240.0),
   ]
   first = Int(turn) % 3
-  expect error(drawn(traces[first..] + traces[..first], eagerness)) < 4.0
+  expect error(sketch_of(traces[first..] + traces[..first], eagerness: eagerness)) < 4.0
 }
 
 type Spacing = Int where 2 <= it <= 30
@@ -238,7 +215,7 @@ test "hatching doesn't drag the ink off the first strokes" (
 ) {
   set_time_limit(120s)
   strokes = List.filled_by(12, i => line(0.0, F64(i * spacing), 100.0, F64(i * spacing)))
-  expect error(drawn(strokes, eagerness)) <= 1.6 * 11.0 + 0.1
+  expect error(sketch_of(strokes, eagerness: eagerness)) <= 1.6 * 11.0 + 0.1
 }
 
 test "nor does it drag a line that was merged by hand" {
@@ -279,7 +256,7 @@ test "a sheet from before these rules opens with all its strokes, and with ink t
 test "a merge bridges a gap in one side of a finger, and doesn't cross to the other" {
   (gap, base) = (each(15.0, 45.0), each(400.0, 440.0))
   most = [point(300.0, 400.0)] + fingertip(30.0, 240.0)
-  var sketch = drawn([most, line(330.0, 240.0 + gap, 330.0, base)], 0)
+  var sketch = sketch_of([most, line(330.0, 240.0 + gap, 330.0, base)], eagerness: 0)
   merge_first_two(edit sketch, Curve.through(line(330.0, 240.0, 330.0, 240.0 + gap), 1.0))
   expect furthest(only_line(sketch), most + [point(330.0, base)]) < 2.0
   expect runs_between(only_line(sketch), point(300.0, 400.0), point(330.0, base))
@@ -323,5 +300,5 @@ test "a split doesn't bridge a gap straight across the turns of a spiral" {
 
 test "an arc that ends just past the tip of an oval keeps its curl" {
   arcs = Shape { kind: :oval, width: 49, seed: 55419 }.arcs()
-  expect error(drawn(arcs[..5], 1)) < 12.0
+  expect error(sketch_of(arcs[..5], eagerness: 1)) < 12.0
 }

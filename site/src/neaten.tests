@@ -1,19 +1,10 @@
-import ./geometry { Point, point }
-import ./pen { Pen, Weight }
-import ./readback { covers }
-import ./ruler { gap_to }
-import ./scenes { clean_box, dome, ink_of, look_like, lowest, posts, rough_box }
-import ./shapes { line, path, polar }
-import ./sketch { groups, sketch_of }
-import ./trim { sunset, trim_across }
-
-pub fn neat_posts() -> Sketch {
-  var sketch = sketch_of(posts())
-  _ = neaten(edit sketch)
-  sketch
-}
-
-pub fn feet(sketch: Sketch) -> List<Int> { [1, 2, 3, 4].map(id => lowest(ink_of(sketch, id))) }
+import ./geometry { point }
+import ./helpers/inks { all_ink, ink_of, is_brushed, look_like }
+import ./helpers/ruler { gap_to }
+import ./helpers/scenes { clean_box, dome, feet, neat_posts, posts, rough_box, sunset }
+import ./helpers/shapes { line, path, polar }
+import ./helpers/sketches { groups, sketch_of, trim_across }
+import ./pen { Weight }
 
 // How many ends the first press changes. A second one has to change nothing.
 fn pressed(edit sketch: Sketch) -> Int {
@@ -106,10 +97,6 @@ test "a stroke over a neatened line leaves its whisker bare, and its tail to be 
   for x in [302.0, 402.0] { sketch.draw(line(x, 260.0, x, 340.0), 1.0) }
   expect feet(sketch) == [390, 400, 370, 430]
   expect pressed(edit sketch) == 1 and feet(sketch) == [400, 400, 370, 430]
-}
-
-pub fn all_ink(sketch: Sketch) -> List<List<Point>> {
-  sketch.inked().flat_map(bundle => ink_of(sketch, bundle.id()))
 }
 
 test "one press makes a box of four rough sides, in whatever order and way they were drawn" {
@@ -206,11 +193,6 @@ test "an end that only just touches a line isn't cut away from it, and nor is th
   _ = pressed(edit sketch)
   expect look_like(ink_of(sketch, 0), [line(0.0, 200.0, 0.0, 400.0)])
   expect look_like(ink_of(sketch, 1), [line(-100.0, 400.0, 203.0, 400.0)])
-}
-
-// Whether the brush has ink at a spot.
-pub fn is_brushed(sketch: Sketch, weight: Weight, spot: Point) -> Bool {
-  sketch.inked().any(each => covers(Pen { weight }.finished_path(each.line, each.finish), spot))
 }
 
 test "the brush keeps its body into a junction, and doesn't poke through a thinner line" {

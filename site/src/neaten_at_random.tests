@@ -6,19 +6,19 @@ import ./curve { Curve }
 import ./end { ends_of }
 import ./flick { lift_along, merge_along, split_along }
 import ./geometry { Point, path_length, point, snapped }
+import ./helpers/inks { pieces_of }
+import ./helpers/readback { parts_of }
+import ./helpers/ruler { gap_to }
+import ./helpers/shapes { unit }
+import ./helpers/sketches { draw_neatly, reloaded }
 import ./inheritance { inked_by_switch }
 import ./neaten { neaten }
-import ./neaten_drawn { draw_neatly, mended_among_all, neaten_drawn }
+import ./neaten_drawn { last_mended, neaten_drawn }
 import ./pen { Pen }
-import ./readback { parts_of }
-import ./ruler { gap_to }
-import ./sheet { Sheet, reopened }
 import ./sketch { Sketch }
 import ./trim { trim_along }
 
 type Act = draw | redraw | neaten | trim | split | merge | lift | regather
-
-fn unit(angle: F64) -> Point { point(angle.cos(), angle.sin()) }
 
 // A line, an arc, a loop or a zigzag, on so small a patch that its ends are near others.
 fn any_trace(edit dice: random.Rng) -> List<Point> {
@@ -61,7 +61,7 @@ fn perform(act: Act, edit sketch: Sketch, edit dice: random.Rng) {
   }
 }
 
-pub fn worked_on(seed: u64, may_trim: Bool = true) -> Sketch {
+fn worked_on(seed: u64, may_trim: Bool = true) -> Sketch {
   var dice = random.new(seed), sketch = Sketch()
   for _ in 0..=dice.below(10) { sketch.draw(any_trace(edit dice), 1.0) }
   likely = Act.all.list() + [Act.neaten, :neaten, :trim, :trim, :trim, :redraw]
@@ -73,19 +73,15 @@ pub fn worked_on(seed: u64, may_trim: Bool = true) -> Sketch {
   sketch
 }
 
-fn ink(bundle: Bundle) -> List<List<Point>> {
-  parts_of(Pen { nib: :liner }.finished_path(bundle.line, bundle.finish))
-}
-
 fn tips(bundle: Bundle) -> List<Point> {
-  ink(bundle).flat_map(piece => [piece[0], piece[piece.size - 1]].list())
+  pieces_of(bundle).flat_map(piece => [piece[0], piece[piece.size - 1]].list())
 }
 
-pub fn strays(bundle: Bundle) -> Bool {
+fn strays(bundle: Bundle) -> Bool {
   [own] = parts_of(Pen { nib: :liner }.path(bundle.line)) else panic("A line is one piece.")
   grain = bundle.line.grain
   reach = min(20.0 * grain, path_length(own) / 4.0)
-  ink(bundle).any(piece => piece.chunks(5).any(spots => {
+  pieces_of(bundle).any(piece => piece.chunks(5).any(spots => {
     is_near_an_end = ends_of(bundle.line).any(end => (spots[0] - end).length() <= reach + grain)
     not is_near_an_end and not (gap_to(own, spots[0]) <= 1.5 * grain)
   }))
@@ -103,14 +99,14 @@ test "ink is only added or bent within reach of an end of the line that the pad 
 
 test "only Trim leaves a gap in the middle of a line's ink" (seed: u16) {
   set_time_limit(120s)
-  expect worked_on(seed, may_trim: false).bundles.all(bundle => ink(bundle).size <= 1)
+  expect worked_on(seed, may_trim: false).bundles.all(bundle => pieces_of(bundle).size <= 1)
 }
 
 test "a second press changes nothing, and nor does one after a reload" (seed: u16) {
   set_time_limit(120s)
   var sketch = worked_on(seed)
   _ = neaten(edit sketch)
-  var back = reopened(Sheet.of(sketch, Moment.from_ms(0)))
+  var back = reloaded(sketch)
   for bundle in sketch.bundles {
     expect back.bundles.any(other => other.line == bundle.line and other.finish == bundle.finish)
   }
@@ -120,7 +116,7 @@ test "a second press changes nothing, and nor does one after a reload" (seed: u1
 
 // Whether a spot is on ink, other than the last few pixels of a piece that stops there.
 fn is_on_ink(sketch: Sketch, spot: Point) -> Bool {
-  pieces = sketch.inked().flat_map(ink)
+  pieces = sketch.inked().flat_map(pieces_of)
   pieces.count(piece => gap_to(piece, spot) <= 1.0) > 1 or pieces.any(piece => {
     from_spot = if piece[0] == spot { piece } else { piece.reversed() }
     start = List.filled_by(piece.size, i => i).find_where(i => path_length(from_spot[..=i]) > 2.0)
@@ -128,7 +124,7 @@ fn is_on_ink(sketch: Sketch, spot: Point) -> Bool {
   })
 }
 
-pub fn is_well_mended(before: Sketch) -> Bool {
+fn is_well_mended(before: Sketch) -> Bool {
   var after = copy before
   changed = neaten(edit after)
   moves_ends_well(before, after, changed, tip => is_on_ink(after, tip))
@@ -138,7 +134,7 @@ fn moves_ends_well(before: Sketch, after: Sketch, most: Int, is_landed: fn(Point
   var moved = 0
   for i, bundle in after.bundles {
     // A stub that's cut right away may take another end's junction with it.
-    if ink(bundle).size < ink(before.bundles[i]).size { return true }
+    if pieces_of(bundle).size < pieces_of(before.bundles[i]).size { return true }
   }
 
   for i, bundle in after.bundles {
@@ -194,7 +190,7 @@ test "a stroke's line is mended just as it would be if every other line were loo
   set_time_limit(120s)
   expect draws_neatly(
     seed,
-    (before, after) => last_of(after).finish.value == mended_among_all(before),
+    (before, after) => last_of(after).finish.value == last_mended(before.inkings()),
   )
 }
 

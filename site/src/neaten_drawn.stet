@@ -26,7 +26,7 @@ pub fn neaten_drawn(edit sketch: Sketch, earlier: [Bundle]) {
 
 // Mends the last of some lines by the button's rules, but turns down any mend that would move
 // another line, or that would bend an end where the button wouldn't.
-fn last_mended(inks: [Inking]) -> Finish {
+pub fn last_mended(inks: [Inking]) -> Finish {
   drawn = inks.size - 1
   var work = Work { ..among_all(inks), fixed: List.filled_by(drawn, i => i) }
   var allowed: List<Bend>? = none

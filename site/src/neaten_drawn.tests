@@ -2,24 +2,13 @@
 import random
 import ./example
 import ./geometry { Point, point, snapped }
-import ./neaten { all_ink, feet, is_brushed, neaten }
-import ./ruler { gap_to }
-import ./scenes { clean_box, dome, ink_of, look_like, lowest, posts, rough_box, sun_and_horizon }
-import ./shapes { line, path }
-import ./sketch { Sketch, groups, sketch_of }
-import ./trim { trim_across }
-
-pub fn draw_neatly(edit sketch: Sketch, trace: [Point], grain: F64 = 1.0) {
-  earlier = copy sketch.bundles
-  sketch.draw(trace, grain)
-  neaten_drawn(edit sketch, earlier)
-}
-
-pub fn drawn_neatly(traces: [List<Point>]) -> Sketch {
-  var sketch = Sketch()
-  for trace in traces { draw_neatly(edit sketch, trace) }
-  sketch
-}
+import ./helpers/inks { all_ink, ink_of, is_brushed, look_like, lowest }
+import ./helpers/ruler { gap_to }
+import ./helpers/scenes { clean_box, dome, feet, posts, rough_box, sun_and_horizon }
+import ./helpers/shapes { line, path }
+import ./helpers/sketches { draw_neatly, drawn_neatly, groups, sketch_of, trim_across }
+import ./neaten { neaten }
+import ./sketch { Sketch }
 
 test "a post within reach of the ground ends on it as soon as it's drawn" {
   var sketch = drawn_neatly(posts()[..1])
@@ -212,14 +201,13 @@ test "nor does any line of the example" {
   expect leaves_no_hole(example.traces())
 }
 
-// What a stroke's line would get if every other line were looked at, however far off.
-pub fn mended_among_all(sketch: Sketch) -> Finish { last_mended(sketch.inkings()) }
-
 test "a short line doesn't cross a gap to a whisker, though its junction is far off" {
   var sketch = sketch_of([line(300.0, 300.0, 500.0, 300.0), line(482.0, 297.0, 482.0, 303.0)])
   earlier = copy sketch.bundles
   sketch.draw(line(520.0, 302.0, 504.0, 302.0), 0.25)
-  expected = mended_among_all(sketch)
+
+  // This looks at every line, however far off.
+  expected = last_mended(sketch.inkings())
   neaten_drawn(edit sketch, earlier)
   expect sketch.bundles[2].finish.value == expected and expected.is_plain()
 }

@@ -1,7 +1,7 @@
 // The whole page, against a plain count of the strokes that each sheet should have.
 import random
 import test_tabs { BrowserTab, becomes_true, css, wait }
-import ./steps { draw_level, open_blank_sheet }
+import ./helpers/steps { draw_level, open_blank_sheet }
 
 with test_tabs
 

@@ -1,6 +1,6 @@
 // The flicks, as someone makes them on the page.
 import test_tabs { BrowserTab, css }
-import ./steps { drag, draw_level, hold, ink_heights, open_blank_sheet, tally }
+import ./helpers/steps { drag, draw_level, hold, ink_heights, open_blank_sheet, tally }
 
 with test_tabs
 

@@ -1,9 +1,10 @@
 import random
 import ./flick { split_along }
 import ./geometry { Point, point, snapped }
-import ./scenes { ink_of, look_like }
-import ./shapes { arc, line }
-import ./sketch { Sketch, groups, sketch_of }
+import ./helpers/inks { ink_of, look_like }
+import ./helpers/shapes { arc, line }
+import ./helpers/sketches { groups, sketch_of }
+import ./sketch { Sketch }
 
 test "a stroke that's beyond the ends of a flick goes with the line that it lies on" {
   rails = [line(200.0, 300.0, 700.0, 300.0), line(200.0, 312.0, 700.0, 312.0)]

@@ -1,7 +1,7 @@
 import ./geometry { path_length }
-import ./readback { parts_of }
-import ./shapes { curve, line, path }
-import ./sketch { sketch_of }
+import ./helpers/readback { parts_of }
+import ./helpers/shapes { curve, line, path }
+import ./helpers/sketches { sketch_of }
 
 test "a liner draws a straight line as one curve" {
   expect Pen { nib: :liner }.path(curve(line(0.0, 10.0, 300.0, 10.0)))

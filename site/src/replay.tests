@@ -1,5 +1,5 @@
 import test_tabs { css, open_blank_tab, open_tab, wait }
-import ./steps { draw_level, ink_heights, open_blank_sheet, tally }
+import ./helpers/steps { draw_level, ink_heights, open_blank_sheet, tally }
 
 with test_tabs
 

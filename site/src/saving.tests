@@ -1,9 +1,11 @@
-import test_tabs { BrowserTab, becomes_true, css, wait }
-import ./blunt { bluntness_of, roof }
+import test_tabs { BrowserTab, css, wait }
 import ./curve { Curve }
-import ./narrow { finger }
-import ./readback { covers, parts_of }
-import ./steps { drag, draw_level, open_blank_sheet, tally }
+import ./helpers/inks { bluntness_of }
+import ./helpers/readback { covers, parts_of }
+import ./helpers/scenes { finger, roof }
+import ./helpers/steps {
+  choose_liner, comes_to, drag, draw_level, open_blank_sheet, saved_paths, tally,
+}
 
 with test_tabs
 
@@ -28,36 +30,25 @@ test "the SVG has the very line that's on the page, and no ghosts" {
 
 test "a finger is one line on the page, after a reload, and in the SVG" {
   tab = open_blank_sheet()
-  tab.click("Pen")
-  tab.click("Liner")
-  tab.press("escape")
+  choose_liner(tab)
   for trace in finger() { drag(tab, trace.map(at => (at.x, at.y))) }
   inked = tab.attribute(css(".ink"), "d") else "none"
   expect tally(tab) == "3 strokes, 1 line"
   expect ["300 400", "330 400"].all(end => inked.starts_with("M{end}") or inked.ends_with(end))
   tab.reload()
-  expect becomes_true(5s, () => tally(tab) == "3 strokes, 1 line")
+  expect comes_to(tab, "3 strokes, 1 line")
   tab.click("Save")
   tab.click("Line art as SVG")
   expect tab.downloads()[0].text().contains("d=\"{inked}\"")
 }
 
-fn saved_path(tab: BrowserTab) -> Text {
-  tab.click("Save")
-  tab.click("Line art as SVG")
-  file = (tab.downloads().last() else panic("A file is saved.")).text()
-  (file.cut_text("<path d=\"").1 else panic("It has a path.")).cut('"').0
-}
-
 test "a roof comes to a point on the page and in the SVG, with either pen" {
   tab = open_blank_sheet()
   drag(tab, roof().map(at => (at.x, at.y)))
-  brushed = saved_path(tab)
+  brushed = saved_paths(tab)[0]
   expect tab.attribute(css(".ink"), "d") == brushed and covers(brushed, roof()[1])
-  tab.click("Pen")
-  tab.click("Liner")
-  tab.press("escape")
-  lined = saved_path(tab)
+  choose_liner(tab)
+  lined = saved_paths(tab)[0]
   expect tab.attribute(css(".ink"), "d") == lined
   expect bluntness_of(Curve.through(parts_of(lined)[0], 0.25), roof()) <= 2.5
 }
@@ -110,9 +101,7 @@ test "the PNG shows each line, wherever on the paper the drawing is" {
 
 test "the PNG has a dot that the liner drew" {
   tab = open_blank_sheet()
-  tab.click("Pen")
-  tab.click("Liner")
-  tab.press("escape")
+  choose_liner(tab)
   for y in [200.0, 400.0] { draw_level(tab, y) }
   without = picture(tab)
   drag(tab, [(500.0, 300.0)])

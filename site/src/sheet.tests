@@ -1,13 +1,12 @@
 import ./example
-import ./flick { Deeds, lift_along, sketch_after, split_along }
+import ./flick { lift_along, split_along }
 import ./geometry { snapped }
-import ./shapes { curve, diameter, line }
-import ./sketch { groups, level, sketch_of }
-import ./trim { sunset, trim_across }
+import ./helpers/generated { Deeds, sketch_after }
+import ./helpers/scenes { sunset }
+import ./helpers/shapes { curve, diameter, level, line }
+import ./helpers/sketches { groups, reopened, sketch_of, trim_across }
 
 const noon = Moment.from_ms(0)
-
-pub fn reopened(sheet: Sheet) -> Sketch { json.decode<Sheet>(json.encode(sheet)).sketch() }
 
 test "a sketch comes back with the same strokes, bundles and ink" {
   var sketch = sketch_of(example.traces())

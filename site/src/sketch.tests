@@ -1,19 +1,7 @@
-import ./faithful { keeps_to_strokes }
 import ./geometry { point }
-import ./shapes { arc, branch, diameter, furthest, line }
-
-pub fn sketch_of(traces: [List<Point>]) -> Sketch {
-  var sketch = Sketch()
-  for trace in traces { sketch.draw(trace, 1.0) }
-  sketch
-}
-
-// The ids of the strokes in each bundle, in order.
-pub fn groups(sketch: Sketch) -> List<List<Int>> {
-  sketch.bundles.map(bundle => bundle.strokes.map(stroke => stroke.id).sorted()).sorted()
-}
-
-pub fn level(y: F64) -> List<Point> { line(0.0, y, 400.0, y) }
+import ./helpers/inks { keeps_to_strokes }
+import ./helpers/shapes { arc, branch, diameter, furthest, level, line }
+import ./helpers/sketches { groups, sketch_of }
 
 test "tries at one line are one bundle, and a line further off is another" {
   expect groups(sketch_of([level(0.0), level(100.0), level(8.0), level(-5.0)])) == [[0, 2, 3], [1]]

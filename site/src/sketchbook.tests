@@ -1,14 +1,10 @@
 import json
 import test_tabs { BrowserTab, becomes_true, css, open_tab, wait }
 import ./geometry { point }
-import ./shapes { line }
-import ./steps { drag, draw_level, hold, ink_heights, open_blank_sheet, tally }
+import ./helpers/shapes { line }
+import ./helpers/steps { comes_to, drag, draw_level, hold, ink_heights, open_blank_sheet, tally }
 
 with test_tabs
-
-fn comes_to(tab: BrowserTab, expected: Str) -> Bool {
-  becomes_true(5s, () => tally(tab) == expected)
-}
 
 test "a sheet is there after a reload, with its split" {
   tab = open_blank_sheet()

@@ -1,5 +1,5 @@
 import ./geometry { point }
-import ./shapes { arc, curve, furthest, line, miss, path }
+import ./helpers/shapes { arc, curve, furthest, line, miss, path }
 
 test "a trembling line is straightened, and its ends stay put" {
   trembling =

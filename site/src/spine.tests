@@ -1,4 +1,4 @@
-import ./shapes { arc, curve, eight, furthest, line, miss, path, polar }
+import ./helpers/shapes { arc, curve, eight, furthest, line, miss, path, polar }
 
 test "short strokes in any order and direction make one path from end to end" {
   spine = spine_of([

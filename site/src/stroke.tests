@@ -1,4 +1,4 @@
-import ./shapes { arc, diameter, furthest, line, miss, path }
+import ./helpers/shapes { arc, diameter, furthest, line, miss, path }
 
 fn gist(trace: [Point]) -> Curve { Stroke(0, trace, 1.0).gist }
 

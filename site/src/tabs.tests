@@ -1,7 +1,7 @@
 // Several tabs at work on the same sheets, with saves that land late.
 import random
 import test_tabs { BrowserTab, css, open_tab, wait }
-import ./steps { drag, open_blank_sheet }
+import ./helpers/steps { drag, open_blank_sheet }
 
 with test_tabs
 

@@ -1,17 +1,7 @@
-import ./scenes { ink_of, is_inked_at, look_like, posts, sun_and_horizon }
-import ./shapes { arc, line, path }
-import ./sketch { groups, sketch_of }
-
-pub fn trim_across(edit sketch: Sketch, x1: F64, y1: F64, x2: F64, y2: F64) -> Outcome {
-  trim_along(edit sketch, Curve.through(line(x1, y1, x2, y2), 1.0))
-}
-
-// The horizon passes behind the sun.
-pub fn sunset() -> Sketch {
-  var sketch = sketch_of(sun_and_horizon())
-  _ = trim_across(edit sketch, 400.0, 340.0, 400.0, 380.0)
-  sketch
-}
+import ./helpers/inks { ink_of, is_inked_at, look_like }
+import ./helpers/scenes { posts, sun_and_horizon, sunset }
+import ./helpers/shapes { arc, line, path }
+import ./helpers/sketches { groups, sketch_of, trim_across }
 
 test "a flick bares the horizon inside the sun, and the same flick restores it" {
   var sketch = sunset()

@@ -1,7 +1,7 @@
 // Strokes that are drawn at different zooms. Each is judged as it looked on the screen.
 import ./geometry { Point, point }
-import ./ruler { widest_gap }
-import ./shapes { arc, line, path }
+import ./helpers/ruler { widest_gap }
+import ./helpers/shapes { arc, line, path }
 import ./sketch { Sketch }
 
 // The paper under some points of the screen, which has its origin at the paper's.

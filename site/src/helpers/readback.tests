@@ -1,6 +1,6 @@
 // Reads a pen's path data back as points, so that tests can measure what's really drawn and saved.
-import ./bezier { Bezier }
-import ./geometry { Point, point }
+import ../bezier { Bezier }
+import ../geometry { Point, point }
 
 // Close points along each part of a path. It knows the commands that the pens write.
 pub fn parts_of(data: Str) -> List<List<Point>> {

@@ -1,10 +1,10 @@
-// The drawings that Trim and Neaten are tried on, and how their ink is read back.
-import ./geometry { Point, point, snapped }
-import ./pen { Pen }
-import ./readback { parts_of }
-import ./ruler { gap_to, widest_gap }
-import ./shapes { arc, line, path }
-import ./sketch { Sketch }
+// The drawings that several files of tests use.
+import ../geometry { Point, point, snapped }
+import ../neaten { neaten }
+import ../sketch { Sketch }
+import ./inks { ink_of, lowest }
+import ./shapes { arc, fingertip, line, path }
+import ./sketches { sketch_of, trim_across }
 
 pub fn sun_and_horizon() -> List<List<Point>> {
   [arc(100.0, 0.0, 360.0).map(snapped), line(200.0, 360.0, 600.0, 360.0)]
@@ -13,22 +13,6 @@ pub fn sun_and_horizon() -> List<List<Point>> {
 pub fn posts() -> List<List<Point>> {
   ends = [(300.0, 390.0), (400.0, 415.0), (500.0, 370.0), (600.0, 430.0)]
   [line(200.0, 400.0, 700.0, 400.0)] + ends.map(((x, y)) => line(x, 250.0, x, y))
-}
-
-// Each piece that the liner draws for the line that a stroke is in.
-pub fn ink_of(sketch: Sketch, stroke: Int) -> List<List<Point>> {
-  bundle = sketch.bundles[sketch.home_of(stroke) else panic("There's no such stroke.")]
-  parts_of(Pen { nib: :liner }.finished_path(bundle.line, bundle.finish))
-}
-
-// Whether some pieces are these shapes and nothing else, to within so many pixels.
-pub fn look_like(pieces: [List<Point>], shapes: [List<Point>], within: F64 = 0.5) -> Bool {
-  pieces.all(piece => widest_gap(piece, shapes) <= within)
-    and shapes.all(shape => widest_gap(shape, pieces) <= within)
-}
-
-pub fn is_inked_at(pieces: [List<Point>], x: F64, y: F64) -> Bool {
-  pieces.any(piece => gap_to(piece, point(x, y)) <= 2.0)
 }
 
 // Two corners are overshot by one side, one by both, and one by neither.
@@ -49,15 +33,32 @@ pub fn dome() -> List<List<Point>> {
   [circle, line(335.0, 250.0, 335.0, 450.0), line(465.0, 250.0, 465.0, 450.0)]
 }
 
-// How far down some pieces go, to the nearest pixel.
-pub fn lowest(pieces: [List<Point>]) -> Int {
-  (pieces.flat_map(piece => piece.map(at => at.y)).max() else 0.0).round().to_int_clamped()
-}
-
 // Two halves, with an opening at the top and a narrower one at the bottom.
 pub fn room() -> List<List<Point>> {
   [
     path([(460.0, 200.0), (300.0, 200.0), (300.0, 450.0), (480.0, 450.0)]),
     path([(520.0, 200.0), (700.0, 200.0), (700.0, 450.0), (520.0, 450.0)]),
   ]
+}
+
+// The horizon passes behind the sun.
+pub fn sunset() -> Sketch {
+  var sketch = sketch_of(sun_and_horizon())
+  _ = trim_across(edit sketch, 400.0, 340.0, 400.0, 380.0)
+  sketch
+}
+
+pub fn neat_posts() -> Sketch {
+  var sketch = sketch_of(posts())
+  _ = neaten(edit sketch)
+  sketch
+}
+
+// How far down each of the posts goes.
+pub fn feet(sketch: Sketch) -> List<Int> { [1, 2, 3, 4].map(id => lowest(ink_of(sketch, id))) }
+
+pub fn roof() -> List<Point> { path([(250.0, 400.0), (400.0, 320.0), (550.0, 400.0)]) }
+
+pub fn finger() -> List<List<Point>> {
+  [line(300.0, 400.0, 300.0, 220.0), line(330.0, 400.0, 330.0, 220.0), fingertip(30.0, 300.0)]
 }

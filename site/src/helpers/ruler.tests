@@ -1,6 +1,6 @@
 // Distances that are measured on the points as they were drawn. These share no code with the pad's
 // own curves, so a slip in those can't hide from them.
-import ./geometry { Point }
+import ../geometry { Point }
 
 fn gap_to_step(from: Point, to: Point, spot: Point) -> F64 {
   (dx, dy, x, y) = (to.x - from.x, to.y - from.y, spot.x - from.x, spot.y - from.y)
