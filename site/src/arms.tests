@@ -109,7 +109,7 @@ test "arms that part are kept apart, however they bend" (
 }
 
 // Generated arms are mostly short and straight, and it's the rest that are hard to judge.
-test "so are 600 that meet at under 60 degrees, on the most eager pad" {
+test "600 pairs of arms that meet at under 60 degrees are kept apart, on the most eager pad" {
   set_time_limit(120s)
   var dice = random.new(1), plain = 0
   for seed in 0..600 {

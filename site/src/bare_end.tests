@@ -1,11 +1,13 @@
-// Only Trim leaves a gap in the middle of a line's ink.
+// When a bare end is inked again, so that only Trim leaves a gap in the middle of a line's ink.
 import json
 import random
+import ./example
 import ./flick { merge_along, split_along }
 import ./geometry { Point, snapped }
-import ./helpers/inks { ink_of, look_like }
+import ./helpers/inks { ink_of, look_like, lowest }
+import ./helpers/scenes { posts }
 import ./helpers/shapes { curve, line }
-import ./helpers/sketches { draw_neatly, drawn_neatly, reloaded, sketch_of, trim_across }
+import ./helpers/sketches { draw_neatly, drawn_neatly, groups, reloaded, sketch_of, trim_across }
 import ./neaten { neaten }
 import ./sheet { Sheet }
 import ./sketch { Sketch }
@@ -26,7 +28,7 @@ test "a line that the button cut back is whole once it's carried on, in two stro
   expect look_like(ink_of(sketch, 1), [rail(200.0, 600.0)])
 }
 
-test "or in short ones, with a press after each" {
+test "a line that's carried on in short strokes, with a press of Neaten after each, is whole" {
   var sketch = cut_from(412.0)
   for end in [419.0, 426.0, 433.0, 440.0] {
     sketch.draw(rail(end - 18.0, end), 1.0)
@@ -101,7 +103,7 @@ test "without Trim, no line's ink is ever in pieces" (seed: u16) {
   expect keeps_ink_whole(seed)
 }
 
-test "an end that was trimmed stays bare when it's carried on in just the same way" {
+test "with the switch off, a short trimmed end stays bare once a stroke takes it out of reach" {
   var sketch = sketch_of([line(400.0, 200.0, 400.0, 400.0), rail(200.0, 415.0)])
   expect trim_across(edit sketch, 410.0, 290.0, 410.0, 310.0) == :done
   sketch = reloaded(sketch)
@@ -154,4 +156,77 @@ test "a trimmed end that a line goes past is inked up to a reach, or 8 pixels mo
     ink_of(sketch, 1),
     if is_inked { [rail(200.0, 600.0)].list() } else { [rail(200.0, 400.0), rail(end, 600.0)] },
   )
+}
+
+test "a line that was cut back is carried on by a stroke, with no hole" {
+  var sketch = drawn_neatly([line(400.0, 200.0, 400.0, 400.0), line(200.0, 300.0, 412.0, 300.0)])
+  expect look_like(ink_of(sketch, 1), [line(200.0, 300.0, 400.0, 300.0)])
+  draw_neatly(edit sketch, line(340.0, 300.0, 600.0, 300.0))
+  expect look_like(ink_of(sketch, 1), [line(200.0, 300.0, 600.0, 300.0)])
+  expect groups(sketch) == [[0], [1, 2]]
+}
+
+test "a cut end is inked again once short strokes take it out of reach, and leaves no hole" {
+  var sketch = drawn_neatly([line(400.0, 200.0, 400.0, 400.0), line(200.0, 300.0, 412.0, 300.0)])
+  for (from, to, inked_to) in [
+    (385.0, 418.0, 400.0), (406.0, 424.0, 424.0), (410.0, 450.0, 450.0),
+  ] {
+    draw_neatly(edit sketch, line(from, 300.0, to, 300.0))
+    expect sketch.bundles.size == 2
+    expect look_like(ink_of(sketch, 1), [line(200.0, 300.0, inked_to, 300.0)])
+  }
+}
+
+test "a post that's gone over follows the ground up, though that leaves over a reach bare" {
+  post = line(400.0, 250.0, 400.0, 418.0)
+  var sketch = drawn_neatly([posts()[0], post, line(200.0, 392.0, 700.0, 392.0), post])
+  expect lowest(ink_of(sketch, 1)) == 395
+  draw_neatly(edit sketch, line(400.0, 405.0, 400.0, 480.0))
+  expect look_like(ink_of(sketch, 1), [line(400.0, 250.0, 400.0, 480.0)])
+}
+
+test "an end that was trimmed by 30 pixels stays bare when its line is carried on" {
+  var sketch = drawn_neatly([posts()[0], posts()[4]])
+  expect trim_across(edit sketch, 580.0, 420.0, 620.0, 420.0) == :done
+  draw_neatly(edit sketch, line(600.0, 414.0, 600.0, 500.0))
+  expect look_like(ink_of(sketch, 1), [
+    line(600.0, 250.0, 600.0, 400.0), line(600.0, 430.0, 600.0, 500.0),
+  ])
+}
+
+fn leaves_no_hole(traces: [List<Point>]) -> Bool {
+  var sketch = Sketch()
+  for id, trace in traces {
+    draw_neatly(edit sketch, trace)
+    if ink_of(sketch, id).size != 1 { return false }
+  }
+
+  true
+}
+
+test "a line that's feathered across others never gets a hole" (seed: u16) {
+  set_time_limit(120s)
+  var dice = random.new(seed), to = 0.0
+  (longest, lean) = (25.0 + 50.0 * dice.float(), 30.0 * dice.float())
+  var traces = [20.0, 90.0, 160.0].list().map(x => line(x - lean, -30.0, x + lean, 30.0))
+  while to < 200.0 {
+    length = longest * (0.5 + dice.float() / 2.0)
+    to += 0.6 * length * dice.float()
+    traces.push(line(to - length, 5.0 * dice.float(), to, 5.0 * dice.float()).map(snapped))
+  }
+
+  expect leaves_no_hole(traces)
+}
+
+test "no line of the example gets a hole when it's neatened as it's drawn" {
+  set_time_limit(120s)
+  expect leaves_no_hole(example.traces())
+}
+
+test "a whisker that's bare leaves no speck when it's gone over, and no hole if the line goes on" {
+  var sketch = sketch_of(posts())
+  _ = trim_across(edit sketch, 380.0, 410.0, 420.0, 410.0)
+  (drawn_to, inked_to) = each((418.0, 400.0), (500.0, 500.0))
+  sketch.draw(line(400.0, 300.0, 400.0, drawn_to), 1.0)
+  expect look_like(ink_of(sketch, 2), [line(400.0, 250.0, 400.0, inked_to)])
 }

@@ -106,6 +106,8 @@ test "a slight turn is smoothed, and a steep one is sharp" (
 
 type Sides = Int where 3 <= it <= 9
 
+// This can fail under `stet test --for`. With sides 6, length 196, heading 0 and start 252, the ink
+// misses the limit by 0.001 pixels. That's known, and the limit is left as strict on purpose.
 test "a polygon keeps every corner, wherever its stroke starts" (
   sides: Sides,
   length: Length,

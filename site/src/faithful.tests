@@ -113,6 +113,6 @@ test "one merge after another doesn't take the ink off the first strokes" {
   expect is_faithful(busy_sketch(233, has_flicks: true))
 }
 
-test "nor does splitting a line that was merged from far apart" {
+test "splitting a line that was merged from far apart doesn't take the ink off a stroke" {
   expect is_faithful(busy_sketch(each(170, 1456), has_flicks: true))
 }

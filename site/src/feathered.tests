@@ -51,7 +51,7 @@ test "a curve of short strokes gains no corner" (
 }
 
 // It only happened to about 2 in 100 of these, which generated inputs could miss.
-test "nor do 360 tight ones that are drawn loosely" {
+test "360 tight curves that are drawn loosely in short strokes gain no corner" {
   set_time_limit(120s)
   for kind in Kind.all {
     for seed in 0..120 {

@@ -2,7 +2,7 @@ import random
 import ./flick { lift_along, merge_along, split_along }
 import ./helpers/inks { ink_of, is_inked_at, look_like }
 import ./helpers/ruler { gap_to }
-import ./helpers/scenes { posts, sun_and_horizon, sunset }
+import ./helpers/scenes { sun_and_horizon, sunset }
 import ./helpers/shapes { arc, line, path, polar }
 import ./helpers/sketches { groups, sketch_of, trim_across }
 import ./sketch { Sketch }
@@ -95,14 +95,6 @@ test "a stroke still makes one line of two that are trimmed" {
   for x in [400.0, 950.0] { _ = trim_across(edit sketch, x, 340.0, x, 380.0) }
   sketch.draw(line(550.0, 360.0, 750.0, 360.0), 1.0)
   expect across(sketch, 1) == [200, 322, 478, 900]
-}
-
-test "a whisker that's bare leaves no speck when it's gone over, and no hole if the line goes on" {
-  var sketch = sketch_of(posts())
-  _ = trim_across(edit sketch, 380.0, 410.0, 420.0, 410.0)
-  (drawn_to, inked_to) = each((418.0, 400.0), (500.0, 500.0))
-  sketch.draw(line(400.0, 300.0, 400.0, drawn_to), 1.0)
-  expect look_like(ink_of(sketch, 2), [line(400.0, 250.0, 400.0, inked_to)])
 }
 
 // Loose tries at parts of a ring, which a flick has bared between two spokes.

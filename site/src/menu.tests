@@ -1,6 +1,5 @@
 // Putting the Pen menu away with a press on the paper.
 import test_tabs { BrowserTab, becomes_true, css }
-import ./helpers/generated { Zoom }
 import ./helpers/steps { drag, draw_level, ink_heights, open_blank_sheet, tally }
 import ./tool { Tool }
 
@@ -74,7 +73,7 @@ test "with any tool and at any zoom, a press that closes the menu only acts if i
   }
 }
 
-test "nor does such a click stop a replay" {
+test "a click that closes the Pen menu doesn't stop a replay" {
   tab = open_blank_sheet()
   for y in [200.0, 300.0, 400.0, 500.0] { draw_level(tab, y) }
   tab.click("Replay")

@@ -72,7 +72,11 @@ test "straight sides that stop within 20 pixels of a corner are merged in it, an
   expect comes_to_a_point(elbow, stops)
 }
 
-test "those are pixels on the screen" (elbow: Elbow, stops: [Stop; 2], zoom: Zoom) {
+test "sides that stop within 20 pixels of a corner on the screen are merged in it, at any zoom" (
+  elbow: Elbow,
+  stops: [Stop; 2],
+  zoom: Zoom,
+) {
   (sides, shape) = sides_of(elbow, stops)
   var sketch = Sketch()
   grain = 1.0 / F64(zoom)
@@ -115,7 +119,7 @@ test "a side may pass the corner, and one that stops over 20 pixels short makes 
     == is_sharp
 }
 
-test "a shaky corner is sharp too" (elbow: Elbow, seed: u16) {
+test "shaky sides that stop short of a corner are merged in a sharp one" (elbow: Elbow, seed: u16) {
   stops = [Stop { short_by: 16, is_backward: false }, Stop { short_by: 8, is_backward: true }]
   wide = Elbow { ..elbow, turn: max(elbow.turn, 60), first: 150, second: 150 }
   (sides, shape) = sides_of(wide, stops)

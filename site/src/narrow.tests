@@ -93,7 +93,7 @@ fn redrawn(traces: [List<Point>], manners: [Manner]) -> Sketch {
   }))
 }
 
-test "the order and direction of the strokes don't matter" (manners: [Manner; 4]) {
+test "the order and direction of a narrow shape's strokes don't matter" (manners: [Manner; 4]) {
   for traces in [rim(), finger(), spiral()] { expect error(redrawn(traces, manners)) <= 10.0 }
 }
 
@@ -120,7 +120,7 @@ test "two tries that are 14 apart still combine" {
   expect miss(inked, 300.0, 309.0) < 0.1 and miss(inked, 700.0, 309.0) < 0.1
 }
 
-test "so do tries in one stroke" {
+test "tries that are made in one stroke combine" {
   scrub = sketch_of([path([(300.0, 300.0), (500.0, 302.0), (300.0, 304.0), (500.0, 306.0)])])
   expect only_line(scrub).length().is_near(200.0, 6.0)
   ring = only_line(sketch_of([sweep(0, 1080, t => polar(100.0 + t / 120.0, t))]))
@@ -218,7 +218,7 @@ test "hatching doesn't drag the ink off the first strokes" (
   expect error(sketch_of(strokes, eagerness: eagerness)) <= 1.6 * 11.0 + 0.1
 }
 
-test "nor does it drag a line that was merged by hand" {
+test "hatching doesn't drag a line that was merged by hand" {
   (second, flick) = each(
     (line(0.0, 24.0, 400.0, 24.0), line(200.0, 0.0, 200.0, 24.0)),
     (line(430.0, 0.0, 800.0, 0.0), line(400.0, 0.0, 430.0, 0.0)),
@@ -244,7 +244,7 @@ test "a line that was merged from far apart takes new tries, and keeps near the 
   expect furthest_from(strokes_of(sketch), inks(sketch)) <= 80.1
 }
 
-test "a sheet from before these rules opens with all its strokes, and with ink that keeps to them" {
+test "narrow shapes that were kept as one bundle open with all their strokes, and ink near them" {
   hatching = List.filled_by(12, i => line(0.0, F64(i * 6), 100.0, F64(i * 6)))
   (traces, within) = each((rim(), 8.0), (finger(), 8.0), (spiral(), 8.0), (hatching, 17.7))
   filed = traces.map(trace => Filed { trace, grain: 1.0, bundle: 0, status: :gathered })

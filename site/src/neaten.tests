@@ -119,7 +119,7 @@ type Lean = Int where -1 <= it <= 1
 type Stagger = Int where -20 <= it <= 20
 type Hatching = List<(Lean, Stagger, Stagger, Bool)> where it.size <= 8
 
-test "so is hatching that's ragged" (strokes: Hatching) {
+test "hatching that's ragged is left alone" (strokes: Hatching) {
   var sketch = Sketch(eagerness: 0)
   for i, (lean, top, bottom, is_upward) in strokes {
     x = 9.0 * F64(i)

@@ -211,7 +211,7 @@ test "an end that a stroke mends goes no further than its reach, and is left on 
   expect is_well_drawn(seed)
 }
 
-test "or touching another line's end, when its reach runs out" {
+test "an end whose reach runs out as a stroke mends it is left touching another line's end" {
   expect is_well_drawn(each(297, 2420, 2903))
 }
 

@@ -1,11 +1,10 @@
 // Neaten as I draw: what a stroke does to the ends of its own line.
 import random
-import ./example
-import ./geometry { Point, point, snapped }
+import ./geometry { point, snapped }
 import ./helpers/inks { all_ink, ink_of, is_brushed, look_like, lowest }
 import ./helpers/ruler { gap_to }
 import ./helpers/scenes { clean_box, dome, feet, posts, rough_box, sun_and_horizon }
-import ./helpers/shapes { line, path }
+import ./helpers/shapes { line, path, polar }
 import ./helpers/sketches { draw_neatly, drawn_neatly, groups, sketch_of, trim_across }
 import ./neaten { neaten }
 import ./sketch { Sketch }
@@ -56,14 +55,6 @@ test "a new wall's top curves in to touch a circle" {
   sketch = drawn_neatly(dome()[..2])
   [wall] = ink_of(sketch, 1) else panic("A wall is one piece.")
   expect gap_to(ink_of(sketch, 0)[0], wall[0]) < 0.3 and sketch.bundles[0].is_untouched()
-}
-
-test "a line that was cut back is carried on by a stroke, with no hole" {
-  var sketch = drawn_neatly([line(400.0, 200.0, 400.0, 400.0), line(200.0, 300.0, 412.0, 300.0)])
-  expect look_like(ink_of(sketch, 1), [line(200.0, 300.0, 400.0, 300.0)])
-  draw_neatly(edit sketch, line(340.0, 300.0, 600.0, 300.0))
-  expect look_like(ink_of(sketch, 1), [line(200.0, 300.0, 600.0, 300.0)])
-  expect groups(sketch) == [[0], [1, 2]]
 }
 
 test "an end that was put back is left alone when it's gone over" {
@@ -144,63 +135,6 @@ test "an end is carried straight on to a line, and not aside to its tip" {
   expect look_like(ink_of(sketch, 1), [line(0.0, 400.0, 200.0, 400.0)], within: 0.4)
 }
 
-test "a cut end is inked again once short strokes take it out of reach, and leaves no hole" {
-  var sketch = drawn_neatly([line(400.0, 200.0, 400.0, 400.0), line(200.0, 300.0, 412.0, 300.0)])
-  for (from, to, inked_to) in [
-    (385.0, 418.0, 400.0), (406.0, 424.0, 424.0), (410.0, 450.0, 450.0),
-  ] {
-    draw_neatly(edit sketch, line(from, 300.0, to, 300.0))
-    expect sketch.bundles.size == 2
-    expect look_like(ink_of(sketch, 1), [line(200.0, 300.0, inked_to, 300.0)])
-  }
-}
-
-test "a post that's gone over follows the ground up, though that leaves over a reach bare" {
-  post = line(400.0, 250.0, 400.0, 418.0)
-  var sketch = drawn_neatly([posts()[0], post, line(200.0, 392.0, 700.0, 392.0), post])
-  expect lowest(ink_of(sketch, 1)) == 395
-  draw_neatly(edit sketch, line(400.0, 405.0, 400.0, 480.0))
-  expect look_like(ink_of(sketch, 1), [line(400.0, 250.0, 400.0, 480.0)])
-}
-
-test "a longer end that was trimmed stays bare when its line is carried on" {
-  var sketch = drawn_neatly([posts()[0], posts()[4]])
-  expect trim_across(edit sketch, 580.0, 420.0, 620.0, 420.0) == :done
-  draw_neatly(edit sketch, line(600.0, 414.0, 600.0, 500.0))
-  expect look_like(ink_of(sketch, 1), [
-    line(600.0, 250.0, 600.0, 400.0), line(600.0, 430.0, 600.0, 500.0),
-  ])
-}
-
-fn leaves_no_hole(traces: [List<Point>]) -> Bool {
-  var sketch = Sketch()
-  for id, trace in traces {
-    draw_neatly(edit sketch, trace)
-    if ink_of(sketch, id).size != 1 { return false }
-  }
-
-  true
-}
-
-test "a line that's feathered across others never gets a hole" (seed: u16) {
-  set_time_limit(120s)
-  var dice = random.new(seed), to = 0.0
-  (longest, lean) = (25.0 + 50.0 * dice.float(), 30.0 * dice.float())
-  var traces = [20.0, 90.0, 160.0].list().map(x => line(x - lean, -30.0, x + lean, 30.0))
-  while to < 200.0 {
-    length = longest * (0.5 + dice.float() / 2.0)
-    to += 0.6 * length * dice.float()
-    traces.push(line(to - length, 5.0 * dice.float(), to, 5.0 * dice.float()).map(snapped))
-  }
-
-  expect leaves_no_hole(traces)
-}
-
-test "nor does any line of the example" {
-  set_time_limit(120s)
-  expect leaves_no_hole(example.traces())
-}
-
 test "a short line doesn't cross a gap to a whisker, though its junction is far off" {
   var sketch = sketch_of([line(300.0, 300.0, 500.0, 300.0), line(482.0, 297.0, 482.0, 303.0)])
   earlier = copy sketch.bundles
@@ -210,4 +144,58 @@ test "a short line doesn't cross a gap to a whisker, though its junction is far 
   expected = last_mended(sketch.inkings())
   neaten_drawn(edit sketch, earlier)
   expect sketch.bundles[2].finish.value == expected and expected.is_plain()
+}
+
+test "an upright stays straight beside a line that stops short of it, and the button squares them" {
+  sides = [line(408.0, 300.0, 600.0, 300.0), line(400.0, 100.0, 400.0, 303.0)]
+  var sketch = drawn_neatly(sides)
+  expect look_like(all_ink(sketch), sides)
+  expect neaten(edit sketch) == 2
+  expect look_like(all_ink(sketch), [path([(400.0, 100.0), (400.0, 300.0), (600.0, 300.0)])])
+}
+
+// How far each end of the last line's ink is from where the line would go if it were carried on.
+fn bends(sketch: Sketch) -> List<F64> {
+  bundle = sketch.bundles[sketch.bundles.size - 1]
+  [ink] = ink_of(sketch, bundle.id()) else panic("Nothing has been trimmed.")
+  own = bundle.line.points
+  (start, stop) = (own[0], own[own.size - 1])
+  carried = [start + (start - own[1]) * 20.0] + own + [stop + (stop - own[own.size - 2]) * 20.0]
+  [ink[0], ink[ink.size - 1]].map(end => gap_to(carried, end))
+}
+
+// Up to four lines, in up to three tries each, whose ends all miss one spot by up to 12 pixels.
+fn bends_only_as_the_button_would(seed: u16) -> Bool {
+  var dice = random.new(seed), sketch = Sketch()
+  (tries, is_square) = (1 + dice.below(3), dice.chance(0.5))
+  for side in 0..2 + dice.below(3) {
+    degrees = 90.0 * F64(side) + (if is_square { 0.0 } else { 60.0 * dice.float() })
+    for _ in 0..tries {
+      miss = point(dice.float() - 0.5, dice.float() - 0.5) * 8.0
+      trace = [polar(200.0, degrees), polar(24.0 * dice.float() - 8.0, degrees)].map(
+        at => snapped(at + miss)
+      )
+      var pressed = copy sketch
+      pressed.draw(trace, 1.0)
+      _ = neaten(edit pressed)
+      draw_neatly(edit sketch, trace)
+
+      // Going on to an end that's within 2 pixels of its path isn't a bend.
+      if [0, 1].any(end => bends(sketch)[end] > 2.1 and bends(pressed)[end] < 0.05) { return false }
+    }
+  }
+
+  true
+}
+
+test "an end that the button would leave straight isn't bent as it's drawn" (seed: u16) {
+  set_time_limit(120s)
+  expect bends_only_as_the_button_would(seed)
+}
+
+test "a new line doesn't bend across a gap to an end that the button would take elsewhere" {
+  // The button would carry the slope on to the level line, and cut that back to it.
+  sides = [line(250.0, 350.0, 395.0, 305.0), line(600.0, 300.0, 405.0, 300.0)]
+  var sketch = drawn_neatly(sides)
+  expect look_like(all_ink(sketch), sides) and neaten(edit sketch) == 2
 }

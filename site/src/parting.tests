@@ -87,7 +87,9 @@ test "a flick anywhere between two lines parts all their strokes by side" (road:
   expect parts_by_side(road, seed) != false
 }
 
-test "even where both chains only meet end to end" { expect parts_by_side(:ring, 1602) == true }
+test "a flick between two chains that only meet end to end parts their strokes by side" {
+  expect parts_by_side(:ring, 1602) == true
+}
 
 test "a stroke that wanders goes by the side that it's on where it's nearest to the flick" {
   rails = [line(200.0, 300.0, 700.0, 300.0), line(200.0, 312.0, 700.0, 312.0)]
@@ -97,7 +99,7 @@ test "a stroke that wanders goes by the side that it's on where it's nearest to 
   expect groups(sketch).size == 2 and (sketch.home_of(2) == sketch.home_of(0)) == joins_upper
 }
 
-test "a flick across both lines parts their strokes in the same way" {
+test "a flick across two lines parts their strokes by side" {
   rails = [line(200.0, 300.0, 700.0, 300.0), line(200.0, 312.0, 700.0, 312.0)]
   var sketch = sketch_of(
     rails[..] + rails + [line(200.0, 312.0, 400.0, 312.0), line(500.0, 300.0, 700.0, 300.0)]

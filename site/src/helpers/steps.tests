@@ -1,6 +1,7 @@
 // What page tests do on the paper, and how they read it back.
 import test_tabs { BrowserTab, becomes_true, css, open_tab }
 import ../geometry { Point }
+import ./inks { lowest }
 import ./readback { parts_of }
 
 // On a new sheet, the paper's units are the window's pixels.
@@ -78,3 +79,6 @@ pub fn saved_paths(tab: BrowserTab) -> List<Text> {
 pub fn comes_to(tab: BrowserTab, expected: Str) -> Bool {
   becomes_true(5s, () => tally(tab) == expected)
 }
+
+// How far down each of the posts goes, to the nearest pixel.
+pub fn feet_shown(tab: BrowserTab) -> List<Int> { [2, 3, 4, 5].map(nth => lowest(shown(tab, nth))) }

@@ -1,4 +1,4 @@
-// Flicks at the ends that Neaten has mended.
+// Putting back the ends that Neaten has mended, and other flicks at them.
 import ./curve { Curve }
 import ./flick { lift_along }
 import ./helpers/inks { all_ink, ink_of, look_like }
