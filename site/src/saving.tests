@@ -28,6 +28,22 @@ test "the SVG has the very line that's on the page, and no ghosts" {
   expect file.text().contains("d=\"{tab.attribute(css(".ink"), "d") else "none"}\"")
 }
 
+test "README.md's example saves the SVG that it shows" {
+  tab = open_blank_sheet()
+  choose_liner(tab)
+  for y in [300.0, 314.0] { draw_level(tab, y) }
+  tab.click("Save")
+  tab.click("Line art as SVG")
+  expect tab.downloads()[0].text() == """
+    <svg xmlns="http://www.w3.org/2000/svg" viewBox="268 277 464 64" width="464" height="64">
+    <g fill="none" stroke="#1c1a22" stroke-width="3.5" stroke-linecap="round" stroke-linejoin="round">
+    <path d="M300 309.03C433.33 309.03 566.67 309.03 700 309.03"/>
+    </g>
+    </svg>
+
+    """
+}
+
 test "a finger is one line on the page, after a reload, and in the SVG" {
   tab = open_blank_sheet()
   choose_liner(tab)
