@@ -56,8 +56,8 @@ pub fn Pen.finished_path(self, line: Frozen<Curve>, finish: Finish) -> Text {
 // The ink from one corner to the next, as evenly spaced points.
 type Section {
   points: List<Point>,
-  // The rest is only for a brush: how hard it's pressed at each point, and how each end is capped.
-  pressures: List<F64> = [],
+  // The rest is only for a brush: its radius at each point, and how each end is capped.
+  radii: List<F64> = [],
   caps: (F64, F64) = (round_cap, round_cap),
 }
 
@@ -75,12 +75,12 @@ const square_cap = 2.125
 
 fn Pen.sections_of_line(self, line: Curve) -> List<Section> {
   found = corners(line)
-  points = sharpened(line, found)
+  (points, radius) = (sharpened(line, found), @width() / 2.0)
   cuts = [0] + found.map(corner => corner.at).filter(i => i > 0) + [line.steps()]
   List.filled_by(cuts.size - 1, k => {
     var section = Section { points: points[cuts[k]..=cuts[k + 1]] }
     if @nib == :brush {
-      section.pressures = List.filled_by(section.points.size, i => pressure(line, cuts[k] + i))
+      section.radii = List.filled_by(section.points.size, i => radius * pressure(line, cuts[k] + i))
     }
 
     section
@@ -93,7 +93,7 @@ fn Pen.sections_of_piece(self, piece: Track, inking: Inking) -> List<Section> {
     places = Span { from: cuts[k], to: cuts[k + 1] }.places(inking.line.step)
     var section = Section { points: places.map(place => piece.point_at(place)) }
     if @nib == :brush {
-      section.pressures = pressures_along(piece, places, inking)
+      section.radii = radii_along(piece, places, inking, @width())
       section.caps = (cap_at(places[0], inking), cap_at(places[places.size - 1], inking))
     }
 
@@ -105,7 +105,7 @@ fn Pen.sections_of_piece(self, piece: Track, inking: Inking) -> List<Section> {
 // round ends overlap to make the corners.
 fn Pen.follow(self, sections: [Section], line: Curve) -> Text {
   match @nib {
-    :brush => sections.map(section => swath(section, @width(), leeway(line))).join("")
+    :brush => sections.map(section => swath(section, leeway(line))).join("")
     :liner => {
       curves = sections.map(section => curves_through(section.points, leeway(line)))
       "M{coordinates(sections[0].points[0])}{curves.join("")}"
@@ -113,9 +113,8 @@ fn Pen.follow(self, sections: [Section], line: Curve) -> Text {
   }
 }
 
-fn swath(section: Section, width: F64, leeway: F64) -> Text {
-  Section { points, pressures, caps } = section
-  radii = pressures.map(each => width / 2.0 * each)
+fn swath(section: Section, leeway: F64) -> Text {
+  Section { points, radii, caps } = section
   sideways = List.filled_by(points.size, i => tangent(points, i).perpendicular() * radii[i])
   there = List.filled_by(points.size, i => points[i] + sideways[i])
   back = List.filled_by(points.size, i => points[i] - sideways[i]).reversed()
@@ -129,13 +128,13 @@ fn cap_at(place: F64, inking: Inking) -> F64 {
 }
 
 // The brush only tapers toward an end that's untouched.
-fn pressures_along(piece: Track, places: [F64], inking: Inking) -> List<F64> {
+fn radii_along(piece: Track, places: [F64], inking: Inking, width: F64) -> List<F64> {
   (line, span) = (inking.line, piece.span())
   untouched = End.all.filter(end => inking.is_untouched(span, end)).map(end => end.of(span))
   taper = min(taper_of(line), span.length())
   places.map(place => {
     room = untouched.map(end => (place - end).abs()).min() else taper
-    pressure_at(room / taper, piece.heading_at(place, 2.0 * line.step))
+    width / 2.0 * pressure_at(room / taper, piece.heading_at(place, 2.0 * line.step))
   })
 }
 
